@@ -1,0 +1,56 @@
+// The totals here were worked out separately, in exact fractions.
+import ./parcels { kilobar }
+
+test "a kilobar is valued on its pure weight" {
+  expect kilobar().priced_weight() == Mass { amount: 995, unit: :gram }
+  expect figures.rounded(kilobar().ounces(), 5) == 31.98999
+  expect kilobar().total() == 469_932.99
+}
+
+test "the basis says which weight is priced" {
+  expect Worksheet { ..kilobar(), basis: :gross }.total() == 472_294.47
+  expect Worksheet { ..kilobar(), basis: :purity_twice }.total() == 467_583.33
+  odd = Worksheet { ..kilobar(), weight: Mass { amount: 10.01, unit: :gram }, basis: :pure_rounded }
+  expect odd.priced_weight().amount == 9.96
+}
+
+test "each way to convert to ounces has its own total" {
+  totals = Conversion.all.map(conversion => Worksheet { ..kilobar(), conversion }.total())
+  expect totals == [469_932.99, 469_933.10, 469_933.10, 469_932.64, 469_985.53, 515_583.63]
+}
+
+test "ten tolas are three and three quarter ounces, and troy ounces aren't converted" {
+  bar = Worksheet { ..kilobar(), weight: Mass { amount: 10, unit: :tola }, purity: 1000 }
+  expect bar.ounces() == 3.75
+  coin = Worksheet { ..bar, weight: Mass { amount: 1, unit: :troy_ounce }, conversion: :at_31_1 }
+  expect coin.ounces() == 1
+}
+
+test "the exchange rate applies only to dollars that are paid in dirhams" {
+  expect Worksheet { ..kilobar(), terms: :ounces_in_dollars }.total() == 127_959.97
+  expect Worksheet { ..kilobar(), terms: :grams_in_dirhams, price: 470 }.total() == 467_650
+}
+
+test "VAT is on the gold, its premium and the charges" {
+  sheet = Worksheet { ..kilobar(), premium: 2, charges: 100, vat: 5 }
+  expect sheet.gold_value() == 470_167.96
+  expect sheet.total() == 493_781.36
+}
+
+test "a stated figure replaces the one that would be worked out" {
+  stated = Mass { amount: 30, unit: :troy_ounce }
+  expect Worksheet { ..kilobar(), stated_weight: stated }.total() == 440_700
+  expect Worksheet { ..kilobar(), stated_weight: stated, stated_ounces: 10 }.total() == 146_900
+}
+
+test "the largest worksheet has a total" (terms: Terms) {
+  weight = Mass { amount: 1_000_000, unit: :kilogram }
+  sheet = Worksheet { terms, weight, purity: 1000, price: 100_000, premium: 10_000, rate: 100 }
+  expect Worksheet { ..sheet, conversion: :ordinary_ounce, vat: 100 }.total() > 1_000_000_000_000
+}
+
+test "every worksheet has a total, which a heavier parcel never lowers" (sheet: Worksheet) {
+  if sheet.price + sheet.premium < 0 { return }
+  heaviest = Worksheet { ..sheet, weight: Mass { ..sheet.weight, amount: 1_000_000 } }
+  expect heaviest.total() >= sheet.total()
+}
