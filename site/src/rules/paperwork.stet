@@ -1,0 +1,111 @@
+// What's known of the supplier's paperwork, and whether a worksheet agrees with it.
+import json { Json }
+import ./figures { Figure, Money, Written }
+import ./worksheet { Price, Sum, Terms, Unit, Worksheet }
+
+// The lines of an invoice, in the order that they're worked out. `sum` is what the amounts above
+// the total add up to. A figure on a line is taken to have at least `places`, so that a rate of
+// 3.67 isn't mistaken for 3.6725 written short.
+pub table Line  | label: Str         | places: Int {
+  weight        | "Gross weight"     | 2
+  purity        | "Purity"           | 1
+  priced_weight | "Pure weight"      | 2
+  ounces        | "Ounces"           | 2
+  price         | "Gold price"       | 2
+  premium       | "Premium"          | 2
+  rate          | "Exchange rate"    | 4
+  charges       | "Other charges"    | 2
+  vat           | "VAT rate"         | 1
+  sum           | "Sum of the lines" | 2
+}
+
+pub Line is Json
+
+pub fn Line.is_weight(self) -> Bool { self is :weight | :priced_weight }
+
+pub fn Line.applies_to(self, terms: Terms) -> Bool {
+  match self {
+    :ounces => terms.is_by_the_ounce()
+    :rate => terms.has_exchange()
+    else => true
+  }
+}
+
+// A figure that the clerk has confirmed from their paperwork. Only a weight uses `unit`.
+pub data Reading { line: Line, written: Written, unit: Unit = :gram }
+
+// Everything that's known about one gap. `other_prices` are those that we know from nearby days,
+// and `missing` are the lines that their paperwork doesn't have.
+pub data Inquiry {
+  ours: Worksheet,
+  their_total: Sum,
+  other_prices: List<Price> = [],
+  readings: List<Reading> = [],
+  missing: List<Line> = [],
+}
+
+pub fn Inquiry.gap(self) -> Money { @their_total - @ours.total() }
+
+pub fn Inquiry.reading_of(self, line: Line) -> Reading? {
+  claim (result is none) == (every reading in @readings { reading.line != line })
+  claim if result is some(found) { found.line == line and @readings.has(found) }
+
+  @readings.first_where(reading => reading.line == line)
+}
+
+pub fn as_figure(amount: Money) -> Figure {
+  Figure.from_decimal(amount, :half_up) else panic("a Sum, or two of them, fits in a Figure")
+}
+
+// The figure that a line of their paperwork would have, if they'd worked from `sheet`.
+pub fn Inquiry.figure_on(self, sheet: Worksheet, line: Line, unit: Unit) -> Figure {
+  match line {
+    :weight => sheet.weight.in_unit(unit)
+    :purity => sheet.purity
+    :priced_weight => sheet.priced_weight().in_unit(unit)
+    :ounces => sheet.ounces()
+    :price => sheet.price
+    :premium => sheet.premium
+    :rate => sheet.rate
+    :charges => as_figure(sheet.charges)
+    :vat => sheet.vat
+    :sum => as_figure(@their_total - sheet.slip)
+  }
+}
+
+fn usual_places(line: Line, unit: Unit) -> Int {
+  if line.is_weight() { unit.places } else { line.places }
+}
+
+// What their paperwork would show on a line, if they'd worked from `sheet`. A figure that's worked
+// out gets one more place than usual, and the others are given in full.
+pub fn Inquiry.expected(self, sheet: Worksheet, line: Line) -> Reading {
+  unit = match line {
+    :weight => sheet.weight.unit
+    :priced_weight => sheet.priced_weight().unit
+    else => Unit.gram
+  }
+
+  exact = @figure_on(sheet, line, unit)
+  is_worked_out = line is :priced_weight | :ounces
+  places = usual_places(line, unit) + (if is_worked_out { 1 } else { 0 })
+  figure = if is_worked_out { figures.rounded(exact, places) } else { exact }
+  Reading { line, written: Written { figure, places }, unit }
+}
+
+// Paperwork rounds what it shows, so a figure agrees with a reading if it rounds to that reading.
+pub fn Reading.agrees_with(self, figure: Figure) -> Bool {
+  places = max(@written.places, usual_places(@line, @unit))
+  figure == @written.figure or figures.rounded(figure, places) == @written.figure
+}
+
+pub fn Inquiry.contradicts(self, sheet: Worksheet, reading: Reading) -> Bool {
+  not reading.agrees_with(@figure_on(sheet, reading.line, reading.unit))
+}
+
+// Whether `sheet` agrees with every confirmed figure.
+pub fn Inquiry.allows(self, sheet: Worksheet) -> Bool {
+  claim result == (every reading in @readings { not @contradicts(sheet, reading) })
+
+  not @readings.any(reading => @contradicts(sheet, reading))
+}

@@ -1,0 +1,38 @@
+import ./parcels { billed, kilobar, reads }
+
+fn is_allowed(reading: Reading) -> Bool { billed(470_000, readings: [reading]).allows(kilobar()) }
+
+test "a figure agrees to as many places as the paperwork gives" {
+  expect is_allowed(reads(:ounces, "31.99"))
+  expect is_allowed(reads(:ounces, "31.98999"))
+  expect not is_allowed(reads(:ounces, "31.99000"))
+  expect not is_allowed(reads(:ounces, "31.989"))
+}
+
+test "a short figure isn't taken for a rough one" {
+  expect not is_allowed(reads(:rate, "3.67"))
+  expect not is_allowed(reads(:ounces, "32"))
+  expect not is_allowed(reads(:priced_weight, "1", unit: :kilogram))
+}
+
+test "the same weight agrees in any unit, and the same number in another unit doesn't" {
+  expect is_allowed(reads(:weight, "1", unit: :kilogram))
+  expect is_allowed(reads(:weight, "85.74", unit: :tola))
+  expect is_allowed(reads(:weight, "32.151", unit: :troy_ounce))
+  expect not is_allowed(reads(:weight, "1000", unit: :tola))
+}
+
+test "their lines add up to their total, unless the total slipped" {
+  inquiry = billed(470_000, readings: [reads(:sum, "469,100")])
+  expect not inquiry.allows(kilobar())
+  expect inquiry.allows(Worksheet { ..kilobar(), slip: 900 })
+}
+
+test "one contradiction is enough" {
+  expect not billed(1, readings: [reads(:purity, "995"), reads(:vat, "5")]).allows(kilobar())
+}
+
+test "a worksheet agrees with what it's expected to show" (sheet: Worksheet, line: Line) {
+  inquiry = billed(470_000)
+  expect not inquiry.contradicts(sheet, inquiry.expected(sheet, line))
+}
