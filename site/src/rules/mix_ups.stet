@@ -1,0 +1,99 @@
+// A mix-up is one line on which their worksheet may differ from ours. It doesn't say who is right.
+import ./figures { Money }
+import ./paperwork { Inquiry, Line, Reading }
+import ./worksheet {
+  Basis, Conversion, Mass, Percent, Premium, Price, Purity, Rate, Sum, Weight, Worksheet,
+}
+
+// What their worksheet has in place of ours.
+pub type Change =
+  | weight(Mass)
+  | purity(Purity)
+  | basis(Basis)
+  | stated_weight(Mass)
+  | conversion(Conversion)
+  | stated_ounces(Weight)
+  | price(Price)
+  | premium(Premium)
+  | rate(Rate)
+  | charges(Sum)
+  | vat(Percent)
+  | slip(Sum)
+
+// Why a change was tried. `rarity` is a judgment of how seldom that happens, and only puts the
+// explanations in order.
+pub table Cause  | rarity: Int {
+  on_paper       | 1
+  known_price    | 2
+  trade_practice | 3
+  transposed     | 4
+  wrong_unit     | 4
+  rounding       | 4
+  decimal_point  | 5
+  oddity         | 5
+  fitted_price   | 7
+}
+
+pub data MixUp { change: Change, cause: Cause }
+
+// The line of their paperwork on which the mix-up would first show.
+pub fn MixUp.line(self) -> Line {
+  match @change {
+    :weight(_) => :weight
+    :purity(_) => :purity
+    :basis(_) | :stated_weight(_) => :priced_weight
+    :conversion(_) | :stated_ounces(_) => :ounces
+    :price(_) => :price
+    :premium(_) => :premium
+    :rate(_) => :rate
+    :charges(_) => :charges
+    :vat(_) => :vat
+    :slip(_) => :sum
+  }
+}
+
+pub fn changed(sheet: Worksheet, change: Change) -> Worksheet {
+  match change {
+    :weight(weight) => Worksheet { ..sheet, weight }
+    :purity(purity) => Worksheet { ..sheet, purity }
+    :basis(basis) => Worksheet { ..sheet, basis }
+    :stated_weight(mass) => Worksheet { ..sheet, stated_weight: mass }
+    :conversion(conversion) => Worksheet { ..sheet, conversion }
+    :stated_ounces(ounces) => Worksheet { ..sheet, stated_ounces: ounces }
+    :price(price) => Worksheet { ..sheet, price }
+    :premium(premium) => Worksheet { ..sheet, premium }
+    :rate(rate) => Worksheet { ..sheet, rate }
+    :charges(charges) => Worksheet { ..sheet, charges }
+    :vat(vat) => Worksheet { ..sheet, vat }
+    :slip(slip) => Worksheet { ..sheet, slip }
+  }
+}
+
+// The worksheet with each of the mix-ups made in it.
+pub fn applied(sheet: Worksheet, mix_ups: [MixUp]) -> Worksheet {
+  last = mix_ups.last() else return sheet
+  changed(applied(sheet, mix_ups[..mix_ups.size - 1]), last.change)
+}
+
+// How much of their total the mix-ups don't account for.
+pub fn remainder_after(inquiry: Inquiry, mix_ups: [MixUp]) -> Money {
+  inquiry.their_total - applied(inquiry.ours, mix_ups).total()
+}
+
+// The change that puts a reading into a worksheet, or none if no worksheet could hold that figure.
+pub fn change_to(reading: Reading, their_total: Sum) -> Change? {
+  figure = reading.written.figure
+  amount = Money.from_decimal(figure, :half_up)
+  match reading.line {
+    :weight => :weight(Mass { amount: try Weight.of(figure), unit: reading.unit })
+    :purity => :purity(try Purity.of(figure))
+    :priced_weight => :stated_weight(Mass { amount: try Weight.of(figure), unit: reading.unit })
+    :ounces => :stated_ounces(try Weight.of(figure))
+    :price => :price(try Price.of(figure))
+    :premium => :premium(try Premium.of(figure))
+    :rate => :rate(try Rate.of(figure))
+    :charges => :charges(try Sum.of(try amount))
+    :vat => :vat(try Percent.of(figure))
+    :sum => :slip(try Sum.of(their_total - (try amount)))
+  }
+}
