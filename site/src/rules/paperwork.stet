@@ -9,7 +9,7 @@ import ./worksheet { Price, Sum, Terms, Unit, Worksheet }
 pub table Line  | label: Str         | places: Int {
   weight        | "Gross weight"     | 2
   purity        | "Purity"           | 1
-  priced_weight | "Pure weight"      | 2
+  priced_weight | "Weight priced"    | 2
   ounces        | "Ounces"           | 2
   price         | "Gold price"       | 2
   premium       | "Premium"          | 2
@@ -22,6 +22,9 @@ pub table Line  | label: Str         | places: Int {
 pub Line is Json
 
 pub fn Line.is_weight(self) -> Bool { self is :weight | :priced_weight }
+
+// Whether the line's figure follows from the lines above it.
+pub fn Line.is_worked_out(self) -> Bool { self is :priced_weight | :ounces }
 
 pub fn Line.applies_to(self, terms: Terms) -> Bool {
   match self {
@@ -87,9 +90,8 @@ pub fn Inquiry.expected(self, sheet: Worksheet, line: Line) -> Reading {
   }
 
   exact = @figure_on(sheet, line, unit)
-  is_worked_out = line is :priced_weight | :ounces
-  places = usual_places(line, unit) + (if is_worked_out { 1 } else { 0 })
-  figure = if is_worked_out { figures.rounded(exact, places) } else { exact }
+  places = usual_places(line, unit) + (if line.is_worked_out() { 1 } else { 0 })
+  figure = if line.is_worked_out() { figures.rounded(exact, places) } else { exact }
   Reading { line, written: Written { figure, places }, unit }
 }
 

@@ -1,0 +1,95 @@
+// The ordinary misunderstandings that are worth trying on a parcel.
+import ./figures { Figure, Money }
+import ./mix_ups { Cause, Change, MixUp, change_to }
+import ./paperwork { Inquiry, Line, as_figure }
+import ./worksheet {
+  Basis, Conversion, Mass, Percent, Premium, Price, Purity, Rate, Sum, Unit, Weight, Worksheet,
+}
+
+const standard_purities: List<Purity> = [999.9, 999, 995, 916.7, 916, 875, 750]
+
+// The dirham is pegged at 3.6725 to the dollar, and dealers quote a little to either side.
+const usual_rates: List<Rate> = [3.6725, 3.67, 3.673, 3.674, 3.675, 3.68]
+
+const usual_vat: List<Percent> = [0, 5]
+
+// Returns the mix-ups to try, in the order of their lines. Each is there once, and changes
+// something.
+pub fn mix_ups_for(inquiry: Inquiry) -> List<MixUp> {
+  ours = inquiry.ours
+  all = of_weight(ours.weight)
+    + of_purity(ours.purity)
+    + of_method()
+    + of_price(inquiry)
+    + of_extras(ours)
+    + of_total(inquiry.their_total)
+    + from_paperwork(inquiry)
+
+  var kept = List<MixUp>()
+  for mix_up in all {
+    if not mix_up.line().applies_to(ours.terms) { continue }
+    if mix_ups.changed(ours, mix_up.change) == ours { continue }
+    if not kept.any(other => other.change == mix_up.change) { kept.push(mix_up) }
+  }
+
+  kept.sorted_by(mix_up => Int(mix_up.line()))
+}
+
+fn because(cause: Cause, changes: [Change]) -> List<MixUp> {
+  changes.map(change => MixUp { change, cause })
+}
+
+// What a figure becomes when it's miscopied. `change_for` gives none for one that's out of range.
+fn miscopied(figure: Figure, places: Int, change_for: fn(Figure) -> Change?) -> List<MixUp> {
+  shifted: List<Figure> = [figure * 10, figure.div(10, :half_up)]
+  because(:transposed, figures.transpositions(figure, places).filter_map(change_for))
+    + because(:decimal_point, shifted.filter_map(change_for))
+}
+
+fn of_weight(weight: Mass) -> List<MixUp> {
+  because(:wrong_unit, Unit.all.map(unit => Change.weight(Mass { ..weight, unit })))
+    + miscopied(weight.amount, weight.unit.places, figure => {
+      Change.weight(Mass { ..weight, amount: try Weight.of(figure) })
+    })
+}
+
+fn of_purity(ours: Purity) -> List<MixUp> {
+  because(:trade_practice, standard_purities.map(purity => Change.purity(purity)))
+    + miscopied(ours, 1, figure => Change.purity(try Purity.of(figure)))
+}
+
+fn of_method() -> List<MixUp> {
+  because(:trade_practice, [:basis(:gross), :basis(:pure)])
+    + because(:oddity, [:basis(:purity_twice)])
+    + because(:wrong_unit, [:conversion(:ordinary_ounce)])
+    + because(:rounding, [:basis(:pure_rounded)])
+    + because(:rounding, Conversion.all.map(conversion => Change.conversion(conversion)))
+}
+
+fn of_price(inquiry: Inquiry) -> List<MixUp> {
+  because(:known_price, inquiry.other_prices.map(price => Change.price(price)))
+    + miscopied(inquiry.ours.price, 2, figure => Change.price(try Price.of(figure)))
+}
+
+fn of_extras(ours: Worksheet) -> List<MixUp> {
+  because(:trade_practice, [:premium(0), :charges(0)])
+    + because(:oddity, [:premium(-ours.premium)])
+    + because(:trade_practice, usual_rates.map(rate => Change.rate(rate)))
+    + because(:trade_practice, usual_vat.map(vat => Change.vat(vat)))
+}
+
+// A total that was transposed is found backwards, by swapping the digits of theirs.
+fn of_total(their_total: Sum) -> List<MixUp> {
+  slips = figures.transpositions(as_figure(their_total), 2).filter_map(meant => {
+    Change.slip(try Sum.of(their_total - (try Money.from_decimal(meant, :half_up))))
+  })
+
+  because(:transposed, slips)
+}
+
+// Their paperwork may have a figure that nobody would have guessed. Those that are worked out from
+// other lines are left out here, since the search should find what led to them.
+fn from_paperwork(inquiry: Inquiry) -> List<MixUp> {
+  given = inquiry.readings.filter(reading => not reading.line.is_worked_out())
+  because(:on_paper, given.filter_map(reading => change_to(reading, inquiry.their_total)))
+}
