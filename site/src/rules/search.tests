@@ -1,0 +1,78 @@
+import ./mix_ups { Change }
+import ./parcels { billed, kilobar, reads }
+import ./worksheet { Mass, Sum }
+
+fn changes(inquiry: Inquiry) -> List<List<Change>> {
+  explanations(inquiry).map(found => found.mix_ups.map(mix_up => mix_up.change))
+}
+
+test "totals that agree need no mix-up" {
+  expect changes(billed(469_932.99)) == [[]]
+  expect explanations(billed(469_933))[0].remainder == 0.01
+}
+
+// The fitted price is good to a fil of the total, which here is a ten-thousandth of a dollar.
+test "one mix-up is found, and comes before a price that would do as well" {
+  expect changes(billed(472_294.47)) == [[:basis(:gross)], [:price(4020.1006)]]
+}
+
+test "three mix-ups are found together" {
+  inquiry = Inquiry { ..billed(497_149.00), other_prices: [4010] }
+  expect changes(inquiry)[0] == [:basis(:gross), :price(4010), :vat(5)]
+}
+
+test "a transposed total is found" { expect changes(billed(496_932.99))[0] == [:slip(27_000)] }
+
+test "a confirmed figure drops the explanations that contradict it" {
+  expect changes(billed(472_294.47, readings: [reads(:price, "4000")])) == [[:basis(:gross)]]
+  expect changes(billed(472_294.47, readings: [reads(:priced_weight, "995")]))
+    == [[:price(4020.1006)]]
+}
+
+test "a figure that nobody would have guessed is taken from their paperwork" {
+  found = explanations(billed(470_182.99, readings: [reads(:charges, "250")]))
+  expect found[0].mix_ups == [MixUp { change: :charges(250), cause: :on_paper }]
+  expect found[0].is_confirmed
+}
+
+test "equal totals are looked into if their paperwork differs from ours" {
+  inquiry = billed(469_932.99, readings: [reads(:charges, "250")])
+  expect changes(inquiry)[0] == [:price(3997.872), :charges(250)]
+}
+
+test "a price is fitted only within three percent of ours" {
+  expect changes(billed(484_030.98)).has([:price(4120)])
+  expect changes(billed(484_032.16)).all(found => found.size > 1)
+}
+
+type Pick = Int where 0 <= it < 1000
+
+fn odd_parcel() -> Worksheet {
+  weight = Mass { amount: 1243.5, unit: :gram }
+  Worksheet { ..kilobar(), weight, purity: 916, price: 4012.35, premium: 1.5, charges: 120 }
+}
+
+// Makes up a supplier, who makes up to three of the mix-ups in the catalog.
+fn planted(picks: [Pick]) -> List<MixUp> {
+  inquiry = Inquiry { ours: odd_parcel(), their_total: 0, other_prices: [4031.2] }
+  options = catalog.mix_ups_for(inquiry)
+  var chosen = List<MixUp>()
+  for pick in picks {
+    mix_up = options[pick % options.size]
+    if chosen.all(other => other.line() != mix_up.line()) { chosen.push(mix_up) }
+  }
+
+  chosen.sorted_by(mix_up => Int(mix_up.line()))
+}
+
+test "any three mix-ups are found, unless fewer of them will do" (a: Pick, b: Pick, c: Pick) {
+  set_time_limit(120s)
+  truth = planted([a, b, c])
+  sheet = applied(odd_parcel(), truth)
+  their_total = Sum.of(sheet.total()) else return
+  inquiry = Inquiry { ours: odd_parcel(), their_total, other_prices: [4031.2] }
+  expect explanations(inquiry).any(found => {
+    found.mix_ups.all(mix_up => truth.has(mix_up))
+      or paper_of(inquiry, found.mix_ups) == paper_of(inquiry, truth)
+  })
+}
