@@ -1,0 +1,52 @@
+// Which line of their paperwork to ask for next.
+import ./confirmation { witnesses }
+import ./mix_ups { applied }
+import ./paperwork { Inquiry, Line, Reading }
+import ./search { Explanation }
+
+// What each of the explanations expects a line to say.
+pub fn expectations(inquiry: Inquiry, standing: [Explanation], line: Line) -> List<Reading> {
+  standing.map(found => inquiry.expected(applied(inquiry.ours, found.mix_ups), line))
+}
+
+// Counts the pairs of explanations that expect different figures on a line, taking each pair both
+// ways round. Reading the line tells those pairs apart.
+pub fn separation(inquiry: Inquiry, standing: [Explanation], line: Line) -> Int {
+  expected = expectations(inquiry, standing, line)
+  expected.sum(one => expected.count(other => other != one))
+}
+
+pub fn is_open(inquiry: Inquiry, line: Line) -> Bool {
+  line.applies_to(inquiry.ours.terms)
+    and inquiry.reading_of(line) is none
+    and not inquiry.missing.has(line)
+}
+
+// Whether the likeliest explanation can't be confirmed without the line.
+pub fn is_needed(standing: [Explanation], line: Line) -> Bool {
+  likeliest = standing.first() else return false
+  likeliest.mix_ups.any(mix_up => witnesses(mix_up).has(line))
+}
+
+// Returns the open line that best separates the explanations. Of those that do equally well, it
+// prefers one that the likeliest explanation needs, and then the first on the page.
+pub fn best_line(inquiry: Inquiry, standing: [Explanation]) -> Line? {
+  claim (result is none) == (every line: Line { not is_open(inquiry, line) })
+  claim if result is some(best) {
+    every line: Line {
+      if is_open(inquiry, line) {
+        separation(inquiry, standing, line) <= separation(inquiry, standing, best)
+      }
+    }
+  }
+
+  // The clerk is never sent to look for a line twice, or for one that such an invoice can't have.
+  claim if result is some(best) {
+    (every reading in inquiry.readings { reading.line != best })
+      and not inquiry.missing.has(best)
+      and best.applies_to(inquiry.ours.terms)
+  }
+
+  open = Line.all.filter(line => is_open(inquiry, line))
+  open.max_by(line => (separation(inquiry, standing, line), is_needed(standing, line), -Int(line)))
+}

@@ -1,0 +1,36 @@
+import ./mix_ups { Change, MixUp }
+import ./parcels { billed, reads }
+
+fn supposing(changes: [Change]) -> Explanation {
+  search.assess(billed(1), changes.map(change => MixUp { change, cause: :oddity }))
+}
+
+fn rivals() -> List<Explanation> {
+  [
+    supposing([:basis(:gross), :vat(5)]),
+    supposing([:purity(999), :vat(5)]),
+    supposing([:conversion(:at_31_1)]),
+    supposing([:price(4010)]),
+  ]
+}
+
+test "a line is scored by the pairs that it tells apart" {
+  scores = Line.all.map(line => separation(billed(1), rivals(), line) / 2)
+  expect scores == [0, 3, 5, 6, 3, 0, 0, 0, 4, 0]
+}
+
+test "the best line is asked for, unless it has been read or isn't there" {
+  expect best_line(billed(1), rivals()) == Line.ounces
+  expect best_line(Inquiry { ..billed(1), missing: [:ounces] }, rivals()) == Line.priced_weight
+  read = billed(1, readings: [reads(:priced_weight, "995")])
+  expect best_line(Inquiry { ..read, missing: [:ounces] }, rivals()) == Line.vat
+}
+
+test "with one explanation left, the line that would confirm it is asked for" {
+  expect best_line(billed(1), [supposing([:rate(3.675)])]) == Line.rate
+}
+
+test "with none left, the lines are asked for from the top, until there are no more" {
+  expect best_line(billed(1), []) == Line.weight
+  expect best_line(Inquiry { ..billed(1), missing: Line.all }, []) is none
+}
