@@ -1,5 +1,7 @@
-// The parcel that most tests of the rules start from.
+// The parcels that tests of the rules start from.
+import ./catalog
 import ./figures
+import ./mix_ups { MixUp }
 import ./paperwork { Inquiry, Line, Reading }
 import ./worksheet { Mass, Sum, Unit, Worksheet }
 
@@ -19,4 +21,24 @@ pub fn billed(their_total: Sum, readings: List<Reading> = []) -> Inquiry {
 
 pub fn reads(line: Line, text: Str, unit: Unit = :gram) -> Reading {
   Reading { line, written: figures.read(text) else panic("that isn't a figure"), unit }
+}
+
+pub type Pick = Int where 0 <= it < 1000
+
+pub fn odd_parcel() -> Worksheet {
+  weight = Mass { amount: 1243.5, unit: :gram }
+  Worksheet { ..kilobar(), weight, purity: 916, price: 4012.35, premium: 1.5, charges: 120 }
+}
+
+// Makes up a supplier, who makes up to three of the mix-ups in the catalog.
+pub fn planted(picks: [Pick]) -> List<MixUp> {
+  inquiry = Inquiry { ours: odd_parcel(), their_total: 0, other_prices: [4031.2] }
+  options = catalog.mix_ups_for(inquiry)
+  var chosen = List<MixUp>()
+  for pick in picks {
+    mix_up = options[pick % options.size]
+    if chosen.all(other => other.line() != mix_up.line()) { chosen.push(mix_up) }
+  }
+
+  chosen.sorted_by(mix_up => Int(mix_up.line()))
 }

@@ -3,6 +3,7 @@ import ./catalog
 import ./confirmation { is_confirmed, is_match }
 import ./figures { Figure, Money }
 import ./mix_ups { MixUp, applied, changed, remainder_after }
+import ./paper_trail
 import ./paperwork { Inquiry, Line }
 import ./worksheet { Price, Worksheet }
 
@@ -23,15 +24,16 @@ pub fn explanations(inquiry: Inquiry) -> List<Explanation> {
     }
   }
 
-  claim every found in result { found.mix_ups.size <= 3 and is_match(inquiry, found.mix_ups) }
+  claim every found in result { is_match(inquiry, found.mix_ups) }
   claim every found in result { found == assess(inquiry, found.mix_ups) }
+
+  var proposed = simplest_matches(inquiry)
+  if proposed.is_empty() { proposed.push(paper_trail.differences(inquiry)) }
 
   // The search only proposes, and this decides.
   var standing = List<Explanation>()
-  for mix_ups in proposals(inquiry) {
-    if mix_ups.size <= most_mix_ups
-        and is_match(inquiry, mix_ups)
-        and inquiry.allows(applied(inquiry.ours, mix_ups)) {
+  for mix_ups in proposed {
+    if is_match(inquiry, mix_ups) and inquiry.allows(applied(inquiry.ours, mix_ups)) {
       standing.push(assess(inquiry, mix_ups))
     }
   }
@@ -53,7 +55,7 @@ pub fn assess(inquiry: Inquiry, mix_ups: [MixUp]) -> Explanation {
 
 // The matches that have nothing spare in them, and of those that would look alike on paper, only
 // the likeliest.
-fn proposals(inquiry: Inquiry) -> List<List<MixUp>> {
+fn simplest_matches(inquiry: Inquiry) -> List<List<MixUp>> {
   var matches = List<List<MixUp>>()
   extend(inquiry, inquiry.ours, [], catalog.mix_ups_for(inquiry), edit matches)
   matches.sort_by(mix_ups => mix_ups.sum(mix_up => mix_up.cause.rarity))

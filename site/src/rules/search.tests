@@ -1,6 +1,6 @@
 import ./mix_ups { Change }
-import ./parcels { billed, kilobar, reads }
-import ./worksheet { Mass, Sum }
+import ./parcels { Pick, billed, odd_parcel, planted, reads }
+import ./worksheet { Sum }
 
 fn changes(inquiry: Inquiry) -> List<List<Change>> {
   explanations(inquiry).map(found => found.mix_ups.map(mix_up => mix_up.change))
@@ -45,33 +45,15 @@ test "a price is fitted only within three percent of ours" {
   expect changes(billed(484_032.16)).all(found => found.size > 1)
 }
 
-type Pick = Int where 0 <= it < 1000
-
-fn odd_parcel() -> Worksheet {
-  weight = Mass { amount: 1243.5, unit: :gram }
-  Worksheet { ..kilobar(), weight, purity: 916, price: 4012.35, premium: 1.5, charges: 120 }
-}
-
-// Makes up a supplier, who makes up to three of the mix-ups in the catalog.
-fn planted(picks: [Pick]) -> List<MixUp> {
-  inquiry = Inquiry { ours: odd_parcel(), their_total: 0, other_prices: [4031.2] }
-  options = catalog.mix_ups_for(inquiry)
-  var chosen = List<MixUp>()
-  for pick in picks {
-    mix_up = options[pick % options.size]
-    if chosen.all(other => other.line() != mix_up.line()) { chosen.push(mix_up) }
-  }
-
-  chosen.sorted_by(mix_up => Int(mix_up.line()))
-}
-
 test "any three mix-ups are found, unless fewer of them will do" (a: Pick, b: Pick, c: Pick) {
   set_time_limit(120s)
   truth = planted([a, b, c])
   sheet = applied(odd_parcel(), truth)
   their_total = Sum.of(sheet.total()) else return
   inquiry = Inquiry { ours: odd_parcel(), their_total, other_prices: [4031.2] }
-  expect explanations(inquiry).any(found => {
+  standing = explanations(inquiry)
+  expect standing.all(found => found.mix_ups.size <= 3)
+  expect standing.any(found => {
     found.mix_ups.all(mix_up => truth.has(mix_up))
       or paper_of(inquiry, found.mix_ups) == paper_of(inquiry, truth)
   })

@@ -1,0 +1,62 @@
+// Where an inquiry stands. The page draws its conclusions from nothing but this.
+import ./mix_ups { MixUp, applied }
+import ./paper_trail
+import ./paperwork { Inquiry, Line, Reading }
+import ./questions
+import ./search { Explanation }
+
+pub type Verdict = agreed | confirmed | possible | unexplained
+
+// An explanation that stood until `reading` contradicted it.
+pub data Dropped { mix_ups: List<MixUp>, reading: Reading }
+
+// `leading` is the first of `standing`. If there are none, it's as much as the paperwork shows.
+pub data Findings {
+  verdict: Verdict,
+  standing: List<Explanation>,
+  leading: Explanation,
+  next_line: Line?,
+}
+
+pub fn Findings.new(inquiry: Inquiry) -> Findings {
+  claim result.standing == search.explanations(inquiry)
+  claim if result.standing.first() is some(first) { result.leading == first }
+  claim (result.verdict == :confirmed) == result.leading.is_confirmed
+  claim if result.verdict is :possible | :unexplained {
+    result.next_line == questions.best_line(inquiry, result.standing)
+  }
+
+  standing = search.explanations(inquiry)
+  leading = standing.first() else search.assess(inquiry, paper_trail.differences(inquiry))
+  verdict = verdict_on(leading.is_confirmed, not standing.is_empty(), leading.mix_ups.is_empty())
+  is_settled = verdict is :agreed | :confirmed
+  next_line = if is_settled { none } else { questions.best_line(inquiry, standing) }
+  Findings { verdict, standing, leading, next_line }
+}
+
+table verdict_on(is_confirmed: Bool, is_match: Bool, is_unchanged: Bool) -> Verdict {
+  true  | _     | _     => :confirmed
+  false | false | _     => :unexplained
+  false | true  | true  => :agreed
+  false | true  | false => :possible
+}
+
+// Goes back through the interview, and returns what each reading ruled out, the latest first.
+pub fn dropped(inquiry: Inquiry) -> List<Dropped> {
+  claim every gone in result {
+    inquiry.readings.has(gone.reading)
+      and inquiry.contradicts(applied(inquiry.ours, gone.mix_ups), gone.reading)
+  }
+
+  var all = List<Dropped>(), earlier = copy inquiry
+  for i, reading in reverse inquiry.readings {
+    earlier.readings.truncate(i)
+    for found in search.explanations(earlier) {
+      if inquiry.contradicts(applied(inquiry.ours, found.mix_ups), reading) {
+        all.push(Dropped { mix_ups: found.mix_ups, reading })
+      }
+    }
+  }
+
+  all
+}

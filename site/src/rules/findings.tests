@@ -1,0 +1,77 @@
+import ./mix_ups { Change }
+import ./parcels { Pick, billed, odd_parcel, planted, reads }
+import ./worksheet { Mass, Sum, Worksheet }
+
+fn changes(found: Explanation) -> List<Change> { found.mix_ups.map(mix_up => mix_up.change) }
+
+test "a match goes from possible to confirmed as the paperwork comes in" {
+  expect Findings(billed(493_429.64)).verdict == :possible
+  seen = Findings(billed(493_429.64, readings: [reads(:vat, "5")]))
+  expect seen.verdict == :confirmed and seen.next_line is none
+}
+
+test "totals that agree need no interview" {
+  findings = Findings(billed(469_932.99))
+  expect findings.verdict == :agreed and findings.next_line is none
+}
+
+test "when nothing matches, only what the paperwork shows is bridged" {
+  findings = Findings(billed(493_529.64, readings: [reads(:price, "4000"), reads(:vat, "5")]))
+  expect findings.verdict == :unexplained and findings.standing.is_empty()
+  expect changes(findings.leading) == [:vat(5)] and findings.leading.remainder == 100
+  expect findings.next_line == Line.weight
+}
+
+test "more than three differences are accepted if they're all on paper" {
+  readings: List<Reading> = [
+    reads(:vat, "5"), reads(:price, "4010"), reads(:charges, "100"), reads(:premium, "2"),
+  ]
+  findings = Findings(billed(495_014.93, readings: readings))
+  expect findings.verdict == :confirmed
+  expect changes(findings.leading) == [:price(4010), :premium(2), :charges(100), :vat(5)]
+}
+
+test "ounces that were cut short are confirmed once the weight behind them is seen" {
+  ounces = reads(:ounces, "31.989")
+  expect Findings(billed(469_918.41, readings: [ounces])).verdict == :possible
+  findings = Findings(billed(469_918.41, readings: [ounces, reads(:priced_weight, "995")]))
+  expect findings.verdict == :confirmed and changes(findings.leading) == [:stated_ounces(31.989)]
+}
+
+test "each dropped explanation is put down to the figure that ruled it out" {
+  (price, priced) = (reads(:price, "4000"), reads(:priced_weight, "995"))
+  gone = dropped(billed(472_294.47, readings: [price, priced]))
+  expect gone.map(it => (it.mix_ups[0].line(), it.reading))
+    == [(Line.priced_weight, priced), (Line.price, price)]
+}
+
+// Answers each question truthfully from their worksheet, until there are no more.
+fn interview(theirs: Worksheet) -> (Inquiry, Findings)? {
+  their_total = try Sum.of(theirs.total())
+  var inquiry = Inquiry { ours: odd_parcel(), their_total, other_prices: [4031.2] }
+  loop {
+    findings = Findings(inquiry)
+    line = findings.next_line else return (inquiry, findings)
+    inquiry.readings.push(inquiry.expected(theirs, line))
+  }
+}
+
+test "an interview confirms no line that isn't really different" (a: Pick, b: Pick, c: Pick) {
+  set_time_limit(240s)
+  truth = planted([a, b, c])
+  (_, findings) = interview(applied(odd_parcel(), truth)) else return
+  if findings.verdict == :confirmed {
+    expect findings.leading.mix_ups.all(found => truth.any(real => real.line() == found.line()))
+  }
+
+  // Only rounding can be too fine for paperwork to show.
+  expect findings.verdict == :confirmed or truth.any(real => real.cause == :rounding)
+}
+
+test "an interview gets to the bottom of figures that aren't in the catalog" {
+  weight = Mass { amount: 1201.77, unit: :gram }
+  theirs = Worksheet { ..odd_parcel(), weight, price: 4300.1, rate: 3.6712, charges: 55 }
+  (_, findings) = interview(theirs) else panic("that's a Sum")
+  expect findings.verdict == :confirmed
+  expect changes(findings.leading) == [:weight(weight), :price(4300.1), :rate(3.6712), :charges(55)]
+}
