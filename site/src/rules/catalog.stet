@@ -67,7 +67,11 @@ fn of_method() -> List<MixUp> {
 }
 
 fn of_price(inquiry: Inquiry) -> List<MixUp> {
-  because(:known_price, inquiry.other_prices.map(price => Change.price(price)))
+  nearby = [
+    (inquiry.price_day_before, Cause.day_before),
+    (inquiry.price_day_after, Cause.day_after),
+  ]
+  nearby.filter_map(((price, cause)) => MixUp { change: :price(try price), cause })
     + miscopied(inquiry.ours.price, 2, figure => Change.price(try Price.of(figure)))
 }
 

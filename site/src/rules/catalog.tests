@@ -22,7 +22,12 @@ test "a slip is what was written, less what was meant" {
 
 test "nearby prices and figures from their paperwork are tried, once each" {
   readings: List<paperwork.Reading> = [reads(:price, "4010"), reads(:charges, "75")]
-  inquiry = Inquiry { ..billed(470_000, readings: readings), other_prices: [4010, 3990, 4010] }
+  inquiry = Inquiry {
+    ..billed(470_000, readings: readings),
+    price_day_before: 4010,
+    price_day_after: 3990,
+  }
+
   expect changes_on(:price, inquiry)[..2] == [:price(4010), :price(3990)]
   expect changes_on(:price, inquiry).count(change => change == :price(4010)) == 1
   expect changes_on(:charges, inquiry) == [:charges(75)]

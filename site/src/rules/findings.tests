@@ -48,7 +48,7 @@ test "each dropped explanation is put down to the figure that ruled it out" {
 // Answers each question truthfully from their worksheet, until there are no more.
 fn interview(theirs: Worksheet) -> (Inquiry, Findings)? {
   their_total = try Sum.of(theirs.total())
-  var inquiry = Inquiry { ours: odd_parcel(), their_total, other_prices: [4031.2] }
+  var inquiry = Inquiry { ours: odd_parcel(), their_total, price_day_before: 4031.2 }
   loop {
     findings = Findings(inquiry)
     line = findings.next_line else return (inquiry, findings)

@@ -24,7 +24,8 @@ pub type Change =
 // explanations in order.
 pub table Cause  | rarity: Int {
   on_paper       | 1
-  known_price    | 2
+  day_before     | 2
+  day_after      | 2
   trade_practice | 3
   transposed     | 4
   wrong_unit     | 4

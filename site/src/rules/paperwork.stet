@@ -37,12 +37,12 @@ pub fn Line.applies_to(self, terms: Terms) -> Bool {
 // A figure that the clerk has confirmed from their paperwork. Only a weight uses `unit`.
 pub data Reading { line: Line, written: Written, unit: Unit = :gram }
 
-// Everything that's known about one gap. `other_prices` are those that we know from nearby days,
-// and `missing` are the lines that their paperwork doesn't have.
+// Everything that's known about one gap. `missing` has the lines that aren't on their paperwork.
 pub data Inquiry {
   ours: Worksheet,
   their_total: Sum,
-  other_prices: List<Price> = [],
+  price_day_before: Price? = none,
+  price_day_after: Price? = none,
   readings: List<Reading> = [],
   missing: List<Line> = [],
 }

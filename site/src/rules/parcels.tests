@@ -32,7 +32,7 @@ pub fn odd_parcel() -> Worksheet {
 
 // Makes up a supplier, who makes up to three of the mix-ups in the catalog.
 pub fn planted(picks: [Pick]) -> List<MixUp> {
-  inquiry = Inquiry { ours: odd_parcel(), their_total: 0, other_prices: [4031.2] }
+  inquiry = Inquiry { ours: odd_parcel(), their_total: 0, price_day_before: 4031.2 }
   options = catalog.mix_ups_for(inquiry)
   var chosen = List<MixUp>()
   for pick in picks {

@@ -17,7 +17,7 @@ test "one mix-up is found, and comes before a price that would do as well" {
 }
 
 test "three mix-ups are found together" {
-  inquiry = Inquiry { ..billed(497_149.00), other_prices: [4010] }
+  inquiry = Inquiry { ..billed(497_149.00), price_day_before: 4010 }
   expect changes(inquiry)[0] == [:basis(:gross), :price(4010), :vat(5)]
 }
 
@@ -50,7 +50,7 @@ test "any three mix-ups are found, unless fewer of them will do" (a: Pick, b: Pi
   truth = planted([a, b, c])
   sheet = applied(odd_parcel(), truth)
   their_total = Sum.of(sheet.total()) else return
-  inquiry = Inquiry { ours: odd_parcel(), their_total, other_prices: [4031.2] }
+  inquiry = Inquiry { ours: odd_parcel(), their_total, price_day_before: 4031.2 }
   standing = explanations(inquiry)
   expect standing.all(found => found.mix_ups.size <= 3)
   expect standing.any(found => {
