@@ -1,0 +1,46 @@
+import ../rules/parcels { billed, reads }
+
+fn filled() -> Draft {
+  var draft = Draft.blank()
+  draft.typed[:weight] = "1,000"
+  draft.typed[:purity] = "0.995"
+  draft.typed[:price] = "4000"
+  draft.typed[:their_total] = "470,000"
+  draft
+}
+
+test "a blank draft says what it still wants" {
+  expect Draft.blank().wanted() == [:weight, :purity, :price, :their_total]
+  expect Draft.blank().inquiry() is none and Draft.blank().problem(:weight) is none
+}
+
+test "a filled draft is an inquiry" { expect filled().inquiry() == billed(470_000) }
+
+test "a field that can't be read stops the inquiry, even if it may be left blank" (field: Field) {
+  var draft = filled()
+  draft.typed[field] = "1,5"
+  expect draft.wanted() == [field] and draft.inquiry() is none
+}
+
+test "the exchange rate doesn't matter unless there's an exchange" {
+  var draft = Draft { ..filled(), terms: :ounces_in_dollars }
+  draft.typed[:rate] = "?"
+  expect draft.inquiry()?.ours.total() == 127_959.97
+}
+
+test "a second answer replaces the first" {
+  var draft = filled()
+  draft.record(:price, "4010", :tola)
+  draft.record(:vat, "5", :gram)
+  draft.record(:price, "4020", :tola)
+  draft.record(:vat, none, :gram)
+  expect draft.inquiry()
+    == Inquiry { ..billed(470_000, readings: [reads(:price, "4020")]), missing: [:vat] }
+}
+
+test "a price that was given in other terms is set aside" {
+  var draft = filled()
+  draft.record(:price, "4010", :gram)
+  draft.record(:purity, "999", :gram)
+  expect Draft { ..draft, terms: :grams_in_dirhams }.inquiry()?.readings == [reads(:purity, "999")]
+}
