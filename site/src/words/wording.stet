@@ -1,0 +1,150 @@
+// How figures and mix-ups are put into words. None of these says whose mistake a mix-up is.
+import ../rules/figures { Figure, Money, show }
+import ../rules/mix_ups { MixUp }
+import ../rules/paperwork { Line, Reading }
+import ../rules/search { Explanation }
+import ../rules/worksheet { Basis, Conversion, Mass, Terms, Worksheet }
+
+pub fn money(amount: Money, terms: Terms) -> Text {
+  "{terms.currency} {figures.show_money(amount)}"
+}
+
+pub fn mass(weight: Mass) -> Text {
+  "{show(weight.amount, weight.unit.places)} {weight.unit.symbol}"
+}
+
+// The unit of a line that isn't a weight.
+pub fn unit_of(line: Line, terms: Terms) -> Text {
+  match line {
+    :weight | :priced_weight => ""
+    :purity => "fine"
+    :ounces => "oz"
+    :price | :premium => "{terms.quoted_in}/{terms.per}"
+    :rate => "AED/USD"
+    :charges | :sum => terms.currency
+    :vat => "%"
+  }
+}
+
+pub fn figure(line: Line, value: Figure, terms: Terms) -> Text {
+  with_unit(show(value, line.places), line, terms)
+}
+
+fn with_unit(number: Str, line: Line, terms: Terms) -> Text {
+  match line {
+    :vat => "{number.strip_suffix(".0") else number}%"
+    :rate => number
+    :charges | :sum => "{terms.currency} {number}"
+    else => "{number} {unit_of(line, terms)}"
+  }
+}
+
+pub fn reading(it: Reading, terms: Terms) -> Text {
+  if it.line.is_weight() {
+    return "{show(it.written.figure, it.written.places)} {it.unit.symbol}"
+  }
+
+  with_unit(show(it.written.figure, max(it.written.places, it.line.places)), it.line, terms)
+}
+
+// A line's name, as it comes in the middle of a sentence.
+pub fn name_of(line: Line) -> Text {
+  if line == :vat { line.label } else { line.label.lower_ascii() }
+}
+
+pub fn list(items: [Text]) -> Text {
+  if items.size < 2 { return items.join("") }
+  "{items[..items.size - 1].join(", ")} and {items[items.size - 1]}"
+}
+
+// This is the only place where an explanation is called confirmed.
+pub fn standing(found: Explanation) -> Str {
+  claim (result == "Confirmed") == found.is_confirmed
+
+  if found.is_confirmed { "Confirmed" } else { "Possibility" }
+}
+
+pub fn title(mix_up: MixUp) -> Text {
+  name = name_of(mix_up.line())
+  match (mix_up.change, mix_up.cause) {
+    (:slip(_), :transposed) => "Digits transposed in the total"
+    (:slip(_), _) => "A total that isn't the sum of its lines"
+    (_, :transposed) => "Digits transposed in the {name}"
+    (_, :decimal_point) => "Decimal point moved in the {name}"
+    (_, :day_before) => "The day before's price"
+    (_, :day_after) => "The day after's price"
+    (_, :fitted_price) => "A price that we haven't seen"
+    (:weight(weight), :wrong_unit) => "Weight taken as {weight.unit.plural}"
+    (:basis(basis), _) => basis_title(basis)
+    (:conversion(conversion), _) => conversion_title(conversion)
+    (:stated_ounces(_), _) => "A different number of ounces"
+    (:premium(_), :oddity) => "Premium and discount swapped"
+    (:charges(_), _) => "Different charges"
+    else => "A different {name}"
+  }
+}
+
+table basis_title(basis: Basis) -> Str {
+  :pure         => "Pure weight priced, not gross"
+  :pure_rounded => "Pure weight rounded"
+  :gross        => "Gross weight priced as pure"
+  :purity_twice => "Purity applied twice"
+}
+
+table conversion_title(conversion: Conversion) -> Str {
+  :exact                       => "Ounces not rounded"
+  :three_places or :two_places => "Ounces rounded"
+  :at_31_1035 or :at_31_1      => "A shortened troy ounce"
+  :ordinary_ounce              => "Ordinary ounces, not troy"
+}
+
+pub table basis(it: Basis) -> Str {
+  :pure         => "the pure weight"
+  :pure_rounded => "the pure weight after rounding"
+  :gross        => "the gross weight"
+  :purity_twice => "the pure weight times the purity again"
+}
+
+pub table conversion(it: Conversion) -> Str {
+  :exact          => "31.1034768 g to the ounce"
+  :three_places   => "ounces to 3 places"
+  :two_places     => "ounces to 2 places"
+  :at_31_1035     => "31.1035 g to the ounce"
+  :at_31_1        => "31.1 g to the ounce"
+  :ordinary_ounce => "28.3495 g to the ounce"
+}
+
+// What their worksheet would have, beside what ours has.
+pub fn detail(mix_up: MixUp, ours: Worksheet, their_total: Money) -> Text {
+  (line, terms) = (mix_up.line(), ours.terms)
+  (theirs, own): (Text, Text) = match mix_up.change {
+    :weight(weight) => (mass(weight), mass(ours.weight))
+    :purity(purity) => (figure(line, purity, terms), show(ours.purity, line.places))
+    :basis(it) => (basis(it), basis(ours.basis))
+    :stated_weight(weight) => (mass(weight), worked_weight(ours))
+    :conversion(it) => (conversion(it), conversion(ours.conversion))
+    :stated_ounces(ounces) =>
+      (figure(line, ounces, terms), show(figures.rounded(ours.ounces(), 3), 3))
+    :price(price) => (price_of(mix_up, price, terms), show(ours.price, line.places))
+    :premium(premium) => (figure(line, premium, terms), show(ours.premium, line.places))
+    :rate(rate) => (figure(line, rate, terms), figure(line, ours.rate, terms))
+    :charges(charges) => (money(charges, terms), figures.show_money(ours.charges))
+    :vat(vat) => (figure(line, vat, terms), figure(line, ours.vat, terms))
+    :slip(slip) => {
+      return "{figures.show_money(their_total)} written for {figures.show_money(their_total - slip)}"
+    }
+  }
+
+  "{theirs}, where we use {own}"
+}
+
+fn worked_weight(ours: Worksheet) -> Text {
+  weight = ours.priced_weight()
+  "{show(figures.rounded(weight.amount, weight.unit.places + 1), 0)} {weight.unit.symbol}"
+}
+
+// A fitted price has more places than anyone would quote.
+fn price_of(mix_up: MixUp, price: Figure, terms: Terms) -> Text {
+  if mix_up.cause != :fitted_price { return figure(:price, price, terms) }
+  "about {figure(:price, figures.rounded(price, 2), terms)}"
+}
