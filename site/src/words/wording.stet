@@ -47,10 +47,12 @@ pub fn reading(it: Reading, terms: Terms) -> Text {
   with_unit(show(it.written.figure, max(it.written.places, it.line.places)), it.line, terms)
 }
 
-// A line's name, as it comes in the middle of a sentence.
-pub fn name_of(line: Line) -> Text {
-  if line == :vat { line.label } else { line.label.lower_ascii() }
+// A label loses its capital in the middle of a sentence.
+pub fn mid_sentence(label: Str) -> Text {
+  if label.starts_with("VAT") { label } else { label.lower_ascii() }
 }
+
+pub fn name_of(line: Line) -> Text { mid_sentence(line.label) }
 
 pub fn list(items: [Text]) -> Text {
   if items.size < 2 { return items.join("") }
@@ -138,7 +140,7 @@ pub fn detail(mix_up: MixUp, ours: Worksheet, their_total: Money) -> Text {
   "{theirs}, where we use {own}"
 }
 
-fn worked_weight(ours: Worksheet) -> Text {
+pub fn worked_weight(ours: Worksheet) -> Text {
   weight = ours.priced_weight()
   "{show(figures.rounded(weight.amount, weight.unit.places + 1), 0)} {weight.unit.symbol}"
 }

@@ -1,0 +1,42 @@
+// The parcel that's on the clerk's desk. Only what she typed is kept, and the rest follows from it.
+import storage
+import widgets/toasts
+import ./entry/draft { Draft, Field }
+import ./entry/examples { Example }
+import ./rules/findings { Findings }
+import ./rules/worksheet { Basis, Conversion, Terms, Unit }
+
+live saved = storage.slot("parcel", Example.scrap.draft())
+
+pub live parcel = @saved.value
+pub live example = examples.behind(@parcel)
+pub live inquiry = @parcel.inquiry()
+pub live found = @inquiry.map(it => Findings(it))
+
+pub fn type_in(field: Field, text: Str) { @saved.change(it => it.typed[field] = text) }
+
+pub fn set_terms(terms: Terms) { @saved.change(it => it.terms = terms) }
+
+pub fn set_unit(unit: Unit) { @saved.change(it => it.unit = unit) }
+
+pub fn set_basis(basis: Basis) { @saved.change(it => it.basis = basis) }
+
+pub fn set_conversion(conversion: Conversion) { @saved.change(it => it.conversion = conversion) }
+
+// Puts another parcel on the desk, and offers the last one back for a while.
+pub action replace_with(next: Draft) {
+  overlap if running
+
+  last = @parcel
+  signer = last.signer
+  @saved.set(Draft { ..next, signer })
+  if is_worth_keeping(last)
+      and await toasts.show_with_button("Your last parcel was cleared.", "Undo", duration: 30s) {
+    @saved.set(last)
+  }
+}
+
+fn is_worth_keeping(parcel: Draft) -> Bool {
+  unsigned = Draft { ..parcel, signer: "" }
+  unsigned != Draft.blank() and Example.all.all(example => example.draft() != unsigned)
+}

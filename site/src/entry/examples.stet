@@ -1,0 +1,91 @@
+// Made-up parcels to try the page on, each with the invoice that its supplier sent.
+import ./draft { Draft, Field }
+
+pub table Example | title: Str {
+  scrap           | "A lot of 22 karat scrap"
+  kilobars        | "Three kilobars"
+  tola_bars       | "Five ten-tola bars"
+  bangles         | "A tray of bangles"
+}
+
+fn filled(fields: [(Field, Str)]) -> Map<Field, Text> {
+  var typed = Draft.blank().typed
+  for (field, text) in fields { typed[field] = text }
+  typed
+}
+
+pub fn Example.draft(self) -> Draft {
+  match self {
+    :scrap => Draft {
+      supplier: "Creekside Metals",
+      reference: "CM-2041",
+      typed: filled([
+        (:weight, "2,487.60"), (:purity, "916"), (:price, "4,412.35"), (:premium, "-4.00"),
+        (:price_day_before, "4,458.10"), (:price_day_after, "4,397.60"),
+        (:their_total, "1,194,941.00"),
+      ]),
+    }
+    :kilobars => Draft {
+      supplier: "Falcon Gate Bullion",
+      reference: "FG-0778",
+      unit: :kilogram,
+      typed: filled([
+        (:weight, "3"), (:purity, "995"), (:price, "4,386.20"), (:premium, "1.50"),
+        (:their_total, "1,555,272.83"),
+      ]),
+    }
+    :tola_bars => Draft {
+      supplier: "Dhow Wharf Trading",
+      reference: "DW-315",
+      terms: :ounces_in_dollars,
+      unit: :tola,
+      typed: filled([
+        (:weight, "50"), (:purity, "999"), (:price, "4,401.75"), (:their_total, "90,644.69"),
+      ]),
+    }
+    :bangles => Draft {
+      supplier: "Wind Tower Jewellers",
+      reference: "WT-1162",
+      terms: :grams_in_dirhams,
+      basis: :gross,
+      typed: filled([
+        (:weight, "186.42"), (:purity, "916"), (:price, "478.25"), (:premium, "18.00"), (:vat, "5"),
+        (:their_total, "97,293.98"),
+      ]),
+    }
+  }
+}
+
+// The headings and figures above the total.
+pub fn Example.invoice(self) -> List<(Str, Str)> {
+  match self {
+    :scrap => [
+      ("Gross weight", "2,478.60 g"), ("Purity", "916.7"), ("Pure weight", "2,272.13 g"),
+      ("Ounces", "73.051"), ("Price, USD/oz", "4,458.10"), ("Premium, USD/oz", "-4.00"),
+      ("Exchange rate", "3.6725"), ("VAT", "0%"),
+    ]
+    :kilobars => [
+      ("Gross weight", "3,000.00 g"), ("Purity", "995.0"), ("Weight priced", "3,000.00 g"),
+      ("Ounces", "96.452"), ("Price, USD/oz", "4,386.20"), ("Premium, USD/oz", "1.50"),
+      ("Exchange rate", "3.6750"), ("VAT", "0%"),
+    ]
+    :tola_bars => [
+      ("Gross weight", "50.00 tola"), ("Purity", "999.0"), ("Pure weight", "49.95 tola"),
+      ("Ounces", "20.551"), ("Price, USD/oz", "4,410.75"), ("VAT", "0%"),
+    ]
+    :bangles => [
+      ("Gross weight", "186.42 g"), ("Purity", "916"), ("Weight priced", "186.42 g"),
+      ("Price, AED/g", "478.25"), ("Making, AED/g", "18.00"), ("Hallmarking", "150.00"),
+      ("VAT", "5%"),
+    ]
+  }
+}
+
+// The example whose invoice the draft is still about, if any.
+pub fn behind(draft: Draft) -> Example? {
+  Example.all.first_where(example => {
+    original = example.draft()
+    original.reference == draft.reference
+      and original.text(:their_total) == draft.text(:their_total)
+  })
+}

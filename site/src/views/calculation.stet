@@ -1,0 +1,132 @@
+// The form for our calculation and their total.
+import ../desk
+import ../entry/draft { Field }
+import ../rules/figures
+import ../rules/worksheet { Basis, Conversion, Terms, Unit, Worksheet }
+import ../words/wording
+
+table terms_label(terms: Terms) -> Str {
+  :ounces_in_dirhams => "USD an ounce, paid in AED"
+  :ounces_in_dollars => "USD an ounce, paid in USD"
+  :grams_in_dirhams  => "AED a gram, paid in AED"
+}
+
+pub view Calculation() {
+  live terms = desk.parcel.terms
+
+  <section class="sheet calculation" aria-labelledby="calculation-title">
+    <h2 id="calculation-title">"Our calculation"</h2>
+    <div class="fields">
+      <FigureField field={:weight}/>
+      <label>
+        "Weighed in"
+        <select value={desk.parcel.unit} on.change={desk.set_unit(value)}>
+          for unit in Unit.all { <option value={unit.name}>{unit.plural}</option> }
+        </select>
+      </label>
+      <label class="across">
+        "Priced in"
+        <select value={@terms} on.change={desk.set_terms(value)}>
+          for choice in Terms.all {
+            <option value={choice.name}>{terms_label(choice)}</option>
+          }
+        </select>
+      </label>
+      <FigureField field={:purity}/>
+      <FigureField field={:price}/>
+      <FigureField field={:premium}/>
+      if @terms.has_exchange() { <FigureField field={:rate}/> }
+      <FigureField field={:charges}/>
+      <FigureField field={:vat}/>
+    </div>
+    <Method/>
+    if desk.parcel.ours() is some(ours) { <Working ours={ours}/> }
+    <h2>"Their figure"</h2>
+    <div class="fields">
+      <div class="across"><FigureField field={:their_total}/></div>
+      <p class="across muted">
+        "If you know the prices on the days either side, they're tried too."
+      </p>
+      <FigureField field={:price_day_before}/>
+      <FigureField field={:price_day_after}/>
+    </div>
+  </section>
+}
+
+// A figure often can't be read until it's finished, so its problem waits until the field is left.
+view FigureField(field: Field) {
+  var is_typing = false
+  live problem = if @is_typing { none } else { desk.parcel.problem(field) }
+
+  <div class="figure-field">
+    <label for="field-{field.name}">{field.label}</label>
+    <span class="input">
+      <input
+        id="field-{field.name}"
+        inputmode={if field is :premium | :charges { "text" } else { "decimal" }}
+        autocomplete="off"
+        placeholder={if field is :premium | :charges | :vat { "0" } else { "" }}
+        aria-invalid={@problem is not none}
+        aria-describedby="problem-{field.name}"
+        value={desk.parcel.text(field)}
+        on.input={
+          @is_typing = true
+          desk.type_in(field, value)
+        }
+        on.blur={@is_typing = false}
+        on.keydown.enter={@is_typing = false}
+      />
+      <span class="unit">
+        if field == :weight {
+          {desk.parcel.unit.symbol}
+        } else {
+          {wording.unit_of(field.line, desk.parcel.terms)}
+        }
+      </span>
+    </span>
+    if @problem is some(message) {
+      <small id="problem-{field.name}" class="danger" role="alert">{message}</small>
+    }
+  </div>
+}
+
+view Method() {
+  <details class="method">
+    <summary>"How we work it out"</summary>
+    <div class="fields">
+      <label class="across">
+        "We put the price on"
+        <select value={desk.parcel.basis} on.change={desk.set_basis(value)}>
+          for basis in [Basis.pure, :pure_rounded, :gross] {
+            <option value={basis.name}>{wording.basis(basis)}</option>
+          }
+        </select>
+      </label>
+      if desk.parcel.terms.is_by_the_ounce() {
+        <label class="across">
+          "We convert with"
+          <select value={desk.parcel.conversion} on.change={desk.set_conversion(value)}>
+            for conversion in Conversion.all.filter(it => it != :ordinary_ounce) {
+              <option value={conversion.name}>{wording.conversion(conversion)}</option>
+            }
+          </select>
+        </label>
+      }
+    </div>
+  </details>
+}
+
+view Working(ours: Worksheet) {
+  <dl class="working">
+    <div>
+      <dt>
+        if ours.basis == :gross { "Priced gross" } else { "Pure weight" }
+      </dt>
+      <dd>{wording.worked_weight(ours)}</dd>
+    </div>
+    if ours.terms.is_by_the_ounce() {
+      <div><dt>"Troy ounces"</dt><dd>{figures.show(figures.rounded(ours.ounces(), 4), 4)}</dd></div>
+    }
+    <div class="total"><dt>"Our total"</dt><dd>{wording.money(ours.total(), ours.terms)}</dd></div>
+  </dl>
+}
