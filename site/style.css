@@ -24,10 +24,12 @@ body {
 }
 
 h2 {
-  font-size: 1.3rem;
-  font-weight: 600;
+  font: 600 1.3rem / 1.3 var(--serif);
   letter-spacing: 0;
 }
+
+/* The layout's gaps do all the spacing. */
+h2, h3, p, dl, dt, dd, details { margin: 0 }
 
 .sheet {
   display: grid;

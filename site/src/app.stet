@@ -6,6 +6,7 @@ import ./desk
 import ./entry/draft { Draft }
 import ./entry/examples { Example }
 import ./views/calculation { Calculation }
+import ./views/interview { Interview }
 import ./views/totals { Totals }
 import ./words/wording
 
@@ -14,8 +15,9 @@ view Page() {
   <main class="desk">
     <Calculation/>
     <div class="results">
-      if desk.inquiry is some(inquiry) {
+      if desk.inquiry is some(inquiry) and desk.found is some(findings) {
         <Totals inquiry={inquiry}/>
+        <Interview inquiry={inquiry} findings={findings}/>
       } else {
         <Waiting/>
       }

@@ -6,7 +6,7 @@ with test_tabs
 test "the first visit shows an example, with its working and its gap" {
   tab = open_tab("/")
   expect tab.texts(css(".working dd")) == ["2,278.642 g", "73.2600", "AED 1,186,055.35"]
-  expect tab.texts(css(".totals dd")) == ["AED 1,186,055.35", "AED 1,194,941.00", "AED 8,885.65"]
+  expect tab.texts(css(".totals dd")) == ["AED 1,186,055.35", "AED 1,303,525.00", "AED 117,469.65"]
   expect tab.is_visible("Theirs is higher by")
 }
 

@@ -4,6 +4,7 @@ import widgets/toasts
 import ./entry/draft { Draft, Field }
 import ./entry/examples { Example }
 import ./rules/findings { Findings }
+import ./rules/paperwork { Line }
 import ./rules/worksheet { Basis, Conversion, Terms, Unit }
 
 live saved = storage.slot("parcel", Example.scrap.draft())
@@ -22,6 +23,13 @@ pub fn set_unit(unit: Unit) { @saved.change(it => it.unit = unit) }
 pub fn set_basis(basis: Basis) { @saved.change(it => it.basis = basis) }
 
 pub fn set_conversion(conversion: Conversion) { @saved.change(it => it.conversion = conversion) }
+
+// `text` is none if their paperwork has no such line.
+pub fn answer(line: Line, text: Text?, unit: Unit) {
+  @saved.change(it => it.record(line, text, unit))
+}
+
+pub fn withdraw(line: Line) { @saved.change(it => it.withdraw(line)) }
 
 // Puts another parcel on the desk, and offers the last one back for a while.
 pub action replace_with(next: Draft) {

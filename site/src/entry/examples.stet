@@ -22,7 +22,7 @@ pub fn Example.draft(self) -> Draft {
       typed: filled([
         (:weight, "2,487.60"), (:purity, "916"), (:price, "4,412.35"), (:premium, "-4.00"),
         (:price_day_before, "4,458.10"), (:price_day_after, "4,397.60"),
-        (:their_total, "1,194,941.00"),
+        (:their_total, "1,303,525.00"),
       ]),
     }
     :kilobars => Draft {
@@ -31,7 +31,7 @@ pub fn Example.draft(self) -> Draft {
       unit: :kilogram,
       typed: filled([
         (:weight, "3"), (:purity, "995"), (:price, "4,386.20"), (:premium, "1.50"),
-        (:their_total, "1,555,272.83"),
+        (:their_total, "1,555,117.31"),
       ]),
     }
     :tola_bars => Draft {
@@ -60,13 +60,13 @@ pub fn Example.draft(self) -> Draft {
 pub fn Example.invoice(self) -> List<(Str, Str)> {
   match self {
     :scrap => [
-      ("Gross weight", "2,478.60 g"), ("Purity", "916.7"), ("Pure weight", "2,272.13 g"),
-      ("Ounces", "73.051"), ("Price, USD/oz", "4,458.10"), ("Premium, USD/oz", "-4.00"),
+      ("Gross weight", "2,478.60 g"), ("Purity", "916"), ("Weight priced", "2,478.60 g"),
+      ("Ounces", "79.689"), ("Price, USD/oz", "4,458.10"), ("Premium, USD/oz", "-4.00"),
       ("Exchange rate", "3.6725"), ("VAT", "0%"),
     ]
     :kilobars => [
-      ("Gross weight", "3,000.00 g"), ("Purity", "995.0"), ("Weight priced", "3,000.00 g"),
-      ("Ounces", "96.452"), ("Price, USD/oz", "4,386.20"), ("Premium, USD/oz", "1.50"),
+      ("Gross weight", "3,000.00 g"), ("Purity", "999.9"), ("Pure weight", "2,999.70 g"),
+      ("Ounces", "96.443"), ("Price, USD/oz", "4,386.20"), ("Premium, USD/oz", "1.50"),
       ("Exchange rate", "3.6750"), ("VAT", "0%"),
     ]
     :tola_bars => [

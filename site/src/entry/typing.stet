@@ -34,7 +34,7 @@ pub fn as_sum(figure: Figure) -> Sum? {
   Sum.of(try Money.from_decimal(figure, :down))
 }
 
-fn is_in_range(line: Line, figure: Figure) -> Bool {
+pub fn is_in_range(line: Line, figure: Figure) -> Bool {
   match line {
     :weight | :priced_weight | :ounces => figure > 0 and Weight.of(figure) is not none
     :purity => Purity.of(figure) is not none

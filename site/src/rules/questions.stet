@@ -50,3 +50,15 @@ pub fn best_line(inquiry: Inquiry, standing: [Explanation]) -> Line? {
   open = Line.all.filter(line => is_open(inquiry, line))
   open.max_by(line => (separation(inquiry, standing, line), is_needed(standing, line), -Int(line)))
 }
+
+// One of the figures that a line is expected to have, and how many explanations expect it.
+pub data Outcome { reading: Reading, count: Int, is_ours: Bool }
+
+// The figures that a line may turn out to have, with ours first, even if nothing expects it.
+pub fn outcomes(inquiry: Inquiry, standing: [Explanation], line: Line) -> List<Outcome> {
+  ours = inquiry.expected(inquiry.ours, line)
+  var counts = Map<Reading, Int>()
+  counts[ours] = 0
+  for reading in expectations(inquiry, standing, line) { counts.get_or_insert(reading, 0) += 1 }
+  counts.map((reading, count) => Outcome { reading, count, is_ours: reading == ours })
+}

@@ -34,3 +34,9 @@ test "with none left, the lines are asked for from the top, until there are no m
   expect best_line(billed(1), []) == Line.weight
   expect best_line(Inquiry { ..billed(1), missing: Line.all }, []) is none
 }
+
+test "the outcomes are counted, and ours is always among them" {
+  found = outcomes(billed(1), rivals()[..2], :vat)
+  expect found.map(it => (it.reading.written.figure, it.count, it.is_ours))
+    == [(0, 0, true), (5, 2, false)]
+}

@@ -8,18 +8,18 @@
 }
 
 .across { grid-column: 1 / -1 }
-.fields label, .figure-field { display: grid; gap: 0.2rem; font-size: 0.9em }
+.fields label, .figure-field { display: grid; gap: 0.2rem; font-size: 0.95em }
 .figure-field label { font-size: 1em }
 .fields p { font-size: 0.9em }
 .input input { min-width: 0; width: 100% }
-.unit { color: var(--muted-foreground); font-size: 0.8em; white-space: nowrap }
+.unit { color: var(--muted-foreground); font-size: 0.9em; white-space: nowrap }
 
 .method summary { color: var(--primary-text); font-size: 0.9em }
 .method .fields { margin-top: 0.6rem }
 
 .working { display: grid; gap: 0.25rem; margin-bottom: 0.5rem }
 .working div { display: flex; justify-content: space-between; gap: 1rem }
-.working dt { color: var(--muted-foreground); font-weight: 400 }
+.working dt { color: var(--muted-foreground); font: inherit }
 
 /* A ledger rules off its total with one line above and two below. */
 .working .total {

@@ -1,0 +1,137 @@
+import test_tabs { BrowserTab, css, open_tab, role }
+import ./clerk { answer, open_kilobar, question, verdict, volunteer }
+
+with test_tabs
+
+test "the first example is confirmed after three questions" {
+  tab = open_tab("/")
+  expect verdict(tab) == "9 possibilities, not yet confirmed"
+  expect question(tab) == "What weight do they put the price on?"
+  expect tab.has_text(css(".reason"), "They expect 9 different figures here.")
+  answer(tab, "2478.6")
+  expect verdict(tab) == "1 possibility, not yet confirmed"
+  expect question(tab) == "What gross weight does their paperwork show?"
+  expect tab.is_focused(css("#question")) and tab.value("Their figure for this line") == ""
+  tab.click("It says 2,478.60 g")
+  expect verdict(tab) == "1 possibility, not yet confirmed"
+  answer(tab, "4,458.10")
+  expect verdict(tab) == "Their paperwork confirms the explanation" and question(tab) == ""
+  expect tab.is_focused(css("#verdict"))
+  expect tab.texts(css(".answers b")) == ["2,478.6 g", "2,478.60 g", "4,458.10 USD/oz"]
+}
+
+test "taking an answer back takes the confirmation with it" {
+  tab = open_kilobar("493,429.64")
+  volunteer(tab, "Purity", "995")
+  volunteer(tab, "VAT rate", "5")
+  expect verdict(tab) == "Their paperwork confirms the explanation"
+  expect tab.texts(css(".answers .badge")) == ["agrees", "differs"]
+  tab.click("Take back the VAT rate")
+  expect verdict(tab).ends_with("not yet confirmed")
+}
+
+test "changing our calculation afterwards takes the confirmation too" {
+  tab = open_kilobar("493,429.64")
+  volunteer(tab, "VAT rate", "5")
+  tab.type("Gold price", "4,001")
+  expect verdict(tab).ends_with("not yet confirmed")
+}
+
+test "a match stays a possibility if their paperwork shows nothing" {
+  tab = open_kilobar("493,429.64")
+  var asked = Set<Text>()
+  for _ in 0..10 {
+    asked.add(question(tab))
+    tab.click("It isn't there")
+  }
+
+  expect asked.size == 10 and question(tab) == ""
+  expect verdict(tab).ends_with("not yet confirmed")
+}
+
+test "an answer that can't be read is refused, and nothing is recorded" {
+  tab = open_tab("/")
+  for mistake in ["", "2478,60", "-1"] {
+    answer(tab, mistake)
+    expect tab.texts(role(:alert)) == ["Enter a weight such as 1,243.50, up to a million."]
+  }
+
+  expect tab.count(css(".answers")) == 0
+}
+
+test "a weight may be given in another unit than ours" {
+  tab = open_kilobar("493,429.64")
+  tab.click("Give another line")
+  tab.click(role(:menuitem, "Gross weight"))
+  tab.type("Their unit", "kilograms")
+  answer(tab, "1.000")
+  expect tab.texts(css(".answers b, .answers .badge")) == ["1.000 kg", "agrees"]
+}
+
+test "totals that agree leave nothing to ask" {
+  tab = open_kilobar("469,932.99")
+  expect verdict(tab) == "The totals agree" and question(tab) == ""
+  tab.type("Their total", "469,933")
+  expect verdict(tab) == "The totals agree, but for rounding"
+}
+
+test "a double click answers one question, and not the next as well" {
+  tab = open_kilobar("493,429.64")
+  tab.double_click("It isn't there")
+  expect tab.count(css(".answers li")) == 1
+}
+
+test "a half-typed answer doesn't follow the clerk to another parcel" {
+  tab = open_tab("/")
+  tab.type("Their figure for this line", "4458")
+  tab.click("Examples")
+  tab.click("Five ten-tola bars")
+  expect tab.value("Their figure for this line") == ""
+}
+
+// The headings that the examples' invoices have for the line that a question asks for.
+const headings: List<(Text, List<Text>)> = [
+  ("gross weight", ["Gross weight"]),
+  ("purity", ["Purity"]),
+  ("ounces", ["Ounces"]),
+  ("the price on", ["Pure weight", "Weight priced"]),
+  ("exchange rate", ["Exchange rate"]),
+  ("gold price", ["Price, USD/oz", "Price, AED/g"]),
+  ("other charges", ["Hallmarking"]),
+  ("premium", ["Premium, USD/oz", "Making, AED/g"]),
+  ("VAT", ["VAT"]),
+]
+
+fn answer_from_invoice(tab: BrowserTab) {
+  wanted = headings.filter(it => question(tab).contains(it.0)).flat_map(it => it.1)
+  at = tab.texts(css(".invoice dt")).find_where(heading => wanted.has(heading))
+    else return tab.click("It isn't there")
+  printed = tab.texts(css(".invoice dd"))[at]
+  (figure, unit) = printed.cut(' ')
+  if unit == "g" { tab.type("Their unit", "grams") }
+  answer(tab, figure)
+}
+
+test "each example is confirmed by its own invoice" {
+  set_time_limit(120s)
+  for (title, lines) in [
+    ("A lot of 22 karat scrap", "the gross weight, the weight priced and the gold price"),
+    ("Three kilobars", "the purity and the exchange rate"),
+    ("Five ten-tola bars", "the ounces and the gold price"),
+    ("A tray of bangles", "the other charges"),
+  ] {
+    tab = open_tab("/")
+    tab.click("Examples")
+    tab.click(title)
+    while question(tab) != "" { answer_from_invoice(tab) }
+    expect tab.has_text(css(".conclusion"), "The gap comes from {lines}.")
+    tab.close()
+  }
+}
+
+test "an example's invoice goes once their total is another" {
+  tab = open_tab("/")
+  expect tab.count(css(".invoice")) == 1
+  tab.type("Their total", "1,200,000")
+  expect tab.count(css(".invoice")) == 0
+}

@@ -1,0 +1,93 @@
+// The interview: where things stand, the next question, and the answers so far.
+import icons { Icon }
+import widgets/menus
+import ../desk
+import ../rules/findings { Findings }
+import ../rules/paperwork { Inquiry, Line }
+import ../words/asking
+import ../words/wording
+import ./invoice { Invoice }
+import ./question { Question }
+
+pub view Interview(inquiry: Inquiry, findings: Findings) {
+  // The clerk may have another line to hand than the one that's asked for.
+  var chosen: Line? = none
+  live lines = Line.all.filter(line => line.applies_to(inquiry.ours.terms))
+  live asked = @lines.first_where(line => @chosen == line) else findings.next_line
+
+  // The control that was used has gone by now, so the focus is moved on to the next question.
+  fn turn_to(line: Line?) {
+    @chosen = line
+    is_over = line is none and desk.found?.next_line is none
+    Window.focus(if is_over { "verdict" } else { "question" })
+  }
+
+  <section class="sheet interview" aria-labelledby="verdict">
+    <div class="talk">
+      <h2 id="verdict" tabindex="-1" aria-live="polite" data-verdict={findings.verdict}>
+        if findings.verdict is :agreed | :confirmed {
+          <Icon name={icons.badge_check}/>
+        } else {
+          <Icon name={icons.search}/>
+        }
+        {asking.headline(findings)}
+      </h2>
+      if @asked is some(line) {
+        <Question
+          key="{line.name} {inquiry.their_total}"
+          inquiry={inquiry}
+          findings={findings}
+          line={line}
+          on.answer={turn_to(none)}
+        />
+      } else {
+        <p class="conclusion">{asking.conclusion(findings)}</p>
+      }
+      <Answers inquiry={inquiry} on.withdraw={turn_to(none)}/>
+      <div>
+        <menus.Menu class="small ghost">
+          view label() { <Icon name={icons.list_plus}/> "Give another line" }
+          for line in @lines {
+            <menus.MenuItem on.click={turn_to(line)}>{line.label}</menus.MenuItem>
+          }
+        </menus.Menu>
+      </div>
+    </div>
+    if desk.example is some(example) { <Invoice example={example}/> }
+  </section>
+}
+
+view Answers(inquiry: Inquiry, on.withdraw) {
+  live answers = inquiry.readings.map(it => (it.line, wording.reading(it, inquiry.ours.terms)))
+    + inquiry.missing.map(line => (line, "not there"))
+
+  if not @answers.is_empty() {
+    <ul class="answers" aria-label="Read from their paperwork">
+      for (line, text) in @answers key line {
+        <li>
+          <span class="line">{line.label}</span>
+          <b>{text}</b>
+          <span>
+            if inquiry.reading_of(line) is some(reading) {
+              if inquiry.contradicts(inquiry.ours, reading) {
+                <span class="badge warning">"differs"</span>
+              } else {
+                <span class="badge">"agrees"</span>
+              }
+            }
+          </span>
+          <button
+            class="icon ghost small"
+            aria-label="Take back the {wording.name_of(line)}"
+            on.click={
+              desk.withdraw(line)
+              on.withdraw()
+            }
+          >
+            <Icon name={icons.x}/>
+          </button>
+        </li>
+      }
+    </ul>
+  }
+}

@@ -1,0 +1,78 @@
+// The words of the interview.
+import ../rules/findings { Findings }
+import ../rules/paperwork { Inquiry, Line }
+import ../rules/questions
+import ./wording
+
+pub table question(line: Line) -> Str {
+  :weight        => "What gross weight does their paperwork show?"
+  :purity        => "What purity do they use?"
+  :priced_weight => "What weight do they put the price on?"
+  :ounces        => "How many ounces do they make it?"
+  :price         => "What gold price do they use?"
+  :premium       => "What premium do they add?"
+  :rate          => "What exchange rate do they use?"
+  :charges       => "What other charges do they add?"
+  :vat           => "What rate of VAT do they charge?"
+  :sum           => "What do their lines add up to?"
+}
+
+pub table hint(line: Line) -> Str {
+  :weight        => "This is the weight on the scale. Give it in their unit."
+  :purity        => "It may be headed fineness or touch."
+  :priced_weight => "It's usually headed pure or fine weight. Give it in their unit."
+  :ounces        => "Give every decimal place that they print."
+  :price         => "Leave out any premium. If they quote in other units, say that it isn't there."
+  :premium       => "A making charge counts, and a discount is negative. If they add none, give 0."
+  :rate          => "This is in dirhams to the dollar."
+  :charges       => "Add up any lump sums, such as assay or delivery. If there are none, give 0."
+  :vat           => "If they charge none, give 0."
+  :sum           => "Add up the amounts above their total, or read the total in words."
+}
+
+// Why the line is worth looking for.
+pub fn reason(inquiry: Inquiry, findings: Findings, line: Line) -> Text {
+  standing = findings.standing
+  groups = questions.outcomes(inquiry, standing, line).count(outcome => outcome.count > 0)
+  if findings.next_line != line { return "You chose this line." }
+  if groups > 1 {
+    return "No unread line tells them apart better. They expect {groups} different figures here."
+  }
+
+  if standing.is_empty() {
+    return "Nothing matches yet, so we're going down their lines in turn."
+  }
+
+  if questions.is_needed(standing, line) {
+    return "The likeliest possibility can't be confirmed without this line."
+  }
+
+  "This is a cross-check, which could still rule out what's left."
+}
+
+pub fn headline(findings: Findings) -> Text {
+  match findings.verdict {
+    :agreed => if findings.leading.remainder == 0 {
+      "The totals agree"
+    } else {
+      "The totals agree, but for rounding"
+    }
+    :confirmed => "Their paperwork confirms the explanation"
+    :possible =>
+      "{findings.standing.size.with_noun("possibility", "possibilities")}, not yet confirmed"
+    :unexplained => "No combination explains the whole gap"
+  }
+}
+
+// What to say once there's nothing left to ask.
+pub fn conclusion(findings: Findings) -> Text {
+  lines = wording.list(findings.leading.mix_ups.map(it => "the {wording.name_of(it.line())}"))
+  match findings.verdict {
+    :agreed => "There's nothing to query."
+    :confirmed =>
+      "The gap comes from {lines}. That shows where the figures part, and not whose are right."
+    :possible => "Their paperwork has no more to tell us. The query below asks them for the rest."
+    :unexplained =>
+      "Their paperwork has no more to tell us. The query below asks for their working."
+  }
+}
