@@ -57,7 +57,8 @@ pub fn assess(inquiry: Inquiry, mix_ups: [MixUp]) -> Explanation {
 // the likeliest.
 fn simplest_matches(inquiry: Inquiry) -> List<List<MixUp>> {
   var matches = List<List<MixUp>>()
-  extend(inquiry, inquiry.ours, [], catalog.mix_ups_for(inquiry), edit matches)
+  options = catalog.mix_ups_for(inquiry).filter(mix_up => not is_hopeless(inquiry, mix_up))
+  extend(inquiry, inquiry.ours, [], options, edit matches)
   matches.sort_by(mix_ups => mix_ups.sum(mix_up => mix_up.cause.rarity))
 
   // A part is always less rare than the whole, so it has been kept by the time that it's needed.
@@ -73,6 +74,14 @@ fn simplest_matches(inquiry: Inquiry) -> List<List<MixUp>> {
   }
 
   kept
+}
+
+// No other mix-up can rescue one that contradicts a figure which is simply given on their
+// paperwork.
+fn is_hopeless(inquiry: Inquiry, mix_up: MixUp) -> Bool {
+  reading = inquiry.reading_of(mix_up.line()) else return false
+  not reading.line.is_worked_out()
+    and inquiry.contradicts(changed(inquiry.ours, mix_up.change), reading)
 }
 
 // A fitted price can make up for almost anything, so they all count as the same mix-up.
