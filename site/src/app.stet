@@ -6,6 +6,7 @@ import ./desk
 import ./entry/draft { Draft }
 import ./entry/examples { Example }
 import ./views/calculation { Calculation }
+import ./views/explanations { Explanations }
 import ./views/interview { Interview }
 import ./views/totals { Totals }
 import ./words/wording
@@ -18,6 +19,7 @@ view Page() {
       if desk.inquiry is some(inquiry) and desk.found is some(findings) {
         <Totals inquiry={inquiry}/>
         <Interview inquiry={inquiry} findings={findings}/>
+        if findings.verdict != :agreed { <Explanations inquiry={inquiry} findings={findings}/> }
       } else {
         <Waiting/>
       }

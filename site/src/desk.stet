@@ -4,7 +4,8 @@ import widgets/toasts
 import ./entry/draft { Draft, Field }
 import ./entry/examples { Example }
 import ./rules/findings { Findings }
-import ./rules/paperwork { Line }
+import ./rules/paperwork { Inquiry, Line }
+import ./rules/search { Explanation }
 import ./rules/worksheet { Basis, Conversion, Terms, Unit }
 
 live saved = storage.slot("parcel", Example.scrap.draft())
@@ -13,6 +14,19 @@ pub live parcel = @saved.value
 pub live example = examples.behind(@parcel)
 pub live inquiry = @parcel.inquiry()
 pub live found = @inquiry.map(it => Findings(it))
+
+pub live dropped = @inquiry.map(findings.dropped) else []
+
+// The explanation that the clerk picked, and the facts that she picked it on. Once those change,
+// the likeliest is shown again, so that a stale pick can't hide a confirmed one.
+var pick: (Inquiry, Explanation)? = none
+
+pub live shown: Explanation? = match @pick {
+  some((facts, picked)) if @inquiry == facts => picked
+  else => @found?.leading
+}
+
+pub fn show(explanation: Explanation) { @pick = @inquiry.map(facts => (facts, explanation)) }
 
 pub fn type_in(field: Field, text: Str) { @saved.change(it => it.typed[field] = text) }
 

@@ -1,7 +1,7 @@
 // How figures and mix-ups are put into words. None of these says whose mistake a mix-up is.
 import ../rules/figures { Figure, Money, show }
 import ../rules/mix_ups { MixUp }
-import ../rules/paperwork { Line, Reading }
+import ../rules/paperwork { Inquiry, Line, Reading }
 import ../rules/search { Explanation }
 import ../rules/worksheet { Basis, Conversion, Mass, Terms, Worksheet }
 
@@ -116,28 +116,37 @@ pub table conversion(it: Conversion) -> Str {
   :ordinary_ounce => "28.3495 g to the ounce"
 }
 
-// What their worksheet would have, beside what ours has.
-pub fn detail(mix_up: MixUp, ours: Worksheet, their_total: Money) -> Text {
-  (line, terms) = (mix_up.line(), ours.terms)
-  (theirs, own): (Text, Text) = match mix_up.change {
-    :weight(weight) => (mass(weight), mass(ours.weight))
-    :purity(purity) => (figure(line, purity, terms), show(ours.purity, line.places))
-    :basis(it) => (basis(it), basis(ours.basis))
-    :stated_weight(weight) => (mass(weight), worked_weight(ours))
-    :conversion(it) => (conversion(it), conversion(ours.conversion))
-    :stated_ounces(ounces) =>
-      (figure(line, ounces, terms), show(figures.rounded(ours.ounces(), 3), 3))
-    :price(price) => (price_of(mix_up, price, terms), show(ours.price, line.places))
-    :premium(premium) => (figure(line, premium, terms), show(ours.premium, line.places))
-    :rate(rate) => (figure(line, rate, terms), figure(line, ours.rate, terms))
-    :charges(charges) => (money(charges, terms), figures.show_money(ours.charges))
-    :vat(vat) => (figure(line, vat, terms), figure(line, ours.vat, terms))
-    :slip(slip) => {
-      return "{figures.show_money(their_total)} written for {figures.show_money(their_total - slip)}"
+// What their worksheet would have.
+pub fn theirs(mix_up: MixUp, inquiry: Inquiry) -> Text {
+  terms = inquiry.ours.terms
+  match mix_up.change {
+    :weight(weight) | :stated_weight(weight) => mass(weight)
+    :basis(it) => basis(it)
+    :conversion(it) => conversion(it)
+    :price(price) => price_of(mix_up, price, terms)
+    else => {
+      sheet = mix_ups.changed(inquiry.ours, mix_up.change)
+      figure(mix_up.line(), inquiry.figure_on(sheet, mix_up.line(), :gram), terms)
     }
   }
+}
 
-  "{theirs}, where we use {own}"
+// What their worksheet would have, beside what ours has.
+pub fn detail(mix_up: MixUp, inquiry: Inquiry) -> Text {
+  (ours, line) = (inquiry.ours, mix_up.line())
+  own: Text = match mix_up.change {
+    :weight(_) => mass(ours.weight)
+    :basis(_) => basis(ours.basis)
+    :stated_weight(_) => worked_weight(ours)
+    :conversion(_) => conversion(ours.conversion)
+    :stated_ounces(_) => show(figures.rounded(ours.ounces(), 3), 3)
+    :vat(_) => figure(line, ours.vat, ours.terms)
+    :slip(_) =>
+      return "{figures.show_money(inquiry.their_total)} written for {theirs(mix_up, inquiry)}"
+    else => show(inquiry.figure_on(ours, line, :gram), line.places)
+  }
+
+  "{theirs(mix_up, inquiry)}, where we use {own}"
 }
 
 pub fn worked_weight(ours: Worksheet) -> Text {

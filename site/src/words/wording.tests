@@ -1,10 +1,10 @@
 import ../rules/catalog
 import ../rules/mix_ups { Cause, Change }
-import ../rules/parcels { kilobar, odd_parcel, reads }
+import ../rules/parcels { billed, odd_parcel, reads }
 
 fn said(change: Change, cause: Cause) -> Text {
   mix_up = MixUp { change, cause }
-  "{title(mix_up)}: {detail(mix_up, kilobar(), 496_932.99)}"
+  "{title(mix_up)}: {detail(mix_up, billed(496_932.99))}"
 }
 
 test "a mix-up gives their figure and then ours" {
@@ -24,7 +24,7 @@ test "a mix-up gives their figure and then ours" {
   expect said(:charges(250), :on_paper) == "Different charges: AED 250.00, where we use 0.00"
   expect said(:vat(5), :trade_practice) == "A different VAT rate: 5%, where we use 0%"
   expect said(:slip(27_000), :transposed)
-    == "Digits transposed in the total: 496,932.99 written for 469,932.99"
+    == "Digits transposed in the total: 496,932.99 written for AED 469,932.99"
 }
 
 test "a price that was worked backwards is only given roughly" {
@@ -33,8 +33,8 @@ test "a price that was worked backwards is only given roughly" {
 }
 
 test "no two mix-ups read alike" {
-  inquiry = paperwork.Inquiry { ours: odd_parcel(), their_total: 123_456.78 }
-  all = catalog.mix_ups_for(inquiry).map(it => "{title(it)} {detail(it, odd_parcel(), 123_456.78)}")
+  inquiry = Inquiry { ours: odd_parcel(), their_total: 123_456.78 }
+  all = catalog.mix_ups_for(inquiry).map(it => "{title(it)} {detail(it, inquiry)}")
   expect Set.of(all).size == all.size
 }
 

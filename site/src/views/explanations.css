@@ -1,0 +1,11 @@
+header { display: flex; flex-wrap: wrap; align-items: center; justify-content: space-between; gap: 0.5rem 1rem }
+.sheet { gap: 0.5rem }
+
+.listing :global(td:last-child), .listing :global(th:last-child) { width: 1%; white-space: nowrap }
+.row-link { padding: 0; text-align: start; white-space: normal }
+
+.mix-ups { display: flex; flex-wrap: wrap; gap: 0.15rem 0.5rem; padding-block: 0.2rem }
+.mix-up { font-weight: 500 }
+.mix-up small { color: var(--muted-foreground); font-weight: 400 }
+.mix-up + .mix-up::before { content: "+"; margin-inline-end: 0.5rem; color: var(--primary-text) }
+del { color: var(--muted-foreground); background: none }
