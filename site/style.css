@@ -32,6 +32,7 @@ h2 {
 h2, h3, p, dl, dt, dd, details { margin: 0 }
 
 .sheet {
+  --background: var(--sheet);
   display: grid;
   grid-template-columns: minmax(0, 1fr);
   gap: 1rem;

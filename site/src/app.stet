@@ -5,6 +5,7 @@ import widgets/toasts
 import ./desk
 import ./entry/draft { Draft }
 import ./entry/examples { Example }
+import ./views/bridge_table { BridgeTable }
 import ./views/calculation { Calculation }
 import ./views/explanations { Explanations }
 import ./views/interview { Interview }
@@ -20,6 +21,7 @@ view Page() {
         <Totals inquiry={inquiry}/>
         <Interview inquiry={inquiry} findings={findings}/>
         if findings.verdict != :agreed { <Explanations inquiry={inquiry} findings={findings}/> }
+        if desk.shown is some(shown) { <BridgeTable inquiry={inquiry} shown={shown}/> }
       } else {
         <Waiting/>
       }

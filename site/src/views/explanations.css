@@ -2,6 +2,8 @@ header { display: flex; flex-wrap: wrap; align-items: center; justify-content: s
 .sheet { gap: 0.5rem }
 
 .listing :global(td:last-child), .listing :global(th:last-child) { width: 1%; white-space: nowrap }
+.listing :global(tr:has([aria-current="true"])) { --row-background: var(--gold-wash) }
+.pages { margin-top: 0.75rem }
 .row-link { padding: 0; text-align: start; white-space: normal }
 
 .mix-ups { display: flex; flex-wrap: wrap; gap: 0.15rem 0.5rem; padding-block: 0.2rem }

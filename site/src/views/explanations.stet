@@ -52,7 +52,7 @@ view Standing(inquiry: Inquiry, standing: List<Explanation>) {
     key={inquiry.readings.size}
     count={standing.size}
     label="Standing explanations"
-    headings={("What would give their total", "Standing")}
+    headings={("Pick one to see its bridge", "Standing")}
     empty="No combination of up to three mix-ups gives their total and fits their paperwork."
   >
     view cell(position, is_first) {
@@ -77,7 +77,7 @@ view RuledOut(inquiry: Inquiry, dropped: List<Dropped>) {
     key={inquiry.readings.size}
     count={dropped.size}
     label="Dropped explanations"
-    headings={("What would have given their total", "But their paperwork has")}
+    headings={("This gave their total", "But their paperwork has")}
     empty="An explanation comes here when it contradicts a figure that you've confirmed."
   >
     view cell(position, is_first) {
@@ -104,7 +104,7 @@ view Listing(count: Size, label: Str, headings: (Str, Str), empty: Str, cell: vi
   <data_table.Table class="listing" table={@listing} label={label} empty={empty}>
     view cell(row, field) { cell(row.position, field == "first") }
   </data_table.Table>
-  if count > page_size { <data_table.Footer table={@listing} label={label}/> }
+  if count > page_size { <data_table.Footer class="pages" table={@listing} label={label}/> }
 }
 
 view MixUps(inquiry: Inquiry, mix_ups: [MixUp]) {

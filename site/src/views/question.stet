@@ -9,7 +9,7 @@ import ../rules/worksheet { Unit }
 import ../words/asking
 import ../words/wording
 
-const most_shortcuts = 4
+const most_shortcuts = 3
 
 pub view Question(inquiry: Inquiry, findings: Findings, line: Line, on.answer) {
   var text = ""

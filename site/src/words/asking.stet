@@ -1,7 +1,9 @@
 // The words of the interview.
+import ../rules/confirmation
 import ../rules/findings { Findings }
 import ../rules/paperwork { Inquiry, Line }
 import ../rules/questions
+import ../rules/search { Explanation }
 import ./wording
 
 pub table question(line: Line) -> Str {
@@ -74,5 +76,15 @@ pub fn conclusion(findings: Findings) -> Text {
     :possible => "Their paperwork has no more to tell us. The query below asks them for the rest."
     :unexplained =>
       "Their paperwork has no more to tell us. The query below asks for their working."
+  }
+}
+
+pub fn bridge_caption(inquiry: Inquiry, shown: Explanation) -> Str {
+  if shown.is_confirmed { return "Every step is shown on their paperwork." }
+  if shown.mix_ups.is_empty() { return "No step has been found between the two totals." }
+  if confirmation.is_match(inquiry, shown.mix_ups) {
+    "This is only a possibility. The numbers match, but their paperwork hasn't confirmed every step."
+  } else {
+    "Their paperwork gives these steps, and the rest of the gap is unexplained."
   }
 }

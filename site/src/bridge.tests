@@ -1,0 +1,59 @@
+import test_tabs { BrowserTab, css, open_tab }
+import ./clerk { answer, open_kilobar, volunteer }
+
+with test_tabs
+
+fn amounts(tab: BrowserTab) -> List<Text> { tab.texts(css(".bridge .amount")) }
+
+test "the example's bridge goes from our total to theirs" {
+  tab = open_tab("/")
+  expect tab.texts(css(".bridge .title")) == [
+    "Our total", "Digits transposed in the gross weight", "Gross weight priced as pure",
+    "The day before's price", "Unexplained remainder", "Their total",
+  ]
+  expect amounts(tab) == ["−4,291.08", "+108,371.39", "+13,389.07", "+0.27", "+117,469.65"]
+  expect tab.texts(css(".bridge .running")) == [
+    "1,186,055.35", "1,181,764.27", "1,290,135.66", "1,303,524.73", "1,303,525.00", "1,303,525.00",
+  ]
+}
+
+test "the bars are drawn to scale, and a fall is told from a rise" {
+  tab = open_tab("/")
+  styles = [2, 3, 4, 6].map(row => tab.attribute(css(".bridge tr:nth-child({row}) .bar"), "style"))
+  expect styles.map(style => (style else "").replace(" ", "")) == [
+    "left:0%;width:3.5%;", "left:0%;width:89%;", "left:89%;width:11%;", "left:3.5%;width:96.5%;",
+  ]
+  expect tab.count(css(".falls")) == 1 and tab.count(css("tr:nth-child(2) .falls")) == 1
+}
+
+test "a step is only possible until it has been seen on paper" {
+  tab = open_tab("/")
+  expect tab.texts(css(".bridge .badge")) == ["Possible", "Possible", "Possible"]
+  answer(tab, "2,478.60")
+  expect tab.texts(css(".bridge .badge")) == ["Possible", "Possible", "Possible"]
+  answer(tab, "2,478.60")
+  expect tab.texts(css(".bridge .badge")) == ["On paper", "On paper", "Possible"]
+  expect tab.has_text(css(".caption"), "only a possibility")
+  answer(tab, "4,458.10")
+  expect tab.texts(css(".caption")) == ["Every step is shown on their paperwork."]
+}
+
+test "a picked explanation is bridged until their paperwork says more" {
+  tab = open_kilobar("472,294.47")
+  tab.click(css("tr:nth-child(2) .row-link"))
+  expect tab.texts(css(".bridge .title"))[1] == "A price that we haven't seen"
+  volunteer(tab, "Gold price", "4,000")
+  expect tab.texts(css(".bridge .title"))[1] == "Gross weight priced as pure"
+}
+
+test "what no mix-up explains is left as a remainder" {
+  tab = open_kilobar("493,529.64")
+  volunteer(tab, "Gold price", "4,000")
+  expect amounts(tab) == ["+23,596.65", "+23,596.65"]
+  volunteer(tab, "VAT rate", "5")
+  expect amounts(tab) == ["+23,496.65", "+100.00", "+23,596.65"]
+  expect not tab.is_visible("small enough to be rounding")
+  tab.type("Their total", "493,430")
+  expect amounts(tab) == ["+23,496.65", "+0.36", "+23,497.01"]
+  expect tab.is_visible("small enough to be rounding")
+}

@@ -1,0 +1,27 @@
+import ../rules/parcels { Pick, billed, odd_parcel, planted, reads }
+import ../rules/worksheet { Sum }
+
+test "a step is seen or supposed, as their paperwork has it" {
+  both: List<MixUp> = [
+    MixUp { change: :price(3900), cause: :day_before },
+    MixUp { change: :vat(5), cause: :on_paper },
+  ]
+  rows = spans(billed(481_100, readings: [reads(:vat, "5")]), both)
+  expect rows.map(row => row.kind) == [:ours, :supposed, :seen, :remainder, :theirs]
+  expect rows.map(row => row.amount()) == [0, -11_748.32, 22_909.23, 6.10, 11_167.01]
+  expect rows.map(row => across(rows, row.to).to_fixed(1))
+    == ["51.3", "0.0", "100.0", "100.0", "100.0"]
+}
+
+test "each bar starts where the last ended, and they add up to the gap" (
+  a: Pick,
+  b: Pick,
+  their_total: Sum,
+) {
+  inquiry = Inquiry { ours: odd_parcel(), their_total }
+  rows = spans(inquiry, planted([a, b]))
+  last = rows.size - 1
+  for i in 1..last { expect rows[i].from == rows[i - 1].to }
+  expect rows[..last].sum(row => row.amount()) == inquiry.gap()
+  expect rows.all(row => 0.0 <= across(rows, row.from) <= 100.0)
+}
