@@ -9,12 +9,14 @@
   --font-heading: var(--serif);
   --desk: light-dark(#f5f0e4, #151310);
   --sheet: light-dark(#fffdf8, #201d18);
+  --paper: light-dark(#fff, #181612);
   --rule: light-dark(#e2d9c3, #3a352b);
   --baize: light-dark(#14332c, #0e211d);
   --on-baize: #f4ecd6;
   --gold: #dfb452;
   --gold-wash: light-dark(#fbf2d9, #2f2814);
   --rise: light-dark(#b9851a, #dfb452);
+  --total: light-dark(#14332c, #f4ecd6);
   --fall: light-dark(#2c7566, #66bba8);
 }
 
@@ -40,4 +42,8 @@ h2, h3, p, dl, dt, dd, details { margin: 0 }
   border: 1px solid var(--rule);
   border-radius: 10px;
   background: var(--sheet);
+}
+
+@media print {
+  body { background: none }
 }

@@ -56,3 +56,11 @@
 @media (max-width: 60rem) {
   .desk { grid-template-columns: minmax(0, 1fr); padding: 1rem 0.75rem 3rem }
 }
+
+/* What's printed is for the supplier: the query, and then the bridge. */
+@media print {
+  .masthead, .desk > :global(:not(.results)), .results > :global(:not(.printed)) { display: none }
+  .desk { display: block; padding: 0 }
+  .results { display: flex; flex-direction: column-reverse }
+  .results > :global(.printed) { padding: 0; border: 0; background: none; break-inside: avoid }
+}

@@ -9,6 +9,7 @@ import ./views/bridge_table { BridgeTable }
 import ./views/calculation { Calculation }
 import ./views/explanations { Explanations }
 import ./views/interview { Interview }
+import ./views/query { Query }
 import ./views/totals { Totals }
 import ./words/wording
 
@@ -17,11 +18,14 @@ view Page() {
   <main class="desk">
     <Calculation/>
     <div class="results">
-      if desk.inquiry is some(inquiry) and desk.found is some(findings) {
+      if desk.inquiry is some(inquiry)
+          and desk.found is some(findings)
+          and desk.shown is some(shown) {
         <Totals inquiry={inquiry}/>
         <Interview inquiry={inquiry} findings={findings}/>
         if findings.verdict != :agreed { <Explanations inquiry={inquiry} findings={findings}/> }
-        if desk.shown is some(shown) { <BridgeTable inquiry={inquiry} shown={shown}/> }
+        <BridgeTable inquiry={inquiry} shown={shown}/>
+        if findings.verdict != :agreed { <Query inquiry={inquiry} shown={shown}/> }
       } else {
         <Waiting/>
       }

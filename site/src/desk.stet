@@ -38,6 +38,12 @@ pub fn set_basis(basis: Basis) { @saved.change(it => it.basis = basis) }
 
 pub fn set_conversion(conversion: Conversion) { @saved.change(it => it.conversion = conversion) }
 
+pub fn set_supplier(name: Str) { @saved.change(it => it.supplier = name) }
+
+pub fn set_reference(number: Str) { @saved.change(it => it.reference = number) }
+
+pub fn set_signer(name: Str) { @saved.change(it => it.signer = name) }
+
 // `text` is none if their paperwork has no such line.
 pub fn answer(line: Line, text: Text?, unit: Unit) {
   @saved.change(it => it.record(line, text, unit))

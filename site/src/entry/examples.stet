@@ -83,9 +83,5 @@ pub fn Example.invoice(self) -> List<(Str, Str)> {
 
 // The example whose invoice the draft is still about, if any.
 pub fn behind(draft: Draft) -> Example? {
-  Example.all.first_where(example => {
-    original = example.draft()
-    original.reference == draft.reference
-      and original.text(:their_total) == draft.text(:their_total)
-  })
+  Example.all.first_where(example => example.draft().text(:their_total) == draft.text(:their_total))
 }

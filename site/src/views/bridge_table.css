@@ -36,7 +36,7 @@
 }
 
 .bar.falls { --tone: var(--fall) }
-[data-kind="ours"] .bar, [data-kind="theirs"] .bar { --tone: light-dark(var(--baize), var(--on-baize)) }
+[data-kind="ours"] .bar, [data-kind="theirs"] .bar { --tone: var(--total) }
 [data-kind="remainder"] .bar { --tone: var(--destructive) }
 [data-kind="remainder"] .bar.nil { display: none }
 

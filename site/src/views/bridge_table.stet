@@ -1,6 +1,6 @@
 // The bridge from our total to theirs, as a table with a waterfall down its middle.
-import extra/data_table
 import fields
+import extra/data_table
 import ../rules/figures
 import ../rules/paperwork { Inquiry }
 import ../rules/search { Explanation }
@@ -22,7 +22,7 @@ pub view BridgeTable(inquiry: Inquiry, shown: Explanation) {
   ]
   live bridge = data_table.table(@rows, row => "{row.position}", @columns)
 
-  <section class="sheet" aria-labelledby="bridge-title">
+  <section class="sheet printed" aria-labelledby="bridge-title">
     <hgroup>
       <h2 id="bridge-title">"The bridge"</h2>
       <p class="caption">{asking.bridge_caption(inquiry, shown)}</p>
@@ -59,7 +59,9 @@ view Bar(spans: List<Span>, span: Span) {
   (from, to) = (waterfall.across(spans, span.from), waterfall.across(spans, span.to))
 
   <div class="track" data-kind={span.kind} aria-hidden="true">
-    if span.kind != :ours { <i class="join above" style.left="{if span.kind == :theirs { to } else { from }}%"></i> }
+    if span.kind != :ours {
+      <i class="join above" style.left="{if span.kind == :theirs { to } else { from }}%"></i>
+    }
     if span.kind != :theirs { <i class="join below" style.left="{to}%"></i> }
     <i
       class="bar"

@@ -104,7 +104,9 @@ view Listing(count: Size, label: Str, headings: (Str, Str), empty: Str, cell: vi
   <data_table.Table class="listing" table={@listing} label={label} empty={empty}>
     view cell(row, field) { cell(row.position, field == "first") }
   </data_table.Table>
-  if count > page_size { <data_table.Footer class="pages" table={@listing} label={label}/> }
+  if count > page_size {
+    <data_table.Footer class="pages" table={@listing} label={label}/>
+  }
 }
 
 view MixUps(inquiry: Inquiry, mix_ups: [MixUp]) {

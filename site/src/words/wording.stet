@@ -49,7 +49,9 @@ pub fn reading(it: Reading, terms: Terms) -> Text {
 
 // A label loses its capital in the middle of a sentence.
 pub fn mid_sentence(label: Str) -> Text {
-  if label.starts_with("VAT") { label } else { label.lower_ascii() }
+  if label.starts_with("VAT") { return label }
+  first = label.first_bytes(1)
+  "{first.lower_ascii()}{label[first.size..]}"
 }
 
 pub fn name_of(line: Line) -> Text { mid_sentence(line.label) }

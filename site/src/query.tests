@@ -1,0 +1,51 @@
+import test_tabs { css, open_tab }
+import ./clerk { open_kilobar, volunteer }
+
+with test_tabs
+
+test "the query is copied with the names that were typed" {
+  tab = open_kilobar("493,429.64")
+  tab.type("Supplier", "Mr Haddad")
+  tab.type("Invoice number", "A-12")
+  tab.type("Your name", "Mariam")
+  tab.click("Copy")
+  text = tab.copied() else ""
+  expect text.starts_with("Dear Mr Haddad,\n\nThank you for your invoice A-12. ")
+  expect text.contains("• Possibly a different VAT rate (5%, where we use 0%): AED +23,496.65\n")
+  expect text.ends_with("regards,\nMariam") and tab.is_visible("The query is copied.")
+}
+
+test "the query follows the pick and the paperwork" {
+  tab = open_kilobar("472,294.47")
+  tab.click(css("tr:nth-child(2) .row-link"))
+  expect tab.has_text(css(".letter"), "let us know the gold price in your calculation?")
+  volunteer(tab, "Gold price", "4,020.1005")
+  expect tab.has_text(css(".letter"), "Your paperwork shows how")
+  expect not tab.has_text(css(".letter"), "ossib")
+}
+
+test "the email has the whole query, whatever characters are in it" {
+  tab = open_kilobar("493,429.64")
+  tab.type("Supplier", "Gold & Sons #1")
+  link = tab.attribute("Email", "href") else ""
+  expect link.starts_with(
+    "mailto:?subject=A%20question%20about%20your%20invoice&body=Dear%20Gold%20%26%20Sons%20%231"
+  )
+  expect link.ends_with("kind%20regards%2C")
+}
+
+test "the clerk's name is kept for the next parcel, and the supplier's isn't" {
+  tab = open_tab("/")
+  tab.type("Your name", "Mariam")
+  tab.click("New parcel")
+  for field in ["Gross weight", "Gold price", "Their total"] { tab.type(field, "10") }
+  tab.type("Purity", "999")
+  expect tab.value("Your name") == "Mariam" and tab.value("Supplier") == ""
+}
+
+test "totals that agree get no query" {
+  tab = open_kilobar("470,000")
+  expect tab.count(css(".letter")) == 1
+  tab.type("Their total", "469,932.99")
+  expect tab.count(css(".letter")) == 0
+}

@@ -1,0 +1,122 @@
+// The query to the supplier. It gives our working, says how sure we are, and blames nobody.
+import ../rules/confirmation
+import ../rules/figures
+import ../rules/paperwork { Inquiry, Line }
+import ../rules/search { Explanation }
+import ../rules/worksheet { Worksheet }
+import ./waterfall { Span }
+import ./wording { money }
+
+// Any of these may be blank.
+pub data Names { supplier: Str, reference: Str, signer: Str }
+
+pub fn subject(names: Names) -> Text { "A question about {invoice(names)}" }
+
+fn invoice(names: Names) -> Text {
+  if names.reference.is_blank() { "your invoice" } else { "your invoice {names.reference.trim()}" }
+}
+
+pub fn body(inquiry: Inquiry, shown: Explanation, names: Names) -> Text {
+  supplier = if names.supplier.is_blank() { "colleagues" } else { names.supplier.trim() }
+  paragraphs: List<Text> = [
+    "Dear {supplier},",
+    "Thank you for {invoice(names)}. {comparison(inquiry)} We'd be grateful for your help in reconciling the two.",
+    working(inquiry.ours),
+    account(inquiry, shown),
+    "{request(inquiry, shown)} The slip may well be ours, and we'll gladly correct our records if so.",
+    "With thanks and kind regards,\n{names.signer.trim()}".trim(),
+  ]
+
+  paragraphs.join("\n\n")
+}
+
+fn comparison(inquiry: Inquiry) -> Text {
+  (terms, gap) = (inquiry.ours.terms, inquiry.gap())
+  theirs = money(inquiry.their_total, terms)
+  if gap == 0 { return "We also make it {theirs}, but by different figures." }
+  direction = if gap > 0 { "less" } else { "more" }
+  "It comes to {theirs}, and we make it {money(inquiry.ours.total(), terms)}, which is {money(gap.abs(), terms)} {direction}."
+}
+
+fn working(ours: Worksheet) -> Text {
+  terms = ours.terms
+  var parts: List<Text> = [
+    "{wording.mass(ours.weight)} at {wording.figure(:purity, ours.purity, terms)}",
+    "{wording.figure(:price, ours.price, terms)} on {wording.basis(ours.basis)}",
+  ]
+
+  if terms.is_by_the_ounce() and ours.conversion != :exact {
+    parts.push(wording.conversion(ours.conversion))
+  }
+
+  if ours.premium != 0 {
+    kind = if ours.premium > 0 { "premium" } else { "discount" }
+    parts.push("a {kind} of {wording.figure(:premium, ours.premium.abs(), terms)}")
+  }
+
+  if terms.has_exchange() {
+    parts.push("an exchange rate of {wording.figure(:rate, ours.rate, terms)}")
+  }
+
+  if ours.charges != 0 { parts.push("charges of {money(ours.charges, terms)}") }
+  parts.push(
+    if ours.vat == 0 { "no VAT" } else { "VAT at {wording.figure(:vat, ours.vat, terms)}" }
+  )
+  "We worked from {wording.list(parts)}."
+}
+
+// The bridge, in words.
+fn account(inquiry: Inquiry, shown: Explanation) -> Text {
+  if shown.mix_ups.is_empty() { return "We haven't been able to explain the difference." }
+  rows = waterfall.spans(inquiry, shown.mix_ups).filter(row => row.kind is not :ours | :theirs)
+  steps = rows.map(row => item(row, inquiry.ours.terms.currency))
+  "{opening(inquiry, shown)}\n{steps.join("\n")}"
+}
+
+fn opening(inquiry: Inquiry, shown: Explanation) -> Str {
+  if shown.is_confirmed {
+    return "Your paperwork shows how to get from our total to yours:"
+  }
+
+  if confirmation.is_match(inquiry, shown.mix_ups) {
+    "One possibility, which fits the numbers but which we haven't confirmed, is this:"
+  } else {
+    "We can trace only part of the way from our total to yours:"
+  }
+}
+
+fn item(row: Span, currency: Str) -> Text {
+  detail = if row.detail == "" { "" } else { " ({row.detail})" }
+  maybe = if row.kind == :supposed {
+    "Possibly {wording.mid_sentence(row.title)}"
+  } else {
+    row.title
+  }
+
+  "• {maybe}{detail}: {currency} {figures.show_change(row.amount())}"
+}
+
+fn request(inquiry: Inquiry, shown: Explanation) -> Text {
+  if shown.is_confirmed {
+    return "Could you let us know which figures we should both be using?"
+  }
+
+  if shown.mix_ups.is_empty() or not confirmation.is_match(inquiry, shown.mix_ups) {
+    return "Could you send us the working behind your total?"
+  }
+
+  wanted = lines_wanted(inquiry, shown).map(line => "the {wording.name_of(line)}")
+  "Could you let us know {wording.list(wanted)} in your calculation?"
+}
+
+// The lines that would settle each step that's still in doubt. If they've all been read already,
+// the step's own line was too rough to tell by, so we ask for it again.
+fn lines_wanted(inquiry: Inquiry, shown: Explanation) -> List<Line> {
+  doubtful = shown.mix_ups.filter(it => not confirmation.is_shown(inquiry, shown.mix_ups, it))
+  wanted = doubtful.flat_map(mix_up => {
+    unread = confirmation.witnesses(mix_up).filter(line => inquiry.reading_of(line) is none)
+    if unread.is_empty() { [mix_up.line()] } else { unread }
+  })
+
+  Line.all.filter(line => wanted.has(line))
+}

@@ -1,0 +1,64 @@
+import ../rules/findings { Findings }
+import ../rules/parcels { billed, kilobar, odd_parcel, reads }
+
+fn unsigned(inquiry: Inquiry) -> Text {
+  body(inquiry, Findings(inquiry).leading, Names { supplier: " ", reference: "", signer: "" })
+}
+
+test "a possibility is put as one, and asks for what would settle it" {
+  inquiry = billed(495_909.19, readings: [reads(:vat, "5")])
+  names = Names { supplier: "Creekside Metals", reference: "CM-7", signer: "Mariam" }
+  expect body(inquiry, Findings(inquiry).leading, names) == """
+    Dear Creekside Metals,
+
+    Thank you for your invoice CM-7. It comes to AED 495,909.19, and we make it AED 469,932.99, which is AED 25,976.20 less. We'd be grateful for your help in reconciling the two.
+
+    We worked from 1,000.00 g at 995.0 fine, 4,000.00 USD/oz on the pure weight, an exchange rate of 3.6725 and no VAT.
+
+    One possibility, which fits the numbers but which we haven't confirmed, is this:
+    • Possibly gross weight priced as pure (the gross weight, where we use the pure weight): AED +2,361.48
+    • A different VAT rate (5%, where we use 0%): AED +23,614.72
+    • Unexplained remainder: AED 0.00
+
+    Could you let us know the gross weight and the weight priced in your calculation? The slip may well be ours, and we'll gladly correct our records if so.
+
+    With thanks and kind regards,
+    Mariam
+    """
+}
+
+test "a confirmed explanation isn't hedged" {
+  text = unsigned(billed(493_429.64, readings: [reads(:vat, "5")]))
+  expect text.contains("Your paperwork shows") and not text.lower_ascii().contains("possib")
+  expect text.starts_with("Dear colleagues,\n\nThank you for your invoice. ")
+  expect text.ends_with("kind regards,")
+}
+
+test "a remainder is owned up to" {
+  text = unsigned(billed(493_529.64, readings: [reads(:price, "4000"), reads(:vat, "5")]))
+  expect text.contains("only part of the way") and text.contains("remainder: AED +100.00")
+  expect text.contains("send us the working")
+}
+
+test "with no explanation, none is offered" {
+  text = unsigned(billed(469_832.99, readings: [reads(:price, "4000")]))
+  expect text.contains("AED 100.00 more.") and text.contains("haven't been able to explain")
+  expect not text.contains("•")
+}
+
+test "a line that was too rough to tell by is asked for again" {
+  inquiry = billed(469_932.64, readings: [
+    reads(:price, "4000"), reads(:priced_weight, "995"), reads(:ounces, "31.99"),
+  ])
+  expect unsigned(inquiry).contains("let us know the ounces in your calculation?")
+}
+
+test "our working has everything that went into our total" {
+  ours = Worksheet { ..odd_parcel(), premium: -2, vat: 5, conversion: :three_places }
+  expect working(ours)
+    == "We worked from 1,243.50 g at 916.0 fine, 4,012.35 USD/oz on the pure "
+      + "weight, ounces to 3 places, a discount of 2.00 USD/oz, an exchange rate of 3.6725, charges "
+      + "of AED 120.00 and VAT at 5%."
+  expect working(Worksheet { ..kilobar(), terms: :grams_in_dirhams, basis: :gross, price: 470 })
+    == "We worked from 1,000.00 g at 995.0 fine, 470.00 AED/g on the gross weight and no VAT."
+}
