@@ -34,7 +34,6 @@ h2 {
 h2, h3, p, dl, dt, dd, details { margin: 0 }
 
 .sheet {
-  --background: var(--sheet);
   display: grid;
   grid-template-columns: minmax(0, 1fr);
   gap: 1rem;
@@ -43,6 +42,10 @@ h2, h3, p, dl, dt, dd, details { margin: 0 }
   border-radius: 10px;
   background: var(--sheet);
 }
+
+/* A table takes the color of the sheet that it's on. */
+.sheet tr { --row-background: var(--sheet) }
+.sheet thead th { background: var(--sheet) }
 
 @media print {
   body { background: none }

@@ -22,7 +22,7 @@ view Page() {
           and desk.found is some(findings)
           and desk.shown is some(shown) {
         <Totals inquiry={inquiry}/>
-        <Interview inquiry={inquiry} findings={findings}/>
+        <Interview key={inquiry.their_total} inquiry={inquiry} findings={findings}/>
         if findings.verdict != :agreed { <Explanations inquiry={inquiry} findings={findings}/> }
         <BridgeTable inquiry={inquiry} shown={shown}/>
         if findings.verdict != :agreed { <Query inquiry={inquiry} shown={shown}/> }

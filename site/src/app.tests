@@ -1,4 +1,4 @@
-import test_tabs { css, open_tab, role }
+import test_tabs { css, open_tab, role, wait }
 import ./clerk { open_kilobar }
 
 with test_tabs
@@ -37,11 +37,11 @@ test "every field and choice reaches the total" {
   expect tab.texts(css(".working dd")) == ["1,000 kg", "AED 4,202,100,105.00"]
 }
 
-test "a figure that can't be read is pointed out once it's finished, and no total is shown" {
+test "a figure that can't be read is pointed out after a pause, and no total is shown" {
   tab = open_kilobar("470,000")
   tab.type("Purity", "22k")
   expect tab.count(role(:alert)) == 0 and tab.count(css(".totals")) == 0
-  tab.press("tab")
+  wait(1s)
   expect tab.is_visible("Enter a fineness such as 916, 0.995 or 99.99%, and not karats.")
   tab.type("Purity", "0.995")
   expect tab.count(css(".totals")) == 1
@@ -63,4 +63,28 @@ test "a parcel that was cleared by mistake comes back, even after a second click
   expect tab.value("Gross weight") == "3"
   tab.click("Undo")
   expect tab.value("Their total") == "470,000"
+}
+
+test "Undo doesn't lose what was typed in the meantime" {
+  tab = open_kilobar("470,000")
+  tab.click("New parcel")
+  tab.type("Their total", "123")
+  tab.click("Undo")
+  expect tab.value("Their total") == "470,000"
+  tab.click("Undo")
+  expect tab.value("Their total") == "123"
+}
+
+test "the page fits a small phone, and no figure of the bridge is cut off" {
+  set_time_limit(120s)
+  tab = open_tab("/")
+  tab.resize(340, 700)
+  for target in ["html", ".bridge", ".listing", ".totals"] {
+    expect not tab.overflows_horizontally(css(target))
+  }
+}
+
+test "nothing that's clicked or typed at random breaks the page" {
+  set_time_limit(240s)
+  open_tab("/").run_random_steps(60)
 }

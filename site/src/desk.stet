@@ -51,7 +51,8 @@ pub fn answer(line: Line, text: Text?, unit: Unit) {
 
 pub fn withdraw(line: Line) { @saved.change(it => it.withdraw(line)) }
 
-// Puts another parcel on the desk, and offers the last one back for a while.
+// Puts another parcel on the desk, and offers the last one back for a while. That goes for Undo
+// too, since she may have begun on the new one.
 pub action replace_with(next: Draft) {
   overlap if running
 
@@ -60,7 +61,7 @@ pub action replace_with(next: Draft) {
   @saved.set(Draft { ..next, signer })
   if is_worth_keeping(last)
       and await toasts.show_with_button("Your last parcel was cleared.", "Undo", duration: 30s) {
-    @saved.set(last)
+    replace_with(last)
   }
 }
 

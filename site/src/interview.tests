@@ -135,3 +135,25 @@ test "an example's invoice goes once their total is another" {
   tab.type("Their total", "1,200,000")
   expect tab.count(css(".invoice")) == 0
 }
+
+test "a line that was chosen by mistake can be left" {
+  tab = open_kilobar("472,294.47")
+  asked = question(tab)
+  tab.click("Give another line")
+  tab.click(role(:menuitem, "Premium"))
+  expect question(tab) == "What premium do they add?"
+  tab.click("Never mind")
+  expect question(tab) == asked and tab.count(css(".answers")) == 0
+}
+
+test "a weight is asked for in our unit, until their paperwork has used another" {
+  tab = open_kilobar("472,294.47")
+  tab.type("Gross weight", "1")
+  tab.type("Weighed in", "kilograms")
+  expect tab.value("Their unit") == "kilogram"
+  tab.type("Their unit", "grams")
+  answer(tab, "1000")
+  tab.click("Give another line")
+  tab.click(role(:menuitem, "Gross weight"))
+  expect tab.value("Their unit") == "gram"
+}

@@ -56,14 +56,14 @@
 
   .bridge :global(tbody tr) {
     display: grid;
-    grid-template-columns: minmax(0, 1fr) auto;
+    grid-template: auto 1fr auto / minmax(0, 1fr) auto;
     height: auto;
     padding-block: 0.4rem;
     border-bottom: 1px solid var(--rule);
     background: var(--row-background);
   }
 
-  .bridge :global(tbody td:nth-child(n)) { width: auto; height: auto; padding: 0 0.4rem; border: 0 }
+  .bridge :global(tbody td:nth-child(n)) { width: auto; height: auto; padding: 0 0.4rem; border: 0; box-shadow: none }
   .bridge :global(tbody td:nth-child(1)) { grid-area: 1 / 1 / 3 }
   .bridge :global(tbody td:nth-child(2)) { grid-area: 3 / 1 / auto / 3; height: 1rem }
   .track { inset: 0 0.5rem }

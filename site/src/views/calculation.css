@@ -30,3 +30,10 @@
 }
 
 .working .total dt { color: inherit; font-weight: inherit }
+
+.input:has([aria-invalid="true"]) { border-color: var(--destructive) }
+
+/* Where there's room for all of it, our calculation stays beside whatever is being read. */
+@media (min-width: 60.01rem) and (min-height: 52rem) {
+  .calculation:not(:has(details[open])) { position: sticky; top: 1.25rem }
+}

@@ -53,10 +53,16 @@ pub view Calculation() {
   </section>
 }
 
-// A figure often can't be read until it's finished, so its problem waits until the field is left.
+// A figure often can't be read until it's finished, so its problem waits for a pause. If it
+// waited for the focus to leave, it would push the next control out from under a click.
 view FigureField(field: Field) {
-  var is_typing = false
-  live problem = if @is_typing { none } else { desk.parcel.problem(field) }
+  live problem = if note_typing.running { none } else { desk.parcel.problem(field) }
+
+  action note_typing() {
+    restart if running
+
+    await sleep(1s)
+  }
 
   <div class="figure-field">
     <label for="field-{field.name}">{field.label}</label>
@@ -70,11 +76,9 @@ view FigureField(field: Field) {
         aria-describedby="problem-{field.name}"
         value={desk.parcel.text(field)}
         on.input={
-          @is_typing = true
+          note_typing()
           desk.type_in(field, value)
         }
-        on.blur={@is_typing = false}
-        on.keydown.enter={@is_typing = false}
       />
       <span class="unit">
         if field == :weight {

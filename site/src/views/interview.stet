@@ -34,7 +34,7 @@ pub view Interview(inquiry: Inquiry, findings: Findings) {
       </h2>
       if @asked is some(line) {
         <Question
-          key="{line.name} {inquiry.their_total}"
+          key="{line.name} {inquiry.ours.terms.name} {inquiry.ours.weight.unit.name}"
           inquiry={inquiry}
           findings={findings}
           line={line}
@@ -44,13 +44,16 @@ pub view Interview(inquiry: Inquiry, findings: Findings) {
         <p class="conclusion">{asking.conclusion(findings)}</p>
       }
       <Answers inquiry={inquiry} on.withdraw={turn_to(none)}/>
-      <div>
+      <div class="row">
         <menus.Menu class="small ghost">
           view label() { <Icon name={icons.list_plus}/> "Give another line" }
           for line in @lines {
             <menus.MenuItem on.click={turn_to(line)}>{line.label}</menus.MenuItem>
           }
         </menus.Menu>
+        if @asked != findings.next_line {
+          <button class="small ghost" on.click={turn_to(none)}>"Never mind"</button>
+        }
       </div>
     </div>
     if desk.example is some(example) { <Invoice example={example}/> }

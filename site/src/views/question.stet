@@ -13,7 +13,7 @@ const most_shortcuts = 3
 
 pub view Question(inquiry: Inquiry, findings: Findings, line: Line, on.answer) {
   var text = ""
-  var unit = inquiry.ours.weight.unit
+  var unit = likely_unit(inquiry)
   var problem: Text? = none
 
   fn give(given: Text?, in_unit: Unit) {
@@ -68,6 +68,12 @@ pub view Question(inquiry: Inquiry, findings: Findings, line: Line, on.answer) {
       on.pick={give(figures.show(value.written.figure, value.written.places), value.unit)}
     />
   </form>
+}
+
+// Paperwork usually keeps to one unit, which needn't be ours.
+fn likely_unit(inquiry: Inquiry) -> Unit {
+  inquiry.readings.last_where(reading => reading.line.is_weight())?.unit
+    else inquiry.ours.weight.unit
 }
 
 // The figures that the line is likeliest to have, to save typing one. A fitted price is only

@@ -81,10 +81,10 @@ pub fn conclusion(findings: Findings) -> Text {
 
 pub fn bridge_caption(inquiry: Inquiry, shown: Explanation) -> Str {
   if shown.is_confirmed { return "Every step is shown on their paperwork." }
-  if shown.mix_ups.is_empty() { return "No step has been found between the two totals." }
-  if confirmation.is_match(inquiry, shown.mix_ups) {
-    "This is only a possibility. The numbers match, but their paperwork hasn't confirmed every step."
-  } else {
-    "Their paperwork gives these steps, and the rest of the gap is unexplained."
+  match (confirmation.is_match(inquiry, shown.mix_ups), shown.mix_ups.is_empty()) {
+    (true, true) => "No step is needed between the two totals."
+    (true, false) => "This is only a possibility. The numbers match, but their paperwork hasn't confirmed every step."
+    (false, true) => "No step has been found between the two totals."
+    (false, false) => "Their paperwork gives these steps, and the rest of the gap is unexplained."
   }
 }
