@@ -10,7 +10,7 @@ pub type Figure = Decimal(9)
 pub const most_places = 9
 
 // A figure as it's written down. "31.990" has three places, and so says more than "31.99" does.
-pub data Written { figure: Figure, places: Int }
+pub data Written { figure: Figure, places: Int } where 0 <= places <= most_places
 
 // Reads a figure such as "-1,234.50". Commas may group the digits in the Western or the Indian way.
 // Any other comma might be a decimal mark, so it's refused and not guessed at.

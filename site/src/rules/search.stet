@@ -61,19 +61,19 @@ fn simplest_matches(inquiry: Inquiry) -> List<List<MixUp>> {
   extend(inquiry, inquiry.ours, [], options, edit matches)
   matches.sort_by(mix_ups => mix_ups.sum(mix_up => mix_up.cause.rarity))
 
-  // A part is always less rare than the whole, so it has been kept by the time that it's needed.
-  var kept = List<List<MixUp>>(), papers = Set<List<Figure>>()
+  // A part is always less rare than the whole, so it has been met by the time that it's needed.
+  var simplest = List<List<MixUp>>(), papers = Map<List<Figure>, List<MixUp>>()
   for mix_ups in matches {
-    if kept.any(part => part.all(mix_up => mix_ups.any(other => is_alike(mix_up, other)))) {
-      continue
-    }
-
-    paper = paper_of(inquiry, mix_ups)
-    if not papers.has(paper) { kept.push(mix_ups) }
-    papers.add(paper)
+    if simplest.any(part => is_within(part, mix_ups)) { continue }
+    simplest.push(copy mix_ups)
+    _ = papers.get_or_insert(paper_of(inquiry, mix_ups), copy mix_ups)
   }
 
-  kept
+  papers.values()
+}
+
+fn is_within(part: [MixUp], whole: [MixUp]) -> Bool {
+  part.all(mix_up => whole.any(other => is_alike(mix_up, other)))
 }
 
 // No other mix-up can rescue one that contradicts a figure which is simply given on their

@@ -40,6 +40,10 @@ test "equal totals are looked into if their paperwork differs from ours" {
   expect changes(inquiry)[0] == [:price(3997.872), :charges(250)]
 }
 
+test "a known price that fits leaves no room for padded guesses at the price" {
+  expect changes(Inquiry { ..billed(471_107.83), price_day_after: 4010 }) == [[:price(4010)]]
+}
+
 test "a price is fitted only within three percent of ours" {
   expect changes(billed(484_030.98)).has([:price(4120)])
   expect changes(billed(484_032.16)).all(found => found.size > 1)
