@@ -62,3 +62,12 @@ test "our working has everything that went into our total" {
   expect working(Worksheet { ..kilobar(), terms: :grams_in_dirhams, basis: :gross, price: 470 })
     == "We worked from 1,000.00 g at 995.0 fine, 470.00 AED/g on the gross weight and no VAT."
 }
+
+test "any inquiry at all gets a letter, whose steps add up" (inquiry: Inquiry) {
+  set_time_limit(240s)
+  shown = Findings(inquiry).leading
+  rows = waterfall.spans(inquiry, shown.mix_ups).filter(row => row.kind != :theirs)
+  expect rows.sum(row => row.amount()) == inquiry.their_total - inquiry.ours.total()
+  text = body(inquiry, shown, Names { supplier: "", reference: "", signer: "" })
+  expect text.contains("Your paperwork shows") == shown.is_confirmed
+}
