@@ -97,6 +97,11 @@ pub fn Inquiry.expected(self, sheet: Worksheet, line: Line) -> Reading {
 
 // Paperwork rounds what it shows, so a figure agrees with a reading if it rounds to that reading.
 pub fn Reading.agrees_with(self, figure: Figure) -> Bool {
+  claim if figure == @written.figure { result }
+
+  // No line is read so roughly that it lets through a figure that's out by more than 0.05.
+  claim if result { -0.05 <= figure - @written.figure <= 0.05 }
+
   places = max(@written.places, usual_places(@line, @unit))
   figure == @written.figure or figures.rounded(figure, places) == @written.figure
 }
