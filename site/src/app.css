@@ -57,7 +57,7 @@
   .desk { grid-template-columns: minmax(0, 1fr); padding: 1rem 0.75rem 3rem }
 }
 
-/* What's printed is for the supplier: the query, and then the bridge. */
+/* What's printed is for the file: the query, and then the bridge. */
 @media print {
   .masthead, .desk > :global(:not(.results)), .results > :global(:not(.printed)) { display: none }
   .desk { display: block; padding: 0 }

@@ -157,3 +157,13 @@ test "a weight is asked for in our unit, until their paperwork has used another"
   tab.click(role(:menuitem, "Gross weight"))
   expect tab.value("Their unit") == "gram"
 }
+
+test "a likely figure is offered beside ours, and is recorded in its own unit" {
+  tab = open_kilobar("5,481,206.25")
+  tab.click("Give another line")
+  tab.click(role(:menuitem, "Gross weight"))
+  expect tab.texts(css(".shortcuts button"))[..2] == ["1,000.00 g as ours", "1,000.00 tola"]
+  tab.click("It says 1,000.00 tola")
+  expect tab.texts(css(".answers b")) == ["1,000.00 tola"]
+  expect verdict(tab) == "Their paperwork confirms the explanation"
+}

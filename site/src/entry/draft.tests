@@ -44,3 +44,11 @@ test "a price that was given in other terms is set aside" {
   draft.record(:purity, "999", :gram)
   expect Draft { ..draft, terms: :grams_in_dirhams }.inquiry()?.readings == [reads(:purity, "999")]
 }
+
+test "each nearby price goes to its own day" {
+  var draft = filled()
+  draft.typed[:price_day_before] = "3990"
+  draft.typed[:price_day_after] = "4010"
+  expect draft.inquiry()
+    == Inquiry { ..billed(470_000), price_day_before: 3990, price_day_after: 4010 }
+}

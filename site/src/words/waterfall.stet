@@ -45,5 +45,5 @@ pub fn spans(inquiry: Inquiry, mix_ups: [MixUp]) -> List<Span> {
 pub fn across(rows: [Span], total: Money) -> F64 {
   totals = rows.map(row => row.to)
   (low, high) = (totals.min() else total, totals.max() else total)
-  if low == high { 0.0 } else { 100.0 * F64(total - low) / F64(high - low) }
+  if low == high { 0.0 } else { F64(total - low) / F64(high - low) * 100.0 }
 }

@@ -1,6 +1,7 @@
 import ../rules/catalog
 import ../rules/mix_ups { Cause, Change }
 import ../rules/parcels { billed, odd_parcel, reads }
+import ../rules/worksheet { Sum }
 
 fn said(change: Change, cause: Cause) -> Text {
   mix_up = MixUp { change, cause }
@@ -47,4 +48,34 @@ test "a reading keeps the places that it was written to" {
 
 test "a list reads as a sentence" {
   expect [list([]), list(["a"]), list(["a", "b", "c"])] == ["", "a", "a, b and c"]
+}
+
+// These totals were worked out separately, so this doesn't lean on the catalog.
+const known_totals: List<(Sum, Text)> = [
+  (6_296_565.87, "Weight taken as tolas"),
+  (16_790_642.32, "Weight taken as troy ounces"),
+  (536_040.75, "Digits transposed in the gross weight"),
+  (54_102.78, "Decimal point moved in the gross weight"),
+  (515_785.23, "A different purity"),
+  (566_467.75, "Digits transposed in the purity"),
+  (589_451.69, "Gross weight priced as pure"),
+  (494_602.29, "Purity applied twice"),
+  (592_388.25, "Ordinary ounces, not troy"),
+  (540_008.18, "A shortened troy ounce"),
+  (542_482.99, "The day before's price"),
+  (536_995.74, "The day after's price"),
+  (552_052.04, "Digits transposed in the gold price"),
+  (539_746.09, "A different premium"),
+  (539_544.35, "Premium and discount swapped"),
+  (539_580.35, "A different exchange rate"),
+  (539_827.83, "Different charges"),
+  (566_945.22, "A different VAT rate"),
+]
+
+test "each kind of mix-up is recognized from the total alone" {
+  for (their_total, expected) in known_totals {
+    ours = odd_parcel()
+    inquiry = Inquiry { ours, their_total, price_day_before: 4031.2, price_day_after: 3990.4 }
+    expect search.explanations(inquiry)[0].mix_ups.map(title) == [expected]
+  }
 }
