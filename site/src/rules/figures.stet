@@ -45,7 +45,24 @@ fn in_western_digits(text: Str) -> Text {
   western
 }
 
+// What a one in the last of so many places is worth, in a Figure's units.
+pub table billionths_in(places: Int) -> Int {
+  0    => 1_000_000_000
+  1    => 100_000_000
+  2    => 10_000_000
+  3    => 1_000_000
+  4    => 100_000
+  5    => 10_000
+  6    => 1_000
+  7    => 100
+  8    => 10
+  else => 1
+}
+
 pub fn rounded(figure: Figure, places: Int) -> Figure {
+  claim result.units % billionths_in(places) == 0
+  claim 2 * (result.units - figure.units).abs() <= billionths_in(places)
+
   figure.round(places, :half_up) else panic("every figure is far below the type's limit")
 }
 

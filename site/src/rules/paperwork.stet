@@ -1,6 +1,6 @@
 // What's known of the supplier's paperwork, and whether a worksheet agrees with it.
 import json { Json }
-import ./figures { Figure, Money, Written }
+import ./figures { Figure, Money, Written, billionths_in }
 import ./worksheet { Price, Sum, Terms, Unit, Worksheet }
 
 // The lines of an invoice, in the order that they're worked out. `sum` is what the amounts above
@@ -99,11 +99,32 @@ pub fn Inquiry.expected(self, sheet: Worksheet, line: Line) -> Reading {
 pub fn Reading.agrees_with(self, figure: Figure) -> Bool {
   claim if figure == @written.figure { result }
 
-  // No line is read so roughly that it lets through a figure that's out by more than 0.05.
+  // It's never out by more than half of the last place, and anything nearer than that agrees.
+  spec off = (figure.units - @written.figure.units).abs()
+  spec last_place = min(billionths_in(@written.places), roughest_place(@line, @unit))
+  claim if result { 2 * off <= last_place }
+  claim if 2 * off < last_place and @written.figure.units % last_place == 0 { result }
+
+  // However short the reading is, it can't hide more than half a gram of gold, or any of the
+  // differences between one dealer's exchange rate and the next.
+  claim if result and @line.is_weight() { off * @unit.grams.units <= 500_000_000 * 1_000_000_000 }
+  claim if result and @line == :rate { -0.00005 <= figure - @written.figure <= 0.00005 }
   claim if result { -0.05 <= figure - @written.figure <= 0.05 }
 
-  places = max(@written.places, usual_places(@line, @unit))
-  figure == @written.figure or figures.rounded(figure, places) == @written.figure
+  figure == @written.figure or figures.rounded(figure, @places()) == @written.figure
+}
+
+fn Reading.places(self) -> Int { max(@written.places, usual_places(@line, @unit)) }
+
+// The roughest that a line is ever read, in billionths. This is stated apart from the tables of
+// lines and units, so that a slip in one of those is caught.
+spec fn roughest_place(line: Line, unit: Unit) -> Int {
+  match line {
+    :purity | :vat => 100_000_000
+    :rate => 100_000
+    :weight | :priced_weight => if unit == :kilogram { 1_000_000 } else { 10_000_000 }
+    else => 10_000_000
+  }
 }
 
 pub fn Inquiry.contradicts(self, sheet: Worksheet, reading: Reading) -> Bool {

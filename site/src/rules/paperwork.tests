@@ -36,3 +36,21 @@ test "a worksheet agrees with what it's expected to show" (sheet: Worksheet, lin
   inquiry = billed(470_000)
   expect not inquiry.contradicts(sheet, inquiry.expected(sheet, line))
 }
+
+test "each line is read to half of its last place, and no further" {
+  cases: List<(Reading, Figure, Figure)> = [
+    (reads(:weight, "1", unit: :kilogram), 0.9995, 1.0005),
+    (reads(:weight, "1000"), 999.995, 1000.005),
+    (reads(:priced_weight, "50", unit: :tola), 49.995, 50.005),
+    (reads(:purity, "916"), 915.95, 916.05),
+    (reads(:ounces, "31.990"), 31.9895, 31.9905),
+    (reads(:price, "4000"), 3999.995, 4000.005),
+    (reads(:rate, "3.67"), 3.66995, 3.67005),
+    (reads(:vat, "5"), 4.95, 5.05),
+  ]
+
+  for (reading, least, too_much) in cases {
+    expect reading.agrees_with(least) and not reading.agrees_with(least - 0.000000001)
+    expect reading.agrees_with(too_much - 0.000000001) and not reading.agrees_with(too_much)
+  }
+}
