@@ -110,6 +110,12 @@ pub fn Worksheet.gold_value(self) -> Money {
 }
 
 pub fn Worksheet.total(self) -> Money {
+  // VAT is on the gold, its premium and the charges, to the nearest fil, and nothing else is added.
+  spec taxed = @gold_value().units + @charges.units
+  spec tax = result.units - @slip.units - taxed
+  spec all_of_it = Figure(100).units
+  claim 2 * (tax * all_of_it - taxed * @vat.units).abs() <= all_of_it
+
   before_vat = @gold_value() + @charges
   vat = before_vat.mul_div_decimal(@vat, 100, :half_up) else panic("VAT is at most 100%")
   before_vat + vat + @slip

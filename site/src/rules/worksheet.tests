@@ -1,4 +1,7 @@
 // The totals here were worked out separately, in exact fractions.
+import random
+import ./books { Books }
+import ./paperwork { Inquiry }
 import ./parcels { kilobar }
 
 test "a kilobar is valued on its pure weight" {
@@ -53,4 +56,21 @@ test "every worksheet has a total, which a heavier parcel never lowers" (sheet: 
   if sheet.price + sheet.premium < 0 { return }
   heaviest = Worksheet { ..sheet, weight: Mass { ..sheet.weight, amount: 1_000_000 } }
   expect heaviest.total() >= sheet.total()
+}
+
+// The rules keep nine places and the model fifteen, which can tip the gold's value by a fil, and
+// then its VAT by another.
+test "any parcel has the total and the lines that the model gives it" (seed: u64) {
+  var rng = random.new(seed)
+  for basis in Basis.all {
+    for conversion in Conversion.all {
+      (ounce, ounce_places) = books.ounce_of(conversion)
+      model = Books { ..books.drawn(edit rng), basis, ounce, ounce_places }
+      sheet = model.worksheet() else panic("that's one of the Conversions")
+      expect (sheet.total() - model.total()).abs() <= if model.vat == 0 { 0.01 } else { 0.02 }
+      expect Inquiry { ours: sheet, their_total: model.total(), readings: model.lines(4) }.allows(
+        sheet
+      )
+    }
+  }
 }

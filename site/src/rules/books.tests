@@ -1,0 +1,160 @@
+// A model of how an office values a parcel and prints its invoice. It has arithmetic and constants
+// of its own, in whole numbers, so that it shares no slip with the rules that it checks.
+import random { Rng }
+import ./figures { Figure, Money, Written }
+import ./paperwork { Line, Reading }
+import ./worksheet { Basis, Conversion, Mass, Terms, Unit, Worksheet }
+
+// Figures are worked to 15 places.
+const one: i128 = 1_000_000_000_000_000
+
+// These are in billionths of a gram.
+pub const troy_ounce = 31_103_476_800
+pub const ordinary_ounce = 28_349_523_125
+
+table billionths_of_a_gram(unit: Unit) -> Int {
+  :gram           => 1_000_000_000
+  :kilogram       => 1_000_000_000_000
+  :tola           => 11_663_803_800
+  :troy_ounce     => 31_103_476_800
+  :ordinary_ounce => 28_349_523_125
+}
+
+pub data Books {
+  terms: Terms,
+  unit: Unit,
+  weight: Int,  // This is in thousandths of the unit.
+  purity: Int,  // This and the rate are in ten-thousandths.
+  basis: Basis,
+  ounce: Int,
+  ounce_places: Int?,  // The ounces are rounded to so many places before they're priced.
+  price: Int,  // This, the premium and the charges are in cents or fils.
+  premium: Int,
+  rate: Int,
+  charges: Int,
+  vat: Int,
+}
+
+pub fn weight_places(unit: Unit) -> Int { if unit == :kilogram { 3 } else { 2 } }
+
+// Divides to the nearest whole number, for a number that isn't negative.
+fn nearest(number: i128, divisor: i128) -> i128 { (2 * number + divisor) / (2 * divisor) }
+
+fn to_places(number: i128, places: Int) -> i128 {
+  step = one / 10.pow(places)
+  nearest(number, step) * step
+}
+
+fn Books.gross(self) -> i128 { one * @weight / 1000 }
+
+fn Books.priced(self) -> i128 {
+  pure = @gross() * @purity / 10_000
+  match @basis {
+    :pure => pure
+    :pure_rounded => to_places(pure, weight_places(@unit))
+    :gross => @gross()
+    :purity_twice => pure * @purity / 10_000
+  }
+}
+
+fn Books.ounces(self) -> i128 {
+  converted = nearest(@priced() * billionths_of_a_gram(@unit), @ounce)
+  to_places(if @unit == :troy_ounce { @priced() } else { converted }, @ounce_places else 15)
+}
+
+pub fn Books.total(self) -> Money {
+  grams = @priced() * billionths_of_a_gram(@unit) / 1_000_000_000
+  quantity = if @terms == :grams_in_dirhams { grams } else { @ounces() }
+  rate = if @terms == :ounces_in_dirhams { @rate } else { 10_000 }
+  before_vat = nearest(quantity * (@price + @premium) * rate, one * 10_000) + @charges
+  Money.units(Int(before_vat + nearest(before_vat * @vat, 100)))
+}
+
+fn figure(count: Int, places: Int) -> Figure { Figure.units(count * 10.pow(9 - places)) }
+
+fn printed(line: Line, count: Int, places: Int, unit: Unit = :gram) -> Reading {
+  Reading { line, written: Written { figure: figure(count, places), places }, unit }
+}
+
+fn in_last_places(number: i128, places: Int) -> Int { Int(nearest(number, one / 10.pow(places))) }
+
+// The lines of the invoice. Ounces that aren't rounded for pricing are still rounded for printing.
+pub fn Books.lines(self, ounces_printed_to: Int) -> List<Reading> {
+  (places, ounce_places) = (weight_places(@unit), @ounce_places else ounces_printed_to)
+  var lines: List<Reading> = [
+    printed(:weight, in_last_places(@gross(), places), places, unit: @unit),
+    printed(:purity, @purity, 1),
+    printed(:priced_weight, in_last_places(@priced(), places), places, unit: @unit),
+    printed(:ounces, in_last_places(@ounces(), ounce_places), ounce_places),
+    printed(:price, @price, 2),
+    printed(:premium, @premium, 2),
+    printed(:rate, @rate, 4),
+    printed(:charges, @charges, 2),
+    printed(:vat, @vat, 0),
+    printed(:sum, @total().units, 2),
+  ]
+
+  if @terms == :grams_in_dirhams { lines.retain(reading => reading.line != :ounces) }
+  if @terms != :ounces_in_dirhams { lines.retain(reading => reading.line != :rate) }
+  lines
+}
+
+pub table ounce_of(conversion: Conversion) -> (Int, Int?) {
+  :exact          => (troy_ounce, none)
+  :three_places   => (troy_ounce, some(3))
+  :two_places     => (troy_ounce, some(2))
+  :at_31_1035     => (31_103_500_000, none)
+  :at_31_1        => (31_100_000_000, none)
+  :ordinary_ounce => (ordinary_ounce, none)
+}
+
+// Returns none if the books both use another ounce and round it, which no Conversion does.
+pub fn Books.worksheet(self) -> Worksheet? {
+  Worksheet {
+    terms: @terms,
+    weight: Mass { amount: figure(@weight, 3), unit: @unit },
+    purity: figure(@purity, 1),
+    basis: @basis,
+    conversion: try Conversion.all.first_where(it => ounce_of(it) == (@ounce, @ounce_places)),
+    price: figure(@price, 2),
+    premium: figure(@premium, 2),
+    rate: figure(@rate, 4),
+    charges: Money.units(@charges),
+    vat: figure(@vat, 0),
+  }
+}
+
+pub fn one_of<T: Copy>(edit rng: Rng, choices: [T]) -> T {
+  rng.choice(choices) else panic("there's always a choice")
+}
+
+// Draws a parcel of up to 20 kg, in any unit and terms. Some are bars of a round weight, on which
+// different methods most often give the same figure.
+pub fn drawn(edit rng: Rng) -> Books {
+  terms = one_of(edit rng, Terms.all)
+  unit = one_of(edit rng, [Unit.gram, :gram, :gram, :kilogram, :tola, :troy_ounce])
+  step = 10.pow(3 - weight_places(unit))
+  most = one_of(edit rng, [100, 2000, 20_000]) * 1_000_000_000_000 / billionths_of_a_gram(unit)
+  odd_weight = rng.between(most / 20, most) / step * step
+  bar_weight = one_of(edit rng, [1, 10, 50, 100]) * 1000
+  (ounce, ounce_places) = ounce_of(
+    one_of(edit rng, [Conversion.exact, :exact, :exact, :three_places, :two_places, :at_31_1])
+  )
+
+  odd_purity = rng.between(5000, 9999)
+  (low, high) = if terms == :grams_in_dirhams { (30_000, 60_000) } else { (300_000, 500_000) }
+  Books {
+    terms,
+    unit,
+    weight: if unit != :kilogram and rng.chance(0.25) { bar_weight } else { odd_weight },
+    purity: one_of(edit rng, [9999, 9950, 9160, odd_purity]),
+    basis: one_of(edit rng, [Basis.pure, :pure, :pure, :pure_rounded, :gross]),
+    ounce,
+    ounce_places,
+    price: rng.between(low, high),
+    premium: one_of(edit rng, [0, 0, 150, -400]),
+    rate: one_of(edit rng, [36_725, 36_725, 36_740]),
+    charges: one_of(edit rng, [0, 15_000]),
+    vat: one_of(edit rng, [0, 0, 5]),
+  }
+}
