@@ -28,14 +28,16 @@ pub data Books {
   basis: Basis,
   ounce: Int,
   ounce_places: Int?,  // The ounces are rounded to so many places before they're priced.
-  price: Int,  // This, the premium and the charges are in cents or fils.
+  price: Int,          // This, the premium and the charges are in cents or fils.
   premium: Int,
   rate: Int,
   charges: Int,
   vat: Int,
 }
 
-pub fn weight_places(unit: Unit) -> Int { if unit == :kilogram { 3 } else { 2 } }
+pub fn weight_places(unit: Unit) -> Int {
+  if unit == :kilogram { 3 } else { 2 }
+}
 
 // Divides to the nearest whole number, for a number that isn't negative.
 fn nearest(number: i128, divisor: i128) -> i128 { (2 * number + divisor) / (2 * divisor) }
@@ -137,9 +139,14 @@ pub fn drawn(edit rng: Rng) -> Books {
   most = one_of(edit rng, [100, 2000, 20_000]) * 1_000_000_000_000 / billionths_of_a_gram(unit)
   odd_weight = rng.between(most / 20, most) / step * step
   bar_weight = one_of(edit rng, [1, 10, 50, 100]) * 1000
-  (ounce, ounce_places) = ounce_of(
-    one_of(edit rng, [Conversion.exact, :exact, :exact, :three_places, :two_places, :at_31_1])
-  )
+  (ounce, ounce_places) = ounce_of(one_of(edit rng, [
+    Conversion.exact,
+    :exact,
+    :exact,
+    :three_places,
+    :two_places,
+    :at_31_1,
+  ]))
 
   odd_purity = rng.between(5000, 9999)
   (low, high) = if terms == :grams_in_dirhams { (30_000, 60_000) } else { (300_000, 500_000) }

@@ -1,7 +1,9 @@
 // When mix-ups match their total, and when their paperwork confirms that they really happened.
 import ./figures { Money }
-import ./mix_ups { MixUp, applied, remainder_after }
+import ./mix_ups { MixUp, applied, changed, remainder_after }
 import ./paperwork { Inquiry, Line }
+import ./rivalry { as_printed, is_singled_out, rivals }
+import ./worksheet { Worksheet }
 
 // How far apart rounding alone can put two totals. A total with no fils may have been rounded off
 // to the dirham, and any other can only be out by the rounding of its lines.
@@ -15,10 +17,22 @@ pub fn is_match(inquiry: Inquiry, mix_ups: [MixUp]) -> Bool {
   remainder_after(inquiry, mix_ups).abs() <= tolerance(inquiry.their_total)
 }
 
+// Whether a worksheet gives their total, and agrees with every confirmed figure.
+pub fn explains(inquiry: Inquiry, sheet: Worksheet) -> Bool {
+  (inquiry.their_total - sheet.total()).abs() <= tolerance(inquiry.their_total)
+    and inquiry.allows(sheet)
+}
+
 // The lines that have to be seen to confirm a mix-up. A figure that's worked out says nothing about
 // how it was worked out, until the figures that went into it have been seen too.
 pub fn witnesses(mix_up: MixUp) -> List<Line> {
   claim result.has(mix_up.line())
+  claim if mix_up.line() == :ounces { result.has(:priced_weight) }
+  claim if mix_up.line() == :priced_weight {
+    result.has(:weight) and (result.has(:purity) or mix_up.change == :basis(:gross))
+  }
+
+  claim if not mix_up.line().is_worked_out() { result == [mix_up.line()] }
 
   match mix_up.change {
     :basis(:gross) => [:priced_weight, :weight]
@@ -28,24 +42,83 @@ pub fn witnesses(mix_up: MixUp) -> List<Line> {
   }
 }
 
-// Whether their paperwork shows one of the mix-ups. To agree with it isn't enough, since a rounded
-// figure may agree just as well without it. The line has to have the very figure that the mix-up
-// gives, or else rule out the same explanation without the mix-up.
+// Whether every line that goes into their total has been read. Until then, an unread line could be
+// what makes the total come out.
+fn is_read_through(inquiry: Inquiry) -> Bool {
+  claim result == every line: Line {
+    if line != :sum and line.applies_to(inquiry.ours.terms) { inquiry.reading_of(line) is not none }
+  }
+
+  Line.all.all(line => {
+    line == :sum or not line.applies_to(inquiry.ours.terms) or inquiry.reading_of(line) is not none
+  })
+}
+
+// Their worksheet as an explanation has it, but for one of its mix-ups.
+pub fn without(inquiry: Inquiry, mix_ups: [MixUp], mix_up: MixUp) -> Worksheet {
+  applied(inquiry.ours, mix_ups.filter(other => other != mix_up))
+}
+
+// Whether their paperwork shows one of the mix-ups, so that it can be put to them as a fact. To
+// agree with it isn't enough, since a rounded figure agrees with many things. Its line has to rule
+// out the explanation without it, and each of its rivals. What's too fine for the line to show is
+// left to their total, but only once every line has been read.
 pub fn is_shown(inquiry: Inquiry, mix_ups: [MixUp], mix_up: MixUp) -> Bool {
+  spec plain = without(inquiry, mix_ups, mix_up)
+  spec made = changed(plain, mix_up.change)
+  spec is_settled = is_read_through(inquiry) and explains(inquiry, made)
+
   claim if result {
-    every line in witnesses(mix_up) { inquiry.reading_of(line) is not none }
+    every line in witnesses(mix_up) {
+      inquiry.reading_of(line) is some(reading) and not inquiry.contradicts(made, reading)
+    }
   }
 
   claim if result {
     any reading in inquiry.readings { bears_out(reading, inquiry, mix_ups, mix_up) }
   }
 
-  if witnesses(mix_up).any(line => inquiry.reading_of(line) is none) { return false }
+  // If the line agrees just as well without the mix-up, then it has the mix-up's very figure, and
+  // their total can't be reached without that.
+  claim if result and inquiry.reading_of(mix_up.line()) is some(reading) {
+    inquiry.contradicts(plain, reading)
+      or (inquiry.is_printed(made, reading) and is_settled and not explains(inquiry, plain))
+  }
+
+  // Nothing is put to them as a fact while their paperwork leaves room for another way to get it.
+  claim if result and inquiry.reading_of(mix_up.line()) is some(reading) {
+    every rival in rivals(inquiry, plain, mix_up.change, reading) {
+      not inquiry.is_near(rival, reading) or (is_settled and not explains(inquiry, rival))
+    }
+  }
+
+  // A figure that's plainly there, and isn't ours, needs no other line.
+  claim if inquiry.reading_of(mix_up.line()) is some(reading) and not reading.line.is_worked_out() {
+    if inquiry.is_printed(made, reading) and inquiry.contradicts(plain, reading) {
+      result == bears_out(reading, inquiry, mix_ups, mix_up)
+    }
+  }
+
   reading = inquiry.reading_of(mix_up.line()) else return false
-  figure = inquiry.figure_on(applied(inquiry.ours, mix_ups), reading.line, reading.unit)
-  if figure == reading.written.figure { return true }
-  without = applied(inquiry.ours, mix_ups.filter(other => other != mix_up))
-  reading.agrees_with(figure) and inquiry.contradicts(without, reading)
+  if inquiry.contradicts(applied(inquiry.ours, mix_ups), reading) { return false }
+  before = without(inquiry, mix_ups, mix_up)
+  after = changed(before, mix_up.change)
+  is_witnessed = witnesses(mix_up).all(line => {
+    inquiry.reading_of(line) is some(seen) and not inquiry.contradicts(after, seen)
+  })
+
+  if not is_witnessed { return false }
+  if is_singled_out(inquiry, before, mix_up.change, reading) { return true }
+  if not is_read_through(inquiry) or not explains(inquiry, after) { return false }
+
+  // If the line is only a rounding of this figure, they may have priced just what they printed.
+  var others = rivals(inquiry, before, mix_up.change, reading) + [before]
+  if not inquiry.is_printed(after, reading) {
+    if not inquiry.contradicts(before, reading) { return false }
+    others.push(as_printed(inquiry, before, reading.line))
+  }
+
+  not others.any(other => explains(inquiry, other))
 }
 
 // The reading is of the mix-up's own line, and agrees with the explanation.

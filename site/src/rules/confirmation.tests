@@ -1,4 +1,4 @@
-import ./parcels { billed, reads }
+import ./parcels { billed, kilobar, odd_parcel, reads }
 
 const gross = MixUp { change: :basis(:gross), cause: :trade_practice }
 const with_vat = MixUp { change: :vat(5), cause: :trade_practice }
@@ -34,9 +34,80 @@ test "a figure that's too rough to tell the difference confirms nothing" {
   expect is_confirmed(fine, [short_ounce])
 }
 
-test "rounding is confirmed by the rounded figure" {
-  inquiry = billed(469_933.10, readings: [reads(:priced_weight, "995"), reads(:ounces, "31.990")])
-  expect is_confirmed(inquiry, [three_places])
+// Every line of a kilobar's invoice, with the ounces printed to three places.
+fn whole_invoice() -> List<paperwork.Reading> {
+  [
+    reads(:weight, "1000"), reads(:purity, "995"), reads(:priced_weight, "995"),
+    reads(:ounces, "31.990"), reads(:price, "4000"), reads(:premium, "0"), reads(:rate, "3.6725"),
+    reads(:charges, "0"), reads(:vat, "0"),
+  ]
+}
+
+// Unrounded ounces print as 31.990 too, and 11 fils of charges would give the same total.
+test "rounding is confirmed by the rounded figure, once no other line could be the cause" {
+  expect is_confirmed(billed(469_933.10, readings: whole_invoice()), [three_places])
+  for unread in whole_invoice() {
+    inquiry = billed(469_933.10, readings: whole_invoice().filter(reading => reading != unread))
+    expect not is_shown(inquiry, [three_places], three_places)
+  }
+}
+
+test "rounding isn't shown if their total comes out without it, or doesn't come out with it" {
+  expect not is_shown(billed(469_933, readings: whole_invoice()), [three_places], three_places)
+  expect not is_shown(billed(469_940, readings: whole_invoice()), [three_places], three_places)
+}
+
+test "an ounce that no line shows isn't confirmed by their total alone" {
+  inquiry = billed(469_932.64, readings: whole_invoice())
+  expect is_match(inquiry, [short_ounce]) and not is_shown(inquiry, [short_ounce], short_ounce)
+}
+
+// The exact ounces are 224.01551, and 6,967.66 g makes 224.01547.
+test "a shortened ounce isn't shown by a figure that the printed weight gives as well" {
+  weight = worksheet.Mass { amount: 7636.63, unit: :gram }
+  inquiry = Inquiry {
+    ours: Worksheet { ..kilobar(), weight, purity: 912.4 },
+    their_total: 1,
+    readings: [reads(:priced_weight, "6,967.66"), reads(:ounces, "224.015")],
+  }
+
+  expect inquiry.allows(applied(inquiry.ours, [short_ounce])) and not inquiry.allows(inquiry.ours)
+  expect not is_shown(inquiry, [short_ounce], short_ounce)
+}
+
+test "a shortened ounce isn't shown by a figure that may have been cut short" {
+  weight = worksheet.Mass { amount: 4000, unit: :gram }  // That's 127.95997 ounces of gold.
+  inquiry = Inquiry {
+    ours: Worksheet { ..kilobar(), weight },
+    their_total: 1,
+    readings: [reads(:priced_weight, "3,980"), reads(:ounces, "127.9599")],
+  }
+
+  expect inquiry.allows(applied(inquiry.ours, [short_ounce])) and not inquiry.allows(inquiry.ours)
+  expect not is_shown(inquiry, [short_ounce], short_ounce)
+}
+
+test "the gross weight isn't shown by a pure weight that rounds to it" {
+  weight = worksheet.Mass { amount: 10, unit: :gram }
+  ours = Worksheet { ..kilobar(), weight, purity: 999.9 }
+  readings: List<paperwork.Reading> = [reads(:weight, "10.00"), reads(:priced_weight, "10.00")]
+  expect not is_shown(Inquiry { ours, their_total: 4722.94, readings }, [gross], gross)
+}
+
+test "a figure isn't shown by a line that's rounded too far to have it" {
+  swapped = MixUp {
+    change: :weight(worksheet.Mass { amount: 1243.05, unit: :gram }),
+    cause: :transposed,
+  }
+
+  rough = Inquiry {
+    ours: odd_parcel(),
+    their_total: 1,
+    readings: [reads(:weight, "1.243", unit: :kilogram)],
+  }
+
+  fine = Inquiry { ..rough, readings: [reads(:weight, "1.24305", unit: :kilogram)] }
+  expect not is_shown(rough, [swapped], swapped) and is_shown(fine, [swapped], swapped)
 }
 
 test "totals that agree confirm nothing" {

@@ -131,6 +131,20 @@ pub fn Inquiry.contradicts(self, sheet: Worksheet, reading: Reading) -> Bool {
   not reading.agrees_with(@figure_on(sheet, reading.line, reading.unit))
 }
 
+// Whether the reading is the very figure that `sheet` has, with nothing rounded away.
+pub fn Inquiry.is_printed(self, sheet: Worksheet, reading: Reading) -> Bool {
+  @figure_on(sheet, reading.line, reading.unit) == reading.written.figure
+}
+
+// Whether `sheet` could have led to the reading, in an office that cuts its figures short or rounds
+// them twice.
+pub fn Inquiry.is_near(self, sheet: Worksheet, reading: Reading) -> Bool {
+  claim if not @contradicts(sheet, reading) { result }
+
+  (figure, written) = (@figure_on(sheet, reading.line, reading.unit), reading.written.figure)
+  (i128(figure.units) - written.units).abs() < billionths_in(reading.places())
+}
+
 // Whether `sheet` agrees with every confirmed figure.
 pub fn Inquiry.allows(self, sheet: Worksheet) -> Bool {
   claim result == (every reading in @readings { not @contradicts(sheet, reading) })

@@ -1,6 +1,6 @@
 // The search for combinations of mix-ups that turn our total into theirs.
 import ./catalog
-import ./confirmation { is_confirmed, is_match }
+import ./confirmation { explains, is_confirmed, is_match }
 import ./figures { Figure, Money }
 import ./mix_ups { MixUp, applied, changed, remainder_after }
 import ./paper_trail
@@ -119,11 +119,6 @@ fn extend(
       edit matches,
     )
   }
-}
-
-fn explains(inquiry: Inquiry, sheet: Worksheet) -> Bool {
-  (inquiry.their_total - sheet.total()).abs() <= confirmation.tolerance(inquiry.their_total)
-    and inquiry.allows(sheet)
 }
 
 // Their price may be one that we never saw. This works back from their total to the shortest price
