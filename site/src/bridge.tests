@@ -57,3 +57,31 @@ test "what no mix-up explains is left as a remainder" {
   expect amounts(tab) == ["+23,496.65", "+0.36", "+23,497.01"]
   expect tab.is_visible("small enough to be rounding")
 }
+
+test "ounces that were rounded twice aren't put down to a shortened ounce" {
+  tab = open_tab("/")
+  tab.click("New parcel")
+  tab.type("Priced in", "USD an ounce, paid in USD")
+  for (field, figure) in [
+    ("Gross weight", "7,636.63"), ("Purity", "912.4"), ("Gold price", "4,326.33"),
+    ("Premium", "-4"), ("Other charges", "150"), ("Their total", "970,649.38"),
+  ] {
+    tab.type(field, figure)
+  }
+
+  for (line, figure) in [
+    ("Gross weight", "7,636.63"), ("Purity", "912.4"), ("Premium", "-4"),
+    ("Weight priced", "6,967.66"), ("Ounces", "224.015"), ("Gold price", "4,335.85"),
+    ("Other charges", "250"), ("VAT rate", "0"),
+  ] {
+    volunteer(tab, line, figure)
+    expect not tab.has_text(css(".letter"), "• A shortened")
+  }
+
+  expect tab.texts(css(".bridge .title"))[1..4]
+    == ["A different number of ounces", "A different gold price", "Different charges"]
+  expect tab.texts(css(".bridge .badge")) == ["On paper", "On paper", "On paper"]
+  expect amounts(tab) == ["−2.21", "+2,132.63", "+100.00", "0.00", "+2,230.42"]
+  expect tab.has_text(css(".letter"), "(224.015 oz, where we use 224.016): USD −2.21")
+  expect not tab.screen().contains("31.1035 g to the ounce, where")
+}

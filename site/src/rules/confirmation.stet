@@ -54,9 +54,12 @@ fn is_read_through(inquiry: Inquiry) -> Bool {
   })
 }
 
-// Their worksheet as an explanation has it, but for one of its mix-ups.
-pub fn without(inquiry: Inquiry, mix_ups: [MixUp], mix_up: MixUp) -> Worksheet {
-  applied(inquiry.ours, mix_ups.filter(other => other != mix_up))
+// Their worksheet as an explanation has it, but for one of its mix-ups. If that line's figure is
+// then taken as printed, that goes too, since it would hide how the figure was reached.
+fn without(inquiry: Inquiry, mix_ups: [MixUp], mix_up: MixUp) -> Worksheet {
+  applied(inquiry.ours, mix_ups.filter(other => {
+    other != mix_up and not (other.cause == :as_printed and other.line() == mix_up.line())
+  }))
 }
 
 // Whether their paperwork shows one of the mix-ups, so that it can be put to them as a fact. To

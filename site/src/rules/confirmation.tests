@@ -1,4 +1,4 @@
-import ./parcels { billed, kilobar, odd_parcel, reads }
+import ./parcels { billed, invoice, kilobar, odd_parcel, reads }
 
 const gross = MixUp { change: :basis(:gross), cause: :trade_practice }
 const with_vat = MixUp { change: :vat(5), cause: :trade_practice }
@@ -36,11 +36,7 @@ test "a figure that's too rough to tell the difference confirms nothing" {
 
 // Every line of a kilobar's invoice, with the ounces printed to three places.
 fn whole_invoice() -> List<paperwork.Reading> {
-  [
-    reads(:weight, "1000"), reads(:purity, "995"), reads(:priced_weight, "995"),
-    reads(:ounces, "31.990"), reads(:price, "4000"), reads(:premium, "0"), reads(:rate, "3.6725"),
-    reads(:charges, "0"), reads(:vat, "0"),
-  ]
+  invoice(["1000", "995", "995", "31.990", "4000", "0", "3.6725", "0", "0"])
 }
 
 // Unrounded ounces print as 31.990 too, and 11 fils of charges would give the same total.
@@ -62,15 +58,9 @@ test "an ounce that no line shows isn't confirmed by their total alone" {
   expect is_match(inquiry, [short_ounce]) and not is_shown(inquiry, [short_ounce], short_ounce)
 }
 
-// The exact ounces are 224.01551, and 6,967.66 g makes 224.01547.
 test "a shortened ounce isn't shown by a figure that the printed weight gives as well" {
-  weight = worksheet.Mass { amount: 7636.63, unit: :gram }
-  inquiry = Inquiry {
-    ours: Worksheet { ..kilobar(), weight, purity: 912.4 },
-    their_total: 1,
-    readings: [reads(:priced_weight, "6,967.66"), reads(:ounces, "224.015")],
-  }
-
+  whole = parcels.twice_rounded()
+  inquiry = Inquiry { ..whole, readings: whole.readings[..4] }
   expect inquiry.allows(applied(inquiry.ours, [short_ounce])) and not inquiry.allows(inquiry.ours)
   expect not is_shown(inquiry, [short_ounce], short_ounce)
 }

@@ -75,3 +75,12 @@ test "an interview gets to the bottom of figures that aren't in the catalog" {
   expect findings.verdict == :confirmed
   expect changes(findings.leading) == [:weight(weight), :price(4300.1), :rate(3.6712), :charges(55)]
 }
+
+// The pure weight of this bar is 49.995 g, so 50.00 may be the gross weight or a rounding.
+test "a guess that matches doesn't hide what their paperwork confirms" {
+  ours = Worksheet { ..parcels.kilobar(), weight: Mass { amount: 50, unit: :gram }, purity: 999.9 }
+  readings = parcels.invoice(["50", "999.9", "50.00", "1.608", "4000", "0", "3.6725", "0", "0"])
+  findings = Findings(Inquiry { ours, their_total: 23_614.72, readings })
+  expect findings.standing.map(found => (changes(found), found.is_confirmed))
+    == [([:stated_weight(ours.weight)], true), ([:basis(:gross)], false)]
+}

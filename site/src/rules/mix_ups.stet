@@ -24,6 +24,7 @@ pub type Change =
 // explanations in order.
 pub table Cause  | rarity: Int {
   on_paper       | 1
+  as_printed     | 1
   day_before     | 2
   day_after      | 2
   trade_practice | 3

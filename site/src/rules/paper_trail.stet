@@ -1,27 +1,54 @@
 // The differences that their paperwork itself shows, however many, and with no guess among them.
-// This is what's left to go on when no combination of mix-ups matches.
+// This is what's left to go on when no combination of mix-ups is borne out.
 import ./catalog
-import ./mix_ups { MixUp, applied, change_to, changed }
+import ./confirmation { explains }
+import ./mix_ups { MixUp, applied, change_to }
 import ./paperwork { Inquiry, Line, Reading }
+import ./rivalry { is_singled_out }
+import ./worksheet { Worksheet }
 
 pub fn differences(inquiry: Inquiry) -> List<MixUp> {
   claim result.is_empty() or inquiry.allows(applied(inquiry.ours, result))
 
+  known = catalog.mix_ups_for(inquiry)
+  plain = follow(inquiry, known, none)
+  if explains(inquiry, applied(inquiry.ours, plain)) { return plain }
+
+  // An office often prices a figure just as it printed it, without the places that it rounded away.
+  for reading in inquiry.readings {
+    rounded = follow(inquiry, known, reading.line)
+    if explains(inquiry, applied(inquiry.ours, rounded)) { return rounded }
+  }
+
+  if inquiry.allows(applied(inquiry.ours, plain)) { plain } else { [] }
+}
+
+// Goes down their lines, and makes each change that one calls for. `rounded_line` is taken just as
+// it's printed, even if it agrees already.
+fn follow(inquiry: Inquiry, known: [MixUp], rounded_line: Line?) -> List<MixUp> {
   var shown = List<MixUp>()
   for line in Line.all {
     reading = inquiry.reading_of(line) else continue
-    mix_up = called_for(inquiry, shown, reading) else continue
-    shown.push(mix_up)
+    if called_for(inquiry, known, applied(inquiry.ours, shown), reading) is some(mix_up) {
+      shown.push(mix_up)
+    }
+
+    if rounded_line == line and not inquiry.is_printed(applied(inquiry.ours, shown), reading) {
+      change = change_to(reading, inquiry.their_total) else continue
+      shown.push(MixUp { change, cause: :as_printed })
+    }
   }
 
-  if inquiry.allows(applied(inquiry.ours, shown)) { shown } else { [] }
+  shown
 }
 
-// The mix-up that a reading calls for after `earlier`, which is a well-known one if any fits.
-fn called_for(inquiry: Inquiry, earlier: [MixUp], reading: Reading) -> MixUp? {
-  sheet = applied(inquiry.ours, earlier)
+// The mix-up that a reading calls for in `sheet`. That's a well-known one if the reading singles it
+// out, and otherwise just the figure that's printed.
+fn called_for(inquiry: Inquiry, known: [MixUp], sheet: Worksheet, reading: Reading) -> MixUp? {
+  claim if result is some(found) { is_singled_out(inquiry, sheet, found.change, reading) }
+
   if not inquiry.contradicts(sheet, reading) { return none }
-  on_line = catalog.mix_ups_for(inquiry).filter(mix_up => mix_up.line() == reading.line)
-  on_line.first_where(mix_up => not inquiry.contradicts(changed(sheet, mix_up.change), reading))
-    else MixUp { change: try change_to(reading, inquiry.their_total), cause: :on_paper }
+  printed = MixUp { change: try change_to(reading, inquiry.their_total), cause: :on_paper }
+  options = known.filter(mix_up => mix_up.line() == reading.line) + [printed]
+  options.first_where(mix_up => is_singled_out(inquiry, sheet, mix_up.change, reading))
 }

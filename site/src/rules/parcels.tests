@@ -23,6 +23,29 @@ pub fn reads(line: Line, text: Str, unit: Unit = :gram) -> Reading {
   Reading { line, written: figures.read(text) else panic("that isn't a figure"), unit }
 }
 
+// Readings of their lines from the top, with the weights in grams.
+pub fn invoice(lines: [Str]) -> List<Reading> {
+  List.filled_by(lines.size, at => reads(Line.all[at], lines[at]))
+}
+
+// The supplier rounded the pure weight and then the ounces, which makes 224.015 of our 224.01551.
+// So does 31.1035 g to the ounce, which they never used.
+pub fn twice_rounded() -> Inquiry {
+  Inquiry {
+    ours: Worksheet {
+      terms: :ounces_in_dollars,
+      weight: Mass { amount: 7636.63, unit: :gram },
+      purity: 912.4,
+      price: 4326.33,
+      premium: -4,
+      charges: 150,
+    },
+    their_total: 970_649.38,
+    readings: invoice(["7,636.63", "912.4", "6,967.66", "224.015", "4,335.85", "-4"])
+      + [reads(:charges, "250"), reads(:vat, "0")],
+  }
+}
+
 pub type Pick = Int where 0 <= it < 1000
 
 pub fn odd_parcel() -> Worksheet {

@@ -28,7 +28,12 @@ pub fn explanations(inquiry: Inquiry) -> List<Explanation> {
   claim every found in result { found == assess(inquiry, found.mix_ups) }
 
   var proposed = simplest_matches(inquiry)
-  if proposed.is_empty() { proposed.push(paper_trail.differences(inquiry)) }
+
+  // A guess that happens to match mustn't hide what their paperwork confirms.
+  if not proposed.any(mix_ups => mix_ups.is_empty() or is_confirmed(inquiry, mix_ups)) {
+    on_paper = paper_trail.differences(inquiry)
+    if proposed.is_empty() or is_confirmed(inquiry, on_paper) { proposed.push(on_paper) }
+  }
 
   // The search only proposes, and this decides.
   var standing = List<Explanation>()

@@ -68,7 +68,8 @@ pub fn headline(findings: Findings) -> Text {
 
 // What to say once there's nothing left to ask.
 pub fn conclusion(findings: Findings) -> Text {
-  lines = wording.list(findings.leading.mix_ups.map(it => "the {wording.name_of(it.line())}"))
+  differing = Line.all.filter(line => findings.leading.mix_ups.any(it => it.line() == line))
+  lines = wording.list(differing.map(line => "the {wording.name_of(line)}"))
   match findings.verdict {
     :agreed => "There's nothing to query."
     :confirmed =>

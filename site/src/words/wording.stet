@@ -73,6 +73,7 @@ pub fn title(mix_up: MixUp) -> Text {
   match (mix_up.change, mix_up.cause) {
     (:slip(_), :transposed) => "Digits transposed in the total"
     (:slip(_), _) => "A total that isn't the sum of its lines"
+    (_, :as_printed) => "{mix_up.line().label} taken as printed"
     (_, :transposed) => "Digits transposed in the {name}"
     (_, :decimal_point) => "Decimal point moved in the {name}"
     (_, :day_before) => "The day before's price"
@@ -135,6 +136,7 @@ pub fn theirs(mix_up: MixUp, inquiry: Inquiry) -> Text {
 
 // What their worksheet would have, beside what ours has.
 pub fn detail(mix_up: MixUp, inquiry: Inquiry) -> Text {
+  if mix_up.cause == :as_printed { return "{theirs(mix_up, inquiry)}, with no more places" }
   (ours, line) = (inquiry.ours, mix_up.line())
   own: Text = match mix_up.change {
     :weight(_) => mass(ours.weight)

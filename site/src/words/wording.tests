@@ -19,6 +19,8 @@ test "a mix-up gives their figure and then ours" {
     == "A different weight priced: 996.00 g, where we use 995 g"
   expect said(:stated_ounces(31.989), :on_paper)
     == "A different number of ounces: 31.989 oz, where we use 31.990"
+  expect said(:stated_ounces(35.098), :as_printed)
+    == "Ounces taken as printed: 35.098 oz, with no more places"
   expect said(:premium(2), :on_paper) == "A different premium: 2.00 USD/oz, where we use 0.00"
   expect said(:rate(3.67), :trade_practice)
     == "A different exchange rate: 3.6700, where we use 3.6725"

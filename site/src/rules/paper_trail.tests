@@ -1,0 +1,39 @@
+import ./confirmation { is_confirmed }
+import ./mix_ups { Cause, Change, remainder_after }
+import ./parcels { billed, invoice, odd_parcel, reads }
+
+fn changes(inquiry: Inquiry) -> List<(Change, Cause)> {
+  differences(inquiry).map(mix_up => (mix_up.change, mix_up.cause))
+}
+
+test "ounces that several methods would print are given as they stand" {
+  inquiry = parcels.twice_rounded()
+  expect differences(inquiry).map(mix_up => mix_up.change)
+    == [:stated_ounces(224.015), :price(4335.85), :charges(250)]
+  expect remainder_after(inquiry, differences(inquiry)) == 0
+  expect is_confirmed(inquiry, differences(inquiry))
+}
+
+// 35.098 ounces at 4,010 dollars come to AED 516,878.59.
+test "a method that the line singles out is named, and then its rounding" {
+  readings = invoice(["1000", "995", "995", "35.098", "4010", "0", "3.6725", "0", "0"])
+  inquiry = billed(516_878.59, readings: readings)
+  expect changes(inquiry) == [
+    (:conversion(:ordinary_ounce), :wrong_unit),
+    (:stated_ounces(35.098), :as_printed),
+    (:price(4010), :on_paper),
+  ]
+  expect is_confirmed(inquiry, differences(inquiry))
+}
+
+test "a figure isn't taken as printed unless that gives their total" {
+  readings = invoice(["1000", "995", "995", "35.098", "4010", "0", "3.6725", "0", "0"])
+  expect changes(billed(516_900, readings: readings))
+    == [(:conversion(:ordinary_ounce), :wrong_unit), (:price(4010), :on_paper)]
+}
+
+test "a rough weight is given as it's printed, and not as a guess that rounds to it" {
+  readings: List<Reading> = [reads(:weight, "1.243", unit: :kilogram)]
+  expect changes(Inquiry { ours: odd_parcel(), their_total: 1, readings })
+    == [(:weight(worksheet.Mass { amount: 1.243, unit: :kilogram }), :on_paper)]
+}
