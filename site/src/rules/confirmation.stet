@@ -42,16 +42,19 @@ pub fn witnesses(mix_up: MixUp) -> List<Line> {
   }
 }
 
-// Whether every line that goes into their total has been read. Until then, an unread line could be
-// what makes the total come out.
+// Whether every line has been read. Until then, an unread line could be what makes their total come
+// out. Only the sum of the lines may be missing, since many invoices have just the total.
 fn is_read_through(inquiry: Inquiry) -> Bool {
   claim result == every line: Line {
-    if line != :sum and line.applies_to(inquiry.ours.terms) { inquiry.reading_of(line) is not none }
+    if line.applies_to(inquiry.ours.terms) and inquiry.reading_of(line) is none {
+      line == :sum and inquiry.missing.has(:sum)
+    }
   }
 
-  Line.all.all(line => {
-    line == :sum or not line.applies_to(inquiry.ours.terms) or inquiry.reading_of(line) is not none
-  })
+  unread = Line.all.filter(
+    line => line.applies_to(inquiry.ours.terms) and inquiry.reading_of(line) is none
+  )
+  unread.all(line => line == :sum and inquiry.missing.has(line))
 }
 
 // Their worksheet as an explanation has it, but for one of its mix-ups. If that line's figure is

@@ -27,16 +27,22 @@ test "a mix-up that's on their paperwork isn't the whole explanation if the tota
 }
 
 test "a figure that's too rough to tell the difference confirms nothing" {
-  priced = reads(:priced_weight, "995")
-  rough = billed(469_932.64, readings: [priced, reads(:ounces, "31.990")])
-  fine = billed(469_932.64, readings: [priced, reads(:ounces, "31.98997")])
+  rough = billed(469_932.64, readings: invoice(["1000", "995", "995", "31.990"]))
+  fine = billed(469_932.64, readings: invoice(["1000", "995", "995", "31.98997"]))
   expect not is_confirmed(rough, [short_ounce])
   expect is_confirmed(fine, [short_ounce])
+
+  // Without the lines above it, 995.00 g might be 994.9993 g, which has those ounces anyway.
+  expect not is_confirmed(Inquiry { ..fine, readings: fine.readings[2..] }, [short_ounce])
 }
 
 // Every line of a kilobar's invoice, with the ounces printed to three places.
 fn whole_invoice() -> List<paperwork.Reading> {
-  invoice(["1000", "995", "995", "31.990", "4000", "0", "3.6725", "0", "0"])
+  invoice(["1000", "995", "995", "31.990", "4000", "0", "3.6725", "0", "0", "469,933.10"])
+}
+
+fn with_no_sum(their_total: worksheet.Sum) -> Inquiry {
+  Inquiry { ..billed(their_total, readings: whole_invoice()[..9]), missing: [:sum] }
 }
 
 // Unrounded ounces print as 31.990 too, and 11 fils of charges would give the same total.
@@ -49,12 +55,13 @@ test "rounding is confirmed by the rounded figure, once no other line could be t
 }
 
 test "rounding isn't shown if their total comes out without it, or doesn't come out with it" {
-  expect not is_shown(billed(469_933, readings: whole_invoice()), [three_places], three_places)
-  expect not is_shown(billed(469_940, readings: whole_invoice()), [three_places], three_places)
+  expect is_shown(with_no_sum(469_933.10), [three_places], three_places)
+  expect not is_shown(with_no_sum(469_933), [three_places], three_places)
+  expect not is_shown(with_no_sum(469_940), [three_places], three_places)
 }
 
 test "an ounce that no line shows isn't confirmed by their total alone" {
-  inquiry = billed(469_932.64, readings: whole_invoice())
+  inquiry = with_no_sum(469_932.64)
   expect is_match(inquiry, [short_ounce]) and not is_shown(inquiry, [short_ounce], short_ounce)
 }
 

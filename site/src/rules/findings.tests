@@ -80,7 +80,7 @@ test "an interview gets to the bottom of figures that aren't in the catalog" {
 test "a guess that matches doesn't hide what their paperwork confirms" {
   ours = Worksheet { ..parcels.kilobar(), weight: Mass { amount: 50, unit: :gram }, purity: 999.9 }
   readings = parcels.invoice(["50", "999.9", "50.00", "1.608", "4000", "0", "3.6725", "0", "0"])
-  findings = Findings(Inquiry { ours, their_total: 23_614.72, readings })
+  findings = Findings(Inquiry { ours, their_total: 23_614.72, readings, missing: [:sum] })
   expect findings.standing.map(found => (changes(found), found.is_confirmed))
     == [([:stated_weight(ours.weight)], true), ([:basis(:gross)], false)]
 }

@@ -15,8 +15,10 @@ pub fn differences(inquiry: Inquiry) -> List<MixUp> {
   if explains(inquiry, applied(inquiry.ours, plain)) { return plain }
 
   // An office often prices a figure just as it printed it, without the places that it rounded away.
-  for reading in inquiry.readings {
-    rounded = follow(inquiry, known, reading.line)
+  // The lowest line is tried first, since it makes the rounding of those above it beside the point.
+  for line in reverse Line.all {
+    if inquiry.reading_of(line) is none { continue }
+    rounded = follow(inquiry, known, line)
     if explains(inquiry, applied(inquiry.ours, rounded)) { return rounded }
   }
 

@@ -17,7 +17,7 @@ test "ounces that several methods would print are given as they stand" {
 // 35.098 ounces at 4,010 dollars come to AED 516,878.59.
 test "a method that the line singles out is named, and then its rounding" {
   readings = invoice(["1000", "995", "995", "35.098", "4010", "0", "3.6725", "0", "0"])
-  inquiry = billed(516_878.59, readings: readings)
+  inquiry = Inquiry { ..billed(516_878.59, readings: readings), missing: [:sum] }
   expect changes(inquiry) == [
     (:conversion(:ordinary_ounce), :wrong_unit),
     (:stated_ounces(35.098), :as_printed),
@@ -36,4 +36,12 @@ test "a rough weight is given as it's printed, and not as a guess that rounds to
   readings: List<Reading> = [reads(:weight, "1.243", unit: :kilogram)]
   expect changes(Inquiry { ours: odd_parcel(), their_total: 1, readings })
     == [(:weight(worksheet.Mass { amount: 1.243, unit: :kilogram }), :on_paper)]
+}
+
+test "if the printed ounces give their total, the weight above them isn't taken as printed too" {
+  weight = worksheet.Mass { amount: 10, unit: :gram }
+  readings = invoice(["10", "999.9", "10.00", "0.321", "4000", "0", "3.6725", "0", "0", "4,715.49"])
+  ours = Worksheet { ..parcels.kilobar(), weight, purity: 999.9 }
+  expect changes(Inquiry { ours, their_total: 4715.49, readings })
+    == [(:stated_ounces(0.321), :as_printed)]
 }

@@ -111,7 +111,15 @@ pub fn Reading.agrees_with(self, figure: Figure) -> Bool {
   claim if result and @line == :rate { -0.00005 <= figure - @written.figure <= 0.00005 }
   claim if result { -0.05 <= figure - @written.figure <= 0.05 }
 
-  figure == @written.figure or figures.rounded(figure, @places()) == @written.figure
+  // A figure that's worked out has been rounded to nine places, which may have made it a tie.
+  is_tie = 2 * @distance_to(figure) == billionths_in(@places())
+  figure == @written.figure
+    or figures.rounded(figure, @places()) == @written.figure
+    or (is_tie and @line.is_worked_out())
+}
+
+fn Reading.distance_to(self, figure: Figure) -> i128 {
+  (i128(figure.units) - @written.figure.units).abs()
 }
 
 fn Reading.places(self) -> Int { max(@written.places, usual_places(@line, @unit)) }
@@ -141,8 +149,8 @@ pub fn Inquiry.is_printed(self, sheet: Worksheet, reading: Reading) -> Bool {
 pub fn Inquiry.is_near(self, sheet: Worksheet, reading: Reading) -> Bool {
   claim if not @contradicts(sheet, reading) { result }
 
-  (figure, written) = (@figure_on(sheet, reading.line, reading.unit), reading.written.figure)
-  (i128(figure.units) - written.units).abs() < billionths_in(reading.places())
+  reading.distance_to(@figure_on(sheet, reading.line, reading.unit))
+    < billionths_in(reading.places())
 }
 
 // Whether `sheet` agrees with every confirmed figure.

@@ -49,8 +49,20 @@ test "each line is read to half of its last place, and no further" {
     (reads(:vat, "5"), 4.95, 5.05),
   ]
 
-  for (reading, least, too_much) in cases {
+  for (reading, least, most) in cases {
     expect reading.agrees_with(least) and not reading.agrees_with(least - 0.000000001)
-    expect reading.agrees_with(too_much - 0.000000001) and not reading.agrees_with(too_much)
+    expect reading.agrees_with(most - 0.000000001) and not reading.agrees_with(most + 0.000000001)
+    expect reading.agrees_with(most) == reading.line.is_worked_out()
   }
+}
+
+// 73 g is 2.3470044995 ounces, which is 2.347004500 to nine places.
+test "ounces that were rounded rightly aren't contradicted by rounding ours twice" {
+  sheet = Worksheet {
+    ..kilobar(),
+    weight: worksheet.Mass { amount: 73, unit: :gram },
+    basis: :gross,
+  }
+
+  expect not billed(1).contradicts(sheet, reads(:ounces, "2.347004"))
 }

@@ -1,9 +1,10 @@
 // An invoice prints figures, and not how they were reached. These are the other ways in which a
 // line could have come to say what it does, which have to be ruled out before one way is called a
 // fact.
+import ./figures { Figure }
 import ./mix_ups { Change, change_to, changed }
 import ./paperwork { Inquiry, Line, Reading }
-import ./worksheet { Basis, Conversion, Worksheet }
+import ./worksheet { Basis, Conversion, Mass, Weight, Worksheet }
 
 // The worksheet with a line's figure just as it's printed.
 pub fn as_printed(inquiry: Inquiry, sheet: Worksheet, line: Line) -> Worksheet {
@@ -57,19 +58,17 @@ pub fn rivals(
   }
 
   match change {
-    :basis(basis) => {
-      others = Basis.all.filter(other => is_basis_rival(basis, other))
-      others.map(other => changed(before, :basis(other)))
-    }
+    :basis(basis) => basis_rivals(inquiry, before, basis)
     :conversion(conversion) => {
       others = Conversion.all.filter(other => is_conversion_rival(conversion, other))
-      printed = as_printed(inquiry, before, :priced_weight)
       prove every other: Conversion {
         if other.grams != conversion.grams { others.has(other) }
       }
 
-      others.map(other => changed(before, :conversion(other)))
-        + others.map(other => changed(printed, :conversion(other)))
+      converted(before, others)
+        + converted(as_printed(inquiry, before, :priced_weight), others)
+        + alike_in_weight(inquiry, before, reading.written.figure)
+          .flat_map(sheet => converted(sheet, others))
     }
     else => if inquiry.is_printed(changed(before, change), reading) {
       []
@@ -77,6 +76,42 @@ pub fn rivals(
       [as_printed(inquiry, before, reading.line)]
     }
   }
+}
+
+fn converted(sheet: Worksheet, conversions: [Conversion]) -> List<Worksheet> {
+  conversions.map(conversion => changed(sheet, :conversion(conversion)))
+}
+
+// A printed weight hides the places that were rounded away, so several weights may lie behind it.
+// Until the gross weight and the purity have been read, so may whichever gives the printed ounces.
+fn alike_in_weight(inquiry: Inquiry, sheet: Worksheet, ounces: Figure) -> List<Worksheet> {
+  reading = inquiry.reading_of(:priced_weight) else return []
+  var sheets = Basis.all.map(basis => Worksheet { ..sheet, basis, stated_weight: none })
+  if inquiry.reading_of(:weight) is none or inquiry.reading_of(:purity) is none {
+    for conversion in Conversion.all {
+      amount = Weight.of(ounces.mul(conversion.grams, :half_up) else continue) else continue
+      sheets.push(changed(sheet, :stated_weight(Mass { amount, unit: :gram })))
+    }
+  }
+
+  sheets.filter(other => inquiry.is_near(other, reading))
+}
+
+// Another way with the ounces can make up for a small difference in the weight.
+fn with_other_ounces(inquiry: Inquiry, sheet: Worksheet) -> List<Worksheet> {
+  converted(sheet, Conversion.all) + [as_printed(inquiry, sheet, :ounces)]
+}
+
+fn basis_rivals(inquiry: Inquiry, before: Worksheet, basis: Basis) -> List<Worksheet> {
+  others = Basis.all.filter(other => is_basis_rival(basis, other))
+  var sheets = others.map(other => changed(before, :basis(other)))
+
+  // Very fine gold weighs much the same pure as gross.
+  if basis == :gross and inquiry.reading_of(:purity) is none {
+    sheets.push(Worksheet { ..before, basis: :pure, purity: 999.9 })
+  }
+
+  sheets + sheets.flat_map(sheet => with_other_ounces(inquiry, sheet))
 }
 
 // Whether one line is enough to show that `change` was made in `before`, and nothing else like it.

@@ -1,0 +1,53 @@
+// Drawn suppliers turned up each of these, as a guess that was put to them as a fact.
+import ./confirmation { explains, is_shown }
+import ./mix_ups { MixUp, applied }
+import ./parcels { invoice, kilobar, reads }
+import ./worksheet { Price, Purity, Sum }
+
+fn in_dollars(grams: Weight, purity: Purity, price: Price) -> Worksheet {
+  weight = Mass { amount: grams, unit: :gram }
+  Worksheet { terms: :ounces_in_dollars, weight, purity, price }
+}
+
+// Expects the changes to fit all that's known, and the last of them to be only a possibility.
+fn expect_a_guess(ours: Worksheet, total: Sum, readings: List<Reading>, changes: [Change]) {
+  inquiry = Inquiry { ours, their_total: total, readings, missing: [:sum] }
+  mix_ups = changes.map(change => MixUp { change, cause: :oddity })
+  expect explains(inquiry, applied(ours, mix_ups))
+  expect not is_shown(inquiry, mix_ups, mix_ups[mix_ups.size - 1])
+}
+
+fn with_no_extras(lines: [Str]) -> List<Reading> {
+  invoice(lines) + [reads(:premium, "0"), reads(:charges, "0"), reads(:vat, "0")]
+}
+
+test "the gross weight may be the pure weight of finer gold" {
+  readings: List<Reading> = [reads(:weight, "9.63"), reads(:priced_weight, "9.63")]
+  expect_a_guess(in_dollars(9.63, 995, 4000), 1238.45, readings, [:basis(:gross)])
+}
+
+test "a rounded weight may be a shortened ounce" {
+  readings = with_no_extras(["34.71", "995", "34.54", "1.11", "3965.88"])
+  expect_a_guess(in_dollars(34.71, 995, 3965.88), 4404.10, readings, [:basis(:pure_rounded)])
+}
+
+test "purity applied twice may be rounded ounces" {
+  ours = Worksheet { ..in_dollars(69.53, 999.9, 3398.21), basis: :gross }
+  readings = with_no_extras(["69.53", "999.9", "69.52", "2.235", "3398.21"])
+  expect_a_guess(ours, 7594.99, readings, [:basis(:purity_twice)])
+}
+
+test "a shortened ounce may be the places that a printed weight hides" {
+  stated = Change.stated_weight(Mass { amount: 31.82, unit: :gram })
+  readings = with_no_extras(["31.83", "999.9", "31.82", "1.0232", "3431.63"])
+  expect_a_guess(in_dollars(31.83, 999.9, 3431.63), 3511.08, readings, [
+    stated,
+    :conversion(:at_31_1),
+  ])
+}
+
+test "a method that nothing else comes near needs only the line above it" {
+  ordinary = MixUp { change: :conversion(:ordinary_ounce), cause: :wrong_unit }
+  readings: List<Reading> = [reads(:priced_weight, "995"), reads(:ounces, "35.098")]
+  expect is_shown(Inquiry { ours: kilobar(), their_total: 1, readings }, [ordinary], ordinary)
+}

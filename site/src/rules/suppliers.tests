@@ -1,0 +1,245 @@
+// Interviews with drawn parcels and suppliers. The suppliers' totals and answers come from the
+// model in books.tests, and their mix-ups from README.md's table, and neither from the rules.
+import random { Rng }
+import ./books { Books, one_of }
+import ./confirmation { is_shown }
+import ./figures { Figure, Money }
+import ./findings { Findings }
+import ./mix_ups { MixUp, applied }
+import ./paperwork { Inquiry, Line, Reading }
+import ./worksheet { Basis, Conversion, Sum, Unit }
+
+// `total` is as it's written, and `lines` are all those of their invoice.
+data Dispute { ours: Books, theirs: Books, total: Sum, lines: List<Reading>, day_before: Int }
+
+// Swaps two neighbouring digits of a whole number, keeping its last `fixed` digits.
+fn transposed(edit rng: Rng, number: Int, fixed: Int = 0) -> Int {
+  place = 10.pow(rng.between(fixed, max("{number}".size - 2, fixed)))
+  (low, high) = (number / place % 10, number / place / 10 % 10)
+  number + (low - high) * place * 9
+}
+
+// Makes one of the mix-ups that the search is meant to try on a line.
+fn mix_up_on(edit rng: Rng, edit it: Books, line: Line, day_before: Int) {
+  match line {
+    :weight => match rng.below(3) {
+      0 => it.unit = one_of(edit rng, Unit.all)
+      1 => it.weight = transposed(edit rng, it.weight, fixed: 3 - books.weight_places(it.unit))
+      else => it.weight *= 10
+    }
+    :purity => {
+      swapped = transposed(edit rng, it.purity)
+      purity = one_of(edit rng, [9999, 9990, 9950, 9167, 9160, 8750, 7500, swapped])
+      if purity > 1000 { it.purity = purity }
+    }
+    :priced_weight => it.basis = one_of(edit rng, Basis.all)
+    :ounces => (it.ounce, it.ounce_places) = books.ounce_of(one_of(edit rng, Conversion.all))
+    :price => {
+      swapped = transposed(edit rng, it.price)
+      it.price = one_of(edit rng, [day_before, swapped, it.price * 10])
+    }
+    :premium => it.premium = one_of(edit rng, [0, -it.premium])
+    :rate => it.rate = one_of(edit rng, [36_725, 36_700, 36_730, 36_740, 36_750, 36_800])
+    :charges => it.charges = 0
+    :vat => it.vat = 5 - it.vat
+    :sum => {}
+  }
+}
+
+// Puts a figure on a line that nobody would have guessed.
+fn surprise_on(edit rng: Rng, edit it: Books, line: Line) {
+  match line {
+    :weight => it.weight += 10 * rng.between(1, 300)
+    :purity => it.purity -= rng.between(1, 40)
+    :price => it.price += rng.between(-2000, 2000)
+    :premium => it.premium += rng.between(1, 300)
+    :rate => it.rate += rng.between(1, 30)
+    :charges => it.charges += one_of(edit rng, [7, 100, 10_000])
+    else => {}
+  }
+}
+
+fn billed(
+  edit rng: Rng,
+  ours: Books,
+  theirs: Books,
+  day_before: Int,
+  is_miscopied: Bool,
+) -> Dispute? {
+  sum: Money = try Sum.of(theirs.total())
+  total = if is_miscopied { Money.units(transposed(edit rng, sum.units)) } else { sum }
+
+  // A total that loses its first digit can't be found by swapping two of those that are left.
+  is_as_long = "{total.units}".size == "{sum.units}".size
+  lines = theirs.lines(rng.between(2, 5))
+  Dispute {
+    ours,
+    theirs,
+    total: try Sum.of(if is_as_long { total } else { sum }),
+    lines,
+    day_before,
+  }
+}
+
+// A supplier who makes up to three ordinary mix-ups. It's none if that takes the total past what
+// the page accepts.
+fn ordinary(seed: u64) -> Dispute? {
+  var rng = random.new(seed)
+  ours = books.drawn(edit rng)
+  day_before = ours.price + rng.between(-3000, 3000)
+  lines = rng.sample(Line.all, rng.between(1, 3))
+  var theirs = copy ours
+  for line in lines { mix_up_on(edit rng, edit theirs, line, day_before) }
+  billed(edit rng, ours, theirs, day_before, lines.has(:sum))
+}
+
+// A supplier with their own ways of rounding, and any number of other differences.
+fn unruly(seed: u64) -> Dispute? {
+  var rng = random.new(seed)
+  ours = books.drawn(edit rng)
+  day_before = ours.price + rng.between(-3000, 3000)
+  var theirs = copy ours
+  for line in Line.all {
+    if rng.chance(if line.is_worked_out() { 0.4 } else { 0.1 }) {
+      mix_up_on(edit rng, edit theirs, line, day_before)
+    } else if rng.chance(0.2) {
+      surprise_on(edit rng, edit theirs, line)
+    }
+  }
+
+  if rng.chance(0.3) { theirs.basis = :pure_rounded }
+  if rng.chance(0.5) { theirs.ounce_places = one_of(edit rng, [2, 3, 3]) }
+  is_miscopied = rng.chance(0.1)
+  billed(edit rng, ours, theirs, day_before, is_miscopied)
+}
+
+fn Dispute.opened(self) -> Inquiry {
+  Inquiry {
+    ours: @ours.worksheet() else panic("a drawn parcel has one of the Conversions"),
+    their_total: @total,
+    price_day_before: Figure.units(@day_before * 10_000_000),
+  }
+}
+
+// Answers each question from their invoice, and returns where things stood at every turn.
+fn Dispute.interview(self) -> List<(Inquiry, Findings)> {
+  var inquiry = @opened(), turns = List<(Inquiry, Findings)>()
+  loop {
+    findings = Findings(inquiry)
+    turns.push((inquiry, findings))
+    line = findings.next_line else return turns
+    inquiry.readings.push(@lines.first_where(it => it.line == line) else panic("it has every line"))
+  }
+}
+
+// Whether the supplier really did what a mix-up says.
+fn Dispute.is_true(self, mix_up: MixUp) -> Bool {
+  sheet = Books { ..@theirs, ounce: books.troy_ounce, ounce_places: none }.worksheet()
+    else panic("that's the exact Conversion")
+  printed = @lines.first_where(it => it.line == mix_up.line()) else return false
+  match mix_up.change {
+    :weight(weight) => weight.in_unit(:gram) == sheet.weight.in_unit(:gram)
+    :purity(purity) => purity == sheet.purity
+    :basis(basis) => basis == sheet.basis or (basis, sheet.basis) == (:pure, :pure_rounded)
+    :stated_weight(weight) => (weight.amount, weight.unit) == (printed.written.figure, printed.unit)
+    :conversion(:three_places | :two_places) => @theirs.ounce_places is not none
+    :conversion(conversion) => books.ounce_of(conversion).0 == @theirs.ounce
+    :stated_ounces(ounces) => ounces == printed.written.figure
+    :price(price) => price == sheet.price
+    :premium(premium) => premium == sheet.premium
+    :rate(rate) => rate == sheet.rate
+    :charges(charges) => charges == sheet.charges
+    :vat(vat) => vat == sheet.vat
+    :slip(slip) => slip == @total - @theirs.total()
+  }
+}
+
+fn Dispute.expect_no_guess_as_fact(self, turns: [(Inquiry, Findings)]) {
+  for (inquiry, findings) in turns {
+    for found in findings.standing + [findings.leading] {
+      facts = found.mix_ups.filter(mix_up => is_shown(inquiry, found.mix_ups, mix_up))
+      expect facts.filter(mix_up => not @is_true(mix_up)) == []
+    }
+  }
+}
+
+// Whether their total can be worked out from what they printed, and the way that we work. It can't
+// if they convert or round in another way than ours, and price places that they don't print.
+fn Dispute.shows_its_working(self) -> Bool {
+  is_same_method = (@ours.ounce, @ours.ounce_places, @ours.basis)
+    == (@theirs.ounce, @theirs.ounce_places, @theirs.basis)
+  if @ours.terms == :grams_in_dirhams {
+    @ours.basis == @theirs.basis or @theirs.basis == :pure_rounded
+  } else {
+    is_same_method or @theirs.ounce_places is not none
+  }
+}
+
+fn Dispute.expect_an_end(self, turns: [(Inquiry, Findings)]) {
+  (_, findings) = turns.last() else panic("there's always a first turn")
+  if @shows_its_working() { expect findings.verdict is :agreed | :confirmed }
+}
+
+// Our books with each choice of the supplier's differences made in them.
+fn Dispute.parts(self) -> List<Books> {
+  theirs = @theirs
+  var parts = Set.of([@ours])
+  for line in Line.all {
+    for part in copy parts {
+      parts.add(match line {
+        :weight => Books { ..part, weight: theirs.weight, unit: theirs.unit }
+        :purity => Books { ..part, purity: theirs.purity }
+        :priced_weight => Books { ..part, basis: theirs.basis }
+        :ounces => Books { ..part, ounce: theirs.ounce, ounce_places: theirs.ounce_places }
+        :price => Books { ..part, price: theirs.price }
+        :premium => Books { ..part, premium: theirs.premium }
+        :rate => Books { ..part, rate: theirs.rate }
+        :charges => Books { ..part, charges: theirs.charges }
+        :vat => Books { ..part, vat: theirs.vat }
+        :sum => part
+      })
+    }
+  }
+
+  var all = List<Books>()
+  for part in parts { all.push(part) }
+  all
+}
+
+// Of the explanations that would print the same invoice, only the likeliest is listed.
+fn Dispute.expect_it_found(self) {
+  inquiry = @opened()
+  standing = Findings(inquiry).standing
+  expect standing.all(found => found.mix_ups.size <= 3)
+  expect @parts().any(part => {
+    printed = Inquiry { ..inquiry, readings: part.lines(6).filter(it => it.line != :sum) }
+    standing.any(found => printed.allows(applied(inquiry.ours, found.mix_ups)))
+  })
+}
+
+test "up to three mix-ups are found from the total alone, unless fewer will do" (seed: u64) {
+  set_time_limit(300s)
+  (ordinary(seed) else return).expect_it_found()
+}
+
+// At a tenth of an ounce, their purity is rounded away, and the pure weight prints as the gross.
+test "mix-ups are found by a likelier one that prints the same as a part of them" {
+  (ordinary(407_430_055_050_451_400) else panic("that's a small total")).expect_it_found()
+}
+
+test "up to three mix-ups are never left unexplained, or put down to a guess" (seed: u64) {
+  set_time_limit(300s)
+  dispute = ordinary(seed) else return
+  turns = dispute.interview()
+  expect turns.all(((_, findings)) => findings.verdict != :unexplained)
+  dispute.expect_no_guess_as_fact(turns)
+  dispute.expect_an_end(turns)
+}
+
+test "whatever a supplier does, a step that's on paper is one that they took" (seed: u64) {
+  set_time_limit(300s)
+  dispute = unruly(seed) else return
+  turns = dispute.interview()
+  dispute.expect_no_guess_as_fact(turns)
+  dispute.expect_an_end(turns)
+}
