@@ -8,7 +8,8 @@ import ./worksheet { Worksheet }
 // How far apart rounding alone can put two totals. A total with no fils may have been rounded off
 // to the dirham, and any other can only be out by the rounding of its lines.
 pub fn tolerance(their_total: Money) -> Money {
-  claim 0 <= result <= 0.50
+  claim 0.05 <= result <= 0.50
+  claim if their_total % 1 != 0 { result == 0.05 }
 
   if their_total.units % 100 == 0 { 0.50 } else { 0.05 }
 }

@@ -1,4 +1,5 @@
 // Where an inquiry stands. The page draws its conclusions from nothing but this.
+import ./confirmation { explains }
 import ./mix_ups { MixUp, applied }
 import ./paper_trail
 import ./paperwork { Inquiry, Line, Reading }
@@ -22,12 +23,39 @@ pub fn Findings.new(inquiry: Inquiry) -> Findings {
   claim result.standing == search.explanations(inquiry)
   claim if result.standing.first() is some(first) { result.leading == first }
   claim (result.verdict == :confirmed) == result.leading.is_confirmed
+
+  // Each verdict is given just when it's true.
+  spec is_agreed = explains(inquiry, inquiry.ours)
+  spec is_borne_out = any found in result.standing { found.is_confirmed }
+  claim (result.verdict == :agreed) == is_agreed
+  claim (result.verdict == :confirmed) == is_borne_out
+  claim (result.verdict == :possible)
+    == (not result.standing.is_empty() and not is_agreed and not is_borne_out)
+  claim (result.verdict == :unexplained) == result.standing.is_empty()
+
+  // She's never told that there's nothing to query while the totals or any line are apart.
+  claim if result.verdict == :agreed {
+    -0.50 <= inquiry.their_total - inquiry.ours.total() <= 0.50
+      and every reading in inquiry.readings { not inquiry.contradicts(inquiry.ours, reading) }
+  }
+
+  // Nor is she told that the gap is unexplained beside a bridge that explains it.
+  claim (result.verdict == :unexplained)
+    == not explains(inquiry, applied(inquiry.ours, result.leading.mix_ups))
+
+  claim if result.verdict is :agreed | :confirmed { result.next_line is none }
   claim if result.verdict is :possible | :unexplained {
     result.next_line == questions.best_line(inquiry, result.standing)
   }
 
   standing = search.explanations(inquiry)
   leading = standing.first() else search.assess(inquiry, paper_trail.differences(inquiry))
+  prove if standing.is_empty() {
+    not explains(inquiry, applied(inquiry.ours, leading.mix_ups))
+  }
+
+  prove if standing.is_empty() { not leading.is_confirmed }
+  prove if not standing.is_empty() { explains(inquiry, applied(inquiry.ours, leading.mix_ups)) }
   verdict = verdict_on(leading.is_confirmed, not standing.is_empty(), leading.mix_ups.is_empty())
   is_settled = verdict is :agreed | :confirmed
   next_line = if is_settled { none } else { questions.best_line(inquiry, standing) }

@@ -15,6 +15,12 @@ test "totals that agree need no interview" {
   expect findings.verdict == :agreed and findings.next_line is none
 }
 
+test "equal totals don't agree if a line of their paperwork differs" {
+  expect Findings(billed(469_932.99, readings: [reads(:charges, "250")])).verdict == :possible
+  readings: List<Reading> = [reads(:charges, "250"), reads(:price, "4000")]
+  expect Findings(billed(469_932.99, readings: readings)).verdict == :unexplained
+}
+
 test "when nothing matches, only what the paperwork shows is bridged" {
   findings = Findings(billed(493_529.64, readings: [reads(:price, "4000"), reads(:vat, "5")]))
   expect findings.verdict == :unexplained and findings.standing.is_empty()

@@ -25,12 +25,25 @@ pub fn explanations(inquiry: Inquiry) -> List<Explanation> {
   }
 
   claim every found in result { is_match(inquiry, found.mix_ups) }
+  claim every found in result { explains(inquiry, applied(inquiry.ours, found.mix_ups)) }
   claim every found in result { found == assess(inquiry, found.mix_ups) }
 
+  // No mix-up is looked for if none is needed, and what's confirmed comes first.
+  claim if explains(inquiry, inquiry.ours) { result == [assess(inquiry, [])] }
+  claim if result.first() is some(first) {
+    first.is_confirmed == any found in result { found.is_confirmed }
+  }
+
+  // Nothing is called unexplained if their paperwork alone explains it.
+  claim if explains(inquiry, applied(inquiry.ours, paper_trail.differences(inquiry))) {
+    not result.is_empty()
+  }
+
+  if explains(inquiry, inquiry.ours) { return [assess(inquiry, [])] }
   var proposed = simplest_matches(inquiry)
 
   // A guess that happens to match mustn't hide what their paperwork confirms.
-  if not proposed.any(mix_ups => mix_ups.is_empty() or is_confirmed(inquiry, mix_ups)) {
+  if not proposed.any(mix_ups => is_confirmed(inquiry, mix_ups)) {
     on_paper = paper_trail.differences(inquiry)
     if proposed.is_empty() or is_confirmed(inquiry, on_paper) { proposed.push(on_paper) }
   }
@@ -38,9 +51,7 @@ pub fn explanations(inquiry: Inquiry) -> List<Explanation> {
   // The search only proposes, and this decides.
   var standing = List<Explanation>()
   for mix_ups in proposed {
-    if is_match(inquiry, mix_ups) and inquiry.allows(applied(inquiry.ours, mix_ups)) {
-      standing.push(assess(inquiry, mix_ups))
-    }
+    if explains(inquiry, applied(inquiry.ours, mix_ups)) { standing.push(assess(inquiry, mix_ups)) }
   }
 
   standing.sort_by(found => not found.is_confirmed)
@@ -61,9 +72,12 @@ pub fn assess(inquiry: Inquiry, mix_ups: [MixUp]) -> Explanation {
 // The matches that have nothing spare in them, and of those that would look alike on paper, only
 // the likeliest.
 fn simplest_matches(inquiry: Inquiry) -> List<List<MixUp>> {
+  claim every mix_ups in result { explains(inquiry, applied(inquiry.ours, mix_ups)) }
+
   var matches = List<List<MixUp>>()
   options = catalog.mix_ups_for(inquiry).filter(mix_up => not is_hopeless(inquiry, mix_up))
   extend(inquiry, inquiry.ours, [], options, edit matches)
+  matches.retain(mix_ups => explains(inquiry, applied(inquiry.ours, mix_ups)))
   matches.sort_by(mix_ups => mix_ups.sum(mix_up => mix_up.cause.rarity))
 
   // A part is always less rare than the whole, so it has been met by the time that it's needed.
