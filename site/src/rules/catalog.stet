@@ -16,6 +16,8 @@ const usual_vat: List<Percent> = [0, 5]
 // Returns the mix-ups to try, in the order of their lines. Each is there once, and changes
 // something.
 pub fn mix_ups_for(inquiry: Inquiry) -> List<MixUp> {
+  claim is_in_order(result)
+
   ours = inquiry.ours
   all = of_weight(ours.weight)
     + of_purity(ours.purity)
@@ -33,6 +35,12 @@ pub fn mix_ups_for(inquiry: Inquiry) -> List<MixUp> {
   }
 
   kept.sorted_by(mix_up => Int(mix_up.line()))
+}
+
+pub spec fn is_in_order(mix_ups: [MixUp]) -> Bool {
+  every later in 0..mix_ups.size {
+    every earlier in 0..later { Int(mix_ups[earlier].line()) <= Int(mix_ups[later].line()) }
+  }
 }
 
 fn because(cause: Cause, changes: [Change]) -> List<MixUp> {

@@ -34,12 +34,28 @@ pub fn explanations(inquiry: Inquiry) -> List<Explanation> {
     first.is_confirmed == any found in result { found.is_confirmed }
   }
 
+  // Nothing is missed. Whichever ordinary mix-ups fit what's known, something stands for them.
+  claim every whole: List<MixUp> {
+    if is_ordinary(inquiry, whole) and explains(inquiry, applied(inquiry.ours, whole)) {
+      any found in result { stands_for(inquiry, found.mix_ups, whole) }
+    }
+  }
+
+  // It guesses no more than three mix-ups at a time.
+  claim every found in result {
+    found.mix_ups.size <= 3 or found.mix_ups == paper_trail.differences(inquiry)
+  }
+
   // Nothing is called unexplained if their paperwork alone explains it.
   claim if explains(inquiry, applied(inquiry.ours, paper_trail.differences(inquiry))) {
     not result.is_empty()
   }
 
-  if explains(inquiry, inquiry.ours) { return [assess(inquiry, [])] }
+  if explains(inquiry, inquiry.ours) {
+    prove every whole: List<MixUp> { stands_for(inquiry, [], whole) }
+    return [assess(inquiry, [])]
+  }
+
   var proposed = simplest_matches(inquiry)
 
   // A guess that happens to match mustn't hide what their paperwork confirms.
@@ -49,13 +65,45 @@ pub fn explanations(inquiry: Inquiry) -> List<Explanation> {
   }
 
   // The search only proposes, and this decides.
-  var standing = List<Explanation>()
-  for mix_ups in proposed {
-    if explains(inquiry, applied(inquiry.ours, mix_ups)) { standing.push(assess(inquiry, mix_ups)) }
+  proposed.retain(mix_ups => explains(inquiry, applied(inquiry.ours, mix_ups)))
+  ranked(inquiry, proposed)
+}
+
+// Puts those that are confirmed first, and otherwise keeps their order.
+fn ranked(inquiry: Inquiry, matches: [List<MixUp>]) -> List<Explanation> {
+  claim every found in result {
+    matches.has(found.mix_ups) and found == assess(inquiry, found.mix_ups)
   }
 
-  standing.sort_by(found => not found.is_confirmed)
-  standing
+  claim every mix_ups in matches {
+    any found in result { found.mix_ups == mix_ups }
+  }
+
+  claim if result.first() is some(first) {
+    first.is_confirmed == any found in result { found.is_confirmed }
+  }
+
+  matches.map(mix_ups => assess(inquiry, mix_ups)).sorted_by(found => not found.is_confirmed)
+}
+
+// Up to three mix-ups from the catalog, in the order of their lines, and at most one to a line.
+pub spec fn is_ordinary(inquiry: Inquiry, mix_ups: [MixUp]) -> Bool {
+  mix_ups.size <= 3
+    and goes_down_the_page(mix_ups)
+    and every mix_up in mix_ups { catalog.mix_ups_for(inquiry).has(mix_up) }
+}
+
+spec fn goes_down_the_page(mix_ups: [MixUp]) -> Bool {
+  every later in 0..mix_ups.size {
+    every earlier in 0..later { Int(mix_ups[earlier].line()) < Int(mix_ups[later].line()) }
+  }
+}
+
+// `listed` would print the same figures as `whole`, or as a part of it that's enough by itself.
+spec fn stands_for(inquiry: Inquiry, listed: [MixUp], whole: [MixUp]) -> Bool {
+  any part: List<MixUp> {
+    is_within(part, whole) and paper_of(inquiry, part) == paper_of(inquiry, listed)
+  }
 }
 
 pub fn assess(inquiry: Inquiry, mix_ups: [MixUp]) -> Explanation {
@@ -72,19 +120,72 @@ pub fn assess(inquiry: Inquiry, mix_ups: [MixUp]) -> Explanation {
 // The matches that have nothing spare in them, and of those that would look alike on paper, only
 // the likeliest.
 fn simplest_matches(inquiry: Inquiry) -> List<List<MixUp>> {
+  claim every mix_ups in result { mix_ups.size <= 3 }
   claim every mix_ups in result { explains(inquiry, applied(inquiry.ours, mix_ups)) }
+  claim every whole: List<MixUp> {
+    if is_ordinary(inquiry, whole) and explains(inquiry, applied(inquiry.ours, whole)) {
+      any listed in result { stands_for(inquiry, listed, whole) }
+    }
+  }
+
+  unalike(inquiry, with_nothing_spare(all_matches(inquiry)))
+}
+
+// Returns the matches, with the likeliest first.
+fn all_matches(inquiry: Inquiry) -> List<List<MixUp>> {
+  claim every mix_ups in result { mix_ups.size <= 3 }
+  claim every mix_ups in result { explains(inquiry, applied(inquiry.ours, mix_ups)) }
+  claim every whole: List<MixUp> {
+    if is_ordinary(inquiry, whole) and explains(inquiry, applied(inquiry.ours, whole)) {
+      any part in result { is_within(part, whole) }
+    }
+  }
 
   var matches = List<List<MixUp>>()
   options = catalog.mix_ups_for(inquiry).filter(mix_up => not is_hopeless(inquiry, mix_up))
+  prove every whole: List<MixUp> {
+    if is_ordinary(inquiry, whole) and explains(inquiry, applied(inquiry.ours, whole)) {
+      is_ahead(inquiry, [], options, whole)
+    }
+  } by {
+    prove every mix_up in whole { options.has(mix_up) } by {
+      is_never_hopeless(inquiry, whole, mix_up)
+    }
+  }
+
   extend(inquiry, inquiry.ours, [], options, edit matches)
   matches.retain(mix_ups => explains(inquiry, applied(inquiry.ours, mix_ups)))
   matches.sort_by(mix_ups => mix_ups.sum(mix_up => mix_up.cause.rarity))
+  matches
+}
 
-  // A part is always less rare than the whole, so it has been met by the time that it's needed.
-  var simplest = List<List<MixUp>>(), papers = Map<List<Figure>, List<MixUp>>()
+// A part is always less rare than the whole, so it has been met by the time that it's needed.
+fn with_nothing_spare(matches: [List<MixUp>]) -> List<List<MixUp>> {
+  claim every kept in result { matches.has(kept) }
+  claim every mix_ups in matches {
+    any kept in result { is_within(kept, mix_ups) }
+  }
+
+  var simplest = List<List<MixUp>>()
   for mix_ups in matches {
-    if simplest.any(part => is_within(part, mix_ups)) { continue }
-    simplest.push(copy mix_ups)
+    if not simplest.any(part => is_within(part, mix_ups)) { simplest.push(mix_ups) }
+  }
+
+  simplest
+}
+
+// Of the matches that would print the same figures, keeps the first.
+fn unalike(inquiry: Inquiry, matches: [List<MixUp>]) -> List<List<MixUp>> {
+  claim every kept in result { matches.has(kept) }
+  claim every mix_ups in matches {
+    any kept in result { paper_of(inquiry, kept) == paper_of(inquiry, mix_ups) }
+  }
+
+  var papers = Map<List<Figure>, List<MixUp>>()
+  for at, mix_ups in matches {
+    invariant every paper, kept in papers { matches.has(kept) and paper_of(inquiry, kept) == paper }
+    invariant every done in matches[..at] { papers.has(paper_of(inquiry, done)) }
+
     _ = papers.get_or_insert(paper_of(inquiry, mix_ups), copy mix_ups)
   }
 
@@ -101,6 +202,22 @@ fn is_hopeless(inquiry: Inquiry, mix_up: MixUp) -> Bool {
   reading = inquiry.reading_of(mix_up.line()) else return false
   not reading.line.is_worked_out()
     and inquiry.contradicts(changed(inquiry.ours, mix_up.change), reading)
+}
+
+// No mix-up is undone by those on the lines below it.
+proof fn stays_made(sheet: Worksheet, whole: [MixUp], mix_up: MixUp) {
+  require goes_down_the_page(whole) and whole.has(mix_up)
+  claim changed(applied(sheet, whole), mix_up.change) == applied(sheet, whole)
+
+  if whole[whole.size - 1] != mix_up { stays_made(sheet, whole[..whole.size - 1], mix_up) }
+}
+
+proof fn is_never_hopeless(inquiry: Inquiry, whole: [MixUp], mix_up: MixUp) {
+  require goes_down_the_page(whole) and whole.has(mix_up)
+  require inquiry.allows(applied(inquiry.ours, whole))
+  claim not is_hopeless(inquiry, mix_up)
+
+  stays_made(inquiry.ours, whole, mix_up)
 }
 
 // A fitted price can make up for almost anything, so they all count as the same mix-up.
@@ -122,13 +239,31 @@ fn extend(
   options: [MixUp],
   edit matches: List<List<MixUp>>,
 ) {
+  proved require sheet == applied(inquiry.ours, chosen) and chosen.size <= 3
+  proved require catalog.is_in_order(options)
+  proved require every found in matches { found.size <= 3 }
+  claim every found in matches { found.size <= 3 }
+  claim every kept in old matches { matches.has(kept) }
+  claim every whole: List<MixUp> {
+    if is_ahead(inquiry, chosen, options, whole) { has_part_of(inquiry, matches, whole) }
+  }
+
   if explains(inquiry, sheet) { return matches.push(chosen) }
   if chosen.size == most_mix_ups { return }
   if fitted_price(inquiry, sheet) is some(fitted) {
     matches.push((chosen + [fitted]).sorted_by(mix_up => Int(mix_up.line())))
   }
 
-  for mix_up in options {
+  for at, mix_up in options {
+    invariant every kept in old matches { matches.has(kept) }
+    invariant every whole: List<MixUp> {
+      if is_ahead(inquiry, chosen, options, whole)
+          and whole.size > chosen.size
+          and options[..at].has(whole[chosen.size]) {
+        has_part_of(inquiry, matches, whole)
+      }
+    }
+
     later = options.partition_point(other => Int(other.line()) <= Int(mix_up.line()))
     extend(
       inquiry,
@@ -137,6 +272,21 @@ fn extend(
       options[later..],
       edit matches,
     )
+  }
+}
+
+// `whole` is a match that begins with `chosen`, and goes on with some of `options`.
+spec fn is_ahead(inquiry: Inquiry, chosen: [MixUp], options: [MixUp], whole: [MixUp]) -> Bool {
+  chosen.size <= whole.size <= 3
+    and whole[..chosen.size] == chosen
+    and (every at in chosen.size..whole.size { options.has(whole[at]) })
+    and goes_down_the_page(whole)
+    and explains(inquiry, applied(inquiry.ours, whole))
+}
+
+spec fn has_part_of(inquiry: Inquiry, matches: [List<MixUp>], whole: [MixUp]) -> Bool {
+  any part in matches {
+    is_within(part, whole) and explains(inquiry, applied(inquiry.ours, part))
   }
 }
 
