@@ -85,3 +85,14 @@ test "ounces that were rounded twice aren't put down to a shortened ounce" {
   expect tab.has_text(css(".letter"), "(224.015 oz, where we use 224.016): USD −2.21")
   expect not tab.screen().contains("31.1035 g to the ounce, where")
 }
+
+test "a step that's still in doubt isn't put down to their paperwork, even beside a remainder" {
+  tab = open_kilobar("472,394.47")
+  volunteer(tab, "Gold price", "4,000")
+  volunteer(tab, "Weight priced", "1,000")
+  expect tab.texts(css(".bridge .badge")) == ["Possible"]
+  expect tab.has_text(css(".caption"), "Not every step is confirmed")
+  volunteer(tab, "Gross weight", "1,000")
+  expect tab.texts(css(".bridge .badge")) == ["On paper"]
+  expect tab.has_text(css(".caption"), "Their paperwork gives these steps")
+}

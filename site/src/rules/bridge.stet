@@ -15,6 +15,12 @@ pub type Bridge {
   // The steps and the unexplained remainder add up exactly to the difference.
   claim @steps.sum(step => step.amount) + @remainder == @theirs - @ours
 
+  // Each step starts where the last ended, and so does the remainder.
+  claim every i in 1..@steps.size {
+    @steps[i].reaches - @steps[i].amount == @steps[i - 1].reaches
+  }
+  claim if @steps.last() is some(last) { last.reaches + @remainder == @theirs }
+
 pub fn Bridge.new(inquiry: Inquiry, mix_ups: [MixUp]) -> Bridge {
   claim result.ours == inquiry.ours.total() and result.theirs == inquiry.their_total
   claim result.steps.size == mix_ups.size

@@ -12,6 +12,12 @@ pub fn expectations(inquiry: Inquiry, standing: [Explanation], line: Line) -> Li
 // Counts the pairs of explanations that expect different figures on a line, taking each pair both
 // ways round. Reading the line tells those pairs apart.
 pub fn separation(inquiry: Inquiry, standing: [Explanation], line: Line) -> Int {
+  // A line scores just when it could tell two of them apart.
+  spec figures = expectations(inquiry, standing, line)
+  claim (result > 0) == any one in figures {
+    any other in figures { one != other }
+  }
+
   expected = expectations(inquiry, standing, line)
   expected.sum(one => expected.count(other => other != one))
 }

@@ -53,6 +53,8 @@ pub fn reason(inquiry: Inquiry, findings: Findings, line: Line) -> Text {
 }
 
 pub fn headline(findings: Findings) -> Text {
+  claim if findings.verdict == :possible { result.ends_with("not yet confirmed") }
+
   match findings.verdict {
     :agreed => if findings.leading.remainder == 0 {
       "The totals agree"
@@ -81,11 +83,22 @@ pub fn conclusion(findings: Findings) -> Text {
 }
 
 pub fn bridge_caption(inquiry: Inquiry, shown: Explanation) -> Str {
+  claim (result == "Every step is shown on their paperwork.") == shown.is_confirmed
+  claim if result.starts_with("Their paperwork gives") {
+    every mix_up in shown.mix_ups { confirmation.is_shown(inquiry, shown.mix_ups, mix_up) }
+  }
+
   if shown.is_confirmed { return "Every step is shown on their paperwork." }
   match (confirmation.is_match(inquiry, shown.mix_ups), shown.mix_ups.is_empty()) {
     (true, true) => "No step is needed between the two totals."
     (true, false) => "This is only a possibility. The numbers match, but their paperwork hasn't confirmed every step."
     (false, true) => "No step has been found between the two totals."
-    (false, false) => "Their paperwork gives these steps, and the rest of the gap is unexplained."
+    (false, false) => if shown.mix_ups.all(
+      it => confirmation.is_shown(inquiry, shown.mix_ups, it)
+    ) {
+      "Their paperwork gives these steps, and the rest of the gap is unexplained."
+    } else {
+      "Not every step is confirmed, and the rest of the gap is unexplained."
+    }
   }
 }

@@ -68,12 +68,14 @@ fn working(ours: Worksheet) -> Text {
 // The bridge, in words.
 fn account(inquiry: Inquiry, shown: Explanation) -> Text {
   if shown.mix_ups.is_empty() { return "We haven't been able to explain the difference." }
-  rows = waterfall.spans(inquiry, shown.mix_ups).filter(row => row.kind is not :ours | :theirs)
-  steps = rows.map(row => item(row, inquiry.ours.terms.currency))
+  steps =
+    waterfall.between(inquiry, shown.mix_ups).map(row => item(row, inquiry.ours.terms.currency))
   "{opening(inquiry, shown)}\n{steps.join("\n")}"
 }
 
 fn opening(inquiry: Inquiry, shown: Explanation) -> Str {
+  claim result.starts_with("Your paperwork shows") == shown.is_confirmed
+
   if shown.is_confirmed {
     return "Your paperwork shows how to get from our total to yours:"
   }
@@ -86,6 +88,9 @@ fn opening(inquiry: Inquiry, shown: Explanation) -> Str {
 }
 
 fn item(row: Span, currency: Str) -> Text {
+  claim if row.kind == :supposed { result.starts_with("• Possibly ") }
+  claim result.ends_with(figures.show_change(row.amount()))
+
   detail = if row.detail == "" { "" } else { " ({row.detail})" }
   maybe = if row.kind == :supposed {
     "Possibly {wording.mid_sentence(row.title)}"

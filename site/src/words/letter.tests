@@ -1,5 +1,6 @@
 import ../rules/findings { Findings }
-import ../rules/parcels { billed, kilobar, odd_parcel, reads }
+import ../rules/parcels { Pick, billed, kilobar, odd_parcel, planted, reads }
+import ../rules/worksheet { Sum }
 
 fn unsigned(inquiry: Inquiry) -> Text {
   body(inquiry, Findings(inquiry).leading, Names { supplier: " ", reference: "", signer: "" })
@@ -70,4 +71,19 @@ test "any inquiry at all gets a letter, whose steps add up" (inquiry: Inquiry) {
   expect rows.sum(row => row.amount()) == inquiry.their_total - inquiry.ours.total()
   text = body(inquiry, shown, Names { supplier: "", reference: "", signer: "" })
   expect text.contains("Your paperwork shows") == shown.is_confirmed
+}
+
+// The amount at the end of one of the letter's steps, in fils.
+fn fils_in(item: Str) -> Int {
+  amount = item.cut_last(' ').1 else panic("a step ends with its amount")
+  amount.replace("−", "-").replace(",", "").replace(".", "").to_int() else panic("that's money")
+}
+
+test "the amounts that the supplier reads add up to the gap" (a: Pick, b: Pick, their_total: Sum) {
+  inquiry = Inquiry { ours: odd_parcel(), their_total }
+  shown = search.assess(inquiry, planted([a, b]))
+  text = body(inquiry, shown, Names { supplier: "", reference: "", signer: "" })
+  items = text.lines().filter(line => line.starts_with("•"))
+  expect items.sum(item => fils_in(item)) == their_total.units - 53_994_783
+  expect items.count(item => item.starts_with("• Possibly")) == items.size - 1
 }

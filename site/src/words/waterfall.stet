@@ -2,7 +2,7 @@
 import ../rules/bridge { Bridge }
 import ../rules/confirmation
 import ../rules/figures { Money }
-import ../rules/mix_ups { MixUp }
+import ../rules/mix_ups { MixUp, applied, remainder_after }
 import ../rules/paperwork { Inquiry }
 import ./wording
 
@@ -13,31 +13,65 @@ pub data Span { kind: Kind, title: Text, detail: Text = "", from: Money, to: Mon
 
 pub fn Span.amount(self) -> Money { @to - @from }
 
+// The whole bridge, as the page draws it.
 pub fn spans(inquiry: Inquiry, mix_ups: [MixUp]) -> List<Span> {
-  built = Bridge(inquiry, mix_ups)
-  (ours, remainder, theirs) = (built.ours, built.remainder, built.theirs)
-  var rows: List<Span> = [Span { kind: :ours, title: "Our total", from: ours, to: ours }]
-  for step in built.steps {
-    rows.push(Span {
-      kind: if confirmation.is_shown(inquiry, mix_ups, step.mix_up) { :seen } else { :supposed },
-      title: wording.title(step.mix_up),
-      detail: wording.detail(step.mix_up, inquiry),
-      from: step.reaches - step.amount,
-      to: step.reaches,
-    })
-  }
+  claim result.size == mix_ups.size + 3 and result[1..result.size - 1] == between(inquiry, mix_ups)
+  claim result[0].kind == :ours and result[0].to == inquiry.ours.total()
+  claim result.last() is some(last)
+    and last.kind == :theirs
+    and last.to == inquiry.their_total
+    and last.amount() == inquiry.gap()
 
-  is_rounding = remainder != 0 and confirmation.is_match(inquiry, mix_ups)
+  (ours, theirs) = (inquiry.ours.total(), inquiry.their_total)
+  [Span { kind: :ours, title: "Our total", from: ours, to: ours }]
+    + between(inquiry, mix_ups)
+    + [Span { kind: :theirs, title: "Their total", from: ours, to: theirs }]
+}
+
+// The rows between the two totals, which the page and the query share.
+pub fn between(inquiry: Inquiry, mix_ups: [MixUp]) -> List<Span> {
+  // They add up exactly to the difference, and each starts where the last ended.
+  claim result.sum(row => row.amount()) == inquiry.their_total - inquiry.ours.total()
+  claim result.size == mix_ups.size + 1 and result[0].from == inquiry.ours.total()
+  claim every i in 1..result.size { result[i].from == result[i - 1].to }
+
+  // Each mix-up has its own row, which is marked as seen just when their paperwork shows it.
+  claim every i in 0..mix_ups.size { is_row_for(result[i], inquiry, mix_ups, i) }
+
+  // The remainder always has a row, even if it's nothing.
+  claim result.last() is some(last)
+    and last.kind == :remainder
+    and last.amount() == remainder_after(inquiry, mix_ups)
+    and last.to == inquiry.their_total
+
+  built = Bridge(inquiry, mix_ups)
+  var rows = built.steps.map(step => Span {
+    kind: if confirmation.is_shown(inquiry, mix_ups, step.mix_up) { :seen } else { :supposed },
+    title: wording.title(step.mix_up),
+    detail: wording.detail(step.mix_up, inquiry),
+    from: step.reaches - step.amount,
+    to: step.reaches,
+  })
+
+  is_rounding = built.remainder != 0 and confirmation.is_match(inquiry, mix_ups)
   rows.push(Span {
     kind: :remainder,
     title: "Unexplained remainder",
     detail: if is_rounding { "small enough to be rounding" } else { "" },
-    from: theirs - remainder,
-    to: theirs,
+    from: built.theirs - built.remainder,
+    to: built.theirs,
   })
 
-  rows.push(Span { kind: :theirs, title: "Their total", from: ours, to: theirs })
   rows
+}
+
+spec fn is_row_for(row: Span, inquiry: Inquiry, mix_ups: [MixUp], i: Int) -> Bool {
+  0 <= i < mix_ups.size
+    and row.title == wording.title(mix_ups[i])
+    and row.kind
+      == (if confirmation.is_shown(inquiry, mix_ups, mix_ups[i]) { :seen } else { :supposed })
+    and row.from == applied(inquiry.ours, mix_ups[..i]).total()
+    and row.to == applied(inquiry.ours, mix_ups[..i + 1]).total()
 }
 
 // How far across the drawing a total is, in percent. The drawing covers only the totals that the
