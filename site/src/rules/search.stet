@@ -128,7 +128,29 @@ fn simplest_matches(inquiry: Inquiry) -> List<List<MixUp>> {
     }
   }
 
-  unalike(inquiry, with_nothing_spare(all_matches(inquiry)))
+  matches = all_matches(inquiry)
+  simplest = with_nothing_spare(matches)
+  listed = unalike(inquiry, simplest)
+  prove every whole: List<MixUp> {
+    if is_ordinary(inquiry, whole) and explains(inquiry, applied(inquiry.ours, whole)) {
+      any kept in listed { stands_for(inquiry, kept, whole) }
+    }
+  } by {
+    if matches.first_where(it => is_within(it, whole)) is some(found)
+        and simplest.first_where(it => is_within(it, found)) is some(part) {
+      is_within_too(part, found, whole)
+      if listed.first_where(it => paper_of(inquiry, it) == paper_of(inquiry, part)) is some(kept) {
+        prove stands_for(inquiry, kept, whole)
+      }
+    }
+  }
+
+  listed
+}
+
+proof fn is_within_too(part: [MixUp], middle: [MixUp], whole: [MixUp]) {
+  require is_within(part, middle) and is_within(middle, whole)
+  claim is_within(part, whole)
 }
 
 // Returns the matches, with the likeliest first.
@@ -193,6 +215,10 @@ fn unalike(inquiry: Inquiry, matches: [List<MixUp>]) -> List<List<MixUp>> {
 }
 
 fn is_within(part: [MixUp], whole: [MixUp]) -> Bool {
+  claim if result {
+    every mix_up in part { whole.has(mix_up) or mix_up.cause == :fitted_price }
+  }
+
   part.all(mix_up => whole.any(other => is_alike(mix_up, other)))
 }
 
@@ -226,6 +252,10 @@ fn is_alike(a: MixUp, b: MixUp) -> Bool {
 }
 
 fn paper_of(inquiry: Inquiry, mix_ups: [MixUp]) -> List<Figure> {
+  claim every line: Line {
+    result.get(Int(line)) == inquiry.figure_on(applied(inquiry.ours, mix_ups), line, :gram)
+  }
+
   sheet = applied(inquiry.ours, mix_ups)
   Line.all.map(line => inquiry.figure_on(sheet, line, :gram))
 }
