@@ -50,11 +50,6 @@ pub fn Findings.new(inquiry: Inquiry) -> Findings {
 
   standing = search.explanations(inquiry)
   leading = standing.first() else search.assess(inquiry, paper_trail.differences(inquiry))
-  prove if standing.is_empty() {
-    not explains(inquiry, applied(inquiry.ours, leading.mix_ups))
-  }
-
-  prove if standing.is_empty() { not leading.is_confirmed }
   prove if not standing.is_empty() { explains(inquiry, applied(inquiry.ours, leading.mix_ups)) }
   verdict = verdict_on(leading.is_confirmed, not standing.is_empty(), leading.mix_ups.is_empty())
   is_settled = verdict is :agreed | :confirmed

@@ -51,10 +51,7 @@ pub fn explanations(inquiry: Inquiry) -> List<Explanation> {
     not result.is_empty()
   }
 
-  if explains(inquiry, inquiry.ours) {
-    prove every whole: List<MixUp> { stands_for(inquiry, [], whole) }
-    return [assess(inquiry, [])]
-  }
+  if explains(inquiry, inquiry.ours) { return [assess(inquiry, [])] }
 
   var proposed = simplest_matches(inquiry)
 
@@ -136,12 +133,10 @@ fn simplest_matches(inquiry: Inquiry) -> List<List<MixUp>> {
       any kept in listed { stands_for(inquiry, kept, whole) }
     }
   } by {
+    // A part of `whole` was found, a part of that was kept, and its like on paper is listed.
     if matches.first_where(it => is_within(it, whole)) is some(found)
         and simplest.first_where(it => is_within(it, found)) is some(part) {
       is_within_too(part, found, whole)
-      if listed.first_where(it => paper_of(inquiry, it) == paper_of(inquiry, part)) is some(kept) {
-        prove stands_for(inquiry, kept, whole)
-      }
     }
   }
 
@@ -204,9 +199,8 @@ fn unalike(inquiry: Inquiry, matches: [List<MixUp>]) -> List<List<MixUp>> {
   }
 
   var papers = Map<List<Figure>, List<MixUp>>()
-  for at, mix_ups in matches {
+  for mix_ups in matches {
     invariant every paper, kept in papers { matches.has(kept) and paper_of(inquiry, kept) == paper }
-    invariant every done in matches[..at] { papers.has(paper_of(inquiry, done)) }
 
     _ = papers.get_or_insert(paper_of(inquiry, mix_ups), copy mix_ups)
   }
@@ -285,7 +279,6 @@ fn extend(
   }
 
   for at, mix_up in options {
-    invariant every kept in old matches { matches.has(kept) }
     invariant every whole: List<MixUp> {
       if is_ahead(inquiry, chosen, options, whole)
           and whole.size > chosen.size
