@@ -9,7 +9,7 @@ import ./mix_ups { MixUp, applied }
 import ./paperwork { Inquiry, Line, Reading }
 import ./worksheet { Basis, Conversion, Sum, Unit }
 
-// `total` is as it's written, and `lines` are all those of their invoice.
+// `total` is as it's written, and `lines` are those of their invoice.
 data Dispute { ours: Books, theirs: Books, total: Sum, lines: List<Reading>, day_before: Int }
 
 // Swaps two neighbouring digits of a whole number, keeping its last `fixed` digits.
@@ -128,7 +128,10 @@ fn Dispute.interview(self) -> List<(Inquiry, Findings)> {
     findings = Findings(inquiry)
     turns.push((inquiry, findings))
     line = findings.next_line else return turns
-    inquiry.readings.push(@lines.first_where(it => it.line == line) else panic("it has every line"))
+    match @lines.first_where(it => it.line == line) {
+      some(reading) => inquiry.readings.push(reading)
+      none => inquiry.missing.push(line)
+    }
   }
 }
 
@@ -242,4 +245,13 @@ test "whatever a supplier does, a step that's on paper is one that they took" (s
   turns = dispute.interview()
   dispute.expect_no_guess_as_fact(turns)
   dispute.expect_an_end(turns)
+}
+
+// The sum is left in, since the clerk can always add up the lines herself.
+test "an invoice with lines left off it has no guess put as a fact" (seed: u64, gaps: List<Line>) {
+  set_time_limit(300s)
+  var dispute = unruly(seed) else return
+  left_off = gaps[..min(gaps.size, 4)]
+  dispute.lines.retain(it => it.line == :sum or not left_off.has(it.line))
+  dispute.expect_no_guess_as_fact(dispute.interview())
 }
