@@ -51,6 +51,13 @@ test "each dropped explanation is put down to the figure that ruled it out" {
     == [(Line.priced_weight, priced), (Line.price, price)]
 }
 
+test "an explanation that one answer raised is listed when a later one drops it" {
+  (charges, vat) = (reads(:charges, "250"), reads(:vat, "5"))
+  raised = MixUp { change: :charges(250), cause: :on_paper }
+  gone = dropped(billed(470_182.99, readings: [charges, vat]))
+  expect gone.filter(it => it.reading == vat) == [Dropped { mix_ups: [raised], reading: vat }]
+}
+
 // Answers each question truthfully from their worksheet, until there are no more.
 fn interview(theirs: Worksheet) -> (Inquiry, Findings)? {
   their_total = try Sum.of(theirs.total())

@@ -1,4 +1,4 @@
-// Drawn suppliers turned up each of these, as a guess that was put to them as a fact.
+// Coincidences that could pass a guess off as a fact. Most were turned up by drawn suppliers.
 import ./confirmation { explains, is_shown }
 import ./mix_ups { MixUp, applied }
 import ./parcels { invoice, kilobar, reads }
@@ -31,6 +31,17 @@ test "a rounded weight may be a shortened ounce" {
   expect_a_guess(in_dollars(34.71, 995, 3965.88), 4404.10, readings, [:basis(:pure_rounded)])
 }
 
+test "a rounded weight may be ounces that were rounded to four places" {
+  readings = with_no_extras(["1000.97", "916", "916.89", "29.4787", "4000"])
+  expect_a_guess(in_dollars(1000.97, 916, 4000), 117_914.80, readings, [:basis(:pure_rounded)])
+}
+
+test "ounces that aren't rounded may have been priced as printed" {
+  ours = Worksheet { ..in_dollars(3110.36, 1000, 4000), conversion: :at_31_1 }
+  readings = with_no_extras(["3110.36", "1000", "3110.36", "100.0004", "4000"])
+  expect_a_guess(ours, 400_001.60, readings, [:conversion(:exact)])
+}
+
 test "purity applied twice may be rounded ounces" {
   ours = Worksheet { ..in_dollars(69.53, 999.9, 3398.21), basis: :gross }
   readings = with_no_extras(["69.53", "999.9", "69.52", "2.235", "3398.21"])
@@ -50,4 +61,11 @@ test "a method that nothing else comes near needs only the line above it" {
   ordinary = MixUp { change: :conversion(:ordinary_ounce), cause: :wrong_unit }
   readings: List<Reading> = [reads(:priced_weight, "995"), reads(:ounces, "35.098")]
   expect is_shown(Inquiry { ours: kilobar(), their_total: 1, readings }, [ordinary], ordinary)
+}
+
+test "the pure weight is shown by its own lines, whether or not they rounded it" {
+  pure = MixUp { change: :basis(:pure), cause: :trade_practice }
+  ours = Worksheet { ..in_dollars(1000.97, 916, 4000), basis: :gross }
+  readings = invoice(["1000.97", "916", "916.89"])
+  expect is_shown(Inquiry { ours, their_total: 1, readings }, [pure], pure)
 }
