@@ -74,3 +74,23 @@ test "any parcel has the total and the lines that the model gives it" (seed: u64
     }
   }
 }
+
+// 15.641 kg at 574.1 twice over is 165.741150006 ounces of 31.1035 g.
+test "ounces from kilograms aren't contradicted by places that were lost on the way" {
+  sheet = Worksheet {
+    ..kilobar(),
+    weight: Mass { amount: 15.641, unit: :kilogram },
+    purity: 574.1,
+    basis: :purity_twice,
+    conversion: :at_31_1035,
+  }
+
+  expect not parcels.billed(1).contradicts(sheet, parcels.reads(:ounces, "165.7412"))
+}
+
+// 6,922.51 g at 916 is 203.86849999997 ounces.
+test "ounces that are just short of a half aren't rounded up" {
+  weight = Mass { amount: 6922.51, unit: :gram }
+  sheet = Worksheet { ..kilobar(), weight, purity: 916, conversion: :three_places }
+  expect sheet.ounces() == 203.868
+}
