@@ -90,12 +90,32 @@ pub fn Worksheet.priced_weight(self) -> Mass {
 }
 
 pub fn Worksheet.ounces(self) -> Figure {
+  claim if @stated_ounces is none and @stated_weight is none and @weight.unit != :troy_ounce {
+    is_rounded_once(result, self, @conversion.grams, @conversion.places)
+  }
+
   if @stated_ounces is some(stated) { return stated }
   Mass { amount, unit } = @priced_weight()
 
   // A weight that's in troy ounces already is never converted.
   ounces = if unit == :troy_ounce { amount } else { scaled(amount, unit.grams, @conversion.grams) }
   figures.rounded(ounces, @conversion.places)
+}
+
+// `figure` is within half of its last place of the exact weight priced, in a unit of so many grams.
+// A weight that's rounded on purpose is left out.
+spec fn is_rounded_once(figure: Figure, sheet: Worksheet, grams: Figure, places: Int) -> Bool {
+  (all, fine) = (Figure(1000).units, sheet.purity.units)
+  share = match sheet.basis {
+    :pure => fine * all
+    :pure_rounded => return true
+    :gross => all * all
+    :purity_twice => fine * fine
+  }
+
+  exact = sheet.weight.amount.units * sheet.weight.unit.grams.units * share
+  scale = all * all * grams.units
+  2 * (figure.units * scale - exact).abs() <= scale * figures.billionths_in(places)
 }
 
 // The value of the gold with its premium, rounded once to the fil or the cent.
