@@ -65,7 +65,7 @@ pub fn Inquiry.figure_on(self, sheet: Worksheet, line: Line, unit: Unit) -> Figu
   match line {
     :weight => sheet.weight.in_unit(unit)
     :purity => sheet.purity
-    :priced_weight => sheet.priced_weight().in_unit(unit)
+    :priced_weight => sheet.priced_in(unit)
     :ounces => sheet.ounces()
     :price => sheet.price
     :premium => sheet.premium

@@ -10,6 +10,7 @@ pub type Premium = Figure where -10_000 <= it <= 10_000
 pub type Rate = Figure where 0 < it <= 100
 pub type Percent = Figure where 0 <= it <= 100
 pub type Sum = Money where -1_000_000_000 <= it <= 1_000_000_000
+type Value = Money where -1_000_000_000_000_000 <= it <= 1_000_000_000_000_000
 
 // `places` is how finely a weight in the unit is usually written.
 pub table Unit   | symbol: Str | plural: Str       | grams: Figure | places: Int {
@@ -75,18 +76,63 @@ fn scaled(figure: Figure, numerator: Figure, denominator: Figure) -> Figure {
 
 pub fn Mass.in_unit(self, unit: Unit) -> Figure { scaled(@amount, @unit.grams, unit.grams) }
 
-// The weight that the price is applied to, which is usually that of the pure gold.
-pub fn Worksheet.priced_weight(self) -> Mass {
-  if @stated_weight is some(stated) { return stated }
-  pure = scaled(@weight.amount, @purity, 1000)
-  amount = match @basis {
-    :pure => pure
-    :pure_rounded => figures.rounded(pure, @weight.unit.places)
-    :gross => @weight.amount
-    :purity_twice => scaled(pure, @purity, 1000)
+// A weight in grams, cut short at 19 places. That settles how it rounds in any unit, so a figure
+// that's worked out from one is rounded only once.
+type FineGrams = i128 where it >= 0
+
+fn Mass.fine_grams(self) -> FineGrams { i128(@amount.units) * @unit.grams.units * 10 }
+
+fn Mass.pure_grams(self, purity: Purity) -> FineGrams {
+  (i128(@amount.units) * purity.units).mul_div(@unit.grams.units, 100_000_000_000, :down)
+    else panic("the limits keep it in range")
+}
+
+fn Mass.twice_pure_grams(self, purity: Purity) -> FineGrams {
+  again = i128(purity.units) * @unit.grams.units
+  (i128(@amount.units) * purity.units).mul_div(again, 100_000_000_000_000_000_000_000, :down)
+    else panic("the limits keep it in range")
+}
+
+fn in_units_of(weight: FineGrams, grams: Figure, places: Int) -> Figure {
+  require grams >= 1
+  spec last_place = grams.units * figures.billionths_in(places) * 10
+  claim -last_place < 2 * (result.units * grams.units * 10 - weight) <= last_place
+
+  step = figures.billionths_in(places)
+  steps = weight.div_round(i128(grams.units) * step * 10, :half_up) else panic("no unit is nothing")
+  Figure.units(Int(steps) * step)
+}
+
+fn Worksheet.priced_grams(self) -> FineGrams {
+  claim if @stated_weight is none and @basis != :pure_rounded {
+    result == exact_grams(self) / 100_000_000_000_000_000_000_000
   }
 
-  Mass { amount, unit: @weight.unit }
+  if @stated_weight is some(stated) { return stated.fine_grams() }
+  match @basis {
+    :pure => @weight.pure_grams(@purity)
+    :pure_rounded => {
+      amount = in_units_of(@weight.pure_grams(@purity), @weight.unit.grams, @weight.unit.places)
+      Mass { ..@weight, amount }.fine_grams()
+    }
+    :gross => @weight.fine_grams()
+    :purity_twice => @weight.twice_pure_grams(@purity)
+  }
+}
+
+fn Worksheet.priced_unit(self) -> Unit { @stated_weight?.unit else @weight.unit }
+
+pub fn Worksheet.priced_in(self, unit: Unit) -> Figure {
+  claim if @stated_weight is none {
+    is_rounded_once(result, self, unit.grams, figures.most_places)
+  }
+
+  in_units_of(@priced_grams(), unit.grams, figures.most_places)
+}
+
+// The weight that the price is applied to, which is usually that of the pure gold.
+pub fn Worksheet.priced_weight(self) -> Mass {
+  Mass { amount: @priced_in(@priced_unit()), unit: @priced_unit() }
 }
 
 pub fn Worksheet.ounces(self) -> Figure {
@@ -95,32 +141,35 @@ pub fn Worksheet.ounces(self) -> Figure {
   }
 
   if @stated_ounces is some(stated) { return stated }
-  Mass { amount, unit } = @priced_weight()
 
   // A weight that's in troy ounces already is never converted.
-  ounces = if unit == :troy_ounce { amount } else { scaled(amount, unit.grams, @conversion.grams) }
-  figures.rounded(ounces, @conversion.places)
+  ounce = if @priced_unit() == :troy_ounce { Unit.troy_ounce.grams } else { @conversion.grams }
+  in_units_of(@priced_grams(), ounce, @conversion.places)
+}
+
+// The weight priced, in grams to 42 places, which is all that it can have.
+spec fn exact_grams(sheet: Worksheet) -> Int {
+  (all, fine) = (Figure(1000).units, sheet.purity.units)
+  gross = sheet.weight.amount.units * sheet.weight.unit.grams.units
+  match sheet.basis {
+    :pure | :pure_rounded => gross * fine * all
+    :gross => gross * all * all
+    :purity_twice => gross * fine * fine
+  }
 }
 
 // `figure` is within half of its last place of the exact weight priced, in a unit of so many grams.
 // A weight that's rounded on purpose is left out.
 spec fn is_rounded_once(figure: Figure, sheet: Worksheet, grams: Figure, places: Int) -> Bool {
-  (all, fine) = (Figure(1000).units, sheet.purity.units)
-  share = match sheet.basis {
-    :pure => fine * all
-    :pure_rounded => return true
-    :gross => all * all
-    :purity_twice => fine * fine
-  }
-
-  exact = sheet.weight.amount.units * sheet.weight.unit.grams.units * share
-  scale = all * all * grams.units
-  2 * (figure.units * scale - exact).abs() <= scale * figures.billionths_in(places)
+  scale = Figure(1000).units * Figure(1000).units * grams.units
+  sheet.basis == :pure_rounded
+    or 2 * (figure.units * scale - exact_grams(sheet)).abs()
+      <= scale * figures.billionths_in(places)
 }
 
 // The value of the gold with its premium, rounded once to the fil or the cent.
-pub fn Worksheet.gold_value(self) -> Money {
-  quantity = if @terms.is_by_the_ounce() { @ounces() } else { @priced_weight().in_unit(:gram) }
+pub fn Worksheet.gold_value(self) -> Value {
+  quantity = if @terms.is_by_the_ounce() { @ounces() } else { @priced_in(:gram) }
   rate: Figure = if @terms.has_exchange() { @rate } else { 1 }
   unit_price = scaled(@price + @premium, rate, 1)
 
