@@ -167,3 +167,11 @@ test "a likely figure is offered beside ours, and is recorded in its own unit" {
   expect tab.texts(css(".answers b")) == ["1,000.00 tola"]
   expect verdict(tab) == "Their paperwork confirms the explanation"
 }
+
+// The example's lines come to AED 1,303,524.73, and its total is 1,303,525.00.
+test "a sum that was rounded off to their total doesn't drop the explanation that gives it" {
+  tab = open_tab("/")
+  likeliest = tab.texts(css(".mix-ups"))[0]
+  volunteer(tab, "Sum of the lines", "1,303,524.73")
+  expect tab.texts(css(".mix-ups"))[0] == likeliest
+}

@@ -97,3 +97,9 @@ test "a guess that matches doesn't hide what their paperwork confirms" {
   expect findings.standing.map(found => (changes(found), found.is_confirmed))
     == [([:stated_weight(ours.weight)], true), ([:basis(:gross)], false)]
 }
+
+// With VAT, our lines come to AED 493,429.64.
+test "lines that miss the sum aren't confirmed just because their total is a whole number" {
+  readings: List<Reading> = [reads(:vat, "5"), reads(:sum, "493,430.10")]
+  expect Findings(billed(493_430, readings: readings)).verdict == :possible
+}
