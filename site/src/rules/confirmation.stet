@@ -20,6 +20,15 @@ pub fn is_match(inquiry: Inquiry, mix_ups: [MixUp]) -> Bool {
 
 // Whether a worksheet gives their total, and agrees with every confirmed figure.
 pub fn explains(inquiry: Inquiry, sheet: Worksheet) -> Bool {
+  // Its own lines come to any sum that has been read, to within five fils if that has fils.
+  spec lines = (sheet.total().units - sheet.slip.units) * 10_000_000
+  claim every reading in inquiry.readings {
+    if result and reading.line == :sum {
+      (lines - reading.written.figure.units).abs()
+        <= if reading.written.figure % 1 == 0 { 500_000_000 } else { 50_000_000 }
+    }
+  }
+
   (inquiry.their_total - sheet.total()).abs() <= tolerance(inquiry.their_total)
     and inquiry.allows(sheet)
 }

@@ -210,8 +210,8 @@ fn Dispute.parts(self) -> List<Books> {
 }
 
 // Of the explanations that would print the same invoice, only the likeliest is listed.
-fn Dispute.expect_it_found(self) {
-  inquiry = @opened()
+fn Dispute.expect_it_found(self, readings: List<Reading> = []) {
+  inquiry = Inquiry { ..@opened(), readings }
   standing = Findings(inquiry).standing
   expect standing.all(found => found.mix_ups.size <= 3)
   expect @parts().any(part => {
@@ -223,6 +223,16 @@ fn Dispute.expect_it_found(self) {
 test "up to three mix-ups are found from the total alone, unless fewer will do" (seed: u64) {
   set_time_limit(300s)
   (ordinary(seed) else return).expect_it_found()
+}
+
+test "no true figure drops what really happened, even if their total is rounded off" (seed: u64) {
+  set_time_limit(300s)
+  var dispute = ordinary(seed) else return
+  if dispute.total == dispute.theirs.total() {
+    dispute.total = Sum.of(dispute.total.round(0, :half_up) else return) else return
+  }
+
+  for reading in dispute.lines { dispute.expect_it_found(readings: [reading]) }
 }
 
 // At a tenth of an ounce, their purity is rounded away, and the pure weight prints as the gross.
