@@ -174,4 +174,7 @@ test "a sum that was rounded off to their total doesn't drop the explanation tha
   likeliest = tab.texts(css(".mix-ups"))[0]
   volunteer(tab, "Sum of the lines", "1,303,524.73")
   expect tab.texts(css(".mix-ups"))[0] == likeliest
+
+  // Only the one that has digits transposed in the total is ruled out.
+  expect tab.texts(role(:tab)) == ["Standing (8)", "Dropped (1)"]
 }

@@ -1,21 +1,11 @@
 // When mix-ups match their total, and when their paperwork confirms that they really happened.
-import ./figures { Money }
 import ./mix_ups { MixUp, applied, changed, remainder_after }
 import ./paperwork { Inquiry, Line }
 import ./rivalry { as_printed, is_singled_out, rivals }
 import ./worksheet { Worksheet }
 
-// How far apart rounding alone can put two totals. A total with no fils may have been rounded off
-// to the dirham, and any other can only be out by the rounding of its lines.
-pub fn tolerance(their_total: Money) -> Money {
-  claim 0.05 <= result <= 0.50
-  claim if their_total % 1 != 0 { result == 0.05 }
-
-  if their_total.units % 100 == 0 { 0.50 } else { 0.05 }
-}
-
 pub fn is_match(inquiry: Inquiry, mix_ups: [MixUp]) -> Bool {
-  remainder_after(inquiry, mix_ups).abs() <= tolerance(inquiry.their_total)
+  inquiry.is_matched_by(applied(inquiry.ours, mix_ups))
 }
 
 // Whether a worksheet gives their total, and agrees with every confirmed figure.
@@ -29,8 +19,7 @@ pub fn explains(inquiry: Inquiry, sheet: Worksheet) -> Bool {
     }
   }
 
-  (inquiry.their_total - sheet.total()).abs() <= tolerance(inquiry.their_total)
-    and inquiry.allows(sheet)
+  inquiry.is_matched_by(sheet) and inquiry.allows(sheet)
 }
 
 // The lines that have to be seen to confirm a mix-up. A figure that's worked out says nothing about

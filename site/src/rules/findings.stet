@@ -75,7 +75,12 @@ pub fn dropped(inquiry: Inquiry) -> List<Dropped> {
   for i, reading in reverse inquiry.readings {
     earlier.readings.truncate(i)
     for found in search.explanations(earlier) {
-      if inquiry.contradicts(applied(inquiry.ours, found.mix_ups), reading) {
+      sheet = applied(inquiry.ours, found.mix_ups)
+
+      // The fils of a rounded-off sum don't rule out a fitted price, which is just fitted again.
+      is_fitted = found.mix_ups.any(mix_up => mix_up.cause == :fitted_price)
+      if is_fitted and sheet.slip == 0 and inquiry.is_rounded_off(reading) { continue }
+      if inquiry.contradicts(sheet, reading) {
         all.push(Dropped { mix_ups: found.mix_ups, reading })
       }
     }

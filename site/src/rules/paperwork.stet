@@ -135,8 +135,48 @@ spec fn roughest_place(line: Line, unit: Unit) -> Int {
   }
 }
 
+// How far apart rounding alone can put two totals. A total with no fils may have been rounded off
+// to the dirham, and any other can only be out by the rounding of its lines.
+fn tolerance(printed: Money) -> Money {
+  claim 0.05 <= result <= 0.50
+  claim if printed % 1 != 0 { result == 0.05 }
+
+  if printed.units % 100 == 0 { 0.50 } else { 0.05 }
+}
+
+pub fn comes_to(amount: Money, printed: Money) -> Bool {
+  (printed - amount).abs() <= tolerance(printed)
+}
+
+// The amount on a reading of the sum, which is always a whole number of fils.
+pub fn Reading.sum(self) -> Money? {
+  if @line != :sum or @written.figure % 0.01 != 0 { return none }
+  Money.units(@written.figure.units / 10_000_000)
+}
+
+// Whether `sheet` gives their total, and its lines give the sum if that has been read.
+pub fn Inquiry.is_matched_by(self, sheet: Worksheet) -> Bool {
+  total = sheet.total()
+  comes_to(total, @their_total) and @readings.all(reading => {
+    reading.line != :sum or (reading.sum() is some(sum) and comes_to(total - sheet.slip, sum))
+  })
+}
+
+// Whether the reading is a sum that differs from their total only by rounding.
+pub fn Inquiry.is_rounded_off(self, reading: Reading) -> Bool {
+  reading.sum() is some(sum) and comes_to(sum, @their_total)
+}
+
 pub fn Inquiry.contradicts(self, sheet: Worksheet, reading: Reading) -> Bool {
-  not reading.agrees_with(@figure_on(sheet, reading.line, reading.unit))
+  claim if reading.line != :sum {
+    result == not reading.agrees_with(@figure_on(sheet, reading.line, reading.unit))
+  }
+
+  if reading.agrees_with(@figure_on(sheet, reading.line, reading.unit)) { return false }
+
+  // To round off a total isn't a slip, so lines that come to the sum need none.
+  is_their_sum = reading.sum() is some(sum) and sheet.slip == 0 and comes_to(sheet.total(), sum)
+  not (is_their_sum and @is_rounded_off(reading))
 }
 
 // Whether the reading is the very figure that `sheet` has, with nothing rounded away.
@@ -149,8 +189,8 @@ pub fn Inquiry.is_printed(self, sheet: Worksheet, reading: Reading) -> Bool {
 pub fn Inquiry.is_near(self, sheet: Worksheet, reading: Reading) -> Bool {
   claim if not @contradicts(sheet, reading) { result }
 
-  reading.distance_to(@figure_on(sheet, reading.line, reading.unit))
-    < billionths_in(reading.places())
+  off = reading.distance_to(@figure_on(sheet, reading.line, reading.unit))
+  off < billionths_in(reading.places()) or not @contradicts(sheet, reading)
 }
 
 // Whether `sheet` agrees with every confirmed figure.

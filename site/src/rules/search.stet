@@ -217,10 +217,11 @@ fn is_within(part: [MixUp], whole: [MixUp]) -> Bool {
 }
 
 // No other mix-up can rescue one that contradicts a figure which is simply given on their
-// paperwork.
+// paperwork. With no slip, though, the sum may agree once the other lines come to it.
 fn is_hopeless(inquiry: Inquiry, mix_up: MixUp) -> Bool {
   reading = inquiry.reading_of(mix_up.line()) else return false
   not reading.line.is_worked_out()
+    and mix_up.change != :slip(0)
     and inquiry.contradicts(changed(inquiry.ours, mix_up.change), reading)
 }
 
@@ -322,11 +323,13 @@ fn fitted_price(inquiry: Inquiry, sheet: Worksheet) -> MixUp? {
   high = try Price.of(sheet.price + swing)
   least = Worksheet { ..sheet, price: low }.total()
   most = Worksheet { ..sheet, price: high }.total()
-  if not (least <= inquiry.their_total <= most) { return none }
+
+  // The sum may have fils that were rounded off their total.
+  target = inquiry.reading_of(:sum)?.sum().map(sum => sum + sheet.slip) else inquiry.their_total
+  if not (least <= target <= most) { return none }
 
   // The total rises with the price in a straight line.
-  exact =
-    low + (try (high - low).mul_div_decimal(inquiry.their_total - least, most - least, :half_up))
+  exact = low + (try (high - low).mul_div_decimal(target - least, most - least, :half_up))
   for places in 2..=figures.most_places {
     price = try Price.of(figures.rounded(exact, places))
     if explains(inquiry, Worksheet { ..sheet, price }) {
