@@ -69,3 +69,22 @@ test "the pure weight is shown by its own lines, whether or not they rounded it"
   readings = invoice(["1000.97", "916", "916.89"])
   expect is_shown(Inquiry { ours, their_total: 1, readings }, [pure], pure)
 }
+
+// Every line of an invoice for 916 gold at 472.08 dirhams a gram, but for the sum.
+fn expect_rounding_a_guess(grams: Weight, pure: Str, our_price: Price, total: Sum) {
+  ours = Worksheet { ..in_dollars(grams, 916, our_price), terms: :grams_in_dirhams }
+  readings = with_no_extras(["{grams}", "916", pure]) + [reads(:price, "472.08")]
+  expect_a_guess(ours, total, readings, [:basis(:pure_rounded)])
+}
+
+test "a rounded weight may be a total of 436,386.30 with its digits transposed" {
+  expect_rounding_a_guess(1009.16, "924.39", 472.08, 436_386.03)
+}
+
+test "a rounded weight may be a total of 439,058.68 with its fils left off" {
+  expect_rounding_a_guess(1015.34, "930.05", 472.08, 439_058)
+}
+
+test "a rounded weight may be a price that has fewer places than ours" {
+  expect_rounding_a_guess(1001.52, "917.39", 472.0812, 433_082.57)
+}
