@@ -1,4 +1,5 @@
 // When mix-ups match their total, and when their paperwork confirms that they really happened.
+import ./catalog
 import ./mix_ups { MixUp, applied, changed, remainder_after }
 import ./paperwork { Inquiry, Line }
 import ./rivalry { as_printed, is_singled_out, rivals }
@@ -94,6 +95,15 @@ pub fn is_shown(inquiry: Inquiry, mix_ups: [MixUp], mix_up: MixUp) -> Bool {
   claim if result and inquiry.reading_of(mix_up.line()) is some(reading) {
     every rival in rivals(inquiry, plain, mix_up.change, reading) {
       not inquiry.is_near(rival, reading) or (is_settled and not explains(inquiry, rival))
+    }
+  }
+
+  // What only their total shows isn't a fact if a mix-up in a given figure would do in its place.
+  claim if result and inquiry.reading_of(mix_up.line()) is some(reading) {
+    inquiry.contradicts(plain, reading) or every other in catalog.mix_ups_for(inquiry) {
+      other.line() == mix_up.line()
+        or other.line().is_worked_out()
+        or not explains(inquiry, changed(plain, other.change))
     }
   }
 

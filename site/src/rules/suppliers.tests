@@ -7,6 +7,7 @@ import ./figures { Figure, Money }
 import ./findings { Findings }
 import ./mix_ups { MixUp, applied }
 import ./paperwork { Inquiry, Line, Reading }
+import ./parcels
 import ./worksheet { Basis, Conversion, Sum, Unit }
 
 // `total` is as it's written, and `lines` are those of their invoice.
@@ -264,4 +265,37 @@ test "an invoice with lines left off it has no guess put as a fact" (seed: u64, 
   left_off = gaps[..min(gaps.size, 4)]
   dispute.lines.retain(it => it.line == :sum or not left_off.has(it.line))
   dispute.expect_no_guess_as_fact(dispute.interview())
+}
+
+// A supplier who works just as we do, and whose total still isn't ours. Every line has been read.
+fn written_differently(edit rng: Rng) -> Inquiry? {
+  both = books.drawn(edit rng)
+  sum = both.total().units
+  var ours = try both.worksheet(), lines = both.lines(rng.between(2, 5)), total = sum
+  lines.retain(it => it.line != :sum)
+  match rng.below(4) {
+    0 => total = sum / 1000 * 1000 + transposed(edit rng, 1000 + sum % 1000) - 1000
+    1 => ours.price += Figure.units(rng.between(-49, 49) * 100_000)
+    else => total = sum / 100 * 100
+  }
+
+  if total % 100 == 0 and total == sum / 100 * 100 and rng.chance(0.5) {
+    lines.push(parcels.reads(:sum, "{total / 100}"))
+  }
+
+  missing: List<Line> = if lines.any(it => it.line == :sum) { [] } else { [:sum] }
+  Inquiry { ours, their_total: try Sum.of(Money.units(total)), readings: lines, missing }
+}
+
+test "a supplier who works as we do isn't told that they round differently" (seed: u64) {
+  set_time_limit(300s)
+  var rng = random.new(seed)
+  for _ in 0..10 {
+    inquiry = written_differently(edit rng) else continue
+    findings = Findings(inquiry)
+    for found in findings.standing + [findings.leading] {
+      methods = found.mix_ups.filter(mix_up => mix_up.line().is_worked_out())
+      expect methods.filter(mix_up => is_shown(inquiry, found.mix_ups, mix_up)) == []
+    }
+  }
 }
