@@ -126,6 +126,9 @@ pub fn is_shown(inquiry: Inquiry, mix_ups: [MixUp], mix_up: MixUp) -> Bool {
   if is_singled_out(inquiry, before, mix_up.change, reading) { return true }
   if not is_read_through(inquiry) or not explains(inquiry, after) { return false }
 
+  // Their total proves nothing if it only comes out with the help of another guess.
+  if mix_ups.any(other => other != mix_up and is_unprinted(inquiry, other)) { return false }
+
   // If the line is only a rounding of this figure, they may have priced just what they printed.
   var others = rivals(inquiry, before, mix_up.change, reading) + [before]
   if not inquiry.is_printed(after, reading) {
@@ -133,7 +136,33 @@ pub fn is_shown(inquiry: Inquiry, mix_ups: [MixUp], mix_up: MixUp) -> Bool {
     others.push(as_printed(inquiry, before, reading.line))
   }
 
-  not others.any(other => explains(inquiry, other))
+  not could_give_total(inquiry, others, reading.line)
+}
+
+// Whether a mix-up is in a given figure, and their paperwork doesn't have that very figure.
+fn is_unprinted(inquiry: Inquiry, mix_up: MixUp) -> Bool {
+  if mix_up.line().is_worked_out() { return false }
+  reading = inquiry.reading_of(mix_up.line()) else return true
+  not inquiry.is_printed(changed(inquiry.ours, mix_up.change), reading)
+}
+
+// Whether one of the sheets could be behind their total after all. It may have lost its fils, or
+// have a mix-up that the paperwork is too rough to rule out, in a given figure that's not on
+// `line`.
+fn could_give_total(inquiry: Inquiry, sheets: [Worksheet], line: Line) -> Bool {
+  hidden =
+    catalog.mix_ups_for(inquiry).filter(it => it.line() != line and not it.line().is_worked_out())
+  sheets.any(sheet => {
+    explains(inquiry, sheet)
+      or is_cut_short(inquiry, sheet)
+      or hidden.any(mix_up => explains(inquiry, changed(sheet, mix_up.change)))
+  })
+}
+
+fn is_cut_short(inquiry: Inquiry, sheet: Worksheet) -> Bool {
+  (inquiry.their_total - sheet.slip) % 1 == 0
+    and 0 <= sheet.total() - inquiry.their_total < 1
+    and inquiry.allows(sheet)
 }
 
 // The reading is of the mix-up's own line, and agrees with the explanation.

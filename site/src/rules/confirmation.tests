@@ -55,9 +55,24 @@ test "rounding is confirmed by the rounded figure, once no other line could be t
 }
 
 test "rounding isn't shown if their total comes out without it, or doesn't come out with it" {
-  expect is_shown(with_no_sum(469_933.10), [three_places], three_places)
+  dearer = MixUp { change: :price(4010), cause: :on_paper }
+  var inquiry = with_no_sum(471_107.93)
+  inquiry.readings[4] = reads(:price, "4010")
+  expect is_shown(inquiry, [three_places, dearer], three_places)
   expect not is_shown(with_no_sum(469_933), [three_places], three_places)
   expect not is_shown(with_no_sum(469_940), [three_places], three_places)
+}
+
+// Our 469,932.99 is within five fils of 469,933.01.
+test "with no sum, rounding isn't shown by a total that may be ours with its digits transposed" {
+  expect not is_shown(with_no_sum(469_933.10), [three_places], three_places)
+}
+
+test "rounding isn't shown by a total that needs a guessed slip as well" {
+  slip = MixUp { change: :slip(27_000), cause: :transposed }
+  inquiry = with_no_sum(496_933.10)
+  expect is_match(inquiry, [three_places, slip])
+  expect not is_shown(inquiry, [three_places, slip], three_places)
 }
 
 test "an ounce that no line shows isn't confirmed by their total alone" {

@@ -15,7 +15,10 @@ data Dispute { ours: Books, theirs: Books, total: Sum, lines: List<Reading>, day
 
 // Swaps two neighbouring digits of a whole number, keeping its last `fixed` digits.
 fn transposed(edit rng: Rng, number: Int, fixed: Int = 0) -> Int {
-  place = 10.pow(rng.between(fixed, max("{number}".size - 2, fixed)))
+  swapped_at(number, 10.pow(rng.between(fixed, max("{number}".size - 2, fixed))))
+}
+
+fn swapped_at(number: Int, place: Int) -> Int {
   (low, high) = (number / place % 10, number / place / 10 % 10)
   number + (low - high) * place * 9
 }
@@ -170,18 +173,25 @@ fn Dispute.expect_no_guess_as_fact(self, turns: [(Inquiry, Findings)]) {
 // Whether their total can be worked out from what they printed, and the way that we work. It can't
 // if they convert or round in another way than ours, and price places that they don't print.
 fn Dispute.shows_its_working(self) -> Bool {
-  is_same_method = (@ours.ounce, @ours.ounce_places, @ours.basis)
-    == (@theirs.ounce, @theirs.ounce_places, @theirs.basis)
   if @ours.terms == :grams_in_dirhams {
     @ours.basis == @theirs.basis or @theirs.basis == :pure_rounded
   } else {
-    is_same_method or @theirs.ounce_places is not none
+    @is_same_method() or @theirs.ounce_places is not none
   }
+}
+
+fn Dispute.is_same_method(self) -> Bool {
+  (@ours.ounce, @ours.ounce_places, @ours.basis)
+    == (@theirs.ounce, @theirs.ounce_places, @theirs.basis)
 }
 
 fn Dispute.expect_an_end(self, turns: [(Inquiry, Findings)]) {
   (_, findings) = turns.last() else panic("there's always a first turn")
-  if @shows_its_working() { expect findings.verdict is :agreed | :confirmed }
+  if not @shows_its_working() { return }
+
+  // A sum with no fils may be another method's with the fils left off.
+  is_doubtful = @theirs.total() % 1 == 0 and not @is_same_method() and findings.verdict == :possible
+  expect findings.verdict is :agreed | :confirmed or is_doubtful
 }
 
 // Our books with each choice of the supplier's differences made in them.
@@ -274,12 +284,13 @@ fn written_differently(edit rng: Rng) -> Inquiry? {
   var ours = try both.worksheet(), lines = both.lines(rng.between(2, 5)), total = sum
   lines.retain(it => it.line != :sum)
   match rng.below(4) {
-    0 => total = sum / 1000 * 1000 + transposed(edit rng, 1000 + sum % 1000) - 1000
+    0 => total = swapped_at(sum, 10.pow(rng.below(3)))
     1 => ours.price += Figure.units(rng.between(-49, 49) * 100_000)
     else => total = sum / 100 * 100
   }
 
-  if total % 100 == 0 and total == sum / 100 * 100 and rng.chance(0.5) {
+  // If it's their lines that lost the fils, the sum is the same as the total.
+  if total == sum / 100 * 100 and rng.chance(0.5) {
     lines.push(parcels.reads(:sum, "{total / 100}"))
   }
 
