@@ -1,5 +1,6 @@
-import ../rules/parcels { Pick, billed, odd_parcel, planted, reads }
-import ../rules/worksheet { Sum }
+import ../rules/mix_ups { Change }
+import ../rules/parcels { Pick, billed, kilobar, odd_parcel, planted, reads }
+import ../rules/worksheet { Sum, Worksheet }
 
 test "a step is seen or supposed, as their paperwork has it" {
   both: List<MixUp> = [
@@ -24,4 +25,18 @@ test "each bar starts where the last ended, and they add up to the gap" (
   for i in 1..last { expect rows[i].from == rows[i - 1].to }
   expect rows[..last].sum(row => row.amount()) == inquiry.gap()
   expect rows.all(row => 0.0 <= across(rows, row.from) <= 100.0)
+}
+
+fn title_of(ours: Worksheet, change: Change) -> Text {
+  between(Inquiry { ours, their_total: 1 }, [MixUp { change, cause: :rounding }])[0].title
+}
+
+test "a step is named for how their method differs from ours, whichever ours is" {
+  (gross, rounded) =
+    (Worksheet { ..kilobar(), basis: :gross }, Worksheet { ..kilobar(), basis: :pure_rounded })
+  short = Worksheet { ..kilobar(), conversion: :at_31_1 }
+  expect title_of(gross, :basis(:pure_rounded)) == "Rounded pure weight priced, not gross"
+  expect title_of(rounded, :basis(:pure)) == "Pure weight to more places"
+  expect title_of(short, :conversion(:exact)) == "A different size of ounce"
+  expect title_of(short, :conversion(:three_places)) == "Ounces converted differently"
 }
