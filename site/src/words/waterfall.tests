@@ -1,6 +1,6 @@
 import ../rules/mix_ups { Change }
 import ../rules/parcels { Pick, billed, kilobar, odd_parcel, planted, reads }
-import ../rules/worksheet { Sum, Worksheet }
+import ../rules/worksheet { Basis, Conversion, Sum, Worksheet }
 
 test "a step is seen or supposed, as their paperwork has it" {
   both: List<MixUp> = [
@@ -39,4 +39,33 @@ test "a step is named for how their method differs from ours, whichever ours is"
   expect title_of(rounded, :basis(:pure)) == "Pure weight to more places"
   expect title_of(short, :conversion(:exact)) == "A different size of ounce"
   expect title_of(short, :conversion(:three_places)) == "Ounces converted differently"
+}
+
+fn speaks_of_rounding(title: Str) -> Bool {
+  title.lower_ascii().contains("rounded") or title.contains("places")
+}
+
+test "a step is put down to rounding or the gross weight just when that's what differs" (
+  ours: Basis,
+  theirs: Basis,
+) {
+  // The form doesn't offer to apply the purity twice.
+  if ours == theirs or ours == :purity_twice or theirs == :purity_twice { return }
+  title = title_of(Worksheet { ..kilobar(), basis: ours }, :basis(theirs))
+  expect title.lower_ascii().contains("gross") == (ours == :gross or theirs == :gross)
+  expect speaks_of_rounding(title)
+    == (theirs == :pure_rounded or (ours, theirs) == (:pure_rounded, :pure))
+}
+
+test "a step is put down to rounding just when the two ounces are the same size" (
+  ours: Conversion,
+  theirs: Conversion,
+) {
+  if ours == theirs { return }
+  title = title_of(Worksheet { ..kilobar(), conversion: ours }, :conversion(theirs))
+  expect speaks_of_rounding(title) == (ours.grams == theirs.grams)
+
+  // Paperwork can show more places than ours, but never that they didn't round further on.
+  expect not title.contains("not rounded")
+  if title.contains("shortened") { expect ours == :exact }
 }
