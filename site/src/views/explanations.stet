@@ -114,7 +114,7 @@ view MixUps(inquiry: Inquiry, mix_ups: [MixUp]) {
     if mix_ups.is_empty() { "No mix-up at all" }
     for i, mix_up in mix_ups key i {
       <span class="mix-up">
-        {wording.title(mix_up)}
+        {wording.title(mix_up, inquiry.ours)}
         if mix_up.change is not :basis(_) { " " <small>{wording.theirs(mix_up, inquiry)}</small> }
       </span>
     }

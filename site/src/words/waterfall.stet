@@ -47,7 +47,7 @@ pub fn between(inquiry: Inquiry, mix_ups: [MixUp]) -> List<Span> {
   built = Bridge(inquiry, mix_ups)
   var rows = built.steps.map(step => Span {
     kind: if confirmation.is_shown(inquiry, mix_ups, step.mix_up) { :seen } else { :supposed },
-    title: wording.title(step.mix_up),
+    title: wording.title(step.mix_up, inquiry.ours),
     detail: wording.detail(step.mix_up, inquiry),
     from: step.reaches - step.amount,
     to: step.reaches,
@@ -67,7 +67,7 @@ pub fn between(inquiry: Inquiry, mix_ups: [MixUp]) -> List<Span> {
 
 spec fn is_row_for(row: Span, inquiry: Inquiry, mix_ups: [MixUp], i: Int) -> Bool {
   0 <= i < mix_ups.size
-    and row.title == wording.title(mix_ups[i])
+    and row.title == wording.title(mix_ups[i], inquiry.ours)
     and row.kind
       == (if confirmation.is_shown(inquiry, mix_ups, mix_ups[i]) { :seen } else { :supposed })
     and row.from == applied(inquiry.ours, mix_ups[..i]).total()

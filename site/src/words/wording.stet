@@ -68,7 +68,7 @@ pub fn standing(found: Explanation) -> Str {
   if found.is_confirmed { "Confirmed" } else { "Possibility" }
 }
 
-pub fn title(mix_up: MixUp) -> Text {
+pub fn title(mix_up: MixUp, ours: Worksheet) -> Text {
   name = name_of(mix_up.line())
   match (mix_up.change, mix_up.cause) {
     (:slip(_), :transposed) => "Digits transposed in the total"
@@ -80,8 +80,8 @@ pub fn title(mix_up: MixUp) -> Text {
     (_, :day_after) => "The day after's price"
     (_, :fitted_price) => "A price that we haven't seen"
     (:weight(weight), :wrong_unit) => "Weight taken as {weight.unit.plural}"
-    (:basis(basis), _) => basis_title(basis)
-    (:conversion(conversion), _) => conversion_title(conversion)
+    (:basis(basis), _) => basis_title(ours.basis, basis)
+    (:conversion(conversion), _) => conversion_title(ours.conversion, conversion)
     (:stated_ounces(_), _) => "A different number of ounces"
     (:premium(_), :oddity) => "Premium and discount swapped"
     (:charges(_), _) => "Different charges"
@@ -89,18 +89,23 @@ pub fn title(mix_up: MixUp) -> Text {
   }
 }
 
-table basis_title(basis: Basis) -> Str {
-  :pure         => "Pure weight priced, not gross"
-  :pure_rounded => "Pure weight rounded"
-  :gross        => "Gross weight priced as pure"
-  :purity_twice => "Purity applied twice"
+table basis_title(ours: Basis, theirs: Basis) -> Str {
+  :gross | :pure         => "Pure weight priced, not gross"
+  :gross | :pure_rounded => "Rounded pure weight priced, not gross"
+  _      | :pure         => "Pure weight to more places"
+  _      | :pure_rounded => "Pure weight rounded"
+  _      | :gross        => "Gross weight priced as pure"
+  _      | :purity_twice => "Purity applied twice"
 }
 
-table conversion_title(conversion: Conversion) -> Str {
-  :exact                       => "Ounces not rounded"
-  :three_places or :two_places => "Ounces rounded"
-  :at_31_1035 or :at_31_1      => "A shortened troy ounce"
-  :ordinary_ounce              => "Ordinary ounces, not troy"
+table conversion_title(ours: Conversion, theirs: Conversion) -> Str {
+  _                            | :ordinary_ounce              => "Ordinary ounces, not troy"
+  :exact                       | :at_31_1035 or :at_31_1      => "A shortened troy ounce"
+  :exact or :three_places      | :three_places or :two_places => "Ounces rounded"
+  :three_places or :two_places | :exact or :three_places      => "Ounces to more places"
+  :three_places or :two_places | _                            => "Ounces converted differently"
+  _                            | :three_places or :two_places => "Ounces converted differently"
+  _                            | _                            => "A different size of ounce"
 }
 
 pub table basis(it: Basis) -> Str {

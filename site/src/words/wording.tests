@@ -5,7 +5,7 @@ import ../rules/worksheet { Sum }
 
 fn said(change: Change, cause: Cause) -> Text {
   mix_up = MixUp { change, cause }
-  "{title(mix_up)}: {detail(mix_up, billed(496_932.99))}"
+  "{title(mix_up, parcels.kilobar())}: {detail(mix_up, billed(496_932.99))}"
 }
 
 test "a mix-up gives their figure and then ours" {
@@ -37,7 +37,7 @@ test "a price that was worked backwards is only given roughly" {
 
 test "no two mix-ups read alike" {
   inquiry = Inquiry { ours: odd_parcel(), their_total: 123_456.78 }
-  all = catalog.mix_ups_for(inquiry).map(it => "{title(it)} {detail(it, inquiry)}")
+  all = catalog.mix_ups_for(inquiry).map(it => "{title(it, inquiry.ours)} {detail(it, inquiry)}")
   expect Set.of(all).size == all.size
 }
 
@@ -78,6 +78,6 @@ test "each kind of mix-up is recognized from the total alone" {
   for (their_total, expected) in known_totals {
     ours = odd_parcel()
     inquiry = Inquiry { ours, their_total, price_day_before: 4031.2, price_day_after: 3990.4 }
-    expect search.explanations(inquiry)[0].mix_ups.map(title) == [expected]
+    expect search.explanations(inquiry)[0].mix_ups.map(it => title(it, ours)) == [expected]
   }
 }
