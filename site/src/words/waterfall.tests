@@ -1,6 +1,6 @@
 import ../rules/mix_ups { Change }
 import ../rules/parcels { Pick, billed, kilobar, odd_parcel, planted, reads }
-import ../rules/worksheet { Basis, Conversion, Sum, Worksheet }
+import ../rules/worksheet { Basis, Conversion, Mass, Sum, Worksheet }
 
 test "a step is seen or supposed, as their paperwork has it" {
   both: List<MixUp> = [
@@ -68,4 +68,24 @@ test "a step is put down to rounding just when the two ounces are the same size"
   // Paperwork can show more places than ours, but never that they didn't round further on.
   expect not title.contains("not rounded")
   if title.contains("shortened") { expect ours == :exact }
+}
+
+fn last_step(ours: Worksheet, mix_ups: [MixUp]) -> Span {
+  between(Inquiry { ours, their_total: 1 }, mix_ups)[mix_ups.size - 1]
+}
+
+fn on_paper(change: Change) -> MixUp { MixUp { change, cause: :on_paper } }
+
+test "two figures that differ are given enough places to show it" {
+  expect last_step(parcels.twice_rounded().ours, [on_paper(:stated_ounces(224.016))]).detail
+    == "224.016 oz, where we use 224.0155"
+  expect last_step(kilobar(), [MixUp { change: :price(4000.002), cause: :fitted_price }]).detail
+    == "about 4,000.002 USD/oz, where we use 4,000.00"
+}
+
+test "a figure that's worked out is set beside the one that the steps above give" {
+  gross = on_paper(:weight(Mass { amount: 1010, unit: :gram }))
+  pure = on_paper(:stated_weight(Mass { amount: 995, unit: :gram }))
+  expect last_step(kilobar(), [gross, pure]).detail
+    == "995.00 g, where the steps above make it 1,004.95 g"
 }
