@@ -1,3 +1,4 @@
+import ../rules/figures { Figure }
 import ../rules/mix_ups { Change }
 import ../rules/parcels { Pick, billed, kilobar, odd_parcel, planted, reads }
 import ../rules/worksheet { Basis, Conversion, Mass, Sum, Worksheet }
@@ -88,4 +89,34 @@ test "a figure that's worked out is set beside the one that the steps above give
   pure = on_paper(:stated_weight(Mass { amount: 995, unit: :gram }))
   expect last_step(kilobar(), [gross, pure]).detail
     == "995.00 g, where the steps above make it 1,004.95 g"
+}
+
+// The figure at the start or the end of a phrase, whatever its words and unit.
+fn figure_in(phrase: Str) -> Figure {
+  found = phrase.words().list().filter_map(word => figures.read(word))
+  (found.first() else panic("it has a figure")).figure
+}
+
+type Nudge = Int where -30 <= it <= 30
+
+test "a step's two figures differ in the same direction as its amount" (
+  pick: Pick,
+  nudge: Nudge,
+  places: Nudge,
+) {
+  ours = odd_parcel()
+  above = planted([pick]).filter(it => it.line() is :weight | :purity)
+  near = Figure.units(nudge * figures.billionths_in(places.abs() % 3 + 3))
+  priced = figures.rounded(ours.priced_weight().amount, 3) + near
+  for mix_up in [
+    on_paper(:stated_weight(Mass { amount: priced, unit: :gram })),
+    on_paper(:stated_ounces(figures.rounded(ours.ounces(), 3) + near)),
+    MixUp { change: :price(ours.price + near), cause: :fitted_price },
+  ] {
+    step = last_step(ours, above + [mix_up])
+    if step.amount() == 0 { continue }
+    (theirs, other) = step.detail.cut_text(", where ")
+    difference = figure_in(theirs) - figure_in(other else "")
+    expect difference != 0 and (difference > 0) == (step.amount() > 0)
+  }
 }
