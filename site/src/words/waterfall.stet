@@ -48,7 +48,7 @@ pub fn between(inquiry: Inquiry, mix_ups: [MixUp]) -> List<Span> {
   var rows = built.steps.map(step => Span {
     kind: if confirmation.is_shown(inquiry, mix_ups, step.mix_up) { :seen } else { :supposed },
     title: wording.title(step.mix_up, inquiry.ours),
-    detail: wording.detail(step.mix_up, inquiry),
+    detail: wording.detail(step.mix_up, inquiry, mix_ups),
     from: step.reaches - step.amount,
     to: step.reaches,
   })

@@ -131,7 +131,7 @@ pub fn theirs(mix_up: MixUp, inquiry: Inquiry) -> Text {
     :weight(weight) | :stated_weight(weight) => mass(weight)
     :basis(it) => basis(it)
     :conversion(it) => conversion(it)
-    :price(price) => price_of(mix_up, price, terms)
+    :price(price) => price_of(mix_up, price, inquiry.ours)
     else => {
       sheet = mix_ups.changed(inquiry.ours, mix_up.change)
       figure(mix_up.line(), inquiry.figure_on(sheet, mix_up.line(), :gram), terms)
@@ -139,23 +139,38 @@ pub fn theirs(mix_up: MixUp, inquiry: Inquiry) -> Text {
   }
 }
 
-// What their worksheet would have, beside what ours has.
-pub fn detail(mix_up: MixUp, inquiry: Inquiry) -> Text {
+// What their worksheet would have, beside what ours has. `steps` is the whole bridge, since a
+// figure that's worked out follows from the steps above it.
+pub fn detail(mix_up: MixUp, inquiry: Inquiry, steps: [MixUp]) -> Text {
   if mix_up.cause == :as_printed { return "{theirs(mix_up, inquiry)}, with no more places" }
   (ours, line) = (inquiry.ours, mix_up.line())
+  before = mix_ups.applied(ours, steps.filter(step => Int(step.line()) < Int(line)))
   own: Text = match mix_up.change {
     :weight(_) => mass(ours.weight)
     :basis(_) => basis(ours.basis)
-    :stated_weight(_) => worked_weight(ours)
+    :stated_weight(Mass { amount, unit }) =>
+      "{show(told_apart(before.priced_in(unit), amount, unit.places + 1), 0)} {unit.symbol}"
     :conversion(_) => conversion(ours.conversion)
-    :stated_ounces(_) => show(figures.rounded(ours.ounces(), 3), 3)
+    :stated_ounces(ounces) => show(told_apart(before.ounces(), ounces, 3), 3)
     :vat(_) => figure(line, ours.vat, ours.terms)
     :slip(_) =>
       return "{figures.show_money(inquiry.their_total)} written for {theirs(mix_up, inquiry)}"
     else => show(inquiry.figure_on(ours, line, :gram), line.places)
   }
 
-  "{theirs(mix_up, inquiry)}, where we use {own}"
+  is_ours = mix_up.change is :basis(_) | :conversion(_)
+    or inquiry.figure_on(before, line, :gram) == inquiry.figure_on(ours, line, :gram)
+  "{theirs(mix_up, inquiry)}, where {if is_ours { "we use" } else { "the steps above make it" }} {own}"
+}
+
+// Rounds a figure to `least_places`, or to as many more as it takes to tell it from `other`.
+fn told_apart(figure: Figure, other: Figure, least_places: Int) -> Figure {
+  for places in least_places..figures.most_places {
+    short = figures.rounded(figure, places)
+    if short != figures.rounded(other, places) { return short }
+  }
+
+  figure
 }
 
 pub fn worked_weight(ours: Worksheet) -> Text {
@@ -164,7 +179,7 @@ pub fn worked_weight(ours: Worksheet) -> Text {
 }
 
 // A fitted price has more places than anyone would quote.
-fn price_of(mix_up: MixUp, price: Figure, terms: Terms) -> Text {
-  if mix_up.cause != :fitted_price { return figure(:price, price, terms) }
-  "about {figure(:price, figures.rounded(price, 2), terms)}"
+fn price_of(mix_up: MixUp, price: Figure, ours: Worksheet) -> Text {
+  if mix_up.cause != :fitted_price { return figure(:price, price, ours.terms) }
+  "about {figure(:price, told_apart(price, ours.price, 2), ours.terms)}"
 }

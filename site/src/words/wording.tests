@@ -5,7 +5,7 @@ import ../rules/worksheet { Sum }
 
 fn said(change: Change, cause: Cause) -> Text {
   mix_up = MixUp { change, cause }
-  "{title(mix_up, parcels.kilobar())}: {detail(mix_up, billed(496_932.99))}"
+  "{title(mix_up, parcels.kilobar())}: {detail(mix_up, billed(496_932.99), [mix_up])}"
 }
 
 test "a mix-up gives their figure and then ours" {
@@ -37,7 +37,8 @@ test "a price that was worked backwards is only given roughly" {
 
 test "no two mix-ups read alike" {
   inquiry = Inquiry { ours: odd_parcel(), their_total: 123_456.78 }
-  all = catalog.mix_ups_for(inquiry).map(it => "{title(it, inquiry.ours)} {detail(it, inquiry)}")
+  all = catalog.mix_ups_for(inquiry)
+    .map(it => "{title(it, inquiry.ours)} {detail(it, inquiry, [it])}")
   expect Set.of(all).size == all.size
 }
 
