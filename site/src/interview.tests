@@ -178,3 +178,12 @@ test "a sum that was rounded off to their total doesn't drop the explanation tha
   // Only the one that has digits transposed in the total is ruled out.
   expect tab.texts(role(:tab)) == ["Standing (8)", "Dropped (1)"]
 }
+
+test "a sum that's the same as their total isn't said to be ours" {
+  tab = open_kilobar("493,429.64")
+  tab.click("Give another line")
+  tab.click(role(:menuitem, "Sum of the lines"))
+  expect tab.texts(css(".shortcuts button")) == ["AED 493,429.64 as their total"]
+  tab.click("It says AED 493,429.64")
+  expect tab.texts(css(".answers .badge")) == ["their total"]
+}
