@@ -187,3 +187,29 @@ test "a sum that's the same as their total isn't said to be ours" {
   tab.click("It says AED 493,429.64")
   expect tab.texts(css(".answers .badge")) == ["their total"]
 }
+
+test "on an invoice that's unlike ours in every line, no figure is said to be ours" {
+  set_time_limit(120s)
+  tab = open_kilobar("1,003,275.00")
+  for (line, ours, theirs) in [
+    ("Gross weight", "1,000.00 g", "2,000"),
+    ("Purity", "995.0 fine", "999"),
+    ("Weight priced", "995.000 g", "1,998"),
+    ("Ounces", "31.990 oz", "64.24"),
+    ("Gold price", "4,000.00 USD/oz", "4,040"),
+    ("Premium", "0.00 USD/oz", "2"),
+    ("Exchange rate", "3.6725", "3.68"),
+    ("Other charges", "AED 0.00", "50"),
+    ("VAT rate", "0%", "5"),
+    ("Sum of the lines", "AED 469,932.99", "1,003,275.00"),
+  ] {
+    tab.click("Give another line")
+    tab.click(role(:menuitem, line))
+    offered = tab.texts(css(".shortcuts button")).filter(it => it.ends_with("as ours"))
+    expect offered.all(it => it == "{ours} as ours")
+    answer(tab, theirs)
+  }
+
+  badges = tab.texts(css(".answers .badge"))
+  expect badges.count(it => it == "differs") >= 9 and not badges.has("agrees")
+}
