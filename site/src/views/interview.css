@@ -19,7 +19,7 @@ h2[data-verdict="confirmed"], h2[data-verdict="agreed"] {
 
 .answers li {
   display: grid;
-  grid-template-columns: minmax(0, 1fr) auto 4.2rem auto;
+  grid-template-columns: minmax(0, 1fr) auto minmax(4.2rem, auto) auto;
   align-items: center;
   gap: 0.6rem;
   margin: 0;

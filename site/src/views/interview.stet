@@ -72,11 +72,8 @@ view Answers(inquiry: Inquiry, on.withdraw) {
           <b>{text}</b>
           <span>
             if inquiry.reading_of(line) is some(reading) {
-              if inquiry.contradicts(inquiry.ours, reading) {
-                <span class="badge warning">"differs"</span>
-              } else {
-                <span class="badge">"agrees"</span>
-              }
+              fits = reading.agrees_with(inquiry.figure_on(inquiry.ours, line, reading.unit))
+              <span class="badge" class.warning={not fits}>{asking.remark(line, fits)}</span>
             }
           </span>
           <button

@@ -97,7 +97,9 @@ view Shortcuts(inquiry: Inquiry, findings: Findings, line: Line, on.pick: Readin
         on.click={on.pick(outcome.reading)}
       >
         {figure}
-        if outcome.is_ours { " " <small class="muted">"as ours"</small> }
+        if outcome.is_ours {
+          " " <small class="muted">if line == :sum { "as their total" } else { "as ours" }</small>
+        }
       </button>
     }
   </div>

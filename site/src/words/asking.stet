@@ -32,6 +32,15 @@ pub table hint(line: Line) -> Str {
   :sum           => "Add up the amounts above their total, or read the total in words."
 }
 
+// What's said of a figure that does or doesn't fit our worksheet. The sum is only compared with their
+// own total, so it says nothing about ours.
+pub table remark(line: Line, fits: Bool) -> Str {
+  :sum | true => "their total"
+  :sum | false => "not their total"
+  _ | true => "agrees"
+  _ | false => "differs"
+}
+
 // Why the line is worth looking for.
 pub fn reason(inquiry: Inquiry, findings: Findings, line: Line) -> Text {
   standing = findings.standing
