@@ -213,3 +213,16 @@ test "on an invoice that's unlike ours in every line, no figure is said to be ou
   badges = tab.texts(css(".answers .badge"))
   expect badges.count(it => it == "differs") >= 9 and not badges.has("agrees")
 }
+
+// The bangles are priced on their gross weight, so the purity doesn't come into the total.
+test "a line that differs but costs nothing isn't given as a cause of the gap" {
+  tab = open_tab("/")
+  tab.click("Examples")
+  tab.click("A tray of bangles")
+  volunteer(tab, "Purity", "916.7")
+  volunteer(tab, "Other charges", "150")
+  expect tab.has_text(css(".conclusion"), "The gap comes from the other charges.")
+  tab.click("Take back the other charges")
+  tab.type("Their total", "97,136.48")
+  expect tab.has_text(css(".conclusion"), "The totals agree, but the figures differ in the purity.")
+}
