@@ -226,3 +226,22 @@ test "a line that differs but costs nothing isn't given as a cause of the gap" {
   tab.type("Their total", "97,136.48")
   expect tab.has_text(css(".conclusion"), "The totals agree, but the figures differ in the purity.")
 }
+
+test "the lines that the gap is put down to are those whose steps are worth something" (
+  is_gross: Bool,
+  has_vat: Bool,
+) {
+  totals = if is_gross { ["472,294.47", "495,909.19"] } else { ["471,822.17", "495,413.28"] }
+  tab = open_kilobar(totals[if has_vat { 1 } else { 0 }])
+  tab.click("How we work it out")
+  if is_gross { tab.type("We put the price on", "the gross weight") }
+  volunteer(tab, "Purity", "999")
+  if has_vat { volunteer(tab, "VAT rate", "5") }
+  expect verdict(tab) == "Their paperwork confirms the explanation"
+  causes = tab.texts(css(".conclusion"))[0].cut_text("The gap comes from").1 else ""
+  steps = tab.texts(css(".bridge .title"))[1..]
+  for i, amount in tab.texts(css(".bridge .amount[data-kind=seen]")) {
+    line = steps[i].strip_prefix("A different ") else panic("each is a plain figure")
+    expect causes.contains(line) == (amount != "0.00")
+  }
+}
