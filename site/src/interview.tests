@@ -227,10 +227,9 @@ test "a line that differs but costs nothing isn't given as a cause of the gap" {
   expect tab.has_text(css(".conclusion"), "The totals agree, but the figures differ in the purity.")
 }
 
-test "the lines that the gap is put down to are those whose steps are worth something" (
-  is_gross: Bool,
-  has_vat: Bool,
-) {
+test "the lines that the gap is put down to are those whose steps are worth something" {
+  set_time_limit(120s)
+  (is_gross, has_vat) = (each(false, true), each(false, true))
   totals = if is_gross { ["472,294.47", "495,909.19"] } else { ["471,822.17", "495,413.28"] }
   tab = open_kilobar(totals[if has_vat { 1 } else { 0 }])
   tab.click("How we work it out")

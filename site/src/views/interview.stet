@@ -41,7 +41,7 @@ pub view Interview(inquiry: Inquiry, findings: Findings) {
           on.answer={turn_to(none)}
         />
       } else {
-        <p class="conclusion">{asking.conclusion(findings)}</p>
+        <p class="conclusion">{asking.conclusion(inquiry, findings)}</p>
       }
       <Answers inquiry={inquiry} on.withdraw={turn_to(none)}/>
       <div class="row">

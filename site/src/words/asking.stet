@@ -1,7 +1,8 @@
 // The words of the interview.
+import ../rules/bridge { Bridge, Step }
 import ../rules/confirmation
 import ../rules/findings { Findings }
-import ../rules/paperwork { Inquiry, Line }
+import ../rules/paperwork { Inquiry, Line, comes_to }
 import ../rules/questions
 import ../rules/search { Explanation }
 import ./wording
@@ -78,17 +79,30 @@ pub fn headline(findings: Findings) -> Text {
 }
 
 // What to say once there's nothing left to ask.
-pub fn conclusion(findings: Findings) -> Text {
-  differing = Line.all.filter(line => findings.leading.mix_ups.any(it => it.line() == line))
-  lines = wording.list(differing.map(line => "the {wording.name_of(line)}"))
+pub fn conclusion(inquiry: Inquiry, findings: Findings) -> Text {
   match findings.verdict {
     :agreed => "There's nothing to query."
     :confirmed =>
-      "The gap comes from {lines}. That shows where the figures part, and not whose are right."
+      "{cause(inquiry, findings.leading)} That shows where the figures part, and not whose are right."
     :possible => "Their paperwork has no more to tell us. The query below asks them for the rest."
     :unexplained =>
       "Their paperwork has no more to tell us. The query below asks for their working."
   }
+}
+
+// A line may differ and cost nothing, as the purity does when the gross weight is priced.
+fn cause(inquiry: Inquiry, found: Explanation) -> Text {
+  built = Bridge(inquiry, found.mix_ups)
+  if comes_to(built.ours, built.theirs) {
+    return "The totals agree, but the figures differ in {lines_of(built.steps)}."
+  }
+
+  "The gap comes from {lines_of(built.steps.filter(step => step.amount != 0))}."
+}
+
+fn lines_of(steps: [Step]) -> Text {
+  lines = Line.all.filter(line => steps.any(step => step.mix_up.line() == line))
+  wording.list(lines.map(line => "the {wording.name_of(line)}"))
 }
 
 pub fn bridge_caption(inquiry: Inquiry, shown: Explanation) -> Str {
