@@ -52,3 +52,14 @@ test "each nearby price goes to its own day" {
   expect draft.inquiry()
     == Inquiry { ..billed(470_000), price_day_before: 3990, price_day_after: 4010 }
 }
+
+test "an answer that's set aside comes back, even if its line was answered in the other terms" {
+  var draft = filled()
+  draft.record(:price, "4010", :gram)
+  draft.terms = :grams_in_dirhams
+  draft.record(:price, none, :gram)
+  expect draft.inquiry()?.missing == [Line.price]
+  draft.withdraw(:price)
+  draft.terms = :ounces_in_dirhams
+  expect draft.inquiry() == billed(470_000, readings: [reads(:price, "4010")])
+}
