@@ -98,7 +98,10 @@ view Shortcuts(inquiry: Inquiry, findings: Findings, line: Line, on.pick: Readin
       >
         {figure}
         if outcome.is_ours {
-          " " <small class="muted">if line == :sum { "as their total" } else { "as ours" }</small>
+          " "
+          <small class="muted">
+            if line == :sum { "as their total" } else { "as ours" }
+          </small>
         }
       </button>
     }

@@ -33,13 +33,13 @@ pub table hint(line: Line) -> Str {
   :sum           => "Add up the amounts above their total, or read the total in words."
 }
 
-// What's said of a figure that does or doesn't fit our worksheet. The sum is only compared with their
-// own total, so it says nothing about ours.
+// What's said of a figure that does or doesn't fit our worksheet. The sum is only compared with
+// their own total, so it says nothing about ours.
 pub table remark(line: Line, fits: Bool) -> Str {
-  :sum | true => "their total"
+  :sum | true  => "their total"
   :sum | false => "not their total"
-  _ | true => "agrees"
-  _ | false => "differs"
+  _    | true  => "agrees"
+  _    | false => "differs"
 }
 
 // Why the line is worth looking for.
@@ -82,8 +82,7 @@ pub fn headline(findings: Findings) -> Text {
 pub fn conclusion(inquiry: Inquiry, findings: Findings) -> Text {
   match findings.verdict {
     :agreed => "There's nothing to query."
-    :confirmed =>
-      "{cause(inquiry, findings.leading)} That shows where the figures part, and not whose are right."
+    :confirmed => "{cause(inquiry, findings.leading)} That shows where the figures part, and not whose are right."
     :possible => "Their paperwork has no more to tell us. The query below asks them for the rest."
     :unexplained =>
       "Their paperwork has no more to tell us. The query below asks for their working."
