@@ -114,9 +114,21 @@ fn Answer.reading(self) -> Reading? {
 pub fn Draft.record(edit self, line: Line, text: Text?, unit: Unit) {
   claim @answers.filter(answer => answer.line == line)
     == [Answer { line, text, unit, terms: @terms }]
+  claim keeps_the_rest(old @answers, @answers, line, @terms)
 
   @withdraw(line)
   @answers.push(Answer { line, text, unit, terms: @terms })
 }
 
-pub fn Draft.withdraw(edit self, line: Line) { @answers.retain(answer => answer.line != line) }
+pub fn Draft.withdraw(edit self, line: Line) {
+  claim keeps_the_rest(old @answers, @answers, line, @terms)
+
+  @answers.retain(answer => answer.line != line)
+}
+
+// No answer is lost but the one that the clerk can see on the line.
+spec fn keeps_the_rest(before: [Answer], after: [Answer], line: Line, terms: Terms) -> Bool {
+  every answer in before {
+    after.has(answer) or (answer.line == line and answer.holds_in(terms))
+  }
+}
