@@ -110,9 +110,9 @@ fn Answer.reading(self) -> Reading? {
   Reading { line: @line, written, unit: if @line.is_weight() { @unit } else { :gram } }
 }
 
-// A new answer takes the place of any earlier one for its line.
+// A new answer takes the place of any earlier one for its line, unless that one is set aside.
 pub fn Draft.record(edit self, line: Line, text: Text?, unit: Unit) {
-  claim @answers.filter(answer => answer.line == line)
+  claim @answers.filter(answer => answer.line == line and answer.holds_in(@terms))
     == [Answer { line, text, unit, terms: @terms }]
   claim keeps_the_rest(old @answers, @answers, line, @terms)
 
@@ -123,7 +123,8 @@ pub fn Draft.record(edit self, line: Line, text: Text?, unit: Unit) {
 pub fn Draft.withdraw(edit self, line: Line) {
   claim keeps_the_rest(old @answers, @answers, line, @terms)
 
-  @answers.retain(answer => answer.line != line)
+  terms = @terms
+  @answers.retain(answer => answer.line != line or not answer.holds_in(terms))
 }
 
 // No answer is lost but the one that the clerk can see on the line.
