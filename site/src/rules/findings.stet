@@ -43,6 +43,10 @@ pub fn Findings.new(inquiry: Inquiry) -> Findings {
   claim (result.verdict == :unexplained)
     == not explains(inquiry, applied(inquiry.ours, result.leading.mix_ups))
 
+  // Even when nothing stands, no steps are drawn that contradict a confirmed figure.
+  claim result.leading.mix_ups.is_empty()
+    or inquiry.allows(applied(inquiry.ours, result.leading.mix_ups))
+
   claim if result.verdict is :agreed | :confirmed { result.next_line is none }
   claim if result.verdict is :possible | :unexplained {
     result.next_line == questions.best_line(inquiry, result.standing)
