@@ -33,3 +33,14 @@ test "a long list is in pages, and goes back to the first after an answer" {
   expect tab.texts(role(:tab)) == ["Standing (1)", "Dropped (8)"]
   expect tab.count(css(".mix-ups")) == 1
 }
+
+test "a dropped explanation's step is named for what differs once its figure is on paper" {
+  tab = open_kilobar("431,771.60")
+  tab.type("Purity", "912.4")
+  volunteer(tab, "VAT rate", "5")
+  tab.click(css("[role=tab][aria-selected=false]"))
+  expect tab.texts(css(".mix-ups"))[0] == "Digits transposed in the purity 914.2 fine"
+  volunteer(tab, "Purity", "914.2")
+  expect tab.texts(css(".mix-ups"))
+    .has("A different purity 914.2 fine, possibly with its digits transposed")
+}

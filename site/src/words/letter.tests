@@ -87,3 +87,12 @@ test "the amounts that the supplier reads add up to the gap" (a: Pick, b: Pick, 
   expect items.sum(item => fils_in(item)) == their_total.units - 53_994_783
   expect items.count(item => item.starts_with("• Possibly")) == items.size - 1
 }
+
+test "a weight is said to be taken in another unit only if their paperwork has that unit" {
+  ours = Worksheet { ..kilobar(), weight: worksheet.Mass { amount: 1, unit: :gram } }
+  inquiry = Inquiry { ours, their_total: 900_000.10 }  // No combination gives this.
+  expect unsigned(Inquiry { ..inquiry, readings: [reads(:weight, "1", unit: :kilogram)] })
+    .contains("• Weight taken as kilograms (")
+  expect unsigned(Inquiry { ..inquiry, readings: [reads(:weight, "1,000")] })
+    .contains("• A different gross weight, possibly taken as kilograms (")
+}
