@@ -1,3 +1,7 @@
+import random
+import ../rules/books
+import ../rules/catalog
+import ../rules/mix_ups { changed }
 import ../rules/findings { Findings }
 import ../rules/parcels { Pick, billed, kilobar, odd_parcel, planted, reads }
 import ../rules/worksheet { Sum }
@@ -95,4 +99,41 @@ test "a weight is said to be taken in another unit only if their paperwork has t
     .contains("• Weight taken as kilograms (")
   expect unsigned(Inquiry { ..inquiry, readings: [reads(:weight, "1,000")] })
     .contains("• A different gross weight, possibly taken as kilograms (")
+}
+
+// All that a figure which is simply given can show.
+table plain_name(line: Line) -> Str? {
+  :weight                   => "A different gross weight"
+  :purity                   => "A different purity"
+  :priced_weight or :ounces => none
+  :price                    => "A different gold price"
+  :premium                  => "A different premium"
+  :rate                     => "A different exchange rate"
+  :charges                  => "Different charges"
+  :vat                      => "A different VAT rate"
+  :sum                      => "A total that isn't the sum of its lines"
+}
+
+test "whyever a figure was tried, the query states only that it differs" (
+  seed: u64,
+  their_total: Sum,
+  unit: worksheet.Unit,
+) {
+  var rng = random.new(seed)
+  ours = books.drawn(edit rng).worksheet() else panic("a drawn parcel has one of the Conversions")
+  opened = Inquiry { ours, their_total, price_day_before: 3990, price_day_after: 4010 }
+  for mix_up in catalog.mix_ups_for(opened) {
+    line = mix_up.line()
+    name = plain_name(line) else continue
+    figure = opened.figure_on(changed(ours, mix_up.change), line, unit)
+    reading = paperwork.Reading { line, written: figures.Written { figure, places: 9 }, unit }
+    inquiry = Inquiry { ..opened, readings: [reading] }
+    step = account(inquiry, search.assess(inquiry, [mix_up])).lines()[1]
+    if step.starts_with("• Possibly ") { continue }
+
+    // A unit is the one cause that's printed with the figure.
+    is_in_that_unit = mix_up.change == :weight(worksheet.Mass { ..ours.weight, unit })
+    stated = step.cut_text(" (").0.cut_text(", possibly ").0
+    expect stated == if is_in_that_unit { "• Weight taken as {unit.plural}" } else { "• {name}" }
+  }
 }

@@ -38,6 +38,11 @@ pub fn between(inquiry: Inquiry, mix_ups: [MixUp]) -> List<Span> {
   // Each mix-up has its own row, which is marked as seen just when their paperwork shows it.
   claim every i in 0..mix_ups.size { is_row_for(result[i], inquiry, mix_ups, i) }
 
+  // Paperwork shows a figure, and not why it differs.
+  claim every i in 0..mix_ups.size {
+    if result[i].kind == :seen { wording.gives_no_cause(result[i].title, mix_ups[i], inquiry) }
+  }
+
   // The remainder always has a row, even if it's nothing.
   claim result.last() is some(last)
     and last.kind == :remainder

@@ -68,6 +68,16 @@ pub fn standing(found: Explanation) -> Str {
   if found.is_confirmed { "Confirmed" } else { "Possibility" }
 }
 
+// The text is what the step would be called had nobody guessed at its figure. It may also say that
+// the figure was taken as printed, or name the unit that their paperwork has.
+pub spec fn gives_no_cause(text: Str, mix_up: MixUp, inquiry: Inquiry) -> Bool {
+  text == title(MixUp { change: mix_up.change, cause: :on_paper }, inquiry.ours)
+    or (text == title(mix_up, inquiry.ours) and match (mix_up.change, mix_up.cause) {
+      (:weight(weight), :wrong_unit) => inquiry.reading_of(:weight)?.unit == weight.unit
+      (_, cause) => cause == :as_printed
+    })
+}
+
 pub fn title(mix_up: MixUp, ours: Worksheet) -> Text {
   name = name_of(mix_up.line())
   match (mix_up.change, mix_up.cause) {
