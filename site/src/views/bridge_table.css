@@ -9,6 +9,7 @@
 .step > div { display: flex; flex-wrap: wrap; align-items: center; gap: 0.1rem 0.5rem }
 .step small { display: block; color: var(--muted-foreground) }
 .title { font-weight: 500 }
+.guess { font-style: italic }
 
 :is([data-kind="ours"], [data-kind="theirs"]):is(span), :is([data-kind="ours"], [data-kind="theirs"]) .title {
   font-weight: 700;

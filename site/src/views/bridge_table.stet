@@ -50,6 +50,7 @@ view Step(span: Span) {
       if span.kind == :seen { <span class="badge success">"On paper"</span> }
       if span.kind == :supposed { <span class="badge">"Possible"</span> }
     </div>
+    if span.guess != "" { <small class="guess">{span.guess}</small> }
     if span.detail != "" { <small>{span.detail}</small> }
   </div>
 }

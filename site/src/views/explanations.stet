@@ -113,9 +113,11 @@ view MixUps(inquiry: Inquiry, mix_ups: [MixUp]) {
   <span class="mix-ups">
     if mix_ups.is_empty() { "No mix-up at all" }
     for i, mix_up in mix_ups key i {
+      name = wording.step_name(mix_up, inquiry, mix_ups)
       <span class="mix-up">
-        {wording.title(mix_up, inquiry.ours)}
+        {name.title}
         if mix_up.change is not :basis(_) { " " <small>{wording.theirs(mix_up, inquiry)}</small> }
+        if name.guess != "" { <small class="guess">", {name.guess}"</small> }
       </span>
     }
   </span>

@@ -91,6 +91,7 @@ fn item(row: Span, currency: Str) -> Text {
   claim if row.kind == :supposed { result.starts_with("• Possibly ") }
   claim result.ends_with(figures.show_change(row.amount()))
 
+  guess = if row.guess == "" { "" } else { ", {row.guess}" }
   detail = if row.detail == "" { "" } else { " ({row.detail})" }
   maybe = if row.kind == :supposed {
     "Possibly {wording.mid_sentence(row.title)}"
@@ -98,7 +99,7 @@ fn item(row: Span, currency: Str) -> Text {
     row.title
   }
 
-  "• {maybe}{detail}: {currency} {figures.show_change(row.amount())}"
+  "• {maybe}{guess}{detail}: {currency} {figures.show_change(row.amount())}"
 }
 
 fn request(inquiry: Inquiry, shown: Explanation) -> Text {

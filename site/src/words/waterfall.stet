@@ -9,7 +9,14 @@ import ./wording
 pub type Kind = ours | seen | supposed | remainder | theirs
 
 // A row's bar goes `from` one total `to` another. That of their total spans the whole gap.
-pub data Span { kind: Kind, title: Text, detail: Text = "", from: Money, to: Money }
+pub data Span {
+  kind: Kind,
+  title: Text,
+  guess: Text = "",
+  detail: Text = "",
+  from: Money,
+  to: Money,
+}
 
 pub fn Span.amount(self) -> Money { @to - @from }
 
@@ -50,12 +57,16 @@ pub fn between(inquiry: Inquiry, mix_ups: [MixUp]) -> List<Span> {
     and last.to == inquiry.their_total
 
   built = Bridge(inquiry, mix_ups)
-  var rows = built.steps.map(step => Span {
-    kind: if confirmation.is_shown(inquiry, mix_ups, step.mix_up) { :seen } else { :supposed },
-    title: wording.title(step.mix_up, inquiry.ours),
-    detail: wording.detail(step.mix_up, inquiry, mix_ups),
-    from: step.reaches - step.amount,
-    to: step.reaches,
+  var rows = built.steps.map(step => {
+    name = wording.step_name(step.mix_up, inquiry, mix_ups)
+    Span {
+      kind: if confirmation.is_shown(inquiry, mix_ups, step.mix_up) { :seen } else { :supposed },
+      title: name.title,
+      guess: name.guess,
+      detail: wording.detail(step.mix_up, inquiry, mix_ups),
+      from: step.reaches - step.amount,
+      to: step.reaches,
+    }
   })
 
   is_rounding = built.remainder != 0 and confirmation.is_match(inquiry, mix_ups)
@@ -72,7 +83,8 @@ pub fn between(inquiry: Inquiry, mix_ups: [MixUp]) -> List<Span> {
 
 spec fn is_row_for(row: Span, inquiry: Inquiry, mix_ups: [MixUp], i: Int) -> Bool {
   0 <= i < mix_ups.size
-    and row.title == wording.title(mix_ups[i], inquiry.ours)
+    and row.title == wording.step_name(mix_ups[i], inquiry, mix_ups).title
+    and row.guess == wording.step_name(mix_ups[i], inquiry, mix_ups).guess
     and row.kind
       == (if confirmation.is_shown(inquiry, mix_ups, mix_ups[i]) { :seen } else { :supposed })
     and row.from == applied(inquiry.ours, mix_ups[..i]).total()

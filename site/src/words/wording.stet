@@ -1,4 +1,5 @@
 // How figures and mix-ups are put into words. None of these says whose mistake a mix-up is.
+import ../rules/confirmation
 import ../rules/figures { Figure, Money, show }
 import ../rules/mix_ups { MixUp }
 import ../rules/paperwork { Inquiry, Line, Reading }
@@ -68,6 +69,47 @@ pub fn standing(found: Explanation) -> Str {
   if found.is_confirmed { "Confirmed" } else { "Possibility" }
 }
 
+// What a step is called. `guess` is blank, or else is a cause that their paperwork can't show.
+pub data Name { title: Text, guess: Text = "" }
+
+// A step that's on paper is read as a fact, so it's named for just what differs. `steps` is the
+// whole bridge.
+pub fn step_name(mix_up: MixUp, inquiry: Inquiry, steps: [MixUp]) -> Name {
+  claim if confirmation.is_shown(inquiry, steps, mix_up) {
+    gives_no_cause(result.title, mix_up, inquiry)
+  }
+
+  claim result.guess == "" or result.guess.starts_with("possibly ")
+
+  if is_cause_printed(mix_up, inquiry) or not confirmation.is_shown(inquiry, steps, mix_up) {
+    return Name { title: title(mix_up, inquiry.ours) }
+  }
+
+  plain = title(MixUp { ..mix_up, cause: :on_paper }, inquiry.ours)
+  cause = guessed_cause(mix_up) else return Name { title: plain }
+  Name { title: plain, guess: "possibly {cause}" }
+}
+
+// Their paperwork may have the same weight in another unit, which says nothing of a mistaken one.
+fn is_cause_printed(mix_up: MixUp, inquiry: Inquiry) -> Bool {
+  match (mix_up.change, mix_up.cause) {
+    (:weight(weight), :wrong_unit) => inquiry.reading_of(:weight)?.unit == weight.unit
+    (_, cause) => cause == :as_printed
+  }
+}
+
+fn guessed_cause(mix_up: MixUp) -> Text? {
+  match (mix_up.change, mix_up.cause) {
+    (_, :transposed) => "with its digits transposed"
+    (_, :decimal_point) => "with its decimal point moved"
+    (_, :day_before) => "the day before's"
+    (_, :day_after) => "the day after's"
+    (:weight(weight), :wrong_unit) => "taken as {weight.unit.plural}"
+    (:premium(_), :oddity) => "with premium and discount swapped"
+    else => none
+  }
+}
+
 // The text is what the step would be called had nobody guessed at its figure. It may also say that
 // the figure was taken as printed, or name the unit that their paperwork has.
 pub spec fn gives_no_cause(text: Str, mix_up: MixUp, inquiry: Inquiry) -> Bool {
@@ -78,7 +120,7 @@ pub spec fn gives_no_cause(text: Str, mix_up: MixUp, inquiry: Inquiry) -> Bool {
     })
 }
 
-pub fn title(mix_up: MixUp, ours: Worksheet) -> Text {
+fn title(mix_up: MixUp, ours: Worksheet) -> Text {
   name = name_of(mix_up.line())
   match (mix_up.change, mix_up.cause) {
     (:slip(_), :transposed) => "Digits transposed in the total"

@@ -82,3 +82,48 @@ test "each kind of mix-up is recognized from the total alone" {
     expect search.explanations(inquiry)[0].mix_ups.map(it => title(it, ours)) == [expected]
   }
 }
+
+test "once its figure is on paper, each guessed cause comes after what differs" {
+  cases: List<(Sum, Line, Text, Text)> = [
+    (
+      536_040.75,
+      :weight,
+      "1,234.5",
+      "A different gross weight, possibly with its digits transposed",
+    ),
+    (
+      54_102.78,
+      :weight,
+      "124.35",
+      "A different gross weight, possibly with its decimal point moved",
+    ),
+    (542_482.99, :price, "4,031.20", "A different gold price, possibly the day before's"),
+    (536_995.74, :price, "3,990.40", "A different gold price, possibly the day after's"),
+    (
+      539_544.35,
+      :premium,
+      "-1.5",
+      "A different premium, possibly with premium and discount swapped",
+    ),
+    (
+      593_947.83,
+      :sum,
+      "539,947.83",
+      "A total that isn't the sum of its lines, possibly with its digits transposed",
+    ),
+  ]
+
+  for (their_total, line, text, expected) in cases {
+    inquiry = Inquiry {
+      ours: odd_parcel(),
+      their_total,
+      price_day_before: 4031.2,
+      price_day_after: 3990.4,
+      readings: [reads(line, text)],
+    }
+
+    found = search.explanations(inquiry)[0]
+    name = step_name(found.mix_ups[0], inquiry, found.mix_ups)
+    expect found.is_confirmed and "{name.title}, {name.guess}" == expected
+  }
+}
