@@ -1,5 +1,7 @@
 // What a clerk does with the page, for the page tests to share.
 import test_tabs { BrowserTab, css, open_tab, role }
+import ./rules/paperwork { Line }
+import ./words/asking
 
 // Enters a kilobar of 995 gold at 4,000 dollars an ounce, which we make AED 469,932.99.
 pub fn open_kilobar(their_total: Str) -> BrowserTab {
@@ -27,3 +29,25 @@ pub fn volunteer(tab: BrowserTab, line: Str, figure: Str) {
 pub fn verdict(tab: BrowserTab) -> Text { tab.texts(css("#verdict")).join("") }
 
 pub fn question(tab: BrowserTab) -> Text { tab.texts(css("#question")).join("") }
+
+// A kilobar's invoice as we'd write it, from the top, with no sum.
+const kilobar_lines: List<Text> = ["1,000.00", "995", "995.00", "31.990", "4,000", "0", "3.6725", "0", "0"]
+
+// Answers every question from a kilobar's invoice, whose lines are as ours but for those named.
+pub fn answer_all(tab: BrowserTab, theirs: [(Line, Str)], missing: List<Line> = []) {
+  loop {
+    asked = question(tab)
+    line = Line.all.first_where(it => asking.question(it) == asked) else return
+    if missing.has(line) {
+      tab.click("It isn't there")
+    } else {
+      answer(tab, theirs.first_where(it => it.0 == line)?.1 else kilobar_lines[Int(line)])
+    }
+  }
+}
+
+// The steps of the bridge and its remainder, each with its badge and its amount.
+pub fn steps(tab: BrowserTab) -> List<Text> {
+  cells = tab.texts(css(".bridge .title, .bridge .badge, .bridge .amount"))
+  cells[1..cells.size - 2]
+}

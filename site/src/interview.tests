@@ -1,5 +1,5 @@
 import test_tabs { BrowserTab, css, open_tab, role }
-import ./clerk { answer, open_kilobar, question, verdict, volunteer }
+import ./clerk { answer, answer_all, open_kilobar, question, steps, verdict, volunteer }
 
 with test_tabs
 
@@ -243,4 +243,34 @@ test "the lines that the gap is put down to are those whose steps are worth some
     line = steps[i].strip_prefix("A different ") else panic("each is a plain figure")
     expect causes.contains(line) == (amount != "0.00")
   }
+}
+
+test "with no weight priced, the gross weight, the purity and the ounces show what was priced" {
+  tab = open_kilobar("472,294.47")
+  answer_all(tab, [(:ounces, "32.151"), (:sum, "472,294.47")], missing: [:priced_weight])
+  expect verdict(tab) == "Their paperwork confirms the explanation"
+  expect steps(tab)
+    == ["Gross weight priced as pure", "On paper", "+2,361.48", "Unexplained remainder", "0.00"]
+  expect tab.count(css(".answers li")) == 4
+    and not tab.has_text(css(".letter"), "the weight priced")
+}
+
+test "with no gross weight either, it stays a possibility, and the query asks for that" {
+  tab = open_kilobar("472,294.47")
+  answer_all(tab, [(:ounces, "32.151"), (:sum, "472,294.47")], missing: [:weight, :priced_weight])
+  expect verdict(tab) == "1 possibility, not yet confirmed"
+  expect steps(tab)[..2] == ["Gross weight priced as pure", "Possible"]
+  expect tab.has_text(css(".letter"), "let us know the gross weight in your calculation?")
+}
+
+test "rounded ounces are confirmed with no weight priced" {
+  tab = open_kilobar("472,254.12")
+  answer_all(tab, [(:purity, "999.9"), (:ounces, "32.148"), (:sum, "472,254.12")], missing: [
+    :priced_weight,
+  ])
+  expect verdict(tab) == "Their paperwork confirms the explanation"
+  expect steps(tab) == [
+    "A different purity", "On paper", "+2,314.25", "Ounces rounded", "On paper", "+6.88",
+    "Unexplained remainder", "0.00",
+  ]
 }
