@@ -277,6 +277,49 @@ test "an invoice with lines left off it has no guess put as a fact" (seed: u64, 
   dispute.expect_no_guess_as_fact(dispute.interview())
 }
 
+// A supplier who gets from the gross weight to the ounces in any way at all. Ways are most alike at
+// 999.9, and at 911.5, where the ordinary ounce makes up for the purity.
+fn by_another_way(seed: u64) -> Dispute? {
+  var rng = random.new(seed)
+  var ours = books.drawn(edit rng)
+  ours.purity = one_of(edit rng, [9999, 9115, ours.purity])
+  var theirs = copy ours
+  mix_up_on(edit rng, edit theirs, :priced_weight, ours.price)
+  mix_up_on(edit rng, edit theirs, :ounces, ours.price)
+  if rng.chance(0.3) { theirs.ounce_places = rng.between(2, 4) }
+  billed(edit rng, ours, theirs, ours.price, false)
+}
+
+test "an invoice with no weight priced is confirmed by its ounces, and only truly" (seed: u64) {
+  set_time_limit(300s)
+  for drawn in [ordinary(seed), unruly(seed), by_another_way(seed)] {
+    var dispute = copy (drawn else continue)
+    dispute.lines.retain(it => it.line != :priced_weight)
+    turns = dispute.interview()
+    dispute.expect_no_guess_as_fact(turns)
+    if dispute.ours.terms != :grams_in_dirhams { dispute.expect_an_end(turns) }
+  }
+}
+
+test "with no weight priced, no method is on paper while one of three lines is unread" (seed: u64) {
+  set_time_limit(300s)
+  dispute = by_another_way(seed) else return
+  for unread in [Line.weight, :purity, :ounces] {
+    missing: List<Line> = [:priced_weight, unread]
+    readings = dispute.lines.filter(it => not missing.has(it.line))
+    inquiry = Inquiry { ..dispute.opened(), readings, missing }
+    expect_no_method_shown(inquiry)
+  }
+}
+
+fn expect_no_method_shown(inquiry: Inquiry) {
+  findings = Findings(inquiry)
+  for found in findings.standing + [findings.leading] {
+    methods = found.mix_ups.filter(mix_up => mix_up.line().is_worked_out())
+    expect methods.filter(mix_up => is_shown(inquiry, found.mix_ups, mix_up)) == []
+  }
+}
+
 // A supplier who works just as we do, and whose total still isn't ours. Every line has been read.
 fn written_differently(edit rng: Rng) -> Inquiry? {
   both = books.drawn(edit rng)
@@ -303,10 +346,12 @@ test "a supplier who works as we do isn't told that they round differently" (see
   var rng = random.new(seed)
   for _ in 0..10 {
     inquiry = written_differently(edit rng) else continue
-    findings = Findings(inquiry)
-    for found in findings.standing + [findings.leading] {
-      methods = found.mix_ups.filter(mix_up => mix_up.line().is_worked_out())
-      expect methods.filter(mix_up => is_shown(inquiry, found.mix_ups, mix_up)) == []
-    }
+    expect_no_method_shown(inquiry)
+    readings = inquiry.readings.filter(it => it.line != :priced_weight)
+    expect_no_method_shown(Inquiry {
+      ..inquiry,
+      readings,
+      missing: inquiry.missing + [:priced_weight],
+    })
   }
 }
