@@ -31,7 +31,9 @@ pub fn verdict(tab: BrowserTab) -> Text { tab.texts(css("#verdict")).join("") }
 pub fn question(tab: BrowserTab) -> Text { tab.texts(css("#question")).join("") }
 
 // A kilobar's invoice as we'd write it, from the top, with no sum.
-const kilobar_lines: List<Text> = ["1,000.00", "995", "995.00", "31.990", "4,000", "0", "3.6725", "0", "0"]
+const kilobar_lines: List<Text> = [
+  "1,000.00", "995", "995.00", "31.990", "4,000", "0", "3.6725", "0", "0",
+]
 
 // Answers every question from a kilobar's invoice, whose lines are as ours but for those named.
 pub fn answer_all(tab: BrowserTab, theirs: [(Line, Str)], missing: List<Line> = []) {

@@ -25,14 +25,22 @@ pub fn explains(inquiry: Inquiry, sheet: Worksheet) -> Bool {
 
 // The lines that have to be seen to confirm a mix-up. A figure that's worked out says nothing about
 // how it was worked out, until the figures that went into it have been seen too.
-pub fn witnesses(mix_up: MixUp) -> List<Line> {
-  claim result.has(mix_up.line())
-  claim if mix_up.line() == :ounces { result.has(:priced_weight) }
+pub fn witnesses(inquiry: Inquiry, mix_up: MixUp) -> List<Line> {
+  spec is_skipped = inquiry.skips_priced_weight()
+  claim result.has(mix_up.judged_by(inquiry))
+  claim if mix_up.line() == :ounces and not is_skipped { result.has(:priced_weight) }
   claim if mix_up.line() == :priced_weight {
     result.has(:weight) and (result.has(:purity) or mix_up.change == :basis(:gross))
   }
 
   claim if not mix_up.line().is_worked_out() { result == [mix_up.line()] }
+
+  // Nobody is asked for a line that others stand in for.
+  claim if is_skipped { not result.has(:priced_weight) }
+
+  if mix_up.line().is_worked_out() and inquiry.skips_priced_weight() {
+    return [:ounces, :weight, :purity]
+  }
 
   match mix_up.change {
     :basis(:gross) => [:priced_weight, :weight]
@@ -43,25 +51,32 @@ pub fn witnesses(mix_up: MixUp) -> List<Line> {
 }
 
 // Whether every line has been read. Until then, an unread line could be what makes their total come
-// out. Only the sum of the lines may be missing, since many invoices have just the total.
+// out. The sum of the lines may be missing, since many invoices have just the total, and so may the
+// weight priced, if the ounces are there.
 fn is_read_through(inquiry: Inquiry) -> Bool {
   claim result == every line: Line {
     if line.applies_to(inquiry.ours.terms) and inquiry.reading_of(line) is none {
-      line == :sum and inquiry.missing.has(:sum)
+      (line == :sum and inquiry.missing.has(:sum))
+        or (line == :priced_weight and inquiry.skips_priced_weight())
     }
   }
 
   unread = Line.all.filter(
     line => line.applies_to(inquiry.ours.terms) and inquiry.reading_of(line) is none
   )
-  unread.all(line => line == :sum and inquiry.missing.has(line))
+  unread.all(line => match line {
+    :sum => inquiry.missing.has(line)
+    :priced_weight => inquiry.skips_priced_weight()
+    else => false
+  })
 }
 
-// Their worksheet as an explanation has it, but for one of its mix-ups. If that line's figure is
-// then taken as printed, that goes too, since it would hide how the figure was reached.
+// Their worksheet as an explanation has it, but for one of its mix-ups. If the figure that shows it
+// is then taken as printed, that goes too, since it would hide how the figure was reached.
 fn without(inquiry: Inquiry, mix_ups: [MixUp], mix_up: MixUp) -> Worksheet {
+  line = mix_up.judged_by(inquiry)
   applied(inquiry.ours, mix_ups.filter(other => {
-    other != mix_up and not (other.cause == :as_printed and other.line() == mix_up.line())
+    other != mix_up and not (other.cause == :as_printed and other.line() == line)
   }))
 }
 
@@ -75,7 +90,7 @@ pub fn is_shown(inquiry: Inquiry, mix_ups: [MixUp], mix_up: MixUp) -> Bool {
   spec is_settled = is_read_through(inquiry) and explains(inquiry, made)
 
   claim if result {
-    every line in witnesses(mix_up) {
+    every line in witnesses(inquiry, mix_up) {
       inquiry.reading_of(line) is some(reading) and not inquiry.contradicts(made, reading)
     }
   }
@@ -84,22 +99,32 @@ pub fn is_shown(inquiry: Inquiry, mix_ups: [MixUp], mix_up: MixUp) -> Bool {
     any reading in inquiry.readings { bears_out(reading, inquiry, mix_ups, mix_up) }
   }
 
+  // A line that isn't there confirms nothing. Only the weight priced can be done without, once
+  // she has said that it isn't there, and has read the three lines around it.
+  spec is_stood_in_for =
+    mix_up.line().is_worked_out() and inquiry.reading_of(:priced_weight) is none
+  claim if result and not is_stood_in_for { inquiry.reading_of(mix_up.line()) is not none }
+  claim if result and is_stood_in_for {
+    inquiry.missing.has(:priced_weight)
+      and every line in [Line.weight, :purity, :ounces] { inquiry.reading_of(line) is not none }
+  }
+
   // If the line agrees just as well without the mix-up, then it has the mix-up's very figure, and
   // their total can't be reached without that.
-  claim if result and inquiry.reading_of(mix_up.line()) is some(reading) {
+  claim if result and inquiry.reading_of(mix_up.judged_by(inquiry)) is some(reading) {
     inquiry.contradicts(plain, reading)
       or (inquiry.is_printed(made, reading) and is_settled and not explains(inquiry, plain))
   }
 
   // Nothing is put to them as a fact while their paperwork leaves room for another way to get it.
-  claim if result and inquiry.reading_of(mix_up.line()) is some(reading) {
+  claim if result and inquiry.reading_of(mix_up.judged_by(inquiry)) is some(reading) {
     every rival in rivals(inquiry, plain, mix_up.change, reading) {
       not inquiry.is_near(rival, reading) or (is_settled and not explains(inquiry, rival))
     }
   }
 
   // What only their total shows isn't a fact if a mix-up in a given figure would do in its place.
-  claim if result and inquiry.reading_of(mix_up.line()) is some(reading) {
+  claim if result and inquiry.reading_of(mix_up.judged_by(inquiry)) is some(reading) {
     inquiry.contradicts(plain, reading) or every other in catalog.mix_ups_for(inquiry) {
       other.line() == mix_up.line()
         or other.line().is_worked_out()
@@ -114,11 +139,11 @@ pub fn is_shown(inquiry: Inquiry, mix_ups: [MixUp], mix_up: MixUp) -> Bool {
     }
   }
 
-  reading = inquiry.reading_of(mix_up.line()) else return false
+  reading = inquiry.reading_of(mix_up.judged_by(inquiry)) else return false
   if inquiry.contradicts(applied(inquiry.ours, mix_ups), reading) { return false }
   before = without(inquiry, mix_ups, mix_up)
   after = changed(before, mix_up.change)
-  is_witnessed = witnesses(mix_up).all(line => {
+  is_witnessed = witnesses(inquiry, mix_up).all(line => {
     inquiry.reading_of(line) is some(seen) and not inquiry.contradicts(after, seen)
   })
 
@@ -165,14 +190,15 @@ fn is_cut_short(inquiry: Inquiry, sheet: Worksheet) -> Bool {
     and inquiry.allows(sheet)
 }
 
-// The reading is of the mix-up's own line, and agrees with the explanation.
+// The reading is of the line that the mix-up is judged by, and agrees with the explanation.
 pub spec fn bears_out(
   reading: paperwork.Reading,
   inquiry: Inquiry,
   mix_ups: [MixUp],
   mix_up: MixUp,
 ) -> Bool {
-  reading.line == mix_up.line() and not inquiry.contradicts(applied(inquiry.ours, mix_ups), reading)
+  reading.line == mix_up.judged_by(inquiry)
+    and not inquiry.contradicts(applied(inquiry.ours, mix_ups), reading)
 }
 
 pub fn is_confirmed(inquiry: Inquiry, mix_ups: [MixUp]) -> Bool {

@@ -1,4 +1,4 @@
-import ./parcels { billed, invoice, kilobar, odd_parcel, reads }
+import ./parcels { billed, invoice, kilobar, odd_parcel, reads, straight_to_ounces }
 
 const gross = MixUp { change: :basis(:gross), cause: :trade_practice }
 const with_vat = MixUp { change: :vat(5), cause: :trade_practice }
@@ -124,4 +124,29 @@ test "a figure isn't shown by a line that's rounded too far to have it" {
 
 test "totals that agree confirm nothing" {
   expect not is_confirmed(billed(469_932.99, readings: [reads(:vat, "0")]), [])
+}
+
+test "three lines stand in for the weight priced, once she has said that it isn't there" {
+  whole = straight_to_ounces(kilobar(), "32.151", 472_294.47)
+  inquiry = Inquiry { ..whole, readings: whole.readings[..3] }
+  expect is_confirmed(inquiry, [gross])
+  expect not is_confirmed(Inquiry { ..whole, missing: [] }, [gross])
+  for unread in inquiry.readings {
+    readings = whole.readings.filter(reading => reading != unread)
+    expect not is_confirmed(Inquiry { ..whole, readings }, [gross])
+  }
+}
+
+// The pure weight is 29.47865 ounces, or 29.47870 once it has been rounded to 916.89 g.
+test "with no weight priced, a rounded pure weight is shown only by ounces that are fine enough" {
+  ours = Worksheet {
+    ..kilobar(),
+    weight: worksheet.Mass { amount: 1000.97, unit: :gram },
+    purity: 916,
+  }
+
+  rounded = MixUp { change: :basis(:pure_rounded), cause: :rounding }
+  rough = straight_to_ounces(ours, "29.479", 433_042.07)
+  expect is_match(rough, [rounded]) and not is_confirmed(rough, [rounded])
+  expect is_confirmed(straight_to_ounces(ours, "29.478698", 433_042.07), [rounded])
 }

@@ -103,3 +103,11 @@ test "lines that miss the sum aren't confirmed just because their total is a who
   readings: List<Reading> = [reads(:vat, "5"), reads(:sum, "493,430.10")]
   expect Findings(billed(493_430, readings: readings)).verdict == :possible
 }
+
+// 100 g is 3.215 troy ounces, and the gold in it is 3.215 ordinary ones.
+test "where several ways lead to their ounces, only the printed ounces are confirmed" {
+  ours = Worksheet { ..parcels.kilobar(), weight: Mass { amount: 100, unit: :gram }, purity: 911.5 }
+  findings = Findings(parcels.straight_to_ounces(ours, "3.215", 47_228.35))
+  expect findings.standing.map(found => (changes(found), found.is_confirmed))
+    == [([:stated_ounces(3.215)], true), ([:basis(:gross), :conversion(:three_places)], false)]
+}

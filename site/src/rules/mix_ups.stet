@@ -54,6 +54,11 @@ pub fn MixUp.line(self) -> Line {
   }
 }
 
+// The line that the mix-up is judged by, which is its own unless their paperwork skips that.
+pub fn MixUp.judged_by(self, inquiry: Inquiry) -> Line {
+  if @line() == :priced_weight and inquiry.skips_priced_weight() { :ounces } else { @line() }
+}
+
 pub fn changed(sheet: Worksheet, change: Change) -> Worksheet {
   match change {
     :weight(weight) => Worksheet { ..sheet, weight }

@@ -2,7 +2,7 @@
 // This is what's left to go on when no combination of mix-ups is borne out.
 import ./catalog
 import ./confirmation { explains }
-import ./mix_ups { MixUp, applied, change_to }
+import ./mix_ups { MixUp, applied, change_to, changed }
 import ./paperwork { Inquiry, Line, Reading }
 import ./rivalry { is_singled_out }
 import ./worksheet { Worksheet }
@@ -31,6 +31,10 @@ fn follow(inquiry: Inquiry, known: [MixUp], rounded_line: Line?) -> List<MixUp> 
   var shown = List<MixUp>()
   for line in Line.all {
     reading = inquiry.reading_of(line) else continue
+    if basis_behind(inquiry, known, applied(inquiry.ours, shown), reading) is some(mix_up) {
+      shown.push(mix_up)
+    }
+
     if called_for(inquiry, known, applied(inquiry.ours, shown), reading) is some(mix_up) {
       shown.push(mix_up)
     }
@@ -53,4 +57,15 @@ fn called_for(inquiry: Inquiry, known: [MixUp], sheet: Worksheet, reading: Readi
   printed = MixUp { change: try change_to(reading, inquiry.their_total), cause: :on_paper }
   options = known.filter(mix_up => mix_up.line() == reading.line) + [printed]
   options.first_where(mix_up => is_singled_out(inquiry, sheet, mix_up.change, reading))
+}
+
+// The mix-up in the weight priced that the ounces single out, if their paperwork skips that line.
+// The ounces may call for another conversion as well.
+fn basis_behind(inquiry: Inquiry, known: [MixUp], sheet: Worksheet, reading: Reading) -> MixUp? {
+  if reading.line != :ounces or not inquiry.skips_priced_weight() { return none }
+  known.filter(mix_up => mix_up.line() == :priced_weight).first_where(basis => {
+    next = called_for(inquiry, known, changed(sheet, basis.change), reading)
+    before = next.map(mix_up => changed(sheet, mix_up.change)) else sheet
+    is_singled_out(inquiry, before, basis.change, reading)
+  })
 }

@@ -45,3 +45,12 @@ test "if the printed ounces give their total, the weight above them isn't taken 
   expect changes(Inquiry { ours, their_total: 4715.49, readings })
     == [(:stated_ounces(0.321), :as_printed)]
 }
+
+test "with no weight priced, the ounces can single out the weight, and the ounce with it" {
+  gross = (Change.basis(:gross), Cause.trade_practice)
+  expect changes(parcels.straight_to_ounces(parcels.kilobar(), "32.151", 500_000)) == [gross]
+  inquiry = parcels.straight_to_ounces(parcels.kilobar(), "35.274", 518_175.06)
+  expect changes(inquiry)
+    == [gross, (:conversion(:ordinary_ounce), :wrong_unit), (:stated_ounces(35.274), :as_printed)]
+  expect is_confirmed(inquiry, differences(inquiry))
+}

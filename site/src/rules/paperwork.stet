@@ -56,6 +56,15 @@ pub fn Inquiry.reading_of(self, line: Line) -> Reading? {
   @readings.first_where(reading => reading.line == line)
 }
 
+// Many invoices go straight from the gross weight and the purity to the ounces. Those three lines
+// then stand in for the weight priced.
+pub fn Inquiry.skips_priced_weight(self) -> Bool {
+  @missing.has(:priced_weight)
+    and @reading_of(:priced_weight) is none
+    and @ours.terms.is_by_the_ounce()
+    and not @missing.has(:ounces)
+}
+
 pub fn as_figure(amount: Money) -> Figure {
   Figure.from_decimal(amount, :half_up) else panic("a Sum, or two of them, fits in a Figure")
 }

@@ -28,6 +28,14 @@ pub fn invoice(lines: [Str]) -> List<Reading> {
   List.filled_by(lines.size, at => reads(Line.all[at], lines[at]))
 }
 
+// An invoice with no weight priced, whose lines below the ounces are those of our kilobar.
+pub fn straight_to_ounces(ours: Worksheet, ounces: Str, their_total: Sum) -> Inquiry {
+  (weight, purity, sum) = ("{ours.weight.amount}", "{ours.purity}", "{their_total}")
+  lines = invoice([weight, purity, "0", ounces, "4000", "0", "3.6725", "0", "0", sum])
+  readings = lines.filter(it => it.line != :priced_weight)
+  Inquiry { ours, their_total, readings, missing: [:priced_weight] }
+}
+
 // The supplier rounded the pure weight and then the ounces, which makes 224.015 of our 224.01551.
 // So does 31.1035 g to the ounce, which they never used.
 pub fn twice_rounded() -> Inquiry {

@@ -29,9 +29,9 @@ pub fn is_open(inquiry: Inquiry, line: Line) -> Bool {
 }
 
 // Whether the likeliest explanation can't be confirmed without the line.
-pub fn is_needed(standing: [Explanation], line: Line) -> Bool {
+pub fn is_needed(inquiry: Inquiry, standing: [Explanation], line: Line) -> Bool {
   likeliest = standing.first() else return false
-  likeliest.mix_ups.any(mix_up => witnesses(mix_up).has(line))
+  likeliest.mix_ups.any(mix_up => witnesses(inquiry, mix_up).has(line))
 }
 
 // Returns the open line that best separates the explanations. Of those that do equally well, it
@@ -54,7 +54,9 @@ pub fn best_line(inquiry: Inquiry, standing: [Explanation]) -> Line? {
   }
 
   open = Line.all.filter(line => is_open(inquiry, line))
-  open.max_by(line => (separation(inquiry, standing, line), is_needed(standing, line), -Int(line)))
+  open.max_by(
+    line => (separation(inquiry, standing, line), is_needed(inquiry, standing, line), -Int(line))
+  )
 }
 
 // One of the figures that a line is expected to have, and how many explanations expect it.

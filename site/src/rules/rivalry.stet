@@ -25,7 +25,7 @@ table is_conversion_rival(method: Conversion, other: Conversion) -> Bool {
 }
 
 // The worksheets that they may have had in place of `before` with `change` made in it. `reading` is
-// of the line that's changed.
+// of the line that the change is judged by.
 pub fn rivals(
   inquiry: Inquiry,
   before: Worksheet,
@@ -57,7 +57,26 @@ pub fn rivals(
     result.is_empty() == inquiry.is_printed(changed(before, change), reading)
   }
 
+  // With no weight priced, the ounces may come from any weight, converted in any way.
+  claim if inquiry.skips_priced_weight() {
+    every basis: Basis {
+      every conversion: Conversion {
+        if is_belied_by(change, before, basis, conversion) {
+          result.has(Worksheet { ..before, basis, conversion })
+        }
+      }
+    }
+  }
+
   match change {
+    :basis(basis) if inquiry.skips_priced_weight() => {
+      others = Basis.all.filter(other => other == before.basis or is_basis_rival(basis, other))
+      ways = ways_to_ounces(inquiry, before, others, Conversion.all)
+
+      // Any way that comes near the ounces may have gone on to price them as they're printed.
+      is_reached = ways.any(way => inquiry.is_near(way, reading))
+      if is_reached { ways + [as_printed(inquiry, before, :ounces)] } else { ways }
+    }
     :basis(basis) => basis_rivals(inquiry, before, basis)
     :conversion(conversion) => {
       others = Conversion.all.filter(other => is_conversion_rival(conversion, other))
@@ -65,6 +84,7 @@ pub fn rivals(
         if other.grams != conversion.grams { others.has(other) }
       }
 
+      if inquiry.skips_priced_weight() { return ways_to_ounces(inquiry, before, Basis.all, others) }
       converted(before, others)
         + converted(as_printed(inquiry, before, :priced_weight), others)
         + alike_in_weight(inquiry, before, reading.written.figure)
@@ -76,6 +96,41 @@ pub fn rivals(
       [as_printed(inquiry, before, reading.line)]
     }
   }
+}
+
+// Whether it would be untrue to say that `change` was made, if they had worked in this way.
+spec fn is_belied_by(
+  change: Change,
+  before: Worksheet,
+  basis: Basis,
+  conversion: Conversion,
+) -> Bool {
+  match change {
+    :basis(:pure) => basis is :gross | :purity_twice or basis == before.basis
+    :basis(named) => basis != named
+    :conversion(:three_places) => conversion.places > 3
+    :conversion(named) => conversion != named
+    else => false
+  }
+}
+
+// Each of the bases with each of the conversions. They may have started from the gross weight and
+// the purity just as those are printed, which can be rounded, or in another unit than ours.
+fn ways_to_ounces(
+  inquiry: Inquiry,
+  sheet: Worksheet,
+  bases: [Basis],
+  conversions: [Conversion],
+) -> List<Worksheet> {
+  claim every basis in bases {
+    every conversion in conversions { result.has(Worksheet { ..sheet, basis, conversion }) }
+  }
+
+  printed = as_printed(inquiry, as_printed(inquiry, sheet, :weight), :purity)
+  bases.flat_map(basis => {
+    converted(Worksheet { ..sheet, basis }, conversions)
+      + converted(Worksheet { ..printed, basis }, conversions)
+  })
 }
 
 fn converted(sheet: Worksheet, conversions: [Conversion]) -> List<Worksheet> {

@@ -88,3 +88,21 @@ test "a rounded weight may be a total of 439,058.68 with its fils left off" {
 test "a rounded weight may be a price that has fewer places than ours" {
   expect_rounding_a_guess(1001.52, "917.39", 472.0812, 433_082.57)
 }
+
+// 999.89 g at 31.1 g to the ounce has the same ounces as a whole kilogram at the full ounce.
+test "with no weight priced, a shortened ounce may be the gross weight as it's printed" {
+  short = MixUp { change: :conversion(:at_31_1), cause: :rounding }
+  readings: List<Reading> = [
+    reads(:weight, "999.89"), reads(:purity, "750"), reads(:ounces, "24.113"),
+  ]
+  var inquiry = Inquiry {
+    ours: in_dollars(999.89, 750, 4000),
+    their_total: 1,
+    readings,
+    missing: [:priced_weight],
+  }
+
+  expect is_shown(inquiry, [short], short)
+  inquiry.readings[0] = reads(:weight, "1.000", unit: :kilogram)
+  expect inquiry.allows(applied(inquiry.ours, [short])) and not is_shown(inquiry, [short], short)
+}

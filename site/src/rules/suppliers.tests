@@ -143,7 +143,9 @@ fn Dispute.interview(self) -> List<(Inquiry, Findings)> {
 fn Dispute.is_true(self, mix_up: MixUp) -> Bool {
   sheet = Books { ..@theirs, ounce: books.troy_ounce, ounce_places: none }.worksheet()
     else panic("that's the exact Conversion")
-  printed = @lines.first_where(it => it.line == mix_up.line()) else return false
+  has_stand_ins = @lines.count(it => it.line is :weight | :purity | :ounces) == 3
+  line = if mix_up.change is :basis(_) and has_stand_ins { Line.ounces } else { mix_up.line() }
+  printed = @lines.first_where(it => it.line == line) else return false
   match mix_up.change {
     :weight(weight) => weight.in_unit(:gram) == sheet.weight.in_unit(:gram)
     :purity(purity) => purity == sheet.purity

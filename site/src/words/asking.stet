@@ -55,7 +55,7 @@ pub fn reason(inquiry: Inquiry, findings: Findings, line: Line) -> Text {
     return "Nothing matches yet, so we're going down their lines in turn."
   }
 
-  if questions.is_needed(standing, line) {
+  if questions.is_needed(inquiry, standing, line) {
     return "The likeliest possibility can't be confirmed without this line."
   }
 

@@ -116,12 +116,13 @@ fn request(inquiry: Inquiry, shown: Explanation) -> Text {
 }
 
 // The lines that would settle each step that's still in doubt. If they've all been read already,
-// the step's own line was too rough to tell by, so we ask for it again.
+// the line that it's judged by was too rough to tell, so we ask for it again.
 fn lines_wanted(inquiry: Inquiry, shown: Explanation) -> List<Line> {
   doubtful = shown.mix_ups.filter(it => not confirmation.is_shown(inquiry, shown.mix_ups, it))
   wanted = doubtful.flat_map(mix_up => {
-    unread = confirmation.witnesses(mix_up).filter(line => inquiry.reading_of(line) is none)
-    if unread.is_empty() { [mix_up.line()] } else { unread }
+    unread =
+      confirmation.witnesses(inquiry, mix_up).filter(line => inquiry.reading_of(line) is none)
+    if unread.is_empty() { [mix_up.judged_by(inquiry)] } else { unread }
   })
 
   Line.all.filter(line => wanted.has(line))

@@ -137,3 +137,17 @@ test "whyever a figure was tried, the query states only that it differs" (
     expect stated == if is_in_that_unit { "• Weight taken as {unit.plural}" } else { "• {name}" }
   }
 }
+
+test "the weight priced is asked for only if there are no ounces to stand in for it" {
+  ours = Worksheet {
+    ..kilobar(),
+    weight: worksheet.Mass { amount: 1000.97, unit: :gram },
+    purity: 916,
+  }
+
+  var inquiry = parcels.straight_to_ounces(ours, "29.479", 433_042.07)
+  expect unsigned(inquiry).contains("let us know the ounces in your calculation?")
+  inquiry.readings.retain(it => it.line != :ounces)
+  inquiry.missing.push(:ounces)
+  expect unsigned(inquiry).contains("let us know the weight priced in your calculation?")
+}
