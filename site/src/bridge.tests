@@ -1,5 +1,5 @@
 import test_tabs { BrowserTab, css, open_tab }
-import ./clerk { answer, open_kilobar, volunteer }
+import ./clerk { answer, answer_all, open_kilobar, steps, verdict, volunteer }
 
 with test_tabs
 
@@ -95,4 +95,58 @@ test "a step that's still in doubt isn't put down to their paperwork, even besid
   volunteer(tab, "Gross weight", "1,000")
   expect tab.texts(css(".bridge .badge")) == ["On paper"]
   expect tab.has_text(css(".caption"), "Their paperwork gives these steps")
+}
+
+test "fils that were left off are a possibility, until the sum shows them or drops them" {
+  tab = open_kilobar("469,932")
+  answer_all(tab, [], missing: [:sum])
+  expect verdict(tab) == "1 possibility, not yet confirmed"
+  expect steps(tab)
+    == ["The fils left off the total", "Possible", "−0.99", "Unexplained remainder", "0.00"]
+  expect tab.has_text(css(".letter"), "• Possibly the fils left off the total (")
+
+  volunteer(tab, "Sum of the lines", "469,932.99")
+  expect verdict(tab) == "Their paperwork confirms the explanation"
+  expect steps(tab)[..3] == ["A total that isn't the sum of its lines", "On paper", "−0.99"]
+  expect tab.has_text(css(".letter"), "the sum of its lines, possibly with its fils left off (")
+
+  volunteer(tab, "Sum of the lines", "469,932")
+  expect verdict(tab) == "No combination explains the whole gap"
+  tab.click(css("[role=tab][aria-selected=false]"))
+  expect tab.texts(css(".listing td"))[..2]
+    == ["The fils left off the total AED 469,932.99", "Sum of the lines AED 469,932.00"]
+}
+
+test "in dollars, it's the cents that are left off" {
+  tab = open_kilobar("127,959")
+  tab.type("Priced in", "USD an ounce, paid in USD")
+  expect steps(tab)[..3] == ["The cents left off the total", "Possible", "−0.97"]
+  volunteer(tab, "Sum of the lines", "127,959.97")
+  expect tab.texts(css(".bridge .guess")) == ["possibly with its cents left off"]
+  expect not tab.screen().contains("fils")
+}
+
+test "fils that were left off are tried beside another difference" {
+  tab = open_kilobar("432,621")
+  answer_all(tab, [(:purity, "916"), (:priced_weight, "916.00"), (:ounces, "29.450")], missing: [
+    :sum,
+  ])
+  expect verdict(tab).ends_with("not yet confirmed")
+  expect steps(tab) == [
+    "A different purity",
+    "On paper",
+    "−37,311.26",
+    "The fils left off the total",
+    "Possible",
+    "−0.73",
+    "Unexplained remainder",
+    "0.00",
+  ]
+}
+
+test "a total that's short by more than its fils is unexplained" {
+  tab = open_kilobar("469,931")
+  answer_all(tab, [], missing: [:sum])
+  expect verdict(tab) == "No combination explains the whole gap"
+  expect steps(tab) == ["Unexplained remainder", "−1.99"]
 }
