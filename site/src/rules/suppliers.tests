@@ -85,13 +85,13 @@ fn billed(
   }
 }
 
-// A supplier who makes up to three ordinary mix-ups. It's none if that takes the total past what
+// A supplier who makes up to `most` ordinary mix-ups. It's none if that takes the total past what
 // the page accepts.
-fn ordinary(seed: u64) -> Dispute? {
+fn ordinary(seed: u64, most: Int = 3) -> Dispute? {
   var rng = random.new(seed)
   ours = books.drawn(edit rng)
   day_before = ours.price + rng.between(-3000, 3000)
-  lines = rng.sample(Line.all, rng.between(1, 3))
+  lines = rng.sample(Line.all, rng.between(1, most))
   var theirs = copy ours
   for line in lines { mix_up_on(edit rng, edit theirs, line, day_before) }
   billed(edit rng, ours, theirs, day_before, lines.has(:sum))
@@ -246,6 +246,20 @@ test "no true figure drops what really happened, even if their total is rounded 
   }
 
   for reading in dispute.lines { dispute.expect_it_found(readings: [reading]) }
+}
+
+test "a total that has lost its fils is explained, beside up to two other mix-ups" (
+  seed: u64,
+  has_sum: Bool,
+) {
+  set_time_limit(300s)
+  var dispute = ordinary(seed, most: 2) else return
+  dispute.total = Money.units(dispute.theirs.total().units / 100 * 100)
+  if not has_sum { dispute.lines.retain(it => it.line != :sum) }
+  turns = dispute.interview()
+  dispute.expect_no_guess_as_fact(turns)
+  for (inquiry, _) in turns { dispute.expect_it_found(readings: inquiry.readings) }
+  if has_sum { dispute.expect_an_end(turns) }
 }
 
 // At a tenth of an ounce, their purity is rounded away, and the pure weight prints as the gross.
