@@ -25,6 +25,7 @@ pub fn mix_ups_for(inquiry: Inquiry) -> List<MixUp> {
     + of_price(inquiry)
     + of_extras(ours)
     + of_total(inquiry.their_total)
+    + of_sum(inquiry)
     + from_paperwork(inquiry)
 
   var kept = List<MixUp>()
@@ -97,6 +98,33 @@ fn of_total(their_total: Sum) -> List<MixUp> {
   })
 
   because(:transposed, slips)
+}
+
+// The mix-up of writing their total for `sum`, if that's to leave off more than rounding would.
+fn cut_from(sum: Money, their_total: Sum) -> MixUp? {
+  if their_total % 1 != 0 or not (their_total + 0.50 < sum < their_total + 1) { return none }
+  MixUp { change: :slip(their_total - sum), cause: :lost_fils }
+}
+
+fn of_sum(inquiry: Inquiry) -> List<MixUp> {
+  inquiry.readings.filter_map(reading => cut_from(try reading.sum(), inquiry.their_total))
+}
+
+// Until the sum has been read, the fils that were left off depend on the other mix-ups. So they
+// aren't in the catalog, and are worked out for each worksheet.
+pub fn lost_fils(inquiry: Inquiry, sheet: Worksheet) -> MixUp? {
+  // The step is exactly what was left off, and leaves no remainder.
+  claim if result is some(found) {
+    found.line() == :sum and mix_ups.changed(sheet, found.change).total() == inquiry.their_total
+  }
+
+  claim if inquiry.reading_of(:sum) is none and sheet.slip == 0 {
+    (result is not none)
+      == (inquiry.their_total % 1 == 0 and 0.50 < sheet.total() - inquiry.their_total < 1.00)
+  }
+
+  if inquiry.reading_of(:sum) is not none or sheet.slip != 0 { return none }
+  cut_from(sheet.total(), inquiry.their_total)
 }
 
 // Their paperwork may have a figure that nobody would have guessed. Those that are worked out from

@@ -28,6 +28,7 @@ pub table Cause  | rarity: Int {
   day_before     | 2
   day_after      | 2
   trade_practice | 3
+  lost_fils      | 3
   transposed     | 4
   wrong_unit     | 4
   rounding       | 4

@@ -1,10 +1,11 @@
-// The differences that their paperwork itself shows, however many, and with no guess among them.
-// This is what's left to go on when no combination of mix-ups is borne out.
+// The differences that their paperwork itself shows, however many, and with no guess among them
+// but for lost fils. This is what's left to go on when no combination of mix-ups is borne out.
 import ./catalog
 import ./confirmation { explains }
 import ./mix_ups { MixUp, applied, change_to, changed }
 import ./paperwork { Inquiry, Line, Reading }
 import ./rivalry { is_singled_out }
+import ./search
 import ./worksheet { Worksheet }
 
 pub fn differences(inquiry: Inquiry) -> List<MixUp> {
@@ -16,10 +17,18 @@ pub fn differences(inquiry: Inquiry) -> List<MixUp> {
 
   // An office often prices a figure just as it printed it, without the places that it rounded away.
   // The lowest line is tried first, since it makes the rounding of those above it beside the point.
+  var trails: List<List<MixUp>> = [plain]
   for line in reverse Line.all {
     if inquiry.reading_of(line) is none { continue }
     rounded = follow(inquiry, known, line)
     if explains(inquiry, applied(inquiry.ours, rounded)) { return rounded }
+    trails.push(rounded)
+  }
+
+  // Lost fils are a guess, so they count among the three.
+  for trail in trails.filter(it => it.size < search.most_mix_ups) {
+    cut = trail + [catalog.lost_fils(inquiry, applied(inquiry.ours, trail)) else continue]
+    if explains(inquiry, applied(inquiry.ours, cut)) { return cut }
   }
 
   if inquiry.allows(applied(inquiry.ours, plain)) { plain } else { [] }

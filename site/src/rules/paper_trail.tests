@@ -54,3 +54,13 @@ test "with no weight priced, the ounces can single out the weight, and the ounce
     == [gross, (:conversion(:ordinary_ounce), :wrong_unit), (:stated_ounces(35.274), :as_printed)]
   expect is_confirmed(inquiry, differences(inquiry))
 }
+
+// 35.098 ounces at 4,000 dollars come to AED 515,589.62.
+test "lost fils are tried beside a figure that's taken as printed, and confirm nothing" {
+  readings = invoice(["1000", "995", "995", "35.098", "4000", "0", "3.6725", "0", "0"])
+  inquiry = Inquiry { ..billed(515_589, readings: readings), missing: [:sum] }
+  expect changes(inquiry)[1..]
+    == [(:stated_ounces(35.098), :as_printed), (:slip(-0.62), :lost_fils)]
+  found = differences(inquiry)
+  expect found.map(it => confirmation.is_shown(inquiry, found, it)) == [true, false, false]
+}

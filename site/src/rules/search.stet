@@ -83,11 +83,18 @@ fn ranked(inquiry: Inquiry, matches: [List<MixUp>]) -> List<Explanation> {
   matches.map(mix_ups => assess(inquiry, mix_ups)).sorted_by(found => not found.is_confirmed)
 }
 
-// Up to three mix-ups from the catalog, in the order of their lines, and at most one to a line.
+// Up to three mix-ups from the catalog, in the order of their lines, and at most one to a line. The
+// last may be the fils that were left off what the others come to.
 pub spec fn is_ordinary(inquiry: Inquiry, mix_ups: [MixUp]) -> Bool {
-  mix_ups.size <= 3
-    and goes_down_the_page(mix_ups)
-    and every mix_up in mix_ups { catalog.mix_ups_for(inquiry).has(mix_up) }
+  mix_ups.size <= 3 and goes_down_the_page(mix_ups) and every at in 0..mix_ups.size {
+    catalog.mix_ups_for(inquiry).has(mix_ups[at]) or loses_fils_at(inquiry, mix_ups, at)
+  }
+}
+
+spec fn loses_fils_at(inquiry: Inquiry, mix_ups: [MixUp], at: Int) -> Bool {
+  at >= 0
+    and at == mix_ups.size - 1
+    and catalog.lost_fils(inquiry, applied(inquiry.ours, mix_ups[..at])) == mix_ups[at]
 }
 
 spec fn goes_down_the_page(mix_ups: [MixUp]) -> Bool {
@@ -165,7 +172,7 @@ fn all_matches(inquiry: Inquiry) -> List<List<MixUp>> {
       is_ahead(inquiry, [], options, whole)
     }
   } by {
-    prove every mix_up in whole { options.has(mix_up) } by {
+    prove every mix_up in whole { not is_hopeless(inquiry, mix_up) } by {
       is_never_hopeless(inquiry, whole, mix_up)
     }
   }
@@ -210,7 +217,9 @@ fn unalike(inquiry: Inquiry, matches: [List<MixUp>]) -> List<List<MixUp>> {
 
 fn is_within(part: [MixUp], whole: [MixUp]) -> Bool {
   claim if result {
-    every mix_up in part { whole.has(mix_up) or mix_up.cause == :fitted_price }
+    every mix_up in part {
+      whole.has(mix_up) or mix_up.cause is :fitted_price | :lost_fils
+    }
   }
 
   part.all(mix_up => whole.any(other => is_alike(mix_up, other)))
@@ -241,9 +250,10 @@ proof fn is_never_hopeless(inquiry: Inquiry, whole: [MixUp], mix_up: MixUp) {
   stays_made(inquiry.ours, whole, mix_up)
 }
 
-// A fitted price can make up for almost anything, so they all count as the same mix-up.
+// A fitted price can make up for almost anything, so they all count as the same mix-up. So do fils
+// that were left off, however many.
 fn is_alike(a: MixUp, b: MixUp) -> Bool {
-  a == b or (a.cause == :fitted_price and b.cause == :fitted_price)
+  a == b or (a.cause is :fitted_price | :lost_fils and a.cause == b.cause and a.line() == b.line())
 }
 
 fn paper_of(inquiry: Inquiry, mix_ups: [MixUp]) -> List<Figure> {
@@ -279,6 +289,8 @@ fn extend(
     matches.push((chosen + [fitted]).sorted_by(mix_up => Int(mix_up.line())))
   }
 
+  if catalog.lost_fils(inquiry, sheet) is some(lost) { matches.push(chosen + [lost]) }
+
   for at, mix_up in options {
     invariant every whole: List<MixUp> {
       if is_ahead(inquiry, chosen, options, whole)
@@ -303,7 +315,9 @@ fn extend(
 spec fn is_ahead(inquiry: Inquiry, chosen: [MixUp], options: [MixUp], whole: [MixUp]) -> Bool {
   chosen.size <= whole.size <= 3
     and whole[..chosen.size] == chosen
-    and (every at in chosen.size..whole.size { options.has(whole[at]) })
+    and (every at in chosen.size..whole.size {
+      options.has(whole[at]) or loses_fils_at(inquiry, whole, at)
+    })
     and goes_down_the_page(whole)
     and explains(inquiry, applied(inquiry.ours, whole))
 }

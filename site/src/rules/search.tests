@@ -62,3 +62,31 @@ test "any three mix-ups are found, unless fewer of them will do" (a: Pick, b: Pi
       or paper_of(inquiry, found.mix_ups) == paper_of(inquiry, truth)
   })
 }
+
+// Our lines come to 469,932.00 and `extra`.
+fn cut_short(extra: Sum, their_total: Sum) -> Inquiry {
+  Inquiry { ours: Worksheet { ..parcels.kilobar(), charges: extra - 0.99 }, their_total }
+}
+
+fn has_lost_fils(found: Explanation) -> Bool { found.mix_ups.any(it => it.cause == :lost_fils) }
+
+test "lost fils are more than 0.50 and less than 1.00, off a whole number" {
+  expect explanations(cut_short(0.50, 469_932)).map(it => (it.mix_ups.size, it.remainder))
+    == [(0, -0.50)]
+  expect changes(cut_short(0.51, 469_932))[0] == [:slip(-0.51)]
+  expect changes(cut_short(0.99, 469_932))[0] == [:slip(-0.99)]
+  expect not changes(cut_short(1.00, 469_932)).has([:slip(-1)])
+  expect not explanations(cut_short(0.99, 469_932.01)).any(has_lost_fils)
+}
+
+test "lost fils that will do by themselves aren't padded with another mix-up" {
+  expect explanations(billed(469_932)).count(has_lost_fils) == 1
+}
+
+// At 4,012 dollars with VAT, our kilobar comes to 494,909.93.
+test "lost fils count among the three" {
+  two: List<paperwork.Reading> = [reads(:price, "4012"), reads(:vat, "5")]
+  expect changes(billed(494_909, readings: two)) == [[:price(4012), :vat(5), :slip(-0.93)]]
+  three: List<paperwork.Reading> = [reads(:price, "4010"), reads(:premium, "2"), reads(:vat, "5")]
+  expect changes(billed(494_909, readings: three)) == []
+}

@@ -10,6 +10,11 @@ pub fn money(amount: Money, terms: Terms) -> Text {
   "{terms.currency} {figures.show_money(amount)}"
 }
 
+table small_change(terms: Terms) -> Str {
+  :ounces_in_dollars                      => "cents"
+  :ounces_in_dirhams or :grams_in_dirhams => "fils"
+}
+
 pub fn mass(weight: Mass) -> Text {
   "{show(weight.amount, weight.unit.places)} {weight.unit.symbol}"
 }
@@ -86,7 +91,7 @@ pub fn step_name(mix_up: MixUp, inquiry: Inquiry, steps: [MixUp]) -> Name {
   }
 
   plain = title(MixUp { ..mix_up, cause: :on_paper }, inquiry.ours)
-  cause = guessed_cause(mix_up) else return Name { title: plain }
+  cause = guessed_cause(mix_up, inquiry.ours.terms) else return Name { title: plain }
   Name { title: plain, guess: "possibly {cause}" }
 }
 
@@ -98,10 +103,11 @@ fn is_cause_printed(mix_up: MixUp, inquiry: Inquiry) -> Bool {
   }
 }
 
-fn guessed_cause(mix_up: MixUp) -> Text? {
+fn guessed_cause(mix_up: MixUp, terms: Terms) -> Text? {
   match (mix_up.change, mix_up.cause) {
     (_, :transposed) => "with its digits transposed"
     (_, :decimal_point) => "with its decimal point moved"
+    (_, :lost_fils) => "with its {small_change(terms)} left off"
     (_, :day_before) => "the day before's"
     (_, :day_after) => "the day after's"
     (:weight(weight), :wrong_unit) => "taken as {weight.unit.plural}"
@@ -124,6 +130,7 @@ fn title(mix_up: MixUp, ours: Worksheet) -> Text {
   name = name_of(mix_up.line())
   match (mix_up.change, mix_up.cause) {
     (:slip(_), :transposed) => "Digits transposed in the total"
+    (:slip(_), :lost_fils) => "The {small_change(ours.terms)} left off the total"
     (:slip(_), _) => "A total that isn't the sum of its lines"
     (_, :as_printed) => "{mix_up.line().label} taken as printed"
     (_, :transposed) => "Digits transposed in the {name}"
