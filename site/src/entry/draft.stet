@@ -3,7 +3,8 @@ import json { Json }
 import ../rules/figures { Figure }
 import ../rules/paperwork { Inquiry, Line, Reading }
 import ../rules/worksheet {
-  Basis, Conversion, Mass, Percent, Premium, Price, Purity, Rate, Terms, Unit, Weight, Worksheet,
+  Basis, Conversion, Lot, Mass, Percent, Premium, Price, Purity, Rate, Terms, Unit, Weight,
+  Worksheet,
 }
 import ./typing
 
@@ -70,10 +71,10 @@ fn Draft.figure_or_zero(self, field: Field) -> Figure? {
 }
 
 pub fn Draft.ours(self) -> Worksheet? {
+  weight = Mass { amount: try Weight.of(try @figure(:weight)), unit: @unit }
   Worksheet {
     terms: @terms,
-    weight: Mass { amount: try Weight.of(try @figure(:weight)), unit: @unit },
-    purity: try Purity.of(try @figure(:purity)),
+    lots: [Lot { weight, purity: try Purity.of(try @figure(:purity)) }],
     basis: @basis,
     conversion: @conversion,
     price: try Price.of(try @figure(:price)),

@@ -3,7 +3,8 @@
 import random { Rng }
 import ./figures { Figure, Money, Written }
 import ./paperwork { Line, Reading }
-import ./worksheet { Basis, Conversion, Mass, Terms, Unit, Worksheet }
+import ./parcels
+import ./worksheet { Basis, Conversion, Terms, Unit, Worksheet }
 
 // Figures are worked to 15 places.
 const one: i128 = 1_000_000_000_000_000
@@ -115,8 +116,7 @@ pub table ounce_of(conversion: Conversion) -> (Int, Int?) {
 pub fn Books.worksheet(self) -> Worksheet? {
   Worksheet {
     terms: @terms,
-    weight: Mass { amount: figure(@weight, 3), unit: @unit },
-    purity: figure(@purity, 1),
+    lots: [parcels.lot(figure(@weight, 3), figure(@purity, 1), unit: @unit)],
     basis: @basis,
     conversion: try Conversion.all.first_where(it => ounce_of(it) == (@ounce, @ounce_places)),
     price: figure(@price, 2),

@@ -19,8 +19,8 @@ pub fn mix_ups_for(inquiry: Inquiry) -> List<MixUp> {
   claim is_in_order(result)
 
   ours = inquiry.ours
-  all = of_weight(ours.weight)
-    + of_purity(ours.purity)
+  all = of_weight(ours.lots[0].weight)
+    + of_purity(ours.lots[0].purity)
     + of_method()
     + of_price(inquiry)
     + of_extras(ours)

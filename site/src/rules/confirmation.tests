@@ -1,4 +1,4 @@
-import ./parcels { billed, invoice, kilobar, odd_parcel, reads, straight_to_ounces }
+import ./parcels { billed, invoice, kilobar, lot, odd_parcel, reads, straight_to_ounces }
 
 const gross = MixUp { change: :basis(:gross), cause: :trade_practice }
 const with_vat = MixUp { change: :vat(5), cause: :trade_practice }
@@ -88,9 +88,9 @@ test "a shortened ounce isn't shown by a figure that the printed weight gives as
 }
 
 test "a shortened ounce isn't shown by a figure that may have been cut short" {
-  weight = worksheet.Mass { amount: 4000, unit: :gram }  // That's 127.95997 ounces of gold.
+  // Ours is 127.95997 ounces of gold.
   inquiry = Inquiry {
-    ours: Worksheet { ..kilobar(), weight },
+    ours: Worksheet { ..kilobar(), lots: [lot(4000, 995)] },
     their_total: 1,
     readings: [reads(:priced_weight, "3,980"), reads(:ounces, "127.9599")],
   }
@@ -100,8 +100,7 @@ test "a shortened ounce isn't shown by a figure that may have been cut short" {
 }
 
 test "the gross weight isn't shown by a pure weight that rounds to it" {
-  weight = worksheet.Mass { amount: 10, unit: :gram }
-  ours = Worksheet { ..kilobar(), weight, purity: 999.9 }
+  ours = Worksheet { ..kilobar(), lots: [lot(10, 999.9)] }
   readings: List<paperwork.Reading> = [reads(:weight, "10.00"), reads(:priced_weight, "10.00")]
   expect not is_shown(Inquiry { ours, their_total: 4722.94, readings }, [gross], gross)
 }
@@ -139,11 +138,7 @@ test "three lines stand in for the weight priced, once she has said that it isn'
 
 // The pure weight is 29.47865 ounces, or 29.47870 once it has been rounded to 916.89 g.
 test "with no weight priced, a rounded pure weight is shown only by ounces that are fine enough" {
-  ours = Worksheet {
-    ..kilobar(),
-    weight: worksheet.Mass { amount: 1000.97, unit: :gram },
-    purity: 916,
-  }
+  ours = Worksheet { ..kilobar(), lots: [lot(1000.97, 916)] }
 
   rounded = MixUp { change: :basis(:pure_rounded), cause: :rounding }
   rough = straight_to_ounces(ours, "29.479", 433_042.07)

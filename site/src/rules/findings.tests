@@ -1,5 +1,5 @@
 import ./mix_ups { Change }
-import ./parcels { Pick, billed, odd_parcel, planted, reads }
+import ./parcels { Pick, billed, lot, odd_parcel, planted, reads }
 import ./worksheet { Mass, Sum, Worksheet }
 
 fn changes(found: Explanation) -> List<Change> { found.mix_ups.map(mix_up => mix_up.change) }
@@ -82,20 +82,27 @@ test "an interview confirms no line that isn't really different" (a: Pick, b: Pi
 }
 
 test "an interview gets to the bottom of figures that aren't in the catalog" {
-  weight = Mass { amount: 1201.77, unit: :gram }
-  theirs = Worksheet { ..odd_parcel(), weight, price: 4300.1, rate: 3.6712, charges: 55 }
+  theirs = Worksheet {
+    ..odd_parcel(),
+    lots: [lot(1201.77, 916)],
+    price: 4300.1,
+    rate: 3.6712,
+    charges: 55,
+  }
+
   (_, findings) = interview(theirs) else panic("that's a Sum")
   expect findings.verdict == :confirmed
-  expect changes(findings.leading) == [:weight(weight), :price(4300.1), :rate(3.6712), :charges(55)]
+  expect changes(findings.leading)
+    == [:weight(theirs.lots[0].weight), :price(4300.1), :rate(3.6712), :charges(55)]
 }
 
 // The pure weight of this bar is 49.995 g, so 50.00 may be the gross weight or a rounding.
 test "a guess that matches doesn't hide what their paperwork confirms" {
-  ours = Worksheet { ..parcels.kilobar(), weight: Mass { amount: 50, unit: :gram }, purity: 999.9 }
+  ours = Worksheet { ..parcels.kilobar(), lots: [lot(50, 999.9)] }
   readings = parcels.invoice(["50", "999.9", "50.00", "1.608", "4000", "0", "3.6725", "0", "0"])
   findings = Findings(Inquiry { ours, their_total: 23_614.72, readings, missing: [:sum] })
   expect findings.standing.map(found => (changes(found), found.is_confirmed))
-    == [([:stated_weight(ours.weight)], true), ([:basis(:gross)], false)]
+    == [([:stated_weight(ours.lots[0].weight)], true), ([:basis(:gross)], false)]
 }
 
 // With VAT, our lines come to AED 493,429.64.
@@ -106,7 +113,7 @@ test "lines that miss the sum aren't confirmed just because their total is a who
 
 // 100 g is 3.215 troy ounces, and the gold in it is 3.215 ordinary ones.
 test "where several ways lead to their ounces, only the printed ounces are confirmed" {
-  ours = Worksheet { ..parcels.kilobar(), weight: Mass { amount: 100, unit: :gram }, purity: 911.5 }
+  ours = Worksheet { ..parcels.kilobar(), lots: [lot(100, 911.5)] }
   findings = Findings(parcels.straight_to_ounces(ours, "3.215", 47_228.35))
   expect findings.standing.map(found => (changes(found), found.is_confirmed))
     == [([:stated_ounces(3.215)], true), ([:basis(:gross), :conversion(:three_places)], false)]

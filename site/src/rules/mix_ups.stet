@@ -2,7 +2,7 @@
 import ./figures { Money }
 import ./paperwork { Inquiry, Line, Reading }
 import ./worksheet {
-  Basis, Conversion, Mass, Percent, Premium, Price, Purity, Rate, Sum, Weight, Worksheet,
+  Basis, Conversion, Lot, Mass, Percent, Premium, Price, Purity, Rate, Sum, Weight, Worksheet,
 }
 
 // What their worksheet has in place of ours.
@@ -62,8 +62,8 @@ pub fn MixUp.judged_by(self, inquiry: Inquiry) -> Line {
 
 pub fn changed(sheet: Worksheet, change: Change) -> Worksheet {
   match change {
-    :weight(weight) => Worksheet { ..sheet, weight }
-    :purity(purity) => Worksheet { ..sheet, purity }
+    :weight(weight) => Worksheet { ..sheet, lots: [Lot { ..sheet.lots[0], weight }] }
+    :purity(purity) => Worksheet { ..sheet, lots: [Lot { ..sheet.lots[0], purity }] }
     :basis(basis) => Worksheet { ..sheet, basis }
     :stated_weight(mass) => Worksheet { ..sheet, stated_weight: mass }
     :conversion(conversion) => Worksheet { ..sheet, conversion }

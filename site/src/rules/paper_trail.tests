@@ -1,6 +1,6 @@
 import ./confirmation { is_confirmed }
 import ./mix_ups { Cause, Change, remainder_after }
-import ./parcels { billed, invoice, odd_parcel, reads }
+import ./parcels { billed, invoice, lot, odd_parcel, reads }
 
 fn changes(inquiry: Inquiry) -> List<(Change, Cause)> {
   differences(inquiry).map(mix_up => (mix_up.change, mix_up.cause))
@@ -39,9 +39,8 @@ test "a rough weight is given as it's printed, and not as a guess that rounds to
 }
 
 test "if the printed ounces give their total, the weight above them isn't taken as printed too" {
-  weight = worksheet.Mass { amount: 10, unit: :gram }
   readings = invoice(["10", "999.9", "10.00", "0.321", "4000", "0", "3.6725", "0", "0", "4,715.49"])
-  ours = Worksheet { ..parcels.kilobar(), weight, purity: 999.9 }
+  ours = Worksheet { ..parcels.kilobar(), lots: [lot(10, 999.9)] }
   expect changes(Inquiry { ours, their_total: 4715.49, readings })
     == [(:stated_ounces(0.321), :as_printed)]
 }

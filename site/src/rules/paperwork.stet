@@ -72,8 +72,8 @@ pub fn as_figure(amount: Money) -> Figure {
 // The figure that a line of their paperwork would have, if they'd worked from `sheet`.
 pub fn Inquiry.figure_on(self, sheet: Worksheet, line: Line, unit: Unit) -> Figure {
   match line {
-    :weight => sheet.weight.in_unit(unit)
-    :purity => sheet.purity
+    :weight => sheet.lots[0].weight.in_unit(unit)
+    :purity => sheet.lots[0].purity
     :priced_weight => sheet.priced_in(unit)
     :ounces => sheet.ounces()
     :price => sheet.price
@@ -93,8 +93,8 @@ fn usual_places(line: Line, unit: Unit) -> Int {
 // out gets one more place than usual, and the others are given in full.
 pub fn Inquiry.expected(self, sheet: Worksheet, line: Line) -> Reading {
   unit = match line {
-    :weight => sheet.weight.unit
-    :priced_weight => sheet.priced_weight().unit
+    :weight => sheet.unit()
+    :priced_weight => sheet.priced_unit()
     else => Unit.gram
   }
 

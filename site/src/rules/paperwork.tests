@@ -1,4 +1,4 @@
-import ./parcels { billed, kilobar, reads }
+import ./parcels { billed, kilobar, lot, reads }
 
 fn is_allowed(reading: Reading) -> Bool { billed(470_000, readings: [reading]).allows(kilobar()) }
 
@@ -58,11 +58,7 @@ test "each line is read to half of its last place, and no further" {
 
 // 73 g is 2.3470044995 ounces, which is 2.347004500 to nine places.
 test "ounces that were rounded rightly aren't contradicted by rounding ours twice" {
-  sheet = Worksheet {
-    ..kilobar(),
-    weight: worksheet.Mass { amount: 73, unit: :gram },
-    basis: :gross,
-  }
+  sheet = Worksheet { ..kilobar(), lots: [lot(73, 995)], basis: :gross }
 
   expect not billed(1).contradicts(sheet, reads(:ounces, "2.347004"))
 }

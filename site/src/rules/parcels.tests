@@ -3,16 +3,20 @@ import ./catalog
 import ./figures
 import ./mix_ups { MixUp }
 import ./paperwork { Inquiry, Line, Reading }
-import ./worksheet { Mass, Sum, Unit, Worksheet }
+import ./worksheet { Lot, Mass, Purity, Sum, Unit, Weight, Worksheet }
+
+pub fn lot(amount: Weight, purity: Purity, unit: Unit = :gram) -> Lot {
+  Lot { weight: Mass { amount, unit }, purity }
+}
 
 // A kilobar of 995 gold at 4,000 dollars an ounce, which comes to AED 469,932.99.
 pub fn kilobar() -> Worksheet {
-  Worksheet {
-    terms: :ounces_in_dirhams,
-    weight: Mass { amount: 1000, unit: :gram },
-    purity: 995,
-    price: 4000,
-  }
+  Worksheet { terms: :ounces_in_dirhams, lots: [lot(1000, 995)], price: 4000 }
+}
+
+// Three lots of scrap at the same price, which come to AED 1,030,286.83.
+pub fn three_lots() -> Worksheet {
+  Worksheet { ..kilobar(), lots: [lot(1250.43, 916), lot(830.21, 875), lot(412.83, 750)] }
 }
 
 pub fn billed(their_total: Sum, readings: List<Reading> = []) -> Inquiry {
@@ -30,7 +34,7 @@ pub fn invoice(lines: [Str]) -> List<Reading> {
 
 // An invoice with no weight priced, whose lines below the ounces are those of our kilobar.
 pub fn straight_to_ounces(ours: Worksheet, ounces: Str, their_total: Sum) -> Inquiry {
-  (weight, purity, sum) = ("{ours.weight.amount}", "{ours.purity}", "{their_total}")
+  (weight, purity, sum) = ("{ours.lots[0].weight.amount}", "{ours.lots[0].purity}", "{their_total}")
   lines = invoice([weight, purity, "0", ounces, "4000", "0", "3.6725", "0", "0", sum])
   readings = lines.filter(it => it.line != :priced_weight)
   Inquiry { ours, their_total, readings, missing: [:priced_weight] }
@@ -42,8 +46,7 @@ pub fn twice_rounded() -> Inquiry {
   Inquiry {
     ours: Worksheet {
       terms: :ounces_in_dollars,
-      weight: Mass { amount: 7636.63, unit: :gram },
-      purity: 912.4,
+      lots: [lot(7636.63, 912.4)],
       price: 4326.33,
       premium: -4,
       charges: 150,
@@ -57,8 +60,7 @@ pub fn twice_rounded() -> Inquiry {
 pub type Pick = Int where 0 <= it < 1000
 
 pub fn odd_parcel() -> Worksheet {
-  weight = Mass { amount: 1243.5, unit: :gram }
-  Worksheet { ..kilobar(), weight, purity: 916, price: 4012.35, premium: 1.5, charges: 120 }
+  Worksheet { ..kilobar(), lots: [lot(1243.5, 916)], price: 4012.35, premium: 1.5, charges: 120 }
 }
 
 // Makes up a supplier, who makes up to three of the mix-ups in the catalog.

@@ -163,7 +163,7 @@ fn basis_rivals(inquiry: Inquiry, before: Worksheet, basis: Basis) -> List<Works
 
   // Very fine gold weighs much the same pure as gross.
   if basis == :gross and inquiry.reading_of(:purity) is none {
-    sheets.push(Worksheet { ..before, basis: :pure, purity: 999.9 })
+    sheets.push(Worksheet { ..changed(before, :purity(999.9)), basis: :pure })
   }
 
   sheets + sheets.flat_map(sheet => with_other_ounces(inquiry, sheet))

@@ -5,8 +5,7 @@ import ./parcels { invoice, kilobar, reads }
 import ./worksheet { Price, Purity, Sum }
 
 fn in_dollars(grams: Weight, purity: Purity, price: Price) -> Worksheet {
-  weight = Mass { amount: grams, unit: :gram }
-  Worksheet { terms: :ounces_in_dollars, weight, purity, price }
+  Worksheet { terms: :ounces_in_dollars, lots: [parcels.lot(grams, purity)], price }
 }
 
 // Expects the changes to fit all that's known, and the last of them to be only a possibility.

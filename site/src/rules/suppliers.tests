@@ -147,8 +147,8 @@ fn Dispute.is_true(self, mix_up: MixUp) -> Bool {
   line = if mix_up.change is :basis(_) and has_stand_ins { Line.ounces } else { mix_up.line() }
   printed = @lines.first_where(it => it.line == line) else return false
   match mix_up.change {
-    :weight(weight) => weight.in_unit(:gram) == sheet.weight.in_unit(:gram)
-    :purity(purity) => purity == sheet.purity
+    :weight(weight) => weight.in_unit(:gram) == sheet.lots[0].weight.in_unit(:gram)
+    :purity(purity) => purity == sheet.lots[0].purity
     :basis(basis) => basis == sheet.basis or (basis, sheet.basis) == (:pure, :pure_rounded)
     :stated_weight(weight) => (weight.amount, weight.unit) == (printed.written.figure, printed.unit)
     :conversion(:three_places | :two_places) => @theirs.ounce_places is not none

@@ -10,7 +10,7 @@ pub type Premium = Figure where -10_000 <= it <= 10_000
 pub type Rate = Figure where 0 < it <= 100
 pub type Percent = Figure where 0 <= it <= 100
 pub type Sum = Money where -1_000_000_000 <= it <= 1_000_000_000
-type Value = Money where -1_000_000_000_000_000 <= it <= 1_000_000_000_000_000
+type Value = Money where -5_000_000_000_000_000 <= it <= 5_000_000_000_000_000
 
 // `places` is how finely a weight in the unit is usually written.
 pub table Unit   | symbol: Str | plural: Str       | grams: Figure | places: Int {
@@ -22,6 +22,12 @@ pub table Unit   | symbol: Str | plural: Str       | grams: Figure | places: Int
 }
 
 pub data Mass { amount: Weight, unit: Unit }
+
+pub const most_lots = 5
+
+// A lot that has been left out keeps its place, and weighs nothing.
+pub data Lot { weight: Mass, purity: Purity }
+pub type Lots = List<Lot> where 1 <= it.size <= most_lots
 
 // How the gold is priced, and what it's paid for in.
 pub table Terms     | quoted_in: Str | per: Str | currency: Str {
@@ -52,8 +58,7 @@ pub Conversion is Json
 // far the total that's written down is from the sum of the lines.
 pub data Worksheet {
   terms: Terms,
-  weight: Mass,
-  purity: Purity,
+  lots: Lots,
   basis: Basis = :pure,
   stated_weight: Mass? = none,
   conversion: Conversion = :exact,
@@ -103,13 +108,10 @@ fn in_units_of(weight: FineGrams, grams: Figure, places: Int) -> Figure {
   Figure.units(Int(steps) * step)
 }
 
-fn Worksheet.priced_grams(self) -> FineGrams {
-  claim if @stated_weight is none and @basis != :pure_rounded {
-    result == exact_grams(self) / 100_000_000_000_000_000_000_000
-  }
+fn Lot.priced_grams(self, basis: Basis) -> FineGrams {
+  claim if basis != :pure_rounded { result == exact_grams(self, basis) / last_fine_place }
 
-  if @stated_weight is some(stated) { return stated.fine_grams() }
-  match @basis {
+  match basis {
     :pure => @weight.pure_grams(@purity)
     :pure_rounded => {
       amount = in_units_of(@weight.pure_grams(@purity), @weight.unit.grams, @weight.unit.places)
@@ -120,7 +122,19 @@ fn Worksheet.priced_grams(self) -> FineGrams {
   }
 }
 
-fn Worksheet.priced_unit(self) -> Unit { @stated_weight?.unit else @weight.unit }
+fn Worksheet.priced_grams(self) -> FineGrams {
+  if @stated_weight is some(stated) { return stated.fine_grams() }
+  @lots.sum(lot => lot.priced_grams(@basis))
+}
+
+// The unit that the lots are weighed in. One that's taken from their paperwork may be in another
+// than the rest, and they're then added up in grams.
+pub fn Worksheet.unit(self) -> Unit {
+  unit = (@lots.first_where(lot => lot.weight.amount != 0) else @lots[0]).weight.unit
+  if @lots.all(lot => lot.weight.unit == unit or lot.weight.amount == 0) { unit } else { :gram }
+}
+
+pub fn Worksheet.priced_unit(self) -> Unit { @stated_weight?.unit else @unit() }
 
 pub fn Worksheet.priced_in(self, unit: Unit) -> Figure {
   claim if @stated_weight is none {
@@ -130,13 +144,11 @@ pub fn Worksheet.priced_in(self, unit: Unit) -> Figure {
   in_units_of(@priced_grams(), unit.grams, figures.most_places)
 }
 
-// The weight that the price is applied to, which is usually that of the pure gold.
-pub fn Worksheet.priced_weight(self) -> Mass {
-  Mass { amount: @priced_in(@priced_unit()), unit: @priced_unit() }
-}
+// The weight that the price is applied to, in `priced_unit`. It's usually that of the pure gold.
+pub fn Worksheet.priced_weight(self) -> Figure { @priced_in(@priced_unit()) }
 
 pub fn Worksheet.ounces(self) -> Figure {
-  claim if @stated_ounces is none and @stated_weight is none and @weight.unit != :troy_ounce {
+  claim if @stated_ounces is none and @stated_weight is none and @priced_unit() != :troy_ounce {
     is_rounded_once(result, self, @conversion.grams, @conversion.places)
   }
 
@@ -147,23 +159,28 @@ pub fn Worksheet.ounces(self) -> Figure {
   in_units_of(@priced_grams(), ounce, @conversion.places)
 }
 
-// The weight priced, in grams to 42 places, which is all that it can have.
-spec fn exact_grams(sheet: Worksheet) -> Int {
-  (all, fine) = (Figure(1000).units, sheet.purity.units)
-  gross = sheet.weight.amount.units * sheet.weight.unit.grams.units
-  match sheet.basis {
+// A lot's weight priced, in grams to 42 places, which is all that it can have.
+spec fn exact_grams(lot: Lot, basis: Basis) -> Int {
+  (all, fine) = (Figure(1000).units, lot.purity.units)
+  gross = lot.weight.amount.units * lot.weight.unit.grams.units
+  match basis {
     :pure | :pure_rounded => gross * fine * all
     :gross => gross * all * all
     :purity_twice => gross * fine * fine
   }
 }
 
+// A one in the 19th of those places.
+const last_fine_place: i128 = 100_000_000_000_000_000_000_000
+
 // `figure` is within half of its last place of the exact weight priced, in a unit of so many grams.
-// A weight that's rounded on purpose is left out.
+// Each further lot may lose what's past its 19th place. A weight that's rounded on purpose is left
+// out.
 spec fn is_rounded_once(figure: Figure, sheet: Worksheet, grams: Figure, places: Int) -> Bool {
   scale = Figure(1000).units * Figure(1000).units * grams.units
+  exact = sheet.lots.sum(lot => exact_grams(lot, sheet.basis))
   sheet.basis == :pure_rounded
-    or 2 * (figure.units * scale - exact_grams(sheet)).abs()
+    or 2 * ((figure.units * scale - exact).abs() - (sheet.lots.size - 1) * last_fine_place)
       <= scale * figures.billionths_in(places)
 }
 

@@ -2,10 +2,10 @@
 import random
 import ./books { Books }
 import ./paperwork { Inquiry }
-import ./parcels { kilobar }
+import ./parcels { kilobar, lot, three_lots }
 
 test "a kilobar is valued on its pure weight" {
-  expect kilobar().priced_weight() == Mass { amount: 995, unit: :gram }
+  expect kilobar().priced_weight() == 995 and kilobar().priced_unit() == :gram
   expect figures.rounded(kilobar().ounces(), 5) == 31.98999
   expect kilobar().total() == 469_932.99
 }
@@ -13,8 +13,8 @@ test "a kilobar is valued on its pure weight" {
 test "the basis says which weight is priced" {
   expect Worksheet { ..kilobar(), basis: :gross }.total() == 472_294.47
   expect Worksheet { ..kilobar(), basis: :purity_twice }.total() == 467_583.33
-  odd = Worksheet { ..kilobar(), weight: Mass { amount: 10.01, unit: :gram }, basis: :pure_rounded }
-  expect odd.priced_weight().amount == 9.96
+  odd = Worksheet { ..kilobar(), lots: [lot(10.01, 995)], basis: :pure_rounded }
+  expect odd.priced_weight() == 9.96
 }
 
 test "each way to convert to ounces has its own total" {
@@ -23,9 +23,9 @@ test "each way to convert to ounces has its own total" {
 }
 
 test "ten tolas are three and three quarter ounces, and troy ounces aren't converted" {
-  bar = Worksheet { ..kilobar(), weight: Mass { amount: 10, unit: :tola }, purity: 1000 }
+  bar = Worksheet { ..kilobar(), lots: [lot(10, 1000, unit: :tola)] }
   expect bar.ounces() == 3.75
-  coin = Worksheet { ..bar, weight: Mass { amount: 1, unit: :troy_ounce }, conversion: :at_31_1 }
+  coin = Worksheet { ..bar, lots: [lot(1, 1000, unit: :troy_ounce)], conversion: :at_31_1 }
   expect coin.ounces() == 1
 }
 
@@ -47,14 +47,21 @@ test "a stated figure replaces the one that would be worked out" {
 }
 
 test "the largest worksheet has a total" (terms: Terms) {
-  weight = Mass { amount: 1_000_000, unit: :kilogram }
-  sheet = Worksheet { terms, weight, purity: 1000, price: 100_000, premium: 10_000, rate: 100 }
+  sheet = Worksheet {
+    terms,
+    lots: [lot(1_000_000, 1000, unit: :kilogram)],
+    price: 100_000,
+    premium: 10_000,
+    rate: 100,
+  }
+
   expect Worksheet { ..sheet, conversion: :ordinary_ounce, vat: 100 }.total() > 1_000_000_000_000
 }
 
 test "every worksheet has a total, which a heavier parcel never lowers" (sheet: Worksheet) {
   if sheet.price + sheet.premium < 0 { return }
-  heaviest = Worksheet { ..sheet, weight: Mass { ..sheet.weight, amount: 1_000_000 } }
+  var heaviest = copy sheet
+  heaviest.lots[0].weight.amount = 1_000_000
   expect heaviest.total() >= sheet.total()
 }
 
@@ -79,8 +86,7 @@ test "any parcel has the total and the lines that the model gives it" (seed: u64
 test "ounces from kilograms aren't contradicted by places that were lost on the way" {
   sheet = Worksheet {
     ..kilobar(),
-    weight: Mass { amount: 15.641, unit: :kilogram },
-    purity: 574.1,
+    lots: [lot(15.641, 574.1, unit: :kilogram)],
     basis: :purity_twice,
     conversion: :at_31_1035,
   }
@@ -90,7 +96,33 @@ test "ounces from kilograms aren't contradicted by places that were lost on the 
 
 // 6,922.51 g at 916 is 203.86849999997 ounces.
 test "ounces that are just short of a half aren't rounded up" {
-  weight = Mass { amount: 6922.51, unit: :gram }
-  sheet = Worksheet { ..kilobar(), weight, purity: 916, conversion: :three_places }
+  sheet = Worksheet { ..kilobar(), lots: [lot(6922.51, 916)], conversion: :three_places }
   expect sheet.ounces() == 203.868
+}
+
+test "the weight priced is the sum of the lots', and is rounded lot by lot" {
+  expect three_lots().priced_weight() == 2181.45013 and three_lots().total() == 1_030_286.83
+  rounded = Worksheet { ..three_lots(), basis: :pure_rounded }
+  expect rounded.priced_weight() == 2181.44 and rounded.total() == 1_030_282.04
+}
+
+test "lots in different units are added up in grams, and one that's left out has no say" {
+  (coin, bar) = (lot(1, 1000, unit: :troy_ounce), lot(1, 1000, unit: :kilogram))
+  expect Worksheet { ..kilobar(), lots: [coin, bar] }.priced_weight() == 1031.1034768
+  expect Worksheet { ..kilobar(), lots: [lot(0, 916), coin], conversion: :at_31_1 }.ounces() == 1
+}
+
+test "five of the largest lots have a total" (terms: Terms, conversion: Conversion) {
+  lots = List.filled(5, lot(1_000_000, 1000, unit: :kilogram))
+  sheet = Worksheet {
+    terms,
+    lots,
+    conversion,
+    price: 100_000,
+    premium: 10_000,
+    rate: 100,
+    vat: 100,
+  }
+
+  expect sheet.priced_weight() == 5_000_000 and sheet.total() > 5_000_000_000_000
 }

@@ -34,7 +34,7 @@ pub view Interview(inquiry: Inquiry, findings: Findings) {
       </h2>
       if @asked is some(line) {
         <Question
-          key="{line.name} {inquiry.ours.terms.name} {inquiry.ours.weight.unit.name}"
+          key="{line.name} {inquiry.ours.terms.name} {inquiry.ours.unit().name}"
           inquiry={inquiry}
           findings={findings}
           line={line}

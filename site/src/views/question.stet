@@ -72,8 +72,7 @@ pub view Question(inquiry: Inquiry, findings: Findings, line: Line, on.answer) {
 
 // Paperwork usually keeps to one unit, which needn't be ours.
 fn likely_unit(inquiry: Inquiry) -> Unit {
-  inquiry.readings.last_where(reading => reading.line.is_weight())?.unit
-    else inquiry.ours.weight.unit
+  inquiry.readings.last_where(reading => reading.line.is_weight())?.unit else inquiry.ours.unit()
 }
 
 // The figures that the line is likeliest to have, to save typing one. A fitted price is only

@@ -41,7 +41,7 @@ fn comparison(inquiry: Inquiry) -> Text {
 fn working(ours: Worksheet) -> Text {
   terms = ours.terms
   var parts: List<Text> = [
-    "{wording.mass(ours.weight)} at {wording.figure(:purity, ours.purity, terms)}",
+    "{wording.mass(ours.lots[0].weight)} at {wording.figure(:purity, ours.lots[0].purity, terms)}",
     "{wording.figure(:price, ours.price, terms)} on {wording.basis(ours.basis)}",
   ]
 

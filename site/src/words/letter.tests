@@ -3,7 +3,7 @@ import ../rules/books
 import ../rules/catalog
 import ../rules/mix_ups { changed }
 import ../rules/findings { Findings }
-import ../rules/parcels { Pick, billed, kilobar, odd_parcel, planted, reads }
+import ../rules/parcels { Pick, billed, kilobar, lot, odd_parcel, planted, reads }
 import ../rules/worksheet { Sum }
 
 fn unsigned(inquiry: Inquiry) -> Text {
@@ -93,7 +93,7 @@ test "the amounts that the supplier reads add up to the gap" (a: Pick, b: Pick, 
 }
 
 test "a weight is said to be taken in another unit only if their paperwork has that unit" {
-  ours = Worksheet { ..kilobar(), weight: worksheet.Mass { amount: 1, unit: :gram } }
+  ours = Worksheet { ..kilobar(), lots: [lot(1, 995)] }
   inquiry = Inquiry { ours, their_total: 900_000.10 }  // No combination gives this.
   expect unsigned(Inquiry { ..inquiry, readings: [reads(:weight, "1", unit: :kilogram)] })
     .contains("• Weight taken as kilograms (")
@@ -132,18 +132,14 @@ test "whyever a figure was tried, the query states only that it differs" (
     if step.starts_with("• Possibly ") { continue }
 
     // A unit is the one cause that's printed with the figure.
-    is_in_that_unit = mix_up.change == :weight(worksheet.Mass { ..ours.weight, unit })
+    is_in_that_unit = mix_up.change == :weight(worksheet.Mass { ..ours.lots[0].weight, unit })
     stated = step.cut_text(" (").0.cut_text(", possibly ").0
     expect stated == if is_in_that_unit { "• Weight taken as {unit.plural}" } else { "• {name}" }
   }
 }
 
 test "the weight priced is asked for only if there are no ounces to stand in for it" {
-  ours = Worksheet {
-    ..kilobar(),
-    weight: worksheet.Mass { amount: 1000.97, unit: :gram },
-    purity: 916,
-  }
+  ours = Worksheet { ..kilobar(), lots: [lot(1000.97, 916)] }
 
   var inquiry = parcels.straight_to_ounces(ours, "29.479", 433_042.07)
   expect unsigned(inquiry).contains("let us know the ounces in your calculation?")

@@ -107,7 +107,7 @@ test "a step's two figures differ in the same direction as its amount" (
   ours = odd_parcel()
   above = planted([pick]).filter(it => it.line() is :weight | :purity)
   near = Figure.units(nudge * figures.billionths_in(places.abs() % 3 + 3))
-  priced = figures.rounded(ours.priced_weight().amount, 3) + near
+  priced = figures.rounded(ours.priced_weight(), 3) + near
   for mix_up in [
     on_paper(:stated_weight(Mass { amount: priced, unit: :gram })),
     on_paper(:stated_ounces(figures.rounded(ours.ounces(), 3) + near)),

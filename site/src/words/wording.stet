@@ -205,7 +205,7 @@ pub fn detail(mix_up: MixUp, inquiry: Inquiry, steps: [MixUp]) -> Text {
   (ours, line) = (inquiry.ours, mix_up.line())
   before = mix_ups.applied(ours, steps.filter(step => Int(step.line()) < Int(line)))
   own: Text = match mix_up.change {
-    :weight(_) => mass(ours.weight)
+    :weight(_) => mass(ours.lots[0].weight)
     :basis(_) => basis(ours.basis)
     :stated_weight(Mass { amount, unit }) =>
       "{show(told_apart(before.priced_in(unit), amount, unit.places + 1), 0)} {unit.symbol}"
@@ -233,8 +233,8 @@ fn told_apart(figure: Figure, other: Figure, least_places: Int) -> Figure {
 }
 
 pub fn worked_weight(ours: Worksheet) -> Text {
-  weight = ours.priced_weight()
-  "{show(figures.rounded(weight.amount, weight.unit.places + 1), 0)} {weight.unit.symbol}"
+  unit = ours.priced_unit()
+  "{show(figures.rounded(ours.priced_weight(), unit.places + 1), 0)} {unit.symbol}"
 }
 
 // A fitted price has more places than anyone would quote.
