@@ -128,7 +128,7 @@ test "in dollars, it's the cents that are left off" {
 
 test "fils that were left off are tried beside another difference" {
   tab = open_kilobar("432,621")
-  answer_all(tab, [(:purity, "916"), (:priced_weight, "916.00"), (:ounces, "29.450")], missing: [
+  answer_all(tab, [(:purity(0), "916"), (:priced_weight, "916.00"), (:ounces, "29.450")], missing: [
     :sum,
   ])
   expect verdict(tab).ends_with("not yet confirmed")

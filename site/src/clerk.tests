@@ -1,6 +1,7 @@
 // What a clerk does with the page, for the page tests to share.
 import test_tabs { BrowserTab, css, open_tab, role }
 import ./rules/paperwork { Line }
+import ./rules/parcels
 import ./words/asking
 
 // Enters a kilobar of 995 gold at 4,000 dollars an ounce, which we make AED 469,932.99.
@@ -39,11 +40,11 @@ const kilobar_lines: List<Text> = [
 pub fn answer_all(tab: BrowserTab, theirs: [(Line, Str)], missing: List<Line> = []) {
   loop {
     asked = question(tab)
-    line = Line.all.first_where(it => asking.question(it) == asked) else return
+    line = parcels.one_lot_lines.first_where(it => asking.question(it) == asked) else return
     if missing.has(line) {
       tab.click("It isn't there")
     } else {
-      answer(tab, theirs.first_where(it => it.0 == line)?.1 else kilobar_lines[Int(line)])
+      answer(tab, theirs.first_where(it => it.0 == line)?.1 else kilobar_lines[Int(line.heading())])
     }
   }
 }

@@ -257,7 +257,9 @@ test "with no weight priced, the gross weight, the purity and the ounces show wh
 
 test "with no gross weight either, it stays a possibility, and the query asks for that" {
   tab = open_kilobar("472,294.47")
-  answer_all(tab, [(:ounces, "32.151"), (:sum, "472,294.47")], missing: [:weight, :priced_weight])
+  answer_all(tab, [(:ounces, "32.151"), (:sum, "472,294.47")], missing: [
+    :weight(0), :priced_weight,
+  ])
   expect verdict(tab) == "1 possibility, not yet confirmed"
   expect steps(tab)[..2] == ["Gross weight priced as pure", "Possible"]
   expect tab.has_text(css(".letter"), "let us know the gross weight in your calculation?")
@@ -265,7 +267,7 @@ test "with no gross weight either, it stays a possibility, and the query asks fo
 
 test "rounded ounces are confirmed with no weight priced" {
   tab = open_kilobar("472,254.12")
-  answer_all(tab, [(:purity, "999.9"), (:ounces, "32.148"), (:sum, "472,254.12")], missing: [
+  answer_all(tab, [(:purity(0), "999.9"), (:ounces, "32.148"), (:sum, "472,254.12")], missing: [
     :priced_weight,
   ])
   expect verdict(tab) == "Their paperwork confirms the explanation"

@@ -41,8 +41,9 @@ test "a second answer replaces the first" {
 test "a price that was given in other terms is set aside" {
   var draft = filled()
   draft.record(:price, "4010", :gram)
-  draft.record(:purity, "999", :gram)
-  expect Draft { ..draft, terms: :grams_in_dirhams }.inquiry()?.readings == [reads(:purity, "999")]
+  draft.record(:purity(0), "999", :gram)
+  expect Draft { ..draft, terms: :grams_in_dirhams }.inquiry()?.readings
+    == [reads(:purity(0), "999")]
 }
 
 test "each nearby price goes to its own day" {

@@ -1,21 +1,21 @@
 // Reads what the clerk types for a line, whether it's from our books or from their paperwork.
 import unicode
 import ../rules/figures { Figure, Money, Written }
-import ../rules/paperwork { Line }
+import ../rules/paperwork { Heading }
 import ../rules/worksheet { Percent, Premium, Price, Purity, Rate, Sum, Weight }
 
 pub data Problem { message: Text }
 
-pub fn read(line: Line, typed: Str) -> Written {
+pub fn read(heading: Heading, typed: Str) -> Written {
   text = unicode.trim(typed)
-  written = (if line == :purity { read_purity(text) } else { read_plain(line, text) })
-    else fail Problem { message: advice(line) }
-  if not is_in_range(line, written.figure) { fail Problem { message: advice(line) } }
+  written = (if heading == :purity { read_purity(text) } else { read_plain(heading, text) })
+    else fail Problem { message: advice(heading) }
+  if not is_in_range(heading, written.figure) { fail Problem { message: advice(heading) } }
   written
 }
 
-fn read_plain(line: Line, text: Str) -> Written? {
-  figures.read(if line == :vat { text.strip_suffix("%") else text } else { text })
+fn read_plain(heading: Heading, text: Str) -> Written? {
+  figures.read(if heading == :vat { text.strip_suffix("%") else text } else { text })
 }
 
 // A purity may be written as 995, 0.995 or 99.5%. Karats aren't accepted, since 22 karat is 916 in
@@ -34,8 +34,8 @@ pub fn as_sum(figure: Figure) -> Sum? {
   Sum.of(try Money.from_decimal(figure, :down))
 }
 
-pub fn is_in_range(line: Line, figure: Figure) -> Bool {
-  match line {
+pub fn is_in_range(heading: Heading, figure: Figure) -> Bool {
+  match heading {
     :weight | :priced_weight | :ounces => figure > 0 and Weight.of(figure) is not none
     :purity => Purity.of(figure) is not none
     :price => Price.of(figure) is not none
@@ -47,7 +47,7 @@ pub fn is_in_range(line: Line, figure: Figure) -> Bool {
   }
 }
 
-table advice(line: Line) -> Str {
+table advice(heading: Heading) -> Str {
   :weight or :priced_weight => "Enter a weight such as 1,243.50, up to a million."
   :ounces                   => "Enter ounces such as 31.990, up to a million."
   :purity                   => "Enter a fineness such as 916, 0.995 or 99.99%, and not karats."

@@ -13,12 +13,12 @@ test "karats, and percentages with no sign, are refused and not guessed at" {
 }
 
 test "only a premium or a charge may be negative" {
-  expect Line.all.filter(line => (read(line, "-2") catch _ { return false }).figure == -2)
+  expect Heading.all.filter(line => (read(line, "-2") catch _ { return false }).figure == -2)
     == [:premium, :charges]
 }
 
 test "a weight, a price or a total can't be nothing" {
-  expect Line.all.filter(line => (read(line, "0") catch _ { return false }).figure == 0)
+  expect Heading.all.filter(line => (read(line, "0") catch _ { return false }).figure == 0)
     == [:premium, :charges, :vat]
 }
 
@@ -28,6 +28,6 @@ test "money isn't rounded behind the clerk's back" {
   expect read(:vat, "5%").figure == 5
 }
 
-test "no figure makes reading panic" (line: Line, figure: Figure) {
+test "no figure makes reading panic" (line: Heading, figure: Figure) {
   _ = read(line, "{figure}") catch _ { return }
 }

@@ -86,8 +86,8 @@ pub fn Books.lines(self, ounces_printed_to: Int) -> List<Reading> {
   (places, ounce_places) = (weight_places(@unit), @ounce_places else ounces_printed_to)
   gross_places = if @weight % 10 == 0 { places } else { 3 }
   var lines: List<Reading> = [
-    printed(:weight, in_last_places(@gross(), gross_places), gross_places, unit: @unit),
-    printed(:purity, @purity, 1),
+    printed(:weight(0), in_last_places(@gross(), gross_places), gross_places, unit: @unit),
+    printed(:purity(0), @purity, 1),
     printed(:priced_weight, in_last_places(@priced(), places), places, unit: @unit),
     printed(:ounces, in_last_places(@ounces(), ounce_places), ounce_places),
     printed(:price, @price, 2),

@@ -3,7 +3,8 @@ import ./figures { Figure, Money }
 import ./mix_ups { Cause, Change, MixUp, change_to }
 import ./paperwork { Inquiry, Line, as_figure }
 import ./worksheet {
-  Basis, Conversion, Mass, Percent, Premium, Price, Purity, Rate, Sum, Unit, Weight, Worksheet,
+  Basis, Conversion, LotAt, Lots, Mass, Percent, Premium, Price, Purity, Rate, Sum, Unit, Weight,
+  Worksheet,
 }
 
 const standard_purities: List<Purity> = [999.9, 999, 995, 916.7, 916, 875, 750]
@@ -19,8 +20,7 @@ pub fn mix_ups_for(inquiry: Inquiry) -> List<MixUp> {
   claim is_in_order(result)
 
   ours = inquiry.ours
-  all = of_weight(ours.lots[0].weight)
-    + of_purity(ours.lots[0].purity)
+  all = of_each_lot(ours.lots)
     + of_method()
     + of_price(inquiry)
     + of_extras(ours)
@@ -30,17 +30,19 @@ pub fn mix_ups_for(inquiry: Inquiry) -> List<MixUp> {
 
   var kept = List<MixUp>()
   for mix_up in all {
-    if not mix_up.line().applies_to(ours.terms) { continue }
+    if not mix_up.line().applies_to(ours) { continue }
     if mix_ups.changed(ours, mix_up.change) == ours { continue }
     if not kept.any(other => other.change == mix_up.change) { kept.push(mix_up) }
   }
 
-  kept.sorted_by(mix_up => Int(mix_up.line()))
+  kept.sorted_by(mix_up => mix_up.line().position())
 }
 
 pub spec fn is_in_order(mix_ups: [MixUp]) -> Bool {
   every later in 0..mix_ups.size {
-    every earlier in 0..later { Int(mix_ups[earlier].line()) <= Int(mix_ups[later].line()) }
+    every earlier in 0..later {
+      mix_ups[earlier].line().position() <= mix_ups[later].line().position()
+    }
   }
 }
 
@@ -55,16 +57,22 @@ fn miscopied(figure: Figure, places: Int, change_for: fn(Figure) -> Change?) -> 
     + because(:decimal_point, shifted.filter_map(change_for))
 }
 
-fn of_weight(weight: Mass) -> List<MixUp> {
-  because(:wrong_unit, Unit.all.map(unit => Change.weight(Mass { ..weight, unit })))
+fn of_each_lot(lots: Lots) -> List<MixUp> {
+  var all = List<MixUp>()
+  for at, lot in lots { all += of_weight(at, lot.weight) + of_purity(at, lot.purity) }
+  all
+}
+
+fn of_weight(lot: LotAt, weight: Mass) -> List<MixUp> {
+  because(:wrong_unit, Unit.all.map(unit => Change.weight(lot, Mass { ..weight, unit })))
     + miscopied(weight.amount, weight.unit.places, figure => {
-      Change.weight(Mass { ..weight, amount: try Weight.of(figure) })
+      Change.weight(lot, Mass { ..weight, amount: try Weight.of(figure) })
     })
 }
 
-fn of_purity(ours: Purity) -> List<MixUp> {
-  because(:trade_practice, standard_purities.map(purity => Change.purity(purity)))
-    + miscopied(ours, 1, figure => Change.purity(try Purity.of(figure)))
+fn of_purity(lot: LotAt, ours: Purity) -> List<MixUp> {
+  because(:trade_practice, standard_purities.map(purity => Change.purity(lot, purity)))
+    + miscopied(ours, 1, figure => Change.purity(lot, try Purity.of(figure)))
 }
 
 fn of_method() -> List<MixUp> {

@@ -7,7 +7,7 @@ fn changes_on(line: Line, inquiry: Inquiry) -> List<Change> {
 test "our own figure isn't a mix-up" {
   expect changes_on(:vat, billed(470_000)) == [:vat(5)]
   expect changes_on(:premium, billed(470_000)) == []
-  expect not changes_on(:purity, billed(470_000)).has(:purity(995))
+  expect not changes_on(:purity(0), billed(470_000)).has(:purity(0, 995))
 }
 
 test "a figure is tried transposed, and with its point moved" {

@@ -30,7 +30,9 @@ pub fn witnesses(inquiry: Inquiry, mix_up: MixUp) -> List<Line> {
   claim result.has(mix_up.judged_by(inquiry))
   claim if mix_up.line() == :ounces and not is_skipped { result.has(:priced_weight) }
   claim if mix_up.line() == :priced_weight {
-    result.has(:weight) and (result.has(:purity) or mix_up.change == :basis(:gross))
+    every line in inquiry.lot_lines() {
+      result.has(line) or (line is :purity(_) and mix_up.change == :basis(:gross))
+    }
   }
 
   claim if not mix_up.line().is_worked_out() { result == [mix_up.line()] }
@@ -39,12 +41,12 @@ pub fn witnesses(inquiry: Inquiry, mix_up: MixUp) -> List<Line> {
   claim if is_skipped { not result.has(:priced_weight) }
 
   if mix_up.line().is_worked_out() and inquiry.skips_priced_weight() {
-    return [:ounces, :weight, :purity]
+    return [Line.ounces] + inquiry.lot_lines()
   }
 
   match mix_up.change {
-    :basis(:gross) => [:priced_weight, :weight]
-    :basis(_) | :stated_weight(_) => [:priced_weight, :weight, :purity]
+    :basis(:gross) => [Line.priced_weight] + inquiry.lot_lines().filter(it => it is :weight(_))
+    :basis(_) | :stated_weight(_) => [Line.priced_weight] + inquiry.lot_lines()
     :conversion(_) | :stated_ounces(_) => [:ounces, :priced_weight]
     else => [mix_up.line()]
   }
@@ -55,15 +57,13 @@ pub fn witnesses(inquiry: Inquiry, mix_up: MixUp) -> List<Line> {
 // weight priced, if the ounces are there.
 fn is_read_through(inquiry: Inquiry) -> Bool {
   claim result == every line: Line {
-    if line.applies_to(inquiry.ours.terms) and inquiry.reading_of(line) is none {
+    if line.applies_to(inquiry.ours) and inquiry.reading_of(line) is none {
       (line == :sum and inquiry.missing.has(:sum))
         or (line == :priced_weight and inquiry.skips_priced_weight())
     }
   }
 
-  unread = Line.all.filter(
-    line => line.applies_to(inquiry.ours.terms) and inquiry.reading_of(line) is none
-  )
+  unread = inquiry.lines().filter(line => inquiry.reading_of(line) is none)
   unread.all(line => match line {
     :sum => inquiry.missing.has(line)
     :priced_weight => inquiry.skips_priced_weight()
@@ -100,13 +100,14 @@ pub fn is_shown(inquiry: Inquiry, mix_ups: [MixUp], mix_up: MixUp) -> Bool {
   }
 
   // A line that isn't there confirms nothing. Only the weight priced can be done without, once
-  // she has said that it isn't there, and has read the three lines around it.
+  // she has said that it isn't there, and has read the ounces and every lot's lines.
   spec is_stood_in_for =
     mix_up.line().is_worked_out() and inquiry.reading_of(:priced_weight) is none
   claim if result and not is_stood_in_for { inquiry.reading_of(mix_up.line()) is not none }
   claim if result and is_stood_in_for {
     inquiry.missing.has(:priced_weight)
-      and every line in [Line.weight, :purity, :ounces] { inquiry.reading_of(line) is not none }
+      and inquiry.reading_of(:ounces) is not none
+      and every line in inquiry.lot_lines() { inquiry.reading_of(line) is not none }
   }
 
   // If the line agrees just as well without the mix-up, then it has the mix-up's very figure, and

@@ -12,7 +12,8 @@ test "a total matches within five fils, or within fifty if it has been rounded o
 }
 
 test "a perfect match isn't confirmed until each of its mix-ups has been seen" {
-  (vat, priced, weight) = (reads(:vat, "5"), reads(:priced_weight, "1000"), reads(:weight, "1000"))
+  (vat, priced, weight) =
+    (reads(:vat, "5"), reads(:priced_weight, "1000"), reads(:weight(0), "1000"))
   both: List<MixUp> = [gross, with_vat]
   expect remainder_after(billed(495_909.19), both) == 0
   expect not is_confirmed(billed(495_909.19), both)
@@ -101,23 +102,23 @@ test "a shortened ounce isn't shown by a figure that may have been cut short" {
 
 test "the gross weight isn't shown by a pure weight that rounds to it" {
   ours = Worksheet { ..kilobar(), lots: [lot(10, 999.9)] }
-  readings: List<paperwork.Reading> = [reads(:weight, "10.00"), reads(:priced_weight, "10.00")]
+  readings: List<paperwork.Reading> = [reads(:weight(0), "10.00"), reads(:priced_weight, "10.00")]
   expect not is_shown(Inquiry { ours, their_total: 4722.94, readings }, [gross], gross)
 }
 
 test "a figure isn't shown by a line that's rounded too far to have it" {
   swapped = MixUp {
-    change: :weight(worksheet.Mass { amount: 1243.05, unit: :gram }),
+    change: :weight(0, worksheet.Mass { amount: 1243.05, unit: :gram }),
     cause: :transposed,
   }
 
   rough = Inquiry {
     ours: odd_parcel(),
     their_total: 1,
-    readings: [reads(:weight, "1.243", unit: :kilogram)],
+    readings: [reads(:weight(0), "1.243", unit: :kilogram)],
   }
 
-  fine = Inquiry { ..rough, readings: [reads(:weight, "1.24305", unit: :kilogram)] }
+  fine = Inquiry { ..rough, readings: [reads(:weight(0), "1.24305", unit: :kilogram)] }
   expect not is_shown(rough, [swapped], swapped) and is_shown(fine, [swapped], swapped)
 }
 

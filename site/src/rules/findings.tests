@@ -25,7 +25,7 @@ test "when nothing matches, only what the paperwork shows is bridged" {
   findings = Findings(billed(493_529.64, readings: [reads(:price, "4000"), reads(:vat, "5")]))
   expect findings.verdict == :unexplained and findings.standing.is_empty()
   expect changes(findings.leading) == [:vat(5)] and findings.leading.remainder == 100
-  expect findings.next_line == Line.weight
+  expect findings.next_line == Line.weight(0)
 }
 
 test "more than three differences are accepted if they're all on paper" {
@@ -93,7 +93,7 @@ test "an interview gets to the bottom of figures that aren't in the catalog" {
   (_, findings) = interview(theirs) else panic("that's a Sum")
   expect findings.verdict == :confirmed
   expect changes(findings.leading)
-    == [:weight(theirs.lots[0].weight), :price(4300.1), :rate(3.6712), :charges(55)]
+    == [:weight(0, theirs.lots[0].weight), :price(4300.1), :rate(3.6712), :charges(55)]
 }
 
 // The pure weight of this bar is 49.995 g, so 50.00 may be the gross weight or a rounding.

@@ -2,13 +2,14 @@
 import ./figures { Money }
 import ./paperwork { Inquiry, Line, Reading }
 import ./worksheet {
-  Basis, Conversion, Lot, Mass, Percent, Premium, Price, Purity, Rate, Sum, Weight, Worksheet,
+  Basis, Conversion, Lot, LotAt, Mass, Percent, Premium, Price, Purity, Rate, Sum, Weight,
+  Worksheet,
 }
 
 // What their worksheet has in place of ours.
 pub type Change =
-  | weight(Mass)
-  | purity(Purity)
+  | weight(LotAt, Mass)
+  | purity(LotAt, Purity)
   | basis(Basis)
   | stated_weight(Mass)
   | conversion(Conversion)
@@ -42,8 +43,8 @@ pub data MixUp { change: Change, cause: Cause }
 // The line of their paperwork on which the mix-up would first show.
 pub fn MixUp.line(self) -> Line {
   match @change {
-    :weight(_) => :weight
-    :purity(_) => :purity
+    :weight(lot, _) => :weight(lot)
+    :purity(lot, _) => :purity(lot)
     :basis(_) | :stated_weight(_) => :priced_weight
     :conversion(_) | :stated_ounces(_) => :ounces
     :price(_) => :price
@@ -60,10 +61,21 @@ pub fn MixUp.judged_by(self, inquiry: Inquiry) -> Line {
   if @line() == :priced_weight and inquiry.skips_priced_weight() { :ounces } else { @line() }
 }
 
+// What a change makes of the lot that's `at` a place in its parcel.
+fn Change.in_lot(self, at: Int, lot: Lot) -> Lot {
+  match self {
+    :weight(which, weight) if which == at => Lot { ..lot, weight }
+    :purity(which, purity) if which == at => Lot { ..lot, purity }
+    else => lot
+  }
+}
+
 pub fn changed(sheet: Worksheet, change: Change) -> Worksheet {
   match change {
-    :weight(weight) => Worksheet { ..sheet, lots: [Lot { ..sheet.lots[0], weight }] }
-    :purity(purity) => Worksheet { ..sheet, lots: [Lot { ..sheet.lots[0], purity }] }
+    :weight(_, _) | :purity(_, _) => {
+      lots = List.filled_by(sheet.lots.size, at => change.in_lot(at, sheet.lots[at]))
+      Worksheet { ..sheet, lots }
+    }
     :basis(basis) => Worksheet { ..sheet, basis }
     :stated_weight(mass) => Worksheet { ..sheet, stated_weight: mass }
     :conversion(conversion) => Worksheet { ..sheet, conversion }
@@ -93,8 +105,8 @@ pub fn change_to(reading: Reading, their_total: Sum) -> Change? {
   figure = reading.written.figure
   amount = Money.from_decimal(figure, :half_up)
   match reading.line {
-    :weight => :weight(Mass { amount: try Weight.of(figure), unit: reading.unit })
-    :purity => :purity(try Purity.of(figure))
+    :weight(lot) => :weight(lot, Mass { amount: try Weight.of(figure), unit: reading.unit })
+    :purity(lot) => :purity(lot, try Purity.of(figure))
     :priced_weight => :stated_weight(Mass { amount: try Weight.of(figure), unit: reading.unit })
     :ounces => :stated_ounces(try Weight.of(figure))
     :price => :price(try Price.of(figure))

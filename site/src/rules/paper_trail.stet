@@ -18,7 +18,7 @@ pub fn differences(inquiry: Inquiry) -> List<MixUp> {
   // An office often prices a figure just as it printed it, without the places that it rounded away.
   // The lowest line is tried first, since it makes the rounding of those above it beside the point.
   var trails: List<List<MixUp>> = [plain]
-  for line in reverse Line.all {
+  for line in reverse inquiry.lines() {
     if inquiry.reading_of(line) is none { continue }
     rounded = follow(inquiry, known, line)
     if explains(inquiry, applied(inquiry.ours, rounded)) { return rounded }
@@ -38,7 +38,7 @@ pub fn differences(inquiry: Inquiry) -> List<MixUp> {
 // it's printed, even if it agrees already.
 fn follow(inquiry: Inquiry, known: [MixUp], rounded_line: Line?) -> List<MixUp> {
   var shown = List<MixUp>()
-  for line in Line.all {
+  for line in inquiry.lines() {
     reading = inquiry.reading_of(line) else continue
     if basis_behind(inquiry, known, applied(inquiry.ours, shown), reading) is some(mix_up) {
       shown.push(mix_up)

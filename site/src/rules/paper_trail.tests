@@ -33,9 +33,9 @@ test "a figure isn't taken as printed unless that gives their total" {
 }
 
 test "a rough weight is given as it's printed, and not as a guess that rounds to it" {
-  readings: List<Reading> = [reads(:weight, "1.243", unit: :kilogram)]
+  readings: List<Reading> = [reads(:weight(0), "1.243", unit: :kilogram)]
   expect changes(Inquiry { ours: odd_parcel(), their_total: 1, readings })
-    == [(:weight(worksheet.Mass { amount: 1.243, unit: :kilogram }), :on_paper)]
+    == [(:weight(0, worksheet.Mass { amount: 1.243, unit: :kilogram }), :on_paper)]
 }
 
 test "if the printed ounces give their total, the weight above them isn't taken as printed too" {

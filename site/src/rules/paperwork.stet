@@ -1,35 +1,77 @@
 // What's known of the supplier's paperwork, and whether a worksheet agrees with it.
 import json { Json }
 import ./figures { Figure, Money, Written, billionths_in }
-import ./worksheet { Price, Sum, Terms, Unit, Worksheet }
+import ./worksheet { LotAt, Price, Sum, Unit, Worksheet }
 
-// The lines of an invoice, in the order that they're worked out. `sum` is what the amounts above
-// the total add up to. A figure on a line is taken to have at least `places`, so that a rate of
-// 3.67 isn't mistaken for 3.6725 written short.
-pub table Line  | label: Str         | places: Int {
-  weight        | "Gross weight"     | 2
-  purity        | "Purity"           | 1
-  priced_weight | "Weight priced"    | 2
-  ounces        | "Ounces"           | 2
-  price         | "Gold price"       | 2
-  premium       | "Premium"          | 2
-  rate          | "Exchange rate"    | 4
-  charges       | "Other charges"    | 2
-  vat           | "VAT rate"         | 1
-  sum           | "Sum of the lines" | 2
+// The kinds of line on an invoice, in the order that they're worked out. `sum` is what the amounts
+// above the total add up to. A figure on a line is taken to have at least `places`, so that a rate
+// of 3.67 isn't mistaken for 3.6725 written short.
+pub table Heading | label: Str         | places: Int {
+  weight          | "Gross weight"     | 2
+  purity          | "Purity"           | 1
+  priced_weight   | "Weight priced"    | 2
+  ounces          | "Ounces"           | 2
+  price           | "Gold price"       | 2
+  premium         | "Premium"          | 2
+  rate            | "Exchange rate"    | 4
+  charges         | "Other charges"    | 2
+  vat             | "VAT rate"         | 1
+  sum             | "Sum of the lines" | 2
 }
 
-pub Line is Json
+pub Heading is Json
 
-pub fn Line.is_weight(self) -> Bool { self is :weight | :priced_weight }
+// Each lot has a gross weight and a purity of its own, and the other lines are the parcel's.
+pub type Line =
+  | weight(LotAt)
+  | purity(LotAt)
+  | priced_weight
+  | ounces
+  | price
+  | premium
+  | rate
+  | charges
+  | vat
+  | sum
+
+pub const all_lines: List<Line> = [
+  :weight(0), :weight(1), :weight(2), :weight(3), :weight(4),
+  :purity(0), :purity(1), :purity(2), :purity(3), :purity(4),
+  :priced_weight, :ounces, :price, :premium, :rate, :charges, :vat, :sum,
+]
+
+pub fn Line.heading(self) -> Heading {
+  match self {
+    :weight(_) => :weight
+    :purity(_) => :purity
+    :priced_weight => :priced_weight
+    :ounces => :ounces
+    :price => :price
+    :premium => :premium
+    :rate => :rate
+    :charges => :charges
+    :vat => :vat
+    :sum => :sum
+  }
+}
+
+pub fn Line.lot(self) -> LotAt? {
+  if self is :weight(lot) | :purity(lot) { lot } else { none }
+}
+
+// This puts lines in the order of `all_lines`.
+pub fn Line.position(self) -> Int { Int(@heading()) * worksheet.most_lots + (@lot() else 0) }
+
+pub fn Line.is_weight(self) -> Bool { self is :weight(_) | :priced_weight }
 
 // Whether the line's figure follows from the lines above it.
 pub fn Line.is_worked_out(self) -> Bool { self is :priced_weight | :ounces }
 
-pub fn Line.applies_to(self, terms: Terms) -> Bool {
+pub fn Line.applies_to(self, sheet: Worksheet) -> Bool {
   match self {
-    :ounces => terms.is_by_the_ounce()
-    :rate => terms.has_exchange()
+    :weight(lot) | :purity(lot) => lot < sheet.lots.size
+    :ounces => sheet.terms.is_by_the_ounce()
+    :rate => sheet.terms.has_exchange()
     else => true
   }
 }
@@ -48,6 +90,16 @@ pub data Inquiry {
 }
 
 pub fn Inquiry.gap(self) -> Money { @their_total - @ours.total() }
+
+// The lines that their paperwork may have, from the top.
+pub fn Inquiry.lines(self) -> List<Line> {
+  claim every line: Line { result.has(line) == line.applies_to(@ours) }
+
+  all_lines.filter(line => line.applies_to(@ours))
+}
+
+// Every lot's gross weight and purity.
+pub fn Inquiry.lot_lines(self) -> List<Line> { @lines().filter(line => line.lot() is not none) }
 
 pub fn Inquiry.reading_of(self, line: Line) -> Reading? {
   claim (result is none) == (every reading in @readings { reading.line != line })
@@ -69,11 +121,12 @@ pub fn as_figure(amount: Money) -> Figure {
   Figure.from_decimal(amount, :half_up) else panic("a Sum, or two of them, fits in a Figure")
 }
 
-// The figure that a line of their paperwork would have, if they'd worked from `sheet`.
+// The figure that a line of their paperwork would have, if they'd worked from `sheet`. It's 0 for a
+// lot that they don't list.
 pub fn Inquiry.figure_on(self, sheet: Worksheet, line: Line, unit: Unit) -> Figure {
   match line {
-    :weight => sheet.lots[0].weight.in_unit(unit)
-    :purity => sheet.lots[0].purity
+    :weight(lot) => if lot < sheet.lots.size { sheet.lots[lot].weight.in_unit(unit) } else { 0 }
+    :purity(lot) => if lot < sheet.lots.size { sheet.lots[lot].purity } else { 0 }
     :priced_weight => sheet.priced_in(unit)
     :ounces => sheet.ounces()
     :price => sheet.price
@@ -86,14 +139,14 @@ pub fn Inquiry.figure_on(self, sheet: Worksheet, line: Line, unit: Unit) -> Figu
 }
 
 fn usual_places(line: Line, unit: Unit) -> Int {
-  if line.is_weight() { unit.places } else { line.places }
+  if line.is_weight() { unit.places } else { line.heading().places }
 }
 
 // What their paperwork would show on a line, if they'd worked from `sheet`. A figure that's worked
 // out gets one more place than usual, and the others are given in full.
 pub fn Inquiry.expected(self, sheet: Worksheet, line: Line) -> Reading {
   unit = match line {
-    :weight => sheet.unit()
+    :weight(lot) => sheet.lots.get(lot)?.weight.unit else sheet.unit()
     :priced_weight => sheet.priced_unit()
     else => Unit.gram
   }
@@ -137,9 +190,9 @@ fn Reading.places(self) -> Int { max(@written.places, usual_places(@line, @unit)
 // lines and units, so that a slip in one of those is caught.
 spec fn roughest_place(line: Line, unit: Unit) -> Int {
   match line {
-    :purity | :vat => 100_000_000
+    :purity(_) | :vat => 100_000_000
     :rate => 100_000
-    :weight | :priced_weight => if unit == :kilogram { 1_000_000 } else { 10_000_000 }
+    :weight(_) | :priced_weight => if unit == :kilogram { 1_000_000 } else { 10_000_000 }
     else => 10_000_000
   }
 }

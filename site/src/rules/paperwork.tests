@@ -16,10 +16,10 @@ test "a short figure isn't taken for a rough one" {
 }
 
 test "the same weight agrees in any unit, and the same number in another unit doesn't" {
-  expect is_allowed(reads(:weight, "1", unit: :kilogram))
-  expect is_allowed(reads(:weight, "85.74", unit: :tola))
-  expect is_allowed(reads(:weight, "32.151", unit: :troy_ounce))
-  expect not is_allowed(reads(:weight, "1000", unit: :tola))
+  expect is_allowed(reads(:weight(0), "1", unit: :kilogram))
+  expect is_allowed(reads(:weight(0), "85.74", unit: :tola))
+  expect is_allowed(reads(:weight(0), "32.151", unit: :troy_ounce))
+  expect not is_allowed(reads(:weight(0), "1000", unit: :tola))
 }
 
 test "their lines add up to their total, unless the total slipped" {
@@ -29,7 +29,7 @@ test "their lines add up to their total, unless the total slipped" {
 }
 
 test "one contradiction is enough" {
-  expect not billed(1, readings: [reads(:purity, "995"), reads(:vat, "5")]).allows(kilobar())
+  expect not billed(1, readings: [reads(:purity(0), "995"), reads(:vat, "5")]).allows(kilobar())
 }
 
 test "a worksheet agrees with what it's expected to show" (sheet: Worksheet, line: Line) {
@@ -39,10 +39,10 @@ test "a worksheet agrees with what it's expected to show" (sheet: Worksheet, lin
 
 test "each line is read to half of its last place, and no further" {
   cases: List<(Reading, Figure, Figure)> = [
-    (reads(:weight, "1", unit: :kilogram), 0.9995, 1.0005),
-    (reads(:weight, "1000"), 999.995, 1000.005),
+    (reads(:weight(0), "1", unit: :kilogram), 0.9995, 1.0005),
+    (reads(:weight(0), "1000"), 999.995, 1000.005),
     (reads(:priced_weight, "50", unit: :tola), 49.995, 50.005),
-    (reads(:purity, "916"), 915.95, 916.05),
+    (reads(:purity(0), "916"), 915.95, 916.05),
     (reads(:ounces, "31.990"), 31.9895, 31.9905),
     (reads(:price, "4000"), 3999.995, 4000.005),
     (reads(:rate, "3.67"), 3.66995, 3.67005),

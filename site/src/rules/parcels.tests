@@ -27,9 +27,11 @@ pub fn reads(line: Line, text: Str, unit: Unit = :gram) -> Reading {
   Reading { line, written: figures.read(text) else panic("that isn't a figure"), unit }
 }
 
+pub const one_lot_lines: List<Line> = billed(1).lines()
+
 // Readings of their lines from the top, with the weights in grams.
 pub fn invoice(lines: [Str]) -> List<Reading> {
-  List.filled_by(lines.size, at => reads(Line.all[at], lines[at]))
+  List.filled_by(lines.size, at => reads(one_lot_lines[at], lines[at]))
 }
 
 // An invoice with no weight priced, whose lines below the ounces are those of our kilobar.
@@ -73,5 +75,5 @@ pub fn planted(picks: [Pick]) -> List<MixUp> {
     if chosen.all(other => other.line() != mix_up.line()) { chosen.push(mix_up) }
   }
 
-  chosen.sorted_by(mix_up => Int(mix_up.line()))
+  chosen.sorted_by(mix_up => mix_up.line().position())
 }

@@ -23,7 +23,7 @@ pub fn separation(inquiry: Inquiry, standing: [Explanation], line: Line) -> Int 
 }
 
 pub fn is_open(inquiry: Inquiry, line: Line) -> Bool {
-  line.applies_to(inquiry.ours.terms)
+  line.applies_to(inquiry.ours)
     and inquiry.reading_of(line) is none
     and not inquiry.missing.has(line)
 }
@@ -50,12 +50,16 @@ pub fn best_line(inquiry: Inquiry, standing: [Explanation]) -> Line? {
   claim if result is some(best) {
     (every reading in inquiry.readings { reading.line != best })
       and not inquiry.missing.has(best)
-      and best.applies_to(inquiry.ours.terms)
+      and best.applies_to(inquiry.ours)
   }
 
-  open = Line.all.filter(line => is_open(inquiry, line))
+  open = inquiry.lines().filter(line => is_open(inquiry, line))
   open.max_by(
-    line => (separation(inquiry, standing, line), is_needed(inquiry, standing, line), -Int(line))
+    line => (
+      separation(inquiry, standing, line),
+      is_needed(inquiry, standing, line),
+      -line.position(),
+    )
   )
 }
 

@@ -8,14 +8,14 @@ fn supposing(changes: [Change]) -> Explanation {
 fn rivals() -> List<Explanation> {
   [
     supposing([:basis(:gross), :vat(5)]),
-    supposing([:purity(999), :vat(5)]),
+    supposing([:purity(0, 999), :vat(5)]),
     supposing([:conversion(:at_31_1)]),
     supposing([:price(4010)]),
   ]
 }
 
 test "a line is scored by the pairs that it tells apart" {
-  scores = Line.all.map(line => separation(billed(1), rivals(), line) / 2)
+  scores = parcels.one_lot_lines.map(line => separation(billed(1), rivals(), line) / 2)
   expect scores == [0, 3, 5, 6, 3, 0, 0, 0, 4, 0]
 }
 
@@ -31,8 +31,8 @@ test "with one explanation left, the line that would confirm it is asked for" {
 }
 
 test "with none left, the lines are asked for from the top, until there are no more" {
-  expect best_line(billed(1), []) == Line.weight
-  expect best_line(Inquiry { ..billed(1), missing: Line.all }, []) is none
+  expect best_line(billed(1), []) == Line.weight(0)
+  expect best_line(Inquiry { ..billed(1), missing: parcels.one_lot_lines }, []) is none
 }
 
 test "the outcomes are counted, and ours is always among them" {

@@ -4,7 +4,7 @@
 import ./figures { Figure }
 import ./mix_ups { Change, change_to, changed }
 import ./paperwork { Inquiry, Line, Reading }
-import ./worksheet { Basis, Conversion, Mass, Weight, Worksheet }
+import ./worksheet { Basis, Conversion, Lot, Mass, Weight, Worksheet }
 
 // The worksheet with a line's figure just as it's printed.
 pub fn as_printed(inquiry: Inquiry, sheet: Worksheet, line: Line) -> Worksheet {
@@ -126,7 +126,8 @@ fn ways_to_ounces(
     every conversion in conversions { result.has(Worksheet { ..sheet, basis, conversion }) }
   }
 
-  printed = as_printed(inquiry, as_printed(inquiry, sheet, :weight), :purity)
+  var printed = copy sheet
+  for line in inquiry.lot_lines() { printed = as_printed(inquiry, printed, line) }
   bases.flat_map(basis => {
     converted(Worksheet { ..sheet, basis }, conversions)
       + converted(Worksheet { ..printed, basis }, conversions)
@@ -138,11 +139,11 @@ fn converted(sheet: Worksheet, conversions: [Conversion]) -> List<Worksheet> {
 }
 
 // A printed weight hides the places that were rounded away, so several weights may lie behind it.
-// Until the gross weight and the purity have been read, so may whichever gives the printed ounces.
+// Until every gross weight and purity has been read, so may whichever gives the printed ounces.
 fn alike_in_weight(inquiry: Inquiry, sheet: Worksheet, ounces: Figure) -> List<Worksheet> {
   reading = inquiry.reading_of(:priced_weight) else return []
   var sheets = Basis.all.map(basis => Worksheet { ..sheet, basis, stated_weight: none })
-  if inquiry.reading_of(:weight) is none or inquiry.reading_of(:purity) is none {
+  if inquiry.lot_lines().any(line => inquiry.reading_of(line) is none) {
     for conversion in Conversion.all {
       amount = Weight.of(ounces.mul(conversion.grams, :half_up) else continue) else continue
       sheets.push(changed(sheet, :stated_weight(Mass { amount, unit: :gram })))
@@ -162,8 +163,10 @@ fn basis_rivals(inquiry: Inquiry, before: Worksheet, basis: Basis) -> List<Works
   var sheets = others.map(other => changed(before, :basis(other)))
 
   // Very fine gold weighs much the same pure as gross.
-  if basis == :gross and inquiry.reading_of(:purity) is none {
-    sheets.push(Worksheet { ..changed(before, :purity(999.9)), basis: :pure })
+  if basis == :gross
+      and inquiry.lines().any(line => line is :purity(_) and inquiry.reading_of(line) is none) {
+    lots = before.lots.map(lot => Lot { ..lot, purity: max(lot.purity, 999.9) })
+    sheets.push(Worksheet { ..before, basis: :pure, lots })
   }
 
   sheets + sheets.flat_map(sheet => with_other_ounces(inquiry, sheet))

@@ -21,7 +21,7 @@ fn with_no_extras(lines: [Str]) -> List<Reading> {
 }
 
 test "the gross weight may be the pure weight of finer gold" {
-  readings: List<Reading> = [reads(:weight, "9.63"), reads(:priced_weight, "9.63")]
+  readings: List<Reading> = [reads(:weight(0), "9.63"), reads(:priced_weight, "9.63")]
   expect_a_guess(in_dollars(9.63, 995, 4000), 1238.45, readings, [:basis(:gross)])
 }
 
@@ -92,7 +92,7 @@ test "a rounded weight may be a price that has fewer places than ours" {
 test "with no weight priced, a shortened ounce may be the gross weight as it's printed" {
   short = MixUp { change: :conversion(:at_31_1), cause: :rounding }
   readings: List<Reading> = [
-    reads(:weight, "999.89"), reads(:purity, "750"), reads(:ounces, "24.113"),
+    reads(:weight(0), "999.89"), reads(:purity(0), "750"), reads(:ounces, "24.113"),
   ]
   var inquiry = Inquiry {
     ours: in_dollars(999.89, 750, 4000),
@@ -102,6 +102,6 @@ test "with no weight priced, a shortened ounce may be the gross weight as it's p
   }
 
   expect is_shown(inquiry, [short], short)
-  inquiry.readings[0] = reads(:weight, "1.000", unit: :kilogram)
+  inquiry.readings[0] = reads(:weight(0), "1.000", unit: :kilogram)
   expect inquiry.allows(applied(inquiry.ours, [short])) and not is_shown(inquiry, [short], short)
 }

@@ -4,7 +4,7 @@ import ./confirmation { explains, is_confirmed, is_match }
 import ./figures { Figure, Money }
 import ./mix_ups { MixUp, applied, changed, remainder_after }
 import ./paper_trail
-import ./paperwork { Inquiry, Line }
+import ./paperwork { Inquiry }
 import ./worksheet { Price, Worksheet }
 
 pub const most_mix_ups = 3
@@ -99,7 +99,9 @@ spec fn loses_fils_at(inquiry: Inquiry, mix_ups: [MixUp], at: Int) -> Bool {
 
 spec fn goes_down_the_page(mix_ups: [MixUp]) -> Bool {
   every later in 0..mix_ups.size {
-    every earlier in 0..later { Int(mix_ups[earlier].line()) < Int(mix_ups[later].line()) }
+    every earlier in 0..later {
+      mix_ups[earlier].line().position() < mix_ups[later].line().position()
+    }
   }
 }
 
@@ -257,12 +259,12 @@ fn is_alike(a: MixUp, b: MixUp) -> Bool {
 }
 
 fn paper_of(inquiry: Inquiry, mix_ups: [MixUp]) -> List<Figure> {
-  claim every line: Line {
-    result.get(Int(line)) == inquiry.figure_on(applied(inquiry.ours, mix_ups), line, :gram)
+  claim every at, line in inquiry.lines() {
+    result.get(at) == inquiry.figure_on(applied(inquiry.ours, mix_ups), line, :gram)
   }
 
   sheet = applied(inquiry.ours, mix_ups)
-  Line.all.map(line => inquiry.figure_on(sheet, line, :gram))
+  inquiry.lines().map(line => inquiry.figure_on(sheet, line, :gram))
 }
 
 // Adds to `matches` each match that begins with `chosen` and goes on with some of `options`, at
@@ -286,7 +288,7 @@ fn extend(
   if explains(inquiry, sheet) { return matches.push(chosen) }
   if chosen.size == most_mix_ups { return }
   if fitted_price(inquiry, sheet) is some(fitted) {
-    matches.push((chosen + [fitted]).sorted_by(mix_up => Int(mix_up.line())))
+    matches.push((chosen + [fitted]).sorted_by(mix_up => mix_up.line().position()))
   }
 
   if catalog.lost_fils(inquiry, sheet) is some(lost) { matches.push(chosen + [lost]) }
@@ -300,7 +302,7 @@ fn extend(
       }
     }
 
-    later = options.partition_point(other => Int(other.line()) <= Int(mix_up.line()))
+    later = options.partition_point(other => other.line().position() <= mix_up.line().position())
     extend(
       inquiry,
       changed(sheet, mix_up.change),

@@ -26,12 +26,12 @@ fn swapped_at(number: Int, place: Int) -> Int {
 // Makes one of the mix-ups that the search is meant to try on a line.
 fn mix_up_on(edit rng: Rng, edit it: Books, line: Line, day_before: Int) {
   match line {
-    :weight => match rng.below(3) {
+    :weight(_) => match rng.below(3) {
       0 => it.unit = one_of(edit rng, Unit.all)
       1 => it.weight = transposed(edit rng, it.weight, fixed: 3 - books.weight_places(it.unit))
       else => it.weight *= 10
     }
-    :purity => {
+    :purity(_) => {
       swapped = transposed(edit rng, it.purity)
       purity = one_of(edit rng, [9999, 9990, 9950, 9167, 9160, 8750, 7500, swapped])
       if purity > 1000 { it.purity = purity }
@@ -53,8 +53,8 @@ fn mix_up_on(edit rng: Rng, edit it: Books, line: Line, day_before: Int) {
 // Puts a figure on a line that nobody would have guessed.
 fn surprise_on(edit rng: Rng, edit it: Books, line: Line) {
   match line {
-    :weight => it.weight += 10 * rng.between(1, 300)
-    :purity => it.purity -= rng.between(1, 40)
+    :weight(_) => it.weight += 10 * rng.between(1, 300)
+    :purity(_) => it.purity -= rng.between(1, 40)
     :price => it.price += rng.between(-2000, 2000)
     :premium => it.premium += rng.between(1, 300)
     :rate => it.rate += rng.between(1, 30)
@@ -91,7 +91,7 @@ fn ordinary(seed: u64, most: Int = 3) -> Dispute? {
   var rng = random.new(seed)
   ours = books.drawn(edit rng)
   day_before = ours.price + rng.between(-3000, 3000)
-  lines = rng.sample(Line.all, rng.between(1, most))
+  lines = rng.sample(parcels.one_lot_lines, rng.between(1, most))
   var theirs = copy ours
   for line in lines { mix_up_on(edit rng, edit theirs, line, day_before) }
   billed(edit rng, ours, theirs, day_before, lines.has(:sum))
@@ -103,7 +103,7 @@ fn unruly(seed: u64) -> Dispute? {
   ours = books.drawn(edit rng)
   day_before = ours.price + rng.between(-3000, 3000)
   var theirs = copy ours
-  for line in Line.all {
+  for line in parcels.one_lot_lines {
     if rng.chance(if line.is_worked_out() { 0.4 } else { 0.1 }) {
       mix_up_on(edit rng, edit theirs, line, day_before)
     } else if rng.chance(0.2) {
@@ -143,12 +143,12 @@ fn Dispute.interview(self) -> List<(Inquiry, Findings)> {
 fn Dispute.is_true(self, mix_up: MixUp) -> Bool {
   sheet = Books { ..@theirs, ounce: books.troy_ounce, ounce_places: none }.worksheet()
     else panic("that's the exact Conversion")
-  has_stand_ins = @lines.count(it => it.line is :weight | :purity | :ounces) == 3
+  has_stand_ins = @lines.count(it => it.line is :weight(0) | :purity(0) | :ounces) == 3
   line = if mix_up.change is :basis(_) and has_stand_ins { Line.ounces } else { mix_up.line() }
   printed = @lines.first_where(it => it.line == line) else return false
   match mix_up.change {
-    :weight(weight) => weight.in_unit(:gram) == sheet.lots[0].weight.in_unit(:gram)
-    :purity(purity) => purity == sheet.lots[0].purity
+    :weight(_, weight) => weight.in_unit(:gram) == sheet.lots[0].weight.in_unit(:gram)
+    :purity(_, purity) => purity == sheet.lots[0].purity
     :basis(basis) => basis == sheet.basis or (basis, sheet.basis) == (:pure, :pure_rounded)
     :stated_weight(weight) => (weight.amount, weight.unit) == (printed.written.figure, printed.unit)
     :conversion(:three_places | :two_places) => @theirs.ounce_places is not none
@@ -200,11 +200,11 @@ fn Dispute.expect_an_end(self, turns: [(Inquiry, Findings)]) {
 fn Dispute.parts(self) -> List<Books> {
   theirs = @theirs
   var parts = Set.of([@ours])
-  for line in Line.all {
+  for line in parcels.one_lot_lines {
     for part in copy parts {
       parts.add(match line {
-        :weight => Books { ..part, weight: theirs.weight, unit: theirs.unit }
-        :purity => Books { ..part, purity: theirs.purity }
+        :weight(_) => Books { ..part, weight: theirs.weight, unit: theirs.unit }
+        :purity(_) => Books { ..part, purity: theirs.purity }
         :priced_weight => Books { ..part, basis: theirs.basis }
         :ounces => Books { ..part, ounce: theirs.ounce, ounce_places: theirs.ounce_places }
         :price => Books { ..part, price: theirs.price }
@@ -320,7 +320,7 @@ test "an invoice with no weight priced is confirmed by its ounces, and only trul
 test "with no weight priced, no method is on paper while one of three lines is unread" (seed: u64) {
   set_time_limit(300s)
   dispute = by_another_way(seed) else return
-  for unread in [Line.weight, :purity, :ounces] {
+  for unread in [Line.weight(0), :purity(0), :ounces] {
     missing: List<Line> = [:priced_weight, unread]
     readings = dispute.lines.filter(it => not missing.has(it.line))
     inquiry = Inquiry { ..dispute.opened(), readings, missing }

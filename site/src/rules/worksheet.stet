@@ -29,6 +29,9 @@ pub const most_lots = 5
 pub data Lot { weight: Mass, purity: Purity }
 pub type Lots = List<Lot> where 1 <= it.size <= most_lots
 
+// A lot's place in its parcel, from 0.
+pub type LotAt = Int where 0 <= it < most_lots
+
 // How the gold is priced, and what it's paid for in.
 pub table Terms     | quoted_in: Str | per: Str | currency: Str {
   ounces_in_dirhams | "USD"          | "oz"     | "AED"

@@ -84,7 +84,7 @@ view FigureField(field: Field) {
         if field == :weight {
           {desk.parcel.unit.symbol}
         } else {
-          {wording.unit_of(field.line, desk.parcel.terms)}
+          {wording.unit_of(field.heading, desk.parcel.terms)}
         }
       </span>
     </span>

@@ -85,7 +85,7 @@ view RuledOut(inquiry: Inquiry, dropped: List<Dropped>) {
       if is_first {
         <del><MixUps inquiry={inquiry} mix_ups={gone.mix_ups}/></del>
       } else {
-        "{gone.reading.line.label} {wording.reading(gone.reading, inquiry.ours.terms)}"
+        "{gone.reading.line.heading().label} {wording.reading(gone.reading, inquiry.ours.terms)}"
       }
     }
   </Listing>

@@ -12,7 +12,7 @@ import ./question { Question }
 pub view Interview(inquiry: Inquiry, findings: Findings) {
   // The clerk may have another line to hand than the one that's asked for.
   var chosen: Line? = none
-  live lines = Line.all.filter(line => line.applies_to(inquiry.ours.terms))
+  live lines = inquiry.lines()
   live asked = @lines.first_where(line => @chosen == line) else findings.next_line
 
   // The control that was used has gone by now, so the focus is moved on to the next question.
@@ -34,7 +34,7 @@ pub view Interview(inquiry: Inquiry, findings: Findings) {
       </h2>
       if @asked is some(line) {
         <Question
-          key="{line.name} {inquiry.ours.terms.name} {inquiry.ours.unit().name}"
+          key="{line.position()} {inquiry.ours.terms.name} {inquiry.ours.unit().name}"
           inquiry={inquiry}
           findings={findings}
           line={line}
@@ -47,8 +47,8 @@ pub view Interview(inquiry: Inquiry, findings: Findings) {
       <div class="row">
         <menus.Menu class="small ghost">
           view label() { <Icon name={icons.list_plus}/> "Give another line" }
-          for line in @lines {
-            <menus.MenuItem on.click={turn_to(line)}>{line.label}</menus.MenuItem>
+          for line in @lines key line.position() {
+            <menus.MenuItem on.click={turn_to(line)}>{line.heading().label}</menus.MenuItem>
           }
         </menus.Menu>
         if @asked != findings.next_line {
@@ -66,9 +66,9 @@ view Answers(inquiry: Inquiry, on.withdraw) {
 
   if not @answers.is_empty() {
     <ul class="answers" aria-label="Read from their paperwork">
-      for (line, text) in @answers key line {
+      for (line, text) in @answers key line.position() {
         <li>
-          <span class="line">{line.label}</span>
+          <span class="line">{line.heading().label}</span>
           <b>{text}</b>
           <span>
             if inquiry.reading_of(line) is some(reading) {

@@ -22,7 +22,7 @@ pub view Question(inquiry: Inquiry, findings: Findings, line: Line, on.answer) {
   }
 
   fn submit() {
-    _ = typing.read(line, @text) catch found {
+    _ = typing.read(line.heading(), @text) catch found {
       @problem = found.message
       return
     }
@@ -46,7 +46,7 @@ pub view Question(inquiry: Inquiry, findings: Findings, line: Line, on.answer) {
           value={edit @text}
           on.input={@problem = none}
         />
-        <span class="muted">{wording.unit_of(line, inquiry.ours.terms)}</span>
+        <span class="muted">{wording.unit_of(line.heading(), inquiry.ours.terms)}</span>
       </span>
       if line.is_weight() {
         <select aria-label="Their unit" value={edit @unit}>
@@ -83,7 +83,7 @@ view Shortcuts(inquiry: Inquiry, findings: Findings, line: Line, on.pick: Readin
   })
 
   live outcomes = questions.outcomes(inquiry, @exact, line)
-    .filter(outcome => typing.is_in_range(line, outcome.reading.written.figure))
+    .filter(outcome => typing.is_in_range(line.heading(), outcome.reading.written.figure))
 
   <div class="shortcuts" role="group" aria-label="Likely figures">
     <span class="muted">"Or, if it says just this:"</span>

@@ -8,8 +8,8 @@ import ../rules/search { Explanation }
 import ./wording
 
 pub table question(line: Line) -> Str {
-  :weight        => "What gross weight does their paperwork show?"
-  :purity        => "What purity do they use?"
+  :weight(_)     => "What gross weight does their paperwork show?"
+  :purity(_)     => "What purity do they use?"
   :priced_weight => "What weight do they put the price on?"
   :ounces        => "How many ounces do they make it?"
   :price         => "What gold price do they use?"
@@ -21,8 +21,8 @@ pub table question(line: Line) -> Str {
 }
 
 pub table hint(line: Line) -> Str {
-  :weight        => "This is the weight on the scale. Give it in their unit."
-  :purity        => "It may be headed fineness or touch."
+  :weight(_)     => "This is the weight on the scale. Give it in their unit."
+  :purity(_)     => "It may be headed fineness or touch."
   :priced_weight => "It's usually headed pure or fine weight. Give it in their unit."
   :ounces        => "Give every decimal place that they print."
   :price         => "Leave out any premium. If they quote in other units, say that it isn't there."
@@ -100,7 +100,7 @@ fn cause(inquiry: Inquiry, found: Explanation) -> Text {
 }
 
 fn lines_of(steps: [Step]) -> Text {
-  lines = Line.all.filter(line => steps.any(step => step.mix_up.line() == line))
+  lines = paperwork.all_lines.filter(line => steps.any(step => step.mix_up.line() == line))
   wording.list(lines.map(line => "the {wording.name_of(line)}"))
 }
 

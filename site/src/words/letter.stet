@@ -125,5 +125,5 @@ fn lines_wanted(inquiry: Inquiry, shown: Explanation) -> List<Line> {
     if unread.is_empty() { [mix_up.judged_by(inquiry)] } else { unread }
   })
 
-  Line.all.filter(line => wanted.has(line))
+  inquiry.lines().filter(line => wanted.has(line))
 }

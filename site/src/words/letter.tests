@@ -95,16 +95,16 @@ test "the amounts that the supplier reads add up to the gap" (a: Pick, b: Pick, 
 test "a weight is said to be taken in another unit only if their paperwork has that unit" {
   ours = Worksheet { ..kilobar(), lots: [lot(1, 995)] }
   inquiry = Inquiry { ours, their_total: 900_000.10 }  // No combination gives this.
-  expect unsigned(Inquiry { ..inquiry, readings: [reads(:weight, "1", unit: :kilogram)] })
+  expect unsigned(Inquiry { ..inquiry, readings: [reads(:weight(0), "1", unit: :kilogram)] })
     .contains("• Weight taken as kilograms (")
-  expect unsigned(Inquiry { ..inquiry, readings: [reads(:weight, "1,000")] })
+  expect unsigned(Inquiry { ..inquiry, readings: [reads(:weight(0), "1,000")] })
     .contains("• A different gross weight, possibly taken as kilograms (")
 }
 
 // All that a figure which is simply given can show.
 table plain_name(line: Line) -> Str? {
-  :weight                   => "A different gross weight"
-  :purity                   => "A different purity"
+  :weight(0)                => "A different gross weight"
+  :purity(0)                => "A different purity"
   :priced_weight or :ounces => none
   :price                    => "A different gold price"
   :premium                  => "A different premium"
@@ -132,7 +132,7 @@ test "whyever a figure was tried, the query states only that it differs" (
     if step.starts_with("• Possibly ") { continue }
 
     // A unit is the one cause that's printed with the figure.
-    is_in_that_unit = mix_up.change == :weight(worksheet.Mass { ..ours.lots[0].weight, unit })
+    is_in_that_unit = mix_up.change == :weight(0, worksheet.Mass { ..ours.lots[0].weight, unit })
     stated = step.cut_text(" (").0.cut_text(", possibly ").0
     expect stated == if is_in_that_unit { "• Weight taken as {unit.plural}" } else { "• {name}" }
   }

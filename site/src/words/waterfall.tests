@@ -85,7 +85,7 @@ test "two figures that differ are given enough places to show it" {
 }
 
 test "a figure that's worked out is set beside the one that the steps above give" {
-  gross = on_paper(:weight(Mass { amount: 1010, unit: :gram }))
+  gross = on_paper(:weight(0, Mass { amount: 1010, unit: :gram }))
   pure = on_paper(:stated_weight(Mass { amount: 995, unit: :gram }))
   expect last_step(kilobar(), [gross, pure]).detail
     == "995.00 g, where the steps above make it 1,004.95 g"
@@ -105,7 +105,7 @@ test "a step's two figures differ in the same direction as its amount" (
   places: Nudge,
 ) {
   ours = odd_parcel()
-  above = planted([pick]).filter(it => it.line() is :weight | :purity)
+  above = planted([pick]).filter(it => it.line() is :weight(0) | :purity(0))
   near = Figure.units(nudge * figures.billionths_in(places.abs() % 3 + 3))
   priced = figures.rounded(ours.priced_weight(), 3) + near
   for mix_up in [

@@ -2,7 +2,7 @@
 import ../rules/confirmation
 import ../rules/figures { Figure, Money, show }
 import ../rules/mix_ups { MixUp }
-import ../rules/paperwork { Inquiry, Line, Reading }
+import ../rules/paperwork { Heading, Inquiry, Line, Reading }
 import ../rules/search { Explanation }
 import ../rules/worksheet { Basis, Conversion, Mass, Terms, Worksheet }
 
@@ -20,8 +20,8 @@ pub fn mass(weight: Mass) -> Text {
 }
 
 // The unit of a line that isn't a weight.
-pub fn unit_of(line: Line, terms: Terms) -> Text {
-  match line {
+pub fn unit_of(heading: Heading, terms: Terms) -> Text {
+  match heading {
     :weight | :priced_weight => ""
     :purity => "fine"
     :ounces => "oz"
@@ -32,16 +32,16 @@ pub fn unit_of(line: Line, terms: Terms) -> Text {
   }
 }
 
-pub fn figure(line: Line, value: Figure, terms: Terms) -> Text {
-  with_unit(show(value, line.places), line, terms)
+pub fn figure(heading: Heading, value: Figure, terms: Terms) -> Text {
+  with_unit(show(value, heading.places), heading, terms)
 }
 
-fn with_unit(number: Str, line: Line, terms: Terms) -> Text {
-  match line {
+fn with_unit(number: Str, heading: Heading, terms: Terms) -> Text {
+  match heading {
     :vat => "{number.strip_suffix(".0") else number}%"
     :rate => number
     :charges | :sum => "{terms.currency} {number}"
-    else => "{number} {unit_of(line, terms)}"
+    else => "{number} {unit_of(heading, terms)}"
   }
 }
 
@@ -50,7 +50,8 @@ pub fn reading(it: Reading, terms: Terms) -> Text {
     return "{show(it.written.figure, it.written.places)} {it.unit.symbol}"
   }
 
-  with_unit(show(it.written.figure, max(it.written.places, it.line.places)), it.line, terms)
+  heading = it.line.heading()
+  with_unit(show(it.written.figure, max(it.written.places, heading.places)), heading, terms)
 }
 
 // A label loses its capital in the middle of a sentence.
@@ -60,7 +61,7 @@ pub fn mid_sentence(label: Str) -> Text {
   "{first.lower_ascii()}{label[first.size..]}"
 }
 
-pub fn name_of(line: Line) -> Text { mid_sentence(line.label) }
+pub fn name_of(line: Line) -> Text { mid_sentence(line.heading().label) }
 
 pub fn list(items: [Text]) -> Text {
   if items.size < 2 { return items.join("") }
@@ -98,7 +99,7 @@ pub fn step_name(mix_up: MixUp, inquiry: Inquiry, steps: [MixUp]) -> Name {
 // Their paperwork may have the same weight in another unit, which says nothing of a mistaken one.
 fn is_cause_printed(mix_up: MixUp, inquiry: Inquiry) -> Bool {
   match (mix_up.change, mix_up.cause) {
-    (:weight(weight), :wrong_unit) => inquiry.reading_of(:weight)?.unit == weight.unit
+    (:weight(lot, weight), :wrong_unit) => inquiry.reading_of(:weight(lot))?.unit == weight.unit
     (_, cause) => cause == :as_printed
   }
 }
@@ -110,7 +111,7 @@ fn guessed_cause(mix_up: MixUp, terms: Terms) -> Text? {
     (_, :lost_fils) => "with its {small_change(terms)} left off"
     (_, :day_before) => "the day before's"
     (_, :day_after) => "the day after's"
-    (:weight(weight), :wrong_unit) => "taken as {weight.unit.plural}"
+    (:weight(_, weight), :wrong_unit) => "taken as {weight.unit.plural}"
     (:premium(_), :oddity) => "with premium and discount swapped"
     else => none
   }
@@ -121,7 +122,7 @@ fn guessed_cause(mix_up: MixUp, terms: Terms) -> Text? {
 pub spec fn gives_no_cause(text: Str, mix_up: MixUp, inquiry: Inquiry) -> Bool {
   text == title(MixUp { change: mix_up.change, cause: :on_paper }, inquiry.ours)
     or (text == title(mix_up, inquiry.ours) and match (mix_up.change, mix_up.cause) {
-      (:weight(weight), :wrong_unit) => inquiry.reading_of(:weight)?.unit == weight.unit
+      (:weight(lot, weight), :wrong_unit) => inquiry.reading_of(:weight(lot))?.unit == weight.unit
       (_, cause) => cause == :as_printed
     })
 }
@@ -132,13 +133,13 @@ fn title(mix_up: MixUp, ours: Worksheet) -> Text {
     (:slip(_), :transposed) => "Digits transposed in the total"
     (:slip(_), :lost_fils) => "The {small_change(ours.terms)} left off the total"
     (:slip(_), _) => "A total that isn't the sum of its lines"
-    (_, :as_printed) => "{mix_up.line().label} taken as printed"
+    (_, :as_printed) => "{mix_up.line().heading().label} taken as printed"
     (_, :transposed) => "Digits transposed in the {name}"
     (_, :decimal_point) => "Decimal point moved in the {name}"
     (_, :day_before) => "The day before's price"
     (_, :day_after) => "The day after's price"
     (_, :fitted_price) => "A price that we haven't seen"
-    (:weight(weight), :wrong_unit) => "Weight taken as {weight.unit.plural}"
+    (:weight(_, weight), :wrong_unit) => "Weight taken as {weight.unit.plural}"
     (:basis(basis), _) => basis_title(ours.basis, basis)
     (:conversion(conversion), _) => conversion_title(ours.conversion, conversion)
     (:stated_ounces(_), _) => "A different number of ounces"
@@ -187,13 +188,13 @@ pub table conversion(it: Conversion) -> Str {
 pub fn theirs(mix_up: MixUp, inquiry: Inquiry) -> Text {
   terms = inquiry.ours.terms
   match mix_up.change {
-    :weight(weight) | :stated_weight(weight) => mass(weight)
+    :weight(_, weight) | :stated_weight(weight) => mass(weight)
     :basis(it) => basis(it)
     :conversion(it) => conversion(it)
     :price(price) => price_of(mix_up, price, inquiry.ours)
     else => {
       sheet = mix_ups.changed(inquiry.ours, mix_up.change)
-      figure(mix_up.line(), inquiry.figure_on(sheet, mix_up.line(), :gram), terms)
+      figure(mix_up.line().heading(), inquiry.figure_on(sheet, mix_up.line(), :gram), terms)
     }
   }
 }
@@ -203,18 +204,18 @@ pub fn theirs(mix_up: MixUp, inquiry: Inquiry) -> Text {
 pub fn detail(mix_up: MixUp, inquiry: Inquiry, steps: [MixUp]) -> Text {
   if mix_up.cause == :as_printed { return "{theirs(mix_up, inquiry)}, with no more places" }
   (ours, line) = (inquiry.ours, mix_up.line())
-  before = mix_ups.applied(ours, steps.filter(step => Int(step.line()) < Int(line)))
+  before = mix_ups.applied(ours, steps.filter(step => step.line().position() < line.position()))
   own: Text = match mix_up.change {
-    :weight(_) => mass(ours.lots[0].weight)
+    :weight(lot, _) => mass(ours.lots[lot].weight)
     :basis(_) => basis(ours.basis)
     :stated_weight(Mass { amount, unit }) =>
       "{show(told_apart(before.priced_in(unit), amount, unit.places + 1), 0)} {unit.symbol}"
     :conversion(_) => conversion(ours.conversion)
     :stated_ounces(ounces) => show(told_apart(before.ounces(), ounces, 3), 3)
-    :vat(_) => figure(line, ours.vat, ours.terms)
+    :vat(_) => figure(:vat, ours.vat, ours.terms)
     :slip(_) =>
       return "{figures.show_money(inquiry.their_total)} written for {theirs(mix_up, inquiry)}"
-    else => show(inquiry.figure_on(ours, line, :gram), line.places)
+    else => show(inquiry.figure_on(ours, line, :gram), line.heading().places)
   }
 
   is_ours = mix_up.change is :basis(_) | :conversion(_)

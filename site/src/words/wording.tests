@@ -9,9 +9,9 @@ fn said(change: Change, cause: Cause) -> Text {
 }
 
 test "a mix-up gives their figure and then ours" {
-  expect said(:weight(Mass { amount: 1000, unit: :tola }), :wrong_unit)
+  expect said(:weight(0, Mass { amount: 1000, unit: :tola }), :wrong_unit)
     == "Weight taken as tolas: 1,000.00 tola, where we use 1,000.00 g"
-  expect said(:purity(959), :transposed)
+  expect said(:purity(0, 959), :transposed)
     == "Digits transposed in the purity: 959.0 fine, where we use 995.0"
   expect said(:basis(:gross), :trade_practice)
     == "Gross weight priced as pure: the gross weight, where we use the pure weight"
@@ -44,7 +44,7 @@ test "no two mix-ups read alike" {
 
 test "a reading keeps the places that it was written to" {
   expect reading(reads(:ounces, "31.990"), :ounces_in_dirhams) == "31.990 oz"
-  expect reading(reads(:weight, "1", unit: :kilogram), :ounces_in_dirhams) == "1 kg"
+  expect reading(reads(:weight(0), "1", unit: :kilogram), :ounces_in_dirhams) == "1 kg"
   expect reading(reads(:price, "470"), :grams_in_dirhams) == "470.00 AED/g"
   expect reading(reads(:sum, "1200"), :ounces_in_dollars) == "USD 1,200.00"
 }
@@ -87,13 +87,13 @@ test "once its figure is on paper, each guessed cause comes after what differs" 
   cases: List<(Sum, Line, Text, Text)> = [
     (
       536_040.75,
-      :weight,
+      :weight(0),
       "1,234.5",
       "A different gross weight, possibly with its digits transposed",
     ),
     (
       54_102.78,
-      :weight,
+      :weight(0),
       "124.35",
       "A different gross weight, possibly with its decimal point moved",
     ),

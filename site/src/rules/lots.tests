@@ -1,0 +1,62 @@
+// Parcels of several lots. The totals were worked out separately.
+import ./bridge { Bridge }
+import ./confirmation { is_shown }
+import ./figures { Money }
+import ./findings { Findings }
+import ./mix_ups { Change, MixUp }
+import ./paperwork { Inquiry, Reading }
+import ./parcels { lot, reads, three_lots }
+import ./search { Explanation }
+import ./worksheet { Sum, Worksheet }
+
+fn billed(their_total: Sum, readings: List<Reading> = []) -> Inquiry {
+  Inquiry { ours: three_lots(), their_total, readings }
+}
+
+fn changes(found: Explanation) -> List<Change> { found.mix_ups.map(mix_up => mix_up.change) }
+
+fn amounts(inquiry: Inquiry, found: Explanation) -> List<Money> {
+  Bridge(inquiry, found.mix_ups).steps.map(step => step.amount)
+}
+
+// Each lot's gross weight and purity, just as we have them.
+fn lots_as_ours() -> List<Reading> {
+  billed(1).lot_lines().map(line => billed(1).expected(three_lots(), line))
+}
+
+test "two lots that are alike are told apart only by their own lines" {
+  ours = Worksheet { ..three_lots(), lots: [lot(500, 916), lot(500, 916)] }
+  var inquiry = Inquiry { ours, their_total: 422_939.70 }
+  both = Findings(inquiry).standing[..2]
+  expect both.map(changes) == [[:purity(0, 875)], [:purity(1, 875)]]
+  expect both.all(found => amounts(inquiry, found) == [-9682.03])
+  inquiry.readings.push(reads(:purity(0), "916"))
+  expect changes(Findings(inquiry).leading) == [:purity(1, 875)]
+  expect Findings(inquiry).verdict == :possible
+  inquiry.readings.push(reads(:purity(1), "875"))
+  expect Findings(inquiry).verdict == :confirmed
+}
+
+test "a method needs every lot's lines, and the gross weight priced needs just their weights" {
+  gross = MixUp { change: :basis(:gross), cause: :trade_practice }
+  twice = MixUp { change: :basis(:purity_twice), cause: :oddity }
+  for (mix_up, priced) in [(gross, "2,493.47"), (twice, "1,917.03")] {
+    all = lots_as_ours() + [reads(:priced_weight, priced)]
+    expect is_shown(billed(1, readings: all), [mix_up], mix_up)
+    for unread in lots_as_ours() {
+      inquiry = billed(1, readings: all.filter(it => it != unread))
+      expect is_shown(inquiry, [mix_up], mix_up) == (mix_up == gross and unread.line is :purity(_))
+    }
+  }
+}
+
+test "it takes every lot's lines to stand in for the weight priced" {
+  gross = MixUp { change: :basis(:gross), cause: :trade_practice }
+  readings = lots_as_ours() + [reads(:ounces, "80.167")]
+  whole = Inquiry { ..billed(1, readings: readings), missing: [:priced_weight] }
+  expect is_shown(whole, [gross], gross)
+  for unread in readings {
+    inquiry = Inquiry { ..whole, readings: readings.filter(it => it != unread) }
+    expect not is_shown(inquiry, [gross], gross)
+  }
+}
