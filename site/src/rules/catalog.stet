@@ -59,7 +59,11 @@ fn miscopied(figure: Figure, places: Int, change_for: fn(Figure) -> Change?) -> 
 
 fn of_each_lot(lots: Lots) -> List<MixUp> {
   var all = List<MixUp>()
-  for at, lot in lots { all += of_weight(at, lot.weight) + of_purity(at, lot.purity) }
+  for at, lot in lots {
+    if lots.size > 1 { all += because(:trade_practice, [:left_out(at)]) }
+    all += of_weight(at, lot.weight) + of_purity(at, lot.purity)
+  }
+
   all
 }
 

@@ -57,7 +57,7 @@ pub fn witnesses(inquiry: Inquiry, mix_up: MixUp) -> List<Line> {
 // weight priced, if the ounces are there.
 fn is_read_through(inquiry: Inquiry) -> Bool {
   claim result == every line: Line {
-    if line.applies_to(inquiry.ours) and inquiry.reading_of(line) is none {
+    if inquiry.may_have(line) and inquiry.reading_of(line) is none {
       (line == :sum and inquiry.missing.has(:sum))
         or (line == :priced_weight and inquiry.skips_priced_weight())
     }

@@ -6,6 +6,7 @@ import ./findings { Findings }
 import ./mix_ups { Change, MixUp }
 import ./paperwork { Inquiry, Reading }
 import ./parcels { lot, reads, three_lots }
+import ./questions
 import ./search { Explanation }
 import ./worksheet { Sum, Worksheet }
 
@@ -59,4 +60,31 @@ test "it takes every lot's lines to stand in for the weight priced" {
     inquiry = Inquiry { ..whole, readings: readings.filter(it => it != unread) }
     expect not is_shown(inquiry, [gross], gross)
   }
+}
+
+test "a lot is confirmed as left out only when she says that they don't list it" {
+  inquiry = billed(884_053.83)
+  found = Findings(inquiry).leading
+  expect changes(found) == [:left_out(2)] and amounts(inquiry, found) == [-146_233]
+  expect Findings(Inquiry { ..inquiry, missing: [:weight(2), :purity(2)] }).leading == found
+  expect not found.is_confirmed
+  expect Findings(Inquiry { ..inquiry, readings: [Reading.unlisted(2)] }).leading
+    == Explanation { ..found, is_confirmed: true }
+}
+
+test "either figure of a lot on their paperwork drops leaving it out" {
+  for reading in [reads(:weight(2), "412.83"), reads(:purity(2), "750")] {
+    standing = Findings(billed(884_053.83, readings: [reading])).standing
+    expect not standing.any(found => changes(found).has(:left_out(2)))
+  }
+}
+
+test "the purity of a lot that they don't list is neither asked for nor needed" {
+  readings = lots_as_ours().filter(it => it.line.lot() != 2)
+    + [Reading.unlisted(2), reads(:priced_weight, "1,684.81")]
+  inquiry = billed(1, readings: readings)
+  found = Findings(inquiry).leading
+  expect changes(found) == [:left_out(2), :basis(:purity_twice)]
+  expect found.mix_ups.all(it => is_shown(inquiry, found.mix_ups, it))
+  expect not questions.is_open(inquiry, :purity(2))
 }

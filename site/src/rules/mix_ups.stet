@@ -9,6 +9,7 @@ import ./worksheet {
 // What their worksheet has in place of ours.
 pub type Change =
   | weight(LotAt, Mass)
+  | left_out(LotAt)
   | purity(LotAt, Purity)
   | basis(Basis)
   | stated_weight(Mass)
@@ -43,7 +44,7 @@ pub data MixUp { change: Change, cause: Cause }
 // The line of their paperwork on which the mix-up would first show.
 pub fn MixUp.line(self) -> Line {
   match @change {
-    :weight(lot, _) => :weight(lot)
+    :weight(lot, _) | :left_out(lot) => :weight(lot)
     :purity(lot, _) => :purity(lot)
     :basis(_) | :stated_weight(_) => :priced_weight
     :conversion(_) | :stated_ounces(_) => :ounces
@@ -65,6 +66,7 @@ pub fn MixUp.judged_by(self, inquiry: Inquiry) -> Line {
 fn Change.in_lot(self, at: Int, lot: Lot) -> Lot {
   match self {
     :weight(which, weight) if which == at => Lot { ..lot, weight }
+    :left_out(which) if which == at => Lot { ..lot, weight: Mass { ..lot.weight, amount: 0 } }
     :purity(which, purity) if which == at => Lot { ..lot, purity }
     else => lot
   }
@@ -72,7 +74,7 @@ fn Change.in_lot(self, at: Int, lot: Lot) -> Lot {
 
 pub fn changed(sheet: Worksheet, change: Change) -> Worksheet {
   match change {
-    :weight(_, _) | :purity(_, _) => {
+    :weight(_, _) | :left_out(_) | :purity(_, _) => {
       lots = List.filled_by(sheet.lots.size, at => change.in_lot(at, sheet.lots[at]))
       Worksheet { ..sheet, lots }
     }
@@ -105,6 +107,7 @@ pub fn change_to(reading: Reading, their_total: Sum) -> Change? {
   figure = reading.written.figure
   amount = Money.from_decimal(figure, :half_up)
   match reading.line {
+    :weight(lot) if reading.is_unlisted() => :left_out(lot)
     :weight(lot) => :weight(lot, Mass { amount: try Weight.of(figure), unit: reading.unit })
     :purity(lot) => :purity(lot, try Purity.of(figure))
     :priced_weight => :stated_weight(Mass { amount: try Weight.of(figure), unit: reading.unit })

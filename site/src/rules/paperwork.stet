@@ -79,6 +79,13 @@ pub fn Line.applies_to(self, sheet: Worksheet) -> Bool {
 // A figure that the clerk has confirmed from their paperwork. Only a weight uses `unit`.
 pub data Reading { line: Line, written: Written, unit: Unit = :gram }
 
+// "They don't list this lot" is a gross weight of exactly nothing, which can't be typed.
+pub fn Reading.unlisted(lot: LotAt) -> Reading {
+  Reading { line: :weight(lot), written: Written { figure: 0, places: figures.most_places } }
+}
+
+pub fn Reading.is_unlisted(self) -> Bool { @line is :weight(lot) and self == Reading.unlisted(lot) }
+
 // Everything that's known about one gap. `missing` has the lines that aren't on their paperwork.
 pub data Inquiry {
   ours: Worksheet,
@@ -91,11 +98,16 @@ pub data Inquiry {
 
 pub fn Inquiry.gap(self) -> Money { @their_total - @ours.total() }
 
-// The lines that their paperwork may have, from the top.
-pub fn Inquiry.lines(self) -> List<Line> {
-  claim every line: Line { result.has(line) == line.applies_to(@ours) }
+// Whether their paperwork may have the line. A lot that they don't list has no purity.
+pub fn Inquiry.may_have(self, line: Line) -> Bool {
+  line.applies_to(@ours) and not (line is :purity(lot) and @readings.has(Reading.unlisted(lot)))
+}
 
-  all_lines.filter(line => line.applies_to(@ours))
+// The lines that it may have, from the top.
+pub fn Inquiry.lines(self) -> List<Line> {
+  claim every line: Line { result.has(line) == @may_have(line) }
+
+  all_lines.filter(line => @may_have(line))
 }
 
 // Every lot's gross weight and purity.
@@ -126,7 +138,7 @@ pub fn as_figure(amount: Money) -> Figure {
 pub fn Inquiry.figure_on(self, sheet: Worksheet, line: Line, unit: Unit) -> Figure {
   match line {
     :weight(lot) => if lot < sheet.lots.size { sheet.lots[lot].weight.in_unit(unit) } else { 0 }
-    :purity(lot) => if lot < sheet.lots.size { sheet.lots[lot].purity } else { 0 }
+    :purity(lot) => if sheet.lists(lot) { sheet.lots[lot].purity } else { 0 }
     :priced_weight => sheet.priced_in(unit)
     :ounces => sheet.ounces()
     :price => sheet.price

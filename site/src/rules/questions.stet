@@ -23,9 +23,7 @@ pub fn separation(inquiry: Inquiry, standing: [Explanation], line: Line) -> Int 
 }
 
 pub fn is_open(inquiry: Inquiry, line: Line) -> Bool {
-  line.applies_to(inquiry.ours)
-    and inquiry.reading_of(line) is none
-    and not inquiry.missing.has(line)
+  inquiry.may_have(line) and inquiry.reading_of(line) is none and not inquiry.missing.has(line)
 }
 
 // Whether the likeliest explanation can't be confirmed without the line.
@@ -51,6 +49,7 @@ pub fn best_line(inquiry: Inquiry, standing: [Explanation]) -> Line? {
     (every reading in inquiry.readings { reading.line != best })
       and not inquiry.missing.has(best)
       and best.applies_to(inquiry.ours)
+      and not (best is :purity(lot) and inquiry.readings.has(Reading.unlisted(lot)))
   }
 
   open = inquiry.lines().filter(line => is_open(inquiry, line))

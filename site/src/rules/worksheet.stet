@@ -74,6 +74,10 @@ pub data Worksheet {
   slip: Sum = 0,
 }
 
+pub fn Worksheet.lists(self, lot: LotAt) -> Bool {
+  lot < @lots.size and (@lots.size == 1 or @lots[lot].weight.amount != 0)
+}
+
 pub fn Terms.is_by_the_ounce(self) -> Bool { self != :grams_in_dirhams }
 
 pub fn Terms.has_exchange(self) -> Bool { self == :ounces_in_dirhams }

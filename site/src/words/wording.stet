@@ -4,7 +4,7 @@ import ../rules/figures { Figure, Money, show }
 import ../rules/mix_ups { MixUp }
 import ../rules/paperwork { Heading, Inquiry, Line, Reading }
 import ../rules/search { Explanation }
-import ../rules/worksheet { Basis, Conversion, Mass, Terms, Worksheet }
+import ../rules/worksheet { Basis, Conversion, Lot, Mass, Terms, Worksheet }
 
 pub fn money(amount: Money, terms: Terms) -> Text {
   "{terms.currency} {figures.show_money(amount)}"
@@ -18,6 +18,8 @@ table small_change(terms: Terms) -> Str {
 pub fn mass(weight: Mass) -> Text {
   "{show(weight.amount, weight.unit.places)} {weight.unit.symbol}"
 }
+
+pub fn lot_figures(lot: Lot) -> Text { "{mass(lot.weight)} at {show(lot.purity, 1)} fine" }
 
 // The unit of a line that isn't a weight.
 pub fn unit_of(heading: Heading, terms: Terms) -> Text {
@@ -46,6 +48,7 @@ fn with_unit(number: Str, heading: Heading, terms: Terms) -> Text {
 }
 
 pub fn reading(it: Reading, terms: Terms) -> Text {
+  if it.is_unlisted() { return "not listed" }
   if it.line.is_weight() {
     return "{show(it.written.figure, it.written.places)} {it.unit.symbol}"
   }
@@ -130,6 +133,7 @@ pub spec fn gives_no_cause(text: Str, mix_up: MixUp, inquiry: Inquiry) -> Bool {
 fn title(mix_up: MixUp, ours: Worksheet) -> Text {
   name = name_of(mix_up.line())
   match (mix_up.change, mix_up.cause) {
+    (:left_out(lot), _) => "Lot {lot + 1} left out"
     (:slip(_), :transposed) => "Digits transposed in the total"
     (:slip(_), :lost_fils) => "The {small_change(ours.terms)} left off the total"
     (:slip(_), _) => "A total that isn't the sum of its lines"
@@ -189,6 +193,7 @@ pub fn theirs(mix_up: MixUp, inquiry: Inquiry) -> Text {
   terms = inquiry.ours.terms
   match mix_up.change {
     :weight(_, weight) | :stated_weight(weight) => mass(weight)
+    :left_out(_) => "not listed"
     :basis(it) => basis(it)
     :conversion(it) => conversion(it)
     :price(price) => price_of(mix_up, price, inquiry.ours)
@@ -207,6 +212,7 @@ pub fn detail(mix_up: MixUp, inquiry: Inquiry, steps: [MixUp]) -> Text {
   before = mix_ups.applied(ours, steps.filter(step => step.line().position() < line.position()))
   own: Text = match mix_up.change {
     :weight(lot, _) => mass(ours.lots[lot].weight)
+    :left_out(at) => return "{theirs(mix_up, inquiry)}, where we have {lot_figures(ours.lots[at])}"
     :basis(_) => basis(ours.basis)
     :stated_weight(Mass { amount, unit }) =>
       "{show(told_apart(before.priced_in(unit), amount, unit.places + 1), 0)} {unit.symbol}"
