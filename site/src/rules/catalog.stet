@@ -1,6 +1,6 @@
 // The ordinary misunderstandings that are worth trying on a parcel.
 import ./figures { Figure, Money }
-import ./mix_ups { Cause, Change, MixUp, change_to }
+import ./mix_ups { Cause, Change, LotPurity, MixUp, change_to }
 import ./paperwork { Inquiry, Line, as_figure }
 import ./worksheet {
   Basis, Conversion, LotAt, Lots, Mass, Percent, Premium, Price, Purity, Rate, Sum, Unit, Weight,
@@ -20,7 +20,9 @@ pub fn mix_ups_for(inquiry: Inquiry) -> List<MixUp> {
   claim is_in_order(result)
 
   ours = inquiry.ours
-  all = of_each_lot(ours.lots)
+  all = of_unit(ours.lots)
+    + between_lots(ours.lots)
+    + of_each_lot(ours.lots)
     + of_method()
     + of_price(inquiry)
     + of_extras(ours)
@@ -57,6 +59,41 @@ fn miscopied(figure: Figure, places: Int, change_for: fn(Figure) -> Change?) -> 
     + because(:decimal_point, shifted.filter_map(change_for))
 }
 
+// A mistaken unit goes for all the lots at once.
+fn of_unit(lots: Lots) -> List<MixUp> {
+  because(:wrong_unit, Unit.all.map(unit => {
+    weights = lots.map(lot => Mass { ..lot.weight, unit })
+    if weights is [only] { Change.weight(0, only) } else { Change.weights(weights) }
+  }))
+}
+
+// The whole parcel at one lot's purity, and two lots' purities swapped.
+fn between_lots(lots: Lots) -> List<MixUp> {
+  ours = lots.map(lot => lot.purity)
+  var swaps = List<Change>()
+  for first in 0..ours.size {
+    for second in first + 1..ours.size {
+      var theirs = copy ours
+      theirs.swap(first, second)
+      swaps.push(to_purities(ours, theirs) else continue)
+    }
+  }
+
+  because(:one_purity, ours.filter_map(one => to_purities(ours, List.filled(ours.size, one))))
+    + because(:swapped, swaps)
+}
+
+fn to_purities(ours: [Purity], theirs: [Purity]) -> Change? {
+  differing = List
+    .filled_by(ours.size, lot => LotPurity { lot, purity: theirs[lot] })
+    .filter(it => it.purity != ours[it.lot])
+  match differing {
+    [] => none
+    [only] => :purity(only.lot, only.purity)
+    else => :purities(differing)
+  }
+}
+
 fn of_each_lot(lots: Lots) -> List<MixUp> {
   var all = List<MixUp>()
   for at, lot in lots {
@@ -68,10 +105,9 @@ fn of_each_lot(lots: Lots) -> List<MixUp> {
 }
 
 fn of_weight(lot: LotAt, weight: Mass) -> List<MixUp> {
-  because(:wrong_unit, Unit.all.map(unit => Change.weight(lot, Mass { ..weight, unit })))
-    + miscopied(weight.amount, weight.unit.places, figure => {
-      Change.weight(lot, Mass { ..weight, amount: try Weight.of(figure) })
-    })
+  miscopied(weight.amount, weight.unit.places, figure => {
+    Change.weight(lot, Mass { ..weight, amount: try Weight.of(figure) })
+  })
 }
 
 fn of_purity(lot: LotAt, ours: Purity) -> List<MixUp> {

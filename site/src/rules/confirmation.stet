@@ -80,11 +80,19 @@ fn without(inquiry: Inquiry, mix_ups: [MixUp], mix_up: MixUp) -> Worksheet {
   }))
 }
 
-// Whether their paperwork shows one of the mix-ups, so that it can be put to them as a fact. To
-// agree with it isn't enough, since a rounded figure agrees with many things. Its line has to rule
-// out the explanation without it, and each of its rivals. What's too fine for the line to show is
-// left to their total, but only once every line has been read.
+// Whether their paperwork shows one of the mix-ups, so that it can be put to them as a fact. Each
+// figure that it changes has to be shown by its own line.
 pub fn is_shown(inquiry: Inquiry, mix_ups: [MixUp], mix_up: MixUp) -> Bool {
+  parts = mix_up.parts(inquiry)
+  all_parts = mix_ups.flat_map(it => it.parts(inquiry))
+  not parts.is_empty() and parts.all(part => is_figure_shown(inquiry, all_parts, part))
+}
+
+// Whether their paperwork shows one of the mix-ups, which are each in one figure. To agree with it
+// isn't enough, since a rounded figure agrees with many things. Its line has to rule out the
+// explanation without it, and each of its rivals. What's too fine for the line to show is left to
+// their total, but only once every line has been read.
+fn is_figure_shown(inquiry: Inquiry, mix_ups: [MixUp], mix_up: MixUp) -> Bool {
   spec plain = without(inquiry, mix_ups, mix_up)
   spec made = changed(plain, mix_up.change)
   spec is_settled = is_read_through(inquiry) and explains(inquiry, made)

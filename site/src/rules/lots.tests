@@ -3,7 +3,7 @@ import ./bridge { Bridge }
 import ./confirmation { is_shown }
 import ./figures { Money }
 import ./findings { Findings }
-import ./mix_ups { Change, MixUp }
+import ./mix_ups { Cause, Change, MixUp }
 import ./paperwork { Inquiry, Reading }
 import ./parcels { lot, reads, three_lots }
 import ./questions
@@ -15,6 +15,8 @@ fn billed(their_total: Sum, readings: List<Reading> = []) -> Inquiry {
 }
 
 fn changes(found: Explanation) -> List<Change> { found.mix_ups.map(mix_up => mix_up.change) }
+
+fn causes(found: Explanation) -> List<Cause> { found.mix_ups.map(mix_up => mix_up.cause) }
 
 fn amounts(inquiry: Inquiry, found: Explanation) -> List<Money> {
   Bridge(inquiry, found.mix_ups).steps.map(step => step.amount)
@@ -87,4 +89,55 @@ test "the purity of a lot that they don't list is neither asked for nor needed" 
   expect changes(found) == [:left_out(2), :basis(:purity_twice)]
   expect found.mix_ups.all(it => is_shown(inquiry, found.mix_ups, it))
   expect not questions.is_open(inquiry, :purity(2))
+}
+
+test "a swap is one step, which is confirmed once both purities have been read" {
+  var inquiry = billed(1_022_149.66)
+  for reading in [reads(:purity(0), "875"), reads(:purity(1), "916")] {
+    found = Findings(inquiry).leading
+    expect causes(found) == [:swapped] and amounts(inquiry, found) == [-8137.17]
+    expect not found.is_confirmed
+    inquiry.readings.push(reading)
+  }
+
+  // With the price unread, a fitted one can still make up for a third purity.
+  expect Findings(inquiry).standing.map(it => (causes(it), it.is_confirmed))
+    == [([:swapped], true), ([:one_purity, :trade_practice, :fitted_price], false)]
+}
+
+// Two figures from their paperwork are likelier than a swap, but they're two steps.
+test "a swap of assays is listed once, in one step" {
+  ours = Worksheet { ..three_lots(), lots: [lot(1000, 912.4), lot(500, 871.5)] }
+  readings: List<Reading> = [reads(:purity(0), "871.5"), reads(:purity(1), "912.4")]
+  findings = Findings(Inquiry { ours, their_total: 627_065.36, readings })
+  expect findings.standing.map(causes) == [[:swapped]] and findings.verdict == :confirmed
+}
+
+test "a swap is one step of a bridge that only follows their paperwork, once both are read" {
+  one = billed(1, readings: [reads(:purity(0), "875")])
+  expect changes(Findings(one).leading) == [:purity(0, 875)]
+  both = billed(1, readings: one.readings + [reads(:purity(1), "916"), reads(:purity(2), "740")])
+  expect causes(Findings(both).leading) == [:swapped, :on_paper]
+}
+
+test "a mistaken unit is one step for all the lots, and needs every lot's weight" {
+  var inquiry = billed(12_017_063.40)
+  for at, text in ["1,250.43", "830.21", "412.83"] {
+    expect causes(Findings(inquiry).leading) == [:wrong_unit]
+    expect Findings(inquiry).verdict == :possible
+    inquiry.readings.push(reads(:weight(at), text, unit: :tola))
+  }
+
+  expect Findings(inquiry).standing.map(it => (causes(it), it.is_confirmed))
+    == [([:wrong_unit], true)]
+}
+
+test "one purity for all is confirmed without that of a lot that they don't list" {
+  ours = Worksheet { ..three_lots(), lots: three_lots().lots + [lot(97.15, 585)] }
+  readings: List<Reading> = [
+    Reading.unlisted(1), reads(:purity(2), "916"), reads(:purity(3), "916"),
+  ]
+  found = Findings(Inquiry { ours, their_total: 761_591.62, readings }).leading
+  expect found.is_confirmed and found.mix_ups.size == 2
+  expect changes(found)[0] == :left_out(1) and causes(found)[1] == :one_purity
 }

@@ -1,4 +1,4 @@
-// A mix-up is one line on which their worksheet may differ from ours. It doesn't say who is right.
+// A mix-up is one way in which their worksheet may differ from ours. It doesn't say who is right.
 import ./figures { Money }
 import ./paperwork { Inquiry, Line, Reading }
 import ./worksheet {
@@ -6,11 +6,19 @@ import ./worksheet {
   Worksheet,
 }
 
+pub data LotPurity { lot: LotAt, purity: Purity }
+
+// These are in lot order. Weights has every lot's, and Purities just those that change.
+pub type Weights = List<Mass> where 2 <= it.size <= worksheet.most_lots
+pub type Purities = List<LotPurity> where it.size >= 2
+
 // What their worksheet has in place of ours.
 pub type Change =
   | weight(LotAt, Mass)
+  | weights(Weights)
   | left_out(LotAt)
   | purity(LotAt, Purity)
+  | purities(Purities)
   | basis(Basis)
   | stated_weight(Mass)
   | conversion(Conversion)
@@ -31,6 +39,8 @@ pub table Cause  | rarity: Int {
   day_after      | 2
   trade_practice | 3
   lost_fils      | 3
+  one_purity     | 3
+  swapped        | 4
   transposed     | 4
   wrong_unit     | 4
   rounding       | 4
@@ -45,7 +55,9 @@ pub data MixUp { change: Change, cause: Cause }
 pub fn MixUp.line(self) -> Line {
   match @change {
     :weight(lot, _) | :left_out(lot) => :weight(lot)
+    :weights(_) => :weight(0)
     :purity(lot, _) => :purity(lot)
+    :purities(all) => :purity(all[0].lot)
     :basis(_) | :stated_weight(_) => :priced_weight
     :conversion(_) | :stated_ounces(_) => :ounces
     :price(_) => :price
@@ -57,6 +69,39 @@ pub fn MixUp.line(self) -> Line {
   }
 }
 
+// Whether the mix-up is in the line's own figure, and not just in one that it's worked out from.
+pub fn MixUp.touches(self, line: Line) -> Bool {
+  match (@change, line) {
+    (:weights(all), :weight(lot)) => lot < all.size
+    (:purities(all), :purity(lot)) => all.any(it => it.lot == lot)
+    else => line == @line()
+  }
+}
+
+// Whether the mix-up starts further down the page than `earlier`, and changes none of its figures.
+pub fn MixUp.can_follow(self, earlier: MixUp) -> Bool {
+  claim result
+    == (earlier.line().position() < @line().position()
+      and every line: Line { not (@touches(line) and earlier.touches(line)) })
+
+  earlier.line().position() < @line().position() and match @change {
+    :purities(all) => not all.any(it => earlier.touches(:purity(it.lot)))
+    else => not earlier.touches(@line())
+  }
+}
+
+// The mix-up a figure at a time, without the purity of any lot that they don't list.
+pub fn MixUp.parts(self, inquiry: Inquiry) -> List<MixUp> {
+  changes: List<Change> = match @change {
+    :weights(all) => List.filled_by(all.size, lot => Change.weight(lot, all[lot]))
+    :purities(all) => all.filter(it => inquiry.may_have(:purity(it.lot)))
+      .map(it => Change.purity(it.lot, it.purity))
+    else => return [self]
+  }
+
+  changes.map(change => MixUp { change, cause: @cause })
+}
+
 // The line that the mix-up is judged by, which is its own unless their paperwork skips that.
 pub fn MixUp.judged_by(self, inquiry: Inquiry) -> Line {
   if @line() == :priced_weight and inquiry.skips_priced_weight() { :ounces } else { @line() }
@@ -66,15 +111,17 @@ pub fn MixUp.judged_by(self, inquiry: Inquiry) -> Line {
 fn Change.in_lot(self, at: Int, lot: Lot) -> Lot {
   match self {
     :weight(which, weight) if which == at => Lot { ..lot, weight }
+    :weights(all) if 0 <= at < all.size => Lot { ..lot, weight: all[at] }
     :left_out(which) if which == at => Lot { ..lot, weight: Mass { ..lot.weight, amount: 0 } }
     :purity(which, purity) if which == at => Lot { ..lot, purity }
+    :purities(all) if all.first_where(it => it.lot == at) is some(it) => Lot { ..lot, purity: it.purity }
     else => lot
   }
 }
 
 pub fn changed(sheet: Worksheet, change: Change) -> Worksheet {
   match change {
-    :weight(_, _) | :left_out(_) | :purity(_, _) => {
+    :weight(_, _) | :weights(_) | :left_out(_) | :purity(_, _) | :purities(_) => {
       lots = List.filled_by(sheet.lots.size, at => change.in_lot(at, sheet.lots[at]))
       Worksheet { ..sheet, lots }
     }

@@ -36,7 +36,8 @@ pub fn differences(inquiry: Inquiry) -> List<MixUp> {
 
 // Goes down their lines, and makes each change that one calls for. `rounded_line` is taken just as
 // it's printed, even if it agrees already.
-fn follow(inquiry: Inquiry, known: [MixUp], rounded_line: Line?) -> List<MixUp> {
+fn follow(inquiry: Inquiry, all_known: [MixUp], rounded_line: Line?) -> List<MixUp> {
+  known = all_known.filter(mix_up => mix_up.change is not :weights(_) | :purities(_))
   var shown = List<MixUp>()
   for line in inquiry.lines() {
     reading = inquiry.reading_of(line) else continue
@@ -54,7 +55,21 @@ fn follow(inquiry: Inquiry, known: [MixUp], rounded_line: Line?) -> List<MixUp> 
     }
   }
 
-  shown
+  gathered(inquiry, all_known, shown)
+}
+
+// A mix-up in several lots is one step, so it takes the place of its figures if they're all there.
+// The widest goes first.
+fn gathered(inquiry: Inquiry, known: [MixUp], take steps: List<MixUp>) -> List<MixUp> {
+  for wide in known.sorted_by(mix_up => -mix_up.parts(inquiry).size) {
+    parts = wide.parts(inquiry).map(part => part.change)
+    found = steps.filter(step => parts.has(step.change) and step.cause != :as_printed)
+    if parts.size < 2 or found.size < parts.size { continue }
+    steps = steps.map(step => if step == found[0] { wide } else { step })
+    steps.retain(step => not found.has(step))
+  }
+
+  steps
 }
 
 // The mix-up that a reading calls for in `sheet`. That's a well-known one if the reading singles it

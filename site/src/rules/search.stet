@@ -83,8 +83,8 @@ fn ranked(inquiry: Inquiry, matches: [List<MixUp>]) -> List<Explanation> {
   matches.map(mix_ups => assess(inquiry, mix_ups)).sorted_by(found => not found.is_confirmed)
 }
 
-// Up to three mix-ups from the catalog, in the order of their lines, and at most one to a line. The
-// last may be the fils that were left off what the others come to.
+// Up to three mix-ups from the catalog, in the order of their lines, and at most one to a figure.
+// The last may be the fils that were left off what the others come to.
 pub spec fn is_ordinary(inquiry: Inquiry, mix_ups: [MixUp]) -> Bool {
   mix_ups.size <= 3 and goes_down_the_page(mix_ups) and every at in 0..mix_ups.size {
     catalog.mix_ups_for(inquiry).has(mix_ups[at]) or loses_fils_at(inquiry, mix_ups, at)
@@ -99,9 +99,7 @@ spec fn loses_fils_at(inquiry: Inquiry, mix_ups: [MixUp], at: Int) -> Bool {
 
 spec fn goes_down_the_page(mix_ups: [MixUp]) -> Bool {
   every later in 0..mix_ups.size {
-    every earlier in 0..later {
-      mix_ups[earlier].line().position() < mix_ups[later].line().position()
-    }
+    every earlier in 0..later { mix_ups[later].can_follow(mix_ups[earlier]) }
   }
 }
 
@@ -124,7 +122,7 @@ pub fn assess(inquiry: Inquiry, mix_ups: [MixUp]) -> Explanation {
 }
 
 // The matches that have nothing spare in them, and of those that would look alike on paper, only
-// the likeliest.
+// the shortest and likeliest.
 fn simplest_matches(inquiry: Inquiry) -> List<List<MixUp>> {
   claim every mix_ups in result { mix_ups.size <= 3 }
   claim every mix_ups in result { explains(inquiry, applied(inquiry.ours, mix_ups)) }
@@ -200,7 +198,7 @@ fn with_nothing_spare(matches: [List<MixUp>]) -> List<List<MixUp>> {
   simplest
 }
 
-// Of the matches that would print the same figures, keeps the first.
+// Of the matches that would print the same figures, keeps the first that has the fewest steps.
 fn unalike(inquiry: Inquiry, matches: [List<MixUp>]) -> List<List<MixUp>> {
   claim every kept in result { matches.has(kept) }
   claim every mix_ups in matches {
@@ -211,7 +209,9 @@ fn unalike(inquiry: Inquiry, matches: [List<MixUp>]) -> List<List<MixUp>> {
   for mix_ups in matches {
     invariant every paper, kept in papers { matches.has(kept) and paper_of(inquiry, kept) == paper }
 
-    _ = papers.get_or_insert(paper_of(inquiry, mix_ups), copy mix_ups)
+    paper = paper_of(inquiry, mix_ups)
+    if papers.get(paper) is some(kept) and kept.size <= mix_ups.size { continue }
+    papers[paper] = mix_ups
   }
 
   papers.values()
@@ -230,10 +230,11 @@ fn is_within(part: [MixUp], whole: [MixUp]) -> Bool {
 // No other mix-up can rescue one that contradicts a figure which is simply given on their
 // paperwork. With no slip, though, the sum may agree once the other lines come to it.
 fn is_hopeless(inquiry: Inquiry, mix_up: MixUp) -> Bool {
-  reading = inquiry.reading_of(mix_up.line()) else return false
-  not reading.line.is_worked_out()
-    and mix_up.change != :slip(0)
-    and inquiry.contradicts(changed(inquiry.ours, mix_up.change), reading)
+  mix_up.change != :slip(0) and inquiry.readings.any(reading => {
+    mix_up.touches(reading.line)
+      and not reading.line.is_worked_out()
+      and inquiry.contradicts(changed(inquiry.ours, mix_up.change), reading)
+  })
 }
 
 // No mix-up is undone by those on the lines below it.
@@ -268,7 +269,7 @@ fn paper_of(inquiry: Inquiry, mix_ups: [MixUp]) -> List<Figure> {
 }
 
 // Adds to `matches` each match that begins with `chosen` and goes on with some of `options`, at
-// most one to a line. `sheet` is our worksheet with `chosen` made in it.
+// most one to a figure. `sheet` is our worksheet with `chosen` made in it.
 fn extend(
   inquiry: Inquiry,
   sheet: Worksheet,
@@ -302,6 +303,7 @@ fn extend(
       }
     }
 
+    if not chosen.all(earlier => mix_up.can_follow(earlier)) { continue }
     later = options.partition_point(other => other.line().position() <= mix_up.line().position())
     extend(
       inquiry,

@@ -148,7 +148,7 @@ fn Dispute.is_true(self, mix_up: MixUp) -> Bool {
   printed = @lines.first_where(it => it.line == line) else return false
   match mix_up.change {
     :weight(_, weight) => weight.in_unit(:gram) == sheet.lots[0].weight.in_unit(:gram)
-    :left_out(_) => false
+    :weights(_) | :left_out(_) | :purities(_) => false
     :purity(_, purity) => purity == sheet.lots[0].purity
     :basis(basis) => basis == sheet.basis or (basis, sheet.basis) == (:pure, :pure_rounded)
     :stated_weight(weight) => (weight.amount, weight.unit) == (printed.written.figure, printed.unit)
