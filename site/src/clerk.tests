@@ -40,7 +40,8 @@ const kilobar_lines: List<Text> = [
 pub fn answer_all(tab: BrowserTab, theirs: [(Line, Str)], missing: List<Line> = []) {
   loop {
     asked = question(tab)
-    line = parcels.one_lot_lines.first_where(it => asking.question(it) == asked) else return
+    line = parcels.one_lot_lines.first_where(it => asking.question(it, parcels.kilobar()) == asked)
+      else return
     if missing.has(line) {
       tab.click("It isn't there")
     } else {

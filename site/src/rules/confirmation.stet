@@ -23,8 +23,8 @@ pub fn explains(inquiry: Inquiry, sheet: Worksheet) -> Bool {
   inquiry.is_matched_by(sheet) and inquiry.allows(sheet)
 }
 
-// The lines that have to be seen to confirm a mix-up. A figure that's worked out says nothing about
-// how it was worked out, until the figures that went into it have been seen too.
+// The lines that have to be seen to confirm a mix-up in one figure. A figure that's worked out says
+// nothing about how it was worked out, until the figures that went into it have been seen too.
 pub fn witnesses(inquiry: Inquiry, mix_up: MixUp) -> List<Line> {
   spec is_skipped = inquiry.skips_priced_weight()
   claim result.has(mix_up.judged_by(inquiry))

@@ -94,7 +94,8 @@ pub fn MixUp.can_follow(self, earlier: MixUp) -> Bool {
 pub fn MixUp.parts(self, inquiry: Inquiry) -> List<MixUp> {
   changes: List<Change> = match @change {
     :weights(all) => List.filled_by(all.size, lot => Change.weight(lot, all[lot]))
-    :purities(all) => all.filter(it => inquiry.may_have(:purity(it.lot)))
+    :purities(all) => all
+      .filter(it => inquiry.may_have(:purity(it.lot)))
       .map(it => Change.purity(it.lot, it.purity))
     else => return [self]
   }
@@ -114,12 +115,15 @@ fn Change.in_lot(self, at: Int, lot: Lot) -> Lot {
     :weights(all) if 0 <= at < all.size => Lot { ..lot, weight: all[at] }
     :left_out(which) if which == at => Lot { ..lot, weight: Mass { ..lot.weight, amount: 0 } }
     :purity(which, purity) if which == at => Lot { ..lot, purity }
-    :purities(all) if all.first_where(it => it.lot == at) is some(it) => Lot { ..lot, purity: it.purity }
+    :purities(all) if all.first_where(it => it.lot == at) is some(it) => Lot {
+      ..lot,
+      purity: it.purity,
+    }
     else => lot
   }
 }
 
-pub fn changed(sheet: Worksheet, change: Change) -> Worksheet {
+pub fn changed(take sheet: Worksheet, change: Change) -> Worksheet {
   match change {
     :weight(_, _) | :weights(_) | :left_out(_) | :purity(_, _) | :purities(_) => {
       lots = List.filled_by(sheet.lots.size, at => change.in_lot(at, sheet.lots[at]))

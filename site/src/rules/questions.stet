@@ -29,7 +29,8 @@ pub fn is_open(inquiry: Inquiry, line: Line) -> Bool {
 // Whether the likeliest explanation can't be confirmed without the line.
 pub fn is_needed(inquiry: Inquiry, standing: [Explanation], line: Line) -> Bool {
   likeliest = standing.first() else return false
-  likeliest.mix_ups.any(mix_up => witnesses(inquiry, mix_up).has(line))
+  parts = likeliest.mix_ups.flat_map(mix_up => mix_up.parts(inquiry))
+  parts.any(part => witnesses(inquiry, part).has(line))
 }
 
 // Returns the open line that best separates the explanations. Of those that do equally well, it

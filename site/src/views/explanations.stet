@@ -85,7 +85,8 @@ view RuledOut(inquiry: Inquiry, dropped: List<Dropped>) {
       if is_first {
         <del><MixUps inquiry={inquiry} mix_ups={gone.mix_ups}/></del>
       } else {
-        "{gone.reading.line.heading().label} {wording.reading(gone.reading, inquiry.ours.terms)}"
+        label = wording.label_of(gone.reading.line, inquiry.ours.lots.size)
+        "{label} {wording.reading(gone.reading, inquiry.ours.terms)}"
       }
     }
   </Listing>
@@ -116,7 +117,9 @@ view MixUps(inquiry: Inquiry, mix_ups: [MixUp]) {
       name = wording.step_name(mix_up, inquiry, mix_ups)
       <span class="mix-up">
         {name.title}
-        if mix_up.change is not :basis(_) { " " <small>{wording.theirs(mix_up, inquiry)}</small> }
+        if mix_up.change is not :basis(_) {
+          " " <small>{wording.theirs(mix_up, inquiry, mix_ups)}</small>
+        }
         if name.guess != "" { <small class="guess">", {name.guess}"</small> }
       </span>
     }

@@ -48,7 +48,9 @@ pub view Interview(inquiry: Inquiry, findings: Findings) {
         <menus.Menu class="small ghost">
           view label() { <Icon name={icons.list_plus}/> "Give another line" }
           for line in @lines key line.position() {
-            <menus.MenuItem on.click={turn_to(line)}>{line.heading().label}</menus.MenuItem>
+            <menus.MenuItem on.click={turn_to(line)}>
+              {wording.label_of(line, inquiry.ours.lots.size)}
+            </menus.MenuItem>
           }
         </menus.Menu>
         if @asked != findings.next_line {
@@ -68,7 +70,7 @@ view Answers(inquiry: Inquiry, on.withdraw) {
     <ul class="answers" aria-label="Read from their paperwork">
       for (line, text) in @answers key line.position() {
         <li>
-          <span class="line">{line.heading().label}</span>
+          <span class="line">{wording.label_of(line, inquiry.ours.lots.size)}</span>
           <b>{text}</b>
           <span>
             if inquiry.reading_of(line) is some(reading) {
@@ -78,7 +80,7 @@ view Answers(inquiry: Inquiry, on.withdraw) {
           </span>
           <button
             class="icon ghost small"
-            aria-label="Take back the {wording.name_of(line)}"
+            aria-label="Take back the {wording.name_of(line, inquiry.ours.lots.size)}"
             on.click={
               desk.withdraw(line)
               on.withdraw()

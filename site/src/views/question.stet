@@ -32,7 +32,7 @@ pub view Question(inquiry: Inquiry, findings: Findings, line: Line, on.answer) {
 
   <form class="question" on.submit={submit()}>
     <div>
-      <h3 id="question" tabindex="-1">{asking.question(line)}</h3>
+      <h3 id="question" tabindex="-1">{asking.question(line, inquiry.ours)}</h3>
       <p class="reason muted">{asking.reason(inquiry, findings, line)}</p>
     </div>
     <div class="answer">

@@ -5,9 +5,20 @@ import ../rules/findings { Findings }
 import ../rules/paperwork { Inquiry, Line, comes_to }
 import ../rules/questions
 import ../rules/search { Explanation }
+import ../rules/worksheet { Worksheet }
 import ./wording
 
-pub table question(line: Line) -> Str {
+// A lot is named with our figures, so that she can find it on their invoice.
+pub fn question(line: Line, ours: Worksheet) -> Text {
+  if line.lot() is some(lot) and ours.lots.size > 1 {
+    figures = wording.lot_figures(ours.lots[lot])
+    return "For {wording.lot_numbers([lot])} (our {figures}), {wording.mid_sentence(plain_question(line))}"
+  }
+
+  plain_question(line)
+}
+
+table plain_question(line: Line) -> Str {
   :weight(_)     => "What gross weight does their paperwork show?"
   :purity(_)     => "What purity do they use?"
   :priced_weight => "What weight do they put the price on?"
@@ -93,15 +104,22 @@ pub fn conclusion(inquiry: Inquiry, findings: Findings) -> Text {
 fn cause(inquiry: Inquiry, found: Explanation) -> Text {
   built = Bridge(inquiry, found.mix_ups)
   if comes_to(built.ours, built.theirs) {
-    return "The totals agree, but the figures differ in {lines_of(built.steps)}."
+    return "The totals agree, but the figures differ in {lines_of(inquiry, built.steps)}."
   }
 
-  "The gap comes from {lines_of(built.steps.filter(step => step.amount != 0))}."
+  "The gap comes from {lines_of(inquiry, built.steps.filter(step => step.amount != 0))}."
 }
 
-fn lines_of(steps: [Step]) -> Text {
-  lines = paperwork.all_lines.filter(line => steps.any(step => step.mix_up.line() == line))
-  wording.list(lines.map(line => "the {wording.name_of(line)}"))
+fn lines_of(inquiry: Inquiry, steps: [Step]) -> Text {
+  var left_out = List<Text>(), lines = List<Line>()
+  for part in steps.flat_map(step => step.mix_up.parts(inquiry)) {
+    match part.change {
+      :left_out(lot) => left_out.push("{wording.lot_numbers([lot])} being left out")
+      else => lines.push(part.line())
+    }
+  }
+
+  wording.list(left_out + wording.names_of(lines, inquiry))
 }
 
 pub fn bridge_caption(inquiry: Inquiry, shown: Explanation) -> Str {

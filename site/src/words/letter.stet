@@ -41,7 +41,7 @@ fn comparison(inquiry: Inquiry) -> Text {
 fn working(ours: Worksheet) -> Text {
   terms = ours.terms
   var parts: List<Text> = [
-    "{wording.mass(ours.lots[0].weight)} at {wording.figure(:purity, ours.lots[0].purity, terms)}",
+    if ours.lots is [only] { wording.lot_figures(only) } else { "those lots" },
     "{wording.figure(:price, ours.price, terms)} on {wording.basis(ours.basis)}",
   ]
 
@@ -62,7 +62,14 @@ fn working(ours: Worksheet) -> Text {
   parts.push(
     if ours.vat == 0 { "no VAT" } else { "VAT at {wording.figure(:vat, ours.vat, terms)}" }
   )
-  "We worked from {wording.list(parts)}."
+  "{our_lots(ours)}We worked from {wording.list(parts)}."
+}
+
+// An only lot needs no paragraph of its own.
+fn our_lots(ours: Worksheet) -> Text {
+  if ours.lots.size == 1 { return "" }
+  rows = List.filled_by(ours.lots.size, at => "Lot {at + 1}: {wording.lot_figures(ours.lots[at])}")
+  "We have the parcel as {rows.size} lots:\n{rows.join("\n")}\n\n"
 }
 
 // The bridge, in words.
@@ -111,7 +118,7 @@ fn request(inquiry: Inquiry, shown: Explanation) -> Text {
     return "Could you send us the working behind your total?"
   }
 
-  wanted = lines_wanted(inquiry, shown).map(line => "the {wording.name_of(line)}")
+  wanted = wording.names_of(lines_wanted(inquiry, shown), inquiry)
   "Could you let us know {wording.list(wanted)} in your calculation?"
 }
 
@@ -119,11 +126,11 @@ fn request(inquiry: Inquiry, shown: Explanation) -> Text {
 // the line that it's judged by was too rough to tell, so we ask for it again.
 fn lines_wanted(inquiry: Inquiry, shown: Explanation) -> List<Line> {
   doubtful = shown.mix_ups.filter(it => not confirmation.is_shown(inquiry, shown.mix_ups, it))
-  wanted = doubtful.flat_map(mix_up => {
-    unread =
-      confirmation.witnesses(inquiry, mix_up).filter(line => inquiry.reading_of(line) is none)
-    if unread.is_empty() { [mix_up.judged_by(inquiry)] } else { unread }
+  doubtful.flat_map(mix_up => {
+    parts = mix_up.parts(inquiry)
+    unread = parts
+      .flat_map(part => confirmation.witnesses(inquiry, part))
+      .filter(line => inquiry.reading_of(line) is none)
+    if unread.is_empty() { parts.map(part => part.judged_by(inquiry)) } else { unread }
   })
-
-  inquiry.lines().filter(line => wanted.has(line))
 }

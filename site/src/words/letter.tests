@@ -147,3 +147,51 @@ test "the weight priced is asked for only if there are no ounces to stand in for
   inquiry.missing.push(:ounces)
   expect unsigned(inquiry).contains("let us know the weight priced in your calculation?")
 }
+
+fn on_three_lots(their_total: Sum, readings: List<paperwork.Reading> = []) -> Text {
+  unsigned(Inquiry { ours: parcels.three_lots(), their_total, readings })
+}
+
+test "the query lists our lots, and says which lot's figure it's asking for" {
+  expect on_three_lots(1_022_149.66, readings: [reads(:purity(0), "875")]).contains("""
+    We have the parcel as 3 lots:
+    Lot 1: 1,250.43 g at 916.0 fine
+    Lot 2: 830.21 g at 875.0 fine
+    Lot 3: 412.83 g at 750.0 fine
+
+    We worked from those lots, 4,000.00 USD/oz on the pure weight, an exchange rate of 3.6725 and no VAT.
+
+    One possibility, which fits the numbers but which we haven't confirmed, is this:
+    • Possibly purities of lots 1 and 2 swapped (lot 1 at 875.0 fine, where we use 916.0; lot 2 at 916.0 fine, where we use 875.0): AED −8,137.17
+    • Unexplained remainder: AED 0.00
+
+    Could you let us know the purity of lot 2 in your calculation?
+    """)
+  expect on_three_lots(1_022_149.66).contains("let us know the purities of lots 1 and 2 in your")
+}
+
+test "a lot that's left out is given with our figures" {
+  step = "ot 3 left out (not listed, where we have 412.83 g at 750.0 fine): AED −146,233.00"
+  expect on_three_lots(884_053.83).contains("• Possibly l{step}")
+  expect on_three_lots(884_053.83, readings: [paperwork.Reading.unlisted(2)]).contains("• L{step}")
+}
+
+test "the lots are said to be taken in another unit only if their paperwork has each in it" {
+  ours = Worksheet { ..kilobar(), lots: [lot(1, 916), lot(2, 750)] }
+  first = reads(:weight(0), "1", unit: :kilogram)
+  inquiry = Inquiry { ours, their_total: 900_000.10 }  // No combination gives this.
+  expect unsigned(Inquiry { ..inquiry, readings: [first, reads(:weight(1), "2", unit: :kilogram)] })
+    .contains(
+      "• Weights of lots 1 and 2 taken as kilograms (lot 1 at 1.000 kg, where we use 1.00 g;"
+    )
+  expect unsigned(Inquiry { ..inquiry, readings: [first, reads(:weight(1), "2,000")] })
+    .contains("• Different gross weights in lots 1 and 2, possibly taken as kilograms (")
+}
+
+test "one purity isn't called the whole parcel's if a lot has another" {
+  readings: List<paperwork.Reading> = [reads(:purity(1), "916"), reads(:purity(2), "916")]
+  expect on_three_lots(1, readings: readings)
+    .contains("• Different purities in lots 2 and 3, possibly one purity for the whole parcel (")
+  expect on_three_lots(1, readings: readings + [reads(:purity(0), "900")])
+    .contains("• Different purities in lots 2 and 3 (")
+}

@@ -4,7 +4,7 @@ import ../rules/figures { Figure, Money, show }
 import ../rules/mix_ups { MixUp }
 import ../rules/paperwork { Heading, Inquiry, Line, Reading }
 import ../rules/search { Explanation }
-import ../rules/worksheet { Basis, Conversion, Lot, Mass, Terms, Worksheet }
+import ../rules/worksheet { Basis, Conversion, Lot, LotAt, Mass, Terms, Worksheet }
 
 pub fn money(amount: Money, terms: Terms) -> Text {
   "{terms.currency} {figures.show_money(amount)}"
@@ -64,7 +64,33 @@ pub fn mid_sentence(label: Str) -> Text {
   "{first.lower_ascii()}{label[first.size..]}"
 }
 
-pub fn name_of(line: Line) -> Text { mid_sentence(line.heading().label) }
+// Lots are numbered from 1, as in "lot 2" or "lots 1 and 3".
+pub fn lot_numbers(lots: [LotAt]) -> Text {
+  "{if lots.size == 1 { "lot" } else { "lots" }} {list(lots.map(lot => "{lot + 1}"))}"
+}
+
+// An only lot has no number.
+pub fn label_of(line: Line, lot_count: Int) -> Text {
+  label = line.heading().label
+  if line.lot() is some(lot) and lot_count > 1 { "{label} of {lot_numbers([lot])}" } else { label }
+}
+
+pub fn name_of(line: Line, lot_count: Int) -> Text { mid_sentence(label_of(line, lot_count)) }
+
+// Names each of the lines once, from the top, with several lots' together.
+pub fn names_of(lines: [Line], inquiry: Inquiry) -> List<Text> {
+  ordered = inquiry.lines().filter(line => lines.has(line))
+  ordered.chunks_by(line => line.heading()).map(alike => match alike {
+    [only] => "the {name_of(only, inquiry.ours.lots.size)}"
+    else => "the {plural_of(alike[0])} of {lot_numbers(alike.filter_map(line => line.lot()))}"
+  })
+}
+
+fn plural_of(lot_line: Line) -> Str {
+  if lot_line.is_weight() { "gross weights" } else { "purities" }
+}
+
+fn lots_of(parts: [MixUp]) -> Text { lot_numbers(parts.filter_map(part => part.line().lot())) }
 
 pub fn list(items: [Text]) -> Text {
   if items.size < 2 { return items.join("") }
@@ -90,11 +116,17 @@ pub fn step_name(mix_up: MixUp, inquiry: Inquiry, steps: [MixUp]) -> Name {
 
   claim result.guess == "" or result.guess.starts_with("possibly ")
 
-  if is_cause_printed(mix_up, inquiry) or not confirmation.is_shown(inquiry, steps, mix_up) {
-    return Name { title: title(mix_up, inquiry.ours) }
+  plain = title(MixUp { ..mix_up, cause: :on_paper }, inquiry)
+
+  // It isn't the whole parcel if another step takes a lot away from that purity.
+  if mix_up.cause == :one_purity and steps.count(step => step.line() is :purity(_)) > 1 {
+    return Name { title: plain }
   }
 
-  plain = title(MixUp { ..mix_up, cause: :on_paper }, inquiry.ours)
+  if is_cause_printed(mix_up, inquiry) or not confirmation.is_shown(inquiry, steps, mix_up) {
+    return Name { title: title(mix_up, inquiry) }
+  }
+
   cause = guessed_cause(mix_up, inquiry.ours.terms) else return Name { title: plain }
   Name { title: plain, guess: "possibly {cause}" }
 }
@@ -103,6 +135,9 @@ pub fn step_name(mix_up: MixUp, inquiry: Inquiry, steps: [MixUp]) -> Name {
 fn is_cause_printed(mix_up: MixUp, inquiry: Inquiry) -> Bool {
   match (mix_up.change, mix_up.cause) {
     (:weight(lot, weight), :wrong_unit) => inquiry.reading_of(:weight(lot))?.unit == weight.unit
+    (:weights(all), :wrong_unit) => List
+      .filled_by(all.size, lot => inquiry.reading_of(:weight(lot))?.unit == all[lot].unit)
+      .all(is_same => is_same)
     (_, cause) => cause == :as_printed
   }
 }
@@ -115,6 +150,9 @@ fn guessed_cause(mix_up: MixUp, terms: Terms) -> Text? {
     (_, :day_before) => "the day before's"
     (_, :day_after) => "the day after's"
     (:weight(_, weight), :wrong_unit) => "taken as {weight.unit.plural}"
+    (:weights(all), :wrong_unit) => "taken as {all[0].unit.plural}"
+    (_, :swapped) => "swapped"
+    (_, :one_purity) => "one purity for the whole parcel"
     (:premium(_), :oddity) => "with premium and discount swapped"
     else => none
   }
@@ -123,32 +161,41 @@ fn guessed_cause(mix_up: MixUp, terms: Terms) -> Text? {
 // The text is what the step would be called had nobody guessed at its figure. It may also say that
 // the figure was taken as printed, or name the unit that their paperwork has.
 pub spec fn gives_no_cause(text: Str, mix_up: MixUp, inquiry: Inquiry) -> Bool {
-  text == title(MixUp { change: mix_up.change, cause: :on_paper }, inquiry.ours)
-    or (text == title(mix_up, inquiry.ours) and match (mix_up.change, mix_up.cause) {
+  text == title(MixUp { change: mix_up.change, cause: :on_paper }, inquiry)
+    or (text == title(mix_up, inquiry) and match (mix_up.change, mix_up.cause) {
       (:weight(lot, weight), :wrong_unit) => inquiry.reading_of(:weight(lot))?.unit == weight.unit
+      (:weights(all), :wrong_unit) => every lot: LotAt {
+        lot >= all.size or inquiry.reading_of(:weight(lot))?.unit == all[lot].unit
+      }
       (_, cause) => cause == :as_printed
     })
 }
 
-fn title(mix_up: MixUp, ours: Worksheet) -> Text {
-  name = name_of(mix_up.line())
+fn title(mix_up: MixUp, inquiry: Inquiry) -> Text {
+  (ours, line) = (inquiry.ours, mix_up.line())
+  (name, lots) = (name_of(line, ours.lots.size), lots_of(mix_up.parts(inquiry)))
   match (mix_up.change, mix_up.cause) {
     (:left_out(lot), _) => "Lot {lot + 1} left out"
     (:slip(_), :transposed) => "Digits transposed in the total"
     (:slip(_), :lost_fils) => "The {small_change(ours.terms)} left off the total"
     (:slip(_), _) => "A total that isn't the sum of its lines"
-    (_, :as_printed) => "{mix_up.line().heading().label} taken as printed"
+    (_, :as_printed) => "{label_of(line, ours.lots.size)} taken as printed"
     (_, :transposed) => "Digits transposed in the {name}"
     (_, :decimal_point) => "Decimal point moved in the {name}"
     (_, :day_before) => "The day before's price"
     (_, :day_after) => "The day after's price"
     (_, :fitted_price) => "A price that we haven't seen"
     (:weight(_, weight), :wrong_unit) => "Weight taken as {weight.unit.plural}"
+    (:weights(all), :wrong_unit) => "Weights of {lots} taken as {all[0].unit.plural}"
+    (:purities(all), :swapped) => "Purities of {lot_numbers(all.map(it => it.lot))} swapped"
+    (_, :one_purity) => "The whole parcel at {their_figure(mix_up, inquiry)}"
     (:basis(basis), _) => basis_title(ours.basis, basis)
     (:conversion(conversion), _) => conversion_title(ours.conversion, conversion)
     (:stated_ounces(_), _) => "A different number of ounces"
     (:premium(_), :oddity) => "Premium and discount swapped"
     (:charges(_), _) => "Different charges"
+    _ if mix_up.parts(inquiry).size > 1 => "Different {plural_of(line)} in {lots}"
+    _ if line.lot() is not none and ours.lots.size > 1 => "A different {name_of(line, 1)} in {lots}"
     else => "A different {name}"
   }
 }
@@ -188,8 +235,26 @@ pub table conversion(it: Conversion) -> Str {
   :ordinary_ounce => "28.3495 g to the ounce"
 }
 
-// What their worksheet would have.
-pub fn theirs(mix_up: MixUp, inquiry: Inquiry) -> Text {
+// The figures that a step of the bridge changes. A lot that's left out has no purity to change.
+fn parts_in(mix_up: MixUp, inquiry: Inquiry, steps: [MixUp]) -> List<MixUp> {
+  sheet = mix_ups.applied(inquiry.ours, steps)
+  mix_up.parts(inquiry).filter(part => not (part.line() is :purity(lot) and not sheet.lists(lot)))
+}
+
+// What their worksheet would have, to follow a step's title. `steps` is the whole bridge.
+pub fn theirs(mix_up: MixUp, inquiry: Inquiry, steps: [MixUp]) -> Text {
+  if not is_across_lots(mix_up) { return their_figure(mix_up, inquiry) }
+  parts = parts_in(mix_up, inquiry, steps)
+  alike = parts.chunks_by(part => their_figure(part, inquiry))
+  list(alike.map(run => "{their_figure(run[0], inquiry)} in {lots_of(run)}"))
+}
+
+fn is_across_lots(mix_up: MixUp) -> Bool {
+  mix_up.change is :weights(_) | :purities(_) or mix_up.cause == :one_purity
+}
+
+// What their worksheet would have on the mix-up's first line.
+fn their_figure(mix_up: MixUp, inquiry: Inquiry) -> Text {
   terms = inquiry.ours.terms
   match mix_up.change {
     :weight(_, weight) | :stated_weight(weight) => mass(weight)
@@ -207,12 +272,22 @@ pub fn theirs(mix_up: MixUp, inquiry: Inquiry) -> Text {
 // What their worksheet would have, beside what ours has. `steps` is the whole bridge, since a
 // figure that's worked out follows from the steps above it.
 pub fn detail(mix_up: MixUp, inquiry: Inquiry, steps: [MixUp]) -> Text {
-  if mix_up.cause == :as_printed { return "{theirs(mix_up, inquiry)}, with no more places" }
+  if not is_across_lots(mix_up) { return figure_detail(mix_up, inquiry, steps) }
+  parts = parts_in(mix_up, inquiry, steps)
+  parts.map(part => "{lots_of([part])} at {figure_detail(part, inquiry, [])}").join("; ")
+}
+
+fn figure_detail(mix_up: MixUp, inquiry: Inquiry, steps: [MixUp]) -> Text {
+  if mix_up.cause == :as_printed {
+    return "{their_figure(mix_up, inquiry)}, with no more places"
+  }
+
   (ours, line) = (inquiry.ours, mix_up.line())
   before = mix_ups.applied(ours, steps.filter(step => step.line().position() < line.position()))
   own: Text = match mix_up.change {
     :weight(lot, _) => mass(ours.lots[lot].weight)
-    :left_out(at) => return "{theirs(mix_up, inquiry)}, where we have {lot_figures(ours.lots[at])}"
+    :left_out(at) =>
+      return "{their_figure(mix_up, inquiry)}, where we have {lot_figures(ours.lots[at])}"
     :basis(_) => basis(ours.basis)
     :stated_weight(Mass { amount, unit }) =>
       "{show(told_apart(before.priced_in(unit), amount, unit.places + 1), 0)} {unit.symbol}"
@@ -220,13 +295,13 @@ pub fn detail(mix_up: MixUp, inquiry: Inquiry, steps: [MixUp]) -> Text {
     :stated_ounces(ounces) => show(told_apart(before.ounces(), ounces, 3), 3)
     :vat(_) => figure(:vat, ours.vat, ours.terms)
     :slip(_) =>
-      return "{figures.show_money(inquiry.their_total)} written for {theirs(mix_up, inquiry)}"
+      return "{figures.show_money(inquiry.their_total)} written for {their_figure(mix_up, inquiry)}"
     else => show(inquiry.figure_on(ours, line, :gram), line.heading().places)
   }
 
   is_ours = mix_up.change is :basis(_) | :conversion(_)
     or inquiry.figure_on(before, line, :gram) == inquiry.figure_on(ours, line, :gram)
-  "{theirs(mix_up, inquiry)}, where {if is_ours { "we use" } else { "the steps above make it" }} {own}"
+  "{their_figure(mix_up, inquiry)}, where {if is_ours { "we use" } else { "the steps above make it" }} {own}"
 }
 
 // Rounds a figure to `least_places`, or to as many more as it takes to tell it from `other`.
