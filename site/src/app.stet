@@ -61,7 +61,9 @@ view Masthead() {
 }
 
 view Waiting() {
-  live wanted = desk.parcel.wanted().map(field => wording.mid_sentence(field.label))
+  live wanted = desk.parcel.wanted().map(((field, lot)) => {
+    wording.mid_sentence(wording.of_lot(field.label, lot, desk.parcel.lot_count()))
+  })
 
   <section class="waiting">
     <Icon name={icons.scale}/>

@@ -22,16 +22,30 @@ pub table Field    | label: Str         | heading: Heading | is_required: Bool {
   their_total      | "Their total"      | :sum             | true
 }
 
-// What she found on a line of their paperwork, which is none if the line isn't there. `terms` are
-// those that she was asked in. Only a gross weight or a purity uses `lot`.
-pub data Answer { heading: Heading, lot: LotAt = 0, text: Text?, unit: Unit = :gram, terms: Terms }
+pub const lot_fields: List<Field> = [:weight, :purity]
 
+// What she found on a line of their paperwork. `text` is none if the line isn't there, or if they
+// don't list the lot. `terms` are those that she was asked in, and only a lot's line uses `lot`.
+pub data Answer {
+  heading: Heading,
+  lot: LotAt = 0,
+  text: Text?,
+  is_unlisted: Bool = false,
+  unit: Unit = :gram,
+  terms: Terms,
+}
+
+type LaterLots = List<Map<Field, Text>> where it.size < worksheet.most_lots
+
+// The first lot's fields are in `typed` with the parcel's, as they were saved before there were
+// lots.
 pub data Draft {
   terms: Terms = :ounces_in_dirhams,
   unit: Unit = :gram,
   basis: Basis = :pure,
   conversion: Conversion = :exact,
   typed: Map<Field, Text>,
+  later_lots: LaterLots = [],
   answers: List<Answer> = [],
   supplier: Text = "",
   reference: Text = "",
@@ -45,25 +59,64 @@ pub fn Draft.blank() -> Draft {
   Draft { typed: Map.of([Field.rate], field => (field, "3.6725")) }
 }
 
-pub fn Draft.text(self, field: Field) -> Text { @typed.get(field) else "" }
+pub fn Draft.lot_count(self) -> Int { @later_lots.size + 1 }
 
-fn Draft.figure(self, field: Field) -> Figure? {
-  (typing.read(field.heading, @text(field)) catch _ { return none }).figure
+pub fn Draft.text(self, field: Field, lot: LotAt = 0) -> Text {
+  (if lot == 0 { @typed.get(field) } else { @later_lots.get(lot - 1)?.get(field) }) else ""
+}
+
+pub fn Draft.type_in(edit self, field: Field, lot: LotAt, text: Str) {
+  if lot == 0 { @typed[field] = text } else { @later_lots[lot - 1][field] = text }
+}
+
+pub fn Draft.add_lot(edit self) {
+  claim @lot_count() == min(old @lot_count() + 1, 5) and @answers == old @answers
+
+  if @lot_count() < worksheet.most_lots { @later_lots.push(Map()) }
+}
+
+// The later lots close up, and take their answers with them. An only lot stays.
+pub fn Draft.remove_lot(edit self, lot: LotAt) {
+  if @lot_count() == 1 or lot >= @lot_count() { return }
+  if lot == 0 {
+    @typed[:weight] = @text(:weight, lot: 1)
+    @typed[:purity] = @text(:purity, lot: 1)
+  }
+
+  @later_lots.remove(max(lot - 1, 0))
+  @answers = @answers.filter(answer => answer.line().lot() != lot).map(answer => {
+    if answer.lot > lot { Answer { ..answer, lot: answer.lot - 1 } } else { answer }
+  })
+}
+
+fn Draft.figure(self, field: Field, lot: LotAt = 0) -> Figure? {
+  (typing.read(field.heading, @text(field, lot: lot)) catch _ { return none }).figure
 }
 
 // What's wrong with a field that has been filled in.
-pub fn Draft.problem(self, field: Field) -> Text? {
-  if @text(field).is_blank() { return none }
-  _ = typing.read(field.heading, @text(field)) catch problem { return problem.message }
+pub fn Draft.problem(self, field: Field, lot: LotAt = 0) -> Text? {
+  text = @text(field, lot: lot)
+  if text.is_blank() { return none }
+  _ = typing.read(field.heading, text) catch problem { return problem.message }
   none
 }
 
-// The fields that have to be filled in or put right before the totals can be compared.
-pub fn Draft.wanted(self) -> List<Field> {
-  Field.all.filter(field => {
-    (field != :rate or @terms.has_exchange())
-      and (if @text(field).is_blank() { field.is_required } else { @problem(field) is not none })
-  })
+// The fields that have to be filled in or put right before the totals can be compared, each with
+// its lot if it has one.
+pub fn Draft.wanted(self) -> List<(Field, LotAt?)> {
+  var all = List<(Field, LotAt?)>()
+  for lot in 0..@lot_count() {
+    for field in lot_fields { all.push((field, lot)) }
+  }
+
+  for field in Field.all.filter(it => not lot_fields.has(it)) { all.push((field, none)) }
+  all.filter(((field, lot)) => @is_wanted(field, lot else 0))
+}
+
+fn Draft.is_wanted(self, field: Field, lot: LotAt) -> Bool {
+  if field == :rate and not @terms.has_exchange() { return false }
+  if @text(field, lot: lot).is_blank() { return field.is_required }
+  @problem(field, lot: lot) is not none
 }
 
 // A field that may be left blank counts as zero. One that can't be read doesn't.
@@ -71,11 +124,19 @@ fn Draft.figure_or_zero(self, field: Field) -> Figure? {
   if @text(field).is_blank() { 0 } else { @figure(field) }
 }
 
+pub fn Draft.lot(self, at: LotAt) -> Lot? {
+  Lot {
+    weight: Mass { amount: try Weight.of(try @figure(:weight, lot: at)), unit: @unit },
+    purity: try Purity.of(try @figure(:purity, lot: at)),
+  }
+}
+
 pub fn Draft.ours(self) -> Worksheet? {
-  weight = Mass { amount: try Weight.of(try @figure(:weight)), unit: @unit }
+  var lots = List<Lot>()
+  for at in 0..@lot_count() { lots.push(try @lot(at)) }
   Worksheet {
     terms: @terms,
-    lots: [Lot { weight, purity: try Purity.of(try @figure(:purity)) }],
+    lots,
     basis: @basis,
     conversion: @conversion,
     price: try Price.of(try @figure(:price)),
@@ -90,15 +151,24 @@ fn Draft.nearby_price(self, field: Field) -> Price? { Price.of(try @figure(field
 
 pub fn Draft.inquiry(self) -> Inquiry? {
   if not @wanted().is_empty() { return none }
-  answers = @answers.filter(answer => answer.holds_in(@terms))
+  answers = @answers_in_force()
   Inquiry {
     ours: try @ours(),
     their_total: try typing.as_sum(try @figure(:their_total)),
     price_day_before: @nearby_price(:price_day_before),
     price_day_after: @nearby_price(:price_day_after),
     readings: answers.filter_map(answer => answer.reading()),
-    missing: answers.filter(answer => answer.text is none).map(answer => answer.line()),
+    missing: answers
+      .filter(answer => answer.text is none and not answer.is_unlisted)
+      .map(answer => answer.line()),
   }
+}
+
+// An answer is set aside while it makes no sense. An only lot can't have been left
+// out, and a lot that they don't list has no purity.
+fn Draft.answers_in_force(self) -> List<Answer> {
+  held = @answers.filter(it => it.holds_in(@terms) and not (it.is_unlisted and @lot_count() == 1))
+  held.filter(answer => not held.any(it => it.is_unlisted and answer.line() == :purity(it.lot)))
 }
 
 fn Answer.line(self) -> Line {
@@ -123,6 +193,7 @@ fn Answer.holds_in(self, terms: Terms) -> Bool {
 }
 
 fn Answer.reading(self) -> Reading? {
+  if @is_unlisted { return Reading.unlisted(@lot) }
   written = typing.read(@heading, try @text) catch _ { return none }
   Reading { line: @line(), written, unit: if @line().is_weight() { @unit } else { :gram } }
 }
@@ -141,6 +212,14 @@ pub fn Draft.record(edit self, line: Line, text: Text?, unit: Unit) {
     unit,
     terms: @terms,
   })
+}
+
+// "They don't list this lot" is an answer to its gross weight.
+pub fn Draft.record_unlisted(edit self, lot: LotAt) {
+  claim keeps_the_rest(old @answers, @answers, :weight(lot), @terms)
+
+  @withdraw(:weight(lot))
+  @answers.push(Answer { heading: :weight, lot, text: none, is_unlisted: true, terms: @terms })
 }
 
 pub fn Draft.withdraw(edit self, line: Line) {

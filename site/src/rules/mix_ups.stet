@@ -123,7 +123,7 @@ fn Change.in_lot(self, at: Int, lot: Lot) -> Lot {
   }
 }
 
-pub fn changed(take sheet: Worksheet, change: Change) -> Worksheet {
+pub fn changed(sheet: Worksheet, change: Change) -> Worksheet {
   match change {
     :weight(_, _) | :weights(_) | :left_out(_) | :purity(_, _) | :purities(_) => {
       lots = List.filled_by(sheet.lots.size, at => change.in_lot(at, sheet.lots[at]))

@@ -2,7 +2,7 @@
 // line could have come to say what it does, which have to be ruled out before one way is called a
 // fact.
 import ./figures { Figure }
-import ./mix_ups { Change, change_to, changed }
+import ./mix_ups { Change, MixUp, applied, change_to, changed }
 import ./paperwork { Inquiry, Line, Reading }
 import ./worksheet { Basis, Conversion, Lot, Mass, Weight, Worksheet }
 
@@ -126,8 +126,11 @@ fn ways_to_ounces(
     every conversion in conversions { result.has(Worksheet { ..sheet, basis, conversion }) }
   }
 
-  var printed = copy sheet
-  for line in inquiry.lot_lines() { printed = as_printed(inquiry, printed, line) }
+  printed = applied(sheet, inquiry.lot_lines().filter_map(line => {
+    change = try change_to(try inquiry.reading_of(line), inquiry.their_total)
+    MixUp { change, cause: :as_printed }
+  }))
+
   bases.flat_map(basis => {
     converted(Worksheet { ..sheet, basis }, conversions)
       + converted(Worksheet { ..printed, basis }, conversions)

@@ -70,9 +70,12 @@ pub fn lot_numbers(lots: [LotAt]) -> Text {
 }
 
 // An only lot has no number.
+pub fn of_lot(label: Str, lot: LotAt?, lot_count: Int) -> Text {
+  if lot is some(at) and lot_count > 1 { "{label} of {lot_numbers([at])}" } else { label }
+}
+
 pub fn label_of(line: Line, lot_count: Int) -> Text {
-  label = line.heading().label
-  if line.lot() is some(lot) and lot_count > 1 { "{label} of {lot_numbers([lot])}" } else { label }
+  of_lot(line.heading().label, line.lot(), lot_count)
 }
 
 pub fn name_of(line: Line, lot_count: Int) -> Text { mid_sentence(label_of(line, lot_count)) }
