@@ -22,7 +22,8 @@ view Page() {
           and desk.found is some(findings)
           and desk.shown is some(shown) {
         <Totals inquiry={inquiry}/>
-        <Interview key={inquiry.their_total} inquiry={inquiry} findings={findings}/>
+        // A line that was chosen or half answered mustn't pass to the lot that takes its number.
+        <Interview key="{inquiry.their_total} {inquiry.ours.lots.size}" inquiry={inquiry} findings={findings}/>
         if findings.verdict != :agreed { <Explanations inquiry={inquiry} findings={findings}/> }
         <BridgeTable inquiry={inquiry} shown={shown}/>
         if findings.verdict != :agreed { <Query inquiry={inquiry} shown={shown}/> }

@@ -6,7 +6,7 @@ import ./entry/examples { Example }
 import ./rules/findings { Findings }
 import ./rules/paperwork { Inquiry, Line }
 import ./rules/search { Explanation }
-import ./rules/worksheet { Basis, Conversion, Terms, Unit }
+import ./rules/worksheet { Basis, Conversion, LotAt, Terms, Unit }
 
 live saved = storage.slot("parcel", Example.scrap.draft())
 
@@ -28,7 +28,11 @@ pub live shown: Explanation? = match @pick {
 
 pub fn show(explanation: Explanation) { @pick = @inquiry.map(facts => (facts, explanation)) }
 
-pub fn type_in(field: Field, text: Str) { @saved.change(it => it.typed[field] = text) }
+pub fn type_in(field: Field, lot: LotAt, text: Str) { @saved.change(it => it.type_in(field, lot, text)) }
+
+pub fn add_lot() { @saved.change(it => it.add_lot()) }
+
+pub fn remove_lot(lot: LotAt) { @saved.change(it => it.remove_lot(lot)) }
 
 pub fn set_terms(terms: Terms) { @saved.change(it => it.terms = terms) }
 
@@ -48,6 +52,8 @@ pub fn set_signer(name: Str) { @saved.change(it => it.signer = name) }
 pub fn answer(line: Line, text: Text?, unit: Unit) {
   @saved.change(it => it.record(line, text, unit))
 }
+
+pub fn answer_unlisted(lot: LotAt) { @saved.change(it => it.record_unlisted(lot)) }
 
 pub fn withdraw(line: Line) { @saved.change(it => it.withdraw(line)) }
 

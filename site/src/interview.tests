@@ -103,7 +103,13 @@ const headings: List<(Text, List<Text>)> = [
 ]
 
 fn answer_from_invoice(tab: BrowserTab) {
-  wanted = headings.filter(it => question(tab).contains(it.0)).flat_map(it => it.1)
+  var wanted = headings.filter(it => question(tab).contains(it.0)).flat_map(it => it.1)
+  if question(tab).strip_prefix("For lot ") is some(rest) {
+    wanted = [
+      "Lot {rest.first_bytes(1)}, {if rest.contains("purity") { "purity" } else { "gross" }}",
+    ]
+  }
+
   at = tab.texts(css(".invoice dt")).find_where(heading => wanted.has(heading))
     else return tab.click("It isn't there")
   printed = tab.texts(css(".invoice dd"))[at]
@@ -119,6 +125,7 @@ test "each example is confirmed by its own invoice" {
     ("Three kilobars", "the purity and the exchange rate"),
     ("Five ten-tola bars", "the ounces and the gold price"),
     ("A tray of bangles", "the other charges"),
+    ("Four lots of old jewellery", "the purities of lots 2 and 3 and the gold price"),
   ] {
     tab = open_tab("/")
     tab.click("Examples")

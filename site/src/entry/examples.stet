@@ -6,12 +6,17 @@ pub table Example | title: Str {
   kilobars        | "Three kilobars"
   tola_bars       | "Five ten-tola bars"
   bangles         | "A tray of bangles"
+  old_jewellery   | "Four lots of old jewellery"
 }
 
 fn filled(fields: [(Field, Str)]) -> Map<Field, Text> {
   var typed = Draft.blank().typed
   for (field, text) in fields { typed[field] = text }
   typed
+}
+
+fn lot(weight: Text, purity: Text) -> Map<Field, Text> {
+  Map.of([(Field.weight, weight), (Field.purity, purity)], pair => pair)
 }
 
 pub fn Example.draft(self) -> Draft {
@@ -53,6 +58,15 @@ pub fn Example.draft(self) -> Draft {
         (:their_total, "97,293.98"),
       ]),
     }
+    :old_jewellery => Draft {
+      supplier: "Spice Souk Refiners",
+      reference: "SS-5209",
+      typed: filled([
+        (:weight, "1,184.27"), (:purity, "916"), (:price, "4,405.60"), (:premium, "-6.00"),
+        (:price_day_before, "4,391.80"), (:their_total, "980,704.79"),
+      ]),
+      later_lots: [lot("642.58", "875"), lot("309.14", "750"), lot("96.73", "585")],
+    }
   }
 }
 
@@ -77,6 +91,14 @@ pub fn Example.invoice(self) -> List<(Str, Str)> {
       ("Gross weight", "186.42 g"), ("Purity", "916"), ("Weight priced", "186.42 g"),
       ("Price, AED/g", "478.25"), ("Making, AED/g", "18.00"), ("Hallmarking", "150.00"),
       ("VAT", "5%"),
+    ]
+    :old_jewellery => [
+      ("Lot 1, gross", "1,184.27 g"), ("Lot 1, purity", "916"),
+      ("Lot 2, gross", "642.58 g"), ("Lot 2, purity", "750"),
+      ("Lot 3, gross", "309.14 g"), ("Lot 3, purity", "875"),
+      ("Lot 4, gross", "96.73 g"), ("Lot 4, purity", "585"),
+      ("Pure weight", "1,893.81 g"), ("Ounces", "60.887"), ("Price, USD/oz", "4,391.80"),
+      ("Premium, USD/oz", "-6.00"), ("Exchange rate", "3.6725"), ("VAT", "0%"),
     ]
   }
 }

@@ -129,6 +129,12 @@ fn Lot.priced_grams(self, basis: Basis) -> FineGrams {
   }
 }
 
+// The gold in a lot, in its own unit. It's rounded if that's how it's priced.
+pub fn Lot.pure_weight(self, basis: Basis) -> Figure {
+  grams = @priced_grams(if basis == :pure_rounded { basis } else { :pure })
+  in_units_of(grams, @weight.unit.grams, figures.most_places)
+}
+
 fn Worksheet.priced_grams(self) -> FineGrams {
   if @stated_weight is some(stated) { return stated.fine_grams() }
   @lots.sum(lot => lot.priced_grams(@basis))

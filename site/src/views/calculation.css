@@ -14,6 +14,10 @@
 .input input { min-width: 0; width: 100% }
 .unit { color: var(--muted-foreground); font-size: 0.9em; white-space: nowrap }
 
+header, .lot-heading { display: flex; align-items: center; justify-content: space-between; gap: 0.5rem }
+.lot { row-gap: 0.1rem; padding-bottom: 0.75rem; border-bottom: 1px solid var(--rule) }
+.pure { margin-inline-start: auto; font-size: 0.9em }
+
 .method summary { color: var(--primary-text); font-size: 0.9em }
 .method .fields { margin-top: 0.6rem }
 
@@ -35,5 +39,5 @@
 
 /* Where there's room for all of it, our calculation stays beside whatever is being read. */
 @media (min-width: 60.01rem) and (min-height: 52rem) {
-  .calculation:not(:has(details[open])) { position: sticky; top: 1.25rem }
+  .calculation:not(:has(details[open], .lot)) { position: sticky; top: 1.25rem }
 }

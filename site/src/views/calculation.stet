@@ -1,8 +1,9 @@
 // The form for our calculation and their total.
+import icons { Icon }
 import ../desk
 import ../entry/draft { Field }
 import ../rules/figures
-import ../rules/worksheet { Basis, Conversion, Terms, Unit, Worksheet }
+import ../rules/worksheet { Basis, Conversion, LotAt, Terms, Unit, Worksheet, most_lots }
 import ../words/wording
 
 table terms_label(terms: Terms) -> Str {
@@ -13,12 +14,18 @@ table terms_label(terms: Terms) -> Str {
 
 pub view Calculation() {
   live terms = desk.parcel.terms
+  live is_one_lot = desk.parcel.lot_count() == 1
 
   <section class="sheet calculation" aria-labelledby="calculation-title">
-    <h2 id="calculation-title">"Our calculation"</h2>
+    <header>
+      <h2 id="calculation-title">"Our calculation"</h2>
+      <button class="small ghost" disabled={desk.parcel.lot_count() == most_lots} on.click={add_lot()}>
+        <Icon name={icons.plus}/>"Add a lot"
+      </button>
+    </header>
     <div class="fields">
-      <FigureField field={:weight}/>
-      <label>
+      if @is_one_lot { <FigureField field={:weight}/> } else { <Lots/> }
+      <label class.across={not @is_one_lot}>
         "Weighed in"
         <select value={desk.parcel.unit} on.change={desk.set_unit(value)}>
           for unit in Unit.all { <option value={unit.name}>{unit.plural}</option> }
@@ -32,7 +39,7 @@ pub view Calculation() {
           }
         </select>
       </label>
-      <FigureField field={:purity}/>
+      if @is_one_lot { <FigureField field={:purity}/> }
       <FigureField field={:price}/>
       <FigureField field={:premium}/>
       if @terms.has_exchange() { <FigureField field={:rate}/> }
@@ -53,10 +60,47 @@ pub view Calculation() {
   </section>
 }
 
+fn add_lot() {
+  desk.add_lot()
+  Window.focus("field-{id_of(:weight, desk.parcel.lot_count() - 1)}")
+}
+
+fn remove_lot(lot: LotAt) {
+  desk.remove_lot(lot)
+  Window.focus("field-{id_of(:weight, min(lot, desk.parcel.lot_count() - 1))}")
+}
+
+fn id_of(field: Field, lot: LotAt) -> Text {
+  if lot == 0 { field.name } else { "{field.name}-{lot + 1}" }
+}
+
+view Lots() {
+  live count = desk.parcel.lot_count()
+
+  // The rows start over when one is removed, so that a double click can't remove the next as well.
+  for lot in 0..@count key "{lot} of {@count}" {
+    <div class="lot across fields" role="group" aria-label="Lot {lot + 1}">
+      <div class="across lot-heading">
+        <b>"Lot {lot + 1}"</b>
+        <span class="pure muted">
+          if desk.parcel.lot(lot) is some(it) { "{wording.pure_weight(it, desk.parcel.basis)} pure" }
+        </span>
+        <button class="icon ghost small" aria-label="Remove lot {lot + 1}" on.click={remove_lot(lot)}>
+          <Icon name={icons.x}/>
+        </button>
+      </div>
+      <FigureField field={:weight} lot={lot}/>
+      <FigureField field={:purity} lot={lot}/>
+    </div>
+  }
+}
+
 // A figure often can't be read until it's finished, so its problem waits for a pause. If it
 // waited for the focus to leave, it would push the next control out from under a click.
-view FigureField(field: Field) {
-  live problem = if note_typing.running { none } else { desk.parcel.problem(field) }
+view FigureField(field: Field, lot: LotAt? = none) {
+  live at: LotAt = lot else 0
+  live id = id_of(field, @at)
+  live problem = if note_typing.running { none } else { desk.parcel.problem(field, lot: @at) }
 
   action note_typing() {
     restart if running
@@ -65,19 +109,20 @@ view FigureField(field: Field) {
   }
 
   <div class="figure-field">
-    <label for="field-{field.name}">{field.label}</label>
+    <label for="field-{@id}">{field.label}</label>
     <span class="input">
       <input
-        id="field-{field.name}"
+        id="field-{@id}"
+        aria-label={lot.map(it => wording.of_lot(field.label, it, desk.parcel.lot_count()))}
         inputmode={if field is :premium | :charges { "text" } else { "decimal" }}
         autocomplete="off"
         placeholder={if field is :premium | :charges | :vat { "0" } else { "" }}
         aria-invalid={@problem is not none}
-        aria-describedby="problem-{field.name}"
-        value={desk.parcel.text(field)}
+        aria-describedby="problem-{@id}"
+        value={desk.parcel.text(field, lot: @at)}
         on.input={
           note_typing()
-          desk.type_in(field, value)
+          desk.type_in(field, @at, value)
         }
       />
       <span class="unit">
@@ -89,7 +134,7 @@ view FigureField(field: Field) {
       </span>
     </span>
     if @problem is some(message) {
-      <small id="problem-{field.name}" class="danger" role="alert">{message}</small>
+      <small id="problem-{@id}" class="danger" role="alert">{message}</small>
     }
   </div>
 }

@@ -5,7 +5,7 @@ import ../rules/figures
 import ../rules/findings { Findings }
 import ../rules/paperwork { Inquiry, Line, Reading }
 import ../rules/questions
-import ../rules/worksheet { Unit }
+import ../rules/worksheet { LotAt, Unit }
 import ../words/asking
 import ../words/wording
 
@@ -18,6 +18,11 @@ pub view Question(inquiry: Inquiry, findings: Findings, line: Line, on.answer) {
 
   fn give(given: Text?, in_unit: Unit) {
     desk.answer(line, given, in_unit)
+    on.answer()
+  }
+
+  fn give_unlisted(lot: LotAt) {
+    desk.answer_unlisted(lot)
     on.answer()
   }
 
@@ -55,6 +60,9 @@ pub view Question(inquiry: Inquiry, findings: Findings, line: Line, on.answer) {
       }
       <button class="primary">"Confirm"</button>
       <button type="button" on.click={give(none, @unit)}>"It isn't there"</button>
+      if line is :weight(lot) and inquiry.ours.lots.size > 1 {
+        <button type="button" on.click={give_unlisted(lot)}>"They don't list this lot"</button>
+      }
     </div>
     if @problem is some(message) {
       <small id="answer-note" class="danger" role="alert">{message}</small>

@@ -4,7 +4,7 @@ import ../rules/figures { Figure, Money, show }
 import ../rules/mix_ups { MixUp }
 import ../rules/paperwork { Heading, Inquiry, Line, Reading }
 import ../rules/search { Explanation }
-import ../rules/worksheet { Basis, Conversion, Lot, LotAt, Mass, Terms, Worksheet }
+import ../rules/worksheet { Basis, Conversion, Lot, LotAt, Mass, Terms, Unit, Worksheet }
 
 pub fn money(amount: Money, terms: Terms) -> Text {
   "{terms.currency} {figures.show_money(amount)}"
@@ -317,9 +317,20 @@ fn told_apart(figure: Figure, other: Figure, least_places: Int) -> Figure {
   figure
 }
 
+// With so many more places than usual, ordinary lots' pure weights are exact, and are seen to add up.
+const more_places_for_lots = 4
+
 pub fn worked_weight(ours: Worksheet) -> Text {
-  unit = ours.priced_unit()
-  "{show(figures.rounded(ours.priced_weight(), unit.places + 1), 0)} {unit.symbol}"
+  more_places = if ours.lots.size == 1 { 1 } else { more_places_for_lots }
+  worked_out(ours.priced_weight(), ours.priced_unit(), more_places)
+}
+
+pub fn pure_weight(lot: Lot, priced: Basis) -> Text {
+  worked_out(lot.pure_weight(priced), lot.weight.unit, more_places_for_lots)
+}
+
+fn worked_out(weight: Figure, unit: Unit, more_places: Int) -> Text {
+  "{show(figures.rounded(weight, unit.places + more_places), 0)} {unit.symbol}"
 }
 
 // A fitted price has more places than anyone would quote.
