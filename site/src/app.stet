@@ -1,5 +1,6 @@
 // A back office interview that explains the gap between two valuations of the same gold.
 import icons { Icon }
+import site
 import widgets/menus
 import widgets/toasts
 import ./desk
@@ -13,6 +14,9 @@ import ./views/query { Query }
 import ./views/totals { Totals }
 import ./words/wording
 
+// The search is about ten times as fast in Wasm, and five lots need that.
+const config = site.Config { wasm: ["site/src/rules/findings"] }
+
 view Page() {
   <Masthead/>
   <main class="desk">
@@ -23,7 +27,11 @@ view Page() {
           and desk.shown is some(shown) {
         <Totals inquiry={inquiry}/>
         // A line that was chosen or half answered mustn't pass to the lot that takes its number.
-        <Interview key="{inquiry.their_total} {inquiry.ours.lots.size}" inquiry={inquiry} findings={findings}/>
+        <Interview
+          key="{inquiry.their_total} {inquiry.ours.lots.size}"
+          inquiry={inquiry}
+          findings={findings}
+        />
         if findings.verdict != :agreed { <Explanations inquiry={inquiry} findings={findings}/> }
         <BridgeTable inquiry={inquiry} shown={shown}/>
         if findings.verdict != :agreed { <Query inquiry={inquiry} shown={shown}/> }

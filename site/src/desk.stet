@@ -28,7 +28,9 @@ pub live shown: Explanation? = match @pick {
 
 pub fn show(explanation: Explanation) { @pick = @inquiry.map(facts => (facts, explanation)) }
 
-pub fn type_in(field: Field, lot: LotAt, text: Str) { @saved.change(it => it.type_in(field, lot, text)) }
+pub fn type_in(field: Field, lot: LotAt, text: Str) {
+  @saved.change(it => it.type_in(field, lot, text))
+}
 
 pub fn add_lot() { @saved.change(it => it.add_lot()) }
 

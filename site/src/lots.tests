@@ -1,6 +1,9 @@
 // Parcels of several lots, on the page.
 import test_tabs { BrowserTab, css, open_tab, role }
-import ./clerk { open_kilobar, steps, volunteer }
+import ./clerk { answer, open_kilobar, question, steps, verdict, volunteer }
+import ./rules/paperwork { Inquiry }
+import ./rules/parcels
+import ./words/asking
 
 with test_tabs
 
@@ -54,6 +57,137 @@ test "there are one to five lots, and the totals wait until each is filled in" {
   expect tab.value("Gross weight") == "1,000" and tab.count(css(".totals")) == 1
   choose(tab, "Gross weight")
   expect not tab.is_visible("They don't list this lot")
+}
+
+const confirmed = "Their paperwork confirms the explanation"
+
+test "a lot's purity is asked for by our figures, and the step names the lot" {
+  tab = open_three("1,027,542.10")
+  choose(tab, "Purity of lot 2")
+  expect question(tab) == "For lot 2 (our 830.21 g at 875.0 fine), what purity do they use?"
+  answer(tab, "868")
+  expect verdict(tab) == confirmed
+  expect steps(tab)
+    == ["A different purity in lot 2", "On paper", "−2,744.73", "Unexplained remainder", "0.00"]
+  for text in [
+    "Lot 1: 1,250.43 g at 916.0 fine",
+    "Lot 2: 830.21 g at 875.0 fine",
+    "Lot 3: 412.83 g at 750.0 fine",
+    "• A different purity in lot 2 (868.0 fine, where we use 875.0): AED −2,744.73",
+  ] {
+    expect tab.has_text(css(".letter"), text)
+  }
+
+  tab.click("Take back the purity of lot 2")
+  expect verdict(tab).ends_with("not yet confirmed")
+}
+
+test "a lot left out is confirmed if they don't list it, and not if its weight isn't there" {
+  tab = open_three("884,053.83")
+  expect steps(tab)[..3] == ["Lot 3 left out", "Possible", "−146,233.00"]
+  choose(tab, "Gross weight of lot 3")
+  tab.click("It isn't there")
+  expect steps(tab)[..3] == ["Lot 3 left out", "Possible", "−146,233.00"]
+  choose(tab, "Gross weight of lot 3")
+  tab.click("They don't list this lot")
+  tab.reload()
+  expect verdict(tab) == confirmed
+  expect steps(tab)[..3] == ["Lot 3 left out", "On paper", "−146,233.00"]
+  expect answers(tab) == ["Gross weight of lot 3", "not listed"]
+  expect tab.has_text(css(".conclusion"), "The gap comes from lot 3 being left out.")
+  tab.click("Give another line")
+  expect tab.texts(role(:menuitem))[3..6] == ["Purity of lot 1", "Purity of lot 2", "Weight priced"]
+}
+
+test "a swap needs both purities, and is still only a guess at why they differ" {
+  tab = open_three("1,022,149.66")
+  possible: List<Text> = [
+    "Purities of lots 1 and 2 swapped",
+    "Possible",
+    "−8,137.17",
+    "Unexplained remainder",
+    "0.00",
+  ]
+  expect steps(tab) == possible
+  volunteer(tab, "Purity of lot 1", "875")
+  expect steps(tab) == possible
+  volunteer(tab, "Purity of lot 2", "916")
+  expect verdict(tab) == confirmed
+  expect steps(tab)[..3] == ["Different purities in lots 1 and 2", "On paper", "−8,137.17"]
+  expect tab.texts(css(".bridge .guess")) == ["possibly swapped"]
+  expect tab.texts(css(".mix-ups")).filter(it => not it.contains("price")) == [
+    "Different purities in lots 1 and 2 875.0 fine in lot 1 and 916.0 fine in lot 2, possibly swapped",
+  ]
+}
+
+test "the whole parcel at one purity is one of the three" {
+  tab = open_three("1,129,834.11")
+  tab.type("Price day before", "3,990")
+  expect steps(tab) == [
+    "The whole parcel at 916.0 fine", "Possible", "+48,442.48",
+    "The day before's price", "Possible", "−2,696.82",
+    "A different VAT rate", "Possible", "+53,801.62",
+    "Unexplained remainder", "0.00",
+  ]
+  for (line, figure) in [
+    ("Purity of lot 2", "916"), ("Gold price", "3,990.00"), ("VAT rate", "5"),
+    ("Purity of lot 3", "916"),
+  ] {
+    expect verdict(tab).ends_with("not yet confirmed")
+    volunteer(tab, line, figure)
+  }
+
+  expect verdict(tab) == confirmed and steps(tab)[0] == "Different purities in lots 2 and 3"
+}
+
+test "lots that are alike are listed apart, and ruling one out doesn't confirm the other" {
+  tab = open_lots([("500", "916"), ("500", "916")], "422,939.70")
+  expect tab.texts(css(".total dd")) == ["AED 432,621.73"]
+  expect tab.texts(css(".mix-ups"))[..2]
+    == ["A different purity in lot 1 875.0 fine", "A different purity in lot 2 875.0 fine"]
+  volunteer(tab, "Purity of lot 1", "916")
+  expect steps(tab)[..3] == ["A different purity in lot 2", "Possible", "−9,682.03"]
+  tab.click(css("[role=tab][aria-selected=false]"))
+  expect tab.texts(css(".listing td"))[..2]
+    == ["A different purity in lot 1 875.0 fine", "Purity of lot 1 916.0 fine"]
+  volunteer(tab, "Purity of lot 2", "875")
+  expect verdict(tab) == confirmed
+}
+
+test "a bridge that follows their paperwork has the weights, then the purities, then the rest" {
+  tab = open_three("1,026,856.77")
+  invoice = [
+    "1,250.43", "830.21", "409.60", "914.2", "871.5", "750",
+    "2,173.87", "69.892", "4,000", "0", "3.6725", "150.00", "0", "1,026,856.77",
+  ]
+  inquiry = Inquiry { ours: parcels.three_lots(), their_total: 1_026_856.77 }
+  questions = inquiry.lines().map(line => asking.question(line, inquiry.ours))
+  while questions.find(question(tab)) is some(at) { answer(tab, invoice[at]) }
+  expect verdict(tab) == confirmed
+  expect steps(tab) == [
+    "A different gross weight in lot 3", "On paper", "−1,144.14",
+    "A different purity in lot 1", "On paper", "−1,063.02",
+    "A different purity in lot 2", "On paper", "−1,372.37",
+    "Weight priced taken as printed", "On paper", "−0.53",
+    "Different charges", "On paper", "+150.00",
+    "Unexplained remainder", "0.00",
+  ]
+}
+
+test "five lots fit a small phone" {
+  set_time_limit(120s)
+  lots = [
+    ("1,250.43", "916"), ("830.21", "875"), ("412.83", "750"), ("97.15", "585"),
+    ("3,164.79", "912.4"),
+  ]
+  tab = open_lots(lots, "2,489,915.44")
+  tab.resize(340, 700)
+  volunteer(tab, "Gross weight of lot 1", "1,250.43")
+  choose(tab, "Gross weight of lot 5")
+  expect steps(tab)[0] == "The whole parcel at 916.0 fine"
+  for target in ["html", ".calculation", ".interview", ".bridge", ".listing"] {
+    expect not tab.overflows_horizontally(css(target))
+  }
 }
 
 test "removing a lot removes its answers and no others, and they outlast a reload and a clear" {

@@ -19,7 +19,7 @@ pub data Findings {
   next_line: Line?,
 }
 
-pub fn Findings.new(inquiry: Inquiry) -> Findings {
+export fn Findings.new(inquiry: Inquiry) -> Findings {
   claim result.standing == search.explanations(inquiry)
   claim if result.standing.first() is some(first) { result.leading == first }
   claim (result.verdict == :confirmed) == result.leading.is_confirmed
@@ -69,7 +69,7 @@ table verdict_on(is_confirmed: Bool, is_match: Bool, is_unchanged: Bool) -> Verd
 }
 
 // Goes back through the interview, and returns what each reading ruled out, the latest first.
-pub fn dropped(inquiry: Inquiry) -> List<Dropped> {
+export fn dropped(inquiry: Inquiry) -> List<Dropped> {
   claim every gone in result {
     inquiry.readings.has(gone.reading)
       and inquiry.contradicts(applied(inquiry.ours, gone.mix_ups), gone.reading)

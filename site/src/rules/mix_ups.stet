@@ -144,7 +144,7 @@ pub fn changed(sheet: Worksheet, change: Change) -> Worksheet {
 
 // The worksheet with each of the mix-ups made in it.
 pub fn applied(sheet: Worksheet, mix_ups: [MixUp]) -> Worksheet {
-  last = mix_ups.last() else return sheet
+  last = mix_ups.last() else return copy sheet
   changed(applied(sheet, mix_ups[..mix_ups.size - 1]), last.change)
 }
 

@@ -19,7 +19,11 @@ pub view Calculation() {
   <section class="sheet calculation" aria-labelledby="calculation-title">
     <header>
       <h2 id="calculation-title">"Our calculation"</h2>
-      <button class="small ghost" disabled={desk.parcel.lot_count() == most_lots} on.click={add_lot()}>
+      <button
+        class="small ghost"
+        disabled={desk.parcel.lot_count() == most_lots}
+        on.click={add_lot()}
+      >
         <Icon name={icons.plus}/>"Add a lot"
       </button>
     </header>
@@ -83,9 +87,15 @@ view Lots() {
       <div class="across lot-heading">
         <b>"Lot {lot + 1}"</b>
         <span class="pure muted">
-          if desk.parcel.lot(lot) is some(it) { "{wording.pure_weight(it, desk.parcel.basis)} pure" }
+          if desk.parcel.lot(lot) is some(it) {
+            "{wording.pure_weight(it, desk.parcel.basis)} pure"
+          }
         </span>
-        <button class="icon ghost small" aria-label="Remove lot {lot + 1}" on.click={remove_lot(lot)}>
+        <button
+          class="icon ghost small"
+          aria-label="Remove lot {lot + 1}"
+          on.click={remove_lot(lot)}
+        >
           <Icon name={icons.x}/>
         </button>
       </div>

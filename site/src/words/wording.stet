@@ -317,7 +317,8 @@ fn told_apart(figure: Figure, other: Figure, least_places: Int) -> Figure {
   figure
 }
 
-// With so many more places than usual, ordinary lots' pure weights are exact, and are seen to add up.
+// With so many more places than usual, ordinary lots' pure weights are exact, and are seen to add
+// up.
 const more_places_for_lots = 4
 
 pub fn worked_weight(ours: Worksheet) -> Text {
