@@ -1,6 +1,6 @@
 // Where an inquiry stands. The page draws its conclusions from nothing but this.
 import ./confirmation { explains }
-import ./mix_ups { MixUp, applied }
+import ./mix_ups { MixUp, applied, change_to, changed }
 import ./paper_trail
 import ./paperwork { Inquiry, Line, Reading }
 import ./questions
@@ -68,27 +68,48 @@ table verdict_on(is_confirmed: Bool, is_match: Bool, is_unchanged: Bool) -> Verd
   false | true  | false => :possible
 }
 
-// Goes back through the interview, and returns what each reading ruled out, the latest first.
+// Goes through the interview again, and returns what each reading ruled out, the latest first.
 export fn dropped(inquiry: Inquiry) -> List<Dropped> {
   claim every gone in result {
     inquiry.readings.has(gone.reading)
       and inquiry.contradicts(applied(inquiry.ours, gone.mix_ups), gone.reading)
   }
 
-  var all = List<Dropped>(), earlier = copy inquiry
-  for i, reading in reverse inquiry.readings {
-    earlier.readings.truncate(i)
-    for found in search.explanations(earlier) {
-      sheet = applied(inquiry.ours, found.mix_ups)
+  var all = List<Dropped>(), earlier = Inquiry { ..inquiry, readings: [] }
+  var known: List<List<MixUp>>? = none
+  for reading in inquiry.readings {
+    matches = known.take() else search.simplest_matches(earlier)
+    all = dropped_by(reading, inquiry, search.standing_among(earlier, copy matches)) + all
+    earlier.readings.push(reading)
 
-      // The fils of a rounded-off sum don't rule out a fitted price, which is just fitted again.
-      is_fitted = found.mix_ups.any(mix_up => mix_up.cause == :fitted_price)
-      if is_fitted and sheet.slip == 0 and inquiry.is_rounded_off(reading) { continue }
-      if inquiry.contradicts(sheet, reading) {
-        all.push(Dropped { mix_ups: found.mix_ups, reading })
-      }
+    // A search of five lots is too slow to make again for every answer.
+    if only_rules_out(inquiry, reading) {
+      known = matches.filter(mix_ups => earlier.allows(applied(inquiry.ours, mix_ups)))
     }
   }
 
   all
+}
+
+// A given figure that's just as we have it raises no new match. A fitted price depends on the price
+// and the sum, though.
+fn only_rules_out(inquiry: Inquiry, reading: Reading) -> Bool {
+  reading.line is not :priced_weight | :ounces | :price | :sum
+    and change_to(reading, inquiry.their_total) is some(change)
+    and changed(inquiry.ours, change) == inquiry.ours
+}
+
+fn dropped_by(reading: Reading, inquiry: Inquiry, stood: [Explanation]) -> List<Dropped> {
+  stood.filter_map(found => {
+    sheet = applied(inquiry.ours, found.mix_ups)
+
+    // The fils of a rounded-off sum don't rule out a fitted price, which is just fitted again.
+    is_fitted = found.mix_ups.any(mix_up => mix_up.cause == :fitted_price)
+    if is_fitted and sheet.slip == 0 and inquiry.is_rounded_off(reading) { return none }
+    if inquiry.contradicts(sheet, reading) {
+      Dropped { mix_ups: found.mix_ups, reading }
+    } else {
+      none
+    }
+  })
 }

@@ -1,3 +1,5 @@
+import random
+import ./catalog
 import ./mix_ups { Change }
 import ./parcels { Pick, billed, lot, odd_parcel, planted, reads }
 import ./worksheet { Mass, Sum, Worksheet }
@@ -117,4 +119,21 @@ test "where several ways lead to their ounces, only the printed ounces are confi
   findings = Findings(parcels.straight_to_ounces(ours, "3.215", 47_228.35))
   expect findings.standing.map(found => (changes(found), found.is_confirmed))
     == [([:stated_ounces(3.215)], true), ([:basis(:gross), :conversion(:three_places)], false)]
+}
+
+test "the dropped explanations are those that a fresh search at each answer gives" (seed: u64) {
+  set_time_limit(240s)
+  var rng = random.new(seed)
+  ours = Worksheet { ..odd_parcel(), lots: parcels.three_lots().lots[..rng.between(1, 2)] }
+  var earlier = Inquiry { ours, their_total: 1 }, expected = List<Dropped>()
+  theirs = applied(ours, rng.sample(catalog.mix_ups_for(earlier), 2))
+  earlier.their_total = Sum.of(theirs.total().round(0, :down) else return) else return
+  readings = rng.sample(earlier.lines(), 8).map(line => earlier.expected(theirs, line))
+  inquiry = Inquiry { ..earlier, readings }
+  for reading in readings {
+    expected = dropped_by(reading, inquiry, search.explanations(earlier)) + expected
+    earlier.readings.push(reading)
+  }
+
+  expect dropped(inquiry) == expected
 }

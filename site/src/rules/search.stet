@@ -51,9 +51,12 @@ pub fn explanations(inquiry: Inquiry) -> List<Explanation> {
     not result.is_empty()
   }
 
-  if explains(inquiry, inquiry.ours) { return [assess(inquiry, [])] }
+  standing_among(inquiry, simplest_matches(inquiry))
+}
 
-  var proposed = simplest_matches(inquiry)
+// The explanations, given the simplest matches.
+pub fn standing_among(inquiry: Inquiry, take proposed: List<List<MixUp>>) -> List<Explanation> {
+  if explains(inquiry, inquiry.ours) { return [assess(inquiry, [])] }
 
   // A guess that happens to match mustn't hide what their paperwork confirms.
   if not proposed.any(mix_ups => is_confirmed(inquiry, mix_ups)) {
@@ -123,7 +126,7 @@ pub fn assess(inquiry: Inquiry, mix_ups: [MixUp]) -> Explanation {
 
 // The matches that have nothing spare in them, and of those that would look alike on paper, only
 // the shortest and likeliest.
-fn simplest_matches(inquiry: Inquiry) -> List<List<MixUp>> {
+pub fn simplest_matches(inquiry: Inquiry) -> List<List<MixUp>> {
   claim every mix_ups in result { mix_ups.size <= 3 }
   claim every mix_ups in result { explains(inquiry, applied(inquiry.ours, mix_ups)) }
   claim every whole: List<MixUp> {
@@ -294,6 +297,8 @@ fn extend(
 
   if catalog.lost_fils(inquiry, sheet) is some(lost) { matches.push(chosen + [lost]) }
 
+  // A step changes nothing above its own line, so it's no use passing a line that's contradicted.
+  contradicted = inquiry.readings.filter(reading => inquiry.contradicts(sheet, reading))
   for at, mix_up in options {
     invariant every whole: List<MixUp> {
       if is_ahead(inquiry, chosen, options, whole)
@@ -304,6 +309,7 @@ fn extend(
     }
 
     if not chosen.all(earlier => mix_up.can_follow(earlier)) { continue }
+    if contradicted.any(it => it.line.position() < mix_up.line().position()) { continue }
     later = options.partition_point(other => other.line().position() <= mix_up.line().position())
     extend(
       inquiry,
