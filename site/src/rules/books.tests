@@ -4,7 +4,7 @@ import random { Rng }
 import ./figures { Figure, Money, Written }
 import ./paperwork { Line, Reading }
 import ./parcels
-import ./worksheet { Basis, Conversion, Terms, Unit, Worksheet }
+import ./worksheet { Basis, Conversion, Lots, Terms, Unit, Worksheet }
 
 // Figures are worked to 15 places.
 const one: i128 = 1_000_000_000_000_000
@@ -21,17 +21,19 @@ table billionths_of_a_gram(unit: Unit) -> Int {
   :ordinary_ounce => 28_349_523_125
 }
 
+// The weight is in thousandths of the unit, and the purity in ten-thousandths.
+pub data Entry { weight: Int, purity: Int, is_listed: Bool = true }
+
 pub data Books {
   terms: Terms,
   unit: Unit,
-  weight: Int,  // This is in thousandths of the unit.
-  purity: Int,  // This and the rate are in ten-thousandths.
+  lots: List<Entry>,
   basis: Basis,
   ounce: Int,
   ounce_places: Int?,  // The ounces are rounded to so many places before they're priced.
   price: Int,          // This, the premium and the charges are in cents or fils.
   premium: Int,
-  rate: Int,
+  rate: Int,  // This is in ten-thousandths.
   charges: Int,
   vat: Int,
 }
@@ -48,16 +50,18 @@ fn to_places(number: i128, places: Int) -> i128 {
   nearest(number, step) * step
 }
 
-fn Books.gross(self) -> i128 { one * @weight / 1000 }
+fn Entry.gross(self) -> i128 { one * @weight / 1000 }
 
 fn Books.priced(self) -> i128 {
-  pure = @gross() * @purity / 10_000
-  match @basis {
-    :pure => pure
-    :pure_rounded => to_places(pure, weight_places(@unit))
-    :gross => @gross()
-    :purity_twice => pure * @purity / 10_000
-  }
+  @lots.filter(lot => lot.is_listed).sum(lot => {
+    pure = lot.gross() * lot.purity / 10_000
+    match @basis {
+      :pure => pure
+      :pure_rounded => to_places(pure, weight_places(@unit))
+      :gross => lot.gross()
+      :purity_twice => pure * lot.purity / 10_000
+    }
+  })
 }
 
 fn Books.ounces(self) -> i128 {
@@ -84,10 +88,20 @@ fn in_last_places(number: i128, places: Int) -> Int { Int(nearest(number, one / 
 // The lines of the invoice. Ounces that aren't rounded for pricing are still rounded for printing.
 pub fn Books.lines(self, ounces_printed_to: Int) -> List<Reading> {
   (places, ounce_places) = (weight_places(@unit), @ounce_places else ounces_printed_to)
-  gross_places = if @weight % 10 == 0 { places } else { 3 }
-  var lines: List<Reading> = [
-    printed(:weight(0), in_last_places(@gross(), gross_places), gross_places, unit: @unit),
-    printed(:purity(0), @purity, 1),
+  var lines = List<Reading>()
+  for at, lot in @lots {
+    if not lot.is_listed {
+      lines.push(Reading.unlisted(at))
+      continue
+    }
+
+    gross_places = if lot.weight % 10 == 0 { places } else { 3 }
+    gross = in_last_places(lot.gross(), gross_places)
+    lines.push(printed(:weight(at), gross, gross_places, unit: @unit))
+    lines.push(printed(:purity(at), lot.purity, 1))
+  }
+
+  lines += [
     printed(:priced_weight, in_last_places(@priced(), places), places, unit: @unit),
     printed(:ounces, in_last_places(@ounces(), ounce_places), ounce_places),
     printed(:price, @price, 2),
@@ -116,7 +130,9 @@ pub table ounce_of(conversion: Conversion) -> (Int, Int?) {
 pub fn Books.worksheet(self) -> Worksheet? {
   Worksheet {
     terms: @terms,
-    lots: [parcels.lot(figure(@weight, 3), figure(@purity, 1), unit: @unit)],
+    lots: try Lots.of(@lots.map(lot => {
+      parcels.lot(figure(if lot.is_listed { lot.weight } else { 0 }, 3), figure(lot.purity, 1), unit: @unit)
+    })),
     basis: @basis,
     conversion: try Conversion.all.first_where(it => ounce_of(it) == (@ounce, @ounce_places)),
     price: figure(@price, 2),
@@ -151,11 +167,11 @@ pub fn drawn(edit rng: Rng) -> Books {
 
   odd_purity = rng.between(5000, 9999)
   (low, high) = if terms == :grams_in_dirhams { (30_000, 60_000) } else { (300_000, 500_000) }
+  weight = if unit != :kilogram and rng.chance(0.25) { bar_weight } else { odd_weight }
   Books {
     terms,
     unit,
-    weight: if unit != :kilogram and rng.chance(0.25) { bar_weight } else { odd_weight },
-    purity: one_of(edit rng, [9999, 9950, 9160, odd_purity]),
+    lots: [Entry { weight, purity: one_of(edit rng, [9999, 9950, 9160, odd_purity]) }],
     basis: one_of(edit rng, [Basis.pure, :pure, :pure, :pure_rounded, :gross]),
     ounce,
     ounce_places,
@@ -165,4 +181,19 @@ pub fn drawn(edit rng: Rng) -> Books {
     charges: one_of(edit rng, [0, 15_000]),
     vat: one_of(edit rng, [0, 0, 5]),
   }
+}
+
+// Draws a parcel of so many lots, some of which may be alike in weight or in purity.
+pub fn drawn_lots(edit rng: Rng, count: Int) -> Books {
+  var parcel = drawn(edit rng)
+  first = copy parcel.lots[0]
+  for _ in 1..count {
+    (odd_weight, odd_purity) = (10 * rng.between(1, first.weight / 10 + 1), rng.between(5000, 9999))
+    parcel.lots.push(Entry {
+      weight: one_of(edit rng, [first.weight, odd_weight, odd_weight, odd_weight]),
+      purity: one_of(edit rng, [first.purity, 9160, 8750, 7500, odd_purity]),
+    })
+  }
+
+  parcel
 }

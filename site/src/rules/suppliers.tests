@@ -1,13 +1,15 @@
 // Interviews with drawn parcels and suppliers. The suppliers' totals and answers come from the
 // model in books.tests, and their mix-ups from README.md's table, and neither from the rules.
 import random { Rng }
-import ./books { Books, one_of }
+import ./books { Books, Entry, one_of }
 import ./confirmation { is_shown }
 import ./figures { Figure, Money }
 import ./findings { Findings }
 import ./mix_ups { MixUp, applied }
+import ./paper_trail
 import ./paperwork { Inquiry, Line, Reading }
 import ./parcels
+import ./search { Explanation }
 import ./worksheet { Basis, Conversion, Sum, Unit }
 
 // `total` is as it's written, and `lines` are those of their invoice.
@@ -26,15 +28,16 @@ fn swapped_at(number: Int, place: Int) -> Int {
 // Makes one of the mix-ups that the search is meant to try on a line.
 fn mix_up_on(edit rng: Rng, edit it: Books, line: Line, day_before: Int) {
   match line {
-    :weight(_) => match rng.below(3) {
+    :weight(at) => match rng.below(3) {
       0 => it.unit = one_of(edit rng, Unit.all)
-      1 => it.weight = transposed(edit rng, it.weight, fixed: 3 - books.weight_places(it.unit))
-      else => it.weight *= 10
+      1 => it.lots[at].weight =
+        transposed(edit rng, it.lots[at].weight, fixed: 3 - books.weight_places(it.unit))
+      else => it.lots[at].weight *= 10
     }
-    :purity(_) => {
-      swapped = transposed(edit rng, it.purity)
+    :purity(at) => {
+      swapped = transposed(edit rng, it.lots[at].purity)
       purity = one_of(edit rng, [9999, 9990, 9950, 9167, 9160, 8750, 7500, swapped])
-      if purity > 1000 { it.purity = purity }
+      if purity > 1000 { it.lots[at].purity = purity }
     }
     :priced_weight => it.basis = one_of(edit rng, Basis.all)
     :ounces => (it.ounce, it.ounce_places) = books.ounce_of(one_of(edit rng, Conversion.all))
@@ -50,11 +53,25 @@ fn mix_up_on(edit rng: Rng, edit it: Books, line: Line, day_before: Int) {
   }
 }
 
+// Makes one of the mix-ups that take several lots.
+fn mix_up_lots(edit rng: Rng, edit it: Books, ours: Books) {
+  [a, b] = rng.sample(List.filled_by(ours.lots.size, at => at), 2) else panic("there are several")
+  match rng.below(3) {
+    0 => it.lots[a].is_listed = false
+    1 => (it.lots[a].purity, it.lots[b].purity) = (ours.lots[b].purity, ours.lots[a].purity)
+    else => for edit lot in it.lots { lot.purity = ours.lots[a].purity }
+  }
+}
+
+fn lines_of(parcel: Books) -> List<Line> {
+  paperwork.all_lines.filter(line => (line.lot() else 0) < parcel.lots.size)
+}
+
 // Puts a figure on a line that nobody would have guessed.
 fn surprise_on(edit rng: Rng, edit it: Books, line: Line) {
   match line {
-    :weight(_) => it.weight += 10 * rng.between(1, 300)
-    :purity(_) => it.purity -= rng.between(1, 40)
+    :weight(at) => it.lots[at].weight += 10 * rng.between(1, 300)
+    :purity(at) => it.lots[at].purity -= rng.between(1, 40)
     :price => it.price += rng.between(-2000, 2000)
     :premium => it.premium += rng.between(1, 300)
     :rate => it.rate += rng.between(1, 30)
@@ -97,13 +114,51 @@ fn ordinary(seed: u64, most: Int = 3) -> Dispute? {
   billed(edit rng, ours, theirs, day_before, lines.has(:sum))
 }
 
-// A supplier with their own ways of rounding, and any number of other differences.
-fn unruly(seed: u64) -> Dispute? {
+// The lots' lines on which two sets of books differ.
+fn lots_apart(one: Books, other: Books) -> List<Line> {
+  lines_of(one).filter(line => match line {
+    :weight(at) => one.unit != other.unit
+      or one.lots[at].weight != other.lots[at].weight
+      or one.lots[at].is_listed != other.lots[at].is_listed
+    :purity(at) => one.lots[at].purity != other.lots[at].purity
+    else => false
+  })
+}
+
+// A supplier who makes up to three ordinary mix-ups in a parcel of several lots, and no two in one
+// figure.
+fn ordinary_in_lots(seed: u64, lot_count: Int) -> Dispute? {
   var rng = random.new(seed)
-  ours = books.drawn(edit rng)
+  ours = books.drawn_lots(edit rng, lot_count)
   day_before = ours.price + rng.between(-3000, 3000)
   var theirs = copy ours
-  for line in parcels.one_lot_lines {
+  for line in rng.sample(lines_of(ours), rng.between(1, 3)) {
+    // The same draws make the mix-up by itself, which shows the figures that it changes.
+    var next = copy theirs, alone = copy ours, same_draws = copy rng
+    make_any(edit rng, edit next, ours, line, day_before)
+    make_any(edit same_draws, edit alone, ours, line, day_before)
+    if not lots_apart(ours, alone).any(it => lots_apart(ours, theirs).has(it)) { theirs = next }
+  }
+
+  billed(edit rng, ours, theirs, day_before, false)
+}
+
+fn make_any(edit rng: Rng, edit it: Books, ours: Books, line: Line, day_before: Int) {
+  if rng.chance(0.35) {
+    mix_up_lots(edit rng, edit it, ours)
+  } else {
+    mix_up_on(edit rng, edit it, line, day_before)
+  }
+}
+
+// A supplier with their own ways of rounding, and any number of other differences.
+fn unruly(seed: u64, lot_count: Int = 1) -> Dispute? {
+  var rng = random.new(seed)
+  ours = books.drawn_lots(edit rng, lot_count)
+  day_before = ours.price + rng.between(-3000, 3000)
+  var theirs = copy ours
+  if lot_count > 1 { mix_up_lots(edit rng, edit theirs, ours) }
+  for line in lines_of(ours) {
     if rng.chance(if line.is_worked_out() { 0.4 } else { 0.1 }) {
       mix_up_on(edit rng, edit theirs, line, day_before)
     } else if rng.chance(0.2) {
@@ -145,11 +200,14 @@ fn Dispute.is_true(self, mix_up: MixUp) -> Bool {
     else panic("that's the exact Conversion")
   has_stand_ins = @lines.count(it => it.line is :weight(0) | :purity(0) | :ounces) == 3
   line = if mix_up.change is :basis(_) and has_stand_ins { Line.ounces } else { mix_up.line() }
-  printed = @lines.first_where(it => it.line == line) else return false
+  printed = @lines.first_where(it => it.line.heading() == line.heading()) else return false
   match mix_up.change {
-    :weight(_, weight) => weight.in_unit(:gram) == sheet.lots[0].weight.in_unit(:gram)
-    :weights(_) | :left_out(_) | :purities(_) => false
-    :purity(_, purity) => purity == sheet.lots[0].purity
+    :weight(at, weight) => weight.in_unit(:gram) == sheet.lots[at].weight.in_unit(:gram)
+    :weights(all) => all == sheet.lots.map(lot => lot.weight)
+    :left_out(at) => not @theirs.lots[at].is_listed
+    :purity(at, purity) => purity == sheet.lots[at].purity
+    :purities(all) =>
+      all.all(it => it.purity == sheet.lots[it.lot].purity or not @theirs.lots[it.lot].is_listed)
     :basis(basis) => basis == sheet.basis or (basis, sheet.basis) == (:pure, :pure_rounded)
     :stated_weight(weight) => (weight.amount, weight.unit) == (printed.written.figure, printed.unit)
     :conversion(:three_places | :two_places) => @theirs.ounce_places is not none
@@ -201,11 +259,19 @@ fn Dispute.expect_an_end(self, turns: [(Inquiry, Findings)]) {
 fn Dispute.parts(self) -> List<Books> {
   theirs = @theirs
   var parts = Set.of([@ours])
-  for line in parcels.one_lot_lines {
+  for line in lines_of(theirs) {
     for part in copy parts {
       parts.add(match line {
-        :weight(_) => Books { ..part, weight: theirs.weight, unit: theirs.unit }
-        :purity(_) => Books { ..part, purity: theirs.purity }
+        :weight(at) => {
+          var more = Books { ..part, unit: theirs.unit }
+          more.lots[at] = Entry { ..theirs.lots[at], purity: part.lots[at].purity }
+          more
+        }
+        :purity(at) => {
+          var more = copy part
+          more.lots[at].purity = theirs.lots[at].purity
+          more
+        }
         :priced_weight => Books { ..part, basis: theirs.basis }
         :ounces => Books { ..part, ounce: theirs.ounce, ounce_places: theirs.ounce_places }
         :price => Books { ..part, price: theirs.price }
@@ -228,7 +294,11 @@ fn Dispute.expect_it_found(self, readings: List<Reading> = []) {
   inquiry = Inquiry { ..@opened(), readings }
   standing = Findings(inquiry).standing
   expect standing.all(found => found.mix_ups.size <= 3)
-  expect @parts().any(part => {
+  @expect_it_among(inquiry, standing)
+}
+
+fn Dispute.expect_it_among(self, inquiry: Inquiry, standing: [Explanation]) {
+  expect @parts().reversed().any(part => {
     printed = Inquiry { ..inquiry, readings: part.lines(6).filter(it => it.line != :sum) }
     standing.any(found => printed.allows(applied(inquiry.ours, found.mix_ups)))
   })
@@ -299,7 +369,7 @@ test "an invoice with lines left off it has no guess put as a fact" (seed: u64, 
 fn by_another_way(seed: u64) -> Dispute? {
   var rng = random.new(seed)
   var ours = books.drawn(edit rng)
-  ours.purity = one_of(edit rng, [9999, 9115, ours.purity])
+  ours.lots[0].purity = one_of(edit rng, [9999, 9115, ours.lots[0].purity])
   var theirs = copy ours
   mix_up_on(edit rng, edit theirs, :priced_weight, ours.price)
   mix_up_on(edit rng, edit theirs, :ounces, ours.price)
@@ -371,4 +441,64 @@ test "a supplier who works as we do isn't told that they round differently" (see
       missing: inquiry.missing + [:priced_weight],
     })
   }
+}
+
+type SeveralLots = Int where 2 <= it <= 5
+
+// The lots' lines whose figures a step changes.
+fn lot_lines_of(mix_up: MixUp, inquiry: Inquiry) -> List<Line> {
+  (ours, made) = (inquiry.ours.lots, applied(inquiry.ours, [mix_up]).lots)
+  paperwork.all_lines.filter(line => match line {
+    :weight(at) => ours.get(at)?.weight != made.get(at)?.weight
+    :purity(at) => ours.get(at)?.purity != made.get(at)?.purity
+    else => false
+  })
+}
+
+fn expect_an_orderly_list(inquiry: Inquiry, findings: Findings) {
+  for found in findings.standing + [findings.leading] {
+    expect found.mix_ups.size <= 3 or found.mix_ups == paper_trail.differences(inquiry)
+    steps = found.mix_ups.map(mix_up => lot_lines_of(mix_up, inquiry))
+    expect Set.of(steps.flatten()).size == steps.flatten().size
+    expect steps.map(lines => (lines.first() else Line.sum).position()).is_sorted()
+  }
+
+  // A method that's only possible may be listed after the confirmed figure that it would print.
+  papers = findings.standing.map(found => {
+    sheet = applied(inquiry.ours, found.mix_ups)
+    (found.is_confirmed, inquiry.lines().map(line => inquiry.figure_on(sheet, line, :gram)))
+  })
+
+  expect Set.of(papers).size == papers.size
+}
+
+test "up to three mix-ups in several lots stand at every turn, once, until they're confirmed" (
+  seed: u64,
+  lot_count: SeveralLots,
+) {
+  set_time_limit(600s)
+  dispute = ordinary_in_lots(seed, lot_count) else return
+  turns = dispute.interview()
+  for (inquiry, findings) in turns {
+    dispute.expect_it_among(inquiry, findings.standing)
+    expect_an_orderly_list(inquiry, findings)
+  }
+
+  dispute.expect_no_guess_as_fact(turns)
+  dispute.expect_an_end(turns)
+}
+
+test "whatever a supplier does with several lots, a step that's on paper is one that they took" (
+  seed: u64,
+  lot_count: SeveralLots,
+  gaps: List<Line>,
+) {
+  set_time_limit(600s)
+  var dispute = unruly(seed, lot_count: lot_count) else return
+  left_off = gaps.first_items(gaps.size % 3)
+  dispute.lines.retain(it => it.line == :sum or not left_off.has(it.line))
+  turns = dispute.interview()
+  for (inquiry, findings) in turns { expect_an_orderly_list(inquiry, findings) }
+  dispute.expect_no_guess_as_fact(turns)
+  if left_off.is_empty() { dispute.expect_an_end(turns) }
 }
