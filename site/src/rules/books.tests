@@ -131,7 +131,11 @@ pub fn Books.worksheet(self) -> Worksheet? {
   Worksheet {
     terms: @terms,
     lots: try Lots.of(@lots.map(lot => {
-      parcels.lot(figure(if lot.is_listed { lot.weight } else { 0 }, 3), figure(lot.purity, 1), unit: @unit)
+      parcels.lot(
+        figure(if lot.is_listed { lot.weight } else { 0 }, 3),
+        figure(lot.purity, 1),
+        unit: @unit,
+      )
     })),
     basis: @basis,
     conversion: try Conversion.all.first_where(it => ounce_of(it) == (@ounce, @ounce_places)),

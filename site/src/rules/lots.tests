@@ -141,3 +141,12 @@ test "one purity for all is confirmed without that of a lot that they don't list
   expect found.is_confirmed and found.mix_ups.size == 2
   expect changes(found)[0] == :left_out(1) and causes(found)[1] == :one_purity
 }
+
+test "a mistaken unit and a transposed weight aren't guessed together, but can be confirmed" {
+  ours = Worksheet { ..three_lots(), lots: [lot(10, 1000), lot(12, 1000)] }
+  var inquiry = Inquiry { ours, their_total: 455_390, readings: [reads(:price, "4000")] }
+  expect Findings(inquiry).verdict == :unexplained
+  inquiry.readings.push(reads(:weight(0), "10", unit: :troy_ounce))
+  inquiry.readings.push(reads(:weight(1), "21", unit: :troy_ounce))
+  expect Findings(inquiry).verdict == :confirmed
+}

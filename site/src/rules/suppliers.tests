@@ -137,7 +137,8 @@ fn ordinary_in_lots(seed: u64, lot_count: Int) -> Dispute? {
     var next = copy theirs, alone = copy ours, same_draws = copy rng
     make_any(edit rng, edit next, ours, line, day_before)
     make_any(edit same_draws, edit alone, ours, line, day_before)
-    if not lots_apart(ours, alone).any(it => lots_apart(ours, theirs).has(it)) { theirs = next }
+    changes = lots_apart(ours, alone) + lots_apart(theirs, next)
+    if not changes.any(it => lots_apart(ours, theirs).has(it)) { theirs = next }
   }
 
   billed(edit rng, ours, theirs, day_before, false)
