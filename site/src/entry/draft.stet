@@ -77,6 +77,23 @@ pub fn Draft.add_lot(edit self) {
 
 // The later lots close up, and take their answers with them. An only lot stays.
 pub fn Draft.remove_lot(edit self, lot: LotAt) {
+  spec is_removed = old @lot_count() > 1 and lot < old @lot_count()
+  claim if is_removed { @lot_count() == old @lot_count() - 1 } else { identical(self, old self) }
+
+  // Each lot that's left has the figures that it had, and just the answers that it had.
+  claim every now: LotAt {
+    every was: LotAt {
+      if is_removed and now < @lot_count() and was == (if now < lot { now } else { now + 1 }) {
+        is_same_lot(self, now, old self, was)
+      }
+    }
+  }
+
+  // No answer to one of the parcel's own lines is lost or gained.
+  claim every answer: Answer {
+    if answer.line().lot() is none { @answers.has(answer) == old @answers.has(answer) }
+  }
+
   if @lot_count() == 1 or lot >= @lot_count() { return }
   if lot == 0 {
     @typed[:weight] = @text(:weight, lot: 1)
@@ -85,8 +102,22 @@ pub fn Draft.remove_lot(edit self, lot: LotAt) {
 
   @later_lots.remove(max(lot - 1, 0))
   @answers = @answers.filter(answer => answer.line().lot() != lot).map(answer => {
-    if answer.lot > lot { Answer { ..answer, lot: answer.lot - 1 } } else { answer }
+    if answer.line().lot() is some(at) and at > lot {
+      Answer { ..answer, lot: at - 1 }
+    } else {
+      answer
+    }
   })
+}
+
+spec fn is_same_lot(after: Draft, now: LotAt, before: Draft, was: LotAt) -> Bool {
+  after.text(:weight, lot: now) == before.text(:weight, lot: was)
+    and after.text(:purity, lot: now) == before.text(:purity, lot: was)
+    and every answer: Answer {
+      if answer.line().lot() == was {
+        after.answers.has(Answer { ..answer, lot: now }) == before.answers.has(answer)
+      }
+    }
 }
 
 fn Draft.figure(self, field: Field, lot: LotAt = 0) -> Figure? {

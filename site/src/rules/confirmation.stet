@@ -1,9 +1,9 @@
 // When mix-ups match their total, and when their paperwork confirms that they really happened.
 import ./catalog
 import ./mix_ups { MixUp, applied, changed, remainder_after }
-import ./paperwork { Inquiry, Line }
+import ./paperwork { Inquiry, Line, Reading }
 import ./rivalry { as_printed, is_singled_out, rivals }
-import ./worksheet { Worksheet }
+import ./worksheet { LotAt, Worksheet }
 
 pub fn is_match(inquiry: Inquiry, mix_ups: [MixUp]) -> Bool {
   inquiry.is_matched_by(applied(inquiry.ours, mix_ups))
@@ -83,6 +83,26 @@ fn without(inquiry: Inquiry, mix_ups: [MixUp], mix_up: MixUp) -> Worksheet {
 // Whether their paperwork shows one of the mix-ups, so that it can be put to them as a fact. Each
 // figure that it changes has to be shown by its own line.
 pub fn is_shown(inquiry: Inquiry, mix_ups: [MixUp], mix_up: MixUp) -> Bool {
+  claim result
+    == (not mix_up.parts(inquiry).is_empty() and every part in mix_up.parts(inquiry) {
+      is_figure_shown(inquiry, mix_ups.flat_map(it => it.parts(inquiry)), part)
+    })
+
+  // A difference is never put on a lot as a fact until that lot's own line has been answered.
+  spec ours = inquiry.ours.lots
+  spec made = changed(inquiry.ours, mix_up.change).lots
+  claim every lot: LotAt {
+    if result and lot < ours.size and made[lot].weight != ours[lot].weight {
+      inquiry.reading_of(:weight(lot)) is not none
+    }
+  }
+
+  claim every lot: LotAt {
+    if result and lot < ours.size and made[lot].purity != ours[lot].purity {
+      inquiry.reading_of(:purity(lot)) is not none or inquiry.readings.has(Reading.unlisted(lot))
+    }
+  }
+
   parts = mix_up.parts(inquiry)
   all_parts = mix_ups.flat_map(it => it.parts(inquiry))
   not parts.is_empty() and parts.all(part => is_figure_shown(inquiry, all_parts, part))
@@ -200,12 +220,7 @@ fn is_cut_short(inquiry: Inquiry, sheet: Worksheet) -> Bool {
 }
 
 // The reading is of the line that the mix-up is judged by, and agrees with the explanation.
-pub spec fn bears_out(
-  reading: paperwork.Reading,
-  inquiry: Inquiry,
-  mix_ups: [MixUp],
-  mix_up: MixUp,
-) -> Bool {
+pub spec fn bears_out(reading: Reading, inquiry: Inquiry, mix_ups: [MixUp], mix_up: MixUp) -> Bool {
   reading.line == mix_up.judged_by(inquiry)
     and not inquiry.contradicts(applied(inquiry.ours, mix_ups), reading)
 }
@@ -221,7 +236,9 @@ pub fn is_confirmed(inquiry: Inquiry, mix_ups: [MixUp]) -> Bool {
   claim if inquiry.readings.is_empty() { not result }
   claim if result {
     every mix_up in mix_ups {
-      any reading in inquiry.readings { bears_out(reading, inquiry, mix_ups, mix_up) }
+      not mix_up.parts(inquiry).is_empty() and every part in mix_up.parts(inquiry) {
+        any reading in inquiry.readings { bears_out(reading, inquiry, mix_ups, part) }
+      }
     }
   }
 

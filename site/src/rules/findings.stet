@@ -78,6 +78,11 @@ export fn dropped(inquiry: Inquiry) -> List<Dropped> {
   var all = List<Dropped>(), earlier = Inquiry { ..inquiry, readings: [] }
   var known: List<List<MixUp>>? = none
   for reading in inquiry.readings {
+    invariant every gone in all {
+      inquiry.readings.has(gone.reading)
+        and inquiry.contradicts(applied(inquiry.ours, gone.mix_ups), gone.reading)
+    }
+
     matches = known.take() else search.simplest_matches(earlier)
     all = dropped_by(reading, inquiry, search.standing_among(earlier, copy matches)) + all
     earlier.readings.push(reading)
@@ -100,6 +105,10 @@ fn only_rules_out(inquiry: Inquiry, reading: Reading) -> Bool {
 }
 
 fn dropped_by(reading: Reading, inquiry: Inquiry, stood: [Explanation]) -> List<Dropped> {
+  claim every gone in result {
+    gone.reading == reading and inquiry.contradicts(applied(inquiry.ours, gone.mix_ups), reading)
+  }
+
   stood.filter_map(found => {
     sheet = applied(inquiry.ours, found.mix_ups)
 

@@ -10,7 +10,7 @@ pub data LotPurity { lot: LotAt, purity: Purity }
 
 // These are in lot order. Weights has every lot's, and Purities just those that change.
 pub type Weights = List<Mass> where 2 <= it.size <= worksheet.most_lots
-pub type Purities = List<LotPurity> where it.size >= 2
+pub type Purities = List<LotPurity> where it.size >= 2 and it.all(each => it[0].lot <= each.lot)
 
 // What their worksheet has in place of ours.
 pub type Change =
@@ -144,6 +144,8 @@ pub fn changed(sheet: Worksheet, change: Change) -> Worksheet {
 
 // The worksheet with each of the mix-ups made in it.
 pub fn applied(sheet: Worksheet, mix_ups: [MixUp]) -> Worksheet {
+  claim result.lots.size == sheet.lots.size
+
   last = mix_ups.last() else return copy sheet
   changed(applied(sheet, mix_ups[..mix_ups.size - 1]), last.change)
 }

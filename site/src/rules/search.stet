@@ -4,7 +4,7 @@ import ./confirmation { explains, is_confirmed, is_match }
 import ./figures { Figure, Money }
 import ./mix_ups { MixUp, applied, changed, remainder_after }
 import ./paper_trail
-import ./paperwork { Inquiry }
+import ./paperwork { Inquiry, Reading }
 import ./worksheet { Price, Worksheet }
 
 pub const most_mix_ups = 3
@@ -231,13 +231,22 @@ fn is_within(part: [MixUp], whole: [MixUp]) -> Bool {
 }
 
 // No other mix-up can rescue one that contradicts a figure which is simply given on their
-// paperwork. With no slip, though, the sum may agree once the other lines come to it.
+// paperwork. With no slip, though, the sum may agree once the other lines come to it, and a lot
+// that's left out has a purity of 0.
 fn is_hopeless(inquiry: Inquiry, mix_up: MixUp) -> Bool {
-  mix_up.change != :slip(0) and inquiry.readings.any(reading => {
-    mix_up.touches(reading.line)
-      and not reading.line.is_worked_out()
-      and inquiry.contradicts(changed(inquiry.ours, mix_up.change), reading)
-  })
+  inquiry.readings.any(reading => is_against(inquiry, mix_up, reading))
+}
+
+fn is_against(inquiry: Inquiry, mix_up: MixUp, reading: Reading) -> Bool {
+  is_given = match reading.line {
+    :priced_weight | :ounces => false
+    :purity(lot) => inquiry.ours.lists(lot) and not reading.agrees_with(0)
+    else => mix_up.change != :slip(0)
+  }
+
+  is_given
+    and mix_up.touches(reading.line)
+    and inquiry.contradicts(changed(inquiry.ours, mix_up.change), reading)
 }
 
 // No mix-up is undone by those on the lines below it.
@@ -254,6 +263,37 @@ proof fn is_never_hopeless(inquiry: Inquiry, whole: [MixUp], mix_up: MixUp) {
   claim not is_hopeless(inquiry, mix_up)
 
   stays_made(inquiry.ours, whole, mix_up)
+  prove every reading in inquiry.readings { not is_against(inquiry, mix_up, reading) } by {
+    is_not_against(inquiry, applied(inquiry.ours, whole), mix_up, reading)
+  }
+}
+
+proof fn is_not_against(inquiry: Inquiry, sheet: Worksheet, mix_up: MixUp, reading: Reading) {
+  require changed(sheet, mix_up.change) == sheet and sheet.lots.size == inquiry.ours.lots.size
+  require not inquiry.contradicts(sheet, reading)
+  claim not is_against(inquiry, mix_up, reading)
+
+  if reading.line is :purity(lot) and mix_up.touches(reading.line) and sheet.lists(lot) {
+    prove changed(inquiry.ours, mix_up.change).lots[lot].purity == sheet.lots[lot].purity
+  }
+}
+
+// The mix-ups from `whole[at]` on leave every line above them as it was.
+proof fn leaves_above(inquiry: Inquiry, whole: [MixUp], at: Int, reading: Reading) {
+  require goes_down_the_page(whole) and 0 <= at < whole.size
+  require reading.line.position() < whole[at].line().position()
+  claim inquiry.contradicts(applied(inquiry.ours, whole), reading)
+    == inquiry.contradicts(applied(inquiry.ours, whole[..at]), reading)
+
+  last = whole.size - 1
+  one_leaves_above(inquiry, applied(inquiry.ours, whole[..last]), whole[last], reading)
+  if at < last { leaves_above(inquiry, whole[..last], at, reading) }
+}
+
+proof fn one_leaves_above(inquiry: Inquiry, sheet: Worksheet, mix_up: MixUp, reading: Reading) {
+  require reading.line.position() < mix_up.line().position()
+  claim inquiry.contradicts(changed(sheet, mix_up.change), reading)
+    == inquiry.contradicts(sheet, reading)
 }
 
 // A fitted price can make up for almost anything, so they all count as the same mix-up. So do fils
@@ -297,8 +337,20 @@ fn extend(
 
   if catalog.lost_fils(inquiry, sheet) is some(lost) { matches.push(chosen + [lost]) }
 
-  // A step changes nothing above its own line, so it's no use passing a line that's contradicted.
   contradicted = inquiry.readings.filter(reading => inquiry.contradicts(sheet, reading))
+  prove every reading in contradicted { inquiry.readings.has(reading) }
+  prove every reading in contradicted {
+    inquiry.contradicts(applied(inquiry.ours, chosen), reading)
+  }
+
+  prove every whole: List<MixUp> {
+    if is_ahead(inquiry, chosen, options, whole) and whole.size > chosen.size {
+      can_come_next(whole[chosen.size], chosen, contradicted)
+    }
+  } by {
+    comes_next(inquiry, chosen, whole, contradicted)
+  }
+
   for at, mix_up in options {
     invariant every whole: List<MixUp> {
       if is_ahead(inquiry, chosen, options, whole)
@@ -308,8 +360,7 @@ fn extend(
       }
     }
 
-    if not chosen.all(earlier => mix_up.can_follow(earlier)) { continue }
-    if contradicted.any(it => it.line.position() < mix_up.line().position()) { continue }
+    if not can_come_next(mix_up, chosen, contradicted) { continue }
     later = options.partition_point(other => other.line().position() <= mix_up.line().position())
     extend(
       inquiry,
@@ -318,6 +369,28 @@ fn extend(
       options[later..],
       edit matches,
     )
+  }
+}
+
+// A step changes nothing above its own line, so it's no use passing a line that's contradicted.
+fn can_come_next(mix_up: MixUp, chosen: [MixUp], contradicted: [Reading]) -> Bool {
+  chosen.all(earlier => mix_up.can_follow(earlier))
+    and contradicted.all(reading => mix_up.line().position() <= reading.line.position())
+}
+
+proof fn comes_next(inquiry: Inquiry, chosen: [MixUp], whole: [MixUp], contradicted: [Reading]) {
+  require chosen.size < whole.size and whole[..chosen.size] == chosen
+  require goes_down_the_page(whole) and explains(inquiry, applied(inquiry.ours, whole))
+  require every reading in contradicted { inquiry.readings.has(reading) }
+  require every reading in contradicted {
+    inquiry.contradicts(applied(inquiry.ours, chosen), reading)
+  }
+
+  claim can_come_next(whole[chosen.size], chosen, contradicted)
+
+  next = whole[chosen.size].line().position()
+  prove every reading in contradicted { next <= reading.line.position() } by {
+    if reading.line.position() < next { leaves_above(inquiry, whole, chosen.size, reading) }
   }
 }
 

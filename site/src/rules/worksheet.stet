@@ -136,8 +136,23 @@ pub fn Lot.pure_weight(self, basis: Basis) -> Figure {
 }
 
 fn Worksheet.priced_grams(self) -> FineGrams {
+  claim if @stated_weight is none { is_sum_of(result, @lots, @basis) }
+
   if @stated_weight is some(stated) { return stated.fine_grams() }
-  @lots.sum(lot => lot.priced_grams(@basis))
+  var sum: FineGrams = 0
+  for at, lot in @lots {
+    invariant is_sum_of(sum, @lots[..at], @basis)
+
+    sum += lot.priced_grams(@basis)
+  }
+
+  sum
+}
+
+// Each lot loses less than a one in its last place, unless it's rounded on purpose.
+spec fn is_sum_of(sum: Int, lots: [Lot], basis: Basis) -> Bool {
+  lost = lots.sum(lot => exact_grams(lot, basis)) - sum * last_fine_place
+  basis == :pure_rounded or 0 <= lost <= lots.size * (last_fine_place - 1)
 }
 
 // The unit that the lots are weighed in. One that's taken from their paperwork may be in another
