@@ -199,7 +199,8 @@ fn Dispute.interview(self) -> List<(Inquiry, Findings)> {
 fn Dispute.is_true(self, mix_up: MixUp) -> Bool {
   sheet = Books { ..@theirs, ounce: books.troy_ounce, ounce_places: none }.worksheet()
     else panic("that's the exact Conversion")
-  has_stand_ins = @lines.count(it => it.line is :weight(0) | :purity(0) | :ounces) == 3
+  has_stand_ins = @lines.any(it => it.line == :ounces)
+    and @theirs.lines(2).all(it => it.line.lot() is none or @lines.has(it))
   line = if mix_up.change is :basis(_) and has_stand_ins { Line.ounces } else { mix_up.line() }
   printed = @lines.first_where(it => it.line.heading() == line.heading()) else return false
   match mix_up.change {
@@ -502,4 +503,10 @@ test "whatever a supplier does with several lots, a step that's on paper is one 
   for (inquiry, findings) in turns { expect_an_orderly_list(inquiry, findings) }
   dispute.expect_no_guess_as_fact(turns)
   if left_off.is_empty() { dispute.expect_an_end(turns) }
+}
+
+test "the ounces truly show the weight priced when the first lot isn't listed" {
+  var dispute = unruly(916_000_000_001, lot_count: 3) else panic("that's a small total")
+  dispute.lines.retain(it => it.line != :priced_weight)
+  dispute.expect_no_guess_as_fact(dispute.interview())
 }
