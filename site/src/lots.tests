@@ -185,9 +185,28 @@ test "five lots fit a small phone" {
   volunteer(tab, "Gross weight of lot 1", "1,250.43")
   choose(tab, "Gross weight of lot 5")
   expect steps(tab)[0] == "The whole parcel at 916.0 fine"
+  expect_it_fits(tab)
+  tab.type("Their total", "28,236,956.09")
+  tab.click("Take back the gross weight of lot 1")
+  expect steps(tab)[0] == "Weights of lots 1, 2, 3, 4 and 5 taken as tolas"
+  expect_it_fits(tab)
+}
+
+fn expect_it_fits(tab: BrowserTab) {
   for target in ["html", ".calculation", ".interview", ".bridge", ".listing"] {
     expect not tab.overflows_horizontally(css(target))
   }
+}
+
+test "five of the largest lots get an answer" {
+  set_time_limit(120s)
+  tab = open_lots(List.filled(5, ("1,000,000", "1000")), "")
+  tab.type("Weighed in", "kilograms")
+  tab.type("Gold price", "100,000")
+  tab.type("Exchange rate", "100")
+  tab.type("Their total", "1,000,000,000")
+  expect tab.texts(css(".working dd"))[0] == "5,000,000 kg"
+  expect verdict(tab) == "No combination explains the whole gap"
 }
 
 test "removing a lot removes its answers and no others, and they outlast a reload and a clear" {

@@ -9,6 +9,7 @@ header { display: flex; flex-wrap: wrap; align-items: center; justify-content: s
 .mix-ups { display: flex; flex-wrap: wrap; gap: 0.15rem 0.5rem; padding-block: 0.2rem }
 .mix-up { font-weight: 500 }
 .mix-up small { color: var(--muted-foreground); font-weight: 400; white-space: nowrap }
+.mix-up .by-lot { white-space: normal }
 .mix-up .guess { font-style: italic; white-space: normal }
 .mix-up + .mix-up::before { content: "+"; margin-inline-end: 0.5rem; color: var(--primary-text) }
 @media (max-width: 40rem) {

@@ -118,7 +118,10 @@ view MixUps(inquiry: Inquiry, mix_ups: [MixUp]) {
       <span class="mix-up">
         {name.title}
         if mix_up.change is not :basis(_) {
-          " " <small>{wording.theirs(mix_up, inquiry, mix_ups)}</small>
+          " "
+          <small class.by-lot={wording.is_across_lots(mix_up)}>
+            {wording.theirs(mix_up, inquiry, mix_ups)}
+          </small>
         }
         if name.guess != "" { <small class="guess">", {name.guess}"</small> }
       </span>

@@ -252,7 +252,7 @@ pub fn theirs(mix_up: MixUp, inquiry: Inquiry, steps: [MixUp]) -> Text {
   list(alike.map(run => "{their_figure(run[0], inquiry)} in {lots_of(run)}"))
 }
 
-fn is_across_lots(mix_up: MixUp) -> Bool {
+pub fn is_across_lots(mix_up: MixUp) -> Bool {
   mix_up.change is :weights(_) | :purities(_) or mix_up.cause == :one_purity
 }
 
