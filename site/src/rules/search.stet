@@ -209,8 +209,9 @@ fn unalike(inquiry: Inquiry, matches: [List<MixUp>]) -> List<List<MixUp>> {
   }
 
   var papers = Map<List<Figure>, List<MixUp>>()
-  for mix_ups in matches {
+  for at, mix_ups in matches {
     invariant every paper, kept in papers { matches.has(kept) and paper_of(inquiry, kept) == paper }
+    invariant every earlier in matches[..at] { papers.has(paper_of(inquiry, earlier)) }
 
     paper = paper_of(inquiry, mix_ups)
     if papers.get(paper) is some(kept) and kept.size <= mix_ups.size { continue }
