@@ -56,6 +56,8 @@ pub fn explanations(inquiry: Inquiry) -> List<Explanation> {
 
 // The explanations, given the simplest matches.
 pub fn standing_among(inquiry: Inquiry, take proposed: List<List<MixUp>>) -> List<Explanation> {
+  claim every found in result { inquiry.allows(applied(inquiry.ours, found.mix_ups)) }
+
   if explains(inquiry, inquiry.ours) { return [assess(inquiry, [])] }
 
   // A guess that happens to match mustn't hide what their paperwork confirms.
@@ -273,10 +275,6 @@ proof fn is_not_against(inquiry: Inquiry, sheet: Worksheet, mix_up: MixUp, readi
   require changed(sheet, mix_up.change) == sheet and sheet.lots.size == inquiry.ours.lots.size
   require not inquiry.contradicts(sheet, reading)
   claim not is_against(inquiry, mix_up, reading)
-
-  if reading.line is :purity(lot) and mix_up.touches(reading.line) and sheet.lists(lot) {
-    prove changed(inquiry.ours, mix_up.change).lots[lot].purity == sheet.lots[lot].purity
-  }
 }
 
 // The mix-ups from `whole[at]` on leave every line above them as it was.

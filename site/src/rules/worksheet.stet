@@ -140,12 +140,7 @@ fn Worksheet.priced_grams(self) -> FineGrams {
 
   if @stated_weight is some(stated) { return stated.fine_grams() }
   var sum: FineGrams = 0
-  for at, lot in @lots {
-    invariant is_sum_of(sum, @lots[..at], @basis)
-
-    sum += lot.priced_grams(@basis)
-  }
-
+  for lot in @lots { sum += lot.priced_grams(@basis) }
   sum
 }
 
