@@ -123,8 +123,9 @@ test "a swap needs both purities, and is still only a guess at why they differ" 
 test "the whole parcel at one purity is one of the three" {
   tab = open_three("1,129,834.11")
   tab.type("Price day before", "3,990")
+  expect tab.texts(css(".mix-up"))[0] == "The whole parcel at one purity 916.0 fine in lots 2 and 3"
   expect steps(tab) == [
-    "The whole parcel at 916.0 fine", "Possible", "+48,442.48",
+    "The whole parcel at one purity", "Possible", "+48,442.48",
     "The day before's price", "Possible", "−2,696.82",
     "A different VAT rate", "Possible", "+53,801.62",
     "Unexplained remainder", "0.00",
@@ -184,7 +185,7 @@ test "five lots fit a small phone" {
   tab.resize(340, 700)
   volunteer(tab, "Gross weight of lot 1", "1,250.43")
   choose(tab, "Gross weight of lot 5")
-  expect steps(tab)[0] == "The whole parcel at 916.0 fine"
+  expect steps(tab)[0] == "The whole parcel at one purity"
   expect_it_fits(tab)
   tab.type("Their total", "28,236,956.09")
   tab.click("Take back the gross weight of lot 1")

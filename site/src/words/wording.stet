@@ -191,7 +191,7 @@ fn title(mix_up: MixUp, inquiry: Inquiry) -> Text {
     (:weight(_, weight), :wrong_unit) => "Weight taken as {weight.unit.plural}"
     (:weights(all), :wrong_unit) => "Weights of {lots} taken as {all[0].unit.plural}"
     (:purities(all), :swapped) => "Purities of {lot_numbers(all.map(it => it.lot))} swapped"
-    (_, :one_purity) => "The whole parcel at {their_figure(mix_up, inquiry)}"
+    (_, :one_purity) => "The whole parcel at one purity"
     (:basis(basis), _) => basis_title(ours.basis, basis)
     (:conversion(conversion), _) => conversion_title(ours.conversion, conversion)
     (:stated_ounces(_), _) => "A different number of ounces"
