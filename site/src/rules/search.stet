@@ -57,6 +57,7 @@ pub fn explanations(inquiry: Inquiry) -> List<Explanation> {
 // The explanations, given the simplest matches.
 pub fn standing_among(inquiry: Inquiry, take proposed: List<List<MixUp>>) -> List<Explanation> {
   claim every found in result { inquiry.allows(applied(inquiry.ours, found.mix_ups)) }
+  claim every found in result { is_match(inquiry, found.mix_ups) }
 
   if explains(inquiry, inquiry.ours) { return [assess(inquiry, [])] }
 
