@@ -58,6 +58,10 @@ pub fn explanations(inquiry: Inquiry) -> List<Explanation> {
 pub fn standing_among(inquiry: Inquiry, take proposed: List<List<MixUp>>) -> List<Explanation> {
   claim every found in result { inquiry.allows(applied(inquiry.ours, found.mix_ups)) }
   claim every found in result { is_match(inquiry, found.mix_ups) }
+  claim if explains(inquiry, applied(inquiry.ours, paper_trail.differences(inquiry))) {
+    not result.is_empty()
+      or any mix_ups in old proposed { not explains(inquiry, applied(inquiry.ours, mix_ups)) }
+  }
 
   if explains(inquiry, inquiry.ours) { return [assess(inquiry, [])] }
 
