@@ -63,6 +63,12 @@ pub fn standing_among(inquiry: Inquiry, take proposed: List<List<MixUp>>) -> Lis
       or any mix_ups in old proposed { not explains(inquiry, applied(inquiry.ours, mix_ups)) }
   }
 
+  claim every mix_ups in old proposed {
+    if explains(inquiry, applied(inquiry.ours, mix_ups)) and not explains(inquiry, inquiry.ours) {
+      any found in result { found.mix_ups == mix_ups }
+    }
+  }
+
   if explains(inquiry, inquiry.ours) { return [assess(inquiry, [])] }
 
   // A guess that happens to match mustn't hide what their paperwork confirms.
