@@ -4,6 +4,9 @@ import unicode
 // Dirhams and fils, or dollars and cents.
 pub type Money = Decimal(2)
 
+// A count of cents or fils. At a tiny exchange rate, a total has too many dollars for a Money.
+pub type Cents = i128
+
 // A weight, a purity, a price or a rate. Nine places hold the gram weight of every unit exactly.
 pub type Figure = Decimal(9)
 
@@ -80,10 +83,12 @@ pub fn show(figure: Figure, least_places: Int) -> Text {
   "{sign}{(whole.to_int() else panic("those are digits")).with_commas()}{point}{fraction}"
 }
 
-pub fn show_money(amount: Money) -> Text {
-  cents = amount.abs().units
+pub fn show_money(amount: Money) -> Text { show_cents(amount.units) }
+
+pub fn show_cents(amount: Cents) -> Text {
+  cents = amount.abs()
   sign = if amount < 0 { "−" } else { "" }
-  "{sign}{(cents / 100).with_commas()}.{(cents % 100).zero_pad(2)}"
+  "{sign}{(cents / 100).text().with_commas()}.{Int(cents % 100).zero_pad(2)}"
 }
 
 // Writes a rise with its plus sign.
