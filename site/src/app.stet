@@ -33,7 +33,7 @@ view Page() {
           findings={findings}
         />
         if findings.verdict != :agreed { <Explanations inquiry={inquiry} findings={findings}/> }
-        <BridgeTable inquiry={inquiry} shown={shown}/>
+        <BridgeTable inquiry={inquiry} shown={shown} currency={desk.shown_in}/>
         if findings.verdict != :agreed { <Query inquiry={inquiry} shown={shown}/> }
       } else {
         <Waiting/>

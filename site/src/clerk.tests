@@ -15,15 +15,39 @@ pub fn open_kilobar(their_total: Str) -> BrowserTab {
   tab
 }
 
+// Enters lots in grams, at 4,000 dollars an ounce.
+pub fn open_lots(lots: [(Str, Str)], their_total: Str) -> BrowserTab {
+  tab = open_tab("/")
+  tab.click("New parcel")
+  for _ in 1..lots.size { tab.click("Add a lot") }
+  for at, (weight, purity) in lots {
+    tab.type("Gross weight of lot {at + 1}", weight)
+    tab.type("Purity of lot {at + 1}", purity)
+  }
+
+  tab.type("Gold price", "4,000")
+  tab.type("Their total", their_total)
+  tab
+}
+
+// We make these AED 1,030,286.83.
+pub fn open_three(their_total: Str) -> BrowserTab {
+  open_lots([("1,250.43", "916"), ("830.21", "875"), ("412.83", "750")], their_total)
+}
+
 pub fn answer(tab: BrowserTab, figure: Str) {
   tab.type("Their figure for this line", figure)
   tab.click("Confirm")
 }
 
-// Gives a line that the page may not have asked for.
-pub fn volunteer(tab: BrowserTab, line: Str, figure: Str) {
+pub fn choose(tab: BrowserTab, line: Str) {
   tab.click("Give another line")
   tab.click(role(:menuitem, line))
+}
+
+// Gives a line that the page may not have asked for.
+pub fn volunteer(tab: BrowserTab, line: Str, figure: Str) {
+  choose(tab, line)
   answer(tab, figure)
 }
 

@@ -3,6 +3,7 @@ import storage
 import widgets/toasts
 import ./entry/draft { Draft, Field }
 import ./entry/examples { Example }
+import ./rules/currency { Currency }
 import ./rules/findings { Findings }
 import ./rules/paperwork { Inquiry, Line }
 import ./rules/search { Explanation }
@@ -14,6 +15,8 @@ pub live parcel = @saved.value
 pub live example = examples.behind(@parcel)
 pub live inquiry = @parcel.inquiry()
 pub live found = @inquiry.map(it => Findings(it))
+
+pub live shown_in = @inquiry.map(it => Currency(it.ours, @parcel.is_in_dollars)) else :as_paid
 
 pub live dropped = @inquiry.map(findings.dropped) else []
 
@@ -43,6 +46,8 @@ pub fn set_unit(unit: Unit) { @saved.change(it => it.unit = unit) }
 pub fn set_basis(basis: Basis) { @saved.change(it => it.basis = basis) }
 
 pub fn set_conversion(conversion: Conversion) { @saved.change(it => it.conversion = conversion) }
+
+pub fn set_in_dollars(is_chosen: Bool) { @saved.change(it => it.is_in_dollars = is_chosen) }
 
 pub fn set_supplier(name: Str) { @saved.change(it => it.supplier = name) }
 

@@ -1,36 +1,13 @@
 // Parcels of several lots, on the page.
 import test_tabs { BrowserTab, css, open_tab, role }
-import ./clerk { answer, open_kilobar, question, steps, verdict, volunteer }
+import ./clerk {
+  answer, choose, open_kilobar, open_lots, open_three, question, steps, verdict, volunteer,
+}
 import ./rules/paperwork { Inquiry }
 import ./rules/parcels
 import ./words/asking
 
 with test_tabs
-
-// Enters lots in grams, at 4,000 dollars an ounce.
-fn open_lots(lots: [(Str, Str)], their_total: Str) -> BrowserTab {
-  tab = open_tab("/")
-  tab.click("New parcel")
-  for _ in 1..lots.size { tab.click("Add a lot") }
-  for at, (weight, purity) in lots {
-    tab.type("Gross weight of lot {at + 1}", weight)
-    tab.type("Purity of lot {at + 1}", purity)
-  }
-
-  tab.type("Gold price", "4,000")
-  tab.type("Their total", their_total)
-  tab
-}
-
-// We make these AED 1,030,286.83.
-fn open_three(their_total: Str) -> BrowserTab {
-  open_lots([("1,250.43", "916"), ("830.21", "875"), ("412.83", "750")], their_total)
-}
-
-fn choose(tab: BrowserTab, line: Str) {
-  tab.click("Give another line")
-  tab.click(role(:menuitem, line))
-}
 
 fn answers(tab: BrowserTab) -> List<Text> { tab.texts(css(".answers .line, .answers b")) }
 

@@ -47,6 +47,7 @@ pub data Draft {
   typed: Map<Field, Text>,
   later_lots: LaterLots = [],
   answers: List<Answer> = [],
+  is_in_dollars: Bool = false,
   supplier: Text = "",
   reference: Text = "",
   signer: Text = "",

@@ -92,8 +92,8 @@ pub fn show_cents(amount: Cents) -> Text {
 }
 
 // Writes a rise with its plus sign.
-pub fn show_change(amount: Money) -> Text {
-  if amount > 0 { "+{show_money(amount)}" } else { show_money(amount) }
+pub fn show_change(amount: Cents) -> Text {
+  if amount > 0 { "+{show_cents(amount)}" } else { show_cents(amount) }
 }
 
 // Returns every other figure that's made by swapping two neighbouring digits, even across the

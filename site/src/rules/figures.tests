@@ -26,7 +26,8 @@ test "figures are shown in full, and money to the fil" {
   expect show(3.6725, 2) == "3.6725"
   expect show(-1000, 0) == "−1,000"
   expect show_money(-0.05) == "−0.05"
-  expect [show_change(1200), show_change(0), show_change(-3)] == ["+1,200.00", "0.00", "−3.00"]
+  expect [show_change(1200_00), show_change(0), show_change(-3_00)]
+    == ["+1,200.00", "0.00", "−3.00"]
 }
 
 test "only neighbouring digits that differ are transposed" {

@@ -1,5 +1,6 @@
 .sheet { gap: 0.5rem }
-.caption { color: var(--muted-foreground); font-size: 1em }
+header { display: flex; flex-wrap: wrap; align-items: center; justify-content: space-between; gap: 0.25rem 1rem }
+.caption, .rate { flex-basis: 100%; color: var(--muted-foreground) }
 
 .bridge :global(td:nth-child(2)) { position: relative; width: 30% }
 .bridge :global(td:nth-child(n + 3)) { width: 1% }
@@ -70,4 +71,8 @@
   .track { inset: 0 0.5rem }
   .join { display: none }
   .bar { top: 0.25rem; height: 0.6rem }
+}
+
+@media print {
+  .segmented { display: none }
 }

@@ -1,32 +1,37 @@
 // The bridge from our total to theirs, as a table with a waterfall down its middle.
 import fields
 import extra/data_table
+import ../desk
+import ../rules/currency { Currency }
 import ../rules/figures
 import ../rules/paperwork { Inquiry }
 import ../rules/search { Explanation }
 import ../words/asking
 import ../words/waterfall { Span }
+import ../words/wording
 
 data Row { position: Int }
 Row is fields.Fields
 
-pub view BridgeTable(inquiry: Inquiry, shown: Explanation) {
+pub view BridgeTable(inquiry: Inquiry, shown: Explanation, currency: Currency) {
   live spans = waterfall.spans(inquiry, shown.mix_ups)
   live rows = List.filled_by(@spans.size, position => Row { position })
-  live currency = inquiry.ours.terms.currency
+  live code = currency.code(inquiry.ours.terms)
   live columns = [
     data_table.column("step", "Step", cell_class: "wrap", has_data: false),
     data_table.column("bar", "From our total", has_data: false),
-    data_table.column("amount", "Change, {@currency}", numeric: true, has_data: false),
-    data_table.column("running", "Total, {@currency}", numeric: true, has_data: false),
+    data_table.column("amount", "Change, {@code}", numeric: true, has_data: false),
+    data_table.column("running", "Total, {@code}", numeric: true, has_data: false),
   ]
   live bridge = data_table.table(@rows, row => "{row.position}", @columns)
 
   <section class="sheet printed" aria-labelledby="bridge-title">
-    <hgroup>
+    <header>
       <h2 id="bridge-title">"The bridge"</h2>
+      if inquiry.ours.terms.has_exchange() { <Switch is_in_dollars={currency != :as_paid}/> }
       <p class="caption">{asking.bridge_caption(inquiry, shown)}</p>
-    </hgroup>
+      if currency is :dollars(rate) { <p class="rate">{wording.converted_at(rate)}</p> }
+    </header>
     <data_table.Table class="bridge" table={@bridge} label="The bridge" cards={false}>
       view cell(row, field) {
         span = @spans.get(row.position) else return
@@ -34,13 +39,20 @@ pub view BridgeTable(inquiry: Inquiry, shown: Explanation) {
           "step" => <Step span={span}/>
           "bar" => <Bar spans={@spans} span={span}/>
           "amount" => if span.kind != :ours {
-            <span class="amount" data-kind={span.kind}>{figures.show_change(span.amount())}</span>
+            <span class="amount" data-kind={span.kind}>{figures.show_change(span.amount_in(currency))}</span>
           }
-          else => <span class="running" data-kind={span.kind}>{figures.show_money(span.to)}</span>
+          else => <span class="running" data-kind={span.kind}>{figures.show_cents(currency.total(span.to))}</span>
         }
       }
     </data_table.Table>
   </section>
+}
+
+view Switch(is_in_dollars: Bool) {
+  <div class="segmented" role="group" aria-label="Currency of the bridge and the query">
+    <button aria-pressed={not is_in_dollars} on.click={desk.set_in_dollars(false)}>"AED"</button>
+    <button aria-pressed={is_in_dollars} on.click={desk.set_in_dollars(true)}>"USD"</button>
+  </div>
 }
 
 view Step(span: Span) {

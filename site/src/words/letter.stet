@@ -96,7 +96,7 @@ fn opening(inquiry: Inquiry, shown: Explanation) -> Str {
 
 fn item(row: Span, currency: Str) -> Text {
   claim if row.kind == :supposed { result.starts_with("• Possibly ") }
-  claim result.ends_with(figures.show_change(row.amount()))
+  claim result.ends_with(figures.show_change(row.amount().units))
 
   guess = if row.guess == "" { "" } else { ", {row.guess}" }
   detail = if row.detail == "" { "" } else { " ({row.detail})" }
@@ -106,7 +106,7 @@ fn item(row: Span, currency: Str) -> Text {
     row.title
   }
 
-  "• {maybe}{guess}{detail}: {currency} {figures.show_change(row.amount())}"
+  "• {maybe}{guess}{detail}: {currency} {figures.show_change(row.amount().units)}"
 }
 
 fn request(inquiry: Inquiry, shown: Explanation) -> Text {

@@ -1,7 +1,8 @@
 // The rows of the bridge as it's drawn, each with its words and its bar.
 import ../rules/bridge { Bridge }
 import ../rules/confirmation
-import ../rules/figures { Money }
+import ../rules/currency { Currency }
+import ../rules/figures { Cents, Money }
 import ../rules/mix_ups { MixUp, applied, remainder_after }
 import ../rules/paperwork { Inquiry }
 import ./wording
@@ -19,6 +20,8 @@ pub data Span {
 }
 
 pub fn Span.amount(self) -> Money { @to - @from }
+
+pub fn Span.amount_in(self, currency: Currency) -> Cents { currency.change(@from, @to) }
 
 // The whole bridge, as the page draws it.
 pub fn spans(inquiry: Inquiry, mix_ups: [MixUp]) -> List<Span> {

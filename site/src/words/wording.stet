@@ -4,10 +4,15 @@ import ../rules/figures { Figure, Money, show }
 import ../rules/mix_ups { MixUp }
 import ../rules/paperwork { Heading, Inquiry, Line, Reading }
 import ../rules/search { Explanation }
-import ../rules/worksheet { Basis, Conversion, Lot, LotAt, Mass, Terms, Unit, Worksheet }
+import ../rules/worksheet { Basis, Conversion, Lot, LotAt, Mass, Rate, Terms, Unit, Worksheet }
 
 pub fn money(amount: Money, terms: Terms) -> Text {
   "{terms.currency} {figures.show_money(amount)}"
+}
+
+// The bridge and the query both say this when they're in dollars.
+pub fn converted_at(rate: Rate) -> Text {
+  "Dollars are converted from dirhams at our exchange rate of {figure(:rate, rate, :ounces_in_dirhams)}."
 }
 
 table small_change(terms: Terms) -> Str {
