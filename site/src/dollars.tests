@@ -1,5 +1,6 @@
 // The switch between dirhams and dollars, on the page.
 import test_tabs { BrowserTab, css, open_tab }
+import url
 import ./clerk { choose, open_kilobar, open_lots, open_three, steps, volunteer }
 import ./entry/examples { Example }
 
@@ -98,6 +99,7 @@ test "other terms have no switch, and set the choice aside until they're changed
   tab = open_in_dollars("471,822.17")
   tab.type("Priced in", "USD an ounce, paid in USD")
   expect tab.count(css(".segmented, .rate")) == 0
+  expect not query(tab).contains("Dollars")
   expect totals(tab).first() == "127,959.97" and totals(tab).last() == "471,822.17"
   tab.type("Priced in", "AED a gram, paid in AED")
   expect tab.count(css(".segmented, .rate")) == 0 and headings(tab) == ["Change, AED", "Total, AED"]
@@ -128,6 +130,54 @@ test "an example begins in dirhams, and Undo brings back one that was in dollars
   expect chosen(tab) == ["AED"]
   tab.click("Undo")
   expect chosen(tab) == ["USD"] and tab.value("Gross weight") == "2,487.60"
+}
+
+fn query(tab: BrowserTab) -> Text { tab.texts(css(".letter")).join("") }
+
+test "the query is in dollars with the bridge, and is as it was once dirhams are chosen again" {
+  tab = open_kilobar("471,822.17")
+  volunteer(tab, "Purity", "999")
+  in_dirhams = query(tab)
+  expect in_dirhams.contains("995.0): AED +1,889.18") and not in_dirhams.contains("Dollars")
+  tab.click("USD")
+  for text in [
+    "It comes to AED 471,822.17 (USD 128,474.38), and we make it AED 469,932.99 (USD 127,959.97)",
+    "which is AED 1,889.18 (USD 514.41) less. {at_the_peg}",
+    "• A different purity (999.0 fine, where we use 995.0): USD +514.41",
+    "• Unexplained remainder: USD 0.00",
+  ] {
+    expect query(tab).contains(text)
+  }
+
+  tab.click("AED")
+  expect query(tab) == in_dirhams
+}
+
+test "the query that's copied, emailed or printed is the one in dollars" {
+  set_time_limit(120s)
+  tab = open_in_dollars("471,822.17")
+  tab.click("Copy")
+  copied = tab.copied() else ""
+  expect copied.contains("): USD +514.41\n") and copied.words().list() == query(tab).words().list()
+  link = tab.attribute("Email", "href") else ""
+  expect url.find_param(link.cut('?').1 else "", "body") == copied
+
+  on_screen = query(tab)
+  tab.set_printing(true)
+  expect query(tab) == on_screen and tab.is_visible(css(".letter"))
+  expect tab.is_visible(at_the_peg) and not tab.is_visible(css(".segmented"))
+}
+
+// By itself, AED 50.00 is USD 13.61, which would leave the steps a cent short of the gap.
+test "the bridge and the query add up to the cent, and to the same cent" {
+  tab = open_in_dollars("468,808.16")
+  volunteer(tab, "Gold price", "3,990.00")
+  volunteer(tab, "Other charges", "50.00")
+  expect totals(tab) == ["127,959.97", "127,640.07", "127,653.69", "127,653.69", "127,653.69"]
+  expect amounts(tab) == ["−319.90", "+13.62", "0.00", "−306.28"]
+  for text in ["(USD 306.28) more", ": USD −319.90", ": USD +13.62", "remainder: USD 0.00"] {
+    expect query(tab).contains(text)
+  }
 }
 
 const saved_before_the_switch = """

@@ -3,12 +3,13 @@ import icons { Icon }
 import widgets/toasts
 import ../desk
 import ../entry/draft { Draft }
+import ../rules/currency { Currency }
 import ../rules/paperwork { Inquiry }
 import ../rules/search { Explanation }
 import ../words/letter { Names }
 
-pub view Query(inquiry: Inquiry, shown: Explanation) {
-  live text = letter.body(inquiry, shown, names_in(desk.parcel))
+pub view Query(inquiry: Inquiry, shown: Explanation, currency: Currency) {
+  live text = letter.body(inquiry, shown, names_in(desk.parcel), currency: currency)
   live subject = letter.subject(names_in(desk.parcel))
 
   action copy_text() {

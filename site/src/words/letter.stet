@@ -1,9 +1,10 @@
 // The query to the supplier. It gives our working, says how sure we are, and blames nobody.
 import ../rules/confirmation
-import ../rules/figures
+import ../rules/currency { Currency }
+import ../rules/figures { Cents, Money }
 import ../rules/paperwork { Inquiry, Line }
 import ../rules/search { Explanation }
-import ../rules/worksheet { Worksheet }
+import ../rules/worksheet { Terms, Worksheet }
 import ./waterfall { Span }
 import ./wording { money }
 
@@ -16,13 +17,19 @@ fn invoice(names: Names) -> Text {
   if names.reference.is_blank() { "your invoice" } else { "your invoice {names.reference.trim()}" }
 }
 
-pub fn body(inquiry: Inquiry, shown: Explanation, names: Names) -> Text {
+pub fn body(
+  inquiry: Inquiry,
+  shown: Explanation,
+  names: Names,
+  currency: Currency = :as_paid,
+) -> Text {
   supplier = if names.supplier.is_blank() { "colleagues" } else { names.supplier.trim() }
+  rate_note = if currency is :dollars(rate) { " {wording.converted_at(rate)}" } else { "" }
   paragraphs: List<Text> = [
     "Dear {supplier},",
-    "Thank you for {invoice(names)}. {comparison(inquiry)} We'd be grateful for your help in reconciling the two.",
+    "Thank you for {invoice(names)}. {comparison(inquiry, currency)}{rate_note} We'd be grateful for your help in reconciling the two.",
     working(inquiry.ours),
-    account(inquiry, shown),
+    account(inquiry, shown, currency),
     "{request(inquiry, shown)} The slip may well be ours, and we'll gladly correct our records if so.",
     "With thanks and kind regards,\n{names.signer.trim()}".trim(),
   ]
@@ -30,12 +37,21 @@ pub fn body(inquiry: Inquiry, shown: Explanation, names: Names) -> Text {
   paragraphs.join("\n\n")
 }
 
-fn comparison(inquiry: Inquiry) -> Text {
-  (terms, gap) = (inquiry.ours.terms, inquiry.gap())
-  theirs = money(inquiry.their_total, terms)
+fn comparison(inquiry: Inquiry, currency: Currency) -> Text {
+  (terms, our_total, gap) = (inquiry.ours.terms, inquiry.ours.total(), inquiry.gap())
+  theirs = with_dollars(inquiry.their_total, currency.total(inquiry.their_total), terms, currency)
   if gap == 0 { return "We also make it {theirs}, but by different figures." }
   direction = if gap > 0 { "less" } else { "more" }
-  "It comes to {theirs}, and we make it {money(inquiry.ours.total(), terms)}, which is {money(gap.abs(), terms)} {direction}."
+  ours = with_dollars(our_total, currency.total(our_total), terms, currency)
+  apart =
+    with_dollars(gap.abs(), currency.change(our_total, inquiry.their_total).abs(), terms, currency)
+  "It comes to {theirs}, and we make it {ours}, which is {apart} {direction}."
+}
+
+// An amount that's paid, and then in brackets what the bridge makes it, if that's in dollars.
+fn with_dollars(paid: Money, converted: Cents, terms: Terms, currency: Currency) -> Text {
+  if currency == :as_paid { return money(paid, terms) }
+  "{money(paid, terms)} ({currency.code(terms)} {figures.show_cents(converted)})"
 }
 
 fn working(ours: Worksheet) -> Text {
@@ -73,10 +89,10 @@ fn our_lots(ours: Worksheet) -> Text {
 }
 
 // The bridge, in words.
-fn account(inquiry: Inquiry, shown: Explanation) -> Text {
+fn account(inquiry: Inquiry, shown: Explanation, currency: Currency) -> Text {
   if shown.mix_ups.is_empty() { return "We haven't been able to explain the difference." }
   steps =
-    waterfall.between(inquiry, shown.mix_ups).map(row => item(row, inquiry.ours.terms.currency))
+    waterfall.between(inquiry, shown.mix_ups).map(row => item(row, inquiry.ours.terms, currency))
   "{opening(inquiry, shown)}\n{steps.join("\n")}"
 }
 
@@ -94,9 +110,9 @@ fn opening(inquiry: Inquiry, shown: Explanation) -> Str {
   }
 }
 
-fn item(row: Span, currency: Str) -> Text {
+fn item(row: Span, terms: Terms, currency: Currency) -> Text {
   claim if row.kind == :supposed { result.starts_with("• Possibly ") }
-  claim result.ends_with(figures.show_change(row.amount().units))
+  claim result.ends_with(figures.show_change(row.amount_in(currency)))
 
   guess = if row.guess == "" { "" } else { ", {row.guess}" }
   detail = if row.detail == "" { "" } else { " ({row.detail})" }
@@ -106,7 +122,7 @@ fn item(row: Span, currency: Str) -> Text {
     row.title
   }
 
-  "• {maybe}{guess}{detail}: {currency} {figures.show_change(row.amount().units)}"
+  "• {maybe}{guess}{detail}: {currency.code(terms)} {figures.show_change(row.amount_in(currency))}"
 }
 
 fn request(inquiry: Inquiry, shown: Explanation) -> Text {

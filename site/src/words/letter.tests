@@ -4,7 +4,7 @@ import ../rules/catalog
 import ../rules/mix_ups { changed }
 import ../rules/findings { Findings }
 import ../rules/parcels { Pick, billed, kilobar, lot, odd_parcel, planted, reads }
-import ../rules/worksheet { Sum }
+import ../rules/worksheet { Rate, Sum }
 
 fn unsigned(inquiry: Inquiry) -> Text {
   body(inquiry, Findings(inquiry).leading, Names { supplier: " ", reference: "", signer: "" })
@@ -128,7 +128,7 @@ test "whyever a figure was tried, the query states only that it differs" (
     figure = opened.figure_on(changed(ours, mix_up.change), line, unit)
     reading = paperwork.Reading { line, written: figures.Written { figure, places: 9 }, unit }
     inquiry = Inquiry { ..opened, readings: [reading] }
-    step = account(inquiry, search.assess(inquiry, [mix_up])).lines()[1]
+    step = account(inquiry, search.assess(inquiry, [mix_up]), :as_paid).lines()[1]
     if step.starts_with("• Possibly ") { continue }
 
     // A unit is the one cause that's printed with the figure.
@@ -194,4 +194,63 @@ test "one purity isn't called the whole parcel's if a lot has another" {
     .contains("• Different purities in lots 2 and 3, possibly one purity for the whole parcel (")
   expect on_three_lots(1, readings: readings + [reads(:purity(0), "900")])
     .contains("• Different purities in lots 2 and 3 (")
+}
+
+fn in_dollars(inquiry: Inquiry, shown: Explanation) -> Text {
+  names = Names { supplier: "", reference: "", signer: "" }
+  body(inquiry, shown, names, currency: Currency(inquiry.ours, true))
+}
+
+test "in dollars, the opening has both currencies, and a step's words stay in dirhams" {
+  inquiry = billed(468_908.16, readings: [reads(:price, "3,990.00"), reads(:charges, "150.00")])
+  expect in_dollars(inquiry, Findings(inquiry).leading) == """
+    Dear colleagues,
+
+    Thank you for your invoice. It comes to AED 468,908.16 (USD 127,680.91), and we make it AED 469,932.99 (USD 127,959.97), which is AED 1,024.83 (USD 279.06) more. Dollars are converted from dirhams at our exchange rate of 3.6725. We'd be grateful for your help in reconciling the two.
+
+    We worked from 1,000.00 g at 995.0 fine, 4,000.00 USD/oz on the pure weight, an exchange rate of 3.6725 and no VAT.
+
+    Your paperwork shows how to get from our total to yours:
+    • A different gold price (3,990.00 USD/oz, where we use 4,000.00): USD −319.90
+    • Different charges (AED 150.00, where we use 0.00): USD +40.84
+    • Unexplained remainder: USD 0.00
+
+    Could you let us know which figures we should both be using? The slip may well be ours, and we'll gladly correct our records if so.
+
+    With thanks and kind regards,
+    """
+}
+
+test "a query with no step or no gap still has its dollars and their rate" {
+  rate = "Dollars are converted from dirhams at our exchange rate of 3.6725."
+  no_step = billed(470_182.99, readings: [reads(:price, "4,000.00")])
+  expect in_dollars(no_step, Findings(no_step).leading)
+    .contains("which is AED 250.00 (USD 68.07) less. {rate}")
+  no_gap = billed(469_932.99, readings: [reads(:purity(0), "999")])
+  expect in_dollars(no_gap, Findings(no_gap).leading)
+    .contains("We also make it AED 469,932.99 (USD 127,959.97), but by different figures. {rate}")
+}
+
+// The dollars in the opening's brackets, in cents.
+fn cents_in_brackets(text: Str) -> List<i128> {
+  text.split_text("(USD ").list()[1..].map(rest => cents_in(rest.cut(')').0))
+}
+
+fn cents_in(amount: Str) -> i128 {
+  i128.parse(amount.replace("−", "-").replace("+", "").replace(",", "").replace(".", ""))
+}
+
+test "the dollars that the supplier reads add up to the gap in the opening, at any rate" (
+  a: Pick,
+  b: Pick,
+  their_total: Sum,
+  rate: Rate,
+) {
+  inquiry = Inquiry { ours: Worksheet { ..odd_parcel(), rate }, their_total }
+  if inquiry.gap() == 0 { return }
+  text = in_dollars(inquiry, search.assess(inquiry, planted([a, b])))
+  [theirs, ours, gap] = cents_in_brackets(text) else panic("the opening has three amounts")
+  items = text.lines().filter(line => line.starts_with("•"))
+  expect items.sum(item => cents_in(item.cut_text(": USD ").1 else "")) == theirs - ours
+  expect gap == (theirs - ours).abs()
 }
