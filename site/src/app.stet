@@ -34,7 +34,9 @@ view Page() {
         />
         if findings.verdict != :agreed { <Explanations inquiry={inquiry} findings={findings}/> }
         <BridgeTable inquiry={inquiry} shown={shown} currency={desk.shown_in}/>
-        if findings.verdict != :agreed { <Query inquiry={inquiry} shown={shown} currency={desk.shown_in}/> }
+        if findings.verdict != :agreed {
+          <Query inquiry={inquiry} shown={shown} currency={desk.shown_in}/>
+        }
       } else {
         <Waiting/>
       }

@@ -196,6 +196,11 @@ pub fn Draft.inquiry(self) -> Inquiry? {
   }
 }
 
+// What stands, what's asked and what's confirmed all follow from the inquiry alone.
+pub proof fn switch_leaves_the_inquiry(draft: Draft, is_in_dollars: Bool) {
+  claim Draft { ..draft, is_in_dollars }.inquiry() == draft.inquiry()
+}
+
 // An answer is set aside while it makes no sense. An only lot can't have been left
 // out, and a lot that they don't list has no purity.
 fn Draft.answers_in_force(self) -> List<Answer> {

@@ -39,9 +39,13 @@ pub view BridgeTable(inquiry: Inquiry, shown: Explanation, currency: Currency) {
           "step" => <Step span={span}/>
           "bar" => <Bar spans={@spans} span={span}/>
           "amount" => if span.kind != :ours {
-            <span class="amount" data-kind={span.kind}>{figures.show_change(span.amount_in(currency))}</span>
+            <span class="amount" data-kind={span.kind}>
+              {figures.show_change(span.amount_in(currency))}
+            </span>
           }
-          else => <span class="running" data-kind={span.kind}>{figures.show_cents(currency.total(span.to))}</span>
+          else => <span class="running" data-kind={span.kind}>
+            {figures.show_cents(currency.total(span.to))}
+          </span>
         }
       }
     </data_table.Table>

@@ -84,6 +84,24 @@ pub fn between(inquiry: Inquiry, mix_ups: [MixUp]) -> List<Span> {
   rows
 }
 
+// In dollars too, the steps and the remainder add up exactly to the gap between the two totals.
+pub proof fn adds_up_in(currency: Currency, inquiry: Inquiry, mix_ups: [MixUp]) {
+  claim if between(inquiry, mix_ups) returns rows {
+    rows.sum(row => row.amount_in(currency))
+      == currency.total(inquiry.their_total) - currency.total(inquiry.ours.total())
+  }
+
+  if between(inquiry, mix_ups) returns rows { joined_rows_add_up(currency, rows) }
+}
+
+proof fn joined_rows_add_up(currency: Currency, rows: [Span]) {
+  require rows.size >= 1 and every i in 1..rows.size { rows[i].from == rows[i - 1].to }
+  claim rows.sum(row => row.amount_in(currency))
+    == currency.total(rows[rows.size - 1].to) - currency.total(rows[0].from)
+
+  if rows.size > 1 { joined_rows_add_up(currency, rows[..rows.size - 1]) }
+}
+
 spec fn is_row_for(row: Span, inquiry: Inquiry, mix_ups: [MixUp], i: Int) -> Bool {
   0 <= i < mix_ups.size
     and row.title == wording.step_name(mix_ups[i], inquiry, mix_ups).title
