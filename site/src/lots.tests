@@ -4,7 +4,8 @@ import ./clerk {
   answer, choose, open_kilobar, open_lots, open_three, question, steps, verdict, volunteer,
 }
 import ./rules/paperwork { Inquiry }
-import ./rules/parcels
+import ./rules/parcels { lot }
+import ./rules/worksheet { Worksheet }
 import ./words/asking
 
 with test_tabs
@@ -74,6 +75,32 @@ test "a lot left out is confirmed if they don't list it, and not if its weight i
   expect tab.has_text(css(".conclusion"), "The gap comes from lot 3 being left out.")
   tab.click("Give another line")
   expect tab.texts(role(:menuitem))[3..6] == ["Purity of lot 1", "Purity of lot 2", "Weight priced"]
+}
+
+test "the unit stays at tolas after a lot that they don't list" {
+  tab = open_lots([("50", "999"), ("20", "916"), ("10", "875")], "323,613.63")
+  tab.type("Weighed in", "tolas")
+  expect tab.texts(css(".total dd")) == ["AED 424,283.93"]
+  invoice = [
+    "50.00", "", "10.00", "999", "", "875", "58.70", "22.0125", "4,000", "0", "3.6725", "250", "0",
+  ]
+  lots = [lot(50, 999, unit: :tola), lot(20, 916, unit: :tola), lot(10, 875, unit: :tola)]
+  inquiry = Inquiry { ours: Worksheet { ..parcels.kilobar(), lots }, their_total: 323_613.63 }
+  questions = inquiry.lines().map(line => asking.question(line, inquiry.ours))
+  while questions.find(question(tab)) is some(at) {
+    if inquiry.lines()[at].is_weight() { expect tab.value("Their unit") == "tola" }
+    match invoice.get(at) {
+      none => tab.click("It isn't there")
+      some("") => tab.click("They don't list this lot")
+      some(figure) => answer(tab, figure)
+    }
+  }
+
+  expect verdict(tab) == confirmed
+  expect steps(tab) == [
+    "Lot 2 left out", "On paper", "−100,920.30", "Different charges", "On paper", "+250.00",
+    "Unexplained remainder", "0.00",
+  ]
 }
 
 test "a swap needs both purities, and is still only a guess at why they differ" {
