@@ -12,11 +12,9 @@ fn expect_offered(tab: BrowserTab, unit: Unit) {
 }
 
 // The model is just the weights that she has typed and not taken back, in order.
-test "whatever she answers, the unit offered is that of the last weight she gave, or ours" (
-  seed: u64,
-) {
+test "whatever she answers, the unit offered is that of the last weight she gave, or ours" {
   set_time_limit(240s)
-  var rng = random.new(seed), given = List<(Text, Unit)>()
+  var rng = random.new(u64(each(0..16))), given = List<(Text, Unit)>()
   ours = one_of(edit rng, Unit.all)
   tab = open_lots([("50", "999"), ("20", "916")], "1")
   tab.type("Weighed in", ours.plural)

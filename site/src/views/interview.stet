@@ -7,7 +7,7 @@ import ../rules/paperwork { Inquiry, Line }
 import ../words/asking
 import ../words/wording
 import ./invoice { Invoice }
-import ./question { Question }
+import ./question { Question, likely_unit }
 
 pub view Interview(inquiry: Inquiry, findings: Findings) {
   // The clerk may have another line to hand than the one that's asked for.
@@ -34,7 +34,7 @@ pub view Interview(inquiry: Inquiry, findings: Findings) {
       </h2>
       if @asked is some(line) {
         <Question
-          key="{line.position()} {inquiry.ours.terms.name} {inquiry.ours.unit().name}"
+          key="{line.position()} {inquiry.ours.terms.name} {likely_unit(inquiry).name}"
           inquiry={inquiry}
           findings={findings}
           line={line}

@@ -79,8 +79,9 @@ pub view Question(inquiry: Inquiry, findings: Findings, line: Line, on.answer) {
 }
 
 // Paperwork usually keeps to one unit, which needn't be ours.
-fn likely_unit(inquiry: Inquiry) -> Unit {
-  inquiry.readings.last_where(reading => reading.line.is_weight())?.unit else inquiry.ours.unit()
+pub fn likely_unit(inquiry: Inquiry) -> Unit {
+  weights = inquiry.readings.filter(it => it.line.is_weight() and not it.is_unlisted())
+  weights.last()?.unit else inquiry.ours.unit()
 }
 
 // The figures that the line is likeliest to have, to save typing one. A fitted price is only
