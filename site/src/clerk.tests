@@ -2,6 +2,7 @@
 import test_tabs { BrowserTab, css, open_tab, role }
 import ./rules/paperwork { Line }
 import ./rules/parcels
+import ./rules/worksheet { Unit }
 import ./words/asking
 
 // Enters a kilobar of 995 gold at 4,000 dollars an ounce, which we make AED 469,932.99.
@@ -57,8 +58,18 @@ pub fn question(tab: BrowserTab) -> Text { tab.texts(css("#question")).join("") 
 
 // A kilobar's invoice as we'd write it, from the top, with no sum.
 const kilobar_lines: List<Text> = [
-  "1,000.00", "995", "995.00", "31.990", "4,000", "0", "3.6725", "0", "0",
+  "1,000.00 g", "995", "995.00 g", "31.990", "4,000", "0", "3.6725", "0", "0",
 ]
+
+// Answers with a figure as it's printed, which may end with its unit, as "1.250 kg" does.
+pub fn answer_as_printed(tab: BrowserTab, printed: Str) {
+  (figure, symbol) = printed.cut(' ')
+  if Unit.all.first_where(it => symbol == it.symbol) is some(unit) {
+    tab.type("Their unit", unit.plural)
+  }
+
+  answer(tab, figure)
+}
 
 // Answers every question from a kilobar's invoice, whose lines are as ours but for those named.
 pub fn answer_all(tab: BrowserTab, theirs: [(Line, Str)], missing: List<Line> = []) {
@@ -69,7 +80,8 @@ pub fn answer_all(tab: BrowserTab, theirs: [(Line, Str)], missing: List<Line> = 
     if missing.has(line) {
       tab.click("It isn't there")
     } else {
-      answer(tab, theirs.first_where(it => it.0 == line)?.1 else kilobar_lines[Int(line.heading())])
+      printed = theirs.first_where(it => it.0 == line)?.1 else kilobar_lines[Int(line.heading())]
+      answer_as_printed(tab, printed)
     }
   }
 }

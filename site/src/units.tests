@@ -1,7 +1,7 @@
 // Weights that are given in another unit than ours, on the page.
 import random
 import test_tabs { BrowserTab, css }
-import ./clerk { answer, choose, open_lots }
+import ./clerk { answer, answer_all, choose, open_kilobar, open_lots, steps, verdict }
 import ./rules/books { one_of }
 import ./rules/worksheet { Unit }
 
@@ -42,4 +42,62 @@ test "whatever she answers, the unit offered is that of the last weight she gave
 
     expect_offered(tab, given.last()?.1 else ours)
   }
+}
+
+const confirmed = "Their paperwork confirms the explanation"
+
+// Enters one lot, which is priced on its pure weight after rounding.
+fn open_rounded(weight: Str, purity: Str, their_total: Str) -> BrowserTab {
+  tab = open_kilobar(their_total)
+  tab.type("Gross weight", weight)
+  tab.type("Purity", purity)
+  tab.click("How we work it out")
+  tab.type("We put the price on", "the pure weight after rounding")
+  tab
+}
+
+fn expect_one_step(tab: BrowserTab, title: Str, amount: Str) {
+  expect verdict(tab) == confirmed
+  expect steps(tab) == [title, "On paper", amount, "Unexplained remainder", "0.00"]
+}
+
+test "a pure weight that they round in kilograms is a step in the weight priced" {
+  tab = open_rounded("1,250", "995", "587,534.32")
+  expect tab.texts(css(".total dd")) == ["AED 587,416.24"]
+  answer_all(
+    tab,
+    [(:weight(0), "1.250 kg"), (:priced_weight, "1.244 kg"), (:ounces, "39.996")],
+    missing: [:sum],
+  )
+  expect_one_step(tab, "Weight priced taken as printed", "+118.08")
+}
+
+test "our kilograms are no step when they give them in grams" {
+  tab = open_kilobar("1,076,363.81")
+  tab.type("Gross weight", "2.488")
+  tab.type("Weighed in", "kilograms")
+  tab.type("Purity", "916")
+  expect tab.texts(css(".total dd")) == ["AED 1,076,362.87"]
+  answer_all(
+    tab,
+    [
+      (:weight(0), "2,488.00 g"), (:purity(0), "916"), (:priced_weight, "2,279.01 g"),
+      (:ounces, "73.272"),
+    ],
+    missing: [:sum],
+  )
+  expect_one_step(tab, "Weight priced taken as printed", "+0.94")
+}
+
+test "a gross weight that differs is one step, of the same amount in kilograms as in grams" {
+  (gross, priced) = each(("1.24557 kg", "1.14094 kg"), ("1,245.57 g", "1,140.94 g"))
+  tab = open_rounded("1,243.57", "916", "538,859.65")
+  expect tab.texts(css(".total dd")) == ["AED 537,995.35"]
+  answer_all(
+    tab,
+    [(:weight(0), gross), (:purity(0), "916"), (:priced_weight, priced), (:ounces, "36.682")],
+    missing: [:sum],
+  )
+  expect_one_step(tab, "A different gross weight", "+864.30")
+  expect tab.has_text(css(".letter"), "weight ({gross}, where we use 1,243.57 g): AED +864.30")
 }
