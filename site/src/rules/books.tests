@@ -187,6 +187,13 @@ pub fn drawn(edit rng: Rng) -> Books {
   }
 }
 
+// The same gold in an office that weighs in grams, and so rounds more finely.
+pub fn Books.in_grams(self) -> Books {
+  require @unit == :kilogram
+
+  Books { ..self, unit: :gram, lots: @lots.map(lot => Entry { ..lot, weight: lot.weight * 1000 }) }
+}
+
 // Draws a parcel of so many lots, some of which may be alike in weight or in purity.
 pub fn drawn_lots(edit rng: Rng, count: Int) -> Books {
   var parcel = drawn(edit rng)

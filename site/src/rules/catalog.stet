@@ -18,6 +18,7 @@ const usual_vat: List<Percent> = [0, 5]
 // something.
 pub fn mix_ups_for(inquiry: Inquiry) -> List<MixUp> {
   claim is_in_order(result)
+  claim every mix_up in result { mix_ups.is_a_difference(inquiry, mix_up.change) }
 
   ours = inquiry.ours
   all = of_unit(ours.lots)

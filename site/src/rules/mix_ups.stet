@@ -155,6 +155,16 @@ pub fn remainder_after(inquiry: Inquiry, mix_ups: [MixUp]) -> Money {
   inquiry.their_total - applied(inquiry.ours, mix_ups).total()
 }
 
+// Whether the change is one that a supplier could truly be told of. Two weights that are exactly
+// equal aren't different, whatever their units.
+pub spec fn is_a_difference(inquiry: Inquiry, change: Change) -> Bool {
+  match change {
+    :weight(lot, theirs) if inquiry.ours.lots.get(lot) is some(ours) =>
+      not theirs.weighs(ours.weight) or ours.weight.amount == 0
+    else => true
+  }
+}
+
 // The change that puts a reading into a worksheet, or none if no worksheet could hold that figure.
 pub fn change_to(reading: Reading, their_total: Sum) -> Change? {
   figure = reading.written.figure

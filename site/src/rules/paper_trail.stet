@@ -10,6 +10,7 @@ import ./worksheet { Worksheet }
 
 pub fn differences(inquiry: Inquiry) -> List<MixUp> {
   claim result.is_empty() or inquiry.allows(applied(inquiry.ours, result))
+  claim every step in result { mix_ups.is_a_difference(inquiry, step.change) }
 
   known = catalog.mix_ups_for(inquiry)
   plain = follow(inquiry, known, none)

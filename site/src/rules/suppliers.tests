@@ -1,9 +1,10 @@
 // Interviews with drawn parcels and suppliers. The suppliers' totals and answers come from the
 // model in books.tests, and their mix-ups from README.md's table, and neither from the rules.
 import random { Rng }
+import ./bridge { Bridge }
 import ./books { Books, Entry, one_of }
 import ./confirmation { is_shown }
-import ./figures { Figure, Money }
+import ./figures { Figure, Money, Written }
 import ./findings { Findings }
 import ./mix_ups { MixUp, applied }
 import ./paper_trail
@@ -205,11 +206,14 @@ fn Dispute.is_true(self, mix_up: MixUp) -> Bool {
   printed = @lines.first_where(it => it.line.heading() == line.heading()) else return false
   match mix_up.change {
     :weight(at, weight) => weight.in_unit(:gram) == sheet.lots[at].weight.in_unit(:gram)
+      and weight.in_unit(:gram) != @opened().ours.lots[at].weight.in_unit(:gram)
     :weights(all) => all == sheet.lots.map(lot => lot.weight)
     :left_out(at) => not @theirs.lots[at].is_listed
     :purity(at, purity) => purity == sheet.lots[at].purity
     :purities(all) =>
       all.all(it => it.purity == sheet.lots[it.lot].purity or not @theirs.lots[it.lot].is_listed)
+    :basis(:pure) if (@ours.basis, sheet.basis) == (:pure_rounded, :pure_rounded) =>
+      (@ours.unit, @theirs.unit) == (:kilogram, :gram)
     :basis(basis) => basis == sheet.basis or (basis, sheet.basis) == (:pure, :pure_rounded)
     :stated_weight(weight) => (weight.amount, weight.unit) == (printed.written.figure, printed.unit)
     :conversion(:three_places | :two_places) => @theirs.ounce_places is not none
@@ -509,4 +513,53 @@ test "the ounces truly show the weight priced when the first lot isn't listed" {
   var dispute = unruly(916_000_000_001, lot_count: 3) else panic("that's a small total")
   dispute.lines.retain(it => it.line != :priced_weight)
   dispute.expect_no_guess_as_fact(dispute.interview())
+}
+
+type FewLots = Int where 1 <= it <= 3
+
+// One office weighs in grams and the other in kilograms, and either may round the pure weight.
+fn grams_against_kilograms(seed: u64, lot_count: Int) -> Dispute? {
+  var rng = random.new(seed)
+  var ours = Books { ..books.drawn_lots(edit rng, lot_count), unit: :kilogram }
+  for edit lot in ours.lots {
+    lot.weight = one_of(edit rng, [1000, 4000, rng.between(50, 5000), rng.between(50, 5000)])
+  }
+
+  ours.basis = one_of(edit rng, [Basis.pure, :pure_rounded])
+  var theirs = Books { ..ours, basis: one_of(edit rng, [Basis.pure, :pure_rounded, :pure_rounded]) }
+  for line in lines_of(ours) {
+    if rng.chance(0.15) { surprise_on(edit rng, edit theirs, line) }
+  }
+
+  if rng.chance(0.5) { ours = ours.in_grams() } else { theirs = theirs.in_grams() }
+  billed(edit rng, ours, theirs, ours.price, false)
+}
+
+fn in_the_other_unit(reading: Reading) -> Reading {
+  Written { figure, places } = reading.written
+  if reading.unit == :kilogram {
+    Reading { ..reading, written: Written { figure: figure * 1000, places: 2 }, unit: :gram }
+  } else {
+    written = Written { figure: figure.div(1000, :down), places: places + 3 }
+    Reading { ..reading, written, unit: :kilogram }
+  }
+}
+
+fn amounts_by_line(inquiry: Inquiry) -> List<(Line, Money)> {
+  Bridge(inquiry, Findings(inquiry).leading.mix_ups).steps.map(it => (it.mix_up.line(), it.amount))
+}
+
+test "grams against kilograms has only true steps, and the same ones in either unit" (
+  seed: u64,
+  lot_count: FewLots,
+) {
+  set_time_limit(600s)
+  dispute = grams_against_kilograms(seed, lot_count) else return
+  turns = dispute.interview()
+  dispute.expect_no_guess_as_fact(turns)
+  dispute.expect_an_end(turns)
+
+  read = Inquiry { ..dispute.opened(), readings: dispute.lines }
+  readings = dispute.lines.map(it => if it.line is :weight(_) { in_the_other_unit(it) } else { it })
+  expect amounts_by_line(Inquiry { ..read, readings }) == amounts_by_line(read)
 }

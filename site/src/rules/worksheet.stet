@@ -94,6 +94,9 @@ type FineGrams = i128 where it >= 0
 
 fn Mass.fine_grams(self) -> FineGrams { i128(@amount.units) * @unit.grams.units * 10 }
 
+// Whether the two are exactly equal, whatever their units.
+pub fn Mass.weighs(self, other: Mass) -> Bool { @fine_grams() == other.fine_grams() }
+
 fn Mass.pure_grams(self, purity: Purity) -> FineGrams {
   (i128(@amount.units) * purity.units).mul_div(@unit.grams.units, 100_000_000_000, :down)
     else panic("the limits keep it in range")
