@@ -1,6 +1,6 @@
 // The ordinary misunderstandings that are worth trying on a parcel.
 import ./figures { Figure, Money }
-import ./mix_ups { Cause, Change, LotPurity, MixUp, change_to }
+import ./mix_ups { Cause, Change, LotPurity, MixUp, step_to }
 import ./paperwork { Inquiry, Line, as_figure }
 import ./worksheet {
   Basis, Conversion, LotAt, Lots, Mass, Percent, Premium, Price, Purity, Rate, Sum, Unit, Weight,
@@ -180,5 +180,5 @@ pub fn lost_fils(inquiry: Inquiry, sheet: Worksheet) -> MixUp? {
 // other lines are left out here, since the search should find what led to them.
 fn from_paperwork(inquiry: Inquiry) -> List<MixUp> {
   given = inquiry.readings.filter(reading => not reading.line.is_worked_out())
-  because(:on_paper, given.filter_map(reading => change_to(reading, inquiry.their_total)))
+  because(:on_paper, given.filter_map(reading => step_to(reading, inquiry)))
 }

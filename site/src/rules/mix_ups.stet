@@ -171,9 +171,9 @@ pub fn change_to(reading: Reading, their_total: Sum) -> Change? {
   amount = Money.from_decimal(figure, :half_up)
   match reading.line {
     :weight(lot) if reading.is_unlisted() => :left_out(lot)
-    :weight(lot) => :weight(lot, Mass { amount: try Weight.of(figure), unit: reading.unit })
+    :weight(lot) => :weight(lot, try reading.mass())
     :purity(lot) => :purity(lot, try Purity.of(figure))
-    :priced_weight => :stated_weight(Mass { amount: try Weight.of(figure), unit: reading.unit })
+    :priced_weight => :stated_weight(try reading.mass())
     :ounces => :stated_ounces(try Weight.of(figure))
     :price => :price(try Price.of(figure))
     :premium => :premium(try Premium.of(figure))
@@ -181,5 +181,21 @@ pub fn change_to(reading: Reading, their_total: Sum) -> Change? {
     :charges => :charges(try Sum.of(try amount))
     :vat => :vat(try Percent.of(figure))
     :sum => :slip(try Sum.of(their_total - (try amount)))
+  }
+}
+
+// The change that a step would make for a reading, or none if there's no difference to speak of.
+pub fn step_to(reading: Reading, inquiry: Inquiry) -> Change? {
+  claim if result is some(change) { is_a_difference(inquiry, change) }
+
+  match try change_to(reading, inquiry.their_total) {
+    :weight(lot, theirs) if inquiry.ours.lots.get(lot)?.weight is some(ours) => if theirs.weighs(
+      ours
+    ) {
+      none
+    } else {
+      :weight(lot, theirs.beside(ours))
+    }
+    change => change
   }
 }

@@ -2,7 +2,7 @@
 // but for lost fils. This is what's left to go on when no combination of mix-ups is borne out.
 import ./catalog
 import ./confirmation { explains }
-import ./mix_ups { MixUp, applied, change_to, changed }
+import ./mix_ups { MixUp, applied, changed, step_to }
 import ./paperwork { Inquiry, Line, Reading }
 import ./rivalry { is_singled_out }
 import ./search
@@ -51,7 +51,7 @@ fn follow(inquiry: Inquiry, all_known: [MixUp], rounded_line: Line?) -> List<Mix
     }
 
     if rounded_line == line and not inquiry.is_printed(applied(inquiry.ours, shown), reading) {
-      change = change_to(reading, inquiry.their_total) else continue
+      change = step_to(reading, inquiry) else continue
       shown.push(MixUp { change, cause: :as_printed })
     }
   }
@@ -79,7 +79,7 @@ fn called_for(inquiry: Inquiry, known: [MixUp], sheet: Worksheet, reading: Readi
   claim if result is some(found) { is_singled_out(inquiry, sheet, found.change, reading) }
 
   if not inquiry.contradicts(sheet, reading) { return none }
-  printed = MixUp { change: try change_to(reading, inquiry.their_total), cause: :on_paper }
+  printed = MixUp { change: try step_to(reading, inquiry), cause: :on_paper }
   options = known.filter(mix_up => mix_up.line() == reading.line) + [printed]
   options.first_where(mix_up => is_singled_out(inquiry, sheet, mix_up.change, reading))
 }

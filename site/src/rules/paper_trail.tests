@@ -1,4 +1,5 @@
 import ./confirmation { is_confirmed }
+import ./findings
 import ./mix_ups { Cause, Change, remainder_after }
 import ./parcels { billed, invoice, lot, odd_parcel, reads }
 
@@ -35,7 +36,7 @@ test "a figure isn't taken as printed unless that gives their total" {
 test "a rough weight is given as it's printed, and not as a guess that rounds to it" {
   readings: List<Reading> = [reads(:weight(0), "1.243", unit: :kilogram)]
   expect changes(Inquiry { ours: odd_parcel(), their_total: 1, readings })
-    == [(:weight(0, worksheet.Mass { amount: 1.243, unit: :kilogram }), :on_paper)]
+    == [(:weight(0, worksheet.Mass { amount: 1243, unit: :gram }), :on_paper)]
 }
 
 test "if the printed ounces give their total, the weight above them isn't taken as printed too" {
@@ -62,4 +63,14 @@ test "lost fils are tried beside a figure that's taken as printed, and confirm n
     == [(:stated_ounces(35.098), :as_printed), (:slip(-0.62), :lost_fils)]
   found = differences(inquiry)
   expect found.map(it => confirmation.is_shown(inquiry, found, it)) == [true, false, false]
+}
+
+// 80 tolas are just 30 troy ounces, which 31.1 g to the ounce would make 30.0034.
+test "our own weight in another unit is no step, though it needs no converting" {
+  ours = Worksheet { ..parcels.kilobar(), lots: [lot(80, 1000, unit: :tola)], conversion: :at_31_1 }
+
+  readings: List<Reading> = [reads(:weight(0), "30", unit: :troy_ounce), reads(:ounces, "30.0000")]
+  standing = findings.Findings(Inquiry { ours, their_total: 440_700, readings }).standing
+  expect standing[0].mix_ups.map(it => it.change) == [:conversion(:exact)]
+  expect not standing.any(found => found.mix_ups.any(it => it.line() == :weight(0)))
 }

@@ -1,7 +1,7 @@
 // What's known of the supplier's paperwork, and whether a worksheet agrees with it.
 import json { Json }
 import ./figures { Figure, Money, Written, billionths_in }
-import ./worksheet { LotAt, Price, Sum, Unit, Worksheet }
+import ./worksheet { LotAt, Mass, Price, Sum, Unit, Weight, Worksheet }
 
 // The kinds of line on an invoice, in the order that they're worked out. `sum` is what the amounts
 // above the total add up to. A figure on a line is taken to have at least `places`, so that a rate
@@ -85,6 +85,8 @@ pub fn Reading.unlisted(lot: LotAt) -> Reading {
 }
 
 pub fn Reading.is_unlisted(self) -> Bool { @line is :weight(lot) and self == Reading.unlisted(lot) }
+
+pub fn Reading.mass(self) -> Mass? { Mass { amount: try Weight.of(@written.figure), unit: @unit } }
 
 // Everything that's known about one gap. `missing` has the lines that aren't on their paperwork.
 pub data Inquiry {

@@ -4,7 +4,7 @@
 import ./figures { Figure }
 import ./mix_ups { Change, MixUp, applied, change_to, changed }
 import ./paperwork { Inquiry, Line, Reading }
-import ./worksheet { Basis, Conversion, Lot, Mass, Weight, Worksheet }
+import ./worksheet { Basis, Conversion, Lot, Mass, Unit, Weight, Worksheet }
 
 // The worksheet with a line's figure just as it's printed.
 pub fn as_printed(inquiry: Inquiry, sheet: Worksheet, line: Line) -> Worksheet {
@@ -77,7 +77,7 @@ pub fn rivals(
       is_reached = ways.any(way => inquiry.is_near(way, reading))
       if is_reached { ways + [as_printed(inquiry, before, :ounces)] } else { ways }
     }
-    :basis(basis) => basis_rivals(inquiry, before, basis)
+    :basis(basis) => basis_rivals(inquiry, before, basis, reading.unit)
     :conversion(conversion) => {
       others = Conversion.all.filter(other => is_conversion_rival(conversion, other))
       prove every other: Conversion {
@@ -161,9 +161,27 @@ fn with_other_ounces(inquiry: Inquiry, sheet: Worksheet) -> List<Worksheet> {
   converted(sheet, Conversion.all) + [as_printed(inquiry, sheet, :ounces)]
 }
 
-fn basis_rivals(inquiry: Inquiry, before: Worksheet, basis: Basis) -> List<Worksheet> {
+// The worksheet of an office that weighs in `unit`, and rounds each lot's pure weight in it.
+fn rounded_in(sheet: Worksheet, unit: Unit) -> Worksheet? {
+  var lots = copy sheet.lots
+  for edit lot in lots {
+    lot.weight = Mass { amount: try Weight.of(lot.weight.in_unit(unit)), unit }
+  }
+
+  Worksheet { ..sheet, lots, basis: :pure_rounded }
+}
+
+// `unit` is that of their weight priced.
+fn basis_rivals(inquiry: Inquiry, before: Worksheet, basis: Basis, unit: Unit) -> List<Worksheet> {
   others = Basis.all.filter(other => is_basis_rival(basis, other))
   var sheets = others.map(other => changed(before, :basis(other)))
+
+  // They may round in their own unit. If that's larger than the one that we round in, they don't
+  // take the pure weight to more places than we do.
+  is_rougher = before.basis == :pure_rounded and unit.grams > before.unit().grams
+  if (others.has(:pure_rounded) or is_rougher) and rounded_in(before, unit) is some(rounded) {
+    sheets.push(rounded)
+  }
 
   // Very fine gold weighs much the same pure as gross.
   if basis == :gross

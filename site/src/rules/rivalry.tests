@@ -105,3 +105,12 @@ test "with no weight priced, a shortened ounce may be the gross weight as it's p
   inquiry.readings[0] = reads(:weight(0), "1.000", unit: :kilogram)
   expect inquiry.allows(applied(inquiry.ours, [short])) and not is_shown(inquiry, [short], short)
 }
+
+// Each lot has 3.9996 kg of gold, which is 4.000 kg to the gram.
+test "the gross weight may be the pure weights, each rounded in kilograms" {
+  ours = Worksheet { ..in_dollars(1, 999.9, 4000), lots: List.filled(3, parcels.lot(4000, 999.9)) }
+  inquiry = Inquiry { ours, their_total: 1 }
+  readings = inquiry.lot_lines().map(line => inquiry.expected(ours, line))
+    + [reads(:priced_weight, "12.000", unit: :kilogram)]
+  expect_a_guess(ours, 1_543_235.84, readings, [:basis(:gross)])
+}

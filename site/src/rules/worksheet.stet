@@ -97,6 +97,19 @@ fn Mass.fine_grams(self) -> FineGrams { i128(@amount.units) * @unit.grams.units 
 // Whether the two are exactly equal, whatever their units.
 pub fn Mass.weighs(self, other: Mass) -> Bool { @fine_grams() == other.fine_grams() }
 
+// A lot's unit decides how its pure weight is rounded, and that mustn't depend on whether their
+// weight was given in grams or in kilograms. So it's put in kilograms if ours is, and otherwise in
+// grams. Only our own number in another unit is taken as a mistaken unit, and rounded in that.
+pub fn Mass.beside(self, ours: Mass) -> Mass {
+  claim result.weighs(self)
+
+  if @unit is not :gram | :kilogram { return self }
+  unit: Unit = if ours.unit == :kilogram { :kilogram } else { :gram }
+  var forms = Unit.all.map(mistaken => Mass { ..ours, unit: mistaken })
+  if Weight.of(@in_unit(unit)) is some(amount) { forms.push(Mass { amount, unit }) }
+  forms.first_where(form => form.weighs(self)) else self
+}
+
 fn Mass.pure_grams(self, purity: Purity) -> FineGrams {
   (i128(@amount.units) * purity.units).mul_div(@unit.grams.units, 100_000_000_000, :down)
     else panic("the limits keep it in range")

@@ -265,7 +265,8 @@ pub fn is_across_lots(mix_up: MixUp) -> Bool {
 fn their_figure(mix_up: MixUp, inquiry: Inquiry) -> Text {
   terms = inquiry.ours.terms
   match mix_up.change {
-    :weight(_, weight) | :stated_weight(weight) => mass(weight)
+    :weight(lot, weight) => mass(as_they_give_it(weight, lot, inquiry))
+    :stated_weight(weight) => mass(weight)
     :left_out(_) => "not listed"
     :basis(it) => basis(it)
     :conversion(it) => conversion(it)
@@ -275,6 +276,12 @@ fn their_figure(mix_up: MixUp, inquiry: Inquiry) -> Text {
       figure(mix_up.line().heading(), inquiry.figure_on(sheet, mix_up.line(), :gram), terms)
     }
   }
+}
+
+// A gross weight that's on their paperwork is quoted in their unit.
+fn as_they_give_it(weight: Mass, lot: LotAt, inquiry: Inquiry) -> Mass {
+  given = inquiry.reading_of(:weight(lot))?.mass() else return weight
+  if given.weighs(weight) { given } else { weight }
 }
 
 // What their worksheet would have, beside what ours has. `steps` is the whole bridge, since a
