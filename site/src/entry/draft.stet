@@ -6,6 +6,7 @@ import ../rules/worksheet {
   Basis, Conversion, Lot, LotAt, Mass, Percent, Premium, Price, Purity, Rate, Terms, Unit, Weight,
   Worksheet,
 }
+import ./examples
 import ./typing
 
 // A field is read as a line under its `heading` is.
@@ -67,6 +68,24 @@ pub fn Draft.text(self, field: Field, lot: LotAt = 0) -> Text {
 }
 
 pub fn Draft.type_in(edit self, field: Field, lot: LotAt, text: Str) {
+  spec example = examples.behind(old self)
+  spec is_new_total = field == :their_total and text != old @text(:their_total)
+
+  // Nothing that was made up outlasts an example's total.
+  claim if is_new_total and example is some(gone) {
+    @answers.is_empty()
+      and @supplier == (if old @supplier == gone.draft().supplier { "" } else { old @supplier })
+      and @reference == (if old @reference == gone.draft().reference { "" } else { old @reference })
+  }
+
+  // No other figure loses an answer or a name, and none makes an example of a real parcel.
+  claim if not is_new_total or example is none {
+    @answers == old @answers and @supplier == old @supplier and @reference == old @reference
+  }
+
+  claim @signer == old @signer
+  claim examples.behind(self) == (if is_new_total { none } else { example })
+
   if lot == 0 { @typed[field] = text } else { @later_lots[lot - 1][field] = text }
 }
 

@@ -1,4 +1,5 @@
 import ../rules/parcels { billed, reads }
+import ./examples { Example }
 
 fn filled() -> Draft {
   var draft = Draft.blank()
@@ -146,5 +147,36 @@ test "whatever she does, each answer stays with the lot or line that it was give
     expect model == Map.of(inquiry.readings, it => {
       ((it.line.heading(), it.line.lot().map(lot => weights[lot])), it.written.figure.to_int(:down))
     })
+  }
+}
+
+// A figure that she types may happen to be an example's total.
+type Edit = figure(Field, Example?) | total(Example?) | answer | supplier | reference | save
+
+test "whatever she types, just an example's answers and names are lost, and only with its total" (
+  start: Example?,
+  edits: List<Edit>,
+) {
+  var draft = start?.draft() else Draft.blank(), example = start, has_answer = false
+  var supplier: Text? = none, reference: Text? = none
+  for turn, change in edits.first_items(30) {
+    match change {
+      :figure(:their_total, like) | :total(like) => {
+        draft.type_in(:their_total, 0, like?.draft().text(:their_total) else "{turn}")
+        if example is not none and like != example { (example, has_answer) = (none, false) }
+      }
+      :figure(field, like) => draft.type_in(field, 0, like?.draft().text(:their_total) else "1")
+      :answer => {
+        draft.record(:vat, "5", :gram)
+        has_answer = true
+      }
+      :supplier => (draft.supplier, supplier) = ("Al Noor", "Al Noor")
+      :reference => (draft.reference, reference) = ("AN-1", "AN-1")
+      :save => draft = json.decode<Draft>(json.encode(draft))
+    }
+
+    expect examples.behind(draft) == example and draft.answers.is_empty() != has_answer
+    expect draft.supplier == (supplier else example?.draft().supplier else "")
+    expect draft.reference == (reference else example?.draft().reference else "")
   }
 }
