@@ -39,3 +39,23 @@ test "an example's answers and names go with its total, and a real parcel's stay
     expect steps(tab)[3..] == ["Unexplained remainder", "+0.01"]
   }
 }
+
+fn saved_with_total(their_total: Str) -> Text {
+  """
+    \{"typed":[["rate","3.6725"],["weight","2,487.60"],["purity","916"],["price","4,412.35"],
+    ["their_total","{their_total}"]],
+    "answers":[\{"line":"purity","text":"916","terms":"ounces_in_dirhams"}],
+    "supplier":"Creekside Metals","reference":"AN-1"}
+    """
+}
+
+test "a parcel that was saved before it could be marked as real is told by its total" {
+  is_example = each(true, false)
+  tab = open_tab("/")
+  tab.store(:local, "parcel", saved_with_total(if is_example { "1,303,525.00" } else { "1,000" }))
+  tab.reload()
+  expect answers(tab) == ["916.0 fine"] and tab.is_visible(css(".invoice")) == is_example
+  tab.type("Their total", "1,200,000")
+  expect answers(tab).is_empty() == is_example
+  expect names(tab) == [if is_example { "" } else { "Creekside Metals" }, "AN-1", ""]
+}

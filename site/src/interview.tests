@@ -229,8 +229,8 @@ test "a line that differs but costs nothing isn't given as a cause of the gap" {
   volunteer(tab, "Purity", "916.7")
   volunteer(tab, "Other charges", "150")
   expect tab.has_text(css(".conclusion"), "The gap comes from the other charges.")
-  tab.click("Take back the other charges")
   tab.type("Their total", "97,136.48")
+  volunteer(tab, "Purity", "916.7")
   expect tab.has_text(css(".conclusion"), "The totals agree, but the figures differ in the purity.")
 }
 

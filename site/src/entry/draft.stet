@@ -39,7 +39,7 @@ pub data Answer {
 type LaterLots = List<Map<Field, Text>> where it.size < worksheet.most_lots
 
 // The first lot's fields are in `typed` with the parcel's, as they were saved before there were
-// lots.
+// lots. A parcel `is_real` once she has typed their total, even if an example has the same one.
 pub data Draft {
   terms: Terms = :ounces_in_dirhams,
   unit: Unit = :gram,
@@ -49,6 +49,7 @@ pub data Draft {
   later_lots: LaterLots = [],
   answers: List<Answer> = [],
   is_in_dollars: Bool = false,
+  is_real: Bool = false,
   supplier: Text = "",
   reference: Text = "",
   signer: Text = "",
@@ -86,7 +87,19 @@ pub fn Draft.type_in(edit self, field: Field, lot: LotAt, text: Str) {
   claim @signer == old @signer
   claim examples.behind(self) == (if is_new_total { none } else { example })
 
+  if field == :their_total and text != @text(:their_total) { @make_real() }
   if lot == 0 { @typed[field] = text } else { @later_lots[lot - 1][field] = text }
+}
+
+// An example's answers came from its made-up invoice, and so did any name that she hasn't retyped.
+fn Draft.make_real(edit self) {
+  if examples.behind(self)?.draft() is some(made_up) {
+    @answers.clear()
+    if @supplier == made_up.supplier { @supplier = "" }
+    if @reference == made_up.reference { @reference = "" }
+  }
+
+  @is_real = true
 }
 
 pub fn Draft.add_lot(edit self) {

@@ -105,5 +105,6 @@ pub fn Example.invoice(self) -> List<(Str, Str)> {
 
 // The example whose invoice the draft is still about, if any.
 pub fn behind(draft: Draft) -> Example? {
+  if draft.is_real { return none }
   Example.all.first_where(example => example.draft().text(:their_total) == draft.text(:their_total))
 }
