@@ -1,7 +1,9 @@
 // Weights that are given in another unit than ours, on the page.
 import random
 import test_tabs { BrowserTab, css }
-import ./clerk { answer, answer_all, choose, open_kilobar, open_lots, steps, verdict }
+import ./clerk {
+  answer, answer_all, answer_as_printed, choose, open_kilobar, open_lots, steps, verdict,
+}
 import ./rules/books { one_of }
 import ./rules/worksheet { Unit }
 
@@ -100,4 +102,42 @@ test "a gross weight that differs is one step, of the same amount in kilograms a
   )
   expect_one_step(tab, "A different gross weight", "+864.30")
   expect tab.has_text(css(".letter"), "weight ({gross}, where we use 1,243.57 g): AED +864.30")
+}
+
+test "a weight priced in their shortened ounces doesn't drop the shortened ounce" {
+  tab = open_kilobar("469,985.53")
+  choose(tab, "Weight priced")
+  answer_as_printed(tab, "31.9936 oz t")
+  expect steps(tab)[..3] == ["A shortened troy ounce", "Possible", "+52.54"]
+  tab.click("Take back the weight priced")
+  answer_all(tab, [(:priced_weight, "31.9936 oz t"), (:ounces, "31.9936")], missing: [:sum])
+  expect_one_step(tab, "A shortened troy ounce", "+52.54")
+  tab.click(css("[role=tab][aria-selected=false]"))
+  expect not tab.has_text(css(".listing"), "A shortened troy ounce")
+}
+
+fn open_at_31_1(their_total: Str) -> BrowserTab {
+  tab = open_kilobar(their_total)
+  tab.click("How we work it out")
+  tab.type("We convert with", "31.1 g to the ounce")
+  tab
+}
+
+test "a weight priced in troy ounces agrees with ours if we shorten the ounce too" {
+  tab = open_at_31_1("470,235.53")
+  expect tab.texts(css(".total dd")) == ["AED 469,985.53"]
+  choose(tab, "Weight priced")
+  answer_as_printed(tab, "31.9936 oz t")
+  expect tab.texts(css(".answers .badge")) == ["agrees"]
+  answer_all(tab, [(:ounces, "31.9936"), (:charges, "250")], missing: [:sum])
+  expect_one_step(tab, "Different charges", "+250.00")
+}
+
+test "beside a weight priced that differs, the query gives the ounces that we use" {
+  tab = open_at_31_1("471,549.00")
+  answer_all(tab, [(:priced_weight, "32.100 oz t"), (:ounces, "32.100")], missing: [:sum])
+  expect tab.has_text(
+    css(".letter"),
+    "A different weight priced (32.10 oz t, where we use 31.994 oz t): AED +1,563.47",
+  )
 }
