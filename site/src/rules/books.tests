@@ -117,6 +117,21 @@ pub fn Books.lines(self, ounces_printed_to: Int) -> List<Reading> {
   lines
 }
 
+// One of the invoice's lines, with a weight converted to `unit`. An office that prices by the ounce
+// may take a troy ounce to be its own, and then prints the weight priced as it rounds the ounces.
+pub fn Books.reprinted(self, reading: Reading, unit: Unit, places: Int, is_own: Bool) -> Reading {
+  if not reading.line.is_weight() or reading.is_unlisted() { return reading }
+  is_converted = is_own and unit == :troy_ounce and @terms != :grams_in_dirhams
+  size = if is_converted and @unit != :troy_ounce { @ounce } else { billionths_of_a_gram(unit) }
+  weight = match reading.line {
+    :weight(at) => nearest(@lots[at].gross() * billionths_of_a_gram(@unit), size)
+    _ if is_converted => @ounces()
+    else => nearest(@priced() * billionths_of_a_gram(@unit), size)
+  }
+
+  printed(reading.line, in_last_places(weight, places), places, unit: unit)
+}
+
 pub table ounce_of(conversion: Conversion) -> (Int, Int?) {
   :exact          => (troy_ounce, none)
   :three_places   => (troy_ounce, some(3))

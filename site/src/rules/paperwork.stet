@@ -248,6 +248,13 @@ pub fn Inquiry.contradicts(self, sheet: Worksheet, reading: Reading) -> Bool {
     result == not reading.agrees_with(@figure_on(sheet, reading.line, reading.unit))
   }
 
+  // The ounces that they price are a true figure for the weight priced.
+  claim if reading.line == :priced_weight and reading.unit == :troy_ounce {
+    if @ours.terms.is_by_the_ounce() and sheet.stated_ounces is none {
+      not (result and reading.agrees_with(sheet.ounces()))
+    }
+  }
+
   if reading.agrees_with(@figure_on(sheet, reading.line, reading.unit)) { return false }
 
   // To round off a total isn't a slip, so lines that come to the sum need none.

@@ -563,3 +563,52 @@ test "grams against kilograms has only true steps, and the same ones in either u
   readings = dispute.lines.map(it => if it.line is :weight(_) { in_the_other_unit(it) } else { it })
   expect amounts_by_line(Inquiry { ..read, readings }) == amounts_by_line(read)
 }
+
+// The same supplier, who prints some of their weights in another unit, which is mostly troy ounces.
+fn Dispute.reprinted(self, edit rng: Rng, is_gross_too: Bool) -> Dispute {
+  unit = if rng.chance(0.7) { Unit.troy_ounce } else { one_of(edit rng, Unit.all) }
+  (places, is_own) = (rng.between(3, 5), rng.chance(0.8))
+  lines = @lines.map(reading => {
+    if reading.line is :weight(_) and not is_gross_too { return reading }
+    @theirs.reprinted(reading, unit, places, is_own)
+  })
+
+  Dispute { ..self, lines }
+}
+
+// A supplier who converts to ounces in any way, and makes so many other mix-ups.
+fn with_own_ounce(edit rng: Rng, lot_count: Int, more: Int) -> Dispute? {
+  ours = books.drawn_lots(edit rng, lot_count)
+  var theirs = copy ours
+  others = lines_of(ours).filter(line => line is not :weight(_) | :ounces | :sum)
+  for line in rng.sample(others, more) + [Line.ounces] {
+    mix_up_on(edit rng, edit theirs, line, ours.price + 1234)
+  }
+
+  billed(edit rng, ours, theirs, ours.price + 1234, false)
+}
+
+test "no true weight drops what really happened, in whichever unit it's printed" (
+  seed: u64,
+  lot_count: FewLots,
+) {
+  set_time_limit(600s)
+  var rng = random.new(seed)
+  more = rng.below(3)
+  dispute = (with_own_ounce(edit rng, lot_count, more) else return).reprinted(edit rng, true)
+  weights = dispute.lines.filter(it => it.line.is_weight())
+  for readings in [weights[..1], weights[weights.size - 1..], dispute.lines[..]] {
+    dispute.expect_it_found(readings: readings)
+  }
+}
+
+test "a weight priced in another unit leads to no step that they didn't take" (
+  seed: u64,
+  lot_count: FewLots,
+) {
+  set_time_limit(600s)
+  var rng = random.new(seed)
+  more = rng.below(6)
+  dispute = (with_own_ounce(edit rng, lot_count, more) else return).reprinted(edit rng, false)
+  dispute.expect_no_guess_as_fact(dispute.interview())
+}

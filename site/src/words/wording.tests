@@ -1,3 +1,5 @@
+import random
+import ../rules/books
 import ../rules/catalog
 import ../rules/mix_ups { Cause, Change }
 import ../rules/parcels { billed, odd_parcel, reads }
@@ -125,4 +127,18 @@ test "once its figure is on paper, each guessed cause comes after what differs" 
     name = step_name(found.mix_ups[0], inquiry, found.mix_ups)
     expect found.is_confirmed and "{name.title}, {name.guess}" == expected
   }
+}
+
+test "a weight priced in troy ounces is set beside the ounces that we price" (seed: u64) {
+  var rng = random.new(seed)
+  model = books.drawn(edit rng)
+  ours = model.worksheet() else panic("a drawn parcel has one of the Conversions")
+  step = MixUp {
+    change: :stated_weight(Mass { amount: 9999, unit: :troy_ounce }),
+    cause: :on_paper,
+  }
+
+  own = model.reprinted(reads(:priced_weight, "1"), :troy_ounce, 3, true).written.figure
+  expect detail(step, Inquiry { ours, their_total: 1 }, [step])
+    == "9,999.00 oz t, where we use {show(own, 0)} oz t"
 }
