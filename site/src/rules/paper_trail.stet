@@ -1,7 +1,7 @@
 // The differences that their paperwork itself shows, however many, and with no guess among them
 // but for lost fils. This is what's left to go on when no combination of mix-ups is borne out.
 import ./catalog
-import ./confirmation { explains }
+import ./confirmation { explains, is_confirmed }
 import ./mix_ups { MixUp, applied, changed, step_to }
 import ./paperwork { Inquiry, Line, Reading }
 import ./rivalry { is_singled_out }
@@ -24,6 +24,15 @@ pub fn differences(inquiry: Inquiry) -> List<MixUp> {
     rounded = follow(inquiry, known, line)
     if explains(inquiry, applied(inquiry.ours, rounded)) { return rounded }
     trails.push(rounded)
+  }
+
+  // Their weights in troy ounces may only seem to differ, because they convert in another way.
+  if inquiry.readings.any(reading => reading.unit == :troy_ounce) {
+    for ounce in known.filter(mix_up => mix_up.change is :conversion(_)) {
+      rest = follow(Inquiry { ..inquiry, ours: changed(inquiry.ours, ounce.change) }, known, none)
+      converted = ([ounce] + rest).sorted_by(mix_up => mix_up.line().position())
+      if is_confirmed(inquiry, converted) { return converted }
+    }
   }
 
   // Lost fils are a guess, so they count among the three.

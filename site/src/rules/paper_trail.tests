@@ -1,4 +1,3 @@
-import ./confirmation { is_confirmed }
 import ./findings
 import ./mix_ups { Cause, Change, remainder_after }
 import ./parcels { billed, invoice, lot, odd_parcel, reads }
@@ -73,4 +72,15 @@ test "our own weight in another unit is no step, though it needs no converting" 
   standing = findings.Findings(Inquiry { ours, their_total: 440_700, readings }).standing
   expect standing[0].mix_ups.map(it => it.change) == [:conversion(:exact)]
   expect not standing.any(found => found.mix_ups.any(it => it.line() == :weight(0)))
+}
+
+// 995 g at 31.1 g to the ounce, at 4,012 dollars and 3.68, with 100 of charges, is AED 472,458.17.
+test "a shortened ounce is followed through their weights in troy ounces, beside four more steps" {
+  readings = invoice(["1000", "995", "995", "31.9936", "4010", "2", "3.68", "100", "0"])
+  var inquiry = Inquiry { ..billed(472_458.17, readings: readings), missing: [:sum] }
+  in_grams = differences(inquiry)
+  inquiry.readings[0] = reads(:weight(0), "32.1543", unit: :troy_ounce)
+  inquiry.readings[2] = reads(:priced_weight, "31.9936", unit: :troy_ounce)
+  expect differences(inquiry) == in_grams and is_confirmed(inquiry, in_grams)
+  expect in_grams.size == 5 and in_grams[0].change == :conversion(:at_31_1)
 }

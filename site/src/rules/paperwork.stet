@@ -1,7 +1,7 @@
 // What's known of the supplier's paperwork, and whether a worksheet agrees with it.
 import json { Json }
 import ./figures { Figure, Money, Written, billionths_in }
-import ./worksheet { LotAt, Mass, Price, Sum, Unit, Weight, Worksheet }
+import ./worksheet { Conversion, LotAt, Mass, Price, Sum, Unit, Weight, Worksheet }
 
 // The kinds of line on an invoice, in the order that they're worked out. `sum` is what the amounts
 // above the total add up to. A figure on a line is taken to have at least `places`, so that a rate
@@ -152,6 +152,21 @@ pub fn Inquiry.figure_on(self, sheet: Worksheet, line: Line, unit: Unit) -> Figu
   }
 }
 
+// Whether a weight in `unit` may have been converted as the ounces are, and not exactly.
+fn Inquiry.may_convert_to(self, unit: Unit) -> Bool {
+  unit == :troy_ounce and @ours.terms.is_by_the_ounce()
+}
+
+// The same as `figure_on`, in an office that takes a troy ounce to be what it converts with.
+pub fn Inquiry.own_figure_on(self, sheet: Worksheet, line: Line, unit: Unit) -> Figure {
+  match line {
+    :weight(lot) if @may_convert_to(unit) and lot < sheet.lots.size =>
+      sheet.lots[lot].weight.converted(sheet.conversion)
+    :priced_weight if @may_convert_to(unit) => sheet.converted_priced_weight()
+    else => @figure_on(sheet, line, unit)
+  }
+}
+
 fn usual_places(line: Line, unit: Unit) -> Int {
   if line.is_weight() { unit.places } else { line.heading().places }
 }
@@ -243,9 +258,20 @@ pub fn Inquiry.is_rounded_off(self, reading: Reading) -> Bool {
   reading.sum() is some(sum) and comes_to(sum, @their_total)
 }
 
+// Whether the reading has the figure that `sheet` gives. A weight in troy ounces may have been
+// converted exactly or in the sheet's own way, and their paperwork doesn't say which.
+pub fn Inquiry.fits(self, sheet: Worksheet, reading: Reading) -> Bool {
+  reading.agrees_with(@figure_on(sheet, reading.line, reading.unit))
+    or (@may_convert_to(reading.unit)
+      and reading.agrees_with(@own_figure_on(sheet, reading.line, reading.unit)))
+}
+
 pub fn Inquiry.contradicts(self, sheet: Worksheet, reading: Reading) -> Bool {
-  claim if reading.line != :sum {
-    result == not reading.agrees_with(@figure_on(sheet, reading.line, reading.unit))
+  spec agrees = reading.agrees_with(@figure_on(sheet, reading.line, reading.unit))
+  spec agrees_as_converted = reading.agrees_with(@own_figure_on(sheet, reading.line, reading.unit))
+  claim if reading.line != :sum { result == not (agrees or agrees_as_converted) }
+  claim if reading.line != :sum and not (reading.line.is_weight() and reading.unit == :troy_ounce) {
+    result == not agrees
   }
 
   // The ounces that they price are a true figure for the weight priced.
@@ -255,11 +281,19 @@ pub fn Inquiry.contradicts(self, sheet: Worksheet, reading: Reading) -> Bool {
     }
   }
 
-  if reading.agrees_with(@figure_on(sheet, reading.line, reading.unit)) { return false }
+  if @fits(sheet, reading) { return false }
 
   // To round off a total isn't a slip, so lines that come to the sum need none.
   is_their_sum = reading.sum() is some(sum) and sheet.slip == 0 and comes_to(sheet.total(), sum)
   not (is_their_sum and @is_rounded_off(reading))
+}
+
+// Whether the reading contradicts `sheet`, whichever way it converts to ounces. No mix-up further
+// down the page can put that right.
+pub fn Inquiry.rules_out(self, sheet: Worksheet, reading: Reading) -> Bool {
+  if not @contradicts(sheet, reading) { return false }
+  if not (reading.line.is_weight() and @may_convert_to(reading.unit)) { return true }
+  Conversion.all.all(conversion => not @fits(Worksheet { ..sheet, conversion }, reading))
 }
 
 // Whether the reading is the very figure that `sheet` has, with nothing rounded away.
@@ -272,7 +306,11 @@ pub fn Inquiry.is_printed(self, sheet: Worksheet, reading: Reading) -> Bool {
 pub fn Inquiry.is_near(self, sheet: Worksheet, reading: Reading) -> Bool {
   claim if not @contradicts(sheet, reading) { result }
 
-  off = reading.distance_to(@figure_on(sheet, reading.line, reading.unit))
+  off = min(
+    reading.distance_to(@figure_on(sheet, reading.line, reading.unit)),
+    reading.distance_to(@own_figure_on(sheet, reading.line, reading.unit)),
+  )
+
   off < billionths_in(reading.places()) or not @contradicts(sheet, reading)
 }
 

@@ -87,8 +87,7 @@ pub fn rivals(
       if inquiry.skips_priced_weight() { return ways_to_ounces(inquiry, before, Basis.all, others) }
       converted(before, others)
         + converted(as_printed(inquiry, before, :priced_weight), others)
-        + alike_in_weight(inquiry, before, reading.written.figure)
-          .flat_map(sheet => converted(sheet, others))
+        + alike_in_weight(inquiry, before, reading.written.figure, others)
     }
     else => if inquiry.is_printed(changed(before, change), reading) {
       []
@@ -143,7 +142,12 @@ fn converted(sheet: Worksheet, conversions: [Conversion]) -> List<Worksheet> {
 
 // A printed weight hides the places that were rounded away, so several weights may lie behind it.
 // Until every gross weight and purity has been read, so may whichever gives the printed ounces.
-fn alike_in_weight(inquiry: Inquiry, sheet: Worksheet, ounces: Figure) -> List<Worksheet> {
+fn alike_in_weight(
+  inquiry: Inquiry,
+  sheet: Worksheet,
+  ounces: Figure,
+  conversions: [Conversion],
+) -> List<Worksheet> {
   reading = inquiry.reading_of(:priced_weight) else return []
   var sheets = Basis.all.map(basis => Worksheet { ..sheet, basis, stated_weight: none })
   if inquiry.lot_lines().any(line => inquiry.reading_of(line) is none) {
@@ -153,7 +157,9 @@ fn alike_in_weight(inquiry: Inquiry, sheet: Worksheet, ounces: Figure) -> List<W
     }
   }
 
-  sheets.filter(other => inquiry.is_near(other, reading))
+  sheets
+    .flat_map(other => converted(other, conversions))
+    .filter(other => inquiry.is_near(other, reading))
 }
 
 // Another way with the ounces can make up for a small difference in the weight.
@@ -182,6 +188,9 @@ fn basis_rivals(inquiry: Inquiry, before: Worksheet, basis: Basis, unit: Unit) -
   if (others.has(:pure_rounded) or is_rougher) and rounded_in(before, unit) is some(rounded) {
     sheets.push(rounded)
   }
+
+  // A weight in troy ounces may differ from ours only in how it was converted.
+  if unit == :troy_ounce { sheets.push(before) }
 
   // Very fine gold weighs much the same pure as gross.
   if basis == :gross

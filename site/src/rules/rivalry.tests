@@ -114,3 +114,16 @@ test "the gross weight may be the pure weights, each rounded in kilograms" {
     + [reads(:priced_weight, "12.000", unit: :kilogram)]
   expect_a_guess(ours, 1_543_235.84, readings, [:basis(:gross)])
 }
+
+// The pure weight is 32.310 ounces to three places, and once it's rounded, 32.31 to two.
+test "a weight in troy ounces that seems to have more places may be ounces that have fewer" {
+  ours = Worksheet {
+    ..in_dollars(1, 995, 4000),
+    lots: [parcels.lot(1.01, 995, unit: :kilogram)],
+    basis: :pure_rounded,
+    conversion: :three_places,
+  }
+
+  readings = invoice(["1,010", "995"]) + [reads(:priced_weight, "32.3100", unit: :troy_ounce)]
+  expect_a_guess(ours, 129_240, readings, [:basis(:pure)])
+}

@@ -260,7 +260,7 @@ fn is_against(inquiry: Inquiry, mix_up: MixUp, reading: Reading) -> Bool {
 
   is_given
     and mix_up.touches(reading.line)
-    and inquiry.contradicts(changed(inquiry.ours, mix_up.change), reading)
+    and inquiry.rules_out(changed(inquiry.ours, mix_up.change), reading)
 }
 
 // No mix-up is undone by those on the lines below it.
@@ -288,12 +288,12 @@ proof fn is_not_against(inquiry: Inquiry, sheet: Worksheet, mix_up: MixUp, readi
   claim not is_against(inquiry, mix_up, reading)
 }
 
-// The mix-ups from `whole[at]` on leave every line above them as it was.
+// The mix-ups from `whole[at]` on make no difference to what a line above them rules out.
 proof fn leaves_above(inquiry: Inquiry, whole: [MixUp], at: Int, reading: Reading) {
   require goes_down_the_page(whole) and 0 <= at < whole.size
   require reading.line.position() < whole[at].line().position()
-  claim inquiry.contradicts(applied(inquiry.ours, whole), reading)
-    == inquiry.contradicts(applied(inquiry.ours, whole[..at]), reading)
+  claim inquiry.rules_out(applied(inquiry.ours, whole), reading)
+    == inquiry.rules_out(applied(inquiry.ours, whole[..at]), reading)
 
   last = whole.size - 1
   one_leaves_above(inquiry, applied(inquiry.ours, whole[..last]), whole[last], reading)
@@ -302,8 +302,8 @@ proof fn leaves_above(inquiry: Inquiry, whole: [MixUp], at: Int, reading: Readin
 
 proof fn one_leaves_above(inquiry: Inquiry, sheet: Worksheet, mix_up: MixUp, reading: Reading) {
   require reading.line.position() < mix_up.line().position()
-  claim inquiry.contradicts(changed(sheet, mix_up.change), reading)
-    == inquiry.contradicts(sheet, reading)
+  claim inquiry.rules_out(changed(sheet, mix_up.change), reading)
+    == inquiry.rules_out(sheet, reading)
 }
 
 // A fitted price can make up for almost anything, so they all count as the same mix-up. So do fils
@@ -347,11 +347,9 @@ fn extend(
 
   if catalog.lost_fils(inquiry, sheet) is some(lost) { matches.push(chosen + [lost]) }
 
-  contradicted = inquiry.readings.filter(reading => inquiry.contradicts(sheet, reading))
+  contradicted = inquiry.readings.filter(reading => inquiry.rules_out(sheet, reading))
   prove every reading in contradicted { inquiry.readings.has(reading) }
-  prove every reading in contradicted {
-    inquiry.contradicts(applied(inquiry.ours, chosen), reading)
-  }
+  prove every reading in contradicted { inquiry.rules_out(applied(inquiry.ours, chosen), reading) }
 
   prove every whole: List<MixUp> {
     if is_ahead(inquiry, chosen, options, whole) and whole.size > chosen.size {
@@ -382,7 +380,7 @@ fn extend(
   }
 }
 
-// A step changes nothing above its own line, so it's no use passing a line that's contradicted.
+// It's no use passing a line that rules the sheet out, since no step below it can put that right.
 fn can_come_next(mix_up: MixUp, chosen: [MixUp], contradicted: [Reading]) -> Bool {
   chosen.all(earlier => mix_up.can_follow(earlier))
     and contradicted.all(reading => mix_up.line().position() <= reading.line.position())
@@ -393,7 +391,7 @@ proof fn comes_next(inquiry: Inquiry, chosen: [MixUp], whole: [MixUp], contradic
   require goes_down_the_page(whole) and explains(inquiry, applied(inquiry.ours, whole))
   require every reading in contradicted { inquiry.readings.has(reading) }
   require every reading in contradicted {
-    inquiry.contradicts(applied(inquiry.ours, chosen), reading)
+    inquiry.rules_out(applied(inquiry.ours, chosen), reading)
   }
 
   claim can_come_next(whole[chosen.size], chosen, contradicted)

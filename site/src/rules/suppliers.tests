@@ -598,7 +598,10 @@ test "no true weight drops what really happened, in whichever unit it's printed"
   dispute = (with_own_ounce(edit rng, lot_count, more) else return).reprinted(edit rng, true)
   weights = dispute.lines.filter(it => it.line.is_weight())
   for readings in [weights[..1], weights[weights.size - 1..], dispute.lines[..]] {
-    dispute.expect_it_found(readings: readings)
+    inquiry = Inquiry { ..dispute.opened(), readings }
+    findings = Findings(inquiry)
+    dispute.expect_it_among(inquiry, findings.standing)
+    expect_an_orderly_list(inquiry, findings)
   }
 }
 

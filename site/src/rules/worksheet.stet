@@ -191,11 +191,21 @@ pub fn Worksheet.ounces(self) -> Figure {
     is_rounded_once(result, self, @conversion.grams, @conversion.places)
   }
 
-  if @stated_ounces is some(stated) { return stated }
+  @stated_ounces else @converted_priced_weight()
+}
 
-  // A weight that's in troy ounces already is never converted.
-  ounce = if @priced_unit() == :troy_ounce { Unit.troy_ounce.grams } else { @conversion.grams }
-  in_units_of(@priced_grams(), ounce, @conversion.places)
+// A weight that's in troy ounces already is never converted.
+fn Conversion.ounce_for(self, unit: Unit) -> Figure {
+  if unit == :troy_ounce { unit.grams } else { @grams }
+}
+
+pub fn Worksheet.converted_priced_weight(self) -> Figure {
+  in_units_of(@priced_grams(), @conversion.ounce_for(@priced_unit()), @conversion.places)
+}
+
+// A gross weight in the conversion's size of ounce. Only the ounces that are priced get rounded.
+pub fn Mass.converted(self, conversion: Conversion) -> Figure {
+  in_units_of(@fine_grams(), conversion.ounce_for(@unit), figures.most_places)
 }
 
 // A lot's weight priced, in grams to 42 places, which is all that it can have.

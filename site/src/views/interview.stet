@@ -74,7 +74,7 @@ view Answers(inquiry: Inquiry, on.withdraw) {
           <b>{text}</b>
           <span>
             if inquiry.reading_of(line) is some(reading) {
-              fits = reading.agrees_with(inquiry.figure_on(inquiry.ours, line, reading.unit))
+              fits = inquiry.fits(inquiry.ours, reading)
               <span class="badge" class.warning={not fits}>{asking.remark(line, fits)}</span>
             }
           </span>

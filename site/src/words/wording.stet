@@ -304,8 +304,10 @@ fn figure_detail(mix_up: MixUp, inquiry: Inquiry, steps: [MixUp]) -> Text {
     :left_out(at) =>
       return "{their_figure(mix_up, inquiry)}, where we have {lot_figures(ours.lots[at])}"
     :basis(_) => basis(ours.basis)
-    :stated_weight(Mass { amount, unit }) =>
-      "{show(told_apart(before.priced_in(unit), amount, unit.places + 1), 0)} {unit.symbol}"
+    :stated_weight(Mass { amount, unit }) => {
+      priced = inquiry.own_figure_on(before, line, unit)
+      "{show(told_apart(priced, amount, unit.places + 1), 0)} {unit.symbol}"
+    }
     :conversion(_) => conversion(ours.conversion)
     :stated_ounces(ounces) => show(told_apart(before.ounces(), ounces, 3), 3)
     :vat(_) => figure(:vat, ours.vat, ours.terms)
