@@ -127,3 +127,10 @@ test "a weight in troy ounces that seems to have more places may be ounces that 
   readings = invoice(["1,010", "995"]) + [reads(:priced_weight, "32.3100", unit: :troy_ounce)]
   expect_a_guess(ours, 129_240, readings, [:basis(:pure)])
 }
+
+// At 999.9, the gold in 1.586 kg is still 1.586 kg to the gram.
+test "the gross weight may be the rounded pure weight of finer gold" {
+  ours = Worksheet { ..in_dollars(1, 916, 4000), lots: [parcels.lot(1.586, 916, unit: :kilogram)] }
+  readings: List<Reading> = [reads(:weight(0), "1,586"), reads(:priced_weight, "1,586.00")]
+  expect_a_guess(ours, 203_964.34, readings, [:basis(:gross)])
+}
