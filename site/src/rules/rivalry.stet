@@ -192,11 +192,13 @@ fn basis_rivals(inquiry: Inquiry, before: Worksheet, basis: Basis, unit: Unit) -
   // A weight in troy ounces may differ from ours only in how it was converted.
   if unit == :troy_ounce { sheets.push(before) }
 
-  // Very fine gold weighs much the same pure as gross.
+  // Very fine gold weighs much the same pure as gross, and just the same once it's rounded.
   if basis == :gross
       and inquiry.lines().any(line => line is :purity(_) and inquiry.reading_of(line) is none) {
     lots = before.lots.map(lot => Lot { ..lot, purity: max(lot.purity, 999.9) })
-    sheets.push(Worksheet { ..before, basis: :pure, lots })
+    fine = Worksheet { ..before, basis: :pure, lots }
+    sheets += [fine, Worksheet { ..fine, basis: :pure_rounded }]
+    if rounded_in(fine, unit) is some(rounded) { sheets.push(rounded) }
   }
 
   sheets + sheets.flat_map(sheet => with_other_ounces(inquiry, sheet))
