@@ -150,3 +150,18 @@ test "a total that's short by more than its fils is unexplained" {
   expect verdict(tab) == "No combination explains the whole gap"
   expect steps(tab) == ["Unexplained remainder", "−1.99"]
 }
+
+test "a total that's only rounded off stays in the remainder, and one that's further is a step" {
+  (total, sum, slip, remainder) = each(
+    ("470,183.00", "470,182.60", "", "+250.01"),
+    ("470,183.00", "470,182.99", "", "+250.01"),
+    ("470,182.00", "470,182.60", "−0.60", "+249.61"),
+    ("470,184.00", "470,182.60", "+1.40", "+249.61"),
+  )
+
+  tab = open_kilobar(total)
+  answer_all(tab, [(:sum, sum)])
+  step: List<Text> = ["A total that isn't the sum of its lines", "On paper", slip]
+  expect steps(tab) == (if slip == "" { [] } else { step }) + ["Unexplained remainder", remainder]
+  expect tab.has_text(css(".letter"), "the sum of its lines") == (slip != "")
+}
