@@ -156,11 +156,12 @@ pub fn remainder_after(inquiry: Inquiry, mix_ups: [MixUp]) -> Money {
 }
 
 // Whether the change is one that a supplier could truly be told of. Two weights that are exactly
-// equal aren't different, whatever their units.
+// equal aren't different, whatever their units, and to round off a total isn't a slip.
 pub spec fn is_a_difference(inquiry: Inquiry, change: Change) -> Bool {
   match change {
     :weight(lot, theirs) if inquiry.ours.lots.get(lot) is some(ours) =>
       not theirs.weighs(ours.weight) or ours.weight.amount == 0
+    :slip(slip) => slip.abs() > if inquiry.their_total % 1 == 0 { 0.50 } else { 0.05 }
     else => true
   }
 }

@@ -615,3 +615,17 @@ test "a weight priced in another unit leads to no step that they didn't take" (
   dispute = (with_own_ounce(edit rng, lot_count, more) else return).reprinted(edit rng, false)
   dispute.expect_no_guess_as_fact(dispute.interview())
 }
+
+test "rounding off a total that can't be explained neither adds a step nor loses one" (seed: u64) {
+  set_time_limit(300s)
+  dispute = unruly(seed) else return
+  sum = dispute.theirs.total() + Money.units(25_000 + Int(seed % 100))
+  their_total = Sum.of(sum.round(0, :half_up) else return) else return
+  readings = dispute.lines.filter(it => it.line != :sum)
+  unsummed = Inquiry { ..dispute.opened(), their_total, readings, missing: [:sum] }
+  summed = Inquiry { ..unsummed, readings: readings + [parcels.reads(:sum, "{sum}")], missing: [] }
+  expect Findings(summed).leading.mix_ups.all(it => it.line() != :sum)
+  if Findings(unsummed).verdict == :unexplained {
+    expect Findings(summed).leading.mix_ups == Findings(unsummed).leading.mix_ups
+  }
+}
