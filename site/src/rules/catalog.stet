@@ -1,6 +1,6 @@
 // The ordinary misunderstandings that are worth trying on a parcel.
 import ./figures { Figure, Money }
-import ./mix_ups { Cause, Change, LotPurity, MixUp, step_to }
+import ./mix_ups { Cause, Change, LotPurity, MixUp, slip_from, step_to }
 import ./paperwork { Inquiry, Line, as_figure }
 import ./worksheet {
   Basis, Conversion, LotAt, Lots, Mass, Percent, Premium, Price, Purity, Rate, Sum, Unit, Weight,
@@ -143,7 +143,7 @@ fn of_extras(ours: Worksheet) -> List<MixUp> {
 // A total that was transposed is found backwards, by swapping the digits of theirs.
 fn of_total(their_total: Sum) -> List<MixUp> {
   slips = figures.transpositions(as_figure(their_total), 2).filter_map(meant => {
-    Change.slip(try Sum.of(their_total - (try Money.from_decimal(meant, :half_up))))
+    slip_from(try Money.from_decimal(meant, :half_up), their_total)
   })
 
   because(:transposed, slips)

@@ -45,7 +45,7 @@ export fn Findings.new(inquiry: Inquiry) -> Findings {
 
   // Even when nothing stands, no steps are drawn that contradict a confirmed figure.
   claim result.leading.mix_ups.is_empty()
-    or inquiry.allows(applied(inquiry.ours, result.leading.mix_ups))
+    or inquiry.allows_as_part(applied(inquiry.ours, result.leading.mix_ups))
 
   claim if result.verdict is :agreed | :confirmed { result.next_line is none }
   claim if result.verdict is :possible | :unexplained {

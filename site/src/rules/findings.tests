@@ -137,3 +137,11 @@ test "the dropped explanations are those that a fresh search at each answer give
 
   expect dropped(inquiry) == expected
 }
+
+// With charges of 250, our lines come to AED 470,182.99.
+test "a rounded total is no step, even if lines that miss its sum would match it" {
+  lines = ["1000", "995", "995", "31.98999", "4000", "0", "3.6725", "250", "0", "470,182.60"]
+  found = Findings(billed(470_183, readings: parcels.invoice(lines)))
+  expect found.verdict == :unexplained
+  expect changes(found.leading) == [:charges(250)] and found.leading.remainder == 0.01
+}

@@ -1,6 +1,6 @@
 // A mix-up is one way in which their worksheet may differ from ours. It doesn't say who is right.
 import ./figures { Money }
-import ./paperwork { Inquiry, Line, Reading }
+import ./paperwork { Inquiry, Line, Reading, comes_to }
 import ./worksheet {
   Basis, Conversion, Lot, LotAt, Mass, Percent, Premium, Price, Purity, Rate, Sum, Weight,
   Worksheet,
@@ -166,7 +166,12 @@ pub spec fn is_a_difference(inquiry: Inquiry, change: Change) -> Bool {
   }
 }
 
-// The change that puts a reading into a worksheet, or none if no worksheet could hold that figure.
+// The slip of writing their total for `sum`, or none if that's only to round it off.
+pub fn slip_from(sum: Money, their_total: Sum) -> Change? {
+  if comes_to(sum, their_total) { none } else { :slip(try Sum.of(their_total - sum)) }
+}
+
+// The change that puts a reading into a worksheet, or none if no worksheet would hold that figure.
 pub fn change_to(reading: Reading, their_total: Sum) -> Change? {
   figure = reading.written.figure
   amount = Money.from_decimal(figure, :half_up)
@@ -181,7 +186,7 @@ pub fn change_to(reading: Reading, their_total: Sum) -> Change? {
     :rate => :rate(try Rate.of(figure))
     :charges => :charges(try Sum.of(try amount))
     :vat => :vat(try Percent.of(figure))
-    :sum => :slip(try Sum.of(their_total - (try amount)))
+    :sum => slip_from(try amount, their_total)
   }
 }
 

@@ -9,7 +9,7 @@ import ./search
 import ./worksheet { Worksheet }
 
 pub fn differences(inquiry: Inquiry) -> List<MixUp> {
-  claim result.is_empty() or inquiry.allows(applied(inquiry.ours, result))
+  claim result.is_empty() or inquiry.allows_as_part(applied(inquiry.ours, result))
   claim every step in result { mix_ups.is_a_difference(inquiry, step.change) }
 
   known = catalog.mix_ups_for(inquiry)
@@ -41,7 +41,7 @@ pub fn differences(inquiry: Inquiry) -> List<MixUp> {
     if explains(inquiry, applied(inquiry.ours, cut)) { return cut }
   }
 
-  if inquiry.allows(applied(inquiry.ours, plain)) { plain } else { [] }
+  if inquiry.allows_as_part(applied(inquiry.ours, plain)) { plain } else { [] }
 }
 
 // Goes down their lines, and makes each change that one calls for. `rounded_line` is taken just as

@@ -320,3 +320,14 @@ pub fn Inquiry.allows(self, sheet: Worksheet) -> Bool {
 
   not @readings.any(reading => @contradicts(sheet, reading))
 }
+
+// Whether `sheet` may be shown as a part of the way to their total. Its lines needn't come to a sum
+// that's just their total before rounding, since what they lack is the unexplained remainder.
+pub fn Inquiry.allows_as_part(self, sheet: Worksheet) -> Bool {
+  claim result == every reading in @readings {
+    not @contradicts(sheet, reading) or (sheet.slip == 0 and @is_rounded_off(reading))
+  }
+
+  against = @readings.filter(reading => @contradicts(sheet, reading))
+  against.all(reading => sheet.slip == 0 and @is_rounded_off(reading))
+}
