@@ -1,6 +1,6 @@
 // The ordinary misunderstandings that are worth trying on a parcel.
 import ./figures { Figure, Money }
-import ./mix_ups { Cause, Change, LotPurity, MixUp, slip_from, step_to }
+import ./mix_ups { Cause, Change, LotPurity, MixUp, is_a_difference, slip_from, step_to }
 import ./paperwork { Inquiry, Line, as_figure }
 import ./worksheet {
   Basis, Conversion, LotAt, Lots, Mass, Percent, Premium, Price, Purity, Rate, Sum, Unit, Weight,
@@ -18,7 +18,7 @@ const usual_vat: List<Percent> = [0, 5]
 // something.
 pub fn mix_ups_for(inquiry: Inquiry) -> List<MixUp> {
   claim is_in_order(result)
-  claim every mix_up in result { mix_ups.is_a_difference(inquiry, mix_up.change) }
+  claim every mix_up in result { is_a_difference(inquiry, mix_up.change) }
 
   ours = inquiry.ours
   all = of_unit(ours.lots)
@@ -27,12 +27,18 @@ pub fn mix_ups_for(inquiry: Inquiry) -> List<MixUp> {
     + of_method()
     + of_price(inquiry)
     + of_extras(ours)
-    + of_total(inquiry.their_total)
+    + of_total(inquiry)
     + of_sum(inquiry)
     + from_paperwork(inquiry)
 
+  prove every it in all {
+    is_a_difference(inquiry, it.change) or mix_ups.changed(ours, it.change) == ours
+  }
+
   var kept = List<MixUp>()
   for mix_up in all {
+    invariant every it in kept { is_a_difference(inquiry, it.change) }
+
     if not mix_up.line().applies_to(ours) { continue }
     if mix_ups.changed(ours, mix_up.change) == ours { continue }
     if not kept.any(other => other.change == mix_up.change) { kept.push(mix_up) }
@@ -70,6 +76,8 @@ fn of_unit(lots: Lots) -> List<MixUp> {
 
 // The whole parcel at one lot's purity, and two lots' purities swapped.
 fn between_lots(lots: Lots) -> List<MixUp> {
+  claim every it in result { it.change is :purity(_, _) | :purities(_) }
+
   ours = lots.map(lot => lot.purity)
   var swaps = List<Change>()
   for first in 0..ours.size {
@@ -96,6 +104,11 @@ fn to_purities(ours: [Purity], theirs: [Purity]) -> Change? {
 }
 
 fn of_each_lot(lots: Lots) -> List<MixUp> {
+  claim every it in result { it.change is not :slip(_) }
+  claim every it in result {
+    if it.change is :weight(lot, weight) { lots.get(lot)?.weight.unit == weight.unit }
+  }
+
   var all = List<MixUp>()
   for at, lot in lots {
     if lots.size > 1 { all += because(:trade_practice, [:left_out(at)]) }
@@ -125,6 +138,8 @@ fn of_method() -> List<MixUp> {
 }
 
 fn of_price(inquiry: Inquiry) -> List<MixUp> {
+  claim every it in result { it.change is :price(_) }
+
   nearby = [
     (inquiry.price_day_before, Cause.day_before),
     (inquiry.price_day_after, Cause.day_after),
@@ -141,7 +156,10 @@ fn of_extras(ours: Worksheet) -> List<MixUp> {
 }
 
 // A total that was transposed is found backwards, by swapping the digits of theirs.
-fn of_total(their_total: Sum) -> List<MixUp> {
+fn of_total(inquiry: Inquiry) -> List<MixUp> {
+  claim every it in result { is_a_difference(inquiry, it.change) }
+
+  their_total = inquiry.their_total
   slips = figures.transpositions(as_figure(their_total), 2).filter_map(meant => {
     slip_from(try Money.from_decimal(meant, :half_up), their_total)
   })

@@ -43,9 +43,13 @@ export fn Findings.new(inquiry: Inquiry) -> Findings {
   claim (result.verdict == :unexplained)
     == not explains(inquiry, applied(inquiry.ours, result.leading.mix_ups))
 
-  // Even when nothing stands, no steps are drawn that contradict a confirmed figure.
-  claim result.leading.mix_ups.is_empty()
-    or inquiry.allows_as_part(applied(inquiry.ours, result.leading.mix_ups))
+  // Even when nothing stands, no steps are drawn that contradict a confirmed figure. They may
+  // only fall short of a sum that their total is the rounding of, which leaves a remainder.
+  claim result.leading.mix_ups.is_empty() or every reading in inquiry.readings {
+    not inquiry.contradicts(applied(inquiry.ours, result.leading.mix_ups), reading)
+      or (inquiry.is_rounded_off(reading)
+        and applied(inquiry.ours, result.leading.mix_ups).slip == 0)
+  }
 
   claim if result.verdict is :agreed | :confirmed { result.next_line is none }
   claim if result.verdict is :possible | :unexplained {

@@ -291,9 +291,20 @@ pub fn Inquiry.contradicts(self, sheet: Worksheet, reading: Reading) -> Bool {
 // Whether the reading contradicts `sheet`, whichever way it converts to ounces. No mix-up further
 // down the page can put that right.
 pub fn Inquiry.rules_out(self, sheet: Worksheet, reading: Reading) -> Bool {
-  if not @contradicts(sheet, reading) { return false }
-  if not (reading.line.is_weight() and @may_convert_to(reading.unit)) { return true }
-  Conversion.all.all(conversion => not @fits(Worksheet { ..sheet, conversion }, reading))
+  claim result == is_past_mending(self, sheet, reading)
+
+  if reading.line.is_weight() and @may_convert_to(reading.unit) {
+    Conversion.all.all(conversion => not @fits(Worksheet { ..sheet, conversion }, reading))
+  } else {
+    @contradicts(sheet, reading)
+  }
+}
+
+pub spec fn is_past_mending(inquiry: Inquiry, sheet: Worksheet, reading: Reading) -> Bool {
+  inquiry.contradicts(sheet, reading)
+    and (not reading.line.is_weight() or every conversion: Conversion {
+      inquiry.contradicts(Worksheet { ..sheet, conversion }, reading)
+    })
 }
 
 // Whether the reading is the very figure that `sheet` has, with nothing rounded away.
@@ -328,6 +339,7 @@ pub fn Inquiry.allows_as_part(self, sheet: Worksheet) -> Bool {
     not @contradicts(sheet, reading) or (sheet.slip == 0 and @is_rounded_off(reading))
   }
 
-  against = @readings.filter(reading => @contradicts(sheet, reading))
-  against.all(reading => sheet.slip == 0 and @is_rounded_off(reading))
+  not @readings.any(reading => {
+    @contradicts(sheet, reading) and not (sheet.slip == 0 and @is_rounded_off(reading))
+  })
 }

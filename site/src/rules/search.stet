@@ -4,7 +4,7 @@ import ./confirmation { explains, is_confirmed, is_match }
 import ./figures { Figure, Money }
 import ./mix_ups { MixUp, applied, changed, remainder_after }
 import ./paper_trail
-import ./paperwork { Inquiry, Reading }
+import ./paperwork { Inquiry, Reading, is_past_mending }
 import ./worksheet { Price, Worksheet }
 
 pub const most_mix_ups = 3
@@ -292,8 +292,8 @@ proof fn is_not_against(inquiry: Inquiry, sheet: Worksheet, mix_up: MixUp, readi
 proof fn leaves_above(inquiry: Inquiry, whole: [MixUp], at: Int, reading: Reading) {
   require goes_down_the_page(whole) and 0 <= at < whole.size
   require reading.line.position() < whole[at].line().position()
-  claim inquiry.rules_out(applied(inquiry.ours, whole), reading)
-    == inquiry.rules_out(applied(inquiry.ours, whole[..at]), reading)
+  claim is_past_mending(inquiry, applied(inquiry.ours, whole), reading)
+    == is_past_mending(inquiry, applied(inquiry.ours, whole[..at]), reading)
 
   last = whole.size - 1
   one_leaves_above(inquiry, applied(inquiry.ours, whole[..last]), whole[last], reading)
@@ -302,8 +302,8 @@ proof fn leaves_above(inquiry: Inquiry, whole: [MixUp], at: Int, reading: Readin
 
 proof fn one_leaves_above(inquiry: Inquiry, sheet: Worksheet, mix_up: MixUp, reading: Reading) {
   require reading.line.position() < mix_up.line().position()
-  claim inquiry.rules_out(changed(sheet, mix_up.change), reading)
-    == inquiry.rules_out(sheet, reading)
+  claim is_past_mending(inquiry, changed(sheet, mix_up.change), reading)
+    == is_past_mending(inquiry, sheet, reading)
 }
 
 // A fitted price can make up for almost anything, so they all count as the same mix-up. So do fils
@@ -349,7 +349,9 @@ fn extend(
 
   contradicted = inquiry.readings.filter(reading => inquiry.rules_out(sheet, reading))
   prove every reading in contradicted { inquiry.readings.has(reading) }
-  prove every reading in contradicted { inquiry.rules_out(applied(inquiry.ours, chosen), reading) }
+  prove every reading in contradicted {
+    is_past_mending(inquiry, applied(inquiry.ours, chosen), reading)
+  }
 
   prove every whole: List<MixUp> {
     if is_ahead(inquiry, chosen, options, whole) and whole.size > chosen.size {
@@ -391,7 +393,7 @@ proof fn comes_next(inquiry: Inquiry, chosen: [MixUp], whole: [MixUp], contradic
   require goes_down_the_page(whole) and explains(inquiry, applied(inquiry.ours, whole))
   require every reading in contradicted { inquiry.readings.has(reading) }
   require every reading in contradicted {
-    inquiry.rules_out(applied(inquiry.ours, chosen), reading)
+    is_past_mending(inquiry, applied(inquiry.ours, chosen), reading)
   }
 
   claim can_come_next(whole[chosen.size], chosen, contradicted)
