@@ -12,6 +12,15 @@ pub fn as_printed(inquiry: Inquiry, sheet: Worksheet, line: Line) -> Worksheet {
   changed(sheet, change_to(reading, inquiry.their_total) else return sheet)
 }
 
+// The worksheet with every gross weight and purity just as it's printed. That may be rounded, or in
+// another unit than ours.
+fn lots_as_printed(inquiry: Inquiry, sheet: Worksheet) -> Worksheet {
+  applied(sheet, inquiry.lot_lines().filter_map(line => {
+    change = try change_to(try inquiry.reading_of(line), inquiry.their_total)
+    MixUp { change, cause: :as_printed }
+  }))
+}
+
 // Whether a line that was worked out by `other` would make it untrue to name `method`. One that
 // only rounds further wouldn't.
 table is_basis_rival(method: Basis, other: Basis) -> Bool {
@@ -113,8 +122,7 @@ spec fn is_belied_by(
   }
 }
 
-// Each of the bases with each of the conversions. They may have started from the gross weight and
-// the purity just as those are printed, which can be rounded, or in another unit than ours.
+// Each of the bases with each of the conversions. They may have started from the lots as printed.
 fn ways_to_ounces(
   inquiry: Inquiry,
   sheet: Worksheet,
@@ -125,11 +133,7 @@ fn ways_to_ounces(
     every conversion in conversions { result.has(Worksheet { ..sheet, basis, conversion }) }
   }
 
-  printed = applied(sheet, inquiry.lot_lines().filter_map(line => {
-    change = try change_to(try inquiry.reading_of(line), inquiry.their_total)
-    MixUp { change, cause: :as_printed }
-  }))
-
+  printed = lots_as_printed(inquiry, sheet)
   bases.flat_map(basis => {
     converted(Worksheet { ..sheet, basis }, conversions)
       + converted(Worksheet { ..printed, basis }, conversions)
@@ -149,7 +153,10 @@ fn alike_in_weight(
   conversions: [Conversion],
 ) -> List<Worksheet> {
   reading = inquiry.reading_of(:priced_weight) else return []
-  var sheets = Basis.all.map(basis => Worksheet { ..sheet, basis, stated_weight: none })
+  var sheets = [sheet, lots_as_printed(inquiry, sheet)].flat_map(start => {
+    Basis.all.map(basis => Worksheet { ..start, basis, stated_weight: none })
+  })
+
   if inquiry.lot_lines().any(line => inquiry.reading_of(line) is none) {
     for conversion in Conversion.all {
       amount = Weight.of(ounces.mul(conversion.grams, :half_up) else continue) else continue

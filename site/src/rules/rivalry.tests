@@ -134,3 +134,16 @@ test "the gross weight may be the rounded pure weight of finer gold" {
   readings: List<Reading> = [reads(:weight(0), "1,586"), reads(:priced_weight, "1,586.00")]
   expect_a_guess(ours, 203_964.34, readings, [:basis(:gross)])
 }
+
+// Ten ordinary ounces print as 10.00 oz t in an office that takes the two to be the same.
+test "the ordinary ounce isn't shown by weights that may really be in troy ounces" {
+  ours = Worksheet { ..in_dollars(1, 999.9, 4000), lots: [parcels.lot(10, 999.9, unit: :tola)] }
+  readings: List<Reading> = [
+    reads(:weight(0), "10.00", unit: :troy_ounce),
+    reads(:purity(0), "999.9"),
+    reads(:priced_weight, "10.00", unit: :troy_ounce),
+    reads(:ounces, "9.999"),
+  ]
+  weight = Change.weight(0, Mass { amount: 10, unit: :ordinary_ounce })
+  expect_a_guess(ours, 39_996, readings, [weight, :conversion(:ordinary_ounce)])
+}

@@ -558,6 +558,8 @@ test "grams against kilograms has only true steps, and the same ones in either u
   turns = dispute.interview()
   dispute.expect_no_guess_as_fact(turns)
   dispute.expect_an_end(turns)
+  unpriced = Dispute { ..dispute, lines: dispute.lines.filter(it => it.line != :priced_weight) }
+  unpriced.expect_no_guess_as_fact(unpriced.interview())
 
   read = Inquiry { ..dispute.opened(), readings: dispute.lines }
   readings = dispute.lines.map(it => if it.line is :weight(_) { in_the_other_unit(it) } else { it })
