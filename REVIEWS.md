@@ -1,5 +1,7 @@
 # Reviews
 
+The bugs below have since been fixed, and the owner's answers to the questions are in README.md.
+
 ## 2027-01-09, at 44b08fc
 
 I read the code and drove the built page in Chromium. About 1,300 drawn suppliers were interviewed

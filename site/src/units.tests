@@ -141,3 +141,9 @@ test "beside a weight priced that differs, the query gives the ounces that we us
     "A different weight priced (32.10 oz t, where we use 31.994 oz t): AED +1,563.47",
   )
 }
+
+test "a weight that's converted, rounded and then priced is called a different weight" {
+  tab = open_kilobar("469,936.70")
+  answer_all(tab, [(:weight(0), "32.151 oz t"), (:priced_weight, "31.990 oz t")], missing: [:sum])
+  expect_one_step(tab, "A different gross weight", "+3.71")
+}
