@@ -194,14 +194,8 @@ pub fn change_to(reading: Reading, their_total: Sum) -> Change? {
 pub fn step_to(reading: Reading, inquiry: Inquiry) -> Change? {
   claim if result is some(change) { is_a_difference(inquiry, change) }
 
-  match try change_to(reading, inquiry.their_total) {
-    :weight(lot, theirs) if inquiry.ours.lots.get(lot)?.weight is some(ours) => if theirs.weighs(
-      ours
-    ) {
-      none
-    } else {
-      :weight(lot, theirs.beside(ours))
-    }
-    change => change
-  }
+  change = try change_to(reading, inquiry.their_total)
+  :weight(lot, theirs) = change else return change
+  ours = inquiry.ours.lots.get(lot)?.weight else return change
+  if theirs.weighs(ours) { none } else { :weight(lot, theirs.beside(ours)) }
 }

@@ -300,6 +300,7 @@ pub fn Inquiry.rules_out(self, sheet: Worksheet, reading: Reading) -> Bool {
   }
 }
 
+// What `rules_out` decides, for the proof that the search misses nothing.
 pub spec fn is_past_mending(inquiry: Inquiry, sheet: Worksheet, reading: Reading) -> Bool {
   inquiry.contradicts(sheet, reading)
     and (not reading.line.is_weight() or every conversion: Conversion {

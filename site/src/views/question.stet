@@ -78,7 +78,7 @@ pub view Question(inquiry: Inquiry, findings: Findings, line: Line, on.answer) {
   </form>
 }
 
-// Paperwork usually keeps to one unit, which needn't be ours.
+// Paperwork usually keeps to one unit, which needn't be ours. A lot that they don't list has none.
 pub fn likely_unit(inquiry: Inquiry) -> Unit {
   weights = inquiry.readings.filter(it => it.line.is_weight() and not it.is_unlisted())
   weights.last()?.unit else inquiry.ours.unit()
