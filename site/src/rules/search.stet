@@ -57,6 +57,12 @@ pub fn explanations(inquiry: Inquiry) -> List<Explanation> {
 // The explanations, given the simplest matches.
 pub fn standing_among(inquiry: Inquiry, take proposed: List<List<MixUp>>) -> List<Explanation> {
   claim every found in result { inquiry.allows(applied(inquiry.ours, found.mix_ups)) }
+  claim every found in result {
+    found.mix_ups.is_empty()
+      or (old proposed).has(found.mix_ups)
+      or found.mix_ups == paper_trail.differences(inquiry)
+  }
+
   claim every found in result { is_match(inquiry, found.mix_ups) }
   claim if explains(inquiry, applied(inquiry.ours, paper_trail.differences(inquiry))) {
     not result.is_empty()
