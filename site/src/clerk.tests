@@ -1,8 +1,8 @@
 // What a clerk does with the page, for the page tests to share.
 import test_tabs { BrowserTab, css, open_tab, role }
-import ./rules/paperwork { Line }
+import ./rules/paperwork { Inquiry, Line }
 import ./rules/parcels
-import ./rules/worksheet { Unit }
+import ./rules/worksheet { Unit, Worksheet }
 import ./words/asking
 
 // Enters a kilobar of 995 gold at 4,000 dollars an ounce, which we make AED 469,932.99.
@@ -72,11 +72,17 @@ pub fn answer_as_printed(tab: BrowserTab, printed: Str) {
 }
 
 // Answers every question from a kilobar's invoice, whose lines are as ours but for those named.
-pub fn answer_all(tab: BrowserTab, theirs: [(Line, Str)], missing: List<Line> = []) {
+// Several lots are asked about by their figures, which `ours` then has to have.
+pub fn answer_all(
+  tab: BrowserTab,
+  theirs: [(Line, Str)],
+  missing: List<Line> = [],
+  ours: Worksheet = parcels.kilobar(),
+) {
+  lines = Inquiry { ours, their_total: 0 }.lines()
   loop {
     asked = question(tab)
-    line = parcels.one_lot_lines.first_where(it => asking.question(it, parcels.kilobar()) == asked)
-      else return
+    line = lines.first_where(it => asking.question(it, ours) == asked) else return
     if missing.has(line) {
       tab.click("It isn't there")
     } else {

@@ -5,7 +5,8 @@ import ./clerk {
   answer, answer_all, answer_as_printed, choose, open_kilobar, open_lots, steps, verdict,
 }
 import ./rules/books { one_of }
-import ./rules/worksheet { Unit }
+import ./rules/parcels { lot }
+import ./rules/worksheet { Unit, Worksheet }
 
 with test_tabs
 
@@ -146,4 +147,84 @@ test "a weight that's converted, rounded and then priced is called a different w
   tab = open_kilobar("469,936.70")
   answer_all(tab, [(:weight(0), "32.151 oz t"), (:priced_weight, "31.990 oz t")], missing: [:sum])
   expect_one_step(tab, "A different gross weight", "+3.71")
+}
+
+// Answers from an invoice for one lot of 916 gold, which has no sum.
+fn answer_916(tab: BrowserTab, gross: Str, priced: Str, ounces: Str) {
+  answer_all(
+    tab,
+    [(:weight(0), gross), (:purity(0), "916"), (:priced_weight, priced), (:ounces, ounces)],
+    missing: [:sum],
+  )
+}
+
+fn expect_confirmed(tab: BrowserTab, expected: [(Str, Str)]) {
+  expect verdict(tab) == confirmed
+  var rows = List<Text>()
+  for (title, amount) in expected { rows += [title, "On paper", amount] }
+  expect steps(tab) == rows + ["Unexplained remainder", "0.00"]
+}
+
+test "a gross weight in troy ounces has its pure weight rounded in our grams" {
+  tab = open_rounded("1,243.57", "916", "538,917.34")
+  answer_916(tab, "40.050 oz t", "36.686 oz t", "36.686")
+  expect_confirmed(tab, [
+    ("A different gross weight", "+920.97"),
+    ("Ounces taken as printed", "+1.02"),
+  ])
+  expect tab.has_text(css(".letter"), "weight (40.05 oz t, where we use 1,243.57 g): AED +920.97")
+}
+
+test "a gap from their rounded ounces isn't put down to a gross weight that's all but ours" {
+  tab = open_rounded("1,243.57", "916", "537,947.80")
+  answer_916(tab, "39.982 oz t", "36.62 oz t", "36.62")
+  expect_one_step(tab, "Ounces taken as printed", "−47.55")
+}
+
+test "one lot's weight in troy ounces is rounded in our grams, beside a lot that agrees" {
+  tab = open_lots([("1,250.43", "916"), ("830.21", "875")], "884,925.60")
+  tab.click("How we work it out")
+  tab.type("We put the price on", "the pure weight after rounding")
+  expect tab.texts(css(".total dd")) == ["AED 884,050.23"]
+  answer_all(
+    tab,
+    [
+      (:weight(0), "40.202 oz t"), (:weight(1), "26.760 oz t"), (:purity(0), "916"),
+      (:purity(1), "875"), (:priced_weight, "60.240 oz t"), (:ounces, "60.240"),
+    ],
+    missing: [:sum],
+    ours: Worksheet { ..parcels.kilobar(), lots: [lot(1250.43, 916), lot(830.21, 875)] },
+  )
+  expect_confirmed(tab, [
+    ("A different gross weight in lot 2", "+878.47"),
+    ("Ounces taken as printed", "−3.10"),
+  ])
+}
+
+test "a gross weight in troy ounces is rounded in our kilograms, and they do use more places" {
+  tab = open_rounded("1.244", "916", "538,917.34")
+  tab.type("Weighed in", "kilograms")
+  expect tab.texts(css(".total dd")) == ["AED 538,415.69"]
+  answer_916(tab, "40.050 oz t", "36.686 oz t", "36.686")
+  expect_confirmed(tab, [
+    ("A different gross weight", "+472.30"),
+    ("Pure weight to more places", "+26.41"),
+    ("Ounces taken as printed", "+2.94"),
+  ])
+}
+
+test "a pure weight that they round in tolas is a step after the gross weight's" {
+  tab = open_rounded("1,243.57", "916", "539,912.59")
+  answer_916(tab, "107.00 tola", "98.01 tola", "36.754")
+  expect_confirmed(tab, [
+    ("A different gross weight", "+1,926.96"),
+    ("Weight priced taken as printed", "−9.72"),
+  ])
+}
+
+test "our own number in tolas has its pure weight rounded in tolas" {
+  tab = open_rounded("107.00", "916", "539,912.59")
+  expect tab.texts(css(".total dd")) == ["AED 46,289.58"]
+  answer_916(tab, "107.00 tola", "98.01 tola", "36.754")
+  expect_one_step(tab, "Weight taken as tolas", "+493,623.01")
 }
