@@ -29,6 +29,7 @@ pub data Books {
   unit: Unit,
   lots: List<Entry>,
   basis: Basis,
+  more_places: Int = 0,  // The weight priced is rounded and printed to more places than usual.
   ounce: Int,
   ounce_places: Int?,  // The ounces are rounded to so many places before they're priced.
   price: Int,          // This, the premium and the charges are in cents or fils.
@@ -52,12 +53,24 @@ fn to_places(number: i128, places: Int) -> i128 {
 
 fn Entry.gross(self) -> i128 { one * @weight / 1000 }
 
+fn Books.priced_places(self) -> Int { weight_places(@unit) + @more_places }
+
+// What a pure weight is rounded to, if it is, in billionths of a gram.
+pub fn Books.last_place(self) -> Int { billionths_of_a_gram(@unit) / 10.pow(@priced_places()) }
+
+// A lot's pure weight in grams, if it's rounded as an office that weighs in `unit` would round it.
+pub fn Books.pure_grams(self, at: Int, unit: Unit) -> Figure {
+  step = billionths_of_a_gram(unit) / 10.pow(weight_places(unit))
+  pure = i128(@lots[at].weight) * @lots[at].purity * billionths_of_a_gram(@unit)
+  Figure.units(Int(nearest(pure, i128(step) * 10_000_000)) * step)
+}
+
 fn Books.priced(self) -> i128 {
   @lots.filter(lot => lot.is_listed).sum(lot => {
     pure = lot.gross() * lot.purity / 10_000
     match @basis {
       :pure => pure
-      :pure_rounded => to_places(pure, weight_places(@unit))
+      :pure_rounded => to_places(pure, @priced_places())
       :gross => lot.gross()
       :purity_twice => pure * lot.purity / 10_000
     }
@@ -102,7 +115,12 @@ pub fn Books.lines(self, ounces_printed_to: Int) -> List<Reading> {
   }
 
   lines += [
-    printed(:priced_weight, in_last_places(@priced(), places), places, unit: @unit),
+    printed(
+      :priced_weight,
+      in_last_places(@priced(), @priced_places()),
+      @priced_places(),
+      unit: @unit,
+    ),
     printed(:ounces, in_last_places(@ounces(), ounce_places), ounce_places),
     printed(:price, @price, 2),
     printed(:premium, @premium, 2),
@@ -207,6 +225,16 @@ pub fn Books.in_grams(self) -> Books {
   require @unit == :kilogram
 
   Books { ..self, unit: :gram, lots: @lots.map(lot => Entry { ..lot, weight: lot.weight * 1000 }) }
+}
+
+// The same gold on scales that read in `unit`, to two or three places.
+pub fn Books.reweighed(self, unit: Unit, places: Int) -> Books {
+  lots = @lots.map(lot => {
+    gross = nearest(lot.gross() * billionths_of_a_gram(@unit), billionths_of_a_gram(unit))
+    Entry { ..lot, weight: max(in_last_places(gross, places), 1) * 10.pow(3 - places) }
+  })
+
+  Books { ..self, unit, lots }
 }
 
 // Draws a parcel of so many lots, some of which may be alike in weight or in purity.

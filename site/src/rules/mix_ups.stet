@@ -156,14 +156,24 @@ pub fn remainder_after(inquiry: Inquiry, mix_ups: [MixUp]) -> Money {
 }
 
 // Whether the change is one that a supplier could truly be told of. Two weights that are exactly
-// equal aren't different, whatever their units, and to round off a total isn't a slip.
+// equal aren't different, whatever their units, and to round off a total isn't a slip. Nor may a
+// gross weight bring a rougher rounding with it, which would be counted in its amount.
 pub spec fn is_a_difference(inquiry: Inquiry, change: Change) -> Bool {
   match change {
     :weight(lot, theirs) if inquiry.ours.lots.get(lot) is some(ours) =>
-      not theirs.weighs(ours.weight) or ours.weight.amount == 0
+      (not theirs.weighs(ours.weight) or ours.weight.amount == 0)
+        and is_rounded_fairly(theirs, ours.weight, inquiry.ours.basis)
+    :weights(all) => every at, ours in inquiry.ours.lots {
+      at >= all.size or is_rounded_fairly(all[at], ours.weight, inquiry.ours.basis)
+    }
     :slip(slip) => slip.abs() > if inquiry.their_total % 1 == 0 { 0.50 } else { 0.05 }
     else => true
   }
+}
+
+// Only our own number in another unit may be rounded more roughly than we round.
+spec fn is_rounded_fairly(theirs: Mass, ours: Mass, basis: Basis) -> Bool {
+  basis != :pure_rounded or theirs.amount == ours.amount or theirs.rounded_to() <= ours.rounded_to()
 }
 
 // The slip of writing their total for `sum`, or none if that's only to round it off.

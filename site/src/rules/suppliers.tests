@@ -11,7 +11,7 @@ import ./paper_trail
 import ./paperwork { Inquiry, Line, Reading }
 import ./parcels
 import ./search { Explanation }
-import ./worksheet { Basis, Conversion, Sum, Unit }
+import ./worksheet { Basis, Conversion, Sum, Unit, Worksheet }
 
 // `total` is as it's written, and `lines` are those of their invoice.
 data Dispute { ours: Books, theirs: Books, total: Sum, lines: List<Reading>, day_before: Int }
@@ -564,6 +564,49 @@ test "grams against kilograms has only true steps, and the same ones in either u
   read = Inquiry { ..dispute.opened(), readings: dispute.lines }
   readings = dispute.lines.map(it => if it.line is :weight(_) { in_the_other_unit(it) } else { it })
   expect amounts_by_line(Inquiry { ..read, readings }) == amounts_by_line(read)
+}
+
+// We round the pure weight, and the supplier weighs in a unit of their own, which is mostly troy
+// ounces. Their lots are ours as their scales read them, or really differ.
+fn on_other_scales(seed: u64, lot_count: Int) -> Dispute? {
+  var rng = random.new(seed)
+  ours = Books { ..books.drawn_lots(edit rng, lot_count), basis: :pure_rounded }
+  unit = if rng.chance(0.6) { Unit.troy_ounce } else { one_of(edit rng, Unit.all) }
+  var theirs = ours.reweighed(unit, rng.between(books.weight_places(unit), 3))
+  for at in 0..lot_count {
+    if rng.chance(0.5) { theirs.lots[at].weight += 10 * rng.between(1, 30) }
+  }
+
+  theirs.basis = one_of(edit rng, [Basis.pure, :pure_rounded, :pure_rounded])
+  theirs.more_places = rng.below(3)
+  theirs.ounce_places = one_of(edit rng, [ours.ounce_places, none, some(2), some(3)])
+
+  // An office that weighs in troy ounces converts nothing, and its weight priced is its ounces.
+  if unit == :troy_ounce {
+    theirs.ounce = books.troy_ounce
+    if theirs.basis == :pure_rounded {
+      theirs.ounce_places = min(theirs.ounce_places else 9, 2 + theirs.more_places)
+    }
+  }
+
+  billed(edit rng, ours, theirs, ours.price, false)
+}
+
+test "a step in the gross weight rounds the pure weight in our kilograms, or else in grams" (
+  seed: u64,
+  lot_count: FewLots,
+) {
+  set_time_limit(300s)
+  dispute = on_other_scales(seed, lot_count) else return
+  (ours, theirs) = (dispute.ours, dispute.theirs)
+  inquiry = Inquiry { ..dispute.opened(), readings: dispute.lines }
+  for step in Findings(inquiry).leading.mix_ups.filter(it => dispute.is_true(it)) {
+    :weight(at, _) = step.change else continue
+    is_own = theirs.unit == ours.unit or theirs.lots[at].weight == ours.lots[at].weight
+    unit = if is_own { theirs.unit } else if ours.unit == :kilogram { ours.unit } else { Unit.gram }
+    lot = applied(inquiry.ours, [step]).lots[at]
+    expect Worksheet { ..inquiry.ours, lots: [lot] }.priced_in(:gram) == theirs.pure_grams(at, unit)
+  }
 }
 
 // The same supplier, who prints some of their weights in another unit, which is mostly troy ounces.

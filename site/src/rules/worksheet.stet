@@ -21,7 +21,17 @@ pub table Unit   | symbol: Str | plural: Str       | grams: Figure | places: Int
   ordinary_ounce | "oz av"     | "ordinary ounces" | 28.349523125  | 2
 }
 
+// What a one in the last of so many places weighs, to 18 places of a gram.
+pub fn Unit.last_place(self, places: Int) -> i128 {
+  i128(@grams.units) * figures.billionths_in(places)
+}
+
 pub data Mass { amount: Weight, unit: Unit }
+
+pub fn Mass.rounding_unit(self) -> Unit { @unit }
+
+// The last place of a pure weight that's worked out from this one, and then rounded.
+pub fn Mass.rounded_to(self) -> i128 { @rounding_unit().last_place(@rounding_unit().places) }
 
 pub const most_lots = 5
 
@@ -133,6 +143,9 @@ fn in_units_of(weight: FineGrams, grams: Figure, places: Int) -> Figure {
 
 fn Lot.priced_grams(self, basis: Basis) -> FineGrams {
   claim if basis != :pure_rounded { result == exact_grams(self, basis) / last_fine_place }
+  claim if basis == :pure_rounded {
+    2 * (result - exact_grams(self, basis) / last_fine_place).abs() <= @weight.rounded_to() * 10
+  }
 
   match basis {
     :pure => @weight.pure_grams(@purity)
