@@ -190,6 +190,12 @@ fn is_figure_shown(inquiry: Inquiry, mix_ups: [MixUp], mix_up: MixUp) -> Bool {
     others.push(as_printed(inquiry, before, reading.line))
   }
 
+  // A weight in troy ounces may round to just our pure weight, and differ only in not being
+  // converted with our shortened ounce.
+  if mix_up.change is :weight(_, weight) and weight.rounded_in is not none {
+    others.push(changed(before, :conversion(:exact)))
+  }
+
   not could_give_total(inquiry, others, reading.line)
 }
 

@@ -160,9 +160,9 @@ pub fn remainder_after(inquiry: Inquiry, mix_ups: [MixUp]) -> Money {
 // gross weight bring a rougher rounding with it, which would be counted in its amount.
 pub spec fn is_a_difference(inquiry: Inquiry, change: Change) -> Bool {
   match change {
-    :weight(lot, theirs) if inquiry.ours.lots.get(lot) is some(ours) =>
-      (not theirs.weighs(ours.weight) or ours.weight.amount == 0)
-        and is_rounded_fairly(theirs, ours.weight, inquiry.ours.basis)
+    :weight(lot, theirs) if inquiry.ours.lots.get(lot) is some(ours) => (not theirs.weighs(
+      ours.weight
+    ) or ours.weight.amount == 0) and is_rounded_fairly(theirs, ours.weight, inquiry.ours.basis)
     :weights(all) => every at, ours in inquiry.ours.lots {
       at >= all.size or is_rounded_fairly(all[at], ours.weight, inquiry.ours.basis)
     }
@@ -207,5 +207,5 @@ pub fn step_to(reading: Reading, inquiry: Inquiry) -> Change? {
   change = try change_to(reading, inquiry.their_total)
   :weight(lot, theirs) = change else return change
   ours = inquiry.ours.lots.get(lot)?.weight else return change
-  if theirs.weighs(ours) { none } else { :weight(lot, theirs.beside(ours)) }
+  if theirs.weighs(ours) { none } else { :weight(lot, theirs.beside(ours, inquiry.ours.basis)) }
 }

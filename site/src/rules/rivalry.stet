@@ -2,14 +2,14 @@
 // line could have come to say what it does, which have to be ruled out before one way is called a
 // fact.
 import ./figures { Figure }
-import ./mix_ups { Change, MixUp, applied, change_to, changed }
+import ./mix_ups { Change, MixUp, applied, change_to, changed, step_to }
 import ./paperwork { Inquiry, Line, Reading }
 import ./worksheet { Basis, Conversion, Lot, Mass, Unit, Weight, Worksheet }
 
 // The worksheet with a line's figure just as it's printed.
 pub fn as_printed(inquiry: Inquiry, sheet: Worksheet, line: Line) -> Worksheet {
   reading = inquiry.reading_of(line) else return sheet
-  changed(sheet, change_to(reading, inquiry.their_total) else return sheet)
+  changed(sheet, step_to(reading, inquiry) else return sheet)
 }
 
 // The worksheet with every gross weight and purity just as it's printed. That may be rounded, or in
@@ -184,15 +184,22 @@ fn rounded_in(sheet: Worksheet, unit: Unit) -> Worksheet? {
   Worksheet { ..sheet, lots, basis: :pure_rounded }
 }
 
+// Whether so many places of `unit` are rougher than a pure weight that's rounded in `sheet`.
+fn is_rougher(unit: Unit, places: Int, sheet: Worksheet) -> Bool {
+  sheet.basis == :pure_rounded and sheet.lots.any(lot => {
+    lot.weight.amount != 0 and unit.last_place(places) > lot.weight.rounded_to()
+  })
+}
+
 // `unit` is that of their weight priced.
 fn basis_rivals(inquiry: Inquiry, before: Worksheet, basis: Basis, unit: Unit) -> List<Worksheet> {
   others = Basis.all.filter(other => is_basis_rival(basis, other))
   var sheets = others.map(other => changed(before, :basis(other)))
 
-  // They may round in their own unit. If that's larger than the one that we round in, they don't
-  // take the pure weight to more places than we do.
-  is_rougher = before.basis == :pure_rounded and unit.grams > before.unit().grams
-  if (others.has(:pure_rounded) or is_rougher) and rounded_in(before, unit) is some(rounded) {
+  // They may round in their own unit. If that's rougher than we round, they don't take the pure
+  // weight to more places than we do.
+  if (others.has(:pure_rounded) or is_rougher(unit, unit.places, before))
+      and rounded_in(before, unit) is some(rounded) {
     sheets.push(rounded)
   }
 

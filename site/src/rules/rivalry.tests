@@ -147,3 +147,34 @@ test "the ordinary ounce isn't shown by weights that may really be in troy ounce
   weight = Change.weight(0, Mass { amount: 10, unit: :ordinary_ounce })
   expect_a_guess(ours, 39_996, readings, [weight, :conversion(:ordinary_ounce)])
 }
+
+// Every line of an invoice for one lot, with its weights in `unit`, and no sum.
+fn weighed_in(unit: Unit, lines: [Str]) -> List<Reading> {
+  with_no_extras(lines).map(it => if it.line.is_weight() { Reading { ..it, unit } } else { it })
+}
+
+fn rounding(grams: Weight, purity: Purity) -> Worksheet {
+  Worksheet { ..in_dollars(grams, purity, 4000), basis: :pure_rounded }
+}
+
+// The step for the gross weight on the first of the lines.
+fn their_weight(ours: Worksheet, readings: List<Reading>) -> Change {
+  step_to(readings[0], Inquiry { ours, their_total: 1 }) else panic("that isn't exactly ours")
+}
+
+// Both weights have 192.13 g of gold, which is 6.17712 ounces at the full troy ounce.
+test "a weight in troy ounces may differ from ours only by our shortened ounce" {
+  ours = Worksheet { ..rounding(333.61, 575.9), conversion: :at_31_1 }
+  readings = weighed_in(:troy_ounce, ["10.726", "575.9", "6.177", "6.1771", "4000"])
+  expect_a_guess(ours, 24_708.49, readings, [their_weight(ours, readings)])
+}
+
+// 226.109 ounces are 7,032.776 g.
+test "a transposed weight may be the troy ounces that they print" {
+  readings = weighed_in(:troy_ounce, ["226.109", "995", "224.978", "224.978", "4000"])
+  transposed = Change.weight(0, Mass { amount: 7032.77, unit: :gram })
+  expect_a_guess(rounding(7023.77, 995), 899_912, readings, [
+    :conversion(:three_places),
+    transposed,
+  ])
+}

@@ -26,9 +26,10 @@ pub fn Unit.last_place(self, places: Int) -> i128 {
   i128(@grams.units) * figures.billionths_in(places)
 }
 
-pub data Mass { amount: Weight, unit: Unit }
+// The pure weight of a gross weight is rounded in the same unit, unless `rounded_in` has another.
+pub data Mass { amount: Weight, unit: Unit, rounded_in: Unit? = none }
 
-pub fn Mass.rounding_unit(self) -> Unit { @unit }
+fn Mass.rounding_unit(self) -> Unit { @rounded_in else @unit }
 
 // The last place of a pure weight that's worked out from this one, and then rounded.
 pub fn Mass.rounded_to(self) -> i128 { @rounding_unit().last_place(@rounding_unit().places) }
@@ -102,22 +103,34 @@ pub fn Mass.in_unit(self, unit: Unit) -> Figure { scaled(@amount, @unit.grams, u
 // that's worked out from one is rounded only once.
 type FineGrams = i128 where it >= 0
 
-fn Mass.fine_grams(self) -> FineGrams { i128(@amount.units) * @unit.grams.units * 10 }
+fn fine_grams(amount: Figure, unit: Unit) -> FineGrams {
+  i128(amount.units) * unit.grams.units * 10
+}
+
+fn Mass.fine_grams(self) -> FineGrams { fine_grams(@amount, @unit) }
 
 // Whether the two are exactly equal, whatever their units.
 pub fn Mass.weighs(self, other: Mass) -> Bool { @fine_grams() == other.fine_grams() }
 
-// A lot's unit decides how its pure weight is rounded, and that mustn't depend on whether their
-// weight was given in grams or in kilograms. So it's put in kilograms if ours is, and otherwise in
-// grams. Only our own number in another unit is taken as a mistaken unit, and rounded in that.
-pub fn Mass.beside(self, ours: Mass) -> Mass {
+// Their gross weight, as it takes the place of ours in a worksheet that prices `basis`. How they
+// round is no part of that step, so the pure weight is rounded in kilograms if ours is, and
+// otherwise in grams. Only our own unit, or our own number in another, is rounded as it stands.
+pub fn Mass.beside(self, ours: Mass, basis: Basis) -> Mass {
   claim result.weighs(self)
 
-  if @unit is not :gram | :kilogram { return self }
-  unit: Unit = if ours.unit == :kilogram { :kilogram } else { :gram }
-  var forms = Unit.all.map(mistaken => Mass { ..ours, unit: mistaken })
-  if Weight.of(@in_unit(unit)) is some(amount) { forms.push(Mass { amount, unit }) }
-  forms.first_where(form => form.weighs(self)) else self
+  unit: Unit = if ours.rounding_unit() == :kilogram { :kilogram } else { :gram }
+
+  // Nothing may depend on whether a weight was given in grams or in kilograms.
+  if @unit is :gram | :kilogram {
+    var forms = Unit.all.map(mistaken => Mass { ..ours, unit: mistaken })
+    if Weight.of(@in_unit(unit)) is some(amount) { forms.push(Mass { amount, unit }) }
+    if forms.first_where(form => form.weighs(self)) is some(form) { return form }
+  }
+
+  // Any other keeps its unit, since a weight in troy ounces is never converted.
+  if @unit == ours.unit { return Mass { ..ours, amount: @amount } }
+  if basis != :pure_rounded or @amount == ours.amount { return self }
+  Mass { ..self, rounded_in: unit }
 }
 
 fn Mass.pure_grams(self, purity: Purity) -> FineGrams {
@@ -150,8 +163,8 @@ fn Lot.priced_grams(self, basis: Basis) -> FineGrams {
   match basis {
     :pure => @weight.pure_grams(@purity)
     :pure_rounded => {
-      amount = in_units_of(@weight.pure_grams(@purity), @weight.unit.grams, @weight.unit.places)
-      Mass { ..@weight, amount }.fine_grams()
+      unit = @weight.rounding_unit()
+      fine_grams(in_units_of(@weight.pure_grams(@purity), unit.grams, unit.places), unit)
     }
     :gross => @weight.fine_grams()
     :purity_twice => @weight.twice_pure_grams(@purity)

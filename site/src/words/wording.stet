@@ -304,7 +304,7 @@ fn figure_detail(mix_up: MixUp, inquiry: Inquiry, steps: [MixUp]) -> Text {
     :left_out(at) =>
       return "{their_figure(mix_up, inquiry)}, where we have {lot_figures(ours.lots[at])}"
     :basis(_) => basis(ours.basis)
-    :stated_weight(Mass { amount, unit }) => {
+    :stated_weight(Mass { amount, unit, rounded_in: _ }) => {
       priced = inquiry.own_figure_on(before, line, unit)
       "{show(told_apart(priced, amount, unit.places + 1), 0)} {unit.symbol}"
     }
