@@ -228,3 +228,17 @@ test "our own number in tolas has its pure weight rounded in tolas" {
   answer_916(tab, "107.00 tola", "98.01 tola", "36.754")
   expect_one_step(tab, "Weight taken as tolas", "+493,623.01")
 }
+
+// Their 8.617 tolas are rounded to 0.012 g, and ours to 0.01 g.
+test "a supplier who rounds more roughly than we do isn't told that they use more places" {
+  tab = open_rounded("100", "995", "47,468.90")
+  answer_all(
+    tab,
+    [(:weight(0), "8.66 tola"), (:priced_weight, "8.617 tola"), (:ounces, "3.2314")],
+    missing: [:sum],
+  )
+  expect_confirmed(tab, [
+    ("A different gross weight", "+472.29"),
+    ("A different weight priced", "+3.31"),
+  ])
+}

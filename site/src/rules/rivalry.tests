@@ -9,8 +9,14 @@ fn in_dollars(grams: Weight, purity: Purity, price: Price) -> Worksheet {
 }
 
 // Expects the changes to fit all that's known, and the last of them to be only a possibility.
-fn expect_a_guess(ours: Worksheet, total: Sum, readings: List<Reading>, changes: [Change]) {
-  inquiry = Inquiry { ours, their_total: total, readings, missing: [:sum] }
+fn expect_a_guess(
+  ours: Worksheet,
+  total: Sum,
+  readings: List<Reading>,
+  changes: [Change],
+  missing: List<Line> = [],
+) {
+  inquiry = Inquiry { ours, their_total: total, readings, missing: missing + [:sum] }
   mix_ups = changes.map(change => MixUp { change, cause: :oddity })
   expect explains(inquiry, applied(ours, mix_ups))
   expect not is_shown(inquiry, mix_ups, mix_ups[mix_ups.size - 1])
@@ -177,4 +183,27 @@ test "a transposed weight may be the troy ounces that they print" {
     :conversion(:three_places),
     transposed,
   ])
+}
+
+test "the gross weight may be the pure weight, rounded to the places that they print" {
+  ours = Worksheet { ..rounding(50, 999.9), terms: :grams_in_dirhams, price: 500 }
+  readings = weighed_in(:troy_ounce, ["1.608", "999.9", "1.608"]) + [reads(:price, "500")]
+  expect_a_guess(ours, 25_007.20, readings, [their_weight(ours, readings), :basis(:gross)])
+}
+
+// 433.32 g are 13.9316 ounces, so printing 13.93 takes off as much as a purity of 999.9 does.
+test "purity applied twice may be a gross weight that's converted, rounded and priced" {
+  readings = weighed_in(:troy_ounce, ["13.93", "999.9", "13.929", "13.93", "4000"])
+  changes: List<Change> = [:conversion(:two_places), :basis(:purity_twice)]
+  expect_a_guess(rounding(433.32, 999.9), 55_720, readings, changes)
+}
+
+// At 31.1 g to the ounce, 50 tolas are 18.7521 ounces, and their 49.75 of gold are 18.65833.
+test "more places in a weight that's taken as printed may be our own weight and their ounce" {
+  ours = Worksheet { ..rounding(1, 995), lots: [parcels.lot(50, 995, unit: :tola)] }
+  var readings = weighed_in(:troy_ounce, ["18.7521", "995", "18.6583", "18.6583", "4000"])
+  missing: List<Line> = if each(false, true) { [:priced_weight] } else { [] }
+  readings.retain(it => not missing.has(it.line))
+  changes = [their_weight(ours, readings), :basis(:pure)]
+  expect_a_guess(ours, 74_633.33, readings, changes, missing: missing)
 }
