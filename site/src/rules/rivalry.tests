@@ -207,3 +207,13 @@ test "more places in a weight that's taken as printed may be our own weight and 
   changes = [their_weight(ours, readings), :basis(:pure)]
   expect_a_guess(ours, 74_633.33, readings, changes, missing: missing)
 }
+
+// Rounded lot by lot in troy ounces, the weights that they print have 1.24 and 0.60 of gold.
+test "a transposed weight may be the lots as printed, rounded in their own unit" {
+  lots = [parcels.lot(41.49, 916), parcels.lot(14.38, 916)]
+  ours = Worksheet { ..rounding(1, 916), lots, conversion: :three_places }
+  second: List<Reading> = [reads(:weight(1), "0.66", unit: :troy_ounce), reads(:purity(1), "916")]
+  readings = second + weighed_in(:troy_ounce, ["1.35", "916", "1.84", "1.84", "4000"])
+  transposed = Change.weight(0, Mass { amount: 41.94, unit: :gram })
+  expect_a_guess(ours, 7360, readings, [their_weight(ours, second), transposed])
+}

@@ -201,7 +201,8 @@ fn Dispute.is_true(self, mix_up: MixUp) -> Bool {
   sheet = Books { ..@theirs, ounce: books.troy_ounce, ounce_places: none }.worksheet()
     else panic("that's the exact Conversion")
   has_stand_ins = @lines.any(it => it.line == :ounces)
-    and @theirs.lines(2).all(it => it.line.lot() is none or @lines.has(it))
+    and @theirs.lines(2)
+      .all(it => it.line.lot() is none or @lines.any(read => read.line == it.line))
   line = if mix_up.change is :basis(_) and has_stand_ins { Line.ounces } else { mix_up.line() }
   printed = @lines.first_where(it => it.line.heading() == line.heading()) else return false
   match mix_up.change {
@@ -213,7 +214,7 @@ fn Dispute.is_true(self, mix_up: MixUp) -> Bool {
     :purities(all) =>
       all.all(it => it.purity == sheet.lots[it.lot].purity or not @theirs.lots[it.lot].is_listed)
     :basis(:pure) if (@ours.basis, sheet.basis) == (:pure_rounded, :pure_rounded) =>
-      (@ours.unit, @theirs.unit) == (:kilogram, :gram)
+      @theirs.last_place() < @ours.last_place()
     :basis(basis) => basis == sheet.basis or (basis, sheet.basis) == (:pure, :pure_rounded)
     :stated_weight(weight) => (weight.amount, weight.unit) == (printed.written.figure, printed.unit)
     :conversion(:three_places | :two_places) => @theirs.ounce_places is not none
@@ -228,13 +229,20 @@ fn Dispute.is_true(self, mix_up: MixUp) -> Bool {
   }
 }
 
-fn Dispute.expect_no_guess_as_fact(self, turns: [(Inquiry, Findings)]) {
+// The steps that were ever on paper, though the supplier never took them.
+fn Dispute.false_facts(self, turns: [(Inquiry, Findings)]) -> List<MixUp> {
+  var facts = List<MixUp>()
   for (inquiry, findings) in turns {
     for found in findings.standing + [findings.leading] {
-      facts = found.mix_ups.filter(mix_up => is_shown(inquiry, found.mix_ups, mix_up))
-      expect facts.filter(mix_up => not @is_true(mix_up)) == []
+      facts += found.mix_ups.filter(mix_up => is_shown(inquiry, found.mix_ups, mix_up))
     }
   }
+
+  facts.filter(mix_up => not @is_true(mix_up))
+}
+
+fn Dispute.expect_no_guess_as_fact(self, turns: [(Inquiry, Findings)]) {
+  expect @false_facts(turns) == []
 }
 
 // Whether their total can be worked out from what they printed, and the way that we work. It can't
@@ -609,6 +617,35 @@ test "a step in the gross weight rounds the pure weight in our kilograms, or els
   }
 }
 
+test "a supplier with other scales is told of no step that they didn't take" (
+  seed: u64,
+  lot_count: FewLots,
+) {
+  set_time_limit(600s)
+  dispute = on_other_scales(seed, lot_count) else return
+  turns = dispute.interview()
+  dispute.expect_no_guess_as_fact(turns)
+
+  (inquiry, findings) = turns.last() else panic("there's always a first turn")
+  if dispute.shows_its_working() { expect findings.verdict != :unexplained }
+
+  // Their scales may be too rough to tell apart two gross weights that give their total, and the
+  // rounding of several lots may cancel out.
+  steps = findings.leading.mix_ups
+  is_doubtful = steps.any(it => it.line() is :weight(_) and not is_shown(inquiry, steps, it))
+  if lot_count == 1 and not is_doubtful { dispute.expect_an_end(turns) }
+}
+
+// Few suppliers' rounding looks like another method, so each run tries many, without the interview.
+test "a whole invoice from other scales shows no step that they didn't take" (seed: u64) {
+  set_time_limit(600s)
+  for more in 0..10 {
+    dispute = on_other_scales(seed +% u64(more), 1) else continue
+    read = Inquiry { ..dispute.opened(), readings: dispute.lines }
+    dispute.expect_no_guess_as_fact([(read, Findings(read))])
+  }
+}
+
 // The same supplier, who prints some of their weights in another unit, which is mostly troy ounces.
 fn Dispute.reprinted(self, edit rng: Rng, is_gross_too: Bool) -> Dispute {
   unit = if rng.chance(0.7) { Unit.troy_ounce } else { one_of(edit rng, Unit.all) }
@@ -659,6 +696,28 @@ test "a weight priced in another unit leads to no step that they didn't take" (
   more = rng.below(6)
   dispute = (with_own_ounce(edit rng, lot_count, more) else return).reprinted(edit rng, false)
   dispute.expect_no_guess_as_fact(dispute.interview())
+}
+
+// README.md's limits let such a weight be called different, so long as it's just what they print.
+test "a gross weight that's converted and rounded brings no false step with it" (
+  seed: u64,
+  lot_count: FewLots,
+  has_weight_priced: Bool,
+) {
+  set_time_limit(600s)
+  var rng = random.new(seed)
+  ours = Books { ..books.drawn_lots(edit rng, lot_count), basis: :pure_rounded }
+  var theirs = copy ours
+  mix_up_on(edit rng, edit theirs, :ounces, ours.price)
+  var dispute =
+    (billed(edit rng, ours, theirs, ours.price, false) else return).reprinted(edit rng, true)
+  if not has_weight_priced { dispute.lines.retain(it => it.line != :priced_weight) }
+  read = Inquiry { ..dispute.opened(), readings: dispute.lines }
+  for step in dispute.false_facts(dispute.interview()) {
+    expect step.change is :weight(lot, weight)
+      and read.reading_of(:weight(lot))?.mass() is some(printed)
+      and printed.weighs(weight)
+  }
 }
 
 test "rounding off a total that can't be explained neither adds a step nor loses one" (seed: u64) {
