@@ -213,7 +213,12 @@ fn Reading.distance_to(self, figure: Figure) -> i128 {
   (i128(figure.units) - @written.figure.units).abs()
 }
 
-fn Reading.places(self) -> Int { max(@written.places, usual_places(@line, @unit)) }
+// Whether the reading could be `figure`, if that's the sum of so many parts and each was rounded.
+pub fn Reading.may_round(self, figure: Figure, parts: Int) -> Bool {
+  2 * @distance_to(figure) <= parts * billionths_in(@places())
+}
+
+pub fn Reading.places(self) -> Int { max(@written.places, usual_places(@line, @unit)) }
 
 // The roughest that a line is ever read, in billionths. This is stated apart from the tables of
 // lines and units, so that a slip in one of those is caught.

@@ -21,6 +21,23 @@ fn lots_as_printed(inquiry: Inquiry, sheet: Worksheet) -> Worksheet {
   }))
 }
 
+// A gross weight in another unit may be just ours, as they convert it. This returns the `ways` on
+// from our own weights that would print theirs, if `sheet` has others.
+fn from_our_weights(
+  inquiry: Inquiry,
+  sheet: Worksheet,
+  ways: fn(Worksheet) -> List<Worksheet>,
+) -> List<Worksheet> {
+  var start = copy sheet
+  for at, ours in inquiry.ours.lots {
+    if sheet.lists(at) { start.lots[at].weight = ours.weight }
+  }
+
+  if start == sheet { return [] }
+  weights = inquiry.readings.filter(reading => reading.line is :weight(_))
+  ways(start).filter(way => weights.all(weight => inquiry.fits(way, weight)))
+}
+
 // Whether a line that was worked out by `other` would make it untrue to name `method`. One that
 // only rounds further wouldn't.
 table is_basis_rival(method: Basis, other: Basis) -> Bool {
@@ -86,7 +103,19 @@ pub fn rivals(
       is_reached = ways.any(way => inquiry.is_near(way, reading))
       if is_reached { ways + [as_printed(inquiry, before, :ounces)] } else { ways }
     }
-    :basis(basis) => basis_rivals(inquiry, before, basis, reading.unit)
+    :basis(basis) => {
+      var sheets = basis_rivals(inquiry, before, basis, reading)
+
+      // A gross weight that's printed short may have lost just what the purity would take off it.
+      printed = lots_as_printed(inquiry, before)
+      if basis != :pure and printed != before {
+        sheets += basis_rivals(inquiry, printed, basis, reading)
+      }
+
+      sheets + from_our_weights(inquiry, before, start => {
+        with_other_ounces(inquiry, start) + basis_rivals(inquiry, start, basis, reading)
+      })
+    }
     :conversion(conversion) => {
       others = Conversion.all.filter(other => is_conversion_rival(conversion, other))
       prove every other: Conversion {
@@ -98,11 +127,9 @@ pub fn rivals(
         + converted(as_printed(inquiry, before, :priced_weight), others)
         + alike_in_weight(inquiry, before, reading.written.figure, others)
     }
-    else => if inquiry.is_printed(changed(before, change), reading) {
-      []
-    } else {
-      [as_printed(inquiry, before, reading.line)]
-    }
+    _ if inquiry.is_printed(changed(before, change), reading) => []
+    :weight(_, _) => [as_printed(inquiry, before, reading.line), lots_as_printed(inquiry, before)]
+    else => [as_printed(inquiry, before, reading.line)]
   }
 }
 
@@ -137,6 +164,7 @@ fn ways_to_ounces(
   bases.flat_map(basis => {
     converted(Worksheet { ..sheet, basis }, conversions)
       + converted(Worksheet { ..printed, basis }, conversions)
+      + from_our_weights(inquiry, Worksheet { ..sheet, basis }, it => converted(it, conversions))
   })
 }
 
@@ -191,8 +219,14 @@ fn is_rougher(unit: Unit, places: Int, sheet: Worksheet) -> Bool {
   })
 }
 
-// `unit` is that of their weight priced.
-fn basis_rivals(inquiry: Inquiry, before: Worksheet, basis: Basis, unit: Unit) -> List<Worksheet> {
+// `reading` is of their weight priced.
+fn basis_rivals(
+  inquiry: Inquiry,
+  before: Worksheet,
+  basis: Basis,
+  reading: Reading,
+) -> List<Worksheet> {
+  unit = reading.unit
   others = Basis.all.filter(other => is_basis_rival(basis, other))
   var sheets = others.map(other => changed(before, :basis(other)))
 
@@ -201,6 +235,13 @@ fn basis_rivals(inquiry: Inquiry, before: Worksheet, basis: Basis, unit: Unit) -
   if (others.has(:pure_rounded) or is_rougher(unit, unit.places, before))
       and rounded_in(before, unit) is some(rounded) {
     sheets.push(rounded)
+  }
+
+  // The same goes for rounding in it to as many places as they print.
+  if unit != inquiry.ours.unit()
+      and (others.has(:pure_rounded) or is_rougher(unit, reading.places(), before))
+      and reading.may_round(changed(before, :basis(:pure)).priced_in(unit), before.lots.size) {
+    sheets.push(as_printed(inquiry, before, :priced_weight))
   }
 
   // A weight in troy ounces may differ from ours only in how it was converted.
