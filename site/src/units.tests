@@ -242,3 +242,74 @@ test "a supplier who rounds more roughly than we do isn't told that they use mor
     ("A different weight priced", "+3.31"),
   ])
 }
+
+// Enters one lot in troy ounces, which comes to 58.2576524 ounces of gold.
+fn open_in_troy(conversion: Str, their_total: Str) -> BrowserTab {
+  tab = open_kilobar(their_total)
+  tab.type("Gross weight", "63.851")
+  tab.type("Weighed in", "troy ounces")
+  tab.type("Purity", "912.4")
+  tab.click("How we work it out")
+  tab.type("We convert with", conversion)
+  tab
+}
+
+fn answer_in_troy(tab: BrowserTab, ounces: Str) {
+  answer_all(
+    tab,
+    [
+      (:weight(0), "63.851 oz t"),
+      (:purity(0), "912.4"),
+      (:priced_weight, "58.2577 oz t"),
+      (:ounces, ounces),
+    ],
+    missing: [:sum],
+  )
+}
+
+fn explanations(tab: BrowserTab) -> List<Text> { tab.texts(css(".mix-ups")) }
+
+test "ounces that they don't round aren't put down to the ordinary ounce" {
+  tab = open_in_troy("ounces to 3 places", "855,804.91")
+  expect tab.texts(css(".total dd")) == ["AED 855,810.02"]
+  expect steps(tab)[..3] == ["Ounces to more places", "Possible", "−5.11"]
+  expect not explanations(tab).any(it => it.contains("rdinary"))
+  answer_in_troy(tab, "58.2577")
+  expect explanations(tab) == ["Ounces to more places unrounded ounces"]
+  expect steps(tab)
+    == ["Ounces to more places", "Possible", "−5.11", "Unexplained remainder", "0.00"]
+  expect tab.has_text(
+    css(".letter"),
+    "Possibly ounces to more places (unrounded ounces, where we use ounces to 3 places): AED −5.11",
+  )
+  tab.click(css("[role=tab][aria-selected=false]"))
+  expect not explanations(tab).any(it => it.contains("rdinary"))
+}
+
+test "no explanation with their gross weight in troy ounces speaks of ordinary ounces" {
+  tab = open_kilobar("538,914.40")
+  tab.type("Gross weight", "1,243.57")
+  tab.type("Purity", "916")
+  tab.click("How we work it out")
+  tab.type("We convert with", "ounces to 3 places")
+  expect tab.texts(css(".total dd")) == ["AED 537,991.87"]
+  answer_916(tab, "40.050 oz t", "36.6858 oz t", "36.6858")
+  expect_confirmed(tab, [
+    ("A different gross weight", "+925.47"),
+    ("A different number of ounces", "−2.94"),
+  ])
+  expect explanations(tab)[1..]
+    == ["A different gross weight 40.05 oz t Ounces to more places unrounded ounces"]
+  tab.click(css("[role=tab][aria-selected=false]"))
+  expect not explanations(tab).any(it => it.contains("40.05") and it.contains("rdinary"))
+}
+
+test "our shortened ounce isn't given as the cause of their rounding, if nothing is converted" {
+  tab = open_in_troy("31.1 g to the ounce", "855,839.40")
+  answer_in_troy(tab, "58.26")
+  tab.click(css(".row-link", showing: "ounces to 2 places"))
+  expect tab.has_text(
+    css(".letter"),
+    "Possibly ounces rounded (ounces to 2 places, where we use unrounded ounces): AED +34.49",
+  )
+}
