@@ -155,6 +155,12 @@ pub fn remainder_after(inquiry: Inquiry, mix_ups: [MixUp]) -> Money {
   inquiry.their_total - applied(inquiry.ours, mix_ups).total()
 }
 
+// Whether one of the mix-ups is an ounce of another size than troy, though nothing is converted.
+pub fn has_idle_ounce(inquiry: Inquiry, mix_ups: [MixUp]) -> Bool {
+  mix_ups.any(it => it.change is :conversion(ounce) and ounce.grams != Conversion.exact.grams)
+    and not applied(inquiry.ours, mix_ups).converts()
+}
+
 // Whether the change is one that a supplier could truly be told of. Two weights that are exactly
 // equal aren't different, whatever their units, and to round off a total isn't a slip. Nor may a
 // gross weight bring a rougher rounding with it, which would be counted in its amount.

@@ -2,7 +2,7 @@
 import ./catalog
 import ./confirmation { explains, is_confirmed, is_match }
 import ./figures { Figure, Money }
-import ./mix_ups { MixUp, applied, changed, remainder_after }
+import ./mix_ups { MixUp, applied, changed, has_idle_ounce, remainder_after }
 import ./paper_trail
 import ./paperwork { Inquiry, Reading, is_past_mending }
 import ./worksheet { Price, Worksheet }
@@ -44,6 +44,11 @@ pub fn explanations(inquiry: Inquiry) -> List<Explanation> {
   // It guesses no more than three mix-ups at a time.
   claim every found in result {
     found.mix_ups.size <= 3 or found.mix_ups == paper_trail.differences(inquiry)
+  }
+
+  // It never guesses at another size of ounce where no weight is converted.
+  claim every found in result {
+    not has_idle_ounce(inquiry, found.mix_ups) or found.mix_ups == paper_trail.differences(inquiry)
   }
 
   // Nothing is called unexplained if their paperwork alone explains it.
@@ -146,6 +151,7 @@ pub fn assess(inquiry: Inquiry, mix_ups: [MixUp]) -> Explanation {
 // The matches that have nothing spare in them, and of those that would look alike on paper, only
 // the shortest and likeliest.
 pub fn simplest_matches(inquiry: Inquiry) -> List<List<MixUp>> {
+  claim every mix_ups in result { not has_idle_ounce(inquiry, mix_ups) }
   claim every mix_ups in result { mix_ups.size <= 3 }
   claim every mix_ups in result { explains(inquiry, applied(inquiry.ours, mix_ups)) }
   claim every whole: List<MixUp> {

@@ -201,6 +201,9 @@ pub fn Worksheet.unit(self) -> Unit {
 
 pub fn Worksheet.priced_unit(self) -> Unit { @stated_weight?.unit else @unit() }
 
+// Whether any weight has to be converted to get the ounces. If not, no size of ounce matters.
+pub fn Worksheet.converts(self) -> Bool { @unit() != :troy_ounce or @priced_unit() != :troy_ounce }
+
 pub fn Worksheet.priced_in(self, unit: Unit) -> Figure {
   claim if @stated_weight is none {
     is_rounded_once(result, self, unit.grams, figures.most_places)

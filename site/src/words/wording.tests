@@ -1,6 +1,7 @@
 import random
-import ../rules/books
+import ../rules/books { Books, one_of }
 import ../rules/catalog
+import ../rules/findings { Findings }
 import ../rules/mix_ups { Cause, Change }
 import ../rules/parcels { billed, odd_parcel, reads }
 import ../rules/worksheet { Sum }
@@ -141,4 +142,38 @@ test "a weight priced in troy ounces is set beside the ounces that we price" (se
   own = model.reprinted(reads(:priced_weight, "1"), :troy_ounce, 3, true).written.figure
   expect detail(step, Inquiry { ours, their_total: 1 }, [step])
     == "9,999.00 oz t, where we use {show(own, 0)} oz t"
+}
+
+const sizes_of_ounce: List<Text> = ["to the ounce", "Ordinary", "shortened", "size", "converted"]
+
+// Each office has any way with its ounces, and theirs weighs in troy ounces, as ours may too.
+test "no step in either list speaks of a size of ounce, if its weights are all in troy ounces" (
+  seed: u64,
+  our_way: Conversion,
+  their_way: Conversion,
+) {
+  set_time_limit(300s)
+  var rng = random.new(seed)
+  lot_count = rng.between(1, 2)
+  var model = Books { ..books.drawn_lots(edit rng, lot_count), terms: :ounces_in_dollars }
+  var supplier = model.reweighed(:troy_ounce, 3)
+  if rng.chance(0.5) { model = copy supplier }
+  for edit lot in supplier.lots { lot.weight += one_of(edit rng, [0, 0, 70]) }
+  (supplier.ounce, supplier.ounce_places) = books.ounce_of(their_way)
+  (model.ounce, model.ounce_places) = books.ounce_of(our_way)
+  ours = model.worksheet() else panic("that's one of the Conversions")
+  their_total = Sum.of(supplier.total()) else panic("that's a small total")
+  readings = supplier.lines(4).first_items(rng.below(10))
+  inquiry = Inquiry { ours, their_total, readings }
+  found = Findings(inquiry)
+  listed = (found.standing + [found.leading]).map(it => it.mix_ups)
+    + findings.dropped(inquiry).map(it => it.mix_ups)
+  for steps in listed {
+    lots = mix_ups.applied(ours, steps).lots
+    if lots.any(lot => lot.weight.unit != :troy_ounce and lot.weight.amount != 0) { continue }
+    for step in steps {
+      words = "{step_name(step, inquiry, steps).title} {detail(step, inquiry, steps)}"
+      expect sizes_of_ounce.filter(size => words.contains(size)) == []
+    }
+  }
 }
