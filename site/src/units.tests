@@ -307,9 +307,9 @@ test "no explanation with their gross weight in troy ounces speaks of ordinary o
 test "our shortened ounce isn't given as the cause of their rounding, if nothing is converted" {
   tab = open_in_troy("31.1 g to the ounce", "855,839.40")
   answer_in_troy(tab, "58.26")
-  tab.click(css(".row-link", showing: "ounces to 2 places"))
+  expect_one_step(tab, "Ounces rounded", "+34.49")
   expect tab.has_text(
     css(".letter"),
-    "Possibly ounces rounded (ounces to 2 places, where we use unrounded ounces): AED +34.49",
+    "• Ounces rounded (ounces to 2 places, where we use unrounded ounces): AED +34.49",
   )
 }

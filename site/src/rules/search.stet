@@ -37,7 +37,8 @@ pub fn explanations(inquiry: Inquiry) -> List<Explanation> {
   // Nothing is missed. Whichever ordinary mix-ups fit what's known, something stands for them.
   claim every whole: List<MixUp> {
     if is_ordinary(inquiry, whole) and explains(inquiry, applied(inquiry.ours, whole)) {
-      any found in result { stands_for(inquiry, found.mix_ups, whole) }
+      has_idle_part(inquiry, whole)
+        or any found in result { stands_for(inquiry, found.mix_ups, whole) }
     }
   }
 
@@ -137,6 +138,15 @@ spec fn stands_for(inquiry: Inquiry, listed: [MixUp], whole: [MixUp]) -> Bool {
   }
 }
 
+// `whole`, or a part of it that's enough by itself, has a size of ounce that converts nothing.
+spec fn has_idle_part(inquiry: Inquiry, whole: [MixUp]) -> Bool {
+  any part: List<MixUp> {
+    is_within(part, whole)
+      and explains(inquiry, applied(inquiry.ours, part))
+      and has_idle_ounce(inquiry, part)
+  }
+}
+
 pub fn assess(inquiry: Inquiry, mix_ups: [MixUp]) -> Explanation {
   claim result.mix_ups == mix_ups and result.remainder == remainder_after(inquiry, mix_ups)
   claim result.is_confirmed == is_confirmed(inquiry, mix_ups)
@@ -156,16 +166,19 @@ pub fn simplest_matches(inquiry: Inquiry) -> List<List<MixUp>> {
   claim every mix_ups in result { explains(inquiry, applied(inquiry.ours, mix_ups)) }
   claim every whole: List<MixUp> {
     if is_ordinary(inquiry, whole) and explains(inquiry, applied(inquiry.ours, whole)) {
-      any listed in result { stands_for(inquiry, listed, whole) }
+      has_idle_part(inquiry, whole) or any listed in result { stands_for(inquiry, listed, whole) }
     }
   }
 
   matches = all_matches(inquiry)
   simplest = with_nothing_spare(matches)
-  listed = unalike(inquiry, simplest)
+
+  // An ounce that converts nothing only stops the rounding, and the full troy ounce is there for
+  // that. It's dropped last, so that it still rules out the longer matches that it's a part of.
+  listed = unalike(inquiry, simplest.filter(mix_ups => not has_idle_ounce(inquiry, mix_ups)))
   prove every whole: List<MixUp> {
     if is_ordinary(inquiry, whole) and explains(inquiry, applied(inquiry.ours, whole)) {
-      any kept in listed { stands_for(inquiry, kept, whole) }
+      has_idle_part(inquiry, whole) or any kept in listed { stands_for(inquiry, kept, whole) }
     }
   } by {
     // A part of `whole` was found, a part of that was kept, and its like on paper is listed.

@@ -50,7 +50,9 @@ pub fn between(inquiry: Inquiry, mix_ups: [MixUp]) -> List<Span> {
 
   // Paperwork shows a figure, and not why it differs.
   claim every i in 0..mix_ups.size {
-    if result[i].kind == :seen { wording.gives_no_cause(result[i].title, mix_ups[i], inquiry) }
+    if result[i].kind == :seen {
+      wording.gives_no_cause(result[i].title, mix_ups[i], inquiry, mix_ups)
+    }
   }
 
   // The remainder always has a row, even if it's nothing.

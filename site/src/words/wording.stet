@@ -1,7 +1,7 @@
 // How figures and mix-ups are put into words. None of these says whose mistake a mix-up is.
 import ../rules/confirmation
 import ../rules/figures { Figure, Money, show }
-import ../rules/mix_ups { MixUp }
+import ../rules/mix_ups { MixUp, applied }
 import ../rules/paperwork { Heading, Inquiry, Line, Reading }
 import ../rules/search { Explanation }
 import ../rules/worksheet { Basis, Conversion, Lot, LotAt, Mass, Rate, Terms, Unit, Worksheet }
@@ -119,12 +119,12 @@ pub data Name { title: Text, guess: Text = "" }
 // whole bridge.
 pub fn step_name(mix_up: MixUp, inquiry: Inquiry, steps: [MixUp]) -> Name {
   claim if confirmation.is_shown(inquiry, steps, mix_up) {
-    gives_no_cause(result.title, mix_up, inquiry)
+    gives_no_cause(result.title, mix_up, inquiry, steps)
   }
 
   claim result.guess == "" or result.guess.starts_with("possibly ")
 
-  plain = title(MixUp { ..mix_up, cause: :on_paper }, inquiry)
+  plain = title(MixUp { ..mix_up, cause: :on_paper }, inquiry, steps)
 
   // It isn't the whole parcel if another step takes a lot away from that purity.
   if mix_up.cause == :one_purity and steps.count(step => step.line() is :purity(_)) > 1 {
@@ -132,7 +132,7 @@ pub fn step_name(mix_up: MixUp, inquiry: Inquiry, steps: [MixUp]) -> Name {
   }
 
   if is_cause_printed(mix_up, inquiry) or not confirmation.is_shown(inquiry, steps, mix_up) {
-    return Name { title: title(mix_up, inquiry) }
+    return Name { title: title(mix_up, inquiry, steps) }
   }
 
   cause = guessed_cause(mix_up, inquiry.ours.terms) else return Name { title: plain }
@@ -168,9 +168,9 @@ fn guessed_cause(mix_up: MixUp, terms: Terms) -> Text? {
 
 // The text is what the step would be called had nobody guessed at its figure. It may also say that
 // the figure was taken as printed, or name the unit that their paperwork has.
-pub spec fn gives_no_cause(text: Str, mix_up: MixUp, inquiry: Inquiry) -> Bool {
-  text == title(MixUp { change: mix_up.change, cause: :on_paper }, inquiry)
-    or (text == title(mix_up, inquiry) and match (mix_up.change, mix_up.cause) {
+pub spec fn gives_no_cause(text: Str, mix_up: MixUp, inquiry: Inquiry, steps: [MixUp]) -> Bool {
+  text == title(MixUp { change: mix_up.change, cause: :on_paper }, inquiry, steps)
+    or (text == title(mix_up, inquiry, steps) and match (mix_up.change, mix_up.cause) {
       (:weight(lot, weight), :wrong_unit) => inquiry.reading_of(:weight(lot))?.unit == weight.unit
       (:weights(all), :wrong_unit) => every lot: LotAt {
         lot >= all.size or inquiry.reading_of(:weight(lot))?.unit == all[lot].unit
@@ -179,7 +179,7 @@ pub spec fn gives_no_cause(text: Str, mix_up: MixUp, inquiry: Inquiry) -> Bool {
     })
 }
 
-fn title(mix_up: MixUp, inquiry: Inquiry) -> Text {
+fn title(mix_up: MixUp, inquiry: Inquiry, steps: [MixUp]) -> Text {
   (ours, line) = (inquiry.ours, mix_up.line())
   (name, lots) = (name_of(line, ours.lots.size), lots_of(mix_up.parts(inquiry)))
   match (mix_up.change, mix_up.cause) {
@@ -198,7 +198,9 @@ fn title(mix_up: MixUp, inquiry: Inquiry) -> Text {
     (:purities(all), :swapped) => "Purities of {lot_numbers(all.map(it => it.lot))} swapped"
     (_, :one_purity) => "The whole parcel at one purity"
     (:basis(basis), _) => basis_title(ours.basis, basis)
-    (:conversion(conversion), _) => conversion_title(ours.conversion, conversion)
+    (:conversion(it), _) if applied(ours, steps).converts() => conversion_title(ours.conversion, it)
+    (:conversion(it), _) if it.places < ours.conversion.places => "Ounces rounded"
+    (:conversion(_), _) => "Ounces to more places"
     (:stated_ounces(_), _) => "A different number of ounces"
     (:premium(_), :oddity) => "Premium and discount swapped"
     (:charges(_), _) => "Different charges"
@@ -243,18 +245,27 @@ pub table conversion(it: Conversion) -> Str {
   :ordinary_ounce => "28.3495 g to the ounce"
 }
 
+// Where no weight is converted, all that's left of a conversion is its rounding.
+fn conversion_in(sheet: Worksheet, it: Conversion) -> Str {
+  if sheet.converts() or it.places < figures.most_places {
+    conversion(it)
+  } else {
+    "unrounded ounces"
+  }
+}
+
 // The figures that a step of the bridge changes. A lot that's left out has no purity to change.
 fn parts_in(mix_up: MixUp, inquiry: Inquiry, steps: [MixUp]) -> List<MixUp> {
-  sheet = mix_ups.applied(inquiry.ours, steps)
+  sheet = applied(inquiry.ours, steps)
   mix_up.parts(inquiry).filter(part => not (part.line() is :purity(lot) and not sheet.lists(lot)))
 }
 
 // What their worksheet would have, to follow a step's title. `steps` is the whole bridge.
 pub fn theirs(mix_up: MixUp, inquiry: Inquiry, steps: [MixUp]) -> Text {
-  if not is_across_lots(mix_up) { return their_figure(mix_up, inquiry) }
+  if not is_across_lots(mix_up) { return their_figure(mix_up, inquiry, steps) }
   parts = parts_in(mix_up, inquiry, steps)
-  alike = parts.chunks_by(part => their_figure(part, inquiry))
-  list(alike.map(run => "{their_figure(run[0], inquiry)} in {lots_of(run)}"))
+  alike = parts.chunks_by(part => their_figure(part, inquiry, steps))
+  list(alike.map(run => "{their_figure(run[0], inquiry, steps)} in {lots_of(run)}"))
 }
 
 pub fn is_across_lots(mix_up: MixUp) -> Bool {
@@ -262,14 +273,14 @@ pub fn is_across_lots(mix_up: MixUp) -> Bool {
 }
 
 // What their worksheet would have on the mix-up's first line.
-fn their_figure(mix_up: MixUp, inquiry: Inquiry) -> Text {
+fn their_figure(mix_up: MixUp, inquiry: Inquiry, steps: [MixUp]) -> Text {
   terms = inquiry.ours.terms
   match mix_up.change {
     :weight(lot, weight) => mass(as_they_give_it(weight, lot, inquiry))
     :stated_weight(weight) => mass(weight)
     :left_out(_) => "not listed"
     :basis(it) => basis(it)
-    :conversion(it) => conversion(it)
+    :conversion(it) => conversion_in(applied(inquiry.ours, steps), it)
     :price(price) => price_of(mix_up, price, inquiry.ours)
     else => {
       sheet = mix_ups.changed(inquiry.ours, mix_up.change)
@@ -294,31 +305,30 @@ pub fn detail(mix_up: MixUp, inquiry: Inquiry, steps: [MixUp]) -> Text {
 
 fn figure_detail(mix_up: MixUp, inquiry: Inquiry, steps: [MixUp]) -> Text {
   if mix_up.cause == :as_printed {
-    return "{their_figure(mix_up, inquiry)}, with no more places"
+    return "{their_figure(mix_up, inquiry, steps)}, with no more places"
   }
 
   (ours, line) = (inquiry.ours, mix_up.line())
-  before = mix_ups.applied(ours, steps.filter(step => step.line().position() < line.position()))
+  before = applied(ours, steps.filter(step => step.line().position() < line.position()))
   own: Text = match mix_up.change {
     :weight(lot, _) => mass(ours.lots[lot].weight)
     :left_out(at) =>
-      return "{their_figure(mix_up, inquiry)}, where we have {lot_figures(ours.lots[at])}"
+      return "{their_figure(mix_up, inquiry, steps)}, where we have {lot_figures(ours.lots[at])}"
     :basis(_) => basis(ours.basis)
     :stated_weight(Mass { amount, unit, rounded_in: _ }) => {
       priced = inquiry.own_figure_on(before, line, unit)
       "{show(told_apart(priced, amount, unit.places + 1), 0)} {unit.symbol}"
     }
-    :conversion(_) => conversion(ours.conversion)
+    :conversion(_) => conversion_in(applied(ours, steps), ours.conversion)
     :stated_ounces(ounces) => show(told_apart(before.ounces(), ounces, 3), 3)
     :vat(_) => figure(:vat, ours.vat, ours.terms)
-    :slip(_) =>
-      return "{figures.show_money(inquiry.their_total)} written for {their_figure(mix_up, inquiry)}"
+    :slip(_) => return "{figures.show_money(inquiry.their_total)} written for {their_figure(mix_up, inquiry, steps)}"
     else => show(inquiry.figure_on(ours, line, :gram), line.heading().places)
   }
 
   is_ours = mix_up.change is :basis(_) | :conversion(_)
     or inquiry.figure_on(before, line, :gram) == inquiry.figure_on(ours, line, :gram)
-  "{their_figure(mix_up, inquiry)}, where {if is_ours { "we use" } else { "the steps above make it" }} {own}"
+  "{their_figure(mix_up, inquiry, steps)}, where {if is_ours { "we use" } else { "the steps above make it" }} {own}"
 }
 
 // Rounds a figure to `least_places`, or to as many more as it takes to tell it from `other`.

@@ -8,7 +8,7 @@ import ../rules/worksheet { Sum }
 
 fn said(change: Change, cause: Cause) -> Text {
   mix_up = MixUp { change, cause }
-  "{title(mix_up, billed(1))}: {detail(mix_up, billed(496_932.99), [mix_up])}"
+  "{title(mix_up, billed(1), [mix_up])}: {detail(mix_up, billed(496_932.99), [mix_up])}"
 }
 
 test "a mix-up gives their figure and then ours" {
@@ -40,7 +40,8 @@ test "a price that was worked backwards is only given roughly" {
 
 test "no two mix-ups read alike" {
   inquiry = Inquiry { ours: odd_parcel(), their_total: 123_456.78 }
-  all = catalog.mix_ups_for(inquiry).map(it => "{title(it, inquiry)} {detail(it, inquiry, [it])}")
+  all = catalog.mix_ups_for(inquiry)
+    .map(it => "{title(it, inquiry, [it])} {detail(it, inquiry, [it])}")
   expect Set.of(all).size == all.size
 }
 
@@ -81,7 +82,7 @@ test "each kind of mix-up is recognized from the total alone" {
   for (their_total, expected) in known_totals {
     ours = odd_parcel()
     inquiry = Inquiry { ours, their_total, price_day_before: 4031.2, price_day_after: 3990.4 }
-    expect search.explanations(inquiry)[0].mix_ups.map(it => title(it, inquiry)) == [expected]
+    expect search.explanations(inquiry)[0].mix_ups.map(it => title(it, inquiry, [it])) == [expected]
   }
 }
 
