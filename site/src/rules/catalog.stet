@@ -68,6 +68,12 @@ fn miscopied(figure: Figure, places: Int, change_for: fn(Figure) -> Change?) -> 
 
 // A mistaken unit goes for all the lots at once.
 fn of_unit(lots: Lots) -> List<MixUp> {
+  claim every it in result {
+    if it.change is :weights(all) {
+      all.size == lots.size and every at, lot in lots { all[at].amount == lot.weight.amount }
+    }
+  }
+
   because(:wrong_unit, Unit.all.map(unit => {
     weights = lots.map(lot => Mass { ..lot.weight, unit })
     if weights is [only] { Change.weight(0, only) } else { Change.weights(weights) }
@@ -104,9 +110,11 @@ fn to_purities(ours: [Purity], theirs: [Purity]) -> Change? {
 }
 
 fn of_each_lot(lots: Lots) -> List<MixUp> {
-  claim every it in result { it.change is not :slip(_) }
+  claim every it in result { it.change is not :slip(_) | :weights(_) }
   claim every it in result {
-    if it.change is :weight(lot, weight) { lots.get(lot)?.weight.unit == weight.unit }
+    if it.change is :weight(lot, weight) {
+      lots.get(lot) is some(ours) and weight == Mass { ..ours.weight, amount: weight.amount }
+    }
   }
 
   var all = List<MixUp>()
