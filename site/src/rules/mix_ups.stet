@@ -166,9 +166,10 @@ pub fn has_idle_ounce(inquiry: Inquiry, mix_ups: [MixUp]) -> Bool {
 // gross weight bring a rougher rounding with it, which would be counted in its amount.
 pub spec fn is_a_difference(inquiry: Inquiry, change: Change) -> Bool {
   match change {
-    :weight(lot, theirs) if inquiry.ours.lots.get(lot) is some(ours) => (not theirs.weighs(
-      ours.weight
-    ) or ours.weight.amount == 0) and is_rounded_fairly(theirs, ours.weight, inquiry.ours.basis)
+    :weight(lot, theirs) if inquiry.ours.lots.get(lot) is some(ours) => {
+      is_other = not theirs.weighs(ours.weight) or ours.weight.amount == 0
+      is_other and is_rounded_fairly(theirs, ours.weight, inquiry.ours.basis)
+    }
     :weights(all) => every at, ours in inquiry.ours.lots {
       at >= all.size or is_rounded_fairly(all[at], ours.weight, inquiry.ours.basis)
     }

@@ -304,16 +304,14 @@ pub fn detail(mix_up: MixUp, inquiry: Inquiry, steps: [MixUp]) -> Text {
 }
 
 fn figure_detail(mix_up: MixUp, inquiry: Inquiry, steps: [MixUp]) -> Text {
-  if mix_up.cause == :as_printed {
-    return "{their_figure(mix_up, inquiry, steps)}, with no more places"
-  }
+  given = their_figure(mix_up, inquiry, steps)
+  if mix_up.cause == :as_printed { return "{given}, with no more places" }
 
   (ours, line) = (inquiry.ours, mix_up.line())
   before = applied(ours, steps.filter(step => step.line().position() < line.position()))
   own: Text = match mix_up.change {
     :weight(lot, _) => mass(ours.lots[lot].weight)
-    :left_out(at) =>
-      return "{their_figure(mix_up, inquiry, steps)}, where we have {lot_figures(ours.lots[at])}"
+    :left_out(at) => return "{given}, where we have {lot_figures(ours.lots[at])}"
     :basis(_) => basis(ours.basis)
     :stated_weight(Mass { amount, unit, rounded_in: _ }) => {
       priced = inquiry.own_figure_on(before, line, unit)
@@ -322,13 +320,13 @@ fn figure_detail(mix_up: MixUp, inquiry: Inquiry, steps: [MixUp]) -> Text {
     :conversion(_) => conversion_in(applied(ours, steps), ours.conversion)
     :stated_ounces(ounces) => show(told_apart(before.ounces(), ounces, 3), 3)
     :vat(_) => figure(:vat, ours.vat, ours.terms)
-    :slip(_) => return "{figures.show_money(inquiry.their_total)} written for {their_figure(mix_up, inquiry, steps)}"
+    :slip(_) => return "{figures.show_money(inquiry.their_total)} written for {given}"
     else => show(inquiry.figure_on(ours, line, :gram), line.heading().places)
   }
 
   is_ours = mix_up.change is :basis(_) | :conversion(_)
     or inquiry.figure_on(before, line, :gram) == inquiry.figure_on(ours, line, :gram)
-  "{their_figure(mix_up, inquiry, steps)}, where {if is_ours { "we use" } else { "the steps above make it" }} {own}"
+  "{given}, where {if is_ours { "we use" } else { "the steps above make it" }} {own}"
 }
 
 // Rounds a figure to `least_places`, or to as many more as it takes to tell it from `other`.
