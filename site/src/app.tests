@@ -1,5 +1,6 @@
+// The form, and the page as a whole.
 import test_tabs { css, open_tab, role, wait }
-import ./clerk { open_kilobar }
+import ./clerk { open_kilobar, our_total }
 
 with test_tabs
 
@@ -26,7 +27,7 @@ test "every field and choice reaches the total" {
   tab.type("Premium", "2")
   tab.type("Other charges", "100")
   tab.type("VAT rate", "5")
-  expect tab.texts(css(".total dd")) == ["AED 493,781.36"]
+  expect our_total(tab) == "AED 493,781.36"
   tab.click("How we work it out")
   tab.type("We put the price on", "the gross weight")
   tab.type("We convert with", "ounces to 2 places")
@@ -45,34 +46,6 @@ test "a figure that can't be read is pointed out after a pause, and no total is 
   expect tab.is_visible("Enter a fineness such as 916, 0.995 or 99.99%, and not karats.")
   tab.type("Purity", "0.995")
   expect tab.count(css(".totals")) == 1
-}
-
-test "a parcel outlasts a reload, and is the same in another tab" {
-  tab = open_kilobar("470,000")
-  tab.reload()
-  expect tab.value("Gross weight") == "1,000"
-  open_tab("/").type("Their total", "469,932.99")
-  expect tab.texts(css(".gap > *")) == ["The gap is", "AED 0.00"]
-}
-
-test "a parcel that was cleared by mistake comes back, even after a second click" {
-  tab = open_kilobar("470,000")
-  tab.click("New parcel")
-  tab.click("Examples")
-  tab.click("Three kilobars")
-  expect tab.value("Gross weight") == "3"
-  tab.click("Undo")
-  expect tab.value("Their total") == "470,000"
-}
-
-test "Undo doesn't lose what was typed in the meantime" {
-  tab = open_kilobar("470,000")
-  tab.click("New parcel")
-  tab.type("Their total", "123")
-  tab.click("Undo")
-  expect tab.value("Their total") == "470,000"
-  tab.click("Undo")
-  expect tab.value("Their total") == "123"
 }
 
 test "the page fits a small phone, and no figure of the bridge is cut off" {

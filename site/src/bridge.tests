@@ -1,9 +1,12 @@
-import test_tabs { BrowserTab, css, open_tab }
-import ./clerk { answer, answer_all, open_kilobar, steps, verdict, volunteer }
+// The bridge, on the page.
+import test_tabs { css, open_tab }
+import ./clerk {
+  amounts, answer, confirmed, open_answered, open_kilobar, open_parcel, show_dropped, steps,
+  verdict, volunteer,
+}
+import ./rules/parcels { kilobar, twice_rounded }
 
 with test_tabs
-
-fn amounts(tab: BrowserTab) -> List<Text> { tab.texts(css(".bridge .amount")) }
 
 test "the example's bridge goes from our total to theirs" {
   tab = open_tab("/")
@@ -59,16 +62,7 @@ test "what no mix-up explains is left as a remainder" {
 }
 
 test "ounces that were rounded twice aren't put down to a shortened ounce" {
-  tab = open_tab("/")
-  tab.click("New parcel")
-  tab.type("Priced in", "USD an ounce, paid in USD")
-  for (field, figure) in [
-    ("Gross weight", "7,636.63"), ("Purity", "912.4"), ("Gold price", "4,326.33"),
-    ("Premium", "-4"), ("Other charges", "150"), ("Their total", "970,649.38"),
-  ] {
-    tab.type(field, figure)
-  }
-
+  tab = open_parcel(twice_rounded().ours, "970,649.38")
   for (line, figure) in [
     ("Gross weight", "7,636.63"), ("Purity", "912.4"), ("Premium", "-4"),
     ("Weight priced", "6,967.66"), ("Ounces", "224.015"), ("Gold price", "4,335.85"),
@@ -98,21 +92,20 @@ test "a step that's still in doubt isn't put down to their paperwork, even besid
 }
 
 test "fils that were left off are a possibility, until the sum shows them or drops them" {
-  tab = open_kilobar("469,932")
-  answer_all(tab, [], missing: [:sum])
+  tab = open_answered(kilobar(), "469,932", [])
   expect verdict(tab) == "1 possibility, not yet confirmed"
   expect steps(tab)
     == ["The fils left off the total", "Possible", "−0.99", "Unexplained remainder", "0.00"]
   expect tab.has_text(css(".letter"), "• Possibly the fils left off the total (")
 
   volunteer(tab, "Sum of the lines", "469,932.99")
-  expect verdict(tab) == "Their paperwork confirms the explanation"
+  expect verdict(tab) == confirmed
   expect steps(tab)[..3] == ["A total that isn't the sum of its lines", "On paper", "−0.99"]
   expect tab.has_text(css(".letter"), "the sum of its lines, possibly with its fils left off (")
 
   volunteer(tab, "Sum of the lines", "469,932")
   expect verdict(tab) == "No combination explains the whole gap"
-  tab.click(css("[role=tab][aria-selected=false]"))
+  show_dropped(tab)
   expect tab.texts(css(".listing td"))[..2]
     == ["The fils left off the total AED 469,932.99", "Sum of the lines AED 469,932.00"]
 }
@@ -127,9 +120,8 @@ test "in dollars, it's the cents that are left off" {
 }
 
 test "fils that were left off are tried beside another difference" {
-  tab = open_kilobar("432,621")
-  answer_all(tab, [(:purity(0), "916"), (:priced_weight, "916.00"), (:ounces, "29.450")], missing: [
-    :sum,
+  tab = open_answered(kilobar(), "432,621", [
+    (:purity(0), "916"), (:priced_weight, "916.00"), (:ounces, "29.450"),
   ])
   expect verdict(tab).ends_with("not yet confirmed")
   expect steps(tab) == [
@@ -145,8 +137,7 @@ test "fils that were left off are tried beside another difference" {
 }
 
 test "a total that's short by more than its fils is unexplained" {
-  tab = open_kilobar("469,931")
-  answer_all(tab, [], missing: [:sum])
+  tab = open_answered(kilobar(), "469,931", [])
   expect verdict(tab) == "No combination explains the whole gap"
   expect steps(tab) == ["Unexplained remainder", "−1.99"]
 }
@@ -159,8 +150,7 @@ test "a total that's only rounded off stays in the remainder, and one that's fur
     ("470,184.00", "470,182.60", "+1.40", "+249.61"),
   )
 
-  tab = open_kilobar(total)
-  answer_all(tab, [(:sum, sum)])
+  tab = open_answered(kilobar(), total, [(:sum, sum)])
   step: List<Text> = ["A total that isn't the sum of its lines", "On paper", slip]
   expect steps(tab) == (if slip == "" { [] } else { step }) + ["Unexplained remainder", remainder]
   expect tab.has_text(css(".letter"), "the sum of its lines") == (slip != "")

@@ -1,8 +1,12 @@
 // The switch between dirhams and dollars, on the page.
 import test_tabs { BrowserTab, css, open_tab }
 import url
-import ./clerk { choose, open_kilobar, open_lots, open_three, steps, volunteer }
+import ./clerk {
+  amounts, choose, open_kilobar, open_parcel, open_three, our_total, query, steps, volunteer,
+}
 import ./entry/examples { Example }
+import ./rules/parcels { lot, parcel }
+import ./rules/worksheet { Worksheet }
 
 with test_tabs
 
@@ -15,8 +19,6 @@ fn open_in_dollars(their_total: Str) -> BrowserTab {
 fn chosen(tab: BrowserTab) -> List<Text> { tab.texts(css(".segmented [aria-pressed=true]")) }
 
 fn headings(tab: BrowserTab) -> List<Text> { tab.texts(css(".bridge th"))[2..] }
-
-fn amounts(tab: BrowserTab) -> List<Text> { tab.texts(css(".bridge .amount")) }
 
 fn totals(tab: BrowserTab) -> List<Text> { tab.texts(css(".bridge .running")) }
 
@@ -89,7 +91,7 @@ test "the dollars follow our rate as it's edited" {
   tab.type("Exchange rate", "")
   tab.type("Exchange rate", "3.67")
   volunteer(tab, "Purity", "999")
-  expect tab.texts(css(".total dd")) == ["AED 469,613.09"]
+  expect our_total(tab) == "AED 469,613.09"
   expect totals(tab) == ["127,959.97", "128,474.38", "128,474.38", "128,474.38"]
   expect amounts(tab) == ["+514.41", "0.00", "+514.41"]
   expect rate(tab) == ["Dollars are converted from dirhams at our exchange rate of 3.6700."]
@@ -131,8 +133,6 @@ test "an example begins in dirhams, and Undo brings back one that was in dollars
   tab.click("Undo")
   expect chosen(tab) == ["USD"] and tab.value("Gross weight") == "2,487.60"
 }
-
-fn query(tab: BrowserTab) -> Text { tab.texts(css(".letter")).join("") }
 
 test "the query is in dollars with the bridge, and is as it was once dirhams are chosen again" {
   tab = open_kilobar("471,822.17")
@@ -180,22 +180,6 @@ test "the bridge and the query add up to the cent, and to the same cent" {
   }
 }
 
-const saved_before_the_switch = """
-  \{"terms":"ounces_in_dirhams","unit":"gram","basis":"pure","conversion":"exact",
-  "typed":[["rate","3.6725"],["weight","1,000"],["purity","995"],["price","4000"],
-  ["their_total","471,822.17"]],"later_lots":[],
-  "answers":[\{"line":"purity","lot":0,"text":"999","is_unlisted":false,"unit":"gram",
-  "terms":"ounces_in_dirhams"}],"supplier":"","reference":"","signer":""}
-  """
-
-test "a parcel that was saved before there was a switch opens in dirhams" {
-  tab = open_tab("/")
-  tab.store(:local, "parcel", saved_before_the_switch)
-  tab.reload()
-  expect chosen(tab) == ["AED"]
-  expect steps(tab)[..3] == ["A different purity", "On paper", "+1,889.18"]
-}
-
 // All that the switch has to leave alone.
 fn the_rest(tab: BrowserTab) -> List<Text> {
   tab.texts(css(".calculation, .totals, .interview, .listing, .caption, .bridge .step"))
@@ -226,9 +210,8 @@ test "the switch and the dollars fit a small phone" {
 
 test "the largest total is bridged at the smallest rate" {
   set_time_limit(120s)
-  tab = open_lots(List.filled(5, ("1,000,000", "1000")), "")
-  tab.type("Exchange rate", "0.000000001")
-  tab.type("Their total", "1,000,000,000")
+  lots = List.filled(5, lot(1_000_000, 1000))
+  tab = open_parcel(Worksheet { ..parcel(lots), rate: 0.000000001 }, "1,000,000,000")
   tab.click("USD")
   expect totals(tab).last() == "1,000,000,000,000,000,000.00"
 }

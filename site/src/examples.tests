@@ -1,13 +1,58 @@
-// Typing a real parcel over an example, on the page.
+// The examples, and typing a real parcel over one, on the page.
 import test_tabs { BrowserTab, css, open_tab }
-import ./clerk { steps, verdict, volunteer }
+import ./clerk { answer_from, answers, confirmed, names, query, steps, verdict, volunteer }
+import ./entry/examples { Example }
+import ./rules/paperwork { Line }
 
 with test_tabs
 
-fn answers(tab: BrowserTab) -> List<Text> { tab.texts(css(".answers b")) }
+// What the examples' invoices may call a line.
+fn headings_for(line: Line) -> List<Text> {
+  match line {
+    :weight(lot) => ["Gross weight", "Lot {lot + 1}, gross"]
+    :purity(lot) => ["Purity", "Lot {lot + 1}, purity"]
+    :priced_weight => ["Pure weight", "Weight priced"]
+    :ounces => ["Ounces"]
+    :price => ["Price, USD/oz", "Price, AED/g"]
+    :premium => ["Premium, USD/oz", "Making, AED/g"]
+    :rate => ["Exchange rate"]
+    :charges => ["Hallmarking"]
+    :vat => ["VAT"]
+    :sum => []
+  }
+}
 
-fn names(tab: BrowserTab) -> List<Text> {
-  ["Supplier", "Invoice number", "Your name"].map(label => tab.value(label))
+// What the made-up invoice on the screen has on a line.
+fn on_the_invoice(tab: BrowserTab, line: Line) -> Text? {
+  at = try tab.texts(css(".invoice dt")).find_where(heading => headings_for(line).has(heading))
+  tab.texts(css(".invoice dd"))[at]
+}
+
+test "each example is confirmed by its own invoice" {
+  set_time_limit(120s)
+  for (title, lines) in [
+    ("A lot of 22 karat scrap", "the gross weight, the weight priced and the gold price"),
+    ("Three kilobars", "the purity and the exchange rate"),
+    ("Five ten-tola bars", "the ounces and the gold price"),
+    ("A tray of bangles", "the other charges"),
+    ("Four lots of old jewellery", "the purities of lots 2 and 3 and the gold price"),
+  ] {
+    tab = open_tab("/")
+    tab.click("Examples")
+    tab.click(title)
+    ours = Example.all.first_where(it => it.title == title)?.draft().ours()
+      else panic("each example is filled in")
+    answer_from(tab, ours, line => on_the_invoice(tab, line))
+    expect tab.has_text(css(".conclusion"), "The gap comes from {lines}.")
+    tab.close()
+  }
+}
+
+test "an example's invoice goes once their total is another" {
+  tab = open_tab("/")
+  expect tab.count(css(".invoice")) == 1
+  tab.type("Their total", "1,200,000")
+  expect tab.count(css(".invoice")) == 0
 }
 
 test "an example's answers and names go with its total, and a real parcel's stay" {
@@ -22,10 +67,11 @@ test "an example's answers and names go with its total, and a real parcel's stay
     tab.type(field, text)
   }
 
-  expect answers(tab).size == 3 and names(tab) == ["Creekside Metals", "CM-2041", "Mariam"]
+  expect tab.count(css(".answers li")) == 3
+  expect names(tab) == ["Creekside Metals", "CM-2041", "Mariam"]
   tab.type("Their total", "471,822.17")
   expect answers(tab).is_empty() and names(tab) == ["", "", "Mariam"]
-  expect tab.texts(css(".letter"))[0].starts_with("Dear colleagues, Thank you for your invoice. ")
+  expect query(tab).starts_with("Dear colleagues, Thank you for your invoice. ")
   expect steps(tab)[..3] == ["A different purity", "Possible", "+1,889.18"]
   expect tab.value("Price day before") == "4,458.10"
 
@@ -34,28 +80,9 @@ test "an example's answers and names go with its total, and a real parcel's stay
   tab.type("Their total", "471,822.18")
   for is_reloaded in [false, true] {
     if is_reloaded { tab.reload() }
-    expect answers(tab) == ["999.0 fine"] and names(tab) == ["Al Noor Bullion", "", "Mariam"]
-    expect verdict(tab) == "Their paperwork confirms the explanation"
+    expect answers(tab) == ["Purity", "999.0 fine"]
+    expect names(tab) == ["Al Noor Bullion", "", "Mariam"]
+    expect verdict(tab) == confirmed
     expect steps(tab)[3..] == ["Unexplained remainder", "+0.01"]
   }
-}
-
-fn saved_with_total(their_total: Str) -> Text {
-  """
-    \{"typed":[["rate","3.6725"],["weight","2,487.60"],["purity","916"],["price","4,412.35"],
-    ["their_total","{their_total}"]],
-    "answers":[\{"line":"purity","text":"916","terms":"ounces_in_dirhams"}],
-    "supplier":"Creekside Metals","reference":"AN-1"}
-    """
-}
-
-test "a parcel that was saved before it could be marked as real is told by its total" {
-  is_example = each(true, false)
-  tab = open_tab("/")
-  tab.store(:local, "parcel", saved_with_total(if is_example { "1,303,525.00" } else { "1,000" }))
-  tab.reload()
-  expect answers(tab) == ["916.0 fine"] and tab.is_visible(css(".invoice")) == is_example
-  tab.type("Their total", "1,200,000")
-  expect answers(tab).is_empty() == is_example
-  expect names(tab) == [if is_example { "" } else { "Creekside Metals" }, "AN-1", ""]
 }

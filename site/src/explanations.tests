@@ -1,11 +1,12 @@
+// The lists of standing and dropped explanations, on the page.
 import test_tabs { css, open_tab, role }
-import ./clerk { answer, open_kilobar, volunteer }
+import ./clerk { answer, explanations, open_kilobar, show_dropped, volunteer }
 
 with test_tabs
 
 test "a match is listed as a possibility until their paperwork confirms it" {
   tab = open_kilobar("472,294.47")
-  expect tab.texts(css(".mix-ups"))
+  expect explanations(tab)
     == ["Gross weight priced as pure", "A price that we haven't seen about 4,020.10 USD/oz"]
   expect tab.texts(css(".listing .badge")) == ["Possibility", "Possibility"]
   volunteer(tab, "Weight priced", "1,000")
@@ -17,7 +18,7 @@ test "a match is listed as a possibility until their paperwork confirms it" {
 test "a contradicted explanation is dropped, with the figure that did it, until that's taken back" {
   tab = open_kilobar("472,294.47")
   volunteer(tab, "Weight priced", "995.00")
-  expect tab.texts(css(".mix-ups")) == ["A price that we haven't seen about 4,020.10 USD/oz"]
+  expect explanations(tab) == ["A price that we haven't seen about 4,020.10 USD/oz"]
   tab.click("Dropped (1)")
   expect tab.texts(css(".listing td")) == ["Gross weight priced as pure", "Weight priced 995.00 g"]
   tab.click("Take back the weight priced")
@@ -38,9 +39,8 @@ test "a dropped explanation's step is named for what differs once its figure is 
   tab = open_kilobar("431,771.60")
   tab.type("Purity", "912.4")
   volunteer(tab, "VAT rate", "5")
-  tab.click(css("[role=tab][aria-selected=false]"))
-  expect tab.texts(css(".mix-ups"))[0] == "Digits transposed in the purity 914.2 fine"
+  show_dropped(tab)
+  expect explanations(tab)[0] == "Digits transposed in the purity 914.2 fine"
   volunteer(tab, "Purity", "914.2")
-  expect tab.texts(css(".mix-ups"))
-    .has("A different purity 914.2 fine, possibly with its digits transposed")
+  expect explanations(tab).has("A different purity 914.2 fine, possibly with its digits transposed")
 }

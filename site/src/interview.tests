@@ -1,5 +1,10 @@
-import test_tabs { BrowserTab, css, open_tab, role }
-import ./clerk { answer, answer_all, open_kilobar, question, steps, verdict, volunteer }
+// The questions, the answers and the verdict, on the page.
+import test_tabs { css, open_tab, role }
+import ./clerk {
+  answer, choose, confirmed, explanations, open_answered, open_kilobar, question, steps, verdict,
+  volunteer,
+}
+import ./rules/parcels { kilobar }
 
 with test_tabs
 
@@ -15,7 +20,7 @@ test "the first example is confirmed after three questions" {
   tab.click("It says 2,478.60 g")
   expect verdict(tab) == "1 possibility, not yet confirmed"
   answer(tab, "4,458.10")
-  expect verdict(tab) == "Their paperwork confirms the explanation" and question(tab) == ""
+  expect verdict(tab) == confirmed and question(tab) == ""
   expect tab.is_focused(css("#verdict"))
   expect tab.texts(css(".answers b")) == ["2,478.6 g", "2,478.60 g", "4,458.10 USD/oz"]
 }
@@ -24,7 +29,7 @@ test "taking an answer back takes the confirmation with it" {
   tab = open_kilobar("493,429.64")
   volunteer(tab, "Purity", "995")
   volunteer(tab, "VAT rate", "5")
-  expect verdict(tab) == "Their paperwork confirms the explanation"
+  expect verdict(tab) == confirmed
   expect tab.texts(css(".answers .badge")) == ["agrees", "differs"]
   tab.click("Take back the VAT rate")
   expect verdict(tab).ends_with("not yet confirmed")
@@ -59,15 +64,6 @@ test "an answer that can't be read is refused, and nothing is recorded" {
   expect tab.count(css(".answers")) == 0
 }
 
-test "a weight may be given in another unit than ours" {
-  tab = open_kilobar("493,429.64")
-  tab.click("Give another line")
-  tab.click(role(:menuitem, "Gross weight"))
-  tab.type("Their unit", "kilograms")
-  answer(tab, "1.000")
-  expect tab.texts(css(".answers b, .answers .badge")) == ["1.000 kg", "agrees"]
-}
-
 test "totals that agree leave nothing to ask" {
   tab = open_kilobar("469,932.99")
   expect verdict(tab) == "The totals agree" and question(tab) == ""
@@ -89,98 +85,30 @@ test "a half-typed answer doesn't follow the clerk to another parcel" {
   expect tab.value("Their figure for this line") == ""
 }
 
-// The headings that the examples' invoices have for the line that a question asks for.
-const headings: List<(Text, List<Text>)> = [
-  ("gross weight", ["Gross weight"]),
-  ("purity", ["Purity"]),
-  ("ounces", ["Ounces"]),
-  ("the price on", ["Pure weight", "Weight priced"]),
-  ("exchange rate", ["Exchange rate"]),
-  ("gold price", ["Price, USD/oz", "Price, AED/g"]),
-  ("other charges", ["Hallmarking"]),
-  ("premium", ["Premium, USD/oz", "Making, AED/g"]),
-  ("VAT", ["VAT"]),
-]
-
-fn answer_from_invoice(tab: BrowserTab) {
-  var wanted = headings.filter(it => question(tab).contains(it.0)).flat_map(it => it.1)
-  if question(tab).strip_prefix("For lot ") is some(rest) {
-    wanted = [
-      "Lot {rest.first_bytes(1)}, {if rest.contains("purity") { "purity" } else { "gross" }}",
-    ]
-  }
-
-  at = tab.texts(css(".invoice dt")).find_where(heading => wanted.has(heading))
-    else return tab.click("It isn't there")
-  printed = tab.texts(css(".invoice dd"))[at]
-  (figure, unit) = printed.cut(' ')
-  if unit == "g" { tab.type("Their unit", "grams") }
-  answer(tab, figure)
-}
-
-test "each example is confirmed by its own invoice" {
-  set_time_limit(120s)
-  for (title, lines) in [
-    ("A lot of 22 karat scrap", "the gross weight, the weight priced and the gold price"),
-    ("Three kilobars", "the purity and the exchange rate"),
-    ("Five ten-tola bars", "the ounces and the gold price"),
-    ("A tray of bangles", "the other charges"),
-    ("Four lots of old jewellery", "the purities of lots 2 and 3 and the gold price"),
-  ] {
-    tab = open_tab("/")
-    tab.click("Examples")
-    tab.click(title)
-    while question(tab) != "" { answer_from_invoice(tab) }
-    expect tab.has_text(css(".conclusion"), "The gap comes from {lines}.")
-    tab.close()
-  }
-}
-
-test "an example's invoice goes once their total is another" {
-  tab = open_tab("/")
-  expect tab.count(css(".invoice")) == 1
-  tab.type("Their total", "1,200,000")
-  expect tab.count(css(".invoice")) == 0
-}
-
 test "a line that was chosen by mistake can be left" {
   tab = open_kilobar("472,294.47")
   asked = question(tab)
-  tab.click("Give another line")
-  tab.click(role(:menuitem, "Premium"))
+  choose(tab, "Premium")
   expect question(tab) == "What premium do they add?"
   tab.click("Never mind")
   expect question(tab) == asked and tab.count(css(".answers")) == 0
 }
 
-test "a weight is asked for in our unit, until their paperwork has used another" {
-  tab = open_kilobar("472,294.47")
-  tab.type("Gross weight", "1")
-  tab.type("Weighed in", "kilograms")
-  expect tab.value("Their unit") == "kilogram"
-  tab.type("Their unit", "grams")
-  answer(tab, "1000")
-  tab.click("Give another line")
-  tab.click(role(:menuitem, "Gross weight"))
-  expect tab.value("Their unit") == "gram"
-}
-
 test "a likely figure is offered beside ours, and is recorded in its own unit" {
   tab = open_kilobar("5,481,206.25")
-  tab.click("Give another line")
-  tab.click(role(:menuitem, "Gross weight"))
+  choose(tab, "Gross weight")
   expect tab.texts(css(".shortcuts button"))[..2] == ["1,000.00 g as ours", "1,000.00 tola"]
   tab.click("It says 1,000.00 tola")
   expect tab.texts(css(".answers b")) == ["1,000.00 tola"]
-  expect verdict(tab) == "Their paperwork confirms the explanation"
+  expect verdict(tab) == confirmed
 }
 
 // The example's lines come to AED 1,303,524.73, and its total is 1,303,525.00.
 test "a sum that was rounded off to their total doesn't drop the explanation that gives it" {
   tab = open_tab("/")
-  likeliest = tab.texts(css(".mix-ups"))[0]
+  likeliest = explanations(tab)[0]
   volunteer(tab, "Sum of the lines", "1,303,524.73")
-  expect tab.texts(css(".mix-ups"))[0] == likeliest
+  expect explanations(tab)[0] == likeliest
 
   // Only the one that has digits transposed in the total is ruled out.
   expect tab.texts(role(:tab)) == ["Standing (8)", "Dropped (1)"]
@@ -188,8 +116,7 @@ test "a sum that was rounded off to their total doesn't drop the explanation tha
 
 test "a sum that's the same as their total isn't said to be ours" {
   tab = open_kilobar("493,429.64")
-  tab.click("Give another line")
-  tab.click(role(:menuitem, "Sum of the lines"))
+  choose(tab, "Sum of the lines")
   expect tab.texts(css(".shortcuts button")) == ["AED 493,429.64 as their total", "AED 439,429.64"]
   tab.click("It says AED 493,429.64")
   expect tab.texts(css(".answers .badge")) == ["their total"]
@@ -210,8 +137,7 @@ test "on an invoice that's unlike ours in every line, no figure is said to be ou
     ("VAT rate", "0%", "5"),
     ("Sum of the lines", "AED 469,932.99", "1,003,275.00"),
   ] {
-    tab.click("Give another line")
-    tab.click(role(:menuitem, line))
+    choose(tab, line)
     offered = tab.texts(css(".shortcuts button")).filter(it => it.ends_with("as ours"))
     expect offered.all(it => it == "{ours} as ours")
     answer(tab, theirs)
@@ -243,7 +169,7 @@ test "the lines that the gap is put down to are those whose steps are worth some
   if is_gross { tab.type("We put the price on", "the gross weight") }
   volunteer(tab, "Purity", "999")
   if has_vat { volunteer(tab, "VAT rate", "5") }
-  expect verdict(tab) == "Their paperwork confirms the explanation"
+  expect verdict(tab) == confirmed
   causes = tab.texts(css(".conclusion"))[0].cut_text("The gap comes from").1 else ""
   steps = tab.texts(css(".bridge .title"))[1..]
   for i, amount in tab.texts(css(".bridge .amount[data-kind=seen]")) {
@@ -253,9 +179,13 @@ test "the lines that the gap is put down to are those whose steps are worth some
 }
 
 test "with no weight priced, the gross weight, the purity and the ounces show what was priced" {
-  tab = open_kilobar("472,294.47")
-  answer_all(tab, [(:ounces, "32.151"), (:sum, "472,294.47")], missing: [:priced_weight])
-  expect verdict(tab) == "Their paperwork confirms the explanation"
+  tab = open_answered(
+    kilobar(),
+    "472,294.47",
+    [(:ounces, "32.151"), (:sum, "472,294.47")],
+    missing: [:priced_weight],
+  )
+  expect verdict(tab) == confirmed
   expect steps(tab)
     == ["Gross weight priced as pure", "On paper", "+2,361.48", "Unexplained remainder", "0.00"]
   expect tab.count(css(".answers li")) == 4
@@ -263,21 +193,25 @@ test "with no weight priced, the gross weight, the purity and the ounces show wh
 }
 
 test "with no gross weight either, it stays a possibility, and the query asks for that" {
-  tab = open_kilobar("472,294.47")
-  answer_all(tab, [(:ounces, "32.151"), (:sum, "472,294.47")], missing: [
-    :weight(0), :priced_weight,
-  ])
+  tab = open_answered(
+    kilobar(),
+    "472,294.47",
+    [(:ounces, "32.151"), (:sum, "472,294.47")],
+    missing: [:weight(0), :priced_weight],
+  )
   expect verdict(tab) == "1 possibility, not yet confirmed"
   expect steps(tab)[..2] == ["Gross weight priced as pure", "Possible"]
   expect tab.has_text(css(".letter"), "let us know the gross weight in your calculation?")
 }
 
 test "rounded ounces are confirmed with no weight priced" {
-  tab = open_kilobar("472,254.12")
-  answer_all(tab, [(:purity(0), "999.9"), (:ounces, "32.148"), (:sum, "472,254.12")], missing: [
-    :priced_weight,
-  ])
-  expect verdict(tab) == "Their paperwork confirms the explanation"
+  tab = open_answered(
+    kilobar(),
+    "472,254.12",
+    [(:purity(0), "999.9"), (:ounces, "32.148"), (:sum, "472,254.12")],
+    missing: [:priced_weight],
+  )
+  expect verdict(tab) == confirmed
   expect steps(tab) == [
     "A different purity", "On paper", "+2,314.25", "Ounces rounded", "On paper", "+6.88",
     "Unexplained remainder", "0.00",

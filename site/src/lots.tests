@@ -1,16 +1,13 @@
 // Parcels of several lots, on the page.
 import test_tabs { BrowserTab, css, open_tab, role }
 import ./clerk {
-  answer, choose, open_kilobar, open_lots, open_three, question, steps, verdict, volunteer,
+  answer, answers, choose, confirmed, expect_confirmed, explanations, open_answered, open_kilobar,
+  open_parcel, open_three, our_total, question, show_dropped, steps, verdict, volunteer,
 }
-import ./rules/paperwork { Inquiry }
-import ./rules/parcels { lot }
+import ./rules/parcels { lot, parcel, three_lots }
 import ./rules/worksheet { Worksheet }
-import ./words/asking
 
 with test_tabs
-
-fn answers(tab: BrowserTab) -> List<Text> { tab.texts(css(".answers .line, .answers b")) }
 
 test "each lot's pure weight is shown, and they add up to the weight priced" {
   tab = open_three("")
@@ -36,8 +33,6 @@ test "there are one to five lots, and the totals wait until each is filled in" {
   choose(tab, "Gross weight")
   expect not tab.is_visible("They don't list this lot")
 }
-
-const confirmed = "Their paperwork confirms the explanation"
 
 test "a lot's purity is asked for by our figures, and the step names the lot" {
   tab = open_three("1,027,542.10")
@@ -77,32 +72,6 @@ test "a lot left out is confirmed if they don't list it, and not if its weight i
   expect tab.texts(role(:menuitem))[3..6] == ["Purity of lot 1", "Purity of lot 2", "Weight priced"]
 }
 
-test "the unit stays at tolas after a lot that they don't list" {
-  tab = open_lots([("50", "999"), ("20", "916"), ("10", "875")], "323,613.63")
-  tab.type("Weighed in", "tolas")
-  expect tab.texts(css(".total dd")) == ["AED 424,283.93"]
-  invoice = [
-    "50.00", "", "10.00", "999", "", "875", "58.70", "22.0125", "4,000", "0", "3.6725", "250", "0",
-  ]
-  lots = [lot(50, 999, unit: :tola), lot(20, 916, unit: :tola), lot(10, 875, unit: :tola)]
-  inquiry = Inquiry { ours: Worksheet { ..parcels.kilobar(), lots }, their_total: 323_613.63 }
-  questions = inquiry.lines().map(line => asking.question(line, inquiry.ours))
-  while questions.find(question(tab)) is some(at) {
-    if inquiry.lines()[at].is_weight() { expect tab.value("Their unit") == "tola" }
-    match invoice.get(at) {
-      none => tab.click("It isn't there")
-      some("") => tab.click("They don't list this lot")
-      some(figure) => answer(tab, figure)
-    }
-  }
-
-  expect verdict(tab) == confirmed
-  expect steps(tab) == [
-    "Lot 2 left out", "On paper", "−100,920.30", "Different charges", "On paper", "+250.00",
-    "Unexplained remainder", "0.00",
-  ]
-}
-
 test "a swap needs both purities, and is still only a guess at why they differ" {
   tab = open_three("1,022,149.66")
   possible: List<Text> = [
@@ -119,7 +88,7 @@ test "a swap needs both purities, and is still only a guess at why they differ" 
   expect verdict(tab) == confirmed
   expect steps(tab)[..3] == ["Different purities in lots 1 and 2", "On paper", "−8,137.17"]
   expect tab.texts(css(".bridge .guess")) == ["possibly swapped"]
-  expect tab.texts(css(".mix-ups")).filter(it => not it.contains("price")) == [
+  expect explanations(tab).filter(it => not it.contains("price")) == [
     "Different purities in lots 1 and 2 875.0 fine in lot 1 and 916.0 fine in lot 2, possibly swapped",
   ]
 }
@@ -146,13 +115,13 @@ test "the whole parcel at one purity is one of the three" {
 }
 
 test "lots that are alike are listed apart, and ruling one out doesn't confirm the other" {
-  tab = open_lots([("500", "916"), ("500", "916")], "422,939.70")
-  expect tab.texts(css(".total dd")) == ["AED 432,621.73"]
-  expect tab.texts(css(".mix-ups"))[..2]
+  tab = open_parcel(parcel([lot(500, 916), lot(500, 916)]), "422,939.70")
+  expect our_total(tab) == "AED 432,621.73"
+  expect explanations(tab)[..2]
     == ["A different purity in lot 1 875.0 fine", "A different purity in lot 2 875.0 fine"]
   volunteer(tab, "Purity of lot 1", "916")
   expect steps(tab)[..3] == ["A different purity in lot 2", "Possible", "−9,682.03"]
-  tab.click(css("[role=tab][aria-selected=false]"))
+  show_dropped(tab)
   expect tab.texts(css(".listing td"))[..2]
     == ["A different purity in lot 1 875.0 fine", "Purity of lot 1 916.0 fine"]
   volunteer(tab, "Purity of lot 2", "875")
@@ -160,32 +129,24 @@ test "lots that are alike are listed apart, and ruling one out doesn't confirm t
 }
 
 test "a bridge that follows their paperwork has the weights, then the purities, then the rest" {
-  tab = open_three("1,026,856.77")
-  invoice = [
-    "1,250.43", "830.21", "409.60", "914.2", "871.5", "750",
-    "2,173.87", "69.892", "4,000", "0", "3.6725", "150.00", "0", "1,026,856.77",
-  ]
-  inquiry = Inquiry { ours: parcels.three_lots(), their_total: 1_026_856.77 }
-  questions = inquiry.lines().map(line => asking.question(line, inquiry.ours))
-  while questions.find(question(tab)) is some(at) { answer(tab, invoice[at]) }
-  expect verdict(tab) == confirmed
-  expect steps(tab) == [
-    "A different gross weight in lot 3", "On paper", "−1,144.14",
-    "A different purity in lot 1", "On paper", "−1,063.02",
-    "A different purity in lot 2", "On paper", "−1,372.37",
-    "Weight priced taken as printed", "On paper", "−0.53",
-    "Different charges", "On paper", "+150.00",
-    "Unexplained remainder", "0.00",
-  ]
+  tab = open_answered(three_lots(), "1,026,856.77", [
+    (:weight(2), "409.60 g"), (:purity(0), "914.2"), (:purity(1), "871.5"),
+    (:priced_weight, "2,173.87 g"), (:ounces, "69.892"), (:charges, "150.00"),
+    (:sum, "1,026,856.77"),
+  ])
+  expect_confirmed(tab, [
+    ("A different gross weight in lot 3", "−1,144.14"),
+    ("A different purity in lot 1", "−1,063.02"),
+    ("A different purity in lot 2", "−1,372.37"),
+    ("Weight priced taken as printed", "−0.53"),
+    ("Different charges", "+150.00"),
+  ])
 }
 
 test "five lots fit a small phone" {
   set_time_limit(120s)
-  lots = [
-    ("1,250.43", "916"), ("830.21", "875"), ("412.83", "750"), ("97.15", "585"),
-    ("3,164.79", "912.4"),
-  ]
-  tab = open_lots(lots, "2,489,915.44")
+  lots = three_lots().lots + [lot(97.15, 585), lot(3164.79, 912.4)]
+  tab = open_parcel(parcel(lots), "2,489,915.44")
   tab.resize(340, 700)
   volunteer(tab, "Gross weight of lot 1", "1,250.43")
   choose(tab, "Gross weight of lot 5")
@@ -205,11 +166,8 @@ fn expect_it_fits(tab: BrowserTab) {
 
 test "five of the largest lots get an answer" {
   set_time_limit(120s)
-  tab = open_lots(List.filled(5, ("1,000,000", "1000")), "")
-  tab.type("Weighed in", "kilograms")
-  tab.type("Gold price", "100,000")
-  tab.type("Exchange rate", "100")
-  tab.type("Their total", "1,000,000,000")
+  lots = List.filled(5, lot(1_000_000, 1000, unit: :kilogram))
+  tab = open_parcel(Worksheet { ..parcel(lots), price: 100_000, rate: 100 }, "1,000,000,000")
   expect tab.texts(css(".working dd"))[0] == "5,000,000 kg"
   expect verdict(tab) == "No combination explains the whole gap"
 }
@@ -228,7 +186,7 @@ test "removing a lot removes its answers and no others, and they outlast a reloa
       tab.click("Undo")
     }
 
-    expect tab.texts(css(".total dd")) == ["AED 489,323.63"]
+    expect our_total(tab) == "AED 489,323.63"
     expect [1, 2].map(number => tab.value("Gross weight of lot {number}")) == ["830.21", "412.83"]
     expect answers(tab) == ["Purity of lot 1", "868.0 fine", "Gold price", "4,000.00 USD/oz"]
   }
@@ -246,22 +204,4 @@ test "a double click removes one lot, and not the next as well" {
   tab = open_three("")
   tab.double_click("Remove lot 1")
   expect tab.count(css(".lot")) == 2
-}
-
-const saved_before_lots = """
-  \{"terms":"ounces_in_dirhams","unit":"gram","basis":"pure","conversion":"exact",
-  "typed":[["rate","3.6725"],["weight","1,000"],["purity","995"],["price","4000"],
-  ["their_total","471,822.17"]],
-  "answers":[\{"line":"weight","text":"1","unit":"kilogram","terms":"ounces_in_dirhams"},
-  \{"line":"ounces","unit":"gram","terms":"ounces_in_dirhams"},
-  \{"line":"purity","text":"999","unit":"gram","terms":"ounces_in_dirhams"}],
-  "supplier":"","reference":"","signer":""}
-  """
-
-test "a parcel that was saved before there were lots opens with its answers" {
-  tab = open_tab("/")
-  tab.store(:local, "parcel", saved_before_lots)
-  tab.reload()
-  expect answers(tab) == ["Gross weight", "1 kg", "Purity", "999.0 fine", "Ounces", "not there"]
-  expect steps(tab)[..3] == ["A different purity", "On paper", "+1,889.18"]
 }

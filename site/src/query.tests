@@ -1,5 +1,6 @@
+// The query, on the page.
 import test_tabs { css, open_tab }
-import ./clerk { open_kilobar, verdict, volunteer }
+import ./clerk { confirmed, explanations, open_kilobar, verdict, volunteer }
 
 with test_tabs
 
@@ -54,13 +55,12 @@ test "an assay that looks transposed is put as a different purity, and possibly 
   tab = open_kilobar("431,771.60")
   tab.type("Purity", "912.4")
   volunteer(tab, "Purity", "914.2")
-  expect verdict(tab) == "Their paperwork confirms the explanation"
+  expect verdict(tab) == confirmed
   expect tab.texts(css(".bridge .title"))[1] == "A different purity"
   expect tab.texts(css(".bridge .badge, .bridge .guess"))
     == ["On paper", "possibly with its digits transposed"]
   expect tab.texts(css(".bridge .amount")) == ["+850.13", "0.00", "+850.13"]
-  expect tab.texts(css(".mix-ups"))
-    == ["A different purity 914.2 fine, possibly with its digits transposed"]
+  expect explanations(tab) == ["A different purity 914.2 fine, possibly with its digits transposed"]
   expect tab.has_text(
     css(".letter"),
     "• A different purity, possibly with its digits transposed (914.2 fine, where we use 912.4): AED +850.13",
@@ -73,7 +73,7 @@ test "the day before's price is still only possibly that once it's on paper" {
   tab.type("Price day before", "3,990")
   expect tab.has_text(css(".letter"), "• Possibly the day before's price (")
   volunteer(tab, "Gold price", "3,990.00")
-  expect verdict(tab) == "Their paperwork confirms the explanation"
+  expect verdict(tab) == confirmed
   expect tab.texts(css(".bridge .title"))[1] == "A different gold price"
   expect tab.texts(css(".bridge .badge, .bridge .guess"))
     == ["On paper", "possibly the day before's"]

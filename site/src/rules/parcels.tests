@@ -3,20 +3,23 @@ import ./catalog
 import ./figures
 import ./mix_ups { MixUp }
 import ./paperwork { Inquiry, Line, Reading }
-import ./worksheet { Lot, Mass, Purity, Sum, Unit, Weight, Worksheet }
+import ./worksheet { Lot, Lots, Mass, Purity, Sum, Unit, Weight, Worksheet }
 
 pub fn lot(amount: Weight, purity: Purity, unit: Unit = :gram) -> Lot {
   Lot { weight: Mass { amount, unit }, purity }
 }
 
-// A kilobar of 995 gold at 4,000 dollars an ounce, which comes to AED 469,932.99.
-pub fn kilobar() -> Worksheet {
-  Worksheet { terms: :ounces_in_dirhams, lots: [lot(1000, 995)], price: 4000 }
+// The lots at 4,000 dollars an ounce on their pure weight, paid in dirhams at the peg.
+pub fn parcel(lots: Lots) -> Worksheet {
+  Worksheet { terms: :ounces_in_dirhams, lots, price: 4000 }
 }
 
-// Three lots of scrap at the same price, which come to AED 1,030,286.83.
+// A kilobar of 995 gold, which comes to AED 469,932.99.
+pub fn kilobar() -> Worksheet { parcel([lot(1000, 995)]) }
+
+// Three lots of scrap, which come to AED 1,030,286.83.
 pub fn three_lots() -> Worksheet {
-  Worksheet { ..kilobar(), lots: [lot(1250.43, 916), lot(830.21, 875), lot(412.83, 750)] }
+  parcel([lot(1250.43, 916), lot(830.21, 875), lot(412.83, 750)])
 }
 
 pub fn billed(their_total: Sum, readings: List<Reading> = []) -> Inquiry {

@@ -1,0 +1,88 @@
+// Keeping the parcel, clearing it, and opening one that an earlier version of the page saved.
+import test_tabs { BrowserTab, css, open_tab }
+import ./clerk { answers, names, open_kilobar, steps }
+
+with test_tabs
+
+test "a parcel outlasts a reload, and is the same in another tab" {
+  tab = open_kilobar("470,000")
+  tab.reload()
+  expect tab.value("Gross weight") == "1,000"
+  open_tab("/").type("Their total", "469,932.99")
+  expect tab.texts(css(".gap > *")) == ["The gap is", "AED 0.00"]
+}
+
+test "a parcel that was cleared by mistake comes back, even after a second click" {
+  tab = open_kilobar("470,000")
+  tab.click("New parcel")
+  tab.click("Examples")
+  tab.click("Three kilobars")
+  expect tab.value("Gross weight") == "3"
+  tab.click("Undo")
+  expect tab.value("Their total") == "470,000"
+}
+
+test "Undo doesn't lose what was typed in the meantime" {
+  tab = open_kilobar("470,000")
+  tab.click("New parcel")
+  tab.type("Their total", "123")
+  tab.click("Undo")
+  expect tab.value("Their total") == "470,000"
+  tab.click("Undo")
+  expect tab.value("Their total") == "123"
+}
+
+fn open_saved(text: Str) -> BrowserTab {
+  tab = open_tab("/")
+  tab.store(:local, "parcel", text)
+  tab.reload()
+  tab
+}
+
+const saved_before_lots = """
+  \{"terms":"ounces_in_dirhams","unit":"gram","basis":"pure","conversion":"exact",
+  "typed":[["rate","3.6725"],["weight","1,000"],["purity","995"],["price","4000"],
+  ["their_total","471,822.17"]],
+  "answers":[\{"line":"weight","text":"1","unit":"kilogram","terms":"ounces_in_dirhams"},
+  \{"line":"ounces","unit":"gram","terms":"ounces_in_dirhams"},
+  \{"line":"purity","text":"999","unit":"gram","terms":"ounces_in_dirhams"}],
+  "supplier":"","reference":"","signer":""}
+  """
+
+test "a parcel that was saved before there were lots opens with its answers" {
+  tab = open_saved(saved_before_lots)
+  expect answers(tab) == ["Gross weight", "1 kg", "Purity", "999.0 fine", "Ounces", "not there"]
+  expect steps(tab)[..3] == ["A different purity", "On paper", "+1,889.18"]
+}
+
+const saved_before_the_switch = """
+  \{"terms":"ounces_in_dirhams","unit":"gram","basis":"pure","conversion":"exact",
+  "typed":[["rate","3.6725"],["weight","1,000"],["purity","995"],["price","4000"],
+  ["their_total","471,822.17"]],"later_lots":[],
+  "answers":[\{"line":"purity","lot":0,"text":"999","is_unlisted":false,"unit":"gram",
+  "terms":"ounces_in_dirhams"}],"supplier":"","reference":"","signer":""}
+  """
+
+test "a parcel that was saved before there was a switch opens in dirhams" {
+  tab = open_saved(saved_before_the_switch)
+  expect tab.texts(css(".segmented [aria-pressed=true]")) == ["AED"]
+  expect steps(tab)[..3] == ["A different purity", "On paper", "+1,889.18"]
+}
+
+fn saved_with_total(their_total: Str) -> Text {
+  """
+    \{"typed":[["rate","3.6725"],["weight","2,487.60"],["purity","916"],["price","4,412.35"],
+    ["their_total","{their_total}"]],
+    "answers":[\{"line":"purity","text":"916","terms":"ounces_in_dirhams"}],
+    "supplier":"Creekside Metals","reference":"AN-1"}
+    """
+}
+
+test "a parcel that was saved before it could be marked as real is told by its total" {
+  is_example = each(true, false)
+  tab = open_saved(saved_with_total(if is_example { "1,303,525.00" } else { "1,000" }))
+  expect answers(tab) == ["Purity", "916.0 fine"] and tab.is_visible(css(".invoice")) == is_example
+  tab.type("Their total", "1,200,000")
+  expect answers(tab).is_empty() == is_example
+  expect names(tab) == [if is_example { "" } else { "Creekside Metals" }, "AN-1", ""]
+}
