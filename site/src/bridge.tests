@@ -1,10 +1,11 @@
 // The bridge, on the page.
 import test_tabs { css, open_tab }
 import ./clerk {
-  amounts, answer, confirmed, open_answered, open_kilobar, open_parcel, show_dropped, steps,
-  verdict, volunteer,
+  amounts, answer, confirmed, open_answered, open_kilobar, open_parcel, our_total, show_dropped,
+  steps, verdict, volunteer,
 }
 import ./rules/parcels { kilobar, twice_rounded }
+import ./rules/worksheet { Worksheet }
 
 with test_tabs
 
@@ -59,6 +60,16 @@ test "what no mix-up explains is left as a remainder" {
   tab.type("Their total", "493,430")
   expect amounts(tab) == ["+23,496.65", "+0.36", "+23,497.01"]
   expect tab.is_visible("small enough to be rounding")
+}
+
+test "VAT on the charges alone is taken to be on the gold too, and leaves a remainder" {
+  tab = open_answered(Worksheet { ..kilobar(), charges: 150 }, "470,090.49", [
+    (:vat, "5"), (:priced_weight, "995.00 g"), (:ounces, "31.990"),
+  ])
+  expect our_total(tab) == "AED 470,082.99"
+  expect verdict(tab) == "No combination explains the whole gap"
+  expect steps(tab)
+    == ["A different VAT rate", "On paper", "+23,504.15", "Unexplained remainder", "−23,496.65"]
 }
 
 test "ounces that were rounded twice aren't put down to a shortened ounce" {

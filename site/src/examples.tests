@@ -1,6 +1,9 @@
 // The examples, and typing a real parcel over one, on the page.
 import test_tabs { BrowserTab, css, open_tab }
-import ./clerk { answer_from, answers, confirmed, names, query, steps, verdict, volunteer }
+import ./clerk {
+  answer_from, answers, confirmed, expect_confirmed, names, open_kilobar, query, steps, verdict,
+  volunteer,
+}
 import ./entry/examples { Example }
 import ./rules/paperwork { Line }
 
@@ -84,5 +87,30 @@ test "an example's answers and names go with its total, and a real parcel's stay
     expect names(tab) == ["Al Noor Bullion", "", "Mariam"]
     expect verdict(tab) == confirmed
     expect steps(tab)[3..] == ["Unexplained remainder", "+0.01"]
+  }
+}
+
+test "a real parcel that happens to have an example's total keeps its answers" {
+  tab = open_kilobar("90,644.69")
+  volunteer(tab, "Purity", "999")
+  tab.reload()
+  expect tab.count(css(".invoice")) == 0
+  tab.type("Their total", "471,822.17")
+  expect answers(tab) == ["Purity", "999.0 fine"]
+  expect_confirmed(tab, [("A different purity", "+1,889.18")])
+}
+
+test "Undo brings an example back as one, and its total doesn't once it has been changed" {
+  tab = open_tab("/")
+  volunteer(tab, "Gross weight", "2,478.60")
+  tab.type("Invoice number", "A-17")
+  tab.click("New parcel")
+  tab.click("Undo")
+  expect tab.count(css(".invoice")) == 1 and answers(tab) == ["Gross weight", "2,478.60 g"]
+  expect names(tab) == ["Creekside Metals", "A-17", ""]
+  for total in ["1,200,000.00", "1,303,525.00"] {
+    tab.type("Their total", total)
+    expect tab.count(css(".invoice")) == 0 and answers(tab).is_empty()
+    expect names(tab) == ["", "A-17", ""]
   }
 }

@@ -7,7 +7,7 @@ import ./clerk {
 }
 import ./rules/books { one_of }
 import ./rules/paperwork { Line }
-import ./rules/parcels { kilobar, lot, parcel }
+import ./rules/parcels { kilobar, lot, parcel, three_lots }
 import ./rules/worksheet { Conversion, Lots, Unit, Worksheet }
 
 with test_tabs
@@ -119,7 +119,7 @@ test "a gross weight that differs is one step, of the same amount in kilograms a
   expect query(tab).contains("weight ({gross}, where we use 1,243.57 g): AED +864.30")
 }
 
-// A gross weight in troy ounces or tolas
+// Troy ounces and tolas against other units
 
 test "a weight that's converted, rounded and then priced is called a different weight" {
   tab = open_answered(kilobar(), "469,936.70", weights("32.151 oz t", "31.990 oz t", "31.990"))
@@ -181,6 +181,39 @@ test "our own number in tolas has its pure weight rounded in tolas" {
   expect_confirmed(tab, [("Weight taken as tolas", "+493,623.01")])
 }
 
+test "a gross weight in grams, where we weigh in tolas, is one step" {
+  ours = rounding([lot(53.37, 916, unit: :tola)])
+  tab = open_answered(ours, "269,566.79", [(:weight(0), "623.10 g")])
+  expect our_total(tab) == "AED 269,322.79"
+  expect_confirmed(tab, [("A different gross weight", "+244.00")])
+  expect query(tab).contains("weight (623.10 g, where we use 53.37 tola): AED +244.00")
+}
+
+test "gold that's priced by the gram has their tolas rounded in our grams" {
+  ours = Worksheet { ..rounding([lot(186.42, 916)]), terms: :grams_in_dirhams, price: 478.25 }
+  tab = open_answered(ours, "81,999.75", [
+    (:weight(0), "16.05 tola"), (:priced_weight, "14.70 tola"),
+  ])
+  expect our_total(tab) == "AED 81,665.97"
+  expect_confirmed(tab, [
+    ("A different gross weight", "+344.34"),
+    ("Weight priced taken as printed", "−10.56"),
+  ])
+}
+
+test "each lot's gross weight is quoted in the unit that they give it in" {
+  tab = open_answered(rounding(three_lots().lots), "1,031,410.83", [
+    (:weight(0), "1,250.43 g"), (:weight(1), "0.83221 kg"), (:weight(2), "13.300 oz t"),
+  ])
+  expect our_total(tab) == "AED 1,030,282.04"
+  expect_confirmed(tab, [
+    ("A different gross weight in lot 2", "+826.52"),
+    ("A different gross weight in lot 3", "+302.27"),
+  ])
+  expect query(tab).contains("lot 2 (0.83221 kg, where we use 830.21 g): AED +826.52")
+  expect query(tab).contains("lot 3 (13.30 oz t, where we use 412.83 g): AED +302.27")
+}
+
 // Their 8.617 tolas are rounded to 0.012 g, and ours to 0.01 g.
 test "a supplier who rounds more roughly than we do isn't told that they use more places" {
   ours = rounding([lot(100, 995)])
@@ -226,6 +259,13 @@ test "beside a weight priced that differs, the query gives the ounces that we us
 // This lot has 58.2576524 ounces of gold.
 fn in_troy(conversion: Conversion) -> Worksheet {
   Worksheet { ..parcel([lot(63.851, 912.4, unit: :troy_ounce)]), conversion }
+}
+
+test "ounces that they round, where nothing is converted, are taken as printed" {
+  ours = in_troy(:exact)
+  tab = open_answered(ours, "855,810.02", [(:priced_weight, "58.258 oz t"), (:ounces, "58.258")])
+  expect our_total(tab) == "AED 855,804.91"
+  expect_confirmed(tab, [("Ounces taken as printed", "+5.11")])
 }
 
 test "ounces that they don't round aren't put down to the ordinary ounce" {
