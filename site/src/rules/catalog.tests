@@ -1,7 +1,7 @@
-import ./parcels { billed, kilobar, reads }
+import ./parcels { billed, changes, kilobar, reads }
 
 fn changes_on(line: Line, inquiry: Inquiry) -> List<Change> {
-  mix_ups_for(inquiry).filter(mix_up => mix_up.line() == line).map(mix_up => mix_up.change)
+  changes(mix_ups_for(inquiry).filter(mix_up => mix_up.line() == line))
 }
 
 test "our own figure isn't a mix-up" {

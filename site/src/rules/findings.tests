@@ -1,10 +1,7 @@
 import random
 import ./catalog
-import ./mix_ups { Change }
-import ./parcels { Pick, billed, lot, odd_parcel, planted, reads }
+import ./parcels { Pick, billed, changes, interview, lot, odd_parcel, outcome, planted, reads }
 import ./worksheet { Mass, Sum, Worksheet }
-
-fn changes(found: Explanation) -> List<Change> { found.mix_ups.map(mix_up => mix_up.change) }
 
 test "a match goes from possible to confirmed as the paperwork comes in" {
   expect Findings(billed(493_429.64)).verdict == :possible
@@ -26,7 +23,7 @@ test "equal totals don't agree if a line of their paperwork differs" {
 test "when nothing matches, only what the paperwork shows is bridged" {
   findings = Findings(billed(493_529.64, readings: [reads(:price, "4000"), reads(:vat, "5")]))
   expect findings.verdict == :unexplained and findings.standing.is_empty()
-  expect changes(findings.leading) == [:vat(5)] and findings.leading.remainder == 100
+  expect changes(findings.leading.mix_ups) == [:vat(5)] and findings.leading.remainder == 100
   expect findings.next_line == Line.weight(0)
 }
 
@@ -36,14 +33,15 @@ test "more than three differences are accepted if they're all on paper" {
   ]
   findings = Findings(billed(495_014.93, readings: readings))
   expect findings.verdict == :confirmed
-  expect changes(findings.leading) == [:price(4010), :premium(2), :charges(100), :vat(5)]
+  expect changes(findings.leading.mix_ups) == [:price(4010), :premium(2), :charges(100), :vat(5)]
 }
 
 test "ounces that were cut short are confirmed once the weight behind them is seen" {
   ounces = reads(:ounces, "31.989")
   expect Findings(billed(469_918.41, readings: [ounces])).verdict == :possible
   findings = Findings(billed(469_918.41, readings: [ounces, reads(:priced_weight, "995")]))
-  expect findings.verdict == :confirmed and changes(findings.leading) == [:stated_ounces(31.989)]
+  expect findings.verdict == :confirmed
+    and changes(findings.leading.mix_ups) == [:stated_ounces(31.989)]
 }
 
 test "each dropped explanation is put down to the figure that ruled it out" {
@@ -60,21 +58,18 @@ test "an explanation that one answer raised is listed when a later one drops it"
   expect gone.filter(it => it.reading == vat) == [Dropped { mix_ups: [raised], reading: vat }]
 }
 
-// Answers each question truthfully from their worksheet, until there are no more.
-fn interview(theirs: Worksheet) -> (Inquiry, Findings)? {
+// Where things end if their invoice has every line of `theirs`. It's none if the total is too
+// large.
+fn findings_against(theirs: Worksheet) -> Findings? {
   their_total = try Sum.of(theirs.total())
-  var inquiry = Inquiry { ours: odd_parcel(), their_total, price_day_before: 4031.2 }
-  loop {
-    findings = Findings(inquiry)
-    line = findings.next_line else return (inquiry, findings)
-    inquiry.readings.push(inquiry.expected(theirs, line))
-  }
+  opened = Inquiry { ours: odd_parcel(), their_total, price_day_before: 4031.2 }
+  outcome(interview(opened, opened.lines().map(line => opened.expected(theirs, line)))).findings
 }
 
 test "an interview confirms no line that isn't really different" (a: Pick, b: Pick, c: Pick) {
   set_time_limit(240s)
   truth = planted([a, b, c])
-  (_, findings) = interview(applied(odd_parcel(), truth)) else return
+  findings = findings_against(applied(odd_parcel(), truth)) else return
   if findings.verdict == :confirmed {
     expect findings.leading.mix_ups.all(found => truth.any(real => real.line() == found.line()))
   }
@@ -92,9 +87,9 @@ test "an interview gets to the bottom of figures that aren't in the catalog" {
     charges: 55,
   }
 
-  (_, findings) = interview(theirs) else panic("that's a Sum")
+  findings = findings_against(theirs) else panic("that's a Sum")
   expect findings.verdict == :confirmed
-  expect changes(findings.leading)
+  expect changes(findings.leading.mix_ups)
     == [:weight(0, theirs.lots[0].weight), :price(4300.1), :rate(3.6712), :charges(55)]
 }
 
@@ -103,7 +98,7 @@ test "a guess that matches doesn't hide what their paperwork confirms" {
   ours = Worksheet { ..parcels.kilobar(), lots: [lot(50, 999.9)] }
   readings = parcels.invoice(["50", "999.9", "50.00", "1.608", "4000", "0", "3.6725", "0", "0"])
   findings = Findings(Inquiry { ours, their_total: 23_614.72, readings, missing: [:sum] })
-  expect findings.standing.map(found => (changes(found), found.is_confirmed))
+  expect findings.standing.map(found => (changes(found.mix_ups), found.is_confirmed))
     == [([:stated_weight(ours.lots[0].weight)], true), ([:basis(:gross)], false)]
 }
 
@@ -117,7 +112,7 @@ test "lines that miss the sum aren't confirmed just because their total is a who
 test "where several ways lead to their ounces, only the printed ounces are confirmed" {
   ours = Worksheet { ..parcels.kilobar(), lots: [lot(100, 911.5)] }
   findings = Findings(parcels.straight_to_ounces(ours, "3.215", 47_228.35))
-  expect findings.standing.map(found => (changes(found), found.is_confirmed))
+  expect findings.standing.map(found => (changes(found.mix_ups), found.is_confirmed))
     == [([:stated_ounces(3.215)], true), ([:basis(:gross), :conversion(:three_places)], false)]
 }
 
@@ -143,5 +138,5 @@ test "a rounded total is no step, even if lines that miss its sum would match it
   lines = ["1000", "995", "995", "31.98999", "4000", "0", "3.6725", "250", "0", "470,182.60"]
   found = Findings(billed(470_183, readings: parcels.invoice(lines)))
   expect found.verdict == :unexplained
-  expect changes(found.leading) == [:charges(250)] and found.leading.remainder == 0.01
+  expect changes(found.leading.mix_ups) == [:charges(250)] and found.leading.remainder == 0.01
 }

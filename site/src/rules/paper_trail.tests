@@ -1,15 +1,15 @@
 import ./findings
 import ./mix_ups { Cause, Change, remainder_after }
-import ./parcels { billed, invoice, lot, odd_parcel, reads }
+import ./parcels { billed, changes, invoice, lot, odd_parcel, reads }
 
-fn changes(inquiry: Inquiry) -> List<(Change, Cause)> {
+// Each step of the trail, with its cause.
+fn trail(inquiry: Inquiry) -> List<(Change, Cause)> {
   differences(inquiry).map(mix_up => (mix_up.change, mix_up.cause))
 }
 
 test "ounces that several methods would print are given as they stand" {
   inquiry = parcels.twice_rounded()
-  expect differences(inquiry).map(mix_up => mix_up.change)
-    == [:stated_ounces(224.015), :price(4335.85), :charges(250)]
+  expect changes(differences(inquiry)) == [:stated_ounces(224.015), :price(4335.85), :charges(250)]
   expect remainder_after(inquiry, differences(inquiry)) == 0
   expect is_confirmed(inquiry, differences(inquiry))
 }
@@ -18,7 +18,7 @@ test "ounces that several methods would print are given as they stand" {
 test "a method that the line singles out is named, and then its rounding" {
   readings = invoice(["1000", "995", "995", "35.098", "4010", "0", "3.6725", "0", "0"])
   inquiry = Inquiry { ..billed(516_878.59, readings: readings), missing: [:sum] }
-  expect changes(inquiry) == [
+  expect trail(inquiry) == [
     (:conversion(:ordinary_ounce), :wrong_unit),
     (:stated_ounces(35.098), :as_printed),
     (:price(4010), :on_paper),
@@ -28,28 +28,28 @@ test "a method that the line singles out is named, and then its rounding" {
 
 test "a figure isn't taken as printed unless that gives their total" {
   readings = invoice(["1000", "995", "995", "35.098", "4010", "0", "3.6725", "0", "0"])
-  expect changes(billed(516_900, readings: readings))
+  expect trail(billed(516_900, readings: readings))
     == [(:conversion(:ordinary_ounce), :wrong_unit), (:price(4010), :on_paper)]
 }
 
 test "a rough weight is given as it's printed, and not as a guess that rounds to it" {
   readings: List<Reading> = [reads(:weight(0), "1.243", unit: :kilogram)]
-  expect changes(Inquiry { ours: odd_parcel(), their_total: 1, readings })
+  expect trail(Inquiry { ours: odd_parcel(), their_total: 1, readings })
     == [(:weight(0, worksheet.Mass { amount: 1243, unit: :gram }), :on_paper)]
 }
 
 test "if the printed ounces give their total, the weight above them isn't taken as printed too" {
   readings = invoice(["10", "999.9", "10.00", "0.321", "4000", "0", "3.6725", "0", "0", "4,715.49"])
   ours = Worksheet { ..parcels.kilobar(), lots: [lot(10, 999.9)] }
-  expect changes(Inquiry { ours, their_total: 4715.49, readings })
+  expect trail(Inquiry { ours, their_total: 4715.49, readings })
     == [(:stated_ounces(0.321), :as_printed)]
 }
 
 test "with no weight priced, the ounces can single out the weight, and the ounce with it" {
   gross = (Change.basis(:gross), Cause.trade_practice)
-  expect changes(parcels.straight_to_ounces(parcels.kilobar(), "32.151", 500_000)) == [gross]
+  expect trail(parcels.straight_to_ounces(parcels.kilobar(), "32.151", 500_000)) == [gross]
   inquiry = parcels.straight_to_ounces(parcels.kilobar(), "35.274", 518_175.06)
-  expect changes(inquiry)
+  expect trail(inquiry)
     == [gross, (:conversion(:ordinary_ounce), :wrong_unit), (:stated_ounces(35.274), :as_printed)]
   expect is_confirmed(inquiry, differences(inquiry))
 }
@@ -58,8 +58,7 @@ test "with no weight priced, the ounces can single out the weight, and the ounce
 test "lost fils are tried beside a figure that's taken as printed, and confirm nothing" {
   readings = invoice(["1000", "995", "995", "35.098", "4000", "0", "3.6725", "0", "0"])
   inquiry = Inquiry { ..billed(515_589, readings: readings), missing: [:sum] }
-  expect changes(inquiry)[1..]
-    == [(:stated_ounces(35.098), :as_printed), (:slip(-0.62), :lost_fils)]
+  expect trail(inquiry)[1..] == [(:stated_ounces(35.098), :as_printed), (:slip(-0.62), :lost_fils)]
   found = differences(inquiry)
   expect found.map(it => confirmation.is_shown(inquiry, found, it)) == [true, false, false]
 }
@@ -70,7 +69,7 @@ test "our own weight in another unit is no step, though it needs no converting" 
 
   readings: List<Reading> = [reads(:weight(0), "30", unit: :troy_ounce), reads(:ounces, "30.0000")]
   standing = findings.Findings(Inquiry { ours, their_total: 440_700, readings }).standing
-  expect standing[0].mix_ups.map(it => it.change) == [:conversion(:exact)]
+  expect changes(standing[0].mix_ups) == [:conversion(:exact)]
   expect not standing.any(found => found.mix_ups.any(it => it.line() == :weight(0)))
 }
 

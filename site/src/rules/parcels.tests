@@ -1,7 +1,8 @@
-// The parcels that tests of the rules start from.
+// The parcels that tests start from, and the helpers that tests of the rules share.
 import ./catalog
 import ./figures
-import ./mix_ups { MixUp }
+import ./findings { Findings }
+import ./mix_ups { Change, MixUp }
 import ./paperwork { Inquiry, Line, Reading }
 import ./worksheet { Lot, Lots, Mass, Purity, Sum, Unit, Weight, Worksheet }
 
@@ -22,8 +23,9 @@ pub fn three_lots() -> Worksheet {
   parcel([lot(1250.43, 916), lot(830.21, 875), lot(412.83, 750)])
 }
 
-pub fn billed(their_total: Sum, readings: List<Reading> = []) -> Inquiry {
-  Inquiry { ours: kilobar(), their_total, readings }
+// What's known of a bill for our kilobar, or for another parcel if that's given.
+pub fn billed(their_total: Sum, readings: List<Reading> = [], ours: Worksheet = kilobar()) -> Inquiry {
+  Inquiry { ours, their_total, readings }
 }
 
 pub fn reads(line: Line, text: Str, unit: Unit = :gram) -> Reading {
@@ -80,3 +82,25 @@ pub fn planted(picks: [Pick]) -> List<MixUp> {
 
   chosen.sorted_by(mix_up => mix_up.line().position())
 }
+
+pub fn changes(mix_ups: [MixUp]) -> List<Change> { mix_ups.map(mix_up => mix_up.change) }
+
+// Where things stood before a question, or at the end.
+pub data Turn { inquiry: Inquiry, findings: Findings }
+pub type Turns = List<Turn> where it.size >= 1
+
+// Answers each question from their invoice, which may lack some lines.
+pub fn interview(take inquiry: Inquiry, lines: [Reading]) -> Turns {
+  var turns = List<Turn>()
+  loop {
+    findings = Findings(inquiry)
+    turns.push(Turn { inquiry, findings })
+    line = findings.next_line else return turns
+    match lines.first_where(it => it.line == line) {
+      some(reading) => inquiry.readings.push(reading)
+      none => inquiry.missing.push(line)
+    }
+  }
+}
+
+pub fn outcome(turns: Turns) -> Turn { turns[turns.size - 1] }

@@ -1,31 +1,32 @@
 import ./mix_ups { Change }
-import ./parcels { Pick, billed, odd_parcel, planted, reads }
+import ./parcels { Pick, billed, changes, odd_parcel, planted, reads }
 import ./worksheet { Sum }
 
-fn changes(inquiry: Inquiry) -> List<List<Change>> {
-  explanations(inquiry).map(found => found.mix_ups.map(mix_up => mix_up.change))
+// The changes of each explanation that stands.
+fn standing(inquiry: Inquiry) -> List<List<Change>> {
+  explanations(inquiry).map(found => changes(found.mix_ups))
 }
 
 test "totals that agree need no mix-up" {
-  expect changes(billed(469_932.99)) == [[]]
+  expect standing(billed(469_932.99)) == [[]]
   expect explanations(billed(469_933))[0].remainder == 0.01
 }
 
 // The fitted price is good to a fil of the total, which here is a ten-thousandth of a dollar.
 test "one mix-up is found, and comes before a price that would do as well" {
-  expect changes(billed(472_294.47)) == [[:basis(:gross)], [:price(4020.1006)]]
+  expect standing(billed(472_294.47)) == [[:basis(:gross)], [:price(4020.1006)]]
 }
 
 test "three mix-ups are found together" {
   inquiry = Inquiry { ..billed(497_149.00), price_day_before: 4010 }
-  expect changes(inquiry)[0] == [:basis(:gross), :price(4010), :vat(5)]
+  expect standing(inquiry)[0] == [:basis(:gross), :price(4010), :vat(5)]
 }
 
-test "a transposed total is found" { expect changes(billed(496_932.99))[0] == [:slip(27_000)] }
+test "a transposed total is found" { expect standing(billed(496_932.99))[0] == [:slip(27_000)] }
 
 test "a confirmed figure drops the explanations that contradict it" {
-  expect changes(billed(472_294.47, readings: [reads(:price, "4000")])) == [[:basis(:gross)]]
-  expect changes(billed(472_294.47, readings: [reads(:priced_weight, "995")]))
+  expect standing(billed(472_294.47, readings: [reads(:price, "4000")])) == [[:basis(:gross)]]
+  expect standing(billed(472_294.47, readings: [reads(:priced_weight, "995")]))
     == [[:price(4020.1006)]]
 }
 
@@ -37,16 +38,16 @@ test "a figure that nobody would have guessed is taken from their paperwork" {
 
 test "equal totals are looked into if their paperwork differs from ours" {
   inquiry = billed(469_932.99, readings: [reads(:charges, "250")])
-  expect changes(inquiry)[0] == [:price(3997.872), :charges(250)]
+  expect standing(inquiry)[0] == [:price(3997.872), :charges(250)]
 }
 
 test "a known price that fits leaves no room for padded guesses at the price" {
-  expect changes(Inquiry { ..billed(471_107.83), price_day_after: 4010 }) == [[:price(4010)]]
+  expect standing(Inquiry { ..billed(471_107.83), price_day_after: 4010 }) == [[:price(4010)]]
 }
 
 test "a price is fitted only within three percent of ours" {
-  expect changes(billed(484_030.98)).has([:price(4120)])
-  expect changes(billed(484_032.16)).all(found => found.size > 1)
+  expect standing(billed(484_030.98)).has([:price(4120)])
+  expect standing(billed(484_032.16)).all(found => found.size > 1)
 }
 
 test "any three mix-ups are found, unless fewer of them will do" (a: Pick, b: Pick, c: Pick) {
@@ -55,9 +56,9 @@ test "any three mix-ups are found, unless fewer of them will do" (a: Pick, b: Pi
   sheet = applied(odd_parcel(), truth)
   their_total = Sum.of(sheet.total()) else return
   inquiry = Inquiry { ours: odd_parcel(), their_total, price_day_before: 4031.2 }
-  standing = explanations(inquiry)
-  expect standing.all(found => found.mix_ups.size <= 3)
-  expect standing.any(found => {
+  listed = explanations(inquiry)
+  expect listed.all(found => found.mix_ups.size <= 3)
+  expect listed.any(found => {
     found.mix_ups.all(mix_up => truth.has(mix_up))
       or paper_of(inquiry, found.mix_ups) == paper_of(inquiry, truth)
   })
@@ -73,9 +74,9 @@ fn has_lost_fils(found: Explanation) -> Bool { found.mix_ups.any(it => it.cause 
 test "lost fils are more than 0.50 and less than 1.00, off a whole number" {
   expect explanations(cut_short(0.50, 469_932)).map(it => (it.mix_ups.size, it.remainder))
     == [(0, -0.50)]
-  expect changes(cut_short(0.51, 469_932))[0] == [:slip(-0.51)]
-  expect changes(cut_short(0.99, 469_932))[0] == [:slip(-0.99)]
-  expect not changes(cut_short(1.00, 469_932)).has([:slip(-1)])
+  expect standing(cut_short(0.51, 469_932))[0] == [:slip(-0.51)]
+  expect standing(cut_short(0.99, 469_932))[0] == [:slip(-0.99)]
+  expect not standing(cut_short(1.00, 469_932)).has([:slip(-1)])
   expect not explanations(cut_short(0.99, 469_932.01)).any(has_lost_fils)
 }
 
@@ -86,7 +87,7 @@ test "lost fils that will do by themselves aren't padded with another mix-up" {
 // At 4,012 dollars with VAT, our kilobar comes to 494,909.93.
 test "lost fils count among the three" {
   two: List<paperwork.Reading> = [reads(:price, "4012"), reads(:vat, "5")]
-  expect changes(billed(494_909, readings: two)) == [[:price(4012), :vat(5), :slip(-0.93)]]
+  expect standing(billed(494_909, readings: two)) == [[:price(4012), :vat(5), :slip(-0.93)]]
   three: List<paperwork.Reading> = [reads(:price, "4010"), reads(:premium, "2"), reads(:vat, "5")]
-  expect changes(billed(494_909, readings: three)) == []
+  expect standing(billed(494_909, readings: three)) == []
 }

@@ -9,7 +9,7 @@ import ./findings { Findings }
 import ./mix_ups { MixUp, applied }
 import ./paper_trail
 import ./paperwork { Inquiry, Line, Reading }
-import ./parcels
+import ./parcels { Turn, Turns, outcome }
 import ./search { Explanation }
 import ./worksheet { Basis, Conversion, Sum, Unit, Worksheet }
 
@@ -81,7 +81,7 @@ fn surprise_on(edit rng: Rng, edit it: Books, line: Line) {
   }
 }
 
-fn billed(
+fn with_invoice(
   edit rng: Rng,
   ours: Books,
   theirs: Books,
@@ -112,7 +112,7 @@ fn ordinary(seed: u64, most: Int = 3) -> Dispute? {
   lines = rng.sample(parcels.one_lot_lines, rng.between(1, most))
   var theirs = copy ours
   for line in lines { mix_up_on(edit rng, edit theirs, line, day_before) }
-  billed(edit rng, ours, theirs, day_before, lines.has(:sum))
+  with_invoice(edit rng, ours, theirs, day_before, lines.has(:sum))
 }
 
 // The lots' lines on which two sets of books differ.
@@ -142,7 +142,7 @@ fn ordinary_in_lots(seed: u64, lot_count: Int) -> Dispute? {
     if not changes.any(it => lots_apart(ours, theirs).has(it)) { theirs = next }
   }
 
-  billed(edit rng, ours, theirs, day_before, false)
+  with_invoice(edit rng, ours, theirs, day_before, false)
 }
 
 fn make_any(edit rng: Rng, edit it: Books, ours: Books, line: Line, day_before: Int) {
@@ -171,7 +171,7 @@ fn unruly(seed: u64, lot_count: Int = 1) -> Dispute? {
   if rng.chance(0.3) { theirs.basis = :pure_rounded }
   if rng.chance(0.5) { theirs.ounce_places = one_of(edit rng, [2, 3, 3]) }
   is_miscopied = rng.chance(0.1)
-  billed(edit rng, ours, theirs, day_before, is_miscopied)
+  with_invoice(edit rng, ours, theirs, day_before, is_miscopied)
 }
 
 fn Dispute.opened(self) -> Inquiry {
@@ -182,19 +182,7 @@ fn Dispute.opened(self) -> Inquiry {
   }
 }
 
-// Answers each question from their invoice, and returns where things stood at every turn.
-fn Dispute.interview(self) -> List<(Inquiry, Findings)> {
-  var inquiry = @opened(), turns = List<(Inquiry, Findings)>()
-  loop {
-    findings = Findings(inquiry)
-    turns.push((inquiry, findings))
-    line = findings.next_line else return turns
-    match @lines.first_where(it => it.line == line) {
-      some(reading) => inquiry.readings.push(reading)
-      none => inquiry.missing.push(line)
-    }
-  }
-}
+fn Dispute.interview(self) -> Turns { parcels.interview(@opened(), @lines) }
 
 // Whether the supplier really did what a mix-up says.
 fn Dispute.is_true(self, mix_up: MixUp) -> Bool {
@@ -230,9 +218,9 @@ fn Dispute.is_true(self, mix_up: MixUp) -> Bool {
 }
 
 // The steps that were ever on paper, though the supplier never took them.
-fn Dispute.false_facts(self, turns: [(Inquiry, Findings)]) -> List<MixUp> {
+fn Dispute.false_facts(self, turns: [Turn]) -> List<MixUp> {
   var facts = List<MixUp>()
-  for (inquiry, findings) in turns {
+  for Turn { inquiry, findings } in turns {
     for found in findings.standing + [findings.leading] {
       facts += found.mix_ups.filter(mix_up => is_shown(inquiry, found.mix_ups, mix_up))
     }
@@ -241,9 +229,7 @@ fn Dispute.false_facts(self, turns: [(Inquiry, Findings)]) -> List<MixUp> {
   facts.filter(mix_up => not @is_true(mix_up))
 }
 
-fn Dispute.expect_no_guess_as_fact(self, turns: [(Inquiry, Findings)]) {
-  expect @false_facts(turns) == []
-}
+fn Dispute.expect_no_guess_as_fact(self, turns: [Turn]) { expect @false_facts(turns) == [] }
 
 // Whether their total can be worked out from what they printed, and the way that we work. It can't
 // if they convert or round in another way than ours, and price places that they don't print.
@@ -260,8 +246,8 @@ fn Dispute.is_same_method(self) -> Bool {
     == (@theirs.ounce, @theirs.ounce_places, @theirs.basis)
 }
 
-fn Dispute.expect_an_end(self, turns: [(Inquiry, Findings)]) {
-  (_, findings) = turns.last() else panic("there's always a first turn")
+fn Dispute.expect_an_end(self, turns: Turns) {
+  findings = outcome(turns).findings
   if not @shows_its_working() { return }
 
   // A sum with no fils may be another method's with the fils left off.
@@ -343,7 +329,7 @@ test "a total that has lost its fils is explained, beside up to two other mix-up
   if not has_sum { dispute.lines.retain(it => it.line != :sum) }
   turns = dispute.interview()
   dispute.expect_no_guess_as_fact(turns)
-  for (inquiry, _) in turns { dispute.expect_it_found(readings: inquiry.readings) }
+  for turn in turns { dispute.expect_it_found(readings: turn.inquiry.readings) }
   if has_sum { dispute.expect_an_end(turns) }
 }
 
@@ -356,7 +342,7 @@ test "up to three mix-ups are never left unexplained, or put down to a guess" (s
   set_time_limit(300s)
   dispute = ordinary(seed) else return
   turns = dispute.interview()
-  expect turns.all(((_, findings)) => findings.verdict != :unexplained)
+  expect turns.all(turn => turn.findings.verdict != :unexplained)
   dispute.expect_no_guess_as_fact(turns)
   dispute.expect_an_end(turns)
 }
@@ -388,7 +374,7 @@ fn by_another_way(seed: u64) -> Dispute? {
   mix_up_on(edit rng, edit theirs, :priced_weight, ours.price)
   mix_up_on(edit rng, edit theirs, :ounces, ours.price)
   if rng.chance(0.3) { theirs.ounce_places = rng.between(2, 4) }
-  billed(edit rng, ours, theirs, ours.price, false)
+  with_invoice(edit rng, ours, theirs, ours.price, false)
 }
 
 test "an invoice with no weight priced is confirmed by its ounces, and only truly" (seed: u64) {
@@ -493,7 +479,7 @@ test "up to three mix-ups in several lots stand at every turn, once, until they'
   set_time_limit(600s)
   dispute = ordinary_in_lots(seed, lot_count) else return
   turns = dispute.interview()
-  for (inquiry, findings) in turns {
+  for Turn { inquiry, findings } in turns {
     dispute.expect_it_among(inquiry, findings.standing)
     expect_an_orderly_list(inquiry, findings)
   }
@@ -512,7 +498,7 @@ test "whatever a supplier does with several lots, a step that's on paper is one 
   left_off = gaps.first_items(gaps.size % 3)
   dispute.lines.retain(it => it.line == :sum or not left_off.has(it.line))
   turns = dispute.interview()
-  for (inquiry, findings) in turns { expect_an_orderly_list(inquiry, findings) }
+  for Turn { inquiry, findings } in turns { expect_an_orderly_list(inquiry, findings) }
   dispute.expect_no_guess_as_fact(turns)
   if left_off.is_empty() { dispute.expect_an_end(turns) }
 }
@@ -540,7 +526,7 @@ fn grams_against_kilograms(seed: u64, lot_count: Int) -> Dispute? {
   }
 
   if rng.chance(0.5) { ours = ours.in_grams() } else { theirs = theirs.in_grams() }
-  billed(edit rng, ours, theirs, ours.price, false)
+  with_invoice(edit rng, ours, theirs, ours.price, false)
 }
 
 fn in_the_other_unit(reading: Reading) -> Reading {
@@ -597,7 +583,7 @@ fn on_other_scales(seed: u64, lot_count: Int) -> Dispute? {
     }
   }
 
-  billed(edit rng, ours, theirs, ours.price, false)
+  with_invoice(edit rng, ours, theirs, ours.price, false)
 }
 
 test "a step in the gross weight rounds the pure weight in our kilograms, or else in grams" (
@@ -626,7 +612,7 @@ test "a supplier with other scales is told of no step that they didn't take" (
   turns = dispute.interview()
   dispute.expect_no_guess_as_fact(turns)
 
-  (inquiry, findings) = turns.last() else panic("there's always a first turn")
+  Turn { inquiry, findings } = outcome(turns)
   if dispute.shows_its_working() { expect findings.verdict != :unexplained }
 
   // Their scales may be too rough to tell apart two gross weights that give their total, and the
@@ -642,7 +628,7 @@ test "a whole invoice from other scales shows no step that they didn't take" (se
   for more in 0..10 {
     dispute = on_other_scales(seed +% u64(more), 1) else continue
     read = Inquiry { ..dispute.opened(), readings: dispute.lines }
-    dispute.expect_no_guess_as_fact([(read, Findings(read))])
+    dispute.expect_no_guess_as_fact([Turn { inquiry: read, findings: Findings(read) }])
   }
 }
 
@@ -667,7 +653,7 @@ fn with_own_ounce(edit rng: Rng, lot_count: Int, more: Int) -> Dispute? {
     mix_up_on(edit rng, edit theirs, line, ours.price + 1234)
   }
 
-  billed(edit rng, ours, theirs, ours.price + 1234, false)
+  with_invoice(edit rng, ours, theirs, ours.price + 1234, false)
 }
 
 test "no true weight drops what really happened, in whichever unit it's printed" (
@@ -710,7 +696,7 @@ test "a gross weight that's converted and rounded brings no false step with it" 
   var theirs = copy ours
   mix_up_on(edit rng, edit theirs, :ounces, ours.price)
   var dispute =
-    (billed(edit rng, ours, theirs, ours.price, false) else return).reprinted(edit rng, true)
+    (with_invoice(edit rng, ours, theirs, ours.price, false) else return).reprinted(edit rng, true)
   if not has_weight_priced { dispute.lines.retain(it => it.line != :priced_weight) }
   read = Inquiry { ..dispute.opened(), readings: dispute.lines }
   for step in dispute.false_facts(dispute.interview()) {
