@@ -5,7 +5,7 @@ import ./clerk {
   answer, answer_all, answer_from, as_we_print, choose, expect_confirmed, explanations, not_listed,
   open_answered, open_kilobar, open_parcel, our_total, query, show_dropped, steps, volunteer,
 }
-import ./rules/books { one_of }
+import ./rules/drawn/books { one_of }
 import ./rules/paperwork { Line }
 import ./rules/parcels { kilobar, lot, parcel, three_lots }
 import ./rules/worksheet { Conversion, Lots, Unit, Worksheet }

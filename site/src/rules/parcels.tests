@@ -24,7 +24,11 @@ pub fn three_lots() -> Worksheet {
 }
 
 // What's known of a bill for our kilobar, or for another parcel if that's given.
-pub fn billed(their_total: Sum, readings: List<Reading> = [], ours: Worksheet = kilobar()) -> Inquiry {
+pub fn billed(
+  their_total: Sum,
+  readings: List<Reading> = [],
+  ours: Worksheet = kilobar(),
+) -> Inquiry {
   Inquiry { ours, their_total, readings }
 }
 

@@ -1,6 +1,6 @@
 // The totals here were worked out separately, in exact fractions.
 import random
-import ./books { Books }
+import ./drawn/books { Books }
 import ./paperwork { Inquiry }
 import ./parcels { kilobar, lot, three_lots }
 

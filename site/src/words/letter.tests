@@ -1,5 +1,5 @@
 import random
-import ../rules/books
+import ../rules/drawn/books
 import ../rules/catalog
 import ../rules/mix_ups { changed }
 import ../rules/findings { Findings }

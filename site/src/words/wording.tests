@@ -1,5 +1,5 @@
 import random
-import ../rules/books { Books, one_of }
+import ../rules/drawn/books { Books, one_of }
 import ../rules/catalog
 import ../rules/findings { Findings }
 import ../rules/mix_ups { Cause, Change }

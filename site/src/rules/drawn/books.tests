@@ -1,10 +1,10 @@
 // A model of how an office values a parcel and prints its invoice. It has arithmetic and constants
 // of its own, in whole numbers, so that it shares no slip with the rules that it checks.
 import random { Rng }
-import ./figures { Figure, Money, Written }
-import ./paperwork { Line, Reading }
-import ./parcels
-import ./worksheet { Basis, Conversion, Lots, Terms, Unit, Worksheet }
+import ../figures { Figure, Money, Written }
+import ../paperwork { Line, Reading }
+import ../parcels
+import ../worksheet { Basis, Conversion, Lots, Terms, Unit, Worksheet }
 
 // Figures are worked to 15 places.
 const one: i128 = 1_000_000_000_000_000
