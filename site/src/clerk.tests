@@ -3,7 +3,8 @@ import test_tabs { BrowserTab, css, open_tab, role }
 import ./rules/figures { rounded, show }
 import ./rules/paperwork { Inquiry, Line }
 import ./rules/parcels { kilobar }
-import ./rules/worksheet { Unit, Worksheet }
+import ./rules/weights { Unit }
+import ./rules/worksheet { Worksheet }
 import ./words/asking
 import ./words/wording
 

@@ -7,7 +7,8 @@ import ./rules/currency { Currency }
 import ./rules/findings { Findings }
 import ./rules/paperwork { Inquiry, Line }
 import ./rules/search { Explanation }
-import ./rules/worksheet { Basis, Conversion, LotAt, Terms, Unit }
+import ./rules/weights { Unit }
+import ./rules/worksheet { Basis, Conversion, LotAt, Terms }
 
 live saved = storage.slot("parcel", Example.scrap.draft())
 

@@ -8,7 +8,8 @@ import ./clerk {
 import ./rules/drawn/books { one_of }
 import ./rules/paperwork { Line }
 import ./rules/parcels { kilobar, lot, parcel, three_lots }
-import ./rules/worksheet { Conversion, Lots, Unit, Worksheet }
+import ./rules/weights { Unit }
+import ./rules/worksheet { Conversion, Lots, Worksheet }
 
 with test_tabs
 

@@ -2,9 +2,9 @@
 import json { Json }
 import ../rules/figures { Figure }
 import ../rules/paperwork { Heading, Inquiry, Line, Reading }
+import ../rules/weights { Gross, Unit, Weight }
 import ../rules/worksheet {
-  Basis, Conversion, Lot, LotAt, Mass, Percent, Premium, Price, Purity, Rate, Terms, Unit, Weight,
-  Worksheet,
+  Basis, Conversion, Lot, LotAt, Percent, Premium, Price, Purity, Rate, Terms, Worksheet,
 }
 import ./examples
 import ./typing
@@ -190,7 +190,7 @@ fn Draft.figure_or_zero(self, field: Field) -> Figure? {
 
 pub fn Draft.lot(self, at: LotAt) -> Lot? {
   Lot {
-    weight: Mass { amount: try Weight.of(try @figure(:weight, lot: at)), unit: @unit },
+    weight: Gross(try Weight.of(try @figure(:weight, lot: at)), @unit),
     purity: try Purity.of(try @figure(:purity, lot: at)),
   }
 }

@@ -2,7 +2,8 @@
 import unicode
 import ../rules/figures { Figure, Money, Written }
 import ../rules/paperwork { Heading }
-import ../rules/worksheet { Percent, Premium, Price, Purity, Rate, Sum, Weight }
+import ../rules/weights { Weight }
+import ../rules/worksheet { Percent, Premium, Price, Purity, Rate, Sum }
 
 pub data Problem { message: Text }
 

@@ -1,11 +1,9 @@
 // The ordinary misunderstandings that are worth trying on a parcel.
 import ./figures { Figure, Money }
 import ./mix_ups { Cause, Change, LotPurity, MixUp, is_a_difference, slip_from, step_to }
-import ./paperwork { Inquiry, Line, as_figure }
-import ./worksheet {
-  Basis, Conversion, LotAt, Lots, Mass, Percent, Premium, Price, Purity, Rate, Sum, Unit, Weight,
-  Worksheet,
-}
+import ./paperwork { Inquiry, as_figure }
+import ./weights { Gross, Unit, Weight }
+import ./worksheet { Conversion, LotAt, Lots, Percent, Price, Purity, Rate, Sum, Worksheet }
 
 const standard_purities: List<Purity> = [999.9, 999, 995, 916.7, 916, 875, 750]
 
@@ -75,8 +73,8 @@ fn of_unit(lots: Lots) -> List<MixUp> {
   }
 
   because(:wrong_unit, Unit.all.map(unit => {
-    weights = lots.map(lot => Mass { ..lot.weight, unit })
-    if weights is [only] { Change.weight(0, only) } else { Change.weights(weights) }
+    taken = lots.map(lot => lot.weight.taken_as(unit))
+    if taken is [only] { Change.weight(0, only) } else { Change.weights(taken) }
   }))
 }
 
@@ -113,7 +111,7 @@ fn of_each_lot(lots: Lots) -> List<MixUp> {
   claim every it in result { it.change is not :slip(_) | :weights(_) }
   claim every it in result {
     if it.change is :weight(lot, weight) {
-      lots.get(lot) is some(ours) and weight == Mass { ..ours.weight, amount: weight.amount }
+      lots.get(lot) is some(ours) and weight == Gross { ..ours.weight, amount: weight.amount }
     }
   }
 
@@ -126,9 +124,9 @@ fn of_each_lot(lots: Lots) -> List<MixUp> {
   all
 }
 
-fn of_weight(lot: LotAt, weight: Mass) -> List<MixUp> {
+fn of_weight(lot: LotAt, weight: Gross) -> List<MixUp> {
   miscopied(weight.amount, weight.unit.places, figure => {
-    Change.weight(lot, Mass { ..weight, amount: try Weight.of(figure) })
+    Change.weight(lot, Gross { ..weight, amount: try Weight.of(figure) })
   })
 }
 

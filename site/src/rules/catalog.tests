@@ -1,3 +1,4 @@
+import ./paperwork { Line }
 import ./parcels { billed, changes, kilobar, reads }
 
 fn changes_on(line: Line, inquiry: Inquiry) -> List<Change> {

@@ -192,7 +192,7 @@ fn is_figure_shown(inquiry: Inquiry, mix_ups: [MixUp], mix_up: MixUp) -> Bool {
 
   // A weight in troy ounces may round to just our pure weight, and differ only in not being
   // converted with our shortened ounce.
-  if mix_up.change is :weight(_, weight) and weight.rounded_in is not none {
+  if mix_up.change is :weight(_, weight) and weight.rounded_in != weight.unit {
     others.push(changed(before, :conversion(:exact)))
   }
 

@@ -1,4 +1,5 @@
 import ./parcels { billed, invoice, kilobar, lot, odd_parcel, reads, straight_to_ounces }
+import ./weights { Gross }
 
 const gross = MixUp { change: :basis(:gross), cause: :trade_practice }
 const with_vat = MixUp { change: :vat(5), cause: :trade_practice }
@@ -107,10 +108,7 @@ test "the gross weight isn't shown by a pure weight that rounds to it" {
 }
 
 test "a figure isn't shown by a line that's rounded too far to have it" {
-  swapped = MixUp {
-    change: :weight(0, worksheet.Mass { amount: 1243.05, unit: :gram }),
-    cause: :transposed,
-  }
+  swapped = MixUp { change: :weight(0, Gross(1243.05, :gram)), cause: :transposed }
 
   rough = Inquiry {
     ours: odd_parcel(),

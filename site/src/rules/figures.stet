@@ -69,6 +69,10 @@ pub fn rounded(figure: Figure, places: Int) -> Figure {
   figure.round(places, :half_up) else panic("every figure is far below the type's limit")
 }
 
+pub fn scaled(figure: Figure, numerator: Figure, denominator: Figure) -> Figure {
+  figure.mul_div_decimal(numerator, denominator, :half_up) else panic("the limits keep it in range")
+}
+
 // Writes a figure in full, with commas, and with zeros added to make up `least_places`.
 pub fn show(figure: Figure, least_places: Int) -> Text {
   digits = figure.abs().text()

@@ -1,6 +1,6 @@
 // Where an inquiry stands. The page draws its conclusions from nothing but this.
 import ./confirmation { explains }
-import ./mix_ups { MixUp, applied, change_to, changed }
+import ./mix_ups { MixUp, applied }
 import ./paper_trail
 import ./paperwork { Inquiry, Line, Reading }
 import ./questions
@@ -100,12 +100,12 @@ export fn dropped(inquiry: Inquiry) -> List<Dropped> {
   all
 }
 
-// A given figure that's just as we have it raises no new match. A fitted price depends on the price
-// and the sum, though.
+// A given figure that's just as we have it, in our unit, raises no new match. A fitted price
+// depends on the price and the sum, though.
 fn only_rules_out(inquiry: Inquiry, reading: Reading) -> Bool {
-  reading.line is not :priced_weight | :ounces | :price | :sum
-    and change_to(reading, inquiry.their_total) is some(change)
-    and changed(inquiry.ours, change) == inquiry.ours
+  if reading.line is :priced_weight | :ounces | :price | :sum { return false }
+  ours = inquiry.expected(inquiry.ours, reading.line)
+  reading.written.figure == ours.written.figure and reading.unit == ours.unit
 }
 
 fn dropped_by(reading: Reading, inquiry: Inquiry, stood: [Explanation]) -> List<Dropped> {

@@ -1,7 +1,7 @@
 import random
 import ./catalog
 import ./parcels { Pick, billed, changes, interview, lot, odd_parcel, outcome, planted, reads }
-import ./worksheet { Mass, Sum, Worksheet }
+import ./worksheet { Sum, Worksheet }
 
 test "a match goes from possible to confirmed as the paperwork comes in" {
   expect Findings(billed(493_429.64)).verdict == :possible
@@ -99,7 +99,7 @@ test "a guess that matches doesn't hide what their paperwork confirms" {
   readings = parcels.invoice(["50", "999.9", "50.00", "1.608", "4000", "0", "3.6725", "0", "0"])
   findings = Findings(Inquiry { ours, their_total: 23_614.72, readings, missing: [:sum] })
   expect findings.standing.map(found => (changes(found.mix_ups), found.is_confirmed))
-    == [([:stated_weight(ours.lots[0].weight)], true), ([:basis(:gross)], false)]
+    == [([:stated_weight(ours.lots[0].weight.mass())], true), ([:basis(:gross)], false)]
 }
 
 // With VAT, our lines come to AED 493,429.64.

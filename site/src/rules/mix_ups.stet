@@ -1,20 +1,20 @@
 // A mix-up is one way in which their worksheet may differ from ours. It doesn't say who is right.
 import ./figures { Money }
 import ./paperwork { Inquiry, Line, Reading, comes_to }
+import ./weights { Gross, Mass, Weight }
 import ./worksheet {
-  Basis, Conversion, Lot, LotAt, Mass, Percent, Premium, Price, Purity, Rate, Sum, Weight,
-  Worksheet,
+  Basis, Conversion, Lot, LotAt, Percent, Premium, Price, Purity, Rate, Sum, Worksheet,
 }
 
 pub data LotPurity { lot: LotAt, purity: Purity }
 
 // These are in lot order. Weights has every lot's, and Purities just those that change.
-pub type Weights = List<Mass> where 2 <= it.size <= worksheet.most_lots
+pub type Weights = List<Gross> where 2 <= it.size <= worksheet.most_lots
 pub type Purities = List<LotPurity> where it.size >= 2 and it.all(each => it[0].lot <= each.lot)
 
 // What their worksheet has in place of ours.
 pub type Change =
-  | weight(LotAt, Mass)
+  | weight(LotAt, Gross)
   | weights(Weights)
   | left_out(LotAt)
   | purity(LotAt, Purity)
@@ -113,7 +113,7 @@ fn Change.in_lot(self, at: Int, lot: Lot) -> Lot {
   match self {
     :weight(which, weight) if which == at => Lot { ..lot, weight }
     :weights(all) if 0 <= at < all.size => Lot { ..lot, weight: all[at] }
-    :left_out(which) if which == at => Lot { ..lot, weight: Mass { ..lot.weight, amount: 0 } }
+    :left_out(which) if which == at => Lot { ..lot, weight: Gross { ..lot.weight, amount: 0 } }
     :purity(which, purity) if which == at => Lot { ..lot, purity }
     :purities(all) if all.first_where(it => it.lot == at) is some(it) => Lot {
       ..lot,
@@ -167,7 +167,7 @@ pub fn has_idle_ounce(inquiry: Inquiry, mix_ups: [MixUp]) -> Bool {
 pub spec fn is_a_difference(inquiry: Inquiry, change: Change) -> Bool {
   match change {
     :weight(lot, theirs) if inquiry.ours.lots.get(lot) is some(ours) => {
-      is_other = not theirs.weighs(ours.weight) or ours.weight.amount == 0
+      is_other = not theirs.mass().weighs(ours.weight.mass()) or ours.weight.amount == 0
       is_other and is_rounded_fairly(theirs, ours.weight, inquiry.ours.basis)
     }
     :weights(all) => every at, ours in inquiry.ours.lots {
@@ -179,7 +179,7 @@ pub spec fn is_a_difference(inquiry: Inquiry, change: Change) -> Bool {
 }
 
 // Only our own number in another unit may be rounded more roughly than we round.
-spec fn is_rounded_fairly(theirs: Mass, ours: Mass, basis: Basis) -> Bool {
+spec fn is_rounded_fairly(theirs: Gross, ours: Gross, basis: Basis) -> Bool {
   basis != :pure_rounded or theirs.amount == ours.amount or theirs.rounded_to() <= ours.rounded_to()
 }
 
@@ -188,13 +188,16 @@ pub fn slip_from(sum: Money, their_total: Sum) -> Change? {
   if comes_to(sum, their_total) { none } else { :slip(try Sum.of(their_total - sum)) }
 }
 
-// The change that puts a reading into a worksheet, or none if no worksheet would hold that figure.
-pub fn change_to(reading: Reading, their_total: Sum) -> Change? {
+// The change that a step of the bridge would make for a reading. It's none if no worksheet would
+// hold that figure, or if there's no difference to speak of.
+pub fn step_to(reading: Reading, inquiry: Inquiry) -> Change? {
+  claim if result is some(change) { is_a_difference(inquiry, change) }
+
   figure = reading.written.figure
   amount = Money.from_decimal(figure, :half_up)
   match reading.line {
     :weight(lot) if reading.is_unlisted() => :left_out(lot)
-    :weight(lot) => :weight(lot, try reading.mass())
+    :weight(lot) => weight_step(inquiry.ours, lot, try reading.mass())
     :purity(lot) => :purity(lot, try Purity.of(figure))
     :priced_weight => :stated_weight(try reading.mass())
     :ounces => :stated_ounces(try Weight.of(figure))
@@ -203,16 +206,12 @@ pub fn change_to(reading: Reading, their_total: Sum) -> Change? {
     :rate => :rate(try Rate.of(figure))
     :charges => :charges(try Sum.of(try amount))
     :vat => :vat(try Percent.of(figure))
-    :sum => slip_from(try amount, their_total)
+    :sum => slip_from(try amount, inquiry.their_total)
   }
 }
 
-// The change that a step would make for a reading, or none if there's no difference to speak of.
-pub fn step_to(reading: Reading, inquiry: Inquiry) -> Change? {
-  claim if result is some(change) { is_a_difference(inquiry, change) }
-
-  change = try change_to(reading, inquiry.their_total)
-  :weight(lot, theirs) = change else return change
-  ours = inquiry.ours.lots.get(lot)?.weight else return change
-  if theirs.weighs(ours) { none } else { :weight(lot, theirs.beside(ours, inquiry.ours.basis)) }
+fn weight_step(ours: Worksheet, lot: LotAt, theirs: Mass) -> Change? {
+  weight = (try ours.lots.get(lot)).weight
+  if theirs.weighs(weight.mass()) { return none }
+  :weight(lot, weight.changed_to(theirs, ours.basis == :pure_rounded))
 }

@@ -1,6 +1,7 @@
 import ./findings
 import ./mix_ups { Cause, Change, remainder_after }
 import ./parcels { billed, changes, invoice, lot, odd_parcel, reads }
+import ./weights { Gross }
 
 // Each step of the trail, with its cause.
 fn trail(inquiry: Inquiry) -> List<(Change, Cause)> {
@@ -35,7 +36,7 @@ test "a figure isn't taken as printed unless that gives their total" {
 test "a rough weight is given as it's printed, and not as a guess that rounds to it" {
   readings: List<Reading> = [reads(:weight(0), "1.243", unit: :kilogram)]
   expect trail(Inquiry { ours: odd_parcel(), their_total: 1, readings })
-    == [(:weight(0, worksheet.Mass { amount: 1243, unit: :gram }), :on_paper)]
+    == [(:weight(0, Gross(1243, :gram)), :on_paper)]
 }
 
 test "if the printed ounces give their total, the weight above them isn't taken as printed too" {

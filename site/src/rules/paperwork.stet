@@ -1,7 +1,8 @@
 // What's known of the supplier's paperwork, and whether a worksheet agrees with it.
 import json { Json }
 import ./figures { Figure, Money, Written, billionths_in }
-import ./worksheet { Conversion, LotAt, Mass, Price, Sum, Unit, Weight, Worksheet }
+import ./weights { Mass, Unit, Weight }
+import ./worksheet { Conversion, LotAt, Price, Sum, Worksheet }
 
 // The kinds of line on an invoice, in the order that they're worked out. `sum` is what the amounts
 // above the total add up to. A figure on a line is taken to have at least `places`, so that a rate
@@ -139,7 +140,7 @@ pub fn as_figure(amount: Money) -> Figure {
 // lot that they don't list.
 pub fn Inquiry.figure_on(self, sheet: Worksheet, line: Line, unit: Unit) -> Figure {
   match line {
-    :weight(lot) => if lot < sheet.lots.size { sheet.lots[lot].weight.in_unit(unit) } else { 0 }
+    :weight(lot) => sheet.lots.get(lot)?.weight.mass().in_unit(unit) else 0
     :purity(lot) => if sheet.lists(lot) { sheet.lots[lot].purity } else { 0 }
     :priced_weight => sheet.priced_in(unit)
     :ounces => sheet.ounces()
@@ -161,7 +162,7 @@ fn Inquiry.may_convert_to(self, unit: Unit) -> Bool {
 pub fn Inquiry.own_figure_on(self, sheet: Worksheet, line: Line, unit: Unit) -> Figure {
   match line {
     :weight(lot) if @may_convert_to(unit) and lot < sheet.lots.size =>
-      sheet.lots[lot].weight.converted(sheet.conversion)
+      sheet.lots[lot].converted(sheet.conversion)
     :priced_weight if @may_convert_to(unit) => sheet.converted_priced_weight()
     else => @figure_on(sheet, line, unit)
   }

@@ -4,10 +4,11 @@ import ./figures
 import ./findings { Findings }
 import ./mix_ups { Change, MixUp }
 import ./paperwork { Inquiry, Line, Reading }
-import ./worksheet { Lot, Lots, Mass, Purity, Sum, Unit, Weight, Worksheet }
+import ./weights { Gross, Unit, Weight }
+import ./worksheet { Lot, Lots, Purity, Sum, Worksheet }
 
 pub fn lot(amount: Weight, purity: Purity, unit: Unit = :gram) -> Lot {
-  Lot { weight: Mass { amount, unit }, purity }
+  Lot { weight: Gross(amount, unit), purity }
 }
 
 // The lots at 4,000 dollars an ounce on their pure weight, paid in dirhams at the peg.

@@ -2,21 +2,28 @@
 // line could have come to say what it does, which have to be ruled out before one way is called a
 // fact.
 import ./figures { Figure }
-import ./mix_ups { Change, MixUp, applied, change_to, changed, step_to }
+import ./mix_ups { Change, MixUp, applied, changed, step_to }
 import ./paperwork { Inquiry, Line, Reading }
-import ./worksheet { Basis, Conversion, Lot, Mass, Unit, Weight, Worksheet }
+import ./weights { Gross, Mass, Unit, Weight }
+import ./worksheet { Basis, Conversion, Lot, Worksheet }
 
-// The worksheet with a line's figure just as it's printed.
+// The worksheet with one more step of the bridge, which takes a line's figure as it's printed.
 pub fn as_printed(inquiry: Inquiry, sheet: Worksheet, line: Line) -> Worksheet {
   reading = inquiry.reading_of(line) else return sheet
   changed(sheet, step_to(reading, inquiry) else return sheet)
 }
 
-// The worksheet with every gross weight and purity just as it's printed. That may be rounded, or in
-// another unit than ours.
-fn lots_as_printed(inquiry: Inquiry, sheet: Worksheet) -> Worksheet {
+// The worksheet with the lots as their own office has them, just as they're printed. Unlike a step,
+// this works and rounds each weight in their unit, even if it's exactly ours.
+fn on_their_scales(inquiry: Inquiry, sheet: Worksheet) -> Worksheet {
   applied(sheet, inquiry.lot_lines().filter_map(line => {
-    change = try change_to(try inquiry.reading_of(line), inquiry.their_total)
+    reading = try inquiry.reading_of(line)
+    change: Change = if line is :weight(lot) and not reading.is_unlisted() {
+      :weight(lot, Gross(try Weight.of(reading.written.figure), reading.unit))
+    } else {
+      try step_to(reading, inquiry)
+    }
+
     MixUp { change, cause: :as_printed }
   }))
 }
@@ -107,7 +114,7 @@ pub fn rivals(
       var sheets = basis_rivals(inquiry, before, basis, reading)
 
       // A gross weight that's printed short may have lost just what the purity would take off it.
-      printed = lots_as_printed(inquiry, before)
+      printed = on_their_scales(inquiry, before)
       if basis != :pure and printed != before {
         sheets += basis_rivals(inquiry, printed, basis, reading)
       }
@@ -128,7 +135,7 @@ pub fn rivals(
         + alike_in_weight(inquiry, before, reading.written.figure, others)
     }
     _ if inquiry.is_printed(changed(before, change), reading) => []
-    :weight(_, _) => [as_printed(inquiry, before, reading.line), lots_as_printed(inquiry, before)]
+    :weight(_, _) => [as_printed(inquiry, before, reading.line), on_their_scales(inquiry, before)]
     else => [as_printed(inquiry, before, reading.line)]
   }
 }
@@ -160,7 +167,7 @@ fn ways_to_ounces(
     every conversion in conversions { result.has(Worksheet { ..sheet, basis, conversion }) }
   }
 
-  printed = lots_as_printed(inquiry, sheet)
+  printed = on_their_scales(inquiry, sheet)
   bases.flat_map(basis => {
     converted(Worksheet { ..sheet, basis }, conversions)
       + converted(Worksheet { ..printed, basis }, conversions)
@@ -181,7 +188,7 @@ fn alike_in_weight(
   conversions: [Conversion],
 ) -> List<Worksheet> {
   reading = inquiry.reading_of(:priced_weight) else return []
-  var sheets = [sheet, lots_as_printed(inquiry, sheet)].flat_map(start => {
+  var sheets = [sheet, on_their_scales(inquiry, sheet)].flat_map(start => {
     Basis.all.map(basis => Worksheet { ..start, basis, stated_weight: none })
   })
 
@@ -203,10 +210,10 @@ fn with_other_ounces(inquiry: Inquiry, sheet: Worksheet) -> List<Worksheet> {
 }
 
 // The worksheet of an office that weighs in `unit`, and rounds each lot's pure weight in it.
-fn rounded_in(sheet: Worksheet, unit: Unit) -> Worksheet? {
+fn reweighed(sheet: Worksheet, unit: Unit) -> Worksheet? {
   var lots = copy sheet.lots
   for edit lot in lots {
-    lot.weight = Mass { amount: try Weight.of(lot.weight.in_unit(unit)), unit }
+    lot.weight = Gross(try Weight.of(lot.weight.mass().in_unit(unit)), unit)
   }
 
   Worksheet { ..sheet, lots, basis: :pure_rounded }
@@ -233,7 +240,7 @@ fn basis_rivals(
   // They may round in their own unit. If that's rougher than we round, they don't take the pure
   // weight to more places than we do.
   if (others.has(:pure_rounded) or is_rougher(unit, unit.places, before))
-      and rounded_in(before, unit) is some(rounded) {
+      and reweighed(before, unit) is some(rounded) {
     sheets.push(rounded)
   }
 
@@ -253,7 +260,7 @@ fn basis_rivals(
     lots = before.lots.map(lot => Lot { ..lot, purity: max(lot.purity, 999.9) })
     fine = Worksheet { ..before, basis: :pure, lots }
     sheets += [fine, Worksheet { ..fine, basis: :pure_rounded }]
-    if rounded_in(fine, unit) is some(rounded) { sheets.push(rounded) }
+    if reweighed(fine, unit) is some(rounded) { sheets.push(rounded) }
   }
 
   sheets + sheets.flat_map(sheet => with_other_ounces(inquiry, sheet))

@@ -150,7 +150,7 @@ test "the ordinary ounce isn't shown by weights that may really be in troy ounce
     reads(:priced_weight, "10.00", unit: :troy_ounce),
     reads(:ounces, "9.999"),
   ]
-  weight = Change.weight(0, Mass { amount: 10, unit: :ordinary_ounce })
+  weight = Change.weight(0, Gross(10, :ordinary_ounce))
   expect_a_guess(ours, 39_996, readings, [weight, :conversion(:ordinary_ounce)])
 }
 
@@ -178,7 +178,7 @@ test "a weight in troy ounces may differ from ours only by our shortened ounce" 
 // 226.109 ounces are 7,032.776 g.
 test "a transposed weight may be the troy ounces that they print" {
   readings = weighed_in(:troy_ounce, ["226.109", "995", "224.978", "224.978", "4000"])
-  transposed = Change.weight(0, Mass { amount: 7032.77, unit: :gram })
+  transposed = Change.weight(0, Gross(7032.77, :gram))
   expect_a_guess(rounding(7023.77, 995), 899_912, readings, [
     :conversion(:three_places),
     transposed,
@@ -214,6 +214,6 @@ test "a transposed weight may be the lots as printed, rounded in their own unit"
   ours = Worksheet { ..rounding(1, 916), lots, conversion: :three_places }
   second: List<Reading> = [reads(:weight(1), "0.66", unit: :troy_ounce), reads(:purity(1), "916")]
   readings = second + weighed_in(:troy_ounce, ["1.35", "916", "1.84", "1.84", "4000"])
-  transposed = Change.weight(0, Mass { amount: 41.94, unit: :gram })
+  transposed = Change.weight(0, Gross(41.94, :gram))
   expect_a_guess(ours, 7360, readings, [their_weight(ours, second), transposed])
 }

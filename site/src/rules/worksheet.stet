@@ -1,9 +1,9 @@
 // One valuation of a parcel of gold. Ours and the supplier's are both Worksheets.
 import json { Json }
-import ./figures { Figure, Money }
+import ./figures { Figure, Money, scaled }
+import ./weights { FineGrams, Gross, Mass, Unit, Weight, in_units_of }
 
 // These limits are far beyond any real parcel, and keep every total inside a Money.
-pub type Weight = Figure where 0 <= it <= 1_000_000
 pub type Purity = Figure where 100 < it <= 1000  // This is in parts per thousand.
 pub type Price = Figure where 0 < it <= 100_000
 pub type Premium = Figure where -10_000 <= it <= 10_000
@@ -12,32 +12,10 @@ pub type Percent = Figure where 0 <= it <= 100
 pub type Sum = Money where -1_000_000_000 <= it <= 1_000_000_000
 type Value = Money where -5_000_000_000_000_000 <= it <= 5_000_000_000_000_000
 
-// `places` is how finely a weight in the unit is usually written.
-pub table Unit   | symbol: Str | plural: Str       | grams: Figure | places: Int {
-  gram           | "g"         | "grams"           | 1             | 2
-  kilogram       | "kg"        | "kilograms"       | 1000          | 3
-  tola           | "tola"      | "tolas"           | 11.6638038    | 2
-  troy_ounce     | "oz t"      | "troy ounces"     | 31.1034768    | 2
-  ordinary_ounce | "oz av"     | "ordinary ounces" | 28.349523125  | 2
-}
-
-// What a one in the last of so many places weighs, to 18 places of a gram.
-pub fn Unit.last_place(self, places: Int) -> i128 {
-  i128(@grams.units) * figures.billionths_in(places)
-}
-
-// The pure weight of a gross weight is rounded in the same unit, unless `rounded_in` has another.
-pub data Mass { amount: Weight, unit: Unit, rounded_in: Unit? = none }
-
-fn Mass.rounding_unit(self) -> Unit { @rounded_in else @unit }
-
-// The last place of a pure weight that's worked out from this one, and then rounded.
-pub fn Mass.rounded_to(self) -> i128 { @rounding_unit().last_place(@rounding_unit().places) }
-
 pub const most_lots = 5
 
 // A lot that has been left out keeps its place, and weighs nothing.
-pub data Lot { weight: Mass, purity: Purity }
+pub data Lot { weight: Gross, purity: Purity }
 pub type Lots = List<Lot> where 1 <= it.size <= most_lots
 
 // A lot's place in its parcel, from 0.
@@ -63,7 +41,6 @@ pub table Conversion | grams: Figure | places: Int {
   ordinary_ounce     | 28.349523125  | 9
 }
 
-pub Unit is Json
 pub Terms is Json
 pub Basis is Json
 pub Conversion is Json
@@ -93,65 +70,21 @@ pub fn Terms.is_by_the_ounce(self) -> Bool { self != :grams_in_dirhams }
 
 pub fn Terms.has_exchange(self) -> Bool { self == :ounces_in_dirhams }
 
-fn scaled(figure: Figure, numerator: Figure, denominator: Figure) -> Figure {
-  figure.mul_div_decimal(numerator, denominator, :half_up) else panic("the limits keep it in range")
+fn Lot.pure_grams(self) -> FineGrams {
+  (i128(@weight.amount.units) * @purity.units).mul_div(
+    @weight.unit.grams.units,
+    100_000_000_000,
+    :down,
+  ) else panic("the limits keep it in range")
 }
 
-pub fn Mass.in_unit(self, unit: Unit) -> Figure { scaled(@amount, @unit.grams, unit.grams) }
-
-// A weight in grams, cut short at 19 places. That settles how it rounds in any unit, so a figure
-// that's worked out from one is rounded only once.
-type FineGrams = i128 where it >= 0
-
-fn fine_grams(amount: Figure, unit: Unit) -> FineGrams {
-  i128(amount.units) * unit.grams.units * 10
-}
-
-fn Mass.fine_grams(self) -> FineGrams { fine_grams(@amount, @unit) }
-
-// Whether the two are exactly equal, whatever their units.
-pub fn Mass.weighs(self, other: Mass) -> Bool { @fine_grams() == other.fine_grams() }
-
-// Their gross weight, as it takes the place of ours in a worksheet that prices `basis`. How they
-// round is no part of that step, so the pure weight is rounded in kilograms if ours is, and
-// otherwise in grams. Only our own unit, or our own number in another, is rounded as it stands.
-pub fn Mass.beside(self, ours: Mass, basis: Basis) -> Mass {
-  claim result.weighs(self)
-
-  unit: Unit = if ours.rounding_unit() == :kilogram { :kilogram } else { :gram }
-
-  // Nothing may depend on whether a weight was given in grams or in kilograms.
-  if @unit is :gram | :kilogram {
-    var forms = Unit.all.map(mistaken => Mass { ..ours, unit: mistaken })
-    if Weight.of(@in_unit(unit)) is some(amount) { forms.push(Mass { amount, unit }) }
-    if forms.first_where(form => form.weighs(self)) is some(form) { return form }
-  }
-
-  // Any other keeps its unit, since a weight in troy ounces is never converted.
-  if @unit == ours.unit { return Mass { ..ours, amount: @amount } }
-  if basis != :pure_rounded or @amount == ours.amount { return self }
-  Mass { ..self, rounded_in: unit }
-}
-
-fn Mass.pure_grams(self, purity: Purity) -> FineGrams {
-  (i128(@amount.units) * purity.units).mul_div(@unit.grams.units, 100_000_000_000, :down)
-    else panic("the limits keep it in range")
-}
-
-fn Mass.twice_pure_grams(self, purity: Purity) -> FineGrams {
-  again = i128(purity.units) * @unit.grams.units
-  (i128(@amount.units) * purity.units).mul_div(again, 100_000_000_000_000_000_000_000, :down)
-    else panic("the limits keep it in range")
-}
-
-fn in_units_of(weight: FineGrams, grams: Figure, places: Int) -> Figure {
-  require grams >= 1
-  spec last_place = grams.units * figures.billionths_in(places) * 10
-  claim -last_place < 2 * (result.units * grams.units * 10 - weight) <= last_place
-
-  step = figures.billionths_in(places)
-  steps = weight.div_round(i128(grams.units) * step * 10, :half_up) else panic("no unit is nothing")
-  Figure.units(Int(steps) * step)
+fn Lot.twice_pure_grams(self) -> FineGrams {
+  again = i128(@purity.units) * @weight.unit.grams.units
+  (i128(@weight.amount.units) * @purity.units).mul_div(
+    again,
+    100_000_000_000_000_000_000_000,
+    :down,
+  ) else panic("the limits keep it in range")
 }
 
 fn Lot.priced_grams(self, basis: Basis) -> FineGrams {
@@ -161,13 +94,10 @@ fn Lot.priced_grams(self, basis: Basis) -> FineGrams {
   }
 
   match basis {
-    :pure => @weight.pure_grams(@purity)
-    :pure_rounded => {
-      unit = @weight.rounding_unit()
-      fine_grams(in_units_of(@weight.pure_grams(@purity), unit.grams, unit.places), unit)
-    }
-    :gross => @weight.fine_grams()
-    :purity_twice => @weight.twice_pure_grams(@purity)
+    :pure => @pure_grams()
+    :pure_rounded => @weight.rounded(@pure_grams())
+    :gross => @weight.mass().fine_grams()
+    :purity_twice => @twice_pure_grams()
   }
 }
 
@@ -232,9 +162,9 @@ pub fn Worksheet.converted_priced_weight(self) -> Figure {
   in_units_of(@priced_grams(), @conversion.ounce_for(@priced_unit()), @conversion.places)
 }
 
-// A gross weight in the conversion's size of ounce. Only the ounces that are priced get rounded.
-pub fn Mass.converted(self, conversion: Conversion) -> Figure {
-  in_units_of(@fine_grams(), conversion.ounce_for(@unit), figures.most_places)
+// The gross weight in the conversion's size of ounce. Only the ounces that are priced get rounded.
+pub fn Lot.converted(self, conversion: Conversion) -> Figure {
+  in_units_of(@weight.mass().fine_grams(), conversion.ounce_for(@weight.unit), figures.most_places)
 }
 
 // A lot's weight priced, in grams to 42 places, which is all that it can have.

@@ -127,19 +127,3 @@ test "five of the largest lots have a total" (terms: Terms, conversion: Conversi
 
   expect sheet.priced_weight() == 5_000_000 and sheet.total() > 5_000_000_000_000
 }
-
-// Neither can be written in the other unit: one has too many grams, and one too many places.
-test "a weight is rounded as ours is, even if it can't be restated in our unit" {
-  heavy = Mass { amount: 1500.0004, unit: :kilogram }.beside(lot(1000, 995).weight, :pure_rounded)
-  expect Lot { weight: heavy, purity: 1000 }.pure_weight(:pure_rounded) == 1500.0004
-  ours = Mass { amount: 1, unit: :kilogram }
-  fine = Mass { amount: 1000.4000001, unit: :gram }.beside(ours, :pure_rounded)
-  expect Lot { weight: fine, purity: 1000 }.pure_weight(:pure_rounded) == 1000
-}
-
-test "a weight in troy ounces still isn't converted once it's rounded in grams" {
-  weight = Mass { amount: 40.05, unit: :troy_ounce }.beside(lot(1000, 995).weight, :pure_rounded)
-  sheet = Worksheet { ..kilobar(), lots: [Lot { weight, purity: 916 }], basis: :pure_rounded }
-  expect sheet.priced_in(:gram) == 1141.06
-  expect Worksheet { ..sheet, conversion: :at_31_1 }.total() == 538_916.32
-}

@@ -3,7 +3,8 @@ import icons { Icon }
 import ../desk
 import ../entry/draft { Field }
 import ../rules/figures
-import ../rules/worksheet { Basis, Conversion, LotAt, Terms, Unit, Worksheet, most_lots }
+import ../rules/weights { Unit }
+import ../rules/worksheet { Basis, Conversion, LotAt, Terms, Worksheet, most_lots }
 import ../words/wording
 
 table terms_label(terms: Terms) -> Str {

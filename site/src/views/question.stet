@@ -5,7 +5,8 @@ import ../rules/figures
 import ../rules/findings { Findings }
 import ../rules/paperwork { Inquiry, Line, Reading }
 import ../rules/questions
-import ../rules/worksheet { LotAt, Unit }
+import ../rules/weights { Unit }
+import ../rules/worksheet { LotAt }
 import ../words/asking
 import ../words/wording
 

@@ -1,9 +1,10 @@
 import random
-import ../rules/drawn/books
 import ../rules/catalog
-import ../rules/mix_ups { changed }
+import ../rules/drawn/books
 import ../rules/findings { Findings }
+import ../rules/mix_ups { changed }
 import ../rules/parcels { Pick, billed, kilobar, lot, odd_parcel, planted, reads }
+import ../rules/weights { Gross }
 import ../rules/worksheet { Rate, Sum }
 
 fn unsigned(inquiry: Inquiry) -> Text {
@@ -117,7 +118,7 @@ table plain_name(line: Line) -> Str? {
 test "whyever a figure was tried, the query states only that it differs" (
   seed: u64,
   their_total: Sum,
-  unit: worksheet.Unit,
+  unit: weights.Unit,
 ) {
   var rng = random.new(seed)
   ours = books.drawn(edit rng).worksheet() else panic("a drawn parcel has one of the Conversions")
@@ -132,7 +133,7 @@ test "whyever a figure was tried, the query states only that it differs" (
     if step.starts_with("• Possibly ") { continue }
 
     // A unit is the one cause that's printed with the figure.
-    is_in_that_unit = mix_up.change == :weight(0, worksheet.Mass { ..ours.lots[0].weight, unit })
+    is_in_that_unit = mix_up.change == :weight(0, Gross(ours.lots[0].weight.amount, unit))
     stated = step.cut_text(" (").0.cut_text(", possibly ").0
     expect stated == if is_in_that_unit { "• Weight taken as {unit.plural}" } else { "• {name}" }
   }

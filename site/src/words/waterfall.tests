@@ -1,7 +1,8 @@
 import ../rules/figures { Figure }
 import ../rules/mix_ups { Change }
 import ../rules/parcels { Pick, billed, kilobar, odd_parcel, planted, reads }
-import ../rules/worksheet { Basis, Conversion, Mass, Sum, Worksheet }
+import ../rules/weights { Gross, Mass }
+import ../rules/worksheet { Basis, Conversion, Sum, Worksheet }
 
 test "a step is seen or supposed, as their paperwork has it" {
   both: List<MixUp> = [
@@ -85,7 +86,7 @@ test "two figures that differ are given enough places to show it" {
 }
 
 test "a figure that's worked out is set beside the one that the steps above give" {
-  gross = on_paper(:weight(0, Mass { amount: 1010, unit: :gram }))
+  gross = on_paper(:weight(0, Gross(1010, :gram)))
   pure = on_paper(:stated_weight(Mass { amount: 995, unit: :gram }))
   expect last_step(kilobar(), [gross, pure]).detail
     == "995.00 g, where the steps above make it 1,004.95 g"

@@ -4,7 +4,8 @@ import ../rules/figures { Figure, Money, show }
 import ../rules/mix_ups { MixUp, applied }
 import ../rules/paperwork { Heading, Inquiry, Line, Reading }
 import ../rules/search { Explanation }
-import ../rules/worksheet { Basis, Conversion, Lot, LotAt, Mass, Rate, Terms, Unit, Worksheet }
+import ../rules/weights { Mass, Unit }
+import ../rules/worksheet { Basis, Conversion, Lot, LotAt, Rate, Terms, Worksheet }
 
 pub fn money(amount: Money, terms: Terms) -> Text {
   "{terms.currency} {figures.show_money(amount)}"
@@ -24,7 +25,7 @@ pub fn mass(weight: Mass) -> Text {
   "{show(weight.amount, weight.unit.places)} {weight.unit.symbol}"
 }
 
-pub fn lot_figures(lot: Lot) -> Text { "{mass(lot.weight)} at {show(lot.purity, 1)} fine" }
+pub fn lot_figures(lot: Lot) -> Text { "{mass(lot.weight.mass())} at {show(lot.purity, 1)} fine" }
 
 // The unit of a line that isn't a weight.
 pub fn unit_of(heading: Heading, terms: Terms) -> Text {
@@ -276,7 +277,7 @@ pub fn is_across_lots(mix_up: MixUp) -> Bool {
 fn their_figure(mix_up: MixUp, inquiry: Inquiry, steps: [MixUp]) -> Text {
   terms = inquiry.ours.terms
   match mix_up.change {
-    :weight(lot, weight) => mass(as_they_give_it(weight, lot, inquiry))
+    :weight(lot, weight) => mass(weight.quoted(inquiry.reading_of(:weight(lot))?.mass()))
     :stated_weight(weight) => mass(weight)
     :left_out(_) => "not listed"
     :basis(it) => basis(it)
@@ -287,12 +288,6 @@ fn their_figure(mix_up: MixUp, inquiry: Inquiry, steps: [MixUp]) -> Text {
       figure(mix_up.line().heading(), inquiry.figure_on(sheet, mix_up.line(), :gram), terms)
     }
   }
-}
-
-// A gross weight that's on their paperwork is quoted in their unit.
-fn as_they_give_it(weight: Mass, lot: LotAt, inquiry: Inquiry) -> Mass {
-  given = inquiry.reading_of(:weight(lot))?.mass() else return weight
-  if given.weighs(weight) { given } else { weight }
 }
 
 // What their worksheet would have, beside what ours has. `steps` is the whole bridge, since a
@@ -310,10 +305,10 @@ fn figure_detail(mix_up: MixUp, inquiry: Inquiry, steps: [MixUp]) -> Text {
   (ours, line) = (inquiry.ours, mix_up.line())
   before = applied(ours, steps.filter(step => step.line().position() < line.position()))
   own: Text = match mix_up.change {
-    :weight(lot, _) => mass(ours.lots[lot].weight)
+    :weight(lot, _) => mass(ours.lots[lot].weight.mass())
     :left_out(at) => return "{given}, where we have {lot_figures(ours.lots[at])}"
     :basis(_) => basis(ours.basis)
-    :stated_weight(Mass { amount, unit, rounded_in: _ }) => {
+    :stated_weight(Mass { amount, unit }) => {
       priced = inquiry.own_figure_on(before, line, unit)
       "{show(told_apart(priced, amount, unit.places + 1), 0)} {unit.symbol}"
     }

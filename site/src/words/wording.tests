@@ -1,9 +1,10 @@
 import random
-import ../rules/drawn/books { Books, one_of }
 import ../rules/catalog
+import ../rules/drawn/books { Books, one_of }
 import ../rules/findings { Findings }
 import ../rules/mix_ups { Cause, Change }
 import ../rules/parcels { billed, odd_parcel, reads }
+import ../rules/weights { Gross }
 import ../rules/worksheet { Sum }
 
 fn said(change: Change, cause: Cause) -> Text {
@@ -12,7 +13,7 @@ fn said(change: Change, cause: Cause) -> Text {
 }
 
 test "a mix-up gives their figure and then ours" {
-  expect said(:weight(0, Mass { amount: 1000, unit: :tola }), :wrong_unit)
+  expect said(:weight(0, Gross(1000, :tola)), :wrong_unit)
     == "Weight taken as tolas: 1,000.00 tola, where we use 1,000.00 g"
   expect said(:purity(0, 959), :transposed)
     == "Digits transposed in the purity: 959.0 fine, where we use 995.0"

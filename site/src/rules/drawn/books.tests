@@ -4,7 +4,8 @@ import random { Rng }
 import ../figures { Figure, Money, Written }
 import ../paperwork { Line, Reading }
 import ../parcels
-import ../worksheet { Basis, Conversion, Lots, Terms, Unit, Worksheet }
+import ../weights { Unit }
+import ../worksheet { Basis, Conversion, Lots, Terms, Worksheet }
 
 // Figures are worked to 15 places.
 const one: i128 = 1_000_000_000_000_000

@@ -9,7 +9,8 @@ import ../paper_trail
 import ../paperwork { Inquiry, Line, Reading }
 import ../parcels { Turn, Turns, outcome }
 import ../search { Explanation }
-import ../worksheet { Conversion, Sum, Unit }
+import ../weights { Unit }
+import ../worksheet { Sum }
 import ./books { Books, Entry, one_of }
 
 // `total` is as it's written, and `lines` are those of their invoice.
@@ -53,8 +54,9 @@ pub fn Dispute.is_true(self, mix_up: MixUp) -> Bool {
   line = if mix_up.change is :basis(_) and has_stand_ins { Line.ounces } else { mix_up.line() }
   printed = @lines.first_where(it => it.line.heading() == line.heading()) else return false
   match mix_up.change {
-    :weight(at, weight) => weight.in_unit(:gram) == sheet.lots[at].weight.in_unit(:gram)
-      and weight.in_unit(:gram) != @opened().ours.lots[at].weight.in_unit(:gram)
+    :weight(at, weight) => weight.mass().in_unit(:gram)
+        == sheet.lots[at].weight.mass().in_unit(:gram)
+      and weight.mass().in_unit(:gram) != @opened().ours.lots[at].weight.mass().in_unit(:gram)
     :weights(all) => all == sheet.lots.map(lot => lot.weight)
     :left_out(at) => not @theirs.lots[at].is_listed
     :purity(at, purity) => purity == sheet.lots[at].purity

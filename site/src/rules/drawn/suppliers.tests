@@ -4,7 +4,8 @@ import random { Rng }
 import ../figures { Figure, Money }
 import ../paperwork { Inquiry, Line }
 import ../parcels
-import ../worksheet { Basis, Conversion, Sum, Unit }
+import ../weights { Unit }
+import ../worksheet { Basis, Conversion, Sum }
 import ./books { Books, one_of }
 import ./disputes { Dispute, lines_of }
 

@@ -7,7 +7,8 @@ import ../findings { Findings }
 import ../mix_ups { applied }
 import ../paperwork { Inquiry, Line, Reading }
 import ../parcels { Turn, outcome }
-import ../worksheet { Unit, Worksheet }
+import ../weights { Unit }
+import ../worksheet { Worksheet }
 import ./disputes { Dispute, expect_an_orderly_list }
 import ./suppliers {
   FewLots, converting_our_weights, grams_against_kilograms, on_other_scales, with_own_ounce,
@@ -131,6 +132,6 @@ test "a gross weight that's converted and rounded brings no false step with it" 
   for step in dispute.false_facts(dispute.interview()) {
     expect step.change is :weight(lot, weight)
       and read.reading_of(:weight(lot))?.mass() is some(printed)
-      and printed.weighs(weight)
+      and printed.weighs(weight.mass())
   }
 }
