@@ -20,7 +20,7 @@ pub fn explains(inquiry: Inquiry, sheet: Worksheet) -> Bool {
     }
   }
 
-  inquiry.is_matched_by(sheet) and inquiry.allows(sheet)
+  inquiry.is_matched_by(sheet) and inquiry.agrees_throughout(sheet)
 }
 
 // The lines that have to be seen to confirm a mix-up in one figure. A figure that's worked out says
@@ -142,13 +142,13 @@ fn is_figure_shown(inquiry: Inquiry, mix_ups: [MixUp], mix_up: MixUp) -> Bool {
   // their total can't be reached without that.
   claim if result and inquiry.reading_of(mix_up.judged_by(inquiry)) is some(reading) {
     inquiry.contradicts(plain, reading)
-      or (inquiry.is_printed(made, reading) and is_settled and not explains(inquiry, plain))
+      or (inquiry.prints_exactly(made, reading) and is_settled and not explains(inquiry, plain))
   }
 
   // Nothing is put to them as a fact while their paperwork leaves room for another way to get it.
   claim if result and inquiry.reading_of(mix_up.judged_by(inquiry)) is some(reading) {
     every rival in rivals(inquiry, plain, mix_up.change, reading) {
-      not inquiry.is_near(rival, reading) or (is_settled and not explains(inquiry, rival))
+      not inquiry.prints_roughly(rival, reading) or (is_settled and not explains(inquiry, rival))
     }
   }
 
@@ -163,7 +163,7 @@ fn is_figure_shown(inquiry: Inquiry, mix_ups: [MixUp], mix_up: MixUp) -> Bool {
 
   // A figure that's plainly there, and isn't ours, needs no other line.
   claim if inquiry.reading_of(mix_up.line()) is some(reading) and not reading.line.is_worked_out() {
-    if inquiry.is_printed(made, reading) and inquiry.contradicts(plain, reading) {
+    if inquiry.prints_exactly(made, reading) and inquiry.contradicts(plain, reading) {
       result == bears_out(reading, inquiry, mix_ups, mix_up)
     }
   }
@@ -185,7 +185,7 @@ fn is_figure_shown(inquiry: Inquiry, mix_ups: [MixUp], mix_up: MixUp) -> Bool {
 
   // If the line is only a rounding of this figure, they may have priced just what they printed.
   var others = rivals(inquiry, before, mix_up.change, reading) + [before]
-  if not inquiry.is_printed(after, reading) {
+  if not inquiry.prints_exactly(after, reading) {
     if not inquiry.contradicts(before, reading) { return false }
     others.push(as_printed(inquiry, before, reading.line))
   }
@@ -203,7 +203,7 @@ fn is_figure_shown(inquiry: Inquiry, mix_ups: [MixUp], mix_up: MixUp) -> Bool {
 fn is_unprinted(inquiry: Inquiry, mix_up: MixUp) -> Bool {
   if mix_up.line().is_worked_out() { return false }
   reading = inquiry.reading_of(mix_up.line()) else return true
-  not inquiry.is_printed(changed(inquiry.ours, mix_up.change), reading)
+  not inquiry.prints_exactly(changed(inquiry.ours, mix_up.change), reading)
 }
 
 // Whether one of the sheets could be behind their total after all. It may have lost its fils, or
@@ -222,7 +222,7 @@ fn could_give_total(inquiry: Inquiry, sheets: [Worksheet], line: Line) -> Bool {
 fn is_cut_short(inquiry: Inquiry, sheet: Worksheet) -> Bool {
   (inquiry.their_total - sheet.slip) % 1 == 0
     and 0 <= sheet.total() - inquiry.their_total < 1
-    and inquiry.allows(sheet)
+    and inquiry.agrees_throughout(sheet)
 }
 
 // The reading is of the line that the mix-up is judged by, and agrees with the explanation.
@@ -235,7 +235,7 @@ pub fn is_confirmed(inquiry: Inquiry, mix_ups: [MixUp]) -> Bool {
   claim result
     == (not mix_ups.is_empty()
       and is_match(inquiry, mix_ups)
-      and inquiry.allows(applied(inquiry.ours, mix_ups))
+      and inquiry.agrees_throughout(applied(inquiry.ours, mix_ups))
       and (every mix_up in mix_ups { is_shown(inquiry, mix_ups, mix_up) }))
 
   // However well the numbers match, nothing is confirmed while a line that it's about is unseen.
@@ -254,5 +254,5 @@ pub fn is_confirmed(inquiry: Inquiry, mix_ups: [MixUp]) -> Bool {
   not mix_ups.is_empty()
     and mix_ups.all(mix_up => is_shown(inquiry, mix_ups, mix_up))
     and is_match(inquiry, mix_ups)
-    and inquiry.allows(applied(inquiry.ours, mix_ups))
+    and inquiry.agrees_throughout(applied(inquiry.ours, mix_ups))
 }

@@ -85,7 +85,8 @@ test "an ounce that no line shows isn't confirmed by their total alone" {
 test "a shortened ounce isn't shown by a figure that the printed weight gives as well" {
   whole = parcels.twice_rounded()
   inquiry = Inquiry { ..whole, readings: whole.readings[..4] }
-  expect inquiry.allows(applied(inquiry.ours, [short_ounce])) and not inquiry.allows(inquiry.ours)
+  expect inquiry.agrees_throughout(applied(inquiry.ours, [short_ounce]))
+    and not inquiry.agrees_throughout(inquiry.ours)
   expect not is_shown(inquiry, [short_ounce], short_ounce)
 }
 
@@ -97,7 +98,8 @@ test "a shortened ounce isn't shown by a figure that may have been cut short" {
     readings: [reads(:priced_weight, "3,980"), reads(:ounces, "127.9599")],
   }
 
-  expect inquiry.allows(applied(inquiry.ours, [short_ounce])) and not inquiry.allows(inquiry.ours)
+  expect inquiry.agrees_throughout(applied(inquiry.ours, [short_ounce]))
+    and not inquiry.agrees_throughout(inquiry.ours)
   expect not is_shown(inquiry, [short_ounce], short_ounce)
 }
 

@@ -93,7 +93,7 @@ export fn dropped(inquiry: Inquiry) -> List<Dropped> {
 
     // A search of five lots is too slow to make again for every answer.
     if only_rules_out(inquiry, reading) {
-      known = matches.filter(mix_ups => earlier.allows(applied(inquiry.ours, mix_ups)))
+      known = matches.filter(mix_ups => earlier.agrees_throughout(applied(inquiry.ours, mix_ups)))
     }
   }
 
@@ -113,16 +113,17 @@ fn dropped_by(reading: Reading, inquiry: Inquiry, stood: [Explanation]) -> List<
     gone.reading == reading and inquiry.contradicts(applied(inquiry.ours, gone.mix_ups), reading)
   }
 
-  stood.filter_map(found => {
-    sheet = applied(inquiry.ours, found.mix_ups)
+  stood
+    .filter(found => is_dropped_by(reading, inquiry, found.mix_ups))
+    .map(found => Dropped { mix_ups: found.mix_ups, reading })
+}
 
-    // The fils of a rounded-off sum don't rule out a fitted price, which is just fitted again.
-    is_fitted = found.mix_ups.any(mix_up => mix_up.cause == :fitted_price)
-    if is_fitted and sheet.slip == 0 and inquiry.is_rounded_off(reading) { return none }
-    if inquiry.contradicts(sheet, reading) {
-      Dropped { mix_ups: found.mix_ups, reading }
-    } else {
-      none
-    }
-  })
+fn is_dropped_by(reading: Reading, inquiry: Inquiry, mix_ups: [MixUp]) -> Bool {
+  match inquiry.agreement(applied(inquiry.ours, mix_ups), reading) {
+    :agrees => false
+
+    // A fitted price is just fitted again, to make up what's left.
+    :leaves_remainder => mix_ups.all(mix_up => mix_up.cause != :fitted_price)
+    :differs => true
+  }
 }

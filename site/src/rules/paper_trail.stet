@@ -40,7 +40,7 @@ pub fn differences(inquiry: Inquiry) -> List<MixUp> {
     if explains(inquiry, applied(inquiry.ours, cut)) { return cut }
   }
 
-  if inquiry.allows_as_part(applied(inquiry.ours, plain)) { plain } else { [] }
+  if inquiry.agrees_but_for_remainder(applied(inquiry.ours, plain)) { plain } else { [] }
 }
 
 spec fn are_differences(inquiry: Inquiry, steps: [MixUp]) -> Bool {
@@ -52,7 +52,7 @@ spec fn are_differences(inquiry: Inquiry, steps: [MixUp]) -> Bool {
 fn with_their_ounce(inquiry: Inquiry, known: [MixUp]) -> List<MixUp>? {
   proved require are_differences(inquiry, known)
   claim if result is some(steps) {
-    are_differences(inquiry, steps) and inquiry.allows(applied(inquiry.ours, steps))
+    are_differences(inquiry, steps) and inquiry.agrees_throughout(applied(inquiry.ours, steps))
   }
 
   if inquiry.readings.all(reading => reading.unit != :troy_ounce) { return none }
@@ -87,7 +87,7 @@ fn follow(inquiry: Inquiry, all_known: [MixUp], rounded_line: Line?) -> List<Mix
       shown.push(mix_up)
     }
 
-    if rounded_line == line and not inquiry.is_printed(applied(inquiry.ours, shown), reading) {
+    if rounded_line == line and not inquiry.prints_exactly(applied(inquiry.ours, shown), reading) {
       change = step_to(reading, inquiry) else continue
       shown.push(MixUp { change, cause: :as_printed })
     }

@@ -1,6 +1,8 @@
 import ./parcels { billed, kilobar, lot, reads }
 
-fn is_allowed(reading: Reading) -> Bool { billed(470_000, readings: [reading]).allows(kilobar()) }
+fn is_allowed(reading: Reading) -> Bool {
+  billed(470_000, readings: [reading]).agrees_throughout(kilobar())
+}
 
 test "a figure agrees to as many places as the paperwork gives" {
   expect is_allowed(reads(:ounces, "31.99"))
@@ -24,12 +26,13 @@ test "the same weight agrees in any unit, and the same number in another unit do
 
 test "their lines add up to their total, unless the total slipped" {
   inquiry = billed(470_000, readings: [reads(:sum, "469,100")])
-  expect not inquiry.allows(kilobar())
-  expect inquiry.allows(Worksheet { ..kilobar(), slip: 900 })
+  expect not inquiry.agrees_throughout(kilobar())
+  expect inquiry.agrees_throughout(Worksheet { ..kilobar(), slip: 900 })
 }
 
 test "one contradiction is enough" {
-  expect not billed(1, readings: [reads(:purity(0), "995"), reads(:vat, "5")]).allows(kilobar())
+  expect not billed(1, readings: [reads(:purity(0), "995"), reads(:vat, "5")])
+    .agrees_throughout(kilobar())
 }
 
 test "a worksheet agrees with what it's expected to show" (sheet: Worksheet, line: Line) {

@@ -42,7 +42,7 @@ fn from_our_weights(
 
   if start == sheet { return [] }
   weights = inquiry.readings.filter(reading => reading.line is :weight(_))
-  ways(start).filter(way => weights.all(weight => inquiry.fits(way, weight)))
+  ways(start).filter(way => weights.all(weight => inquiry.prints_rounded(way, weight)))
 }
 
 // Whether a line that was worked out by `other` would make it untrue to name `method`. One that
@@ -87,7 +87,7 @@ pub fn rivals(
 
   // A figure that isn't the one on the paper has that one for its rival.
   claim if change is not :basis(_) | :conversion(_) {
-    result.is_empty() == inquiry.is_printed(changed(before, change), reading)
+    result.is_empty() == inquiry.prints_exactly(changed(before, change), reading)
   }
 
   // With no weight priced, the ounces may come from any weight, converted in any way.
@@ -107,7 +107,7 @@ pub fn rivals(
       ways = ways_to_ounces(inquiry, before, others, Conversion.all)
 
       // Any way that comes near the ounces may have gone on to price them as they're printed.
-      is_reached = ways.any(way => inquiry.is_near(way, reading))
+      is_reached = ways.any(way => inquiry.prints_roughly(way, reading))
       if is_reached { ways + [as_printed(inquiry, before, :ounces)] } else { ways }
     }
     :basis(basis) => {
@@ -134,7 +134,7 @@ pub fn rivals(
         + converted(as_printed(inquiry, before, :priced_weight), others)
         + alike_in_weight(inquiry, before, reading.written.figure, others)
     }
-    _ if inquiry.is_printed(changed(before, change), reading) => []
+    _ if inquiry.prints_exactly(changed(before, change), reading) => []
     :weight(_, _) => [as_printed(inquiry, before, reading.line), on_their_scales(inquiry, before)]
     else => [as_printed(inquiry, before, reading.line)]
   }
@@ -201,7 +201,7 @@ fn alike_in_weight(
 
   sheets
     .flat_map(other => converted(other, conversions))
-    .filter(other => inquiry.is_near(other, reading))
+    .filter(other => inquiry.prints_roughly(other, reading))
 }
 
 // Another way with the ounces can make up for a small difference in the weight.
@@ -275,5 +275,6 @@ pub fn is_singled_out(
 ) -> Bool {
   inquiry.contradicts(before, reading)
     and not inquiry.contradicts(changed(before, change), reading)
-    and rivals(inquiry, before, change, reading).all(rival => not inquiry.is_near(rival, reading))
+    and rivals(inquiry, before, change, reading)
+      .all(rival => not inquiry.prints_roughly(rival, reading))
 }

@@ -109,7 +109,8 @@ test "with no weight priced, a shortened ounce may be the gross weight as it's p
 
   expect is_shown(inquiry, [short], short)
   inquiry.readings[0] = reads(:weight(0), "1.000", unit: :kilogram)
-  expect inquiry.allows(applied(inquiry.ours, [short])) and not is_shown(inquiry, [short], short)
+  expect inquiry.agrees_throughout(applied(inquiry.ours, [short]))
+    and not is_shown(inquiry, [short], short)
 }
 
 // Each lot has 3.9996 kg of gold, which is 4.000 kg to the gram.

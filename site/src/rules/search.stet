@@ -62,7 +62,10 @@ pub fn explanations(inquiry: Inquiry) -> List<Explanation> {
 
 // The explanations, given the simplest matches.
 pub fn standing_among(inquiry: Inquiry, take proposed: List<List<MixUp>>) -> List<Explanation> {
-  claim every found in result { inquiry.allows(applied(inquiry.ours, found.mix_ups)) }
+  claim every found in result {
+    inquiry.agrees_throughout(applied(inquiry.ours, found.mix_ups))
+  }
+
   claim every found in result {
     found.mix_ups.is_empty()
       or (old proposed).has(found.mix_ups)
@@ -285,7 +288,7 @@ fn is_against(inquiry: Inquiry, mix_up: MixUp, reading: Reading) -> Bool {
 
   is_given
     and mix_up.touches(reading.line)
-    and inquiry.rules_out(changed(inquiry.ours, mix_up.change), reading)
+    and inquiry.contradicts_for_good(changed(inquiry.ours, mix_up.change), reading)
 }
 
 // No mix-up is undone by those on the lines below it.
@@ -298,7 +301,7 @@ proof fn stays_made(sheet: Worksheet, whole: [MixUp], mix_up: MixUp) {
 
 proof fn is_never_hopeless(inquiry: Inquiry, whole: [MixUp], mix_up: MixUp) {
   require goes_down_the_page(whole) and whole.has(mix_up)
-  require inquiry.allows(applied(inquiry.ours, whole))
+  require inquiry.agrees_throughout(applied(inquiry.ours, whole))
   claim not is_hopeless(inquiry, mix_up)
 
   stays_made(inquiry.ours, whole, mix_up)
@@ -372,7 +375,7 @@ fn extend(
 
   if catalog.lost_fils(inquiry, sheet) is some(lost) { matches.push(chosen + [lost]) }
 
-  contradicted = inquiry.readings.filter(reading => inquiry.rules_out(sheet, reading))
+  contradicted = inquiry.readings.filter(reading => inquiry.contradicts_for_good(sheet, reading))
   prove every reading in contradicted { inquiry.readings.has(reading) }
   prove every reading in contradicted {
     is_past_mending(inquiry, applied(inquiry.ours, chosen), reading)

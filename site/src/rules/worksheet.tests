@@ -76,9 +76,11 @@ test "any parcel has the total and the lines that the model gives it" (seed: u64
       model = Books { ..books.drawn_lots(edit rng, lot_count), basis, ounce, ounce_places }
       sheet = model.worksheet() else panic("that's one of the Conversions")
       expect (sheet.total() - model.total()).abs() <= if model.vat == 0 { 0.01 } else { 0.02 }
-      expect Inquiry { ours: sheet, their_total: model.total(), readings: model.lines(4) }.allows(
-        sheet
-      )
+      expect Inquiry {
+        ours: sheet,
+        their_total: model.total(),
+        readings: model.lines(4),
+      }.agrees_throughout(sheet)
     }
   }
 }

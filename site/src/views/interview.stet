@@ -74,7 +74,7 @@ view Answers(inquiry: Inquiry, on.withdraw) {
           <b>{text}</b>
           <span>
             if inquiry.reading_of(line) is some(reading) {
-              fits = inquiry.fits(inquiry.ours, reading)
+              fits = inquiry.prints_rounded(inquiry.ours, reading)
               <span class="badge" class.warning={not fits}>{asking.remark(line, fits)}</span>
             }
           </span>

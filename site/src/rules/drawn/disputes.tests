@@ -173,7 +173,7 @@ pub fn Dispute.expect_it_found(self, readings: List<Reading> = []) {
 pub fn Dispute.expect_it_among(self, inquiry: Inquiry, standing: [Explanation]) {
   expect @parts().reversed().any(part => {
     printed = Inquiry { ..inquiry, readings: part.lines(6).filter(it => it.line != :sum) }
-    standing.any(found => printed.allows(applied(inquiry.ours, found.mix_ups)))
+    standing.any(found => printed.agrees_throughout(applied(inquiry.ours, found.mix_ups)))
   })
 }
 
