@@ -2,7 +2,7 @@
 import ./catalog
 import ./mix_ups { MixUp, applied, changed, remainder_after }
 import ./paperwork { Inquiry, Line, Reading }
-import ./rivalry { as_printed, is_singled_out, rivals }
+import ./rivalry { is_singled_out, rivals, rivals_for_total }
 import ./worksheet { LotAt, Worksheet }
 
 pub fn is_match(inquiry: Inquiry, mix_ups: [MixUp]) -> Bool {
@@ -183,20 +183,16 @@ fn is_figure_shown(inquiry: Inquiry, mix_ups: [MixUp], mix_up: MixUp) -> Bool {
   // Their total proves nothing if it only comes out with the help of another guess.
   if mix_ups.any(other => other != mix_up and is_unprinted(inquiry, other)) { return false }
 
-  // If the line is only a rounding of this figure, they may have priced just what they printed.
-  var others = rivals(inquiry, before, mix_up.change, reading) + [before]
-  if not inquiry.prints_exactly(after, reading) {
-    if not inquiry.contradicts(before, reading) { return false }
-    others.push(as_printed(inquiry, before, reading.line))
+  // A line that agrees just as well without the mix-up has to have its very figure.
+  if not inquiry.contradicts(before, reading) and not inquiry.prints_exactly(after, reading) {
+    return false
   }
 
-  // A weight in troy ounces may round to just our pure weight, and differ only in not being
-  // converted with our shortened ounce.
-  if mix_up.change is :weight(_, weight) and weight.rounded_in != weight.unit {
-    others.push(changed(before, :conversion(:exact)))
-  }
-
-  not could_give_total(inquiry, others, reading.line)
+  not could_give_total(
+    inquiry,
+    rivals_for_total(inquiry, before, mix_up.change, reading),
+    reading.line,
+  )
 }
 
 // Whether a mix-up is in a given figure, and their paperwork doesn't have that very figure.
