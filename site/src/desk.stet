@@ -6,7 +6,7 @@ import ./entry/examples { Example }
 import ./rules/currency { Currency }
 import ./rules/findings { Findings }
 import ./rules/paperwork { Inquiry, Line }
-import ./rules/search { Explanation }
+import ./rules/ranking { Explanation }
 import ./rules/weights { Unit }
 import ./rules/worksheet { Basis, Conversion, LotAt, Terms }
 

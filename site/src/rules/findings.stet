@@ -4,7 +4,8 @@ import ./mix_ups { MixUp, applied }
 import ./paper_trail
 import ./paperwork { Inquiry, Line, Reading }
 import ./questions
-import ./search { Explanation }
+import ./ranking { Explanation }
+import ./search
 
 pub type Verdict = agreed | confirmed | possible | unexplained
 
@@ -57,7 +58,7 @@ export fn Findings.new(inquiry: Inquiry) -> Findings {
   }
 
   standing = search.explanations(inquiry)
-  leading = standing.first() else search.assess(inquiry, paper_trail.differences(inquiry))
+  leading = standing.first() else ranking.assess(inquiry, paper_trail.differences(inquiry))
   prove if not standing.is_empty() { explains(inquiry, applied(inquiry.ours, leading.mix_ups)) }
   verdict = verdict_on(leading.is_confirmed, not standing.is_empty(), leading.mix_ups.is_empty())
   is_settled = verdict is :agreed | :confirmed
@@ -88,7 +89,7 @@ export fn dropped(inquiry: Inquiry) -> List<Dropped> {
     }
 
     matches = known.take() else search.simplest_matches(earlier)
-    all = dropped_by(reading, inquiry, search.standing_among(earlier, copy matches)) + all
+    all = dropped_by(reading, inquiry, ranking.standing_among(earlier, copy matches)) + all
     earlier.readings.push(reading)
 
     // A search of five lots is too slow to make again for every answer.

@@ -7,7 +7,7 @@ import ./mix_ups { Cause, MixUp }
 import ./paperwork { Inquiry, Reading }
 import ./parcels { billed, changes, lot, reads, three_lots }
 import ./questions
-import ./search { Explanation }
+import ./ranking { Explanation }
 import ./worksheet { Worksheet }
 
 fn causes(found: Explanation) -> List<Cause> { found.mix_ups.map(mix_up => mix_up.cause) }

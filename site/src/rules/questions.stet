@@ -2,7 +2,7 @@
 import ./confirmation { witnesses }
 import ./mix_ups { applied }
 import ./paperwork { Inquiry, Line, Reading }
-import ./search { Explanation }
+import ./ranking { Explanation }
 
 // What each of the explanations expects a line to say.
 pub fn expectations(inquiry: Inquiry, standing: [Explanation], line: Line) -> List<Reading> {

@@ -1,8 +1,9 @@
 import ./mix_ups { Change, MixUp }
 import ./parcels { billed, reads }
+import ./ranking
 
 fn supposing(changes: [Change]) -> Explanation {
-  search.assess(billed(1), changes.map(change => MixUp { change, cause: :oddity }))
+  ranking.assess(billed(1), changes.map(change => MixUp { change, cause: :oddity }))
 }
 
 fn rivals() -> List<Explanation> {

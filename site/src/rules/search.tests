@@ -1,5 +1,6 @@
 import ./mix_ups { Change }
 import ./parcels { Pick, billed, changes, odd_parcel, planted, reads }
+import ./ranking { paper_of }
 import ./worksheet { Sum }
 
 // The changes of each explanation that stands.

@@ -5,7 +5,7 @@ import ../desk
 import ../rules/currency { Currency }
 import ../rules/figures
 import ../rules/paperwork { Inquiry }
-import ../rules/search { Explanation }
+import ../rules/ranking { Explanation }
 import ../words/asking
 import ../words/waterfall { Span }
 import ../words/wording

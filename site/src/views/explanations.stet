@@ -6,7 +6,7 @@ import ../desk
 import ../rules/findings { Dropped, Findings }
 import ../rules/mix_ups { MixUp }
 import ../rules/paperwork { Inquiry }
-import ../rules/search { Explanation }
+import ../rules/ranking { Explanation }
 import ../words/wording
 
 const page_size = 5

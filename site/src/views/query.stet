@@ -5,7 +5,7 @@ import ../desk
 import ../entry/draft { Draft }
 import ../rules/currency { Currency }
 import ../rules/paperwork { Inquiry }
-import ../rules/search { Explanation }
+import ../rules/ranking { Explanation }
 import ../words/letter { Names }
 
 pub view Query(inquiry: Inquiry, shown: Explanation, currency: Currency) {

@@ -4,7 +4,7 @@ import ../rules/confirmation
 import ../rules/findings { Findings }
 import ../rules/paperwork { Inquiry, Line, comes_to }
 import ../rules/questions
-import ../rules/search { Explanation }
+import ../rules/ranking { Explanation }
 import ../rules/worksheet { Worksheet }
 import ./wording
 

@@ -3,7 +3,7 @@ import ../rules/confirmation
 import ../rules/currency { Currency }
 import ../rules/figures { Cents, Money }
 import ../rules/paperwork { Inquiry, Line }
-import ../rules/search { Explanation }
+import ../rules/ranking { Explanation }
 import ../rules/worksheet { Terms, Worksheet }
 import ./waterfall { Span }
 import ./wording { money }

@@ -4,6 +4,7 @@ import ../rules/drawn/books
 import ../rules/findings { Findings }
 import ../rules/mix_ups { changed }
 import ../rules/parcels { Pick, billed, kilobar, lot, odd_parcel, planted, reads }
+import ../rules/ranking
 import ../rules/weights { Gross }
 import ../rules/worksheet { Rate, Sum }
 
@@ -86,7 +87,7 @@ fn fils_in(item: Str) -> Int {
 
 test "the amounts that the supplier reads add up to the gap" (a: Pick, b: Pick, their_total: Sum) {
   inquiry = Inquiry { ours: odd_parcel(), their_total }
-  shown = search.assess(inquiry, planted([a, b]))
+  shown = ranking.assess(inquiry, planted([a, b]))
   text = body(inquiry, shown, Names { supplier: "", reference: "", signer: "" })
   items = text.lines().filter(line => line.starts_with("•"))
   expect items.sum(item => fils_in(item)) == their_total.units - 53_994_783
@@ -129,7 +130,7 @@ test "whyever a figure was tried, the query states only that it differs" (
     figure = opened.figure_on(changed(ours, mix_up.change), line, unit)
     reading = paperwork.Reading { line, written: figures.Written { figure, places: 9 }, unit }
     inquiry = Inquiry { ..opened, readings: [reading] }
-    step = account(inquiry, search.assess(inquiry, [mix_up]), :as_paid).lines()[1]
+    step = account(inquiry, ranking.assess(inquiry, [mix_up]), :as_paid).lines()[1]
     if step.starts_with("• Possibly ") { continue }
 
     // A unit is the one cause that's printed with the figure.
@@ -249,7 +250,7 @@ test "the dollars that the supplier reads add up to the gap in the opening, at a
 ) {
   inquiry = Inquiry { ours: Worksheet { ..odd_parcel(), rate }, their_total }
   if inquiry.gap() == 0 { return }
-  text = in_dollars(inquiry, search.assess(inquiry, planted([a, b])))
+  text = in_dollars(inquiry, ranking.assess(inquiry, planted([a, b])))
   [theirs, ours, gap] = cents_in_brackets(text) else panic("the opening has three amounts")
   items = text.lines().filter(line => line.starts_with("•"))
   expect items.sum(item => cents_in(item.cut_text(": USD ").1 else "")) == theirs - ours

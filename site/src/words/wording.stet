@@ -3,7 +3,7 @@ import ../rules/confirmation
 import ../rules/figures { Figure, Money, show }
 import ../rules/mix_ups { MixUp, applied }
 import ../rules/paperwork { Heading, Inquiry, Line, Reading }
-import ../rules/search { Explanation }
+import ../rules/ranking { Explanation }
 import ../rules/weights { Mass, Unit }
 import ../rules/worksheet { Basis, Conversion, Lot, LotAt, Rate, Terms, Worksheet }
 

@@ -4,6 +4,7 @@ import ../rules/drawn/books { Books, one_of }
 import ../rules/findings { Findings }
 import ../rules/mix_ups { Cause, Change }
 import ../rules/parcels { billed, odd_parcel, reads }
+import ../rules/search
 import ../rules/weights { Gross }
 import ../rules/worksheet { Sum }
 

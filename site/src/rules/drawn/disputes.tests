@@ -8,7 +8,7 @@ import ../mix_ups { MixUp, applied }
 import ../paper_trail
 import ../paperwork { Inquiry, Line, Reading }
 import ../parcels { Turn, Turns, outcome }
-import ../search { Explanation }
+import ../ranking { Explanation }
 import ../weights { Unit }
 import ../worksheet { Sum }
 import ./books { Books, Entry, one_of }
