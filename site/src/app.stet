@@ -12,7 +12,7 @@ import ./views/explanations { Explanations }
 import ./views/interview { Interview }
 import ./views/query { Query }
 import ./views/totals { Totals }
-import ./words/wording
+import ./words/phrases
 
 // The search is about ten times as fast in Wasm, and five lots need that.
 const config = site.Config { wasm: ["site/src/rules/findings"] }
@@ -73,13 +73,13 @@ view Masthead() {
 
 view Waiting() {
   live wanted = desk.parcel.wanted().map(((field, lot)) => {
-    wording.mid_sentence(wording.of_lot(field.label, lot, desk.parcel.lot_count()))
+    phrases.mid_sentence(phrases.of_lot(field.label, lot, desk.parcel.lot_count()))
   })
 
   <section class="waiting">
     <Icon name={icons.scale}/>
     <h2>"Start with the two figures"</h2>
-    <p>"Still needed: {wording.list(@wanted)}."</p>
+    <p>"Still needed: {phrases.list(@wanted)}."</p>
     <p class="muted">
       "The page then tries up to three ordinary mix-ups at a time, and asks you for the line of "
       "their paperwork that best tells the matches apart. Nothing leaves this browser."

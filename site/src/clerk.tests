@@ -6,7 +6,7 @@ import ./rules/parcels { kilobar }
 import ./rules/weights { Unit }
 import ./rules/worksheet { Worksheet }
 import ./words/asking
-import ./words/wording
+import ./words/quoting
 
 // Enters our calculation and their total as a new parcel. A field that's right already is left.
 pub fn open_parcel(ours: Worksheet, their_total: Str) -> BrowserTab {
@@ -31,9 +31,9 @@ pub fn open_parcel(ours: Worksheet, their_total: Str) -> BrowserTab {
   if ours.charges != 0 { tab.type("Other charges", "{ours.charges}") }
   if ours.vat != 0 { tab.type("VAT rate", show(ours.vat, 0)) }
   if ours.basis != :pure or ours.conversion != :exact { tab.click("How we work it out") }
-  if ours.basis != :pure { tab.type("We put the price on", wording.basis(ours.basis)) }
+  if ours.basis != :pure { tab.type("We put the price on", quoting.basis(ours.basis)) }
   if ours.conversion != :exact {
-    tab.type("We convert with", wording.conversion(ours.conversion))
+    tab.type("We convert with", quoting.conversion(ours.conversion))
   }
 
   tab.type("Their total", their_total)

@@ -7,8 +7,8 @@ import ../rules/figures
 import ../rules/paperwork { Inquiry }
 import ../rules/ranking { Explanation }
 import ../words/asking
+import ../words/quoting
 import ../words/waterfall { Span }
-import ../words/wording
 
 data Row { position: Int }
 Row is fields.Fields
@@ -30,7 +30,7 @@ pub view BridgeTable(inquiry: Inquiry, shown: Explanation, currency: Currency) {
       <h2 id="bridge-title">"The bridge"</h2>
       if inquiry.ours.terms.has_exchange() { <Switch is_in_dollars={currency != :as_paid}/> }
       <p class="caption">{asking.bridge_caption(inquiry, shown)}</p>
-      if currency is :dollars(rate) { <p class="rate">{wording.converted_at(rate)}</p> }
+      if currency is :dollars(rate) { <p class="rate">{quoting.converted_at(rate)}</p> }
     </header>
     <data_table.Table class="bridge" table={@bridge} label="The bridge" cards={false}>
       view cell(row, field) {

@@ -5,7 +5,8 @@ import ../entry/draft { Field }
 import ../rules/figures
 import ../rules/weights { Unit }
 import ../rules/worksheet { Basis, Conversion, LotAt, Terms, Worksheet, most_lots }
-import ../words/wording
+import ../words/phrases
+import ../words/quoting
 
 table terms_label(terms: Terms) -> Str {
   :ounces_in_dirhams => "USD an ounce, paid in AED"
@@ -89,7 +90,7 @@ view Lots() {
         <b>"Lot {lot + 1}"</b>
         <span class="pure muted">
           if desk.parcel.lot(lot) is some(it) {
-            "{wording.pure_weight(it, desk.parcel.basis)} pure"
+            "{quoting.pure_weight(it, desk.parcel.basis)} pure"
           }
         </span>
         <button
@@ -124,7 +125,7 @@ view FigureField(field: Field, lot: LotAt? = none) {
     <span class="input">
       <input
         id="field-{@id}"
-        aria-label={lot.map(it => wording.of_lot(field.label, it, desk.parcel.lot_count()))}
+        aria-label={lot.map(it => phrases.of_lot(field.label, it, desk.parcel.lot_count()))}
         inputmode={if field is :premium | :charges { "text" } else { "decimal" }}
         autocomplete="off"
         placeholder={if field is :premium | :charges | :vat { "0" } else { "" }}
@@ -140,7 +141,7 @@ view FigureField(field: Field, lot: LotAt? = none) {
         if field == :weight {
           {desk.parcel.unit.symbol}
         } else {
-          {wording.unit_of(field.heading, desk.parcel.terms)}
+          {quoting.unit_of(field.heading, desk.parcel.terms)}
         }
       </span>
     </span>
@@ -158,7 +159,7 @@ view Method() {
         "We put the price on"
         <select value={desk.parcel.basis} on.change={desk.set_basis(value)}>
           for basis in [Basis.pure, :pure_rounded, :gross] {
-            <option value={basis.name}>{wording.basis(basis)}</option>
+            <option value={basis.name}>{quoting.basis(basis)}</option>
           }
         </select>
       </label>
@@ -167,7 +168,7 @@ view Method() {
           "We convert with"
           <select value={desk.parcel.conversion} on.change={desk.set_conversion(value)}>
             for conversion in Conversion.all.filter(it => it != :ordinary_ounce) {
-              <option value={conversion.name}>{wording.conversion(conversion)}</option>
+              <option value={conversion.name}>{quoting.conversion(conversion)}</option>
             }
           </select>
         </label>
@@ -182,11 +183,11 @@ view Working(ours: Worksheet) {
       <dt>
         if ours.basis == :gross { "Priced gross" } else { "Pure weight" }
       </dt>
-      <dd>{wording.worked_weight(ours)}</dd>
+      <dd>{quoting.worked_weight(ours)}</dd>
     </div>
     if ours.terms.is_by_the_ounce() {
       <div><dt>"Troy ounces"</dt><dd>{figures.show(figures.rounded(ours.ounces(), 4), 4)}</dd></div>
     }
-    <div class="total"><dt>"Our total"</dt><dd>{wording.money(ours.total(), ours.terms)}</dd></div>
+    <div class="total"><dt>"Our total"</dt><dd>{quoting.money(ours.total(), ours.terms)}</dd></div>
   </dl>
 }

@@ -7,7 +7,10 @@ import ../rules/findings { Dropped, Findings }
 import ../rules/mix_ups { MixUp }
 import ../rules/paperwork { Inquiry }
 import ../rules/ranking { Explanation }
-import ../words/wording
+import ../words/details
+import ../words/phrases
+import ../words/quoting
+import ../words/titles
 
 const page_size = 5
 
@@ -66,7 +69,7 @@ view Standing(inquiry: Inquiry, standing: List<Explanation>) {
           <MixUps inquiry={inquiry} mix_ups={found.mix_ups}/>
         </button>
       } else {
-        <span class="badge" class.success={found.is_confirmed}>{wording.standing(found)}</span>
+        <span class="badge" class.success={found.is_confirmed}>{titles.standing(found)}</span>
       }
     }
   </Listing>
@@ -85,8 +88,8 @@ view RuledOut(inquiry: Inquiry, dropped: List<Dropped>) {
       if is_first {
         <del><MixUps inquiry={inquiry} mix_ups={gone.mix_ups}/></del>
       } else {
-        label = wording.label_of(gone.reading.line, inquiry.ours.lots.size)
-        "{label} {wording.reading(gone.reading, inquiry.ours.terms)}"
+        label = phrases.label_of(gone.reading.line, inquiry.ours.lots.size)
+        "{label} {quoting.reading(gone.reading, inquiry.ours.terms)}"
       }
     }
   </Listing>
@@ -114,13 +117,13 @@ view MixUps(inquiry: Inquiry, mix_ups: [MixUp]) {
   <span class="mix-ups">
     if mix_ups.is_empty() { "No mix-up at all" }
     for i, mix_up in mix_ups key i {
-      name = wording.step_name(mix_up, inquiry, mix_ups)
+      name = titles.step_name(mix_up, inquiry, mix_ups)
       <span class="mix-up">
         {name.title}
         if mix_up.change is not :basis(_) {
           " "
-          <small class.by-lot={wording.is_across_lots(mix_up)}>
-            {wording.theirs(mix_up, inquiry, mix_ups)}
+          <small class.by-lot={details.is_across_lots(mix_up)}>
+            {details.theirs(mix_up, inquiry, mix_ups)}
           </small>
         }
         if name.guess != "" { <small class="guess">", {name.guess}"</small> }

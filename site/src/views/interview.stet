@@ -5,7 +5,8 @@ import ../desk
 import ../rules/findings { Findings }
 import ../rules/paperwork { Inquiry, Line }
 import ../words/asking
-import ../words/wording
+import ../words/phrases
+import ../words/quoting
 import ./invoice { Invoice }
 import ./question { Question, likely_unit }
 
@@ -49,7 +50,7 @@ pub view Interview(inquiry: Inquiry, findings: Findings) {
           view label() { <Icon name={icons.list_plus}/> "Give another line" }
           for line in @lines key line.position() {
             <menus.MenuItem on.click={turn_to(line)}>
-              {wording.label_of(line, inquiry.ours.lots.size)}
+              {phrases.label_of(line, inquiry.ours.lots.size)}
             </menus.MenuItem>
           }
         </menus.Menu>
@@ -63,14 +64,14 @@ pub view Interview(inquiry: Inquiry, findings: Findings) {
 }
 
 view Answers(inquiry: Inquiry, on.withdraw) {
-  live answers = inquiry.readings.map(it => (it.line, wording.reading(it, inquiry.ours.terms)))
+  live answers = inquiry.readings.map(it => (it.line, quoting.reading(it, inquiry.ours.terms)))
     + inquiry.missing.map(line => (line, "not there"))
 
   if not @answers.is_empty() {
     <ul class="answers" aria-label="Read from their paperwork">
       for (line, text) in @answers key line.position() {
         <li>
-          <span class="line">{wording.label_of(line, inquiry.ours.lots.size)}</span>
+          <span class="line">{phrases.label_of(line, inquiry.ours.lots.size)}</span>
           <b>{text}</b>
           <span>
             if inquiry.reading_of(line) is some(reading) {
@@ -80,7 +81,7 @@ view Answers(inquiry: Inquiry, on.withdraw) {
           </span>
           <button
             class="icon ghost small"
-            aria-label="Take back the {wording.name_of(line, inquiry.ours.lots.size)}"
+            aria-label="Take back the {phrases.name_of(line, inquiry.ours.lots.size)}"
             on.click={
               desk.withdraw(line)
               on.withdraw()

@@ -8,7 +8,7 @@ import ../rules/questions
 import ../rules/weights { Unit }
 import ../rules/worksheet { LotAt }
 import ../words/asking
-import ../words/wording
+import ../words/quoting
 
 const most_shortcuts = 3
 
@@ -52,7 +52,7 @@ pub view Question(inquiry: Inquiry, findings: Findings, line: Line, on.answer) {
           value={edit @text}
           on.input={@problem = none}
         />
-        <span class="muted">{wording.unit_of(line.heading(), inquiry.ours.terms)}</span>
+        <span class="muted">{quoting.unit_of(line.heading(), inquiry.ours.terms)}</span>
       </span>
       if line.is_weight() {
         <select aria-label="Their unit" value={edit @unit}>
@@ -98,7 +98,7 @@ view Shortcuts(inquiry: Inquiry, findings: Findings, line: Line, on.pick: Readin
   <div class="shortcuts" role="group" aria-label="Likely figures">
     <span class="muted">"Or, if it says just this:"</span>
     for i, outcome in @outcomes[..min(@outcomes.size, most_shortcuts)] key i {
-      figure = wording.reading(outcome.reading, inquiry.ours.terms)
+      figure = quoting.reading(outcome.reading, inquiry.ours.terms)
       <button
         type="button"
         class="small"

@@ -6,13 +6,14 @@ import ../rules/paperwork { Inquiry, Line, comes_to }
 import ../rules/questions
 import ../rules/ranking { Explanation }
 import ../rules/worksheet { Worksheet }
-import ./wording
+import ./phrases
+import ./quoting
 
 // A lot is named with our figures, so that she can find it on their invoice.
 pub fn question(line: Line, ours: Worksheet) -> Text {
   if line.lot() is some(lot) and ours.lots.size > 1 {
-    figures = wording.lot_figures(ours.lots[lot])
-    return "For {wording.lot_numbers([lot])} (our {figures}), {wording.mid_sentence(plain_question(line))}"
+    figures = quoting.lot_figures(ours.lots[lot])
+    return "For {phrases.lot_numbers([lot])} (our {figures}), {phrases.mid_sentence(plain_question(line))}"
   }
 
   plain_question(line)
@@ -114,12 +115,12 @@ fn lines_of(inquiry: Inquiry, steps: [Step]) -> Text {
   var left_out = List<Text>(), lines = List<Line>()
   for part in steps.flat_map(step => step.mix_up.parts(inquiry)) {
     match part.change {
-      :left_out(lot) => left_out.push("{wording.lot_numbers([lot])} being left out")
+      :left_out(lot) => left_out.push("{phrases.lot_numbers([lot])} being left out")
       else => lines.push(part.line())
     }
   }
 
-  wording.list(left_out + wording.names_of(lines, inquiry))
+  phrases.list(left_out + phrases.names_of(lines, inquiry))
 }
 
 pub fn bridge_caption(inquiry: Inquiry, shown: Explanation) -> Str {

@@ -5,8 +5,9 @@ import ../rules/figures { Cents, Money }
 import ../rules/paperwork { Inquiry, Line }
 import ../rules/ranking { Explanation }
 import ../rules/worksheet { Terms, Worksheet }
+import ./phrases
+import ./quoting { money }
 import ./waterfall { Span }
-import ./wording { money }
 
 // Any of these may be blank.
 pub data Names { supplier: Str, reference: Str, signer: Str }
@@ -24,7 +25,7 @@ pub fn body(
   currency: Currency = :as_paid,
 ) -> Text {
   supplier = if names.supplier.is_blank() { "colleagues" } else { names.supplier.trim() }
-  rate_note = if currency is :dollars(rate) { " {wording.converted_at(rate)}" } else { "" }
+  rate_note = if currency is :dollars(rate) { " {quoting.converted_at(rate)}" } else { "" }
   paragraphs: List<Text> = [
     "Dear {supplier},",
     "Thank you for {invoice(names)}. {comparison(inquiry, currency)}{rate_note} We'd be grateful for your help in reconciling the two.",
@@ -57,34 +58,34 @@ fn with_dollars(paid: Money, converted: Cents, terms: Terms, currency: Currency)
 fn working(ours: Worksheet) -> Text {
   terms = ours.terms
   var parts: List<Text> = [
-    if ours.lots is [only] { wording.lot_figures(only) } else { "those lots" },
-    "{wording.figure(:price, ours.price, terms)} on {wording.basis(ours.basis)}",
+    if ours.lots is [only] { quoting.lot_figures(only) } else { "those lots" },
+    "{quoting.figure(:price, ours.price, terms)} on {quoting.basis(ours.basis)}",
   ]
 
   if terms.is_by_the_ounce() and ours.conversion != :exact {
-    parts.push(wording.conversion(ours.conversion))
+    parts.push(quoting.conversion(ours.conversion))
   }
 
   if ours.premium != 0 {
     kind = if ours.premium > 0 { "premium" } else { "discount" }
-    parts.push("a {kind} of {wording.figure(:premium, ours.premium.abs(), terms)}")
+    parts.push("a {kind} of {quoting.figure(:premium, ours.premium.abs(), terms)}")
   }
 
   if terms.has_exchange() {
-    parts.push("an exchange rate of {wording.figure(:rate, ours.rate, terms)}")
+    parts.push("an exchange rate of {quoting.figure(:rate, ours.rate, terms)}")
   }
 
   if ours.charges != 0 { parts.push("charges of {money(ours.charges, terms)}") }
   parts.push(
-    if ours.vat == 0 { "no VAT" } else { "VAT at {wording.figure(:vat, ours.vat, terms)}" }
+    if ours.vat == 0 { "no VAT" } else { "VAT at {quoting.figure(:vat, ours.vat, terms)}" }
   )
-  "{our_lots(ours)}We worked from {wording.list(parts)}."
+  "{our_lots(ours)}We worked from {phrases.list(parts)}."
 }
 
 // An only lot needs no paragraph of its own.
 fn our_lots(ours: Worksheet) -> Text {
   if ours.lots.size == 1 { return "" }
-  rows = List.filled_by(ours.lots.size, at => "Lot {at + 1}: {wording.lot_figures(ours.lots[at])}")
+  rows = List.filled_by(ours.lots.size, at => "Lot {at + 1}: {quoting.lot_figures(ours.lots[at])}")
   "We have the parcel as {rows.size} lots:\n{rows.join("\n")}\n\n"
 }
 
@@ -117,7 +118,7 @@ fn item(row: Span, terms: Terms, currency: Currency) -> Text {
   guess = if row.guess == "" { "" } else { ", {row.guess}" }
   detail = if row.detail == "" { "" } else { " ({row.detail})" }
   maybe = if row.kind == :supposed {
-    "Possibly {wording.mid_sentence(row.title)}"
+    "Possibly {phrases.mid_sentence(row.title)}"
   } else {
     row.title
   }
@@ -134,8 +135,8 @@ fn request(inquiry: Inquiry, shown: Explanation) -> Text {
     return "Could you send us the working behind your total?"
   }
 
-  wanted = wording.names_of(lines_wanted(inquiry, shown), inquiry)
-  "Could you let us know {wording.list(wanted)} in your calculation?"
+  wanted = phrases.names_of(lines_wanted(inquiry, shown), inquiry)
+  "Could you let us know {phrases.list(wanted)} in your calculation?"
 }
 
 // The lines that would settle each step that's still in doubt. If they've all been read already,

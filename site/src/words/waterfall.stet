@@ -5,7 +5,8 @@ import ../rules/currency { Currency }
 import ../rules/figures { Cents, Money }
 import ../rules/mix_ups { MixUp, applied, remainder_after }
 import ../rules/paperwork { Inquiry }
-import ./wording
+import ./details
+import ./titles
 
 pub type Kind = ours | seen | supposed | remainder | theirs
 
@@ -51,7 +52,7 @@ pub fn between(inquiry: Inquiry, mix_ups: [MixUp]) -> List<Span> {
   // Paperwork shows a figure, and not why it differs.
   claim every i in 0..mix_ups.size {
     if result[i].kind == :seen {
-      wording.gives_no_cause(result[i].title, mix_ups[i], inquiry, mix_ups)
+      titles.gives_no_cause(result[i].title, mix_ups[i], inquiry, mix_ups)
     }
   }
 
@@ -63,12 +64,12 @@ pub fn between(inquiry: Inquiry, mix_ups: [MixUp]) -> List<Span> {
 
   built = Bridge(inquiry, mix_ups)
   var rows = built.steps.map(step => {
-    name = wording.step_name(step.mix_up, inquiry, mix_ups)
+    name = titles.step_name(step.mix_up, inquiry, mix_ups)
     Span {
       kind: if confirmation.is_shown(inquiry, mix_ups, step.mix_up) { :seen } else { :supposed },
       title: name.title,
       guess: name.guess,
-      detail: wording.detail(step.mix_up, inquiry, mix_ups),
+      detail: details.detail(step.mix_up, inquiry, mix_ups),
       from: step.reaches - step.amount,
       to: step.reaches,
     }
@@ -106,8 +107,8 @@ proof fn joined_rows_add_up(currency: Currency, rows: [Span]) {
 
 spec fn is_row_for(row: Span, inquiry: Inquiry, mix_ups: [MixUp], i: Int) -> Bool {
   0 <= i < mix_ups.size
-    and row.title == wording.step_name(mix_ups[i], inquiry, mix_ups).title
-    and row.guess == wording.step_name(mix_ups[i], inquiry, mix_ups).guess
+    and row.title == titles.step_name(mix_ups[i], inquiry, mix_ups).title
+    and row.guess == titles.step_name(mix_ups[i], inquiry, mix_ups).guess
     and row.kind
       == (if confirmation.is_shown(inquiry, mix_ups, mix_ups[i]) { :seen } else { :supposed })
     and row.from == applied(inquiry.ours, mix_ups[..i]).total()

@@ -3,10 +3,12 @@ import ../rules/catalog
 import ../rules/drawn/books { Books, one_of }
 import ../rules/findings { Findings }
 import ../rules/mix_ups { Cause, Change }
+import ../rules/paperwork { Line }
 import ../rules/parcels { billed, odd_parcel, reads }
 import ../rules/search
-import ../rules/weights { Gross }
-import ../rules/worksheet { Sum }
+import ../rules/weights { Gross, Mass }
+import ../rules/worksheet { Conversion, Sum }
+import ./details { detail }
 
 fn said(change: Change, cause: Cause) -> Text {
   mix_up = MixUp { change, cause }
@@ -45,17 +47,6 @@ test "no two mix-ups read alike" {
   all = catalog.mix_ups_for(inquiry)
     .map(it => "{title(it, inquiry, [it])} {detail(it, inquiry, [it])}")
   expect Set.of(all).size == all.size
-}
-
-test "a reading keeps the places that it was written to" {
-  expect reading(reads(:ounces, "31.990"), :ounces_in_dirhams) == "31.990 oz"
-  expect reading(reads(:weight(0), "1", unit: :kilogram), :ounces_in_dirhams) == "1 kg"
-  expect reading(reads(:price, "470"), :grams_in_dirhams) == "470.00 AED/g"
-  expect reading(reads(:sum, "1200"), :ounces_in_dollars) == "USD 1,200.00"
-}
-
-test "a list reads as a sentence" {
-  expect [list([]), list(["a"]), list(["a", "b", "c"])] == ["", "a", "a, b and c"]
 }
 
 // These totals were worked out separately, so this doesn't lean on the catalog.
@@ -131,20 +122,6 @@ test "once its figure is on paper, each guessed cause comes after what differs" 
     name = step_name(found.mix_ups[0], inquiry, found.mix_ups)
     expect found.is_confirmed and "{name.title}, {name.guess}" == expected
   }
-}
-
-test "a weight priced in troy ounces is set beside the ounces that we price" (seed: u64) {
-  var rng = random.new(seed)
-  model = books.drawn(edit rng)
-  ours = model.worksheet() else panic("a drawn parcel has one of the Conversions")
-  step = MixUp {
-    change: :stated_weight(Mass { amount: 9999, unit: :troy_ounce }),
-    cause: :on_paper,
-  }
-
-  own = model.reprinted(reads(:priced_weight, "1"), :troy_ounce, 3, true).written.figure
-  expect detail(step, Inquiry { ours, their_total: 1 }, [step])
-    == "9,999.00 oz t, where we use {show(own, 0)} oz t"
 }
 
 const sizes_of_ounce: List<Text> = ["to the ounce", "Ordinary", "shortened", "size", "converted"]
