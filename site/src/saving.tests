@@ -86,3 +86,39 @@ test "a parcel that was saved before it could be marked as real is told by its t
   expect answers(tab).is_empty() == is_example
   expect names(tab) == [if is_example { "" } else { "Creekside Metals" }, "AN-1", ""]
 }
+
+// Her second lot was added and never filled in.
+const saved_with_later_lots = """
+  \{"terms":"ounces_in_dirhams","unit":"tola","basis":"pure_rounded","conversion":"at_31_1",
+  "typed":[["rate","3.6725"],["weight","50"],["purity","999"],["price","4000"],
+  ["their_total","90,644.69"]],"later_lots":[[],[["purity","875"],["weight","10"]]],
+  "answers":[\{"line":"purity","lot":2,"text":"868","is_unlisted":false,"unit":"gram",
+  "terms":"ounces_in_dirhams"}],"is_in_dollars":true,"is_real":true,
+  "supplier":"Al Noor","reference":"AN-1","signer":"Mariam"}
+  """
+
+test "a parcel that was saved with its first lot apart opens with all that it had, and saves again" {
+  tab = open_saved(saved_with_later_lots)
+  expect [1, 2, 3].map(number => tab.value("Gross weight of lot {number}")) == ["50", "", "10"]
+  expect [1, 2, 3].map(number => tab.value("Purity of lot {number}")) == ["999", "", "875"]
+  tab.click("Remove lot 2")
+  for is_reloaded in [false, true] {
+    if is_reloaded { tab.reload() }
+    expect tab.texts(css(".working dd")) == ["58.7 tola", "22.0150", "AED 323,399.78"]
+    expect answers(tab) == ["Purity of lot 2", "868.0 fine"]
+    expect names(tab) == ["Al Noor", "AN-1", "Mariam"] and tab.count(css(".invoice")) == 0
+    expect tab.texts(css(".segmented [aria-pressed=true]")) == ["USD"]
+  }
+}
+
+test "an example that was saved with its first lot apart is still untouched, and needs no Undo" {
+  tab = open_saved("""
+    \{"typed":[["rate","3.6725"],["weight","1,184.27"],["purity","916"],["price","4,405.60"],
+    ["premium","-6.00"],["price_day_before","4,391.80"],["their_total","980,704.79"]],
+    "later_lots":[[["weight","642.58"],["purity","875"]],[["weight","309.14"],["purity","750"]],
+    [["weight","96.73"],["purity","585"]]],"supplier":"Spice Souk Refiners","reference":"SS-5209"}
+    """)
+  expect tab.count(css(".lot")) == 4 and tab.count(css(".invoice")) == 1
+  tab.click("New parcel")
+  expect not tab.is_visible("Undo")
+}
