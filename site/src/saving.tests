@@ -97,7 +97,7 @@ const saved_with_later_lots = """
   "supplier":"Al Noor","reference":"AN-1","signer":"Mariam"}
   """
 
-test "a parcel that was saved with its first lot apart opens with all that it had, and saves again" {
+test "a saved parcel of several lots opens with all that it had, and saves again" {
   tab = open_saved(saved_with_later_lots)
   expect [1, 2, 3].map(number => tab.value("Gross weight of lot {number}")) == ["50", "", "10"]
   expect [1, 2, 3].map(number => tab.value("Purity of lot {number}")) == ["999", "", "875"]
@@ -111,7 +111,7 @@ test "a parcel that was saved with its first lot apart opens with all that it ha
   }
 }
 
-test "an example that was saved with its first lot apart is still untouched, and needs no Undo" {
+test "a saved example of several lots is still untouched, and needs no Undo" {
   tab = open_saved("""
     \{"typed":[["rate","3.6725"],["weight","1,184.27"],["purity","916"],["price","4,405.60"],
     ["premium","-6.00"],["price_day_before","4,391.80"],["their_total","980,704.79"]],

@@ -1,4 +1,4 @@
-// Everything that the clerk has typed, as she typed it. This is what's saved.
+// Everything that the clerk has typed, as she typed it. stored.stet has how it's saved.
 import json { Json }
 import ../rules/figures { Figure }
 import ../rules/paperwork { Heading, Inquiry, Line, Reading }
@@ -36,17 +36,23 @@ pub data Answer {
   terms: Terms,
 }
 
-type LaterLots = List<Map<Field, Text>> where it.size < worksheet.most_lots
+type TypedLots = List<Map<Field, Text>> where 1 <= it.size <= worksheet.most_lots
 
-// The first lot's fields are in `typed` with the parcel's, as they were saved before there were
-// lots. A parcel `is_real` once she has typed their total, even if an example has the same one.
+pub fn typed_lot(weight: Text, purity: Text) -> Map<Field, Text> {
+  var typed = Map<Field, Text>()
+  (typed[:weight], typed[:purity]) = (weight, purity)
+  typed
+}
+
+// `typed` has the parcel's own fields, and each of `lots` has its `lot_fields`. A parcel `is_real`
+// once she has typed their total, even if an example has the same one.
 pub data Draft {
   terms: Terms = :ounces_in_dirhams,
   unit: Unit = :gram,
   basis: Basis = :pure,
   conversion: Conversion = :exact,
   typed: Map<Field, Text>,
-  later_lots: LaterLots = [],
+  lots: TypedLots,
   answers: List<Answer> = [],
   is_in_dollars: Bool = false,
   is_real: Bool = false,
@@ -56,16 +62,15 @@ pub data Draft {
 }
 
 pub Answer is Json { heading as "line" }
-pub Draft is Json
 
 pub fn Draft.blank() -> Draft {
-  Draft { typed: Map.of([Field.rate], field => (field, "3.6725")) }
+  Draft { typed: Map.of([Field.rate], field => (field, "3.6725")), lots: [Map()] }
 }
 
-pub fn Draft.lot_count(self) -> Int { @later_lots.size + 1 }
+pub fn Draft.lot_count(self) -> Int { @lots.size }
 
 pub fn Draft.text(self, field: Field, lot: LotAt = 0) -> Text {
-  (if lot == 0 { @typed.get(field) } else { @later_lots.get(lot - 1)?.get(field) }) else ""
+  (if lot_fields.has(field) { @lots.get(lot)?.get(field) } else { @typed.get(field) }) else ""
 }
 
 pub fn Draft.type_in(edit self, field: Field, lot: LotAt, text: Str) {
@@ -88,7 +93,7 @@ pub fn Draft.type_in(edit self, field: Field, lot: LotAt, text: Str) {
   claim examples.behind(self) == (if is_new_total { none } else { example })
 
   if field == :their_total and text != @text(:their_total) { @make_real() }
-  if lot == 0 { @typed[field] = text } else { @later_lots[lot - 1][field] = text }
+  if lot_fields.has(field) { @lots[lot][field] = text } else { @typed[field] = text }
 }
 
 // An example's answers came from its made-up invoice, and so did any name that she hasn't retyped.
@@ -105,7 +110,7 @@ fn Draft.make_real(edit self) {
 pub fn Draft.add_lot(edit self) {
   claim @lot_count() == min(old @lot_count() + 1, 5) and @answers == old @answers
 
-  if @lot_count() < worksheet.most_lots { @later_lots.push(Map()) }
+  if @lot_count() < worksheet.most_lots { @lots.push(typed_lot("", "")) }
 }
 
 // The later lots close up, and take their answers with them. An only lot stays.
@@ -128,12 +133,7 @@ pub fn Draft.remove_lot(edit self, lot: LotAt) {
   }
 
   if @lot_count() == 1 or lot >= @lot_count() { return }
-  if lot == 0 {
-    @typed[:weight] = @text(:weight, lot: 1)
-    @typed[:purity] = @text(:purity, lot: 1)
-  }
-
-  @later_lots.remove(max(lot - 1, 0))
+  @lots.remove(lot)
   @answers = @answers.filter(answer => answer.line().lot() != lot).map(answer => {
     if answer.line().lot() is some(at) and at > lot {
       Answer { ..answer, lot: at - 1 }

@@ -1,14 +1,17 @@
 import ../rules/parcels { billed, reads }
 import ./examples { Example }
+import ./stored { Stored }
 
 fn filled() -> Draft {
   var draft = Draft.blank()
-  draft.typed[:weight] = "1,000"
-  draft.typed[:purity] = "0.995"
-  draft.typed[:price] = "4000"
-  draft.typed[:their_total] = "470,000"
+  draft.type_in(:weight, 0, "1,000")
+  draft.type_in(:purity, 0, "0.995")
+  draft.type_in(:price, 0, "4000")
+  draft.type_in(:their_total, 0, "470,000")
   draft
 }
+
+fn reloaded(draft: Draft) -> Draft { json.decode<Stored>(json.encode(Stored(draft))).draft() }
 
 test "a blank draft says what it still wants" {
   expect Draft.blank().wanted().map(it => it.0) == [:weight, :purity, :price, :their_total]
@@ -19,13 +22,13 @@ test "a filled draft is an inquiry" { expect filled().inquiry() == billed(470_00
 
 test "a field that can't be read stops the inquiry, even if it may be left blank" (field: Field) {
   var draft = filled()
-  draft.typed[field] = "1,5"
+  draft.type_in(field, 0, "1,5")
   expect draft.wanted().map(it => it.0) == [field] and draft.inquiry() is none
 }
 
 test "the exchange rate doesn't matter unless there's an exchange" {
   var draft = Draft { ..filled(), terms: :ounces_in_dollars }
-  draft.typed[:rate] = "?"
+  draft.type_in(:rate, 0, "?")
   expect draft.inquiry()?.ours.total() == 127_959.97
 }
 
@@ -49,8 +52,8 @@ test "a price that was given in other terms is set aside" {
 
 test "each nearby price goes to its own day" {
   var draft = filled()
-  draft.typed[:price_day_before] = "3990"
-  draft.typed[:price_day_after] = "4010"
+  draft.type_in(:price_day_before, 0, "3990")
+  draft.type_in(:price_day_after, 0, "4010")
   expect draft.inquiry()
     == Inquiry { ..billed(470_000), price_day_before: 3990, price_day_after: 4010 }
 }
@@ -139,7 +142,7 @@ test "whatever she does, each answer stays with the lot or line that it was give
         draft.withdraw(line)
         _ = model.swap_remove((line.heading(), line.lot().map(lot => weights[lot])))
       }
-      :save => draft = json.decode<Draft>(json.encode(draft))
+      :save => draft = reloaded(draft)
     }
 
     inquiry = draft.inquiry() else panic("every field is filled in")
@@ -172,7 +175,7 @@ test "whatever she types, just an example's answers and names are lost, and only
       }
       :supplier => (draft.supplier, supplier) = ("Al Noor", "Al Noor")
       :reference => (draft.reference, reference) = ("AN-1", "AN-1")
-      :save => draft = json.decode<Draft>(json.encode(draft))
+      :save => draft = reloaded(draft)
     }
 
     expect examples.behind(draft) == example and draft.answers.is_empty() != has_answer

@@ -1,5 +1,5 @@
 // Made-up parcels to try the page on, each with the invoice that its supplier sent.
-import ./draft { Draft, Field }
+import ./draft { Draft, Field, typed_lot }
 
 pub table Example | title: Str {
   scrap           | "A lot of 22 karat scrap"
@@ -15,57 +15,53 @@ fn filled(fields: [(Field, Str)]) -> Map<Field, Text> {
   typed
 }
 
-fn lot(weight: Text, purity: Text) -> Map<Field, Text> {
-  Map.of([(Field.weight, weight), (Field.purity, purity)], pair => pair)
-}
-
 pub fn Example.draft(self) -> Draft {
   match self {
     :scrap => Draft {
       supplier: "Creekside Metals",
       reference: "CM-2041",
+      lots: [typed_lot("2,487.60", "916")],
       typed: filled([
-        (:weight, "2,487.60"), (:purity, "916"), (:price, "4,412.35"), (:premium, "-4.00"),
-        (:price_day_before, "4,458.10"), (:price_day_after, "4,397.60"),
-        (:their_total, "1,303,525.00"),
+        (:price, "4,412.35"), (:premium, "-4.00"), (:price_day_before, "4,458.10"),
+        (:price_day_after, "4,397.60"), (:their_total, "1,303,525.00"),
       ]),
     }
     :kilobars => Draft {
       supplier: "Falcon Gate Bullion",
       reference: "FG-0778",
       unit: :kilogram,
-      typed: filled([
-        (:weight, "3"), (:purity, "995"), (:price, "4,386.20"), (:premium, "1.50"),
-        (:their_total, "1,555,117.31"),
-      ]),
+      lots: [typed_lot("3", "995")],
+      typed: filled([(:price, "4,386.20"), (:premium, "1.50"), (:their_total, "1,555,117.31")]),
     }
     :tola_bars => Draft {
       supplier: "Dhow Wharf Trading",
       reference: "DW-315",
       terms: :ounces_in_dollars,
       unit: :tola,
-      typed: filled([
-        (:weight, "50"), (:purity, "999"), (:price, "4,401.75"), (:their_total, "90,644.69"),
-      ]),
+      lots: [typed_lot("50", "999")],
+      typed: filled([(:price, "4,401.75"), (:their_total, "90,644.69")]),
     }
     :bangles => Draft {
       supplier: "Wind Tower Jewellers",
       reference: "WT-1162",
       terms: :grams_in_dirhams,
       basis: :gross,
+      lots: [typed_lot("186.42", "916")],
       typed: filled([
-        (:weight, "186.42"), (:purity, "916"), (:price, "478.25"), (:premium, "18.00"), (:vat, "5"),
-        (:their_total, "97,293.98"),
+        (:price, "478.25"), (:premium, "18.00"), (:vat, "5"), (:their_total, "97,293.98"),
       ]),
     }
     :old_jewellery => Draft {
       supplier: "Spice Souk Refiners",
       reference: "SS-5209",
+      lots: [
+        typed_lot("1,184.27", "916"), typed_lot("642.58", "875"), typed_lot("309.14", "750"),
+        typed_lot("96.73", "585"),
+      ],
       typed: filled([
-        (:weight, "1,184.27"), (:purity, "916"), (:price, "4,405.60"), (:premium, "-6.00"),
-        (:price_day_before, "4,391.80"), (:their_total, "980,704.79"),
+        (:price, "4,405.60"), (:premium, "-6.00"), (:price_day_before, "4,391.80"),
+        (:their_total, "980,704.79"),
       ]),
-      later_lots: [lot("642.58", "875"), lot("309.14", "750"), lot("96.73", "585")],
     }
   }
 }
