@@ -85,7 +85,7 @@ pub fn Inquiry.prints_exactly(self, sheet: Worksheet, reading: Reading) -> Bool 
 
 // Whether a figure that `sheet` has rounds to the reading.
 pub fn Inquiry.prints_rounded(self, sheet: Worksheet, reading: Reading) -> Bool {
-  @has_figure(sheet, reading, [sheet.conversion], figure => reading.agrees_with(figure))
+  @has_figure(sheet, reading, figure => reading.agrees_with(figure))
 }
 
 // Whether `sheet` could have led to the reading, in an office that cuts its figures short or rounds
@@ -94,26 +94,21 @@ pub fn Inquiry.prints_roughly(self, sheet: Worksheet, reading: Reading) -> Bool 
   claim if not @contradicts(sheet, reading) { result }
 
   last_place = billionths_in(reading.places())
-  @has_figure(
-    sheet,
-    reading,
-    [sheet.conversion],
-    figure => reading.distance_to(figure) < last_place,
-  ) or not @contradicts(sheet, reading)
+  @has_figure(sheet, reading, figure => reading.distance_to(figure) < last_place)
+    or not @contradicts(sheet, reading)
 }
 
 // Whether `sheet` has a close enough figure for the reading's line. Their paperwork doesn't say how
-// a weight got into troy ounces, so that's tried exactly, and with each of the `conversions`.
+// a weight got into troy ounces, so that's tried both exactly and as the sheet converts.
 fn Inquiry.has_figure(
   self,
   sheet: Worksheet,
   reading: Reading,
-  conversions: [Conversion],
   is_close: fn(Figure) -> Bool,
 ) -> Bool {
-  is_close(@figure_on(sheet, reading.line, reading.unit))
-    or (@may_convert(reading.line, reading.unit)
-      and conversions.any(it => is_close(converted_weight(sheet, reading.line, it))))
+  (line, unit) = (reading.line, reading.unit)
+  is_close(@figure_on(sheet, line, unit))
+    or (@may_convert(line, unit) and is_close(@own_figure_on(sheet, line, unit)))
 }
 
 // Whether a worksheet can stand
@@ -123,18 +118,7 @@ fn Inquiry.has_figure(
 pub type Agreement = agrees | leaves_remainder | differs
 
 pub fn Inquiry.agreement(self, sheet: Worksheet, reading: Reading) -> Agreement {
-  @compare(sheet, reading, [sheet.conversion])
-}
-
-fn Inquiry.compare(
-  self,
-  sheet: Worksheet,
-  reading: Reading,
-  conversions: [Conversion],
-) -> Agreement {
-  if @has_figure(sheet, reading, conversions, figure => reading.agrees_with(figure)) {
-    return :agrees
-  }
+  if @prints_rounded(sheet, reading) { return :agrees }
 
   // To round off a total isn't a slip, so lines that come to such a sum need none.
   sum = reading.sum() else return :differs
@@ -161,11 +145,12 @@ pub fn Inquiry.contradicts(self, sheet: Worksheet, reading: Reading) -> Bool {
 }
 
 // Whether the reading contradicts `sheet`, and no mix-up further down the page can put that right.
-// Only another conversion could, by changing a weight that's printed in troy ounces.
+// Only another conversion could, on a line that may be converted.
 pub fn Inquiry.contradicts_for_good(self, sheet: Worksheet, reading: Reading) -> Bool {
   claim result == is_past_mending(self, sheet, reading)
 
-  @compare(sheet, reading, Conversion.all) != :agrees
+  if not @may_convert(reading.line, reading.unit) { return @contradicts(sheet, reading) }
+  Conversion.all.all(conversion => @contradicts(Worksheet { ..sheet, conversion }, reading))
 }
 
 // What `contradicts_for_good` decides, for the proof that the search misses nothing.

@@ -169,16 +169,11 @@ fn Inquiry.may_convert(self, line: Line, unit: Unit) -> Bool {
   unit == :troy_ounce and line.is_weight() and @ours.terms.is_by_the_ounce()
 }
 
-// A line's weight in the ounces of `conversion`.
-fn converted_weight(sheet: Worksheet, line: Line, conversion: Conversion) -> Figure {
-  :weight(lot) = line else return sheet.converted_priced_weight(conversion)
-  sheet.lots.get(lot)?.converted(conversion) else 0
-}
-
 // The same as `figure_on`, in an office that takes a troy ounce to be what it converts with.
 pub fn Inquiry.own_figure_on(self, sheet: Worksheet, line: Line, unit: Unit) -> Figure {
-  if @may_convert(line, unit) { return converted_weight(sheet, line, sheet.conversion) }
-  @figure_on(sheet, line, unit)
+  if not @may_convert(line, unit) { return @figure_on(sheet, line, unit) }
+  :weight(lot) = line else return sheet.converted_priced_weight()
+  sheet.lots.get(lot)?.converted(sheet.conversion) else 0
 }
 
 fn usual_places(line: Line, unit: Unit) -> Int {

@@ -267,6 +267,14 @@ table is_conversion_rival(method: Conversion, other: Conversion) -> Bool {
   _             | _           => method != other
 }
 
+fn conversions_against(method: Conversion) -> List<Conversion> {
+  claim every other: Conversion {
+    if other.grams != method.grams { result.has(other) }
+  }
+
+  Conversion.all.filter(other => is_conversion_rival(method, other))
+}
+
 // `reading` is of their ounces.
 fn conversion_rivals(
   inquiry: Inquiry,
@@ -274,11 +282,7 @@ fn conversion_rivals(
   conversion: Conversion,
   reading: Reading,
 ) -> List<Worksheet> {
-  others = Conversion.all.filter(other => is_conversion_rival(conversion, other))
-  prove every other: Conversion {
-    if other.grams != conversion.grams { others.has(other) }
-  }
-
+  others = conversions_against(conversion)
   if inquiry.skips_priced_weight() { return ways_to_ounces(inquiry, before, Basis.all, others) }
   converted(before, others)
     + converted(as_printed(inquiry, before, :priced_weight), others)

@@ -150,7 +150,7 @@ pub fn Worksheet.ounces(self) -> Figure {
     is_rounded_once(result, self, @conversion.grams, @conversion.places)
   }
 
-  @stated_ounces else @converted_priced_weight(@conversion)
+  @stated_ounces else @converted_priced_weight()
 }
 
 // A weight that's in troy ounces already is never converted.
@@ -158,8 +158,8 @@ fn Conversion.ounce_for(self, unit: Unit) -> Figure {
   if unit == :troy_ounce { unit.grams } else { @grams }
 }
 
-pub fn Worksheet.converted_priced_weight(self, conversion: Conversion) -> Figure {
-  in_units_of(@priced_grams(), conversion.ounce_for(@priced_unit()), conversion.places)
+pub fn Worksheet.converted_priced_weight(self) -> Figure {
+  in_units_of(@priced_grams(), @conversion.ounce_for(@priced_unit()), @conversion.places)
 }
 
 // The gross weight in the conversion's size of ounce. Only the ounces that are priced get rounded.
