@@ -1,6 +1,10 @@
+import random
+import ./drawn/books
 import ./mix_ups { Change }
-import ./parcels { Pick, billed, changes, odd_parcel, planted, reads }
+import ./paperwork { Line }
+import ./parcels { Pick, billed, changes, lot, odd_parcel, parcel, planted, reads }
 import ./ranking { paper_of }
+import ./weights { Gross }
 import ./worksheet { Sum }
 
 // The changes of each explanation that stands.
@@ -63,6 +67,61 @@ test "any three mix-ups are found, unless fewer of them will do" (a: Pick, b: Pi
     found.mix_ups.all(mix_up => truth.has(mix_up))
       or paper_of(inquiry, found.mix_ups) == paper_of(inquiry, truth)
   })
+}
+
+// Whether something stands that prints just as `whole` does, or as a part of it.
+fn is_stood_for(inquiry: Inquiry, whole: [MixUp]) -> Bool {
+  var parts: List<List<MixUp>> = [[]]
+  for mix_up in whole { parts += parts.map(part => part + [mix_up]) }
+  papers = parts.map(part => paper_of(inquiry, part))
+  explanations(inquiry).any(found => papers.has(paper_of(inquiry, found.mix_ups)))
+}
+
+const full_ounce = MixUp { change: :conversion(:exact), cause: :rounding }
+
+// This is why the claims that nothing is missed have their exception. With the full troy ounce, our
+// own 1,000 g give their total, so their weight is spare. That converts, and so prints other
+// ounces.
+test "a size of ounce that converts nothing may have nothing listed that prints as it does" {
+  ours = Worksheet { ..parcel([lot(1000, 916)]), conversion: :two_places }
+  readings: List<Reading> = [
+    reads(:weight(0), "32.15075", unit: :troy_ounce),
+    reads(:price, "4000"),
+  ]
+  inquiry = billed(432_621.73, readings: readings, ours: ours)
+  weight = MixUp { change: :weight(0, Gross(32.15075, :troy_ounce)), cause: :on_paper }
+  whole = [weight, MixUp { change: :conversion(:ordinary_ounce), cause: :wrong_unit }]
+  expect whole.all(mix_up => catalog.mix_ups_for(inquiry).has(mix_up))
+  expect explains(inquiry, applied(ours, whole)) and not is_stood_for(inquiry, whole)
+  expect explanations(inquiry)[0].mix_ups == [full_ounce]
+}
+
+test "a size of ounce that converts nothing is stood for with the full troy ounce in its place" (
+  seed: u64,
+) {
+  set_time_limit(240s)
+  var rng = random.new(seed)
+  lot_count = rng.between(1, 2)
+  var model = books.drawn_lots(edit rng, lot_count)
+  model.terms = :ounces_in_dirhams
+  in_troy = model.reweighed(:troy_ounce, 3)
+  ours = (if rng.chance(0.5) { in_troy } else { model }).worksheet()
+    else panic("a drawn parcel has one of the Conversions")
+  readings = in_troy.lines(4).filter(reading => reading.line is :weight(_))
+  options = catalog.mix_ups_for(billed(1, readings: readings, ours: ours))
+  weights = options.filter(it => it.cause == :on_paper)
+  count = rng.below(3 - max(weights.size, 1))
+  below = rng.sample(options.filter(it => it.line().position() > Line.ounces.position()), count)
+  for ounce in options.filter(it => it.line() == :ounces) {
+    whole = weights + [ounce] + below
+    their_total = Sum.of(applied(ours, whole).total()) else continue
+    inquiry = billed(their_total, readings: readings, ours: ours)
+    if not has_idle_ounce(inquiry, whole) or not explains(inquiry, applied(ours, whole)) {
+      continue
+    }
+
+    expect is_stood_for(inquiry, weights + [full_ounce] + below)
+  }
 }
 
 // Our lines come to 469,932.00 and `extra`.
