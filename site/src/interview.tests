@@ -1,12 +1,48 @@
 // The questions, the answers and the verdict, on the page.
 import test_tabs { css, open_tab, role }
 import ./clerk {
-  answer, choose, confirmed, explanations, open_answered, open_kilobar, question, steps, verdict,
-  volunteer,
+  amounts, answer, choose, confirmed, expect_confirmed, explanations, open_answered, open_kilobar,
+  our_total, query, question, steps, verdict, volunteer,
 }
 import ./rules/parcels { kilobar }
 
 with test_tabs
+
+test "the parcel in README.md runs just as it's shown there" {
+  tab = open_kilobar("495,413.28")
+  expect our_total(tab) == "AED 469,932.99" and verdict(tab) == "4 possibilities, not yet confirmed"
+  for (asked, figure) in [
+    ("What gold price do they use?", "4,000"),
+    ("What purity do they use?", "999"),
+    ("What rate of VAT do they charge?", "5"),
+  ] {
+    expect question(tab) == asked
+    answer(tab, figure)
+  }
+
+  expect_confirmed(tab, [
+    ("A different purity", "+1,889.18"),
+    ("A different VAT rate", "+23,591.11"),
+  ])
+  expect amounts(tab).last() == "+25,480.29"
+  expect tab.texts(css(".bridge .running"))
+    == ["469,932.99", "471,822.17", "495,413.28", "495,413.28", "495,413.28"]
+  expect query(tab)
+    == """
+      Dear colleagues,
+      Thank you for your invoice. It comes to AED 495,413.28, and we make it AED 469,932.99, which is
+      AED 25,480.29 less. We'd be grateful for your help in reconciling the two.
+      We worked from 1,000.00 g at 995.0 fine, 4,000.00 USD/oz on the pure weight, an exchange rate of
+      3.6725 and no VAT.
+      Your paperwork shows how to get from our total to yours:
+      • A different purity (999.0 fine, where we use 995.0): AED +1,889.18
+      • A different VAT rate (5%, where we use 0%): AED +23,591.11
+      • Unexplained remainder: AED 0.00
+      Could you let us know which figures we should both be using? The slip may well be ours, and
+      we'll gladly correct our records if so.
+      With thanks and kind regards,
+      """.replace("\n", " ")
+}
 
 test "the first example is confirmed after three questions" {
   tab = open_tab("/")
