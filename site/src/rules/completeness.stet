@@ -37,9 +37,9 @@ pub spec fn stands_for(inquiry: Inquiry, listed: [MixUp], whole: [MixUp]) -> Boo
   }
 }
 
-// `whole`, or a part of it that's enough by itself, has a size of ounce that converts nothing. The full
-// troy ounce prints the same there, but it may make the step to troy ounces spare, and what's then
-// listed prints as no part of `whole` does. search.tests has such a parcel.
+// `whole`, or a part of it that's enough by itself, has a size of ounce that converts nothing. The
+// full troy ounce prints the same there, but it may make the step to troy ounces spare, and what's
+// then listed prints as no part of `whole` does. search.tests has such a parcel.
 pub spec fn has_idle_part(inquiry: Inquiry, whole: [MixUp]) -> Bool {
   any part: List<MixUp> {
     is_within(part, whole)

@@ -152,6 +152,8 @@ fn basis_rivals(
   basis: Basis,
   reading: Reading,
 ) -> List<Worksheet> {
+  claim has_other_bases(result, before, basis)
+
   var sheets = ways_to_weight(inquiry, before, basis, reading)
 
   // A gross weight that's printed short may have lost just what the purity would take off it.
@@ -172,6 +174,8 @@ fn ways_to_weight(
   basis: Basis,
   reading: Reading,
 ) -> List<Worksheet> {
+  claim has_other_bases(result, start, basis)
+
   ways = other_bases(start, basis)
     + rounded_in_their_unit(start, basis, reading)
     + rounded_to_printed_places(inquiry, start, basis, reading)
@@ -181,9 +185,17 @@ fn ways_to_weight(
 }
 
 fn other_bases(start: Worksheet, basis: Basis) -> List<Worksheet> {
+  claim has_other_bases(result, start, basis)
+
   Basis.all
     .filter(other => is_basis_rival(basis, other))
     .map(other => changed(start, :basis(other)))
+}
+
+spec fn has_other_bases(sheets: [Worksheet], start: Worksheet, basis: Basis) -> Bool {
+  every other: Basis {
+    if is_basis_rival(basis, other) { sheets.has(Worksheet { ..start, basis: other }) }
+  }
 }
 
 // They may round each lot's pure weight in the unit of their weight priced.
@@ -269,7 +281,7 @@ table is_conversion_rival(method: Conversion, other: Conversion) -> Bool {
 
 fn conversions_against(method: Conversion) -> List<Conversion> {
   claim every other: Conversion {
-    if other.grams != method.grams { result.has(other) }
+    if is_conversion_rival(method, other) { result.has(other) }
   }
 
   Conversion.all.filter(other => is_conversion_rival(method, other))
@@ -282,6 +294,16 @@ fn conversion_rivals(
   conversion: Conversion,
   reading: Reading,
 ) -> List<Worksheet> {
+  claim if inquiry.skips_priced_weight() {
+    every basis: Basis {
+      every other: Conversion {
+        if is_conversion_rival(conversion, other) {
+          result.has(Worksheet { ..before, basis, conversion: other })
+        }
+      }
+    }
+  }
+
   others = conversions_against(conversion)
   if inquiry.skips_priced_weight() { return ways_to_ounces(inquiry, before, Basis.all, others) }
   converted(before, others)
@@ -321,6 +343,14 @@ fn basis_rivals_by_ounces(
   basis: Basis,
   reading: Reading,
 ) -> List<Worksheet> {
+  claim every other: Basis {
+    every conversion: Conversion {
+      if other == before.basis or is_basis_rival(basis, other) {
+        result.has(Worksheet { ..before, basis: other, conversion })
+      }
+    }
+  }
+
   others = Basis.all.filter(other => other == before.basis or is_basis_rival(basis, other))
   ways = ways_to_ounces(inquiry, before, others, Conversion.all)
 
