@@ -101,7 +101,7 @@ pub fn as_we_print(ours: Worksheet, line: Line) -> Text? {
   }
 }
 
-// Enters a parcel, and answers from an invoice that's as we'd write it but for the lines named.
+// Enters a parcel, and then answers as `answer_all` does.
 pub fn open_answered(
   ours: Worksheet,
   their_total: Str,
@@ -113,6 +113,7 @@ pub fn open_answered(
   tab
 }
 
+// Answers from an invoice that's as we'd write it, but for the lines that are named.
 pub fn answer_all(
   tab: BrowserTab,
   ours: Worksheet,

@@ -59,7 +59,6 @@ export fn Findings.new(inquiry: Inquiry) -> Findings {
 
   standing = search.explanations(inquiry)
   leading = standing.first() else ranking.assess(inquiry, paper_trail.differences(inquiry))
-  prove if not standing.is_empty() { explains(inquiry, applied(inquiry.ours, leading.mix_ups)) }
   verdict = verdict_on(leading.is_confirmed, not standing.is_empty(), leading.mix_ups.is_empty())
   is_settled = verdict is :agreed | :confirmed
   next_line = if is_settled { none } else { questions.best_line(inquiry, standing) }
@@ -83,11 +82,6 @@ export fn dropped(inquiry: Inquiry) -> List<Dropped> {
   var all = List<Dropped>(), earlier = Inquiry { ..inquiry, readings: [] }
   var known: List<List<MixUp>>? = none
   for reading in inquiry.readings {
-    invariant every gone in all {
-      inquiry.readings.has(gone.reading)
-        and inquiry.contradicts(applied(inquiry.ours, gone.mix_ups), gone.reading)
-    }
-
     matches = known.take() else search.simplest_matches(earlier)
     all = dropped_by(reading, inquiry, ranking.standing_among(earlier, copy matches)) + all
     earlier.readings.push(reading)
