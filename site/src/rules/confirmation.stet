@@ -104,6 +104,14 @@ pub fn is_shown(inquiry: Inquiry, mix_ups: [MixUp], mix_up: MixUp) -> Bool {
   }
 
   parts = mix_up.parts(inquiry)
+
+  // A purity that's changed is one of the parts, unless they don't list its lot.
+  prove every lot: LotAt {
+    if lot < ours.size and made[lot].purity != ours[lot].purity and inquiry.may_have(:purity(lot)) {
+      any part in parts { part.line() == :purity(lot) }
+    }
+  }
+
   all_parts = mix_ups.flat_map(it => it.parts(inquiry))
   not parts.is_empty() and parts.all(part => is_figure_shown(inquiry, all_parts, part))
 }
